@@ -1,0 +1,25 @@
+// How sure a card is of what it says.
+import json { Json }
+
+// `unconfirmed` means that no doubt was found, but that some wording isn't in the phrase list, and
+// so might be a word of doubt. `rejected` is for "formerly attributed to" and its like.
+pub table Certainty | strength: Int {
+  certain           | 5
+  unconfirmed       | 4
+  probable          | 3
+  attributed        | 2
+  possible          | 1
+  rejected          | 0
+}
+
+pub Certainty is Json
+
+pub fn weaker(a: Certainty, b: Certainty) -> Certainty {
+  claim result == a or result == b
+  claim result.strength <= a.strength and result.strength <= b.strength
+
+  if a.strength <= b.strength { a } else { b }
+}
+
+// The card itself expresses doubt.
+pub fn Certainty.is_doubtful(self) -> Bool { self is not (:certain | :unconfirmed) }

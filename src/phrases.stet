@@ -1,0 +1,230 @@
+// The museum's phrase list, which says what each phrase on a card means.
+import json { Json }
+import ./catalog { BadTable }
+import ./certainty { Certainty }
+import ./words { Word }
+
+// Descent may pass through heirs whom the card leaves out, so it isn't a single moment.
+pub table Method | is_one_step: Bool {
+  sale           | true
+  gift           | true
+  bequest        | true
+  inheritance    | true
+  descent        | false
+  commission     | true
+  exchange       | true
+  marriage       | true
+  seizure        | true
+  restitution    | true
+  transfer       | true
+}
+
+pub Method is Json
+
+// The part that's played by the name after a phrase of transfer. Both `from` and `by` name the
+// giver, but "Hale, bought from Orr" is about how Hale got it, and "Hale, sold by Orr" isn't.
+pub type Direction = to | from | by | through
+
+// README.md describes each of these.
+pub type Meaning =
+  | doubt(Certainty)
+  | relation(Text)
+  | role(Text)
+  | also
+  | alternative
+  | transfer(Direction, Method?)
+  | method(Method)
+  | kin(Text)
+  | gap
+  | party(Text)
+  | place(Text)
+  | unnamed
+  | the_maker
+  | title
+  | particle
+  | suffix
+  | reference
+  | filler
+
+pub type Year = Int where 1 <= it <= 999_999
+pub type Percent = Int where 0 <= it <= 100
+
+pub type DateMeaning =
+  | about(Year)
+  | before
+  | after
+  | since
+  | until
+  | between
+  | either
+  | up_to
+  | part(Percent, Percent)
+  | month(Int)
+  | ordinal(Year)
+  | century
+  | bc
+  | ad
+  | undated
+
+// A phrase may have one meaning of each sort, as in "after Steen" and "after 1820". The first words
+// of a longer phrase have an entry too, which may have neither.
+data Entry { meaning: Meaning? = none, date_meaning: DateMeaning? = none }
+
+pub type Phrases { entries: Map<Text, Entry> }
+
+// A phrase that was found, and the position just past its last word.
+pub data Found<T> { meaning: T, end: Size }
+
+fn Phrases.longest<T: Copy + Owned>(
+  self,
+  note: [Word],
+  start: Size,
+  pick: fn(Entry) -> T?,
+) -> Found<T>? {
+  var key = "", found: Found<T>? = none
+  for at in start..note.size {
+    if at > start { key.push(' ') }
+    key.add(note[at].key)
+    entry = @entries.get(key) else break
+    if pick(entry) is some(meaning) { found = Found { meaning, end: at + 1 } }
+  }
+
+  found
+}
+
+pub fn Phrases.find(self, note: [Word], start: Size) -> Found<Meaning>? {
+  @longest(note, start, entry => entry.meaning)
+}
+
+pub fn Phrases.find_in_date(self, note: [Word], start: Size) -> Found<DateMeaning>? {
+  @longest(note, start, entry => entry.date_meaning)
+}
+
+pub fn read_phrases(text: Str) -> Phrases {
+  var phrases = Phrases { entries: Map() }
+  catalog.each_row(text, ["phrase", "kind", "value"], row => {
+    cell = ["phrase", "kind", "value"].map(name => {
+      Text((row.get(name) else panic("the column is required")).trim())
+    })
+
+    phrases.add(cell[0], cell[1].lower_ascii(), cell[2]) catch e {
+      fail BadTable { message: "line {row.line}: {e.message}" }
+    }
+  })
+
+  phrases
+}
+
+fn Phrases.add(edit self, phrase: Str, kind: Str, value: Str) {
+  keys = words.split(phrase).map(word => word.key)
+  key = keys.join(" ")
+  if keys.is_empty() { fail BadTable { message: "the phrase is blank" } }
+
+  // These marks carry doubt or separate owners, so no phrase may swallow them.
+  if key == "." or keys.has("?") or keys.has(";") {
+    fail BadTable { message: "a phrase can't contain ? or ; or be just a full stop" }
+  }
+
+  for size in 1..keys.size { _ = @entries.get_or_insert(keys[..size].join(" "), Entry {}) }
+  edit entry = @entries.get_or_insert(key, Entry {})
+  clash = BadTable { message: "\"{phrase}\" is already listed with another meaning" }
+  if kind.starts_with("date-") {
+    meaning = read_date_meaning(kind, value)
+    if entry.date_meaning is some(old_meaning) and old_meaning != meaning { fail clash }
+    entry.date_meaning = meaning
+  } else {
+    meaning = read_meaning(phrase, kind, value)
+    if entry.meaning is some(old_meaning) and old_meaning != meaning { fail clash }
+    entry.meaning = meaning
+  }
+}
+
+fn read_meaning(phrase: Str, kind: Str, value: Str) -> Meaning {
+  label = if value.is_empty() { phrase } else { value }
+  match kind {
+    "doubt" => {
+      level = Certainty.from_name(value.lower_ascii())
+      if level is some(doubt) and doubt.is_doubtful() { return :doubt(doubt) }
+      fail bad_value("probable, attributed, possible or rejected")
+    }
+    "relation" => :relation(label)
+    "role" => :role(label)
+    "kin" => :kin(label)
+    "party" => :party(label)
+    "place" => :place(label)
+    "method" => :method(read_method(value))
+    "to" => read_transfer(:to, value)
+    "from" => read_transfer(:from, value)
+    "by" => read_transfer(:by, value)
+    "through" => read_transfer(:through, value)
+    else => without_value(kind, value, plain_meaning(kind))
+  }
+}
+
+table plain_meaning(kind: Str) -> Meaning? {
+  "and"       => :also
+  "or"        => :alternative
+  "gap"       => :gap
+  "unnamed"   => :unnamed
+  "maker"     => :the_maker
+  "title"     => :title
+  "particle"  => :particle
+  "suffix"    => :suffix
+  "reference" => :reference
+  "filler"    => :filler
+  else        => none
+}
+
+fn read_transfer(direction: Direction, value: Str) -> Meaning {
+  :transfer(direction, if value.is_empty() { none } else { read_method(value) })
+}
+
+fn read_method(value: Str) -> Method {
+  Method.from_name(value.lower_ascii())
+    else fail bad_value("one of " + Method.all.map(method => method.name).join(", "))
+}
+
+fn read_date_meaning(kind: Str, value: Str) -> DateMeaning {
+  match kind {
+    "date-about" => :about(read_number(value, 1, 999_999))
+    "date-month" => :month(read_number(value, 1, 12))
+    "date-ordinal" => :ordinal(read_number(value, 1, 9999))
+    "date-part" => {
+      (first, last) = value.cut('-')
+      if first.to_int() is some(from) and last?.to_int() is some(to) and 0 <= from < to <= 100 {
+        return :part(from, to)
+      }
+
+      fail bad_value("a range of percentages, such as 0-50")
+    }
+    else => without_value(kind, value, plain_date_meaning(kind))
+  }
+}
+
+table plain_date_meaning(kind: Str) -> DateMeaning? {
+  "date-before"  => :before
+  "date-after"   => :after
+  "date-since"   => :since
+  "date-until"   => :until
+  "date-between" => :between
+  "date-or"      => :either
+  "date-to"      => :up_to
+  "date-century" => :century
+  "date-bc"      => :bc
+  "date-ad"      => :ad
+  "date-none"    => :undated
+  else           => none
+}
+
+fn without_value<T: Owned>(kind: Str, value: Str, take meaning: T?) -> T {
+  known = take meaning else fail BadTable { message: "\"{kind}\" isn't a kind of phrase" }
+  if not value.is_empty() { fail bad_value("blank for this kind") }
+  known
+}
+
+fn read_number(value: Str, low: Int, high: Int) -> Int {
+  if value.to_int() is some(number) and low <= number <= high { return number }
+  fail bad_value("a number from {low} to {high}")
+}
+
+fn bad_value(expected: Str) -> BadTable { BadTable { message: "the value must be {expected}" } }
