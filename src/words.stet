@@ -25,14 +25,16 @@ fn plain_form(c: Char) -> Char {
 }
 
 // Returns the position just past the word that begins at `first`. "Christie's", "Jean-Luc" and
-// "1820's" are each one word, but "mid-19th" and "19th-century" are three.
+// "1820's" are each one word, but "mid-19th", "19th-century" and "BC-AD" are three.
 fn word_end(chars: [(Size, Char)], first: Size) -> Size {
   if not is_alphanumeric(chars[first].1) { return first + 1 }
   is_number = chars[first].1.is_digit()
   for at in first + 1..chars.size {
     c = chars[at].1
     if c.is_digit() and not is_number { return at }
-    joins = plain_form(c) == '\'' or (c is '-' | '\u{2010}' | '\u{2011}' and not is_number)
+    is_hyphen = c is '-' | '\u{2010}' | '\u{2011}'
+    joins =
+      plain_form(c) == '\'' or (is_hyphen and unicode.is_lower(chars[at - 1].1) and not is_number)
     is_before_letter = chars.get(at + 1) is some(next) and unicode.is_letter(next.1)
     if not (is_alphanumeric(c) or (joins and is_before_letter)) { return at }
   }

@@ -1,0 +1,101 @@
+import ./samples { sample_phrases }
+
+// Returns none unless all of the text is one date.
+fn date_of(text: Str) -> Date? {
+  note = words.split(text)
+  found = try find_date(sample_phrases(), note, 0, 4)
+  if found.end == note.size { found.meaning } else { none }
+}
+
+fn moment_of(text: Str) -> Range? { date_of(text)?.moment() }
+
+test "years, decades and centuries" {
+  expect moment_of("1820") == years(1820, 1820)
+  expect moment_of(each("1820s", "the 1820's")) == years(1820, 1829)
+  expect moment_of("1800s") == years(1800, 1899)
+  expect moment_of(each("19th century", "19th-century", "nineteenth cent.")) == years(1800, 1900)
+  expect moment_of("mid-19th century") == years(1830, 1870)
+  expect moment_of("first half of the 19th century") == years(1800, 1850)
+  expect moment_of("late 1820s") == years(1825, 1829)
+  expect moment_of("early 1820") == years(1820, 1820)
+}
+
+test "months and days" {
+  expect moment_of(each("12 May 1901", "May 12, 1901", "12th May, 1901", "1901-05-12"))
+    == Range { earliest: 1901_05_12, latest: 1901_05_12 }
+  expect moment_of("Feb. 1904") == Range { earliest: 1904_02_01, latest: 1904_02_29 }
+}
+
+test "a vague date stays vague" {
+  expect date_of(each("about 1820", "c.1820", "c1820", "Circa 1820", "about May 1820"))
+    == Date { form: :around(years(1815, 1825)), is_approximate: true }
+  expect date_of("about 1820-25")
+    == Date { form: :period(years(1815, 1825), years(1820, 1830)), is_approximate: true }
+  expect date_of(each("by 1820", "before 1820"))
+    == Date { form: :limit(Range { latest: 1820_12_31 }) }
+  expect moment_of("after about 1820") == Range { earliest: 1815_01_01 }
+  expect moment_of("n.d.") == Range {}
+}
+
+test "a pair of dates is one moment or a period" {
+  expect date_of(
+    each(
+      "between 1820 and 1825",
+      "between 1820-25",
+      "1820/5",
+      "1820 or 1825",
+      "after 1820 and before 1825",
+    )
+  ) == Date { form: :around(years(1820, 1825)) }
+  expect date_of(each("1820–25", "from 1820 to 1825"))?.form
+    == :period(years(1820, 1820), years(1825, 1825))
+  expect date_of("until 1870-75")?.form == :until(years(1870, 1875))
+  expect date_of("since 1870")?.form == :since(years(1870, 1870))
+  expect moment_of("late 18th-early 19th century") == years(1760, 1840)
+}
+
+test "ancient dates" {
+  expect moment_of("500-450 BC") == years(-499, -449)
+  expect moment_of("5th or 4th century B.C.") == years(-499, -299)
+  expect moment_of("early 5th century BC") == years(-499, -459)
+  expect moment_of("30 BC-AD 14") == years(-29, 14)
+  expect moment_of("AD 50-70") == years(50, 70)
+}
+
+test "what isn't a date isn't guessed at" {
+  expect date_of(each("45", "221", "18200", "0000", "1825s", "19th", "1820x", "May", "May, 1901"))
+    is none
+  expect date_of(each("30 February 1901", "1901-13-01", "1850-1820", "1820-05", "between 1820"))
+    is none
+  expect date_of("99999999999999999999 BC") is none
+}
+
+table Piece | text: Str {
+  year      | "1820"
+  short     | "25"
+  decade    | "1830s"
+  ordinal   | "5th"
+  century   | "century"
+  about     | "about"
+  late      | "late"
+  before    | "before"
+  after     | "after"
+  between   | "between"
+  until     | "until"
+  either    | "or"
+  dash      | "-"
+  month     | "May"
+  bc        | "BC"
+  ad        | "AD"
+}
+
+test "a date that's read always allows some day" (pieces: List<Piece>) {
+  note = words.split(pieces.map(piece => piece.text).join(" "))
+  list = sample_phrases()
+  for start in 0..note.size {
+    if find_date(list, note, start, 4) is some(found) {
+      expect start < found.end <= note.size
+      expect not found.meaning.moment().is_empty()
+    }
+  }
+}
