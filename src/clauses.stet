@@ -1,0 +1,159 @@
+// Looks up a note's words in the phrase list, and divides the note into clauses.
+import ./catalog { Field, Span }
+import ./certainty { Certainty, weaker }
+import ./dates { Date }
+import ./phrases { Found, Meaning, Phrases }
+import ./words { Word }
+
+pub type Kind =
+  | phrase(Meaning)
+  | date(Date)
+  | unlisted  // a capitalized word that isn't in the phrase list, and may be part of a name
+  | initial
+  | question_mark
+  | hyphen  // with no space on either side
+  | comma
+  | open_bracket
+  | close_bracket
+  | semicolon
+  | full_stop
+  | unknown
+
+pub data Token { span: Span, kind: Kind }
+
+// The most that a clause with this token in it can be sure of.
+pub fn Token.certainty(self) -> Certainty {
+  claim if @kind is :phrase(:doubt(level)) { result == level }
+  claim if @kind is :question_mark { result == :possible }
+  claim if @kind is :unlisted | :initial | :unknown { result == :unconfirmed }
+
+  match @kind {
+    :phrase(:doubt(level)) => level
+    :question_mark => :possible
+    :unlisted | :initial | :unknown => :unconfirmed
+    :phrase(_) | :date(_) => :certain
+    :hyphen | :comma | :open_bracket | :close_bracket | :semicolon | :full_stop => :certain
+  }
+}
+
+pub data Clause {
+  span: Span,
+  tokens: List<Token>,
+  follows_semicolon: Bool,  // nothing but a semicolon separates it from the clause before
+}
+
+// No token of the clause is more doubtful than `level`.
+pub spec fn Clause.allows(self, level: Certainty) -> Bool {
+  every token in @tokens { level.strength <= token.certainty().strength }
+}
+
+// Doubt anywhere in a clause covers all of it, since there's no telling which part was meant.
+pub fn Clause.certainty(self) -> Certainty {
+  claim @allows(result)
+  claim result == :certain or @tokens.any(token => token.certainty() == result)
+
+  var level = Certainty.certain
+  for token in @tokens { level = weaker(level, token.certainty()) }
+  level
+}
+
+// Wording that doesn't make a statement, with the reason.
+pub data Unparsed { reason: Text }
+
+fn plain_kind(note: [Word], at: Size) -> Kind {
+  word = note[at]
+  is_tight = 0 < at < note.size - 1
+    and note[at - 1].span.end == word.span.start
+    and word.span.end == note[at + 1].span.start
+
+  match word.key {
+    "?" => :question_mark
+    "," => :comma
+    "(" | "[" => :open_bracket
+    ")" | "]" => :close_bracket
+    ";" => :semicolon
+    "." => if is_tight and note[at + 1].shape is :number { :unknown } else { :full_stop }
+    "-" if is_tight => :hyphen
+    else => if word.shape is :capitalized { :unlisted } else { :unknown }
+  }
+}
+
+fn is_initial(note: [Word], at: Size) -> Bool {
+  note[at].shape is :capitalized
+    and note[at].key.char_count() == 1
+    and note.get(at + 1) is some(next)
+    and next.key == "."
+}
+
+// Returns the longest reading of the words that begin at `at`.
+fn find_token(phrases: Phrases, note: [Word], at: Size, field: Field) -> Found<Kind> {
+  var best = Found { meaning: plain_kind(note, at), end: at + 1 }
+  if is_initial(note, at) { best = Found { meaning: Kind.initial, end: at + 2 } }
+  if phrases.find(note, at) is some(found) and found.end >= best.end {
+    best = Found { meaning: Kind.phrase(found.meaning), end: found.end }
+  }
+
+  if best.meaning is :phrase(:reference) {
+    is_numbered = note.get(best.end) is some(word) and word.shape is :number
+    if is_numbered { best.end += 1 } else { best.meaning = :unknown }
+  }
+
+  min_year_digits = if field is :date { 3 } else { 4 }
+  if dates.find_date(phrases, note, at, min_year_digits) is some(found) and found.end >= best.end {
+    best = Found { meaning: Kind.date(found.meaning), end: found.end }
+  }
+
+  best
+}
+
+fn Kind.can_end_clause(self) -> Bool {
+  match self {
+    :phrase(:doubt(_) | :relation(_) | :role(_) | :transfer(_, _)) => false
+    :phrase(:also | :alternative | :title | :particle | :filler) => false
+    :comma | :open_bracket | :hyphen => false
+    else => true
+  }
+}
+
+// A clause may end with no mark of its own: at the end of a line, or where the full stop of an
+// abbreviation also ends the sentence, as in "Orr & Co. Sold in 1900".
+fn starts_sentence(before: Kind, word_before: Word, kind: Kind, word: Word) -> Bool {
+  if not before.can_end_clause() or kind is :semicolon { return false }
+  if word.starts_line { return true }
+  if word_before.key != "." or word.shape is not :capitalized { return false }
+  if kind is :phrase(:suffix) { return false }
+  before is not :initial
+    or kind is not (:initial | :unlisted | :phrase(:party(_) | :place(_) | :particle))
+}
+
+pub fn split(phrases: Phrases, text: Str, field: Field) -> List<Clause> {
+  note = words.split(text)
+  var clauses = List<Clause>(), at: Size = 0
+  var is_open = false, follows_semicolon = false
+  while at < note.size {
+    found = find_token(phrases, note, at, field)
+    token = Token { span: note[at].span.through(note[found.end - 1].span), kind: found.meaning }
+    if is_open and clauses.last()?.tokens.last() is some(before) {
+      is_open = not starts_sentence(before.kind, note[at - 1], token.kind, note[at])
+    }
+
+    if token.kind is :semicolon | :full_stop {
+      follows_semicolon = is_open and token.kind is :semicolon
+      is_open = false
+    } else {
+      if not is_open {
+        clauses.push(Clause { span: token.span, tokens: [], follows_semicolon })
+      }
+
+      edit clause = clauses[clauses.size - 1]
+      clause.span.end = token.span.end
+      clause.tokens.push(token)
+      is_open = true
+      follows_semicolon = false
+    }
+
+    at = found.end
+  }
+
+  clauses
+}

@@ -1,0 +1,56 @@
+import ./samples { sample_phrases }
+
+// Joins the clauses with " ; " where a semicolon was, and with " | " at any other break.
+fn divided(text: Str) -> Text {
+  var shown = ""
+  for at, clause in split(sample_phrases(), text, :provenance) {
+    if at > 0 {
+      shown.add(if clause.follows_semicolon { " ; " } else { " | " })
+    }
+
+    shown.add(text[clause.span.start..clause.span.end])
+  }
+
+  shown
+}
+
+fn certainty_of(text: Str) -> Certainty { split(sample_phrases(), text, :maker)[0].certainty() }
+
+test "semicolons and full stops end clauses" {
+  expect divided(" Mary Hale;sold to Orr. Edith Vane. ") == "Mary Hale ; sold to Orr | Edith Vane"
+  expect divided(each("Hale;; Orr", "Hale.; Orr", "Hale;. Orr")) == "Hale | Orr"
+  expect divided(" . ; ") == ""
+}
+
+test "an abbreviation's full stop doesn't, unless a new sentence follows" {
+  note =
+    each("Mrs. A. J.-L. Hale, c. 1820", "attrib. Jan Steen", "Orr & Co. Ltd., lot 4", "1950.12")
+  expect divided(note) == note
+  expect divided("Orr & Co. Mary Hale") == "Orr & Co. | Mary Hale"
+  expect divided("Orr & Co.; sold to Hale") == "Orr & Co. ; sold to Hale"
+  expect divided("Henry V. Bought from Orr") == "Henry V. | Bought from Orr"
+}
+
+test "a line break ends a clause that could end there" {
+  expect divided("Mary Hale, London\nJohn Orr") == "Mary Hale, London | John Orr"
+  expect divided(each("Hale;\nsold to Orr", "Hale\n; sold to Orr")) == "Hale ; sold to Orr"
+  expect divided("possibly\nJohn Orr,\nLondon") == "possibly\nJohn Orr,\nLondon"
+}
+
+test "a clause is as doubtful as its most doubtful word" {
+  expect certainty_of("Jan Steen, Leiden, about 1660") == :certain
+  expect certainty_of("Purportedly Jan Steen") == :unconfirmed
+  expect certainty_of(each("Jan Steen (?)", "?Jan Steen", "probably Jan Steen, 1660?")) == :possible
+  expect certainty_of("formerly attributed to Jan Steen") == :rejected
+}
+
+test "only spaces, semicolons and full stops lie between clauses" (note: Text) {
+  var between = "", at = 0
+  for clause in split(sample_phrases(), note, :provenance) {
+    between.add(note[at..clause.span.start])
+    at = clause.span.end
+  }
+
+  between.add(note[at..])
+  expect between.chars.all(c => c.is_space() or c is ';' | '.')
+}
