@@ -1,0 +1,159 @@
+// Reduces a clause to the items that it mentions: names, places, dates and phrases.
+import unicode
+import ./catalog { Span }
+import ./clauses { Clause, Kind, Token, Unparsed }
+import ./dates { Date }
+import ./days { Range }
+import ./phrases { Meaning }
+import ./words
+
+pub data Life { born: Range, died: Range }
+
+// A listed name has the phrase list's spelling, and any other has the card's.
+pub data Name { text: Text, is_listed: Bool, life: Life? = none }
+
+pub fn Name.key(self) -> Text { words.key(@text) }
+
+// Two people with one name are told apart by their life dates, unless the name is listed.
+pub fn Name.is_same_as(self, other: Name) -> Bool {
+  lives_differ = @life is some(life) and other.life is some(other_life) and life != other_life
+  @key() == other.key() and (@is_listed or not lives_differ)
+}
+
+// A single capitalized word that isn't listed may not be a name at all.
+pub fn Name.is_one_unlisted_word(self) -> Bool {
+  not @is_listed and words.split(@text).count(word => word.shape is :capitalized) == 1
+}
+
+pub type Content = name(Name) | place(Name) | date(Date) | phrase(Meaning)
+
+pub data Item { span: Span, content: Content, follows_comma: Bool }
+
+// The reason to give for an item that a clause has no room for.
+pub fn Item.out_of_place(self, note: Str) -> Unparsed {
+  Unparsed { reason: "can't tell how \"{wording(note, @span)}\" fits in" }
+}
+
+// A stretch of the note, on one line.
+pub fn wording(note: Str, span: Span) -> Text {
+  unicode.words(note[span.start..span.end]).join(" ")
+}
+
+fn is_proper(kind: Kind) -> Bool {
+  kind is :unlisted | :initial | :phrase(:party(_) | :place(_))
+}
+
+fn is_listed_place_next(tokens: [Token]) -> Bool {
+  tokens.first_where(token => token.kind is not :phrase(:particle))?.kind
+    is some(:phrase(:place(_)))
+}
+
+// Returns how many tokens belong to the name that begins here, or 0. Words that stand together are
+// one name, so "Pupil of Jan Steen" is never taken for Jan Steen, even if "pupil of" isn't listed.
+fn name_size(tokens: [Token], and_joins: Bool) -> Size {
+  if tokens[0].kind is :phrase(:party(_)) and is_listed_place_next(tokens[1..]) { return 1 }
+  var size: Size = 0
+  for at, token in tokens {
+    if is_proper(token.kind) or (size > 0 and token.kind is :phrase(:suffix)) {
+      size = at + 1
+      continue
+    }
+
+    goes_on = match token.kind {
+      :phrase(:title | :particle) => true
+      :hyphen => size > 0
+      :phrase(:also) => size > 0 and and_joins
+      :comma => size > 0 and tokens.get(at + 1)?.kind is some(:phrase(:suffix))
+      else => false
+    }
+
+    if not goes_on { break }
+  }
+
+  size
+}
+
+fn name_or_place(note: Str, tokens: [Token]) -> Content {
+  if tokens is [only] and only.kind is :phrase(:party(text)) {
+    return :name(Name { text, is_listed: true })
+  }
+
+  significant = tokens.filter(token => token.kind is not :phrase(:particle))
+  if significant is [only] and only.kind is :phrase(:place(text)) {
+    return :place(Name { text, is_listed: true })
+  }
+
+  span = tokens[0].span.through(tokens[tokens.size - 1].span)
+  name = Name { text: wording(note, span), is_listed: false }
+  are_places = significant.all(token => token.kind is :phrase(:place(_) | :also))
+  if are_places { :place(name) } else { :name(name) }
+}
+
+// Leaves out fillers and words of doubt, which `Clause.certainty` accounts for. `and_joins` makes
+// "John and Mary Orr" one name.
+pub fn read_items(note: Str, clause: Clause, and_joins: Bool) -> List<Item> {
+  unknown = clause.tokens.filter(token => token.kind is :unknown)
+  if not unknown.is_empty() {
+    listed = unknown.map(token => "\"{wording(note, token.span)}\"").join(", ")
+    fail Unparsed { reason: "not in the phrase list, or not a date: {listed}" }
+  }
+
+  var items = List<Item>(), at: Size = 0, follows_comma = false, depth = 0
+  while at < clause.tokens.size {
+    token = clause.tokens[at]
+    size = name_size(clause.tokens[at..], and_joins)
+    taken = clause.tokens[at..at + max(size, 1)]
+    at += taken.size
+    content: Content = match token.kind {
+      _ if size > 0 => name_or_place(note, taken)
+      :date(date) => :date(date)
+      :phrase(:doubt(_) | :filler | :reference) | :question_mark => continue
+      :phrase(meaning) => :phrase(meaning)
+      :comma | :open_bracket | :close_bracket => {
+        if token.kind is :open_bracket { depth += 1 }
+        if token.kind is :close_bracket { depth -= 1 }
+        if depth < 0 { break }
+        follows_comma = true
+        continue
+      }
+      else => fail Unparsed { reason: "a hyphen joins things that aren't names" }
+    }
+
+    if depth > 0 and content is :date(Date { form: :period(born, died), .. }) {
+      if add_life(edit items, Life { born, died }) { continue }
+    }
+
+    items.push(Item {
+      span: token.span.through(taken[taken.size - 1].span),
+      content,
+      follows_comma,
+    })
+
+    follows_comma = false
+  }
+
+  if depth != 0 { fail Unparsed { reason: "its brackets don't match" } }
+  items
+}
+
+// A period in brackets straight after a name is a lifetime. Returns false if no name is there.
+fn add_life(edit items: List<Item>, life: Life) -> Bool {
+  edit last = items.last() else return false
+  if edit last.content is :name(name) and name.life is none {
+    name.life = life
+    return true
+  }
+
+  false
+}
+
+// Adds to the place that a clause gives, as in "Paris, France".
+pub fn add_place(edit place: Name?, part: Name) {
+  place = match place {
+    some(first) => Name {
+      text: "{first.text}, {part.text}",
+      is_listed: first.is_listed and part.is_listed,
+    }
+    none => part
+  }
+}
