@@ -1,5 +1,5 @@
 // Looks up a note's words in the phrase list, and divides the note into clauses.
-import ./catalog { Field, Span }
+import ./catalog { Field, Quote, Span }
 import ./certainty { Certainty, weaker }
 import ./dates { Date }
 import ./phrases { Found, Meaning, Phrases }
@@ -157,3 +157,6 @@ pub fn split(phrases: Phrases, text: Str, field: Field) -> List<Clause> {
 
   clauses
 }
+
+// A clause that wasn't understood.
+pub data Unread { quote: Quote, reason: Text }

@@ -1,6 +1,6 @@
 // Reduces a clause to the items that it mentions: names, places, dates and phrases.
 import unicode
-import ./catalog { Span }
+import ./catalog { Field, Span }
 import ./clauses { Clause, Kind, Token, Unparsed }
 import ./dates { Date }
 import ./days { Range }
@@ -157,3 +157,12 @@ pub fn add_place(edit place: Name?, part: Name) {
     none => part
   }
 }
+
+// A person or a body. Each unnamed one, such as "her son" or "a workshop", is known only by where
+// the card mentions it, so two of them are never taken for the same.
+pub type Party = named(Name) | unnamed(Unnamed)
+
+pub data Unnamed { description: Text, field: Field, span: Span }
+
+// A party's tie to another, as the "workshop" or the "son" of someone.
+pub data Relation { kind: Text, of: Party? }

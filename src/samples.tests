@@ -8,5 +8,3 @@ pub fn sample_phrases() -> Phrases {
     panic("{e.message}")
   }
 }
-
-test "the example phrase list is accepted" { _ = sample_phrases() }

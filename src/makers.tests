@@ -1,0 +1,67 @@
+import ./samples { sample_phrases }
+import ./days
+
+fn parsed(note: Str, field: Field = :maker) -> MakerClause {
+  read_clause(note, field, clauses.split(sample_phrases(), note, field)[0])
+}
+
+fn makers_in(note: Str) -> List<Text> {
+  parsed(note).makers.map(maker => {
+    var shown = match maker.party {
+      :named(name) => copy name.text
+      :unnamed(unnamed) => "({unnamed.description})"
+    }
+
+    if maker.role is some(role) { shown.add(" as {role}") }
+    shown
+  })
+}
+
+test "makers, with their place and date" {
+  clause = parsed("By Jan Steen (1626-1679), Paris, France, about 1660")
+  expect clause.makers.size == 1 and clause.place?.text == "Paris, France"
+  expect clause.dates.map(date => date.moment()) == [days.years(1655, 1665)]
+  expect makers_in("attributed to a workshop") == ["(a workshop)"]
+  expect makers_in("Designed by Ann Lee, cast by John Orr")
+    == ["Ann Lee as designer", "John Orr as founder"]
+  expect parsed("Jan Steen or Frans Hals").are_alternatives
+  expect not parsed("Jan Steen and Frans Hals").are_alternatives
+}
+
+test "a workshop's master isn't the maker" {
+  note = each("Workshop of Jan Steen", "Jan Steen, studio of", "Jan Steen (workshop)")
+  expect makers_in(note) == ["(workshop of Jan Steen)"]
+  expect parsed(note).makers[0].relation
+    == Relation { kind: "workshop", of: :named(Name { text: "Jan Steen", is_listed: true }) }
+  expect makers_in(each("circle of Jan Steen or Frans Hals", "Jan Steen or Frans Hals, circle of"))
+    == ["(circle of Jan Steen)", "(circle of Frans Hals)"]
+  expect makers_in("Jan Steen and workshop") == ["Jan Steen", "(workshop of Jan Steen)"]
+}
+
+test "after a name is a copy, and after a year is a date" {
+  expect makers_in("after Jan Steen, after 1700") == ["(copy of Jan Steen)"]
+  expect makers_in("Engraved by Ann Lee after Jan Steen") == ["Ann Lee as engraver"]
+  expect parsed("Ann Lee after Jan Steen").makers[0].relation?.kind == "copy"
+}
+
+test "a clause that can be read in two ways isn't read at all" {
+  note = each(
+    "Steen, Jan",
+    "Jan Steen or",
+    "or Frans Hals",
+    "workshop of",
+    "attributed",
+    "given to Jan Steen",
+    "Purportedly by Jan Steen",
+    "copy after workshop of Jan Steen",
+    "Jan Steen, follower of Jan Steen",
+    "workshop of Jan Steen, copy after",
+  )
+
+  expect parsed(note) fails Unparsed { .. }
+}
+
+test "the date column holds only dates" {
+  expect parsed("designed 880, cast 925", :date).dates.size == 2
+  expect parsed("Georgian", :date) fails Unparsed { reason: "can't tell how \"Georgian\" fits in" }
+}
