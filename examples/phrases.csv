@@ -233,8 +233,13 @@ ca,date-about,5
 before,date-before,
 by,date-before,
 no later than,date-before,
+not later than,date-before,
+not after,date-before,
+acquired by,date-before,
 after,date-after,
 no earlier than,date-after,
+not earlier than,date-after,
+not before,date-after,
 from,date-since,
 since,date-since,
 until,date-until,

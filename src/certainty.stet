@@ -1,8 +1,9 @@
 // How sure a card is of what it says.
 import json { Json }
 
-// `unconfirmed` means that no doubt was found, but that some wording isn't in the phrase list, and
-// so might be a word of doubt. `rejected` is for "formerly attributed to" and its like.
+// `unconfirmed` means that no doubt is written against the statement, but that other wording might
+// cast some, such as a word that isn't in the phrase list. `rejected` is for "formerly attributed
+// to" and its like.
 pub table Certainty | strength: Int {
   certain           | 5
   unconfirmed       | 4
@@ -23,3 +24,9 @@ pub fn weaker(a: Certainty, b: Certainty) -> Certainty {
 
 // The card itself expresses doubt.
 pub fn Certainty.is_doubtful(self) -> Bool { self is not (:certain | :unconfirmed) }
+
+// The doubt that stray wording casts on what's near it. It may not be about that at all, so it
+// never rejects it.
+pub fn Certainty.as_stray(self) -> Certainty {
+  if self is :rejected { :possible } else { self }
+}

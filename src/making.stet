@@ -1,0 +1,154 @@
+// Reads a card's maker note and date column as one event, the making.
+import ./catalog { Card, Field, Quote }
+import ./certainty { Certainty, weaker }
+import ./clauses { Clause, Unread }
+import ./dates { Date }
+import ./days { Range }
+import ./items { Name }
+import ./makers { Maker, MakerClause }
+import ./phrases { Phrases }
+
+// One thing that a clause says about the making.
+pub data Statement<T> { value: T, certainty: Certainty, quote: Quote }
+
+pub data Making {
+  makers: List<Statement<Maker>> = [],
+  places: List<Statement<Name>> = [],
+  dates: List<Statement<Date>> = [],
+  quotes: List<Quote> = [],  // every clause that was understood
+  unread: List<Unread> = [],
+}
+
+// The doubt that a clause casts on the rest of its note. Where it names makers, its words of doubt
+// are about them. `parsed` is none if the clause wasn't understood.
+fn stray_doubt(clause: Clause, parsed: MakerClause?) -> Certainty {
+  own = clause.certainty()
+  understood = parsed else return weaker(own.as_stray(), :unconfirmed)
+  if understood.makers.is_empty() { return own.as_stray() }
+  if own.is_doubtful() { :certain } else { own }
+}
+
+// "Attributed to" doubts who made a thing, and not when or where.
+fn certainty_apart_from_attribution(clause: Clause) -> Certainty {
+  var level = Certainty.certain
+  for token in clause.tokens {
+    if token.certainty() is not :attributed { level = weaker(level, token.certainty()) }
+  }
+
+  level
+}
+
+// The maker comes from one of the clauses, and is no surer than any word of it. To be certain, it
+// also needs every other clause to be certain, or to be about a rejected attribution.
+pub spec fn keeps_doubt(maker: Statement<Maker>, note: [Clause]) -> Bool {
+  (any clause in note {
+    clause.span.start == maker.quote.start
+      and clause.span.end == maker.quote.end
+      and clause.allows(maker.certainty)
+  })
+    and if maker.certainty == :certain {
+      every clause in note { clause.certainty() is :certain | :rejected }
+    }
+}
+
+pub spec fn Making.is_from(self, card: Card) -> Bool {
+  (every maker in @makers { maker.quote.is_from(card) })
+    and (every place in @places { place.quote.is_from(card) })
+    and (every date in @dates { date.quote.is_from(card) })
+    and (every quote in @quotes { quote.is_from(card) })
+    and every unread in @unread { unread.quote.is_from(card) }
+}
+
+// A maker with a rival is open to question, as in "Steen; possibly Hals". So is one who follows
+// "formerly attributed to", and might be more of the same list.
+fn limit_from_rivals(note: [Clause], at: Size) -> Certainty {
+  require at < note.size
+  claim if result == :certain {
+    every clause in note { clause.certainty() is :certain | :rejected }
+  }
+
+  has_rival = note.any(clause => clause.certainty() is not (:certain | :rejected))
+  follows_rejection = note[..at].any(clause => clause.certainty() is :rejected)
+  if has_rival or follows_rejection { :unconfirmed } else { :certain }
+}
+
+fn statements<T: Copy + Owned>(
+  values: [T],
+  certainty: Certainty,
+  quote: Quote,
+) -> List<Statement<T>> {
+  claim every statement in result {
+    statement.certainty == certainty and statement.quote == quote
+  }
+
+  values.map(value => Statement { value, certainty, quote })
+}
+
+fn read_note(card: Card, field: Field, note: [Clause]) -> Making {
+  claim result.is_from(card)
+  claim every maker in result.makers { keeps_doubt(maker, note) }
+
+  var making = Making {}, understood = List<MakerClause?>(), stray = Certainty.certain
+  for clause in note {
+    parsed: MakerClause? = makers.read_clause(card.note(field), field, clause) catch e {
+      making.unread.push(Unread { quote: card.quote(field, clause.span), reason: e.reason })
+      none
+    }
+
+    stray = weaker(stray, stray_doubt(clause, parsed))
+    understood.push(parsed)
+  }
+
+  for at, clause in note {
+    invariant every maker in making.makers { keeps_doubt(maker, note) }
+
+    parsed = understood[at] else continue
+    quote = card.quote(field, clause.span)
+    var of_makers = weaker(weaker(clause.certainty(), stray), limit_from_rivals(note, at))
+    if parsed.are_alternatives { of_makers = weaker(of_makers, :possible) }
+    making.makers.append(statements(parsed.makers, of_makers, quote))
+
+    // If the clause names no maker, then `stray` has all of its doubt.
+    of_the_rest = weaker(certainty_apart_from_attribution(clause), stray)
+    making.dates.append(statements(parsed.dates, of_the_rest, quote))
+    if parsed.place is some(place) {
+      making.places.append(statements([place], of_the_rest, quote))
+    }
+
+    making.quotes.push(quote)
+  }
+
+  making
+}
+
+pub fn read_making(phrases: Phrases, card: Card) -> Making {
+  claim result.is_from(card)
+  claim every maker in result.makers {
+    keeps_doubt(maker, clauses.split(phrases, card.maker, :maker))
+  }
+
+  var making = read_note(card, :maker, clauses.split(phrases, card.maker, :maker))
+  dated = read_note(card, :date, clauses.split(phrases, card.date, :date))
+  making.dates.extend(dated.dates)
+  making.quotes.extend(dated.quotes)
+  making.unread.extend(dated.unread)
+  making
+}
+
+// The dates that say something about when the object was made, which leaves out "n.d.".
+pub fn Making.dates_given(self) -> List<Statement<Date>> {
+  @dates.filter(date => date.certainty is not :rejected and date.value.moment() != Range {})
+}
+
+// Covers every date that's given, since one wording of an event is no reason to narrow another.
+pub fn Making.range(self) -> Range {
+  given = @dates_given()
+  var range = given.first()?.value.moment() else return Range {}
+  for date in given { range = range.joined_with(date.value.moment()) }
+  range
+}
+
+// The range covers each date, so it's as sure as the surest of them.
+pub fn Making.date_certainty(self) -> Certainty? {
+  @dates_given().max_by(date => date.certainty.strength)?.certainty
+}

@@ -1,0 +1,57 @@
+import ./days { years }
+import ./samples { sample_phrases }
+
+fn making_of(maker: Str, date: Str = "") -> Making {
+  read_making(sample_phrases(), Card { id: "1", maker, date })
+}
+
+fn certainties(maker: Str) -> List<Certainty> {
+  making_of(maker).makers.map(each => each.certainty)
+}
+
+test "an attribution keeps its doubt" {
+  expect certainties("Jan Steen") == [:certain]
+  expect certainties(each("attrib. Jan Steen", "Jan Steen (attributed to)")) == [:attributed]
+  expect certainties("Attributed to Jan Steen and Frans Hals") == [:attributed, :attributed]
+  expect certainties("Jan Steen or Frans Hals") == [:possible, :possible]
+  expect certainties("Jan Steen; formerly attributed to Frans Hals") == [:certain, :rejected]
+}
+
+test "a word of doubt that the list lacks doesn't leave a maker certain" {
+  note = each(
+    "Purportedly Jan Steen",
+    "Att. Jan Steen",
+    "Jan Steen. So they say",
+    "Jan Steen\nworkshop of",
+  )
+  expect not certainties(note).is_empty() and certainties(note).all(level => level == :unconfirmed)
+}
+
+test "doubt that strays into another clause isn't lost" {
+  expect certainties(each("Jan Steen; ?", "Jan Steen. Doubtful", "Jan Steen; not so"))
+    == [:possible]
+  expect certainties("Jan Steen; attributed, 1660") == [:attributed]
+  expect certainties("Possibly Jan Steen; Frans Hals") == [:possible, :unconfirmed]
+  expect certainties("Formerly attributed to Jan Steen; Frans Hals") == [:rejected, :unconfirmed]
+}
+
+test "an attribution doesn't put the date in doubt, but other doubt does" {
+  making = making_of("attributed to a workshop, about 1820")
+  expect making.range() == years(1815, 1825) and making.date_certainty() == :certain
+  expect making_of("attributed to a workshop, probably 1820").date_certainty() == :probable
+  expect making_of("Jan Steen", "1660?").date_certainty() == :possible
+  expect making_of("Jan Steen", "attributed to 1660").date_certainty() == :attributed
+}
+
+test "two dates for the making don't narrow each other" {
+  expect making_of("Jan Steen, 1660s", "1665-1675").range() == years(1660, 1675)
+  expect making_of("Jan Steen, 1660s", "n.d.").range() == years(1660, 1669)
+  expect making_of("Jan Steen", "not before 1660").range() == Range { earliest: 1660_01_01 }
+  expect making_of("Jan Steen").range() == Range {}
+}
+
+test "each clause is quoted, whether or not it's understood" {
+  making = making_of("Jan Steen; so they say", "1660")
+  expect making.quotes.map(quote => quote.text) == ["Jan Steen", "1660"]
+  expect making.unread.map(unread => unread.quote.text) == ["so they say"]
+}
