@@ -240,6 +240,7 @@ after,date-after,
 no earlier than,date-after,
 not earlier than,date-after,
 not before,date-after,
+at least,date-after,
 from,date-since,
 since,date-since,
 until,date-until,

@@ -1,0 +1,224 @@
+// Reads one clause of an ownership note.
+import ./clauses { Clause, Unparsed }
+import ./dates { Date }
+import ./days { Day, Range }
+import ./items { Item, Name, Party, Unnamed }
+import ./phrases { Direction, Method }
+
+pub data Mention {
+  party: Party,
+  kin: Text? = none,       // "son", for "her son"
+  is_maker: Bool = false,  // "the artist"
+  place: Name? = none,
+}
+
+pub data Written { range: Range = Range {}, is_approximate: Bool = false }
+
+// What one clause says. It has an owner, or words of transfer, or both.
+pub data Holding {
+  owner: Mention? = none,
+  has_transfer: Bool = false,
+  method: Method? = none,
+  giver: Mention? = none,
+  agent: Mention? = none,
+  place: Name? = none,  // of the transfer, where no party has been named yet
+  start: Written = Written {},
+  end: Written = Written {},
+}
+
+pub type OwnerClause = holding(Holding) | gap
+
+type Slot = owner | giver | agent
+
+table slot_for(direction: Direction) -> Slot {
+  :to          => :owner
+  :from or :by => :giver
+  :through     => :agent
+}
+
+fn Holding.mention(self, slot: Slot) -> edit Mention? {
+  match slot {
+    :owner => @owner
+    :giver => @giver
+    :agent => @agent
+  }
+}
+
+// A phrase of transfer that no party has followed yet. "His sale" is complete without one.
+data Awaited { slot: Slot, phrase: Item, is_optional: Bool }
+
+type Reader {
+  note: Str,
+  holding: Holding = Holding {},
+  awaited: Awaited? = none,
+  latest: Slot? = none,  // the last to be filled
+}
+
+fn Reader.stop_waiting(edit self) {
+  if @awaited.take() is some(awaited) and not awaited.is_optional {
+    fail awaited.phrase.out_of_place(@note)
+  }
+}
+
+fn Reader.add_method(edit self, item: Item, method: Method) {
+  if @holding.method is some(first) and first != method { fail item.out_of_place(@note) }
+  @holding.method = method
+  @holding.has_transfer = true
+}
+
+fn Reader.add_transfer(edit self, item: Item, direction: Direction, method: Method?) {
+  @stop_waiting()
+
+  // "Hale, sold at Christie's" says how she parted with it, which belongs in a clause of its own.
+  is_sale = direction is :through and method is not none
+  if @holding.owner is not none and (is_sale or direction is :by) { fail item.out_of_place(@note) }
+  if method is some(how) { @add_method(item, how) }
+  if direction is not :through { @holding.has_transfer = true }
+  @awaited = Awaited { slot: slot_for(direction), phrase: item, is_optional: is_sale }
+}
+
+// True if the next party has a place to go: after a phrase of transfer, or as the first one.
+fn Reader.has_room(self) -> Bool { @awaited is not none or @latest is none }
+
+fn Reader.add_mention(edit self, item: Item, take mention: Mention) {
+  slot = @awaited?.slot else :owner
+  if not @has_room() or @holding.mention(slot) is not none { fail item.out_of_place(@note) }
+  match slot {
+    :owner => @holding.owner = mention
+    :giver => @holding.giver = mention
+    :agent => @holding.agent = mention
+  }
+
+  @awaited = none
+  @latest = slot
+}
+
+fn Reader.unnamed(self, item: Item) -> Mention {
+  description = items.wording(@note, item.span)
+  Mention { party: :unnamed(Unnamed { description, field: :provenance, span: item.span }) }
+}
+
+fn Reader.add_name(edit self, item: Item, name: Name) {
+  is_one_word = name.is_one_unlisted_word()
+  if @has_room() {
+    // The capital of "Looted" may only be there because it begins the clause.
+    if is_one_word and @awaited is none {
+      fail Unparsed { reason: "\"{name.text}\" isn't in the phrase list, and may not be a name" }
+    }
+
+    return @add_mention(item, Mention { party: :named(name) })
+  }
+
+  edit last = @holding.mention(@latest else panic("a party was named")) else panic("it's filled")
+  awaits_name = last.kin is not none and last.party is :unnamed(_) and last.place is none
+  may_be_place = is_one_word and item.follows_comma
+  is_after_surname = last.party is :named(surname) and surname.is_one_unlisted_word()
+  if awaits_name and not may_be_place {
+    last.party = :named(name)
+  } else if may_be_place and not awaits_name and not is_after_surname and name.life is none {
+    items.add_place(edit last.place, name)
+  } else {
+    fail item.out_of_place(@note)
+  }
+}
+
+fn Reader.add_kin(edit self, item: Item, kin: Str) {
+  if @has_room() { return @add_mention(item, Mention { ..@unnamed(item), kin }) }
+  edit last = @holding.mention(@latest else panic("a party was named")) else panic("it's filled")
+  if last.kin is not none { fail item.out_of_place(@note) }
+  last.kin = kin
+}
+
+fn Reader.add_place(edit self, item: Item, place: Name) {
+  @stop_waiting()
+  if @latest is some(slot) and edit @holding.mention(slot) is some(last) {
+    items.add_place(edit last.place, place)
+  } else if @holding.has_transfer {
+    items.add_place(edit @holding.place, place)
+  } else {
+    fail item.out_of_place(@note)
+  }
+}
+
+fn Reader.read(edit self, item: Item) {
+  match item.content {
+    :name(name) => @add_name(item, name)
+    :place(place) => @add_place(item, place)
+    :date(_) => @stop_waiting()
+    :phrase(:transfer(direction, method)) => @add_transfer(item, direction, method)
+    :phrase(:method(method)) => {
+      @stop_waiting()
+      @add_method(item, method)
+    }
+    :phrase(:kin(kin)) => @add_kin(item, kin)
+    :phrase(:unnamed) => @add_mention(item, @unnamed(item))
+    :phrase(:the_maker) => @add_mention(item, Mention { ..@unnamed(item), is_maker: true })
+    :phrase(_) => fail item.out_of_place(@note)
+  }
+}
+
+fn set_bound(edit bound: Day?, day: Day?) {
+  if day is none { return }
+  if bound is not none { fail Unparsed { reason: "it gives two dates for one event" } }
+  bound = day
+}
+
+fn Written.add(edit self, range: Range, date: Date) {
+  set_bound(edit @range.earliest, range.earliest)
+  set_bound(edit @range.latest, range.latest)
+  if @range.is_empty() {
+    fail Unparsed { reason: "its dates leave no day for the event" }
+  }
+
+  if date.is_approximate { @is_approximate = true }
+}
+
+fn Holding.add_dates(edit self, given: [Date]) {
+  has_end = given.any(date => date.form is :until(_) | :period(_, _))
+  for date in given {
+    match date.form {
+      // With no words of transfer, "Hale, 1850" says only that she had it then.
+      :around(range) if not @has_transfer => {
+        @start.add(Range { latest: range.latest }, date)
+        if not has_end { @end.add(Range { earliest: range.earliest }, date) }
+      }
+      :around(range) | :limit(range) | :since(range) => @start.add(range, date)
+      :until(_) if @owner is none => fail Unparsed {
+        reason: "it ends an ownership, but names no owner",
+      }
+      :until(range) => @end.add(range, date)
+      :period(_, _) if @owner is none => @start.add(date.moment(), date)
+      :period(first, last) => {
+        @start.add(first, date)
+        @end.add(last, date)
+      }
+    }
+  }
+
+  if given.any(date => date.form is :around(range) and @end.range.is_before(range))
+      and not @has_transfer {
+    fail Unparsed { reason: "it has the owner holding it after parting with it" }
+  }
+}
+
+pub fn read_clause(note: Str, clause: Clause) -> OwnerClause {
+  found = items.read_items(note, clause, and_joins: true)
+  if clause.certainty() is :rejected { fail Unparsed { reason: "it says what didn't happen" } }
+  if found.any(item => item.content is :phrase(:gap)) {
+    other = found.first_where(item => item.content is not (:phrase(:gap) | :date(_) | :place(_)))
+    if other is some(item) { fail item.out_of_place(note) }
+    return :gap
+  }
+
+  var reader = Reader { note }
+  for item in found { reader.read(item) }
+  reader.stop_waiting()
+
+  var holding = take reader.holding
+  if not holding.has_transfer and (holding.owner is none or holding.agent is not none) {
+    fail Unparsed { reason: "it gives no clear owner or transfer" }
+  }
+
+  holding.add_dates(found.filter_map(item => if item.content is :date(date) { date } else { none }))
+  :holding(holding)
+}

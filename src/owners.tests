@@ -1,0 +1,87 @@
+import ./days { years }
+import ./samples { sample_phrases }
+
+fn parsed(note: Str) -> OwnerClause {
+  read_clause(note, clauses.split(sample_phrases(), note, :provenance)[0])
+}
+
+fn holding_in(note: Str) -> Holding {
+  :holding(holding) = parsed(note) else panic("it's a gap")
+  holding
+}
+
+fn shown(note: Str) -> Text {
+  holding = holding_in(note)
+  var parts = List<Text>()
+  if holding.method is some(method) { parts.push(method.name) }
+  for slot in Slot.all {
+    mention = holding.mention(slot) else continue
+    var part = match mention.party {
+      :named(name) => "{slot} {name.text}"
+      :unnamed(unnamed) => "{slot} ({unnamed.description})"
+    }
+
+    if mention.kin is some(kin) { part.add(" as {kin}") }
+    if mention.place is some(place) { part.add(" in {place.text}") }
+    parts.push(part)
+  }
+
+  parts.join(" | ")
+}
+
+test "who received it, from whom, and how" {
+  expect shown("Ann Lee, Leeds, England") == "owner Ann Lee in Leeds, England"
+  expect shown("thence by descent to her son") == "descent | owner (her son) as son"
+  expect shown(each("by descent to her son, Tom Lee", "Tom Lee, her son, by descent"))
+    == "descent | owner Tom Lee as son"
+  expect shown("Gift of Ann Lee, 1950") == "gift | giver Ann Lee"
+  expect shown(each("sold by Ann Lee to Agnew", "bought by Agnew from Ann Lee"))
+    == "sale | owner Agnew | giver Ann Lee"
+  expect shown("his sale, Christie's, London, 12 May 1901, lot 145, to John Orr")
+    == "sale | owner John Orr | agent Christie's in London"
+  expect holding_in("his sale, Paris, 1901").place?.text == "Paris"
+  expect parsed(each("whereabouts unknown, 1933-45", "[...]", "Stolen, Paris, 1940")) == :gap
+}
+
+test "a date says no more than its wording" {
+  ranges = [
+    ("sold to John Orr, 1850", years(1850, 1850), Range {}),
+    ("John Orr, 1850", Range { latest: 1850_12_31 }, Range { earliest: 1850_01_01 }),
+    ("John Orr, by 1850, until 1870", Range { latest: 1850_12_31 }, years(1870, 1870)),
+    ("John Orr, from 1850", years(1850, 1850), Range {}),
+    ("John Orr, 1850-70", years(1850, 1850), years(1870, 1870)),
+    ("bought by John Orr, after 1850, before 1860", years(1850, 1860), Range {}),
+    ("sold at Christie's, 1850-51", years(1850, 1851), Range {}),
+  ]
+
+  for (note, start, end) in ranges {
+    expect (holding_in(note).start.range, holding_in(note).end.range) == (start, end)
+  }
+
+  holding = holding_in("John Orr, by 1850, until about 1870")
+  expect holding.end.is_approximate and not holding.start.is_approximate
+}
+
+test "a clause that can be read in two ways isn't read at all" {
+  note = each(
+    "Looted, 1940",
+    "Mary Hale, John Orr",
+    "Mary Hale or John Orr",
+    "sold to Orr, John",
+    "Mary Hale, sold to John Orr",
+    "Mary Hale, sold at Christie's, 1900",
+    "Mary Hale, sold by her son, 1900",
+    "Mary Hale, at Eastwick Museum",
+    "gift of Mary Hale, sold to John Orr",
+    "by descent to her son, Leeds",
+    "not sold to John Orr",
+    "stolen from John Orr",
+    "sold to, 1900",
+    "sold to John Orr, 1900, 1910",
+    "sold to John Orr, after 1900, before 1890",
+    "John Orr, 1850, until 1840",
+    "London, 1900",
+  )
+
+  expect parsed(note) fails Unparsed { .. }
+}
