@@ -1,0 +1,174 @@
+// Reads an ownership note as a chain, and decides where it's linked and where it has gaps.
+import json { Json }
+import ./catalog { Card, Quote }
+import ./certainty { Certainty, weaker }
+import ./clauses { Clause, Unread }
+import ./days { Range }
+import ./owners { Holding, Mention }
+import ./phrases { Phrases }
+
+pub type Content = holding(Holding) | gap | unread(Text)
+
+// One clause of the note.
+pub data Entry { content: Content, certainty: Certainty, quote: Quote, follows_semicolon: Bool }
+
+// A full stop or a line break may have cut a sentence in two. So an entry takes on the doubt of
+// unparsed wording beside it, and isn't certain after what may be an abbreviation, as in "Prob.".
+fn doubt_from_neighbors(note: [Clause], contents: [Content], at: Size) -> Certainty {
+  var level = Certainty.certain
+  for other in [at - 1, at + 1] {
+    if not (0 <= other < note.size) or note[max(at, other)].follows_semicolon { continue }
+    if contents[other] is :unread(_) {
+      level = weaker(level, weaker(note[other].certainty().as_stray(), :unconfirmed))
+    }
+
+    if other < at and note[other].tokens.last()?.kind is some(:unlisted) {
+      level = weaker(level, :unconfirmed)
+    }
+  }
+
+  level
+}
+
+fn content_of(note: Str, clause: Clause) -> Content {
+  match owners.read_clause(note, clause) catch e { return :unread(e.reason) } {
+    :holding(holding) => :holding(holding)
+    :gap => :gap
+  }
+}
+
+pub fn read_entries(phrases: Phrases, card: Card) -> List<Entry> {
+  spec written = clauses.split(phrases, card.provenance, :provenance)
+  claim result.size == written.size
+  claim every at in 0..result.size {
+    result[at].quote.is_from(card)
+      and result[at].quote.start == written[at].span.start
+      and result[at].quote.end == written[at].span.end
+      and result[at].follows_semicolon == written[at].follows_semicolon
+      and written[at].allows(result[at].certainty)
+  }
+
+  note = clauses.split(phrases, card.provenance, :provenance)
+  contents = note.map(clause => content_of(card.provenance, clause))
+  List.filled_by(note.size, at => Entry {
+    content: contents[at],
+    certainty: weaker(note[at].certainty(), doubt_from_neighbors(note, contents, at)),
+    quote: card.quote(:provenance, note[at].span),
+    follows_semicolon: note[at].follows_semicolon,
+  })
+}
+
+pub table GapReason | text: Str {
+  nothing_recorded  | "no owner is recorded"
+  after_making      | "nothing links the first recorded owner to the making"
+  stated            | "the card says that there's a gap"
+  unparsed          | "wording that wasn't parsed may hide an owner"
+  no_receiver       | "the card doesn't say who received it"
+  dates_apart       | "one ownership ends before the next begins"
+  other_giver       | "it came from someone other than the last recorded owner"
+  no_transfer       | "no transfer is recorded"
+  sentence_break    | "the sentence ends, so the transfer may not have been direct"
+  owner_had_died    | "the last recorded owner had died by then"
+  no_successor      | "the last ownership ends, and no later one is recorded"
+}
+
+pub GapReason is Json
+
+pub fn is_same_party(a: Mention, b: Mention) -> Bool {
+  (a.is_maker and b.is_maker) or (a.party is :named(x) and b.party is :named(y) and x.is_same_as(y))
+}
+
+fn died_before(owner: Mention, range: Range) -> Bool {
+  owner.party is :named(name) and name.life is some(life) and life.died.is_before(range)
+}
+
+// Returns none if the card records that the object passed straight from one holding to the next.
+fn gap_between(earlier: Holding, later: Holding, follows_semicolon: Bool) -> GapReason? {
+  owner = earlier.owner else return :no_receiver
+  if earlier.end.range.is_before(later.start.range) { return :dates_apart }
+  if later.giver is some(giver) {
+    if not is_same_party(giver, owner) { return :other_giver }
+  } else {
+    if not later.has_transfer { return :no_transfer }
+    if not follows_semicolon { return :sentence_break }
+  }
+
+  follows_death = later.method is some(:descent | :inheritance | :bequest)
+  if not follows_death and died_before(owner, later.start.range) { return :owner_had_died }
+  none
+}
+
+// What SPEC.md asks of a link: the two holdings are neighbors on the card, the first has an owner,
+// no time is unaccounted for between them, and the card itself records the transfer.
+pub spec fn is_recorded_transfer(entries: [Entry], at: Int) -> Bool {
+  0 < at < entries.size
+    and entries[at - 1].content is :holding(earlier)
+    and entries[at].content is :holding(later)
+    and earlier.owner is some(owner)
+    and not (earlier.end.range.latest is some(ended)
+      and later.start.range.earliest is some(began)
+      and ended < began)
+    and match later.giver {
+      some(giver) => is_same_party(giver, owner)
+      none => later.has_transfer and entries[at].follows_semicolon
+    }
+}
+
+// Says why the entry at `at` isn't linked to the one before it, or returns none if it is.
+pub fn break_before(entries: [Entry], at: Size) -> GapReason? {
+  require at < entries.size
+  claim if result is none { is_recorded_transfer(entries, at) }
+  claim if is_recorded_transfer(entries, at) { result is none | some(:owner_had_died) }
+
+  if at == 0 { return :after_making }
+  match (entries[at - 1].content, entries[at].content) {
+    (:holding(earlier), :holding(later)) =>
+      gap_between(earlier, later, entries[at].follows_semicolon)
+    (:gap, _) | (_, :gap) => :stated
+    else => :unparsed
+  }
+}
+
+// `after` and `before` are the positions of the holdings on each side, if there are any.
+pub data Gap { reason: GapReason, after: Size?, before: Size? }
+
+fn reason_for_skipped(skipped: [Entry]) -> GapReason? {
+  if skipped.is_empty() { return none }
+  if skipped.any(entry => entry.content is :gap) { :stated } else { :unparsed }
+}
+
+// Returns each gap once, however many clauses it covers. `begins_at_making` says whether the first
+// holding goes back to the making.
+pub fn find_gaps(entries: [Entry], begins_at_making: Bool) -> List<Gap> {
+  // A holding that isn't linked to the one before it is never passed over in silence.
+  claim every at in 1..entries.size {
+    if entries[at].content is :holding(_) and not is_recorded_transfer(entries, at) {
+      result.any(gap => gap.before == at)
+    }
+  }
+
+  var gaps = List<Gap>(), after: Size? = none, skipped_from: Size = 0
+  for at, entry in entries {
+    if entry.content is not :holding(_) { continue }
+    found = reason_for_skipped(entries[skipped_from..at]) else break_before(entries, at)
+    if found is some(reason) and not (at == 0 and begins_at_making) {
+      gaps.push(Gap { reason, after, before: at })
+    }
+
+    after = at
+    skipped_from = at + 1
+  }
+
+  if gap_at_end(entries, skipped_from) is some(reason) {
+    gaps.push(Gap { reason, after, before: none })
+  }
+
+  gaps
+}
+
+fn gap_at_end(entries: [Entry], skipped_from: Size) -> GapReason? {
+  last = entries.last() else return :nothing_recorded
+  :holding(holding) = last.content else return reason_for_skipped(entries[skipped_from..])
+  if holding.owner is none { return :no_receiver }
+  if holding.end.range.latest is not none { :no_successor } else { none }
+}
