@@ -3,7 +3,7 @@ import ./catalog { Card, Quote }
 import ./certainty { Certainty, weaker }
 import ./days { Range }
 import ./making { Making }
-import ./owners { Mention }
+import ./owners { Holding, Mention }
 import ./phrases { Phrases }
 import ./provenance { Entry, Gap, is_recorded_transfer }
 import ./timeline { Narrowed, Point }
@@ -124,4 +124,30 @@ pub fn read_history(phrases: Phrases, card: Card) -> History {
   gaps = provenance.find_gaps(entries, begins_at_making(made, entries))
   points = List.filled_by(2 * entries.size + 1, point => point_for(made, entries, point))
   History { making: made, entries, gaps, dates: timeline.narrow(points), points }
+}
+
+pub fn History.holding(self, at: Size) -> read Holding? {
+  if @entries[at].content is :holding(holding) { holding } else { none }
+}
+
+// An event's id has the number of its clause, so that it stays the same if the phrase list grows.
+pub fn making_id(card: Card) -> Text { "{card.id}/making" }
+pub fn acquisition_id(card: Card, at: Size) -> Text { "{card.id}/acquisition/{at + 1}" }
+pub fn ownership_id(card: Card, at: Size) -> Text { "{card.id}/ownership/{at + 1}" }
+
+// The event that a point on the timeline belongs to.
+pub fn History.event_id(self, card: Card, occasion: Occasion) -> Text {
+  match occasion {
+    :making => making_id(card)
+    :start(at) if @holding(at)?.has_transfer == true => acquisition_id(card, at)
+    :start(at) | :end(at) => ownership_id(card, at)
+  }
+}
+
+// The wording that a point's date comes from.
+pub fn History.quotes_for(self, occasion: Occasion) -> List<Quote> {
+  match occasion {
+    :making => @making.dates_given().map(date => date.quote)
+    :start(at) | :end(at) => [@entries[at].quote]
+  }
 }

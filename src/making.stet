@@ -141,8 +141,8 @@ pub fn Making.dates_given(self) -> List<Statement<Date>> {
 }
 
 // Covers every date that's given, since one wording of an event is no reason to narrow another.
-pub fn Making.range(self) -> Range {
-  given = @dates_given()
+pub fn Making.range(self, only: Field? = none) -> Range {
+  given = @dates_given().filter(date => only is none or date.quote.field == only)
   var range = given.first()?.value.moment() else return Range {}
   for date in given { range = range.joined_with(date.value.moment()) }
   range

@@ -1,0 +1,126 @@
+// What a person should look at on a card: gaps, impossible sequences and unparsed wording.
+import json { Json }
+import ./catalog { Card, Field, Quote }
+import ./days { Day, Range }
+import ./history { History, Occasion }
+import ./items { Party }
+import ./provenance { Gap, GapReason }
+import ./timeline { Conflict }
+
+pub type Kind is Json = gap | impossible | unparsed
+
+pub data Finding is Json {
+  kind: Kind,
+  reason: GapReason? = none,
+  message: Text,
+  events: List<Text>,
+  quotes: List<Quote>,
+}
+
+fn gap_finding(card: Card, found: History, gap: Gap) -> Finding {
+  var events = List<Text>()
+  if gap.after is some(at) {
+    has_owner = found.holding(at)?.owner is not none
+    events.push(found.event_id(card, if has_owner { :end(at) } else { :start(at) }))
+  }
+
+  if gap.before is some(at) { events.push(found.event_id(card, :start(at))) }
+  end = gap.before.map(at => at + 1) else found.entries.size
+  quotes = found.entries[(gap.after else 0)..end].map(entry => entry.quote)
+  Finding { kind: :gap, reason: gap.reason, message: gap.reason.text, events, quotes }
+}
+
+fn describe(found: History, occasion: Occasion) -> Str {
+  match occasion {
+    :making => "the making"
+    :start(at) if found.holding(at)?.has_transfer == true => "an acquisition"
+    :start(_) => "the start of an ownership"
+    :end(_) => "the end of an ownership"
+  }
+}
+
+// Gives just the year if the range stops at the year's own edge, which is `month` and `edge`.
+fn bound_text(bound: Day?, month: Int, edge: Int) -> Text {
+  day = bound else panic("a conflict is between two known days")
+  year = days.year_of(day)
+  if day != days.day_of(year, month, edge) { return days.iso_text(day) }
+  if year > 0 { "{year}" } else { "{1 - year} BC" }
+}
+
+fn impossible(take message: Text, take events: List<Text>, take quotes: List<Quote>) -> Finding {
+  events.dedup()
+  quotes.dedup()
+  Finding { kind: :impossible, message, events, quotes }
+}
+
+fn conflict_finding(card: Card, found: History, conflict: Conflict) -> Finding {
+  earlier = history.occasion_at(conflict.earlier)
+  later = history.occasion_at(conflict.later)
+  earliest = bound_text(found.points[conflict.earlier].written.earliest, 1, 1)
+  latest = bound_text(found.points[conflict.later].written.latest, 12, 31)
+  impossible(
+    "{describe(found, later)} ({latest} at the latest) can't follow "
+      + "{describe(found, earlier)} ({earliest} at the earliest)",
+    [found.event_id(card, earlier), found.event_id(card, later)],
+    found.quotes_for(earlier) + found.quotes_for(later),
+  )
+}
+
+// Nobody makes or acquires a thing before they're born, or after they die.
+fn lifetime_finding(
+  card: Card,
+  found: History,
+  occasion: Occasion,
+  party: Party,
+  quote: Quote,
+) -> Finding? {
+  :named(name) = party else return none
+  life = try name.life
+  if not found.points[occasion.point()].written.is_apart_from(life.born.joined_with(life.died)) {
+    return none
+  }
+
+  impossible(
+    "{describe(found, occasion)} is outside the lifetime of {name.text}",
+    [found.event_id(card, occasion)],
+    [quote] + found.quotes_for(occasion),
+  )
+}
+
+fn disagreement_finding(card: Card, found: History) -> Finding? {
+  if not found.making.range(:maker).is_apart_from(found.making.range(:date)) { return none }
+  impossible(
+    "the maker note and the date column give different dates for the making",
+    [history.making_id(card)],
+    found.quotes_for(:making),
+  )
+}
+
+fn unparsed(quote: Quote, reason: Str) -> Finding {
+  Finding { kind: :unparsed, message: reason, events: [], quotes: [quote] }
+}
+
+pub fn findings_for(card: Card, found: History) -> List<Finding> {
+  var findings = found.making.unread.map(unread => unparsed(unread.quote, unread.reason))
+  for entry in found.entries {
+    if entry.content is :unread(reason) { findings.push(unparsed(entry.quote, reason)) }
+  }
+
+  if disagreement_finding(card, found) is some(finding) { findings.push(finding) }
+  for maker in found.making.makers {
+    if maker.certainty is :rejected { continue }
+    finding = lifetime_finding(card, found, :making, maker.value.party, maker.quote) else continue
+    findings.push(finding)
+  }
+
+  for at, entry in found.entries {
+    owner = found.holding(at)?.owner else continue
+    findings.push(lifetime_finding(card, found, :start(at), owner.party, entry.quote) else continue)
+  }
+
+  for conflict in timeline.find_conflicts(found.points) {
+    findings.push(conflict_finding(card, found, conflict))
+  }
+
+  findings + found.gaps.map(gap => gap_finding(card, found, gap))
+}
