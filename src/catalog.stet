@@ -5,7 +5,7 @@ import json { Json }
 // The columns that hold wording to be parsed.
 pub type Field is Json = maker | date | provenance
 
-pub data Card {
+pub data Card is Json {
   id: Text,
   maker: Text = "",
   date: Text = "",

@@ -1,0 +1,67 @@
+// The people and places that the events of all the cards link to.
+import json { Json }
+import ./days { Range }
+import ./items { Life, Name, Party, Unnamed }
+
+// A range as ISO 8601 dates. An unknown end is written as null.
+pub data Bounds { earliest: Text?, latest: Text? }
+
+pub Bounds is Json { writes_null = true }
+
+pub fn bounds(range: Range) -> Bounds {
+  Bounds { earliest: range.earliest.map(days.iso_text), latest: range.latest.map(days.iso_text) }
+}
+
+// A party has a name, or else a description, such as "her son".
+pub data PartyRecord is Json {
+  id: Text,
+  name: Text? = none,
+  description: Text? = none,
+  is_listed: Bool = false,
+  born: Bounds? = none,
+  died: Bounds? = none,
+}
+
+pub data PlaceRecord is Json { id: Text, name: Text, is_listed: Bool }
+
+type Identity = named(Text, Life?) | unnamed(card_id: Text, Unnamed)
+
+pub type Directory {
+  party_records: Map<Identity, PartyRecord> = Map(),
+  place_records: Map<Text, PlaceRecord> = Map(),
+}
+
+pub fn Directory.new() -> Directory { Directory {} }
+
+pub fn Directory.parties(self) -> List<PartyRecord> { @party_records.values() }
+
+pub fn Directory.places(self) -> List<PlaceRecord> { @place_records.values() }
+
+// Returns the party's id, and adds the party if it's new.
+pub fn Directory.party(edit self, card_id: Str, party: Party) -> Text {
+  id = "party/{@party_records.size + 1}"
+  match party {
+    :named(name) => {
+      identity = Identity.named(name.key(), if name.is_listed { none } else { name.life })
+      first = PartyRecord { id, name: name.text, is_listed: name.is_listed }
+      edit record = @party_records.get_or_insert(identity, first)
+      if record.born is none and name.life is some(life) {
+        record.born = bounds(life.born)
+        record.died = bounds(life.died)
+      }
+
+      record.id
+    }
+    :unnamed(unnamed) => {
+      first = PartyRecord { id, description: unnamed.description }
+      @party_records.get_or_insert(:unnamed(card_id, unnamed), first).id
+    }
+  }
+}
+
+// Returns the place's id, and adds the place if it's new.
+pub fn Directory.place(edit self, name: Name) -> Text {
+  id = "place/{@place_records.size + 1}"
+  first = PlaceRecord { id, name: name.text, is_listed: name.is_listed }
+  @place_records.get_or_insert(name.key(), first).id
+}

@@ -1,0 +1,259 @@
+// The linked records of one object, in the shape that they're written in. README.md describes it.
+import json { Json }
+import ./catalog { Card, Quote }
+import ./certainty { Certainty }
+import ./directory { Bounds, Directory, bounds }
+import ./findings { Finding }
+import ./history { History, Occasion }
+import ./items { Party }
+import ./makers { Maker }
+import ./making { Statement }
+import ./owners { Holding, Mention }
+import ./phrases { Method }
+import ./provenance { is_recorded_transfer }
+
+pub data DateRecord is Json {
+  range: Bounds,
+  as_written: Bounds,
+  is_approximate: Bool,
+  earliest_required_by: Text?,
+  latest_required_by: Text?,
+}
+
+pub data RelationRecord is Json { kind: Text, of: Text? }
+
+// A party's part in an event.
+pub data Part is Json {
+  party: Text,
+  role: Text? = none,
+  relation: RelationRecord? = none,
+  place: Text? = none,
+  certainty: Certainty,
+  quote: Quote,
+}
+
+pub data Location is Json { place: Text, certainty: Certainty, quote: Quote }
+
+pub data MakingEvent is Json {
+  id: Text,
+  makers: List<Part>,
+  places: List<Location>,
+  date: DateRecord,
+  date_certainty: Certainty?,
+  quotes: List<Quote>,
+}
+
+pub data Acquisition is Json {
+  id: Text,
+  certainty: Certainty,
+  method: Method?,
+  from: Part?,
+  to: Part?,
+  through: Part?,
+  place: Text?,
+  date: DateRecord,
+  quote: Quote,
+}
+
+pub data Ownership is Json {
+  id: Text,
+  certainty: Certainty,
+  owner: Part,
+  start: DateRecord,
+  end: DateRecord,
+  quote: Quote,
+}
+
+pub type Event = making(MakingEvent) | acquisition(Acquisition) | ownership(Ownership)
+
+pub Event is Json { tag = :member("type") }
+
+pub data ObjectRecord is Json { id: Text, card: Card, events: List<Event>, findings: List<Finding> }
+
+spec fn Event.quotes_card(self, card: Card) -> Bool {
+  match self {
+    :making(made) => not made.quotes.is_empty()
+      and (every quote in made.quotes { quote.is_from(card) })
+      and every maker in made.makers { maker.quote.is_from(card) }
+    :acquisition(acquired) => acquired.quote.is_from(card)
+    :ownership(owned) => owned.quote.is_from(card)
+  }
+}
+
+fn is_approximate(found: History, point: Size) -> Bool {
+  match history.occasion_at(point) {
+    :making => found.making.dates_given().any(date => date.value.is_approximate)
+    :start(at) => found.holding(at)?.start.is_approximate == true
+    :end(at) => found.holding(at)?.end.is_approximate == true
+  }
+}
+
+// A range that takes an end from an approximate date is approximate too.
+fn date_record(card: Card, found: History, occasion: Occasion) -> DateRecord {
+  point = occasion.point()
+  date = found.dates[point]
+  sources: [Size?; 3] = [point, date.earliest_from, date.latest_from]
+  DateRecord {
+    range: bounds(date.range),
+    as_written: bounds(found.points[point].written),
+    is_approximate: sources.any(source => source is some(at) and is_approximate(found, at)),
+    earliest_required_by: date.earliest_from.map(
+      at => found.event_id(card, history.occasion_at(at))
+    ),
+    latest_required_by: date.latest_from.map(at => found.event_id(card, history.occasion_at(at))),
+  }
+}
+
+fn maker_part(edit links: Directory, card: Card, maker: Statement<Maker>) -> Part {
+  claim result.certainty == maker.certainty and result.quote == maker.quote
+
+  party = links.party(card.id, maker.value.party)
+  relation = maker.value.relation.map(tie => {
+    RelationRecord { kind: tie.kind, of: tie.of.map(other => links.party(card.id, other)) }
+  })
+
+  Part { party, role: maker.value.role, relation, certainty: maker.certainty, quote: maker.quote }
+}
+
+fn making_event(edit links: Directory, card: Card, found: History) -> MakingEvent {
+  claim result.quotes == found.making.quotes and result.makers.size == found.making.makers.size
+  claim every at in 0..result.makers.size {
+    result.makers[at].certainty == found.making.makers[at].certainty
+      and result.makers[at].quote == found.making.makers[at].quote
+  }
+
+  made = found.making
+  var parts = List<Part>()
+  for maker in made.makers { parts.push(maker_part(edit links, card, maker)) }
+  MakingEvent {
+    id: history.making_id(card),
+    makers: parts,
+    places: made.places.map(place => {
+      Location { place: links.place(place.value), certainty: place.certainty, quote: place.quote }
+    }),
+    date: date_record(card, found, :making),
+    date_certainty: made.date_certainty(),
+    quotes: made.quotes,
+  }
+}
+
+fn part(
+  edit links: Directory,
+  card: Card,
+  mention: Mention,
+  certainty: Certainty,
+  quote: Quote,
+) -> Part {
+  claim result.certainty == certainty and result.quote == quote
+
+  Part {
+    party: links.party(card.id, mention.party),
+    relation: mention.kin.map(kind => RelationRecord { kind, of: none }),
+    place: mention.place.map(place => links.place(place)),
+    certainty,
+    quote,
+  }
+}
+
+// "Her son" is the son of the owner before, but only if nothing lies between them.
+fn owner_part(edit links: Directory, card: Card, found: History, at: Size, owner: Mention) -> Part {
+  var owned_by = part(edit links, card, owner, found.entries[at].certainty, found.entries[at].quote)
+  if edit owned_by.relation is some(relation)
+      and history.previous_owner(found.entries, at) is some(previous) {
+    relation.of = links.party(card.id, previous.owner.party)
+  }
+
+  owned_by
+}
+
+fn giver_part(
+  edit links: Directory,
+  card: Card,
+  found: History,
+  at: Size,
+  holding: Holding,
+) -> Part? {
+  require at < found.entries.size
+
+  // An object comes from someone only if its clause says so, or the card links it to the one
+  // before.
+  claim if result is some(giver) and holding.giver is none {
+    is_recorded_transfer(found.entries, at)
+      and giver.quote == found.entries[at - 1].quote
+      and giver.certainty.strength <= found.entries[at - 1].certainty.strength
+  }
+
+  entry = found.entries[at]
+  previous = history.previous_owner(found.entries, at)
+  if holding.giver is some(giver) {
+    // The earlier clause may have the life dates that say which of two namesakes this is.
+    party: Party = previous?.owner.party else giver.party
+    return part(edit links, card, Mention { ..giver, party }, entry.certainty, entry.quote)
+  }
+
+  before = try previous
+  part(edit links, card, Mention { ..before.owner, kin: none }, before.certainty, before.quote)
+}
+
+fn holding_events(edit links: Directory, card: Card, found: History, at: Size) -> List<Event> {
+  require at < found.entries.size
+  claim every event in result {
+    match event {
+      :acquisition(acquired) => acquired.quote == found.entries[at].quote
+        and acquired.certainty == found.entries[at].certainty
+      :ownership(owned) =>
+        owned.quote == found.entries[at].quote and owned.certainty == found.entries[at].certainty
+      :making(_) => false
+    }
+  }
+
+  holding = found.holding(at) else return []
+  certainty = found.entries[at].certainty
+  quote = found.entries[at].quote
+  from = giver_part(edit links, card, found, at, holding)
+  to = holding.owner.map(owner => owner_part(edit links, card, found, at, owner))
+  start = date_record(card, found, :start(at))
+
+  var events = List<Event>()
+  if holding.has_transfer {
+    events.push(:acquisition(Acquisition {
+      id: history.acquisition_id(card, at),
+      certainty,
+      method: holding.method,
+      from,
+      to,
+      through: holding.agent.map(agent => part(edit links, card, agent, certainty, quote)),
+      place: holding.place.map(place => links.place(place)),
+      date: start,
+      quote,
+    }))
+  }
+
+  if to is some(owner) {
+    end = date_record(card, found, :end(at))
+    events.push(:ownership(Ownership {
+      id: history.ownership_id(card, at),
+      certainty,
+      owner,
+      start,
+      end,
+      quote,
+    }))
+  }
+
+  events
+}
+
+pub fn remodel(edit links: Directory, list: phrases.Phrases, card: Card) -> ObjectRecord {
+  claim result.card == card
+  claim every event in result.events { event.quotes_card(card) }
+
+  found = history.read_history(list, card)
+  var events = List<Event>()
+  if not found.making.quotes.is_empty() {
+    events.push(:making(making_event(edit links, card, found)))
+  }
+
+  for at in 0..found.entries.size { events.append(holding_events(edit links, card, found, at)) }
+  ObjectRecord { id: card.id, card, events, findings: findings.findings_for(card, found) }
+}
