@@ -1,26 +1,87 @@
 // These tests run the real main on a simulated machine.
-import server/scenarios { CommandResult, run_command, write_file }
+import server/scenarios { CommandResult, check_all_or_nothing, read_file, run_command, write_file }
+import ./samples
+
+const example_cards: [u8] = embed "../examples/cards.csv"
+const example_report: [u8] = embed "../examples/report.txt"
+const command = "cards.csv --phrases phrases.csv --out out.json"
 
 fn with_tool(scene: fn()) {
-  files = [("cards.csv", "id,maker,provenance\n1,Jan Steen,\n")]
-  scenarios.run(main, autostart: false, files: files.map(x => (x.0, x.1.bytes)), scene)
+  files = [("cards.csv", example_cards), ("phrases.csv", samples.phrase_list)]
+  scenarios.run(main, autostart: false, files: files, scene)
 }
 
-test "the cards are counted" with scenarios {
+fn refused(message: Str, exit_code: u8 = 2) -> CommandResult {
+  CommandResult { exit_code, stderr: "histories: {message}\n" }
+}
+
+test "the example's report and records" with scenarios {
   with_tool(() => {
-    expect run_command("cards.csv") == CommandResult { stdout: "1 card\n" }
+    expect run_command(command)
+      == CommandResult { exit_code: 1, stdout: example_report.utf8_lossy() }
+    written = json.parse(read_file("out.json") else panic("the records are written"))
+    making = written.at("objects").item(0).at("events").item(0)
+    expect making.at("makers").item(0).at("certainty").text() == "attributed"
+    expect making.at("date").at("range").json() == `{"earliest":"1815-01-01","latest":"1822-12-31"}`
+    expect written.at("parties").item(1).at("name").text() == "Mary Hale"
+    expect written.at("places").item(0).at("name").text() == "London"
   })
 }
 
-test "a catalog that can't be read is named" with scenarios {
+test "gaps alone aren't a failure, and a card can't control the terminal" with scenarios {
   with_tool(() => {
-    expect run_command("x")
-      == CommandResult { exit_code: 2, stderr: "histories: \"x\": no such file or folder\n" }
+    write_file("cards.csv", "id,maker,provenance\n\"a\u{1b}[2J\nb\",,\n")
+    expect run_command(command) == CommandResult {
+      stdout: "a\u{fffd}[2J b\n  gap: no owner is recorded\n\n"
+        + "1 card, 0 events, 1 gap, 0 impossible sequences, 0 unparsed phrases\n",
+    }
+  })
+}
+
+test "an empty catalog gives empty records" with scenarios {
+  with_tool(() => {
+    write_file("cards.csv", "id,maker,provenance\n")
+    expect run_command(command).exit_code == 0
+    expect json.normalize(read_file("out.json") else "")
+      == `{"objects":[],"parties":[],"places":[]}`
+  })
+}
+
+test "input that can't be used is named, and nothing is written" with scenarios {
+  with_tool(() => {
+    expect run_command("x --phrases phrases.csv --out out.json")
+      == refused("\"x\": no such file or folder")
 
     write_file("cards.csv", "id\n")
-    expect run_command("cards.csv") == CommandResult {
-      exit_code: 2,
-      stderr: "histories: cards.csv: there's no \"maker\" column\n",
+    expect run_command(command) == refused("cards.csv: there's no \"maker\" column")
+
+    write_file("phrases.csv", "phrase,kind,value\nmaybe,dout,\n")
+    expect run_command(command) == refused("phrases.csv: line 2: \"dout\" isn't a kind of phrase")
+    expect read_file("out.json") is none
+  })
+}
+
+test "the records never replace an input" with scenarios {
+  with_tool(() => {
+    for input in ["cards.csv", "phrases.csv"] {
+      expect run_command("cards.csv --phrases phrases.csv --out ./{input}")
+        == refused("--out would overwrite {input}")
     }
+  })
+}
+
+test "records that can't be written are a failure" with scenarios {
+  with_tool(() => {
+    expect run_command("cards.csv --phrases phrases.csv --out nowhere/out.json")
+      == refused("\"nowhere/out.json\": no such file or folder", 3)
+  })
+}
+
+test "whatever fails, the records are the old ones or the new ones" with scenarios {
+  with_tool(() => {
+    write_file("cards.csv", "id,maker,provenance\n1,Jan Steen,the artist\n")
+    write_file("phrases.csv", "phrase,kind,value\nthe artist,maker,\n")
+    write_file("out.json", "old")
+    check_all_or_nothing(command)
   })
 }

@@ -1,6 +1,7 @@
 #!/bin/sh
 # Tests the output and exit codes of the built program, $PROGRAM. It runs in an empty folder.
 set -eu
+examples=$(dirname "$0")/../examples
 
 # Runs a command, saves what it prints in the files out and err, and checks its exit code.
 expect_exit() {
@@ -18,12 +19,16 @@ expect_text() {
   grep -qF -- "$2" "$1" || { echo "expected '$2' in $1, but got: $(cat "$1")"; exit 1; }
 }
 
-printf 'id,maker,provenance\n1,Jan Steen,\n' > cards.csv
-expect_exit 0 "$PROGRAM" cards.csv
-expect_text out '1 card'
+expect_exit 1 "$PROGRAM" "$examples/cards.csv" --phrases "$examples/phrases.csv" --out records.json
+diff "$examples/report.txt" out
+expect_text records.json '"text":"by descent to her son"'
 
-expect_exit 2 "$PROGRAM" missing
+expect_exit 2 "$PROGRAM" missing --phrases "$examples/phrases.csv" --out records.json
 expect_text err 'no such file or folder'
+
+printf 'id,maker,provenance\n1,D\374rer,\n' > latin1.csv
+expect_exit 2 "$PROGRAM" latin1.csv --phrases "$examples/phrases.csv" --out records.json
+expect_text err 'UTF-8'
 
 expect_exit 0 "$PROGRAM" --help
 expect_text out usage
