@@ -147,15 +147,10 @@ fn add_life(edit items: List<Item>, life: Life) -> Bool {
   false
 }
 
-// Adds to the place that a clause gives, as in "Paris, France".
-pub fn add_place(edit place: Name?, part: Name) {
-  place = match place {
-    some(first) => Name {
-      text: "{first.text}, {part.text}",
-      is_listed: first.is_listed and part.is_listed,
-    }
-    none => part
-  }
+// Adds the next part to a place, as in "Paris, France".
+pub fn joined_place(start: Name?, part: Name) -> Name {
+  first = start else return part
+  Name { text: "{first.text}, {part.text}", is_listed: first.is_listed and part.is_listed }
 }
 
 // A person or a body. Each unnamed one, such as "her son" or "a workshop", is known only by where

@@ -9,7 +9,7 @@ pub data Maker { party: Party, role: Text? = none, relation: Relation? = none }
 pub data MakerClause {
   makers: List<Maker> = [],
   are_alternatives: Bool = false,  // "Steen or Hals"
-  place: Name? = none,
+  places: List<Name> = [],
   dates: List<Date> = [],
 }
 
@@ -21,6 +21,7 @@ type Reader {
   unused_relation: Item? = none,  // no name has followed it yet
   connective: Item? = none,  // an "and" or an "or" that no maker has followed yet
   has_new_role: Bool = false,
+  is_after_place: Bool = false,
 }
 
 // In "workshop of Steen", the maker is someone with no name, and never Steen himself.
@@ -73,7 +74,10 @@ fn Reader.add_trailing_relation(edit self, item: Item, kind: Str) {
 fn Reader.read(edit self, item: Item) {
   match item.content {
     :name(name) => @add_name(item, name)
-    :place(place) => items.add_place(edit @found.place, place)
+    :place(place) => {
+      start = if @is_after_place { @found.places.pop() } else { none }
+      @found.places.push(items.joined_place(start, place))
+    }
     :date(date) => @found.dates.push(date)
     :phrase(:unnamed) if @unused_relation is none => {
       description = items.wording(@note, item.span)
@@ -95,6 +99,8 @@ fn Reader.read(edit self, item: Item) {
     :phrase(:transfer(:to, none)) => {}  // This is the "by" of "by Jan Steen".
     :phrase(_) => fail item.out_of_place(@note)
   }
+
+  @is_after_place = item.content is :place(_)
 }
 
 pub fn read_clause(note: Str, field: Field, clause: Clause) -> MakerClause {

@@ -19,7 +19,8 @@ fn makers_in(note: Str) -> List<Text> {
 
 test "makers, with their place and date" {
   clause = parsed("By Jan Steen (1626-1679), Paris, France, about 1660")
-  expect clause.makers.size == 1 and clause.place?.text == "Paris, France"
+  expect clause.makers.size == 1 and clause.places.map(place => place.text) == ["Paris, France"]
+  expect parsed("Jan Steen, Leiden and Frans Hals, Delft").places.size == 2
   expect clause.dates.map(date => date.moment()) == [days.years(1655, 1665)]
   expect makers_in("attributed to a workshop") == ["(a workshop)"]
   expect makers_in("Designed by Ann Lee, cast by John Orr")

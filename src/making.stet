@@ -28,11 +28,13 @@ fn stray_doubt(clause: Clause, parsed: MakerClause?) -> Certainty {
   if own.is_doubtful() { :certain } else { own }
 }
 
-// "Attributed to" doubts who made a thing, and not when or where.
-fn certainty_apart_from_attribution(clause: Clause) -> Certainty {
+// "Attributed to" doubts who made a thing and where, but not when, unless the date comes next.
+fn certainty_of_dates(clause: Clause) -> Certainty {
   var level = Certainty.certain
-  for token in clause.tokens {
-    if token.certainty() is not :attributed { level = weaker(level, token.certainty()) }
+  for at, token in clause.tokens {
+    if token.certainty() is not :attributed or clause.tokens.get(at + 1)?.kind is some(:date(_)) {
+      level = weaker(level, token.certainty())
+    }
   }
 
   level
@@ -60,7 +62,7 @@ pub spec fn Making.is_from(self, card: Card) -> Bool {
 }
 
 // A maker with a rival is open to question, as in "Steen; possibly Hals". So is one who follows
-// "formerly attributed to", and might be more of the same list.
+// "formerly attributed to" or "circle of", and might be more of the same list.
 fn limit_from_rivals(note: [Clause], at: Size) -> Certainty {
   require at < note.size
   claim if result == :certain {
@@ -68,8 +70,12 @@ fn limit_from_rivals(note: [Clause], at: Size) -> Certainty {
   }
 
   has_rival = note.any(clause => clause.certainty() is not (:certain | :rejected))
-  follows_rejection = note[..at].any(clause => clause.certainty() is :rejected)
-  if has_rival or follows_rejection { :unconfirmed } else { :certain }
+  may_continue_list = note[..at].any(clause => {
+    clause.certainty() is :rejected
+      or clause.tokens.any(token => token.kind is :phrase(:relation(_)))
+  })
+
+  if has_rival or may_continue_list { :unconfirmed } else { :certain }
 }
 
 fn statements<T: Copy + Owned>(
@@ -107,14 +113,10 @@ fn read_note(card: Card, field: Field, note: [Clause]) -> Making {
     var of_makers = weaker(weaker(clause.certainty(), stray), limit_from_rivals(note, at))
     if parsed.are_alternatives { of_makers = weaker(of_makers, :possible) }
     making.makers.append(statements(parsed.makers, of_makers, quote))
+    making.places.append(statements(parsed.places, of_makers, quote))
 
     // If the clause names no maker, then `stray` has all of its doubt.
-    of_the_rest = weaker(certainty_apart_from_attribution(clause), stray)
-    making.dates.append(statements(parsed.dates, of_the_rest, quote))
-    if parsed.place is some(place) {
-      making.places.append(statements([place], of_the_rest, quote))
-    }
-
+    making.dates.append(statements(parsed.dates, weaker(certainty_of_dates(clause), stray), quote))
     making.quotes.push(quote)
   }
 

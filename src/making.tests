@@ -11,6 +11,7 @@ fn certainties(maker: Str) -> List<Certainty> {
 
 test "an attribution keeps its doubt" {
   expect certainties("Jan Steen") == [:certain]
+  expect making_of("Attributed to a workshop in Delft").places[0].certainty == :attributed
   expect certainties(each("attrib. Jan Steen", "Jan Steen (attributed to)")) == [:attributed]
   expect certainties("Attributed to Jan Steen and Frans Hals") == [:attributed, :attributed]
   expect certainties("Jan Steen or Frans Hals") == [:possible, :possible]
@@ -31,6 +32,7 @@ test "doubt that strays into another clause isn't lost" {
   expect certainties(each("Jan Steen; ?", "Jan Steen. Doubtful", "Jan Steen; not so"))
     == [:possible]
   expect certainties("Jan Steen; attributed, 1660") == [:attributed]
+  expect certainties("Circle of Jan Steen; Frans Hals") == [:certain, :unconfirmed]
   expect certainties("Possibly Jan Steen; Frans Hals") == [:possible, :unconfirmed]
   expect certainties("Formerly attributed to Jan Steen; Frans Hals") == [:rejected, :unconfirmed]
 }
@@ -39,6 +41,7 @@ test "an attribution doesn't put the date in doubt, but other doubt does" {
   making = making_of("attributed to a workshop, about 1820")
   expect making.range() == years(1815, 1825) and making.date_certainty() == :certain
   expect making_of("attributed to a workshop, probably 1820").date_certainty() == :probable
+  expect making_of("Jan Steen, attributed to 1660").date_certainty() == :attributed
   expect making_of("Jan Steen", "1660?").date_certainty() == :possible
   expect making_of("Jan Steen", "attributed to 1660").date_certainty() == :attributed
 }

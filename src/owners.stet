@@ -116,7 +116,7 @@ fn Reader.add_name(edit self, item: Item, name: Name) {
   if awaits_name and not may_be_place {
     last.party = :named(name)
   } else if may_be_place and not awaits_name and not is_after_surname and name.life is none {
-    items.add_place(edit last.place, name)
+    last.place = items.joined_place(last.place, name)
   } else {
     fail item.out_of_place(@note)
   }
@@ -132,9 +132,9 @@ fn Reader.add_kin(edit self, item: Item, kin: Str) {
 fn Reader.add_place(edit self, item: Item, place: Name) {
   @stop_waiting()
   if @latest is some(slot) and edit @holding.mention(slot) is some(last) {
-    items.add_place(edit last.place, place)
+    last.place = items.joined_place(last.place, place)
   } else if @holding.has_transfer {
-    items.add_place(edit @holding.place, place)
+    @holding.place = items.joined_place(@holding.place, place)
   } else {
     fail item.out_of_place(@note)
   }
