@@ -5,18 +5,18 @@ import ./certainty { Certainty }
 import ./words { Word }
 
 // Descent may pass through heirs whom the card leaves out, so it isn't a single moment.
-pub table Method | is_one_step: Bool {
-  sale           | true
-  gift           | true
-  bequest        | true
-  inheritance    | true
-  descent        | false
-  commission     | true
-  exchange       | true
-  marriage       | true
-  seizure        | true
-  restitution    | true
-  transfer       | true
+pub table Method | is_one_step: Bool | follows_death: Bool {
+  sale           | true              | false
+  gift           | true              | false
+  bequest        | true              | true
+  inheritance    | true              | true
+  descent        | false             | true
+  commission     | true              | false
+  exchange       | true              | false
+  marriage       | true              | false
+  seizure        | true              | false
+  restitution    | true              | false
+  transfer       | true              | false
 }
 
 pub Method is Json

@@ -93,7 +93,7 @@ fn gap_between(earlier: Holding, later: Holding, follows_semicolon: Bool) -> Gap
     if not follows_semicolon { return :sentence_break }
   }
 
-  follows_death = later.method is some(:descent | :inheritance | :bequest)
+  follows_death = later.method?.follows_death == true
   if not follows_death and died_before(owner, later.start.range) { return :owner_had_died }
   none
 }

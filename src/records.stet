@@ -155,10 +155,12 @@ fn part(
   }
 }
 
-// "Her son" is the son of the owner before, but only if nothing lies between them.
+// An heir's kin is the owner before, if nothing lies between them. After any other transfer, as in
+// "seized by the state; restituted to her heirs", "her" may be someone else.
 fn owner_part(edit links: Directory, card: Card, found: History, at: Size, owner: Mention) -> Part {
   var owned_by = part(edit links, card, owner, found.entries[at].certainty, found.entries[at].quote)
-  if edit owned_by.relation is some(relation)
+  if found.holding(at)?.method?.follows_death == true
+      and edit owned_by.relation is some(relation)
       and history.previous_owner(found.entries, at) is some(previous) {
     relation.of = links.party(card.id, previous.owner.party)
   }

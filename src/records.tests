@@ -46,3 +46,8 @@ test "a workshop is linked to its master, who isn't the maker" {
     == [("party/1", Certainty.attributed)]
   expect made.makers[0].relation == RelationRecord { kind: "workshop", of: "party/2" }
 }
+
+test "only an heir is taken for the kin of the owner before" {
+  events = events_of("Mary Hale; seized by John Orr; restituted to her heirs")
+  expect acquisitions_in(events)[1].to?.relation == RelationRecord { kind: "heirs", of: none }
+}
