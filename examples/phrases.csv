@@ -116,6 +116,7 @@ at,through,
 sale,through,sale
 his sale,through,sale
 her sale,through,sale
+sold,through,sale
 sold at,through,sale
 sold through,through,sale
 bought at,through,sale
@@ -164,6 +165,7 @@ untraced,gap,
 lost,gap,
 missing,gap,
 stolen,gap,
+looted,gap,
 gap,gap,
 ...,gap,
 …,gap,
@@ -295,6 +297,10 @@ BCE,date-bc,
 AD,date-ad,
 A.D.,date-ad,
 CE,date-ad,
+b.,date-born,
+born,date-born,
+d.,date-died,
+died,date-died,
 n.d.,date-none,
 undated,date-none,
 date unknown,date-none,

@@ -10,7 +10,13 @@ pub type Form =
   | until(Range)
   | period(Range, Range)  // "1820-1830"
 
-pub data Date { form: Form, is_approximate: Bool = false }
+pub type LifeEvent = birth | death
+
+pub data Date {
+  form: Form,
+  is_approximate: Bool = false,
+  marks: LifeEvent? = none,  // "d. 1860" is about a person, and not about the object
+}
 
 // When a single event, such as the making, happened.
 pub fn Date.moment(self) -> Range {
@@ -221,6 +227,12 @@ pub fn find_date(
   var cursor = Cursor { phrases, note, at: start }
   if cursor.accept(meaning => meaning is :undated) is not none {
     return Found { meaning: Date { form: :limit(Range {}) }, end: cursor.at }
+  }
+
+  if cursor.accept(meaning => meaning is :born | :died) is some(word) {
+    form = form_of(none, try (try cursor.term()).range(min_year_digits))
+    marks: LifeEvent = if word is :born { :birth } else { :death }
+    return Found { meaning: Date { form, marks }, end: cursor.at }
   }
 
   lead = cursor.accept(meaning => meaning is :since | :until | :between)

@@ -119,8 +119,11 @@ pub fn read_items(note: Str, clause: Clause, and_joins: Bool) -> List<Item> {
       else => fail Unparsed { reason: "a hyphen joins things that aren't names" }
     }
 
-    if depth > 0 and content is :date(Date { form: :period(born, died), .. }) {
-      if add_life(edit items, Life { born, died }) { continue }
+    if content is :date(date) and life_in(date, depth > 0) is some(life) {
+      if add_life(edit items, life) { continue }
+      if date.marks is not none {
+        fail Unparsed { reason: "can't tell whose life date it gives" }
+      }
     }
 
     items.push(Item {
@@ -136,7 +139,16 @@ pub fn read_items(note: Str, clause: Clause, and_joins: Bool) -> List<Item> {
   items
 }
 
-// A period in brackets straight after a name is a lifetime. Returns false if no name is there.
+fn life_in(date: Date, is_in_brackets: Bool) -> Life? {
+  match (date.marks, date.form) {
+    (some(:birth), _) => Life { born: date.moment(), died: Range {} }
+    (some(:death), _) => Life { born: Range {}, died: date.moment() }
+    (none, :period(born, died)) if is_in_brackets => Life { born, died }
+    else => none
+  }
+}
+
+// Life dates come straight after a name. Returns false if no name is there.
 fn add_life(edit items: List<Item>, life: Life) -> Bool {
   edit last = items.last() else return false
   if edit last.content is :name(name) and name.life is none {

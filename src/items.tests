@@ -44,6 +44,14 @@ test "a period in brackets after a name is a lifetime" {
   expect shown("Ann Lee, Bath (1790-1860)") == "<Ann Lee> @Bath date"
 }
 
+test "a date of birth or death belongs to the name before it" {
+  life = Life { born: Range {}, died: days.years(1860, 1860) }
+  expect items_of(each("Ann Lee (d. 1860)", "Ann Lee, died 1860")).map(item => item.content)
+    == [Content.name(Name { text: "Ann Lee", is_listed: false, life })]
+  expect shown("her son (b. 1820)") == "can't tell whose life date it gives"
+  expect shown("B. D. Lee, 1860") == "<B. D. Lee> date"
+}
+
 test "what isn't understood is named" {
   expect shown("swapped for 40 guineas")
     == `not in the phrase list, or not a date: "swapped", "for", "40", "guineas"`

@@ -101,7 +101,7 @@ fn Reader.unnamed(self, item: Item) -> Mention {
 fn Reader.add_name(edit self, item: Item, name: Name) {
   is_one_word = name.is_one_unlisted_word()
   if @has_room() {
-    // The capital of "Looted" may only be there because it begins the clause.
+    // The capital of "Pawned" may only be there because it begins the clause.
     if is_one_word and @awaited is none {
       fail Unparsed { reason: "\"{name.text}\" isn't in the phrase list, and may not be a name" }
     }

@@ -64,7 +64,7 @@ test "a date says no more than its wording" {
 
 test "a clause that can be read in two ways isn't read at all" {
   note = each(
-    "Looted, 1940",
+    "Pawned, 1940",
     "Mary Hale, John Orr",
     "Mary Hale or John Orr",
     "sold to Orr, John",

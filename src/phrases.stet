@@ -65,6 +65,8 @@ pub type DateMeaning =
   | bc
   | ad
   | undated
+  | born
+  | died
 
 // A phrase may have one meaning of each sort, as in "after Steen" and "after 1820". The first words
 // of a longer phrase have an entry too, which may have neither.
@@ -212,6 +214,8 @@ table plain_date_meaning(kind: Str) -> DateMeaning? {
   "date-century" => :century
   "date-bc"      => :bc
   "date-ad"      => :ad
+  "date-born"    => :born
+  "date-died"    => :died
   "date-none"    => :undated
   else           => none
 }
