@@ -39,7 +39,7 @@ pub fn Token.certainty(self) -> Certainty {
 pub data Clause {
   span: Span,
   tokens: List<Token>,
-  follows_semicolon: Bool,  // nothing but a semicolon separates it from the clause before
+  follows_semicolon: Bool,  // or a comma that does a semicolon's job, and nothing else
 }
 
 // No token of the clause is more doubtful than `level`.
@@ -155,7 +155,57 @@ pub fn split(phrases: Phrases, text: Str, field: Field) -> List<Clause> {
     at = found.end
   }
 
-  clauses
+  if field is :provenance { clauses.flat_map(split_at_new_owners) } else { clauses }
+}
+
+fn names_owner(tokens: [Token]) -> Bool {
+  tokens.any(token => token.kind is :phrase(:transfer(:to, _)))
+    or (not tokens.any(token => token.kind is :phrase(:transfer(_, _)))
+      and tokens.any(
+        token => token.kind is :unlisted | :phrase(:party(_) | :kin(_) | :unnamed | :the_maker)
+      ))
+}
+
+// True for "by descent to" and "and sold to". Without the "and", a phrase such as "bought by" may
+// only be saying more about the same transfer.
+fn begins_transfer(tokens: [Token]) -> Bool {
+  var rest = List<Kind>()
+  for token in tokens {
+    if token.kind is not :phrase(:filler | :doubt(_)) { rest.push(token.kind) }
+    if rest.size == 3 { break }
+  }
+
+  match rest {
+    [:phrase(:method(_)), :phrase(:transfer(:to, _)), ..] => true
+    [:phrase(:also), :phrase(:method(_)), :phrase(:transfer(:to, _))] => true
+    [:phrase(:also), :phrase(:transfer(:to, some(_))), ..] => true
+    else => false
+  }
+}
+
+// Divides "Hale, by descent to her son" at its comma. Doubt may be meant for both parts, so each
+// keeps all of the clause's words of doubt.
+fn split_at_new_owners(clause: Clause) -> List<Clause> {
+  doubts = clause.tokens.filter(token => token.certainty().is_doubtful())
+  var parts = List<Clause>(), start: Size = 0
+  for end in 1..=clause.tokens.size {
+    tokens = clause.tokens[start..end]
+    is_last = end == clause.tokens.size
+    if not is_last {
+      if clause.tokens[end].kind is not :comma { continue }
+      if not (begins_transfer(clause.tokens[end + 1..]) and names_owner(tokens)) { continue }
+    }
+
+    parts.push(Clause {
+      span: tokens[0].span.through(tokens[tokens.size - 1].span),
+      tokens: doubts.filter(doubt => not tokens.has(doubt)) + tokens,
+      follows_semicolon: start > 0 or clause.follows_semicolon,
+    })
+
+    start = end + 1
+  }
+
+  parts
 }
 
 // A clause that wasn't understood.

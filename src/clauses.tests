@@ -37,6 +37,19 @@ test "a line break ends a clause that could end there" {
   expect divided("possibly\nJohn Orr,\nLondon") == "possibly\nJohn Orr,\nLondon"
 }
 
+test "a comma ends a clause where a new owner clearly follows" {
+  expect divided("Mary Hale, about 1820, and by descent to her son, and sold to Orr")
+    == "Mary Hale, about 1820 ; and by descent to her son ; and sold to Orr"
+  expect divided("Mary Hale, thence by descent to her son")
+    == "Mary Hale ; thence by descent to her son"
+
+  note = each("Eastwick Museum, bought by John Orr", "from Mary Hale, by descent to her son")
+  expect divided(note) == note
+  expect split(sample_phrases(), "possibly Mary Hale, by descent to her son", :provenance)
+      .map(clause => clause.certainty())
+    == [Certainty.possible, :possible]
+}
+
 test "a clause is as doubtful as its most doubtful word" {
   expect certainty_of("Jan Steen, Leiden, about 1660") == :certain
   expect certainty_of("Purportedly Jan Steen") == :unconfirmed
@@ -44,7 +57,7 @@ test "a clause is as doubtful as its most doubtful word" {
   expect certainty_of("formerly attributed to Jan Steen") == :rejected
 }
 
-test "only spaces, semicolons and full stops lie between clauses" (note: Text) {
+test "only spaces and dividing marks lie between clauses" (note: Text) {
   var between = "", at = 0
   for clause in split(sample_phrases(), note, :provenance) {
     between.add(note[at..clause.span.start])
@@ -52,5 +65,5 @@ test "only spaces, semicolons and full stops lie between clauses" (note: Text) {
   }
 
   between.add(note[at..])
-  expect between.chars.all(c => c.is_space() or c is ';' | '.')
+  expect between.chars.all(c => c.is_space() or c is ';' | '.' | ',')
 }

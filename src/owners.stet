@@ -211,7 +211,10 @@ pub fn read_clause(note: Str, clause: Clause) -> OwnerClause {
   }
 
   var reader = Reader { note }
-  for item in found { reader.read(item) }
+  for at, item in found {
+    if at > 0 or item.content is not :phrase(:also) { reader.read(item) }
+  }
+
   reader.stop_waiting()
 
   var holding = take reader.holding

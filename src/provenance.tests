@@ -11,6 +11,7 @@ fn gaps_in(provenance: Str) -> List<GapReason> {
 test "a recorded transfer leaves no gap" {
   note = each(
     "Mary Hale; by descent to her son; sold to John Orr",
+    "Mary Hale, about 1820, and by descent to her son",
     "Mary Hale, until 1870; sold to John Orr, about 1872",
     "Ann Lee (1790-1860). Bought from Ann Lee by John Orr",
     "Ann Lee (1790-1860); bequeathed to John Orr, 1861",
@@ -53,5 +54,6 @@ test "doubt crosses a full stop that may not end a sentence, but not a semicolon
   expect entries_of("Mary Hale. This is doubtful")[0].certainty == :possible
   expect entries_of("Presum. Mary Hale")[1].certainty == :unconfirmed
   expect entries_of("possibly sold to Lt. John Orr")[1].certainty == :unconfirmed
+  expect entries_of("Mary Hale?, by descent to Lt. John Orr")[2].certainty == :unconfirmed
   expect entries_of("Mary Hale; possibly pawned")[0].certainty == :certain
 }
