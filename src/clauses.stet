@@ -93,6 +93,12 @@ fn find_token(phrases: Phrases, note: [Word], at: Size, field: Field) -> Found<K
     best = Found { meaning: Kind.phrase(found.meaning), end: found.end }
   }
 
+  // A particle with a capital may be a surname, as in "Ann Le".
+  follows_name = at > 0 and note[at - 1].shape is :capitalized
+  if best.meaning is :phrase(:particle) and follows_name and note[at].shape is :capitalized {
+    best.meaning = :unlisted
+  }
+
   if best.meaning is :phrase(:reference) {
     is_numbered = note.get(best.end) is some(word) and word.shape is :number
     if is_numbered { best.end += 1 } else { best.meaning = :unknown }

@@ -34,6 +34,7 @@ test "an abbreviation's full stop doesn't, unless a new sentence follows" {
 test "a line break ends a clause that could end there" {
   expect divided("Mary Hale, London\nJohn Orr") == "Mary Hale, London | John Orr"
   expect divided(each("Hale;\nsold to Orr", "Hale\n; sold to Orr")) == "Hale ; sold to Orr"
+  expect divided("Ann Le\nsold to Orr") == "Ann Le | sold to Orr"
   expect divided("possibly\nJohn Orr,\nLondon") == "possibly\nJohn Orr,\nLondon"
 }
 

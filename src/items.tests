@@ -31,6 +31,7 @@ test "words that stand together are one name" {
     "John and Mary Orr, Jr.",
     "Orr & Co.",
     "May Morris",
+    "Ann Le",
   )
 
   expect shown(name) == "<{name}>"

@@ -51,3 +51,144 @@ test "only an heir is taken for the kin of the owner before" {
   events = events_of("Mary Hale; seized by John Orr; restituted to her heirs")
   expect acquisitions_in(events)[1].to?.relation == RelationRecord { kind: "heirs", of: none }
 }
+
+// The tests below make up what really happened, write a card about it as a cataloguer might, and
+// check the records against the truth.
+
+type YearsLater = Int where 0 <= it <= 12
+type Blur = Int where -5 <= it <= 5
+type Dating = undated | exact | about(Blur) | decade | by(YearsLater) | after(YearsLater)
+
+fn Dating.wording(self, year: Int) -> Text {
+  match self {
+    :undated => ""
+    :exact => ", {year}"
+    :about(error) => ", about {year + error}"
+    :decade => ", {year - year % 10}s"
+    :by(later) => ", by {year + later}"
+    :after(earlier) => ", after {year - earlier}"
+  }
+}
+
+// How the card gets from one recorded owner to the next. In all but the first, it has lost one.
+table Joint | wording: Str {
+  direct    | "; "
+  full_stop | ". "
+  new_line  | "\n"
+  stated    | "; whereabouts unknown; "
+  unparsed  | "; pawned for a while; "
+  auction   | "; sold at Christie's; "
+}
+
+data Sale { years_later: YearsLater, dating: Dating, joint: Joint, is_rumor: Bool }
+
+fn Bounds.has_year(self, year: Int) -> Bool {
+  (@earliest else "0000") <= "{year}-06-30" <= (@latest else "9999")
+}
+
+fn owner_name(at: Int) -> Text { "Ann L" + "e".repeat(at + 1) }
+
+test "the records never contradict what really happened" (made: Dating, sales: List<Sale>) {
+  var provenance = "", true_years: List<Int> = [1700]
+  for at, sale in sales {
+    year = true_years[at] + sale.years_later
+    true_years.push(year)
+    if at > 0 { provenance.add(sale.joint.wording) }
+    if sale.is_rumor { provenance.add("possibly ") }
+    provenance.add("sold to {owner_name(at)}{sale.dating.wording(year)}")
+  }
+
+  var links = Directory()
+  card = Card { id: "7", maker: "Jan Steen{made.wording(1700)}", provenance }
+  object = remodel(edit links, sample_phrases(), card)
+  names = Map.of(links.parties(), party => (party.id, party.name else ""))
+  expect not object.findings.any(finding => finding.kind is :impossible)
+  expect object.events[0] is :making(making) and making.date.range.has_year(1700)
+
+  acquisitions = acquisitions_in(object.events).filter(acquired => acquired.to is not none)
+  ownerships =
+    object.events.filter_map(event => if event is :ownership(owned) { owned } else { none })
+  expect acquisitions.size == sales.size and ownerships.size == sales.size
+  for at, sale in sales {
+    acquired = acquisitions[at]
+    is_linked = at > 0 and sale.joint is :direct
+    expect acquired.certainty.is_doubtful() == sale.is_rumor
+    expect acquired.date.range.has_year(true_years[at + 1])
+    expect (acquired.from is not none) == is_linked
+    expect object.findings.any(finding => finding.events.last() == acquired.id) == not is_linked
+    if acquired.from is some(giver) {
+      expect names[giver.party] == owner_name(at - 1)
+      expect giver.certainty.is_doubtful() == (sale.is_rumor or sales[at - 1].is_rumor)
+    }
+
+    // Where the card has lost an owner, the one before may have parted with it at once.
+    if at > 0 {
+      expect ownerships[at - 1].end.range.has_year(true_years[if is_linked { at + 1 } else { at }])
+    }
+  }
+}
+
+table Fragment | wording: Str {
+  person       | "Mary Hale"
+  painter      | "Jan Steen"
+  stranger     | "Zoë"
+  place        | "London"
+  sold_to      | "sold to"
+  gift_of      | "gift of"
+  descent      | "by descent"
+  to           | "to"
+  auction      | "his sale"
+  son          | "her son"
+  workshop     | "workshop of"
+  also         | "and"
+  either       | "or"
+  possibly     | "possibly"
+  question     | "?"
+  lost         | "lost"
+  early_year   | "1820"
+  late_year    | "until 1900"
+  period       | "1790-1860"
+  death        | "d. 1800"
+  comma        | ","
+  semicolon    | ";"
+  full_stop    | "."
+  new_line     | "\n"
+  open         | "("
+  close        | ")"
+  nonsense     | "pawned"
+}
+
+fn quotes_in(event: Event) -> List<Quote> {
+  match event {
+    :making(made) => made.quotes
+    :acquisition(acquired) => [acquired.quote]
+    :ownership(owned) => [owned.quote]
+  }
+}
+
+test "every word of any card is quoted by an event or a finding" (
+  maker: List<Fragment>,
+  provenance: List<Fragment>,
+) {
+  card = Card {
+    id: "7",
+    maker: maker.map(fragment => fragment.wording).join(" "),
+    provenance: provenance.map(fragment => fragment.wording).join(" "),
+  }
+
+  var links = Directory()
+  object = remodel(edit links, sample_phrases(), card)
+  quotes = object.events.flat_map(quotes_in) + object.findings.flat_map(finding => finding.quotes)
+  for field in catalog.Field.all {
+    for at, byte in card.note(field).bytes {
+      if byte is ' ' | '\n' | ',' | ';' | '.' { continue }
+      expect quotes.any(quote => quote.field == field and quote.start <= at < quote.end)
+    }
+  }
+
+  // A maker is never certain in a note with a word of doubt anywhere in it.
+  if object.events.first() is some(:making(made))
+      and (maker.has(:possibly) or maker.has(:question)) {
+    expect made.makers.all(part => part.certainty is not :certain)
+  }
+}
