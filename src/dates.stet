@@ -63,8 +63,8 @@ fn Cursor.skip(edit self, key: Str) -> Bool {
   is_there
 }
 
-fn Cursor.skip_fillers(edit self) {
-  while @phrases.find(@note, @at) is some(found) and found.meaning is :filler { @at = found.end }
+fn Cursor.skip_filler(edit self) {
+  if @phrases.find(@note, @at) is some(found) and found.meaning is :filler { @at = found.end }
 }
 
 fn Cursor.number(self, ahead: Size = 0) -> Number? {
@@ -119,7 +119,7 @@ fn Cursor.era(edit self) -> Era? {
 fn Cursor.term(edit self) -> Term? {
   var term = Term { limit: @accept(meaning => meaning is :before | :after) }
   if @accept(meaning => meaning is :about(_)) is some(:about(slack)) { term.slack = slack }
-  @skip_fillers()
+  @skip_filler()
   if @accept(meaning => meaning is :part(_, _)) is some(:part(from, to)) { term.part = (from, to) }
   @month_and_day(edit term)
   term.era = @era()
