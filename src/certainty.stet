@@ -23,7 +23,11 @@ pub fn weaker(a: Certainty, b: Certainty) -> Certainty {
 }
 
 // The card itself expresses doubt.
-pub fn Certainty.is_doubtful(self) -> Bool { self is not (:certain | :unconfirmed) }
+pub fn Certainty.is_doubtful(self) -> Bool {
+  claim result == (@strength <= Certainty.probable.strength)
+
+  self is not (:certain | :unconfirmed)
+}
 
 // The doubt that stray wording casts on what's near it. It may not be about that at all, so it
 // never rejects it.

@@ -85,6 +85,10 @@ fn point_for(made: Making, entries: [Entry], point: Size) -> Point {
     or (result.step == point - 1 and point % 2 == 1 and is_recorded_transfer(entries, point / 2))
 
   // A doubtful clause is no evidence for another event's date.
+  claim if point == 0 and result.is_evidence {
+    made.dates.any(date => not date.certainty.is_doubtful())
+  }
+
   claim if point > 0 and result.is_evidence { not entries[(point - 1) / 2].certainty.is_doubtful() }
 
   if point == 0 {
@@ -115,6 +119,8 @@ fn begins_at_making(made: Making, entries: [Entry]) -> Bool {
 }
 
 pub fn read_history(phrases: Phrases, card: Card) -> History {
+  claim result.making == making.read_making(phrases, card)
+  claim result.entries == provenance.read_entries(phrases, card)
   claim result.making.is_from(card)
   claim every entry in result.entries { entry.quote.is_from(card) }
   claim result.dates == timeline.narrow(result.points)

@@ -203,6 +203,10 @@ fn holding_events(edit links: Directory, card: Card, found: History, at: Size) -
     match event {
       :acquisition(acquired) => acquired.quote == found.entries[at].quote
         and acquired.certainty == found.entries[at].certainty
+        and if acquired.from is not none {
+          is_recorded_transfer(found.entries, at)
+            or (found.entries[at].content is :holding(own) and own.giver is not none)
+        }
       :ownership(owned) =>
         owned.quote == found.entries[at].quote and owned.certainty == found.entries[at].certainty
       :making(_) => false
@@ -249,6 +253,18 @@ fn holding_events(edit links: Directory, card: Card, found: History, at: Size) -
 pub fn remodel(edit links: Directory, list: phrases.Phrases, card: Card) -> ObjectRecord {
   claim result.card == card
   claim every event in result.events { event.quotes_card(card) }
+
+  // Each maker is written with the certainty that was read, which `read_making` proves things
+  // about.
+  spec stated = making.read_making(list, card).makers
+  claim every event in result.events {
+    if event is :making(made) {
+      made.makers.size == stated.size and every at in 0..stated.size {
+        made.makers[at].certainty == stated[at].certainty
+          and made.makers[at].quote == stated[at].quote
+      }
+    }
+  }
 
   found = history.read_history(list, card)
   var events = List<Event>()
