@@ -4,7 +4,8 @@
 - **What does a card's punctuation mean?** SPEC.md doesn't say. By the usual museum convention, a
   semicolon means a direct transfer and a full stop means a possible gap. An old catalog may not
   follow it, so two owners are linked only by a semicolon *and* words of transfer, or where the card
-  names the giver. "Mary Hale; John Orr" is reported as a gap.
+  names the giver. "Mary Hale; John Orr" is reported as a gap. But "Mary Hale, 1835; sold to John
+  Orr, 1990" is taken at its word, unless the card says when her ownership or her life ended.
 - **Is "1850-1870" a period or a vague date?** In an ownership note it's read as the period of
   ownership. Anywhere else it's one moment between those years, as "between 1850 and 1870" always is.
 - **Are two people with one name the same person?** They're linked as one, unless the cards give
@@ -17,3 +18,45 @@
 4. A date range narrows only when another recorded event requires it.
 5. Nothing on a card is silently dropped: wording that isn't understood is reported.
 6. An impossible sequence is reported, and never repaired by moving a date.
+
+## Other rules
+Doubt
+- Doubt anywhere in a clause covers all of it, including its date. The exception is "attributed to",
+  which leaves the date of the making alone unless the date comes next.
+- "A or B" makes each maker possible at best. In an ownership note it's unparsed, and so is a denial.
+- Unparsed wording passes its doubt to the whole maker note, or to the ownership clauses beside it
+  that no semicolon divides it from. So does a maker clause that names no maker.
+- A transfer from a doubtful owner has a giver who's as doubtful.
+- An unconfirmed event's date may narrow others. A doubtful one's may not.
+
+Names
+- Capitalized words that stand together are one name. In an ownership note, so is "John and Mary Orr".
+- In an ownership note, one unlisted word after an owner and a comma is taken for a place, and one
+  that opens a clause is unparsed. Inverted names, such as "Steen, Jan", have to be listed.
+- Unnamed parties, such as "her son" and "a workshop", are never merged.
+- "Her son" is linked to the owner before only by a recorded descent, inheritance or bequest.
+- A period in brackets straight after a name is a lifetime. Life dates never narrow a range, but a
+  making or an acquisition outside them is reported as impossible.
+
+Dates
+- "Before 1820" and "after 1820" include 1820. The 19th century is 1800 to 1900, and "1800s" is 1800
+  to 1899. A year needs four digits, or three in the date column, unless it has BC or AD.
+- With words of transfer, a date is that of the acquisition. Without them, "Mary Hale, 1850" says
+  only that she had it then.
+- If the maker note and the date column both date the making, its range covers both.
+- The start of an ownership may narrow its own end, which then names that same ownership.
+- One ownership ends at the moment that the next begins only if they're linked, neither is in doubt,
+  and the transfer isn't by descent, which may skip heirs.
+- If a card has dates that are out of order, none of its dates is narrowed.
+
+Gaps
+- A comma does a semicolon's job in "Hale, by descent to her son" and "Hale, and sold to Orr".
+- There's a gap after the making, unless the first owner commissioned the object, or the maker had it.
+- A transfer with no receiver, such as "Gift of Mary Hale", makes no ownership and leaves a gap. The
+  museum isn't assumed.
+- A transfer after the owner's death is a gap, unless it's by descent, inheritance or bequest.
+
+Files
+- A blank or repeated id, or a mistake in the phrase list, stops the run before anything is written.
+- The records replace the output file all at once, and never replace an input.
+- Party and place ids are numbered in order of first mention, so they may change between catalogs.
