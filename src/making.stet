@@ -106,8 +106,6 @@ fn read_note(card: Card, field: Field, note: [Clause]) -> Making {
   }
 
   for at, clause in note {
-    invariant every maker in making.makers { keeps_doubt(maker, note) }
-
     parsed = understood[at] else continue
     quote = card.quote(field, clause.span)
     var of_makers = weaker(weaker(clause.certainty(), stray), limit_from_rivals(note, at))

@@ -73,7 +73,10 @@ fn narrow_one(points: [Point], at: Size) -> Narrowed {
   step = points[at].step
   var narrowed = Narrowed { range: points[at].written }
   for from, other in points {
+    // Each move so far was required by some point.
     invariant is_required(points, at, narrowed)
+
+    // The points that have been passed can narrow it no further.
     invariant is_tight(points[..from], step, narrowed.range)
 
     if not other.is_evidence { continue }
