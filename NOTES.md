@@ -1,15 +1,7 @@
 # Notes
 
 ## Open questions
-- **What does a card's punctuation mean?** SPEC.md doesn't say. By the usual museum convention, a
-  semicolon means a direct transfer and a full stop means a possible gap. An old catalog may not
-  follow it, so two owners are linked only by a semicolon *and* words of transfer, or where the card
-  names the giver. "Mary Hale; John Orr" is reported as a gap. But "Mary Hale, 1835; sold to John
-  Orr, 1990" is taken at its word, unless the card says when her ownership or her life ended.
-- **Is "1850-1870" a period or a vague date?** In an ownership note it's read as the period of
-  ownership. Anywhere else it's one moment between those years, as "between 1850 and 1870" always is.
-- **Are two people with one name the same person?** They're linked as one, unless the cards give
-  them different life dates and the phrase list doesn't have the name.
+None.
 
 ## Rules that must always hold
 1. A doubtful attribution never becomes a certain one.
@@ -33,6 +25,8 @@ Names
 - Capitalized words that stand together are one name. In an ownership note, so is "John and Mary Orr".
 - In an ownership note, one unlisted word after an owner and a comma is taken for a place, and one
   that opens a clause is unparsed. Inverted names, such as "Steen, Jan", have to be listed.
+- Two people with one name are linked as one, unless the cards give them different life dates and
+  the phrase list doesn't have the name.
 - Unnamed parties, such as "her son" and "a workshop", are never merged.
 - "Her son" is linked to the owner before only by a recorded descent, inheritance or bequest.
 - A period in brackets straight after a name is a lifetime. Life dates never narrow a range, but a
@@ -41,6 +35,8 @@ Names
 Dates
 - "Before 1820" and "after 1820" include 1820. The 19th century is 1800 to 1900, and "1800s" is 1800
   to 1899. A year needs four digits, or three in the date column, unless it has BC or AD.
+- In an ownership note, "1850-1870" is the period of ownership. Anywhere else it's one moment between
+  those years, as "between 1850 and 1870" always is.
 - With words of transfer, a date is that of the acquisition. Without them, "Mary Hale, 1850" says
   only that she had it then.
 - If the maker note and the date column both date the making, its range covers both.
@@ -50,6 +46,9 @@ Dates
 - If a card has dates that are out of order, none of its dates is narrowed.
 
 Gaps
+- Two owners are linked only by a semicolon *and* words of transfer, or where the card names the
+  giver. So "Mary Hale; John Orr" is a gap, and so is a full stop. "Mary Hale, 1835; sold to John
+  Orr, 1990" is taken at its word, unless the card says when her ownership or her life ended.
 - A comma does a semicolon's job in "Hale, by descent to her son" and "Hale, and sold to Orr".
 - There's a gap after the making, unless the first owner commissioned the object, or the maker had it.
 - A transfer with no receiver, such as "Gift of Mary Hale", makes no ownership and leaves a gap. The
