@@ -85,3 +85,79 @@ test "whatever fails, the records are the old ones or the new ones" with scenari
     check_all_or_nothing(command)
   })
 }
+
+const short_phrase_list = """
+  phrase,kind,value
+  commissioned by,to,commission
+  sold to,to,sale
+  to,to,
+  by descent,method,descent
+  her son,kin,son
+  the artist,maker,
+  -,date-to,
+  b.,date-born,
+  d.,date-died,
+  Bath,place,
+  Leiden,place,
+  Frans Hals,party,
+  Jan Steen,party,
+  Mary Hale,party,
+  Thomas Hale,party,
+  John Orr,party,
+  """
+
+fn expect_report(cards: Str, exit_code: u8, report: Str) {
+  with_tool(() => {
+    write_file("phrases.csv", short_phrase_list)
+    write_file("cards.csv", "id,maker,date,provenance\n{cards}\n")
+    expect run_command(command) == CommandResult { exit_code, stdout: "{report}\n" }
+  })
+}
+
+test "a commission may come before the making" with scenarios {
+  expect_report(
+    cards: """
+      1,Frans Hals,1820,"commissioned by Mary Hale, 1815; by descent to her son"
+      2,Frans Hals,1633-1637,"Commissioned by Thomas Hale, 1633"
+      3,Frans Hals,1633,"the artist; commissioned by Thomas Hale, 1630"
+      """,
+    exit_code: 0,
+    report: """
+      3 cards, 12 events, 0 gaps, 0 impossible sequences, 0 unparsed phrases
+      """,
+  )
+}
+
+test "a commission can't come after the making" with scenarios {
+  expect_report(
+    cards: """
+      1,Frans Hals,1633,"commissioned by Thomas Hale, 1640"
+      """,
+    exit_code: 1,
+    report: """
+      1
+        impossible: the making (1633 at the latest) can't follow an acquisition (1640 at the earliest)
+          provenance: "commissioned by Thomas Hale, 1640"
+          date: "1633"
+
+      1 card, 3 events, 0 gaps, 1 impossible sequence, 0 unparsed phrases
+      """,
+  )
+}
+
+test "a patron can't sell a work before it's made" with scenarios {
+  expect_report(
+    cards: """
+      1,Frans Hals,1820,"commissioned by Mary Hale, 1815; sold to John Orr, 1817"
+      """,
+    exit_code: 1,
+    report: """
+      1
+        impossible: an acquisition (1817 at the latest) can't follow the making (1820 at the earliest)
+          date: "1820"
+          provenance: "sold to John Orr, 1817"
+
+      1 card, 5 events, 0 gaps, 1 impossible sequence, 0 unparsed phrases
+      """,
+  )
+}

@@ -1,4 +1,5 @@
 import ./samples { sample_phrases }
+import ./days
 
 fn events_of(provenance: Str, maker: Str = "") -> List<Event> {
   var links = Directory()
@@ -7,6 +8,10 @@ fn events_of(provenance: Str, maker: Str = "") -> List<Event> {
 
 fn acquisitions_in(events: [Event]) -> List<Acquisition> {
   events.filter_map(event => if event is :acquisition(acquired) { acquired } else { none })
+}
+
+fn ownerships_in(events: [Event]) -> List<Ownership> {
+  events.filter_map(event => if event is :ownership(owned) { owned } else { none })
 }
 
 test "a card with no wording has no events" { expect events_of("").is_empty() }
@@ -50,6 +55,32 @@ test "a workshop is linked to its master, who isn't the maker" {
 test "only an heir is taken for the kin of the owner before" {
   events = events_of("Mary Hale; seized by John Orr; restituted to her heirs")
   expect acquisitions_in(events)[1].to?.relation == RelationRecord { kind: "heirs", of: none }
+}
+
+test "a commission has the order's date, and the patron's ownership has no written start" {
+  [:making(made), :acquisition(ordered), :ownership(owned)] =
+    events_of("Commissioned by Thomas Hale, 1633", "Frans Hals, 1633-1637") else panic("three")
+  expect made.date.range == bounds(days.years(1633, 1637))
+  expect ordered.date.range == bounds(days.years(1633, 1633))
+  expect owned.start.as_written == Bounds { earliest: none, latest: none }
+  expect owned.start.range == Bounds { earliest: "1633-01-01", latest: none }
+}
+
+test "an order and the making narrow each other, unless they're in doubt" {
+  [:making(made), :acquisition(ordered), :ownership(owned)] = events_of(
+    "commissioned by Thomas Hale, about 1640",
+    "Frans Hals, 1633-1637",
+  ) else panic("three")
+  expect made.date.range == bounds(days.years(1635, 1637)) and ordered.date.range == made.date.range
+  expect made.date.earliest_required_by == ordered.id and ordered.date.latest_required_by == made.id
+  expect owned.start.earliest_required_by == ordered.id and owned.start.is_approximate
+
+  [:making(unmoved), _, :ownership(rumored)] = events_of(
+    "possibly commissioned by Thomas Hale, about 1640",
+    "Frans Hals, 1633-1637",
+  ) else panic("three")
+  expect unmoved.date.range == bounds(days.years(1633, 1637))
+  expect rumored.start.earliest_required_by == unmoved.id and not rumored.start.is_approximate
 }
 
 // The tests below make up what really happened, write a card about it as a cataloguer might, and
@@ -106,8 +137,7 @@ test "the records never contradict what really happened" (made: Dating, sales: L
   expect object.events[0] is :making(making) and making.date.range.has_year(1700)
 
   acquisitions = acquisitions_in(object.events).filter(acquired => acquired.to is not none)
-  ownerships =
-    object.events.filter_map(event => if event is :ownership(owned) { owned } else { none })
+  ownerships = ownerships_in(object.events)
   expect acquisitions.size == sales.size and ownerships.size == sales.size
   for at, sale in sales {
     acquired = acquisitions[at]
