@@ -158,6 +158,52 @@ test "the records never contradict what really happened" (made: Dating, sales: L
   }
 }
 
+// A patron ordered the work `years` before it was made. A buyer got it `years` after the last
+// owner.
+data Receiver { is_patron: Bool, years: YearsLater, dating: Dating, is_rumor: Bool }
+
+test "nor do they when patrons stand anywhere among the owners" (
+  made: Dating,
+  receivers: List<Receiver>,
+) {
+  var wording = List<Text>(), acquired_in = List<Int>(), held_from: List<Int> = [1700]
+  for at, receiver in receivers {
+    held_from.push(held_from[at] + receiver.years)
+    acquired_in.push(if receiver.is_patron { 1700 - receiver.years } else { held_from[at + 1] })
+    doubt = if receiver.is_rumor { "possibly " } else { "" }
+    how = if receiver.is_patron { "commissioned by" } else { "sold to" }
+    wording.push("{doubt}{how} {owner_name(at)}{receiver.dating.wording(acquired_in[at])}")
+  }
+
+  var links = Directory()
+  card = Card { id: "7", maker: "Jan Steen{made.wording(1700)}", provenance: wording.join("; ") }
+  object = remodel(edit links, sample_phrases(), card)
+  expect not object.findings.any(finding => finding.kind is :impossible)
+  expect object.events[0] is :making(making) and making.date.range.has_year(1700)
+
+  acquisitions = acquisitions_in(object.events)
+  ownerships = ownerships_in(object.events)
+  expect acquisitions.size == receivers.size and ownerships.size == receivers.size
+  for at in 0..receivers.size {
+    expect acquisitions[at].date.range.has_year(acquired_in[at])
+    expect ownerships[at].start.range.has_year(held_from[at + 1])
+    if at > 0 {
+      expect ownerships[at - 1].end.range.has_year(held_from[at + 1])
+    }
+  }
+}
+
+test "an order is impossible just when it's after the making, wherever it stands" {
+  before = each("", "the artist; ", "Mary Hale. ", "commissioned by Mary Hale, 1690; ")
+  order = each("commissioned by John Orr", "commissioned from Jan Steen")
+  year = each(1680, 1700, 1705, 1706)
+
+  var links = Directory()
+  card = Card { id: "7", date: "1700-1705", provenance: "{before}{order}, {year}" }
+  found = remodel(edit links, sample_phrases(), card).findings
+  expect found.count(finding => finding.kind is :impossible) == if year > 1705 { 1 } else { 0 }
+}
+
 table Fragment | wording: Str {
   person       | "Mary Hale"
   painter      | "Jan Steen"
