@@ -39,6 +39,10 @@ Dates
   those years, as "between 1850 and 1870" always is.
 - With words of transfer, a date is that of the acquisition. Without them, "Mary Hale, 1850" says
   only that she had it then.
+- A commission's date is that of the order, which comes no later than the making, wherever it stands
+  in the note. Two orders say nothing about each other. The acquisition has the order's date. The
+  patron's ownership has no written start, and starts no earlier than the order or the making. In
+  "commissioned by Hale, 1633-1650", the order is of 1633, and the ownership ends in 1650.
 - If the maker note and the date column both date the making, its range covers both.
 - The start of an ownership may narrow its own end, which then names that same ownership.
 - One ownership ends at the moment that the next begins only if they're linked, neither is in doubt,

@@ -21,10 +21,10 @@ fn gap_finding(card: Card, found: History, gap: Gap) -> Finding {
   var events = List<Text>()
   if gap.after is some(at) {
     has_owner = found.holding(at)?.owner is not none
-    events.push(found.event_id(card, if has_owner { :end(at) } else { :start(at) }))
+    events.push(found.event_id(card, if has_owner { :end(at) } else { found.arrival(at) }))
   }
 
-  if gap.before is some(at) { events.push(found.event_id(card, :start(at))) }
+  if gap.before is some(at) { events.push(found.event_id(card, found.arrival(at))) }
   end = gap.before.map(at => at + 1) else found.entries.size
   quotes = found.entries[(gap.after else 0)..end].map(entry => entry.quote)
   Finding { kind: :gap, reason: gap.reason, message: gap.reason.text, events, quotes }
@@ -33,7 +33,8 @@ fn gap_finding(card: Card, found: History, gap: Gap) -> Finding {
 fn describe(found: History, occasion: Occasion) -> Str {
   match occasion {
     :making => "the making"
-    :start(at) if found.holding(at)?.has_transfer == true => "an acquisition"
+    :order(_) => "an acquisition"
+    :start(at) if found.starts_with_acquisition(at) => "an acquisition"
     :start(_) => "the start of an ownership"
     :end(_) => "the end of an ownership"
   }
@@ -54,8 +55,8 @@ fn impossible(take message: Text, take events: List<Text>, take quotes: List<Quo
 }
 
 fn conflict_finding(card: Card, found: History, conflict: Conflict) -> Finding {
-  earlier = history.occasion_at(conflict.earlier)
-  later = history.occasion_at(conflict.later)
+  earlier = found.occasions[conflict.earlier]
+  later = found.occasions[conflict.later]
   earliest = bound_text(found.points[conflict.earlier].written.earliest, 1, 1)
   latest = bound_text(found.points[conflict.later].written.latest, 12, 31)
   impossible(
@@ -76,7 +77,9 @@ fn lifetime_finding(
 ) -> Finding? {
   :named(name) = party else return none
   life = try name.life
-  if not found.points[occasion.point()].written.is_apart_from(life.born.joined_with(life.died)) {
+  if not found.points[found.point(occasion)].written.is_apart_from(
+    life.born.joined_with(life.died)
+  ) {
     return none
   }
 
@@ -115,7 +118,8 @@ pub fn findings_for(card: Card, found: History) -> List<Finding> {
 
   for at, entry in found.entries {
     owner = found.holding(at)?.owner else continue
-    findings.push(lifetime_finding(card, found, :start(at), owner.party, entry.quote) else continue)
+    finding = lifetime_finding(card, found, found.arrival(at), owner.party, entry.quote)
+    findings.push(finding else continue)
   }
 
   for conflict in timeline.find_conflicts(found.points) {

@@ -3,40 +3,55 @@ import ./catalog { Card, Quote }
 import ./certainty { Certainty, weaker }
 import ./days { Range }
 import ./making { Making }
-import ./owners { Holding, Mention }
+import ./owners { Holding, Mention, Written }
 import ./phrases { Phrases }
 import ./provenance { Entry, Gap, is_recorded_transfer }
 import ./timeline { Narrowed, Point }
 
-// The timeline has a point for the making, and then two for each entry of the ownership note.
-pub type Occasion = making | start(Size) | end(Size)
+// A moment in the object's history. Each number is the position of an entry in the ownership note.
+pub type Occasion = order(Size) | making | start(Size) | end(Size)
 
-pub fn Occasion.point(self) -> Size {
+// A commission is ordered before the making, wherever it stands in the note.
+fn Occasion.step(self) -> Int {
   match self {
+    :order(_) => -1
     :making => 0
     :start(entry) => 2 * entry + 1
     :end(entry) => 2 * entry + 2
   }
 }
 
-pub fn occasion_at(point: Size) -> Occasion {
-  claim result.point() == point
+fn is_commission(entry: Entry) -> Bool {
+  entry.content is :holding(holding) and holding.method == :commission
+}
 
-  if point == 0 {
-    :making
-  } else if point % 2 == 1 {
-    :start(point / 2)
-  } else {
-    :end(point / 2 - 1)
+// The timeline has a point for each order, one for the making, and then two for each entry.
+fn occasions_in(entries: [Entry]) -> List<Occasion> {
+  claim every occasion in result {
+    if occasion is :order(at) | :start(at) | :end(at) { at < entries.size }
   }
+
+  var occasions = List<Occasion>()
+  for at, entry in entries {
+    if is_commission(entry) { occasions.push(:order(at)) }
+  }
+
+  occasions.push(:making)
+  for at in 0..entries.size {
+    occasions.push(:start(at))
+    occasions.push(:end(at))
+  }
+
+  occasions
 }
 
 pub data History {
   making: Making,
   entries: List<Entry>,
   gaps: List<Gap>,
-  points: List<Point>,
-  dates: List<Narrowed>,  // one for each point
+  occasions: List<Occasion>,
+  points: List<Point>,    // one for each occasion
+  dates: List<Narrowed>,  // the same
 }
 
 // The owner from whom an entry's transfer came, with the clause that names them.
@@ -77,33 +92,53 @@ fn is_handover(entries: [Entry], at: Size) -> Bool {
   not previous.certainty.is_doubtful() and (holding.method?.is_one_step else true)
 }
 
-fn point_for(made: Making, entries: [Entry], point: Size) -> Point {
-  require point <= 2 * entries.size
+// What the card says of this occasion's date alone.
+pub fn written_for(made: Making, entries: [Entry], occasion: Occasion) -> Written {
+  match occasion {
+    :making => Written {
+      range: made.range(),
+      is_approximate: made.dates_given().any(date => date.value.is_approximate),
+    }
+    :start(at) if is_commission(entries[at]) => Written {}
+    :order(at) | :start(at) if entries[at].content is :holding(holding) => holding.start
+    :end(at) if entries[at].content is :holding(holding) => holding.end
+    else => Written {}
+  }
+}
 
-  // Events are in the card's order, and only the two sides of a recorded transfer are one moment.
-  claim result.step == point
-    or (result.step == point - 1 and point % 2 == 1 and is_recorded_transfer(entries, point / 2))
+fn point_for(made: Making, entries: [Entry], occasion: Occasion) -> Point {
+  require if occasion is :order(at) | :start(at) | :end(at) { at < entries.size }
+
+  // Orders come first, and other events are in the card's order. Only the two sides of a recorded
+  // transfer are one moment.
+  claim result.is_order == (occasion is :order(_))
+  claim match occasion {
+    :order(_) => result.step < 0
+    :making => result.step == 0
+    :start(at) =>
+      result.step == 2 * at + 1 or (result.step == 2 * at and is_recorded_transfer(entries, at))
+    :end(at) => result.step == 2 * at + 2
+  }
 
   // A doubtful clause is no evidence for another event's date.
-  claim if point == 0 and result.is_evidence {
-    made.dates.any(date => not date.certainty.is_doubtful())
+  claim if result.is_evidence {
+    match occasion {
+      :making => made.dates.any(date => not date.certainty.is_doubtful())
+      :order(at) | :start(at) | :end(at) => not entries[at].certainty.is_doubtful()
+    }
   }
 
-  claim if point > 0 and result.is_evidence { not entries[(point - 1) / 2].certainty.is_doubtful() }
-
-  if point == 0 {
-    is_evidence = made.date_certainty() is some(level) and not level.is_doubtful()
-    return Point { written: made.range(), step: 0, is_evidence }
+  is_evidence = match occasion {
+    :making => made.date_certainty() is some(level) and not level.is_doubtful()
+    :order(at) | :start(at) | :end(at) => not entries[at].certainty.is_doubtful()
   }
 
-  at = (point - 1) / 2
-  :holding(holding) = entries[at].content
-    else return Point { written: Range {}, step: point, is_evidence: false }
-  is_start = occasion_at(point) is :start(_)
+  is_shared = occasion is :start(at) and is_handover(entries, at)
   Point {
-    written: if is_start { holding.start.range } else { holding.end.range },
-    step: if is_start and is_handover(entries, at) { point - 1 } else { point },
-    is_evidence: not entries[at].certainty.is_doubtful(),
+    written: written_for(made, entries, occasion).range,
+    step: if is_shared { occasion.step() - 1 } else { occasion.step() },
+    is_evidence,
+    is_order: occasion is :order(_),
   }
 }
 
@@ -128,12 +163,33 @@ pub fn read_history(phrases: Phrases, card: Card) -> History {
   made = making.read_making(phrases, card)
   entries = provenance.read_entries(phrases, card)
   gaps = provenance.find_gaps(entries, begins_at_making(made, entries))
-  points = List.filled_by(2 * entries.size + 1, point => point_for(made, entries, point))
-  History { making: made, entries, gaps, dates: timeline.narrow(points), points }
+  occasions = occasions_in(entries)
+  points = occasions.map(occasion => point_for(made, entries, occasion))
+  History { making: made, entries, gaps, occasions, dates: timeline.narrow(points), points }
+}
+
+// The position of an occasion on the timeline.
+pub fn History.point(self, occasion: Occasion) -> Size {
+  if occasion is :order(_) {
+    return @occasions.find(occasion) else panic("it's a commission")
+  }
+
+  orders = @occasions.size - (2 * @entries.size + 1)
+  orders + occasion.step()
+}
+
+// The occasion whose date an entry's acquisition has, or else the start of its ownership.
+pub fn History.arrival(self, at: Size) -> Occasion {
+  if is_commission(@entries[at]) { :order(at) } else { :start(at) }
 }
 
 pub fn History.holding(self, at: Size) -> read Holding? {
   if @entries[at].content is :holding(holding) { holding } else { none }
+}
+
+// True if the entry's acquisition and the start of its ownership are one moment.
+pub fn History.starts_with_acquisition(self, at: Size) -> Bool {
+  @holding(at)?.has_transfer == true and not is_commission(@entries[at])
 }
 
 // An event's id has the number of its clause, so that it stays the same if the phrase list grows.
@@ -145,7 +201,8 @@ pub fn ownership_id(card: Card, at: Size) -> Text { "{card.id}/ownership/{at + 1
 pub fn History.event_id(self, card: Card, occasion: Occasion) -> Text {
   match occasion {
     :making => making_id(card)
-    :start(at) if @holding(at)?.has_transfer == true => acquisition_id(card, at)
+    :order(at) => acquisition_id(card, at)
+    :start(at) if @starts_with_acquisition(at) => acquisition_id(card, at)
     :start(at) | :end(at) => ownership_id(card, at)
   }
 }
@@ -154,6 +211,6 @@ pub fn History.event_id(self, card: Card, occasion: Occasion) -> Text {
 pub fn History.quotes_for(self, occasion: Occasion) -> List<Quote> {
   match occasion {
     :making => @making.dates_given().map(date => date.quote)
-    :start(at) | :end(at) => [@entries[at].quote]
+    :order(at) | :start(at) | :end(at) => [@entries[at].quote]
   }
 }

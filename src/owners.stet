@@ -21,8 +21,8 @@ pub data Holding {
   method: Method? = none,
   giver: Mention? = none,
   agent: Mention? = none,
-  place: Name? = none,  // of the transfer, where no party has been named yet
-  start: Written = Written {},
+  place: Name? = none,          // of the transfer, where no party has been named yet
+  start: Written = Written {},  // or of the order, if it's a commission
   end: Written = Written {},
 }
 

@@ -81,26 +81,20 @@ spec fn Event.quotes_card(self, card: Card) -> Bool {
 }
 
 fn is_approximate(found: History, point: Size) -> Bool {
-  match history.occasion_at(point) {
-    :making => found.making.dates_given().any(date => date.value.is_approximate)
-    :start(at) => found.holding(at)?.start.is_approximate == true
-    :end(at) => found.holding(at)?.end.is_approximate == true
-  }
+  history.written_for(found.making, found.entries, found.occasions[point]).is_approximate
 }
 
 // A range that takes an end from an approximate date is approximate too.
 fn date_record(card: Card, found: History, occasion: Occasion) -> DateRecord {
-  point = occasion.point()
+  point = found.point(occasion)
   date = found.dates[point]
   sources: [Size?; 3] = [point, date.earliest_from, date.latest_from]
   DateRecord {
     range: bounds(date.range),
     as_written: bounds(found.points[point].written),
     is_approximate: sources.any(source => source is some(at) and is_approximate(found, at)),
-    earliest_required_by: date.earliest_from.map(
-      at => found.event_id(card, history.occasion_at(at))
-    ),
-    latest_required_by: date.latest_from.map(at => found.event_id(card, history.occasion_at(at))),
+    earliest_required_by: date.earliest_from.map(at => found.event_id(card, found.occasions[at])),
+    latest_required_by: date.latest_from.map(at => found.event_id(card, found.occasions[at])),
   }
 }
 
@@ -218,7 +212,6 @@ fn holding_events(edit links: Directory, card: Card, found: History, at: Size) -
   quote = found.entries[at].quote
   from = giver_part(edit links, card, found, at, holding)
   to = holding.owner.map(owner => owner_part(edit links, card, found, at, owner))
-  start = date_record(card, found, :start(at))
 
   var events = List<Event>()
   if holding.has_transfer {
@@ -230,19 +223,18 @@ fn holding_events(edit links: Directory, card: Card, found: History, at: Size) -
       to,
       through: holding.agent.map(agent => part(edit links, card, agent, certainty, quote)),
       place: holding.place.map(place => links.place(place)),
-      date: start,
+      date: date_record(card, found, found.arrival(at)),
       quote,
     }))
   }
 
   if to is some(owner) {
-    end = date_record(card, found, :end(at))
     events.push(:ownership(Ownership {
       id: history.ownership_id(card, at),
       certainty,
       owner,
-      start,
-      end,
+      start: date_record(card, found, :start(at)),
+      end: date_record(card, found, :end(at)),
       quote,
     }))
   }

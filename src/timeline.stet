@@ -3,10 +3,18 @@ import ./days { Day, Range }
 
 // A moment in an object's history, such as its making, or the start or end of an ownership.
 pub data Point {
-  written: Range,     // what the card says of this moment alone
-  step: Int,          // the order in time: points with the same step are the same moment
-  is_evidence: Bool,  // false if the card doubts it, so that it can't narrow anything else
+  written: Range,          // what the card says of this moment alone
+  step: Int,               // the order in time: points with the same step are the same moment
+  is_evidence: Bool,       // false if the card doubts it, so that it can't narrow anything else
+  is_order: Bool = false,  // nothing is known to come before a commission, not even another one
 }
+
+// The card requires the first point to come no later than the second.
+spec fn must_precede(first: Point, second: Point) -> Bool {
+  first.step <= second.step and not second.is_order
+}
+
+fn Point.precedes(self, other: Point) -> Bool { @step <= other.step and not other.is_order }
 
 // The positions of the points whose dates moved each end of `range`, if any did.
 pub data Narrowed { range: Range, earliest_from: Size? = none, latest_from: Size? = none }
@@ -22,7 +30,7 @@ pub spec fn could_have_happened(points: [Point], days: [Day]) -> Bool {
     })
     and every i in 0..points.size {
       every j in 0..points.size {
-        if points[i].step <= points[j].step { days[i] <= days[j] }
+        if must_precede(points[i], points[j]) { days[i] <= days[j] }
       }
     }
 }
@@ -36,7 +44,7 @@ pub spec fn is_required(points: [Point], at: Int, narrowed: Narrowed) -> Bool {
       some(from) => from < points.size
         and from != at
         and points[from].is_evidence
-        and points[from].step <= points[at].step
+        and must_precede(points[from], points[at])
         and narrowed.range.earliest == points[from].written.earliest
         and narrowed.range.earliest is some(day)
         and if points[at].written.earliest is some(written) { written < day }
@@ -46,7 +54,7 @@ pub spec fn is_required(points: [Point], at: Int, narrowed: Narrowed) -> Bool {
       some(from) => from < points.size
         and from != at
         and points[from].is_evidence
-        and points[from].step >= points[at].step
+        and must_precede(points[at], points[from])
         and narrowed.range.latest == points[from].written.latest
         and narrowed.range.latest is some(day)
         and if points[at].written.latest is some(written) { written > day }
@@ -54,40 +62,42 @@ pub spec fn is_required(points: [Point], at: Int, narrowed: Narrowed) -> Bool {
 }
 
 // No point that isn't in doubt could narrow the range any further.
-spec fn is_tight(others: [Point], step: Int, range: Range) -> Bool {
+spec fn is_tight(others: [Point], point: Point, range: Range) -> Bool {
   every other in others {
-    (if other.is_evidence and other.step <= step and other.written.earliest is some(bound) {
+    (if other.is_evidence and must_precede(other, point) and other.written.earliest is some(bound) {
       range.earliest is some(earliest) and earliest >= bound
     })
-      and if other.is_evidence and other.step >= step and other.written.latest is some(bound) {
-        range.latest is some(latest) and latest <= bound
-      }
+      and if other.is_evidence
+          and must_precede(point, other)
+          and other.written.latest is some(bound) {
+            range.latest is some(latest) and latest <= bound
+          }
   }
 }
 
 fn narrow_one(points: [Point], at: Size) -> Narrowed {
   require at < points.size
   claim is_required(points, at, result)
-  claim is_tight(points, points[at].step, result.range)
+  claim is_tight(points, points[at], result.range)
 
-  step = points[at].step
-  var narrowed = Narrowed { range: points[at].written }
+  point = points[at]
+  var narrowed = Narrowed { range: point.written }
   for from, other in points {
     // Each move so far was required by some point.
     invariant is_required(points, at, narrowed)
 
     // The points that have been passed can narrow it no further.
-    invariant is_tight(points[..from], step, narrowed.range)
+    invariant is_tight(points[..from], point, narrowed.range)
 
     if not other.is_evidence { continue }
-    if other.step <= step and other.written.earliest is some(day) {
+    if other.precedes(point) and other.written.earliest is some(day) {
       if not (narrowed.range.earliest is some(earliest) and earliest >= day) {
         narrowed.range.earliest = day
         narrowed.earliest_from = from
       }
     }
 
-    if other.step >= step and other.written.latest is some(day) {
+    if point.precedes(other) and other.written.latest is some(day) {
       if not (narrowed.range.latest is some(latest) and latest <= day) {
         narrowed.range.latest = day
         narrowed.latest_from = from
@@ -99,7 +109,7 @@ fn narrow_one(points: [Point], at: Size) -> Narrowed {
 }
 
 spec fn is_out_of_order(earlier: Point, later: Point) -> Bool {
-  earlier.step <= later.step
+  must_precede(earlier, later)
     and earlier.written.earliest is some(earliest)
     and later.written.latest is some(latest)
     and latest < earliest
@@ -127,7 +137,7 @@ pub fn find_conflicts(points: [Point]) -> List<Conflict> {
     }
 
     found = points.find_last_where(other => {
-      other.step <= point.step and point.written.is_before(other.written)
+      other.precedes(point) and point.written.is_before(other.written)
     })
 
     if found is some(earlier) { conflicts.push(Conflict { earlier, later }) }
@@ -143,7 +153,7 @@ pub fn narrow(points: [Point]) -> List<Narrowed> {
   claim every at in 0..points.size { is_required(points, at, result[at]) }
   claim every at in 0..points.size {
     if is_possible(points) {
-      is_tight(points, points[at].step, result[at].range)
+      is_tight(points, points[at], result[at].range)
     } else {
       result[at].range == points[at].written
     }

@@ -57,3 +57,13 @@ test "each range is just the days on which some possible history has the event" 
     expect narrowed.range == Range { earliest: possible.min(), latest: possible.max() }
   }
 }
+
+test "two orders are each before the making, but neither is before the other" {
+  orders = [1632, 1630].map(year => Point { ..firm(-1, years(year, year)), is_order: true })
+  points = orders + [firm(0, years(1625, 1635))]
+  expect narrow(points) == [
+    Narrowed { range: years(1632, 1632) },
+    Narrowed { range: years(1630, 1630) },
+    Narrowed { range: years(1632, 1635), earliest_from: 0 },
+  ]
+}
