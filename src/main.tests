@@ -161,3 +161,32 @@ test "a patron can't sell a work before it's made" with scenarios {
       """,
   )
 }
+
+test "a dead owner doesn't sell to someone who wasn't yet born" with scenarios {
+  expect_report(
+    cards: """
+      1,,,"Mary Hale (1750-1820), Bath; sold to John Orr (1880-1950)"
+      2,,,Mary Hale (1750-1820); by descent to John Orr (1880-1950)
+      3,,,Mary Hale (1750-1820); sold to Thomas Hale (1820-1890)
+      """,
+    exit_code: 0,
+    report: """
+      1
+        gap: nothing links the first recorded owner to the making
+          provenance: "Mary Hale (1750-1820), Bath"
+        gap: the last recorded owner had died by then
+          provenance: "Mary Hale (1750-1820), Bath"
+          provenance: "sold to John Orr (1880-1950)"
+
+      2
+        gap: nothing links the first recorded owner to the making
+          provenance: "Mary Hale (1750-1820)"
+
+      3
+        gap: nothing links the first recorded owner to the making
+          provenance: "Mary Hale (1750-1820)"
+
+      3 cards, 9 events, 4 gaps, 0 impossible sequences, 0 unparsed phrases
+      """,
+  )
+}

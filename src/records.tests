@@ -40,6 +40,11 @@ test "after a gap, an object comes from nobody but the giver whom the card names
   expect gift.from?.party == "party/2" and gift.to is none
 }
 
+test "an object doesn't come from someone who died before the receiver was born" {
+  events = events_of("Mary Hale (1750-1820), Bath; sold to John Orr (1880-1950)")
+  expect acquisitions_in(events).map(sale => sale.from) == [none]
+}
+
 test "a giver who is named again is the same party" {
   [gift] = acquisitions_in(events_of("Ann Lee (1790-1860); gift of Ann Lee")) else panic("one")
   expect gift.from?.party == "party/1"
