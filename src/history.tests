@@ -55,3 +55,36 @@ test "the chain goes back to the making only if the card says so" {
     maker: each("attributed to Jan Steen", "circle of Jan Steen"),
   ).gaps.size == 1
 }
+
+// Maker notes and ownership notes, which give the last owner but one these life dates.
+fn ways_to_pass_on(life: Str, transfer: Str) -> List<(Text, Text)> {
+  [
+    ("", "Mary Hale ({life}); {transfer}"),
+    ("", "Mary Hale; from Mary Hale ({life}), {transfer}"),
+    ("", "Mary Hale ({life}); lost; Mary Hale; {transfer}"),
+    ("Jan Steen ({life})", "Jan Steen; {transfer}"),
+    ("Jan Steen ({life}); formerly attributed to Frans Hals", "the artist; {transfer}"),
+  ]
+}
+
+test "only an heir is linked to an owner who died before he was born, wherever the card says so" {
+  (life, died_by) = [
+    ("1750-1820", 1820),
+    ("d. about 1820", 1825),
+    ("died before 1820", 1820),
+    ("b. 1750", 9999),
+  ][each(0..4)]
+  (birth, born_from) =
+    [("1820-1890", 1820), ("b. 1821", 1821), ("b. about 1831", 1826), ("d. 1950", 0)][each(0..4)]
+  for how in ["sold to", "given to", "to", "by descent to", "inherited by", "bequeathed to"] {
+    is_heir = how is "by descent to" | "inherited by" | "bequeathed to"
+    for (maker, note) in ways_to_pass_on(life, "{how} John Orr ({birth})") {
+      history = history_of(note, maker)
+      last = history.entries.size - 1
+      is_linked = is_heir or born_from <= died_by
+      expect (previous_owner(history.entries, last) is not none) == is_linked
+      expect history.gaps.any(gap => gap.before == last and gap.reason is :owner_had_died)
+        == not is_linked
+    }
+  }
+}

@@ -98,8 +98,17 @@ fn gap_between(earlier: Holding, later: Holding, follows_semicolon: Bool) -> Gap
   none
 }
 
+spec fn died_before_birth(giver: Mention?, receiver: Mention?) -> Bool {
+  giver?.party is some(:named(old_name))
+    and receiver?.party is some(:named(new_name))
+    and old_name.life?.died.latest is some(died)
+    and new_name.life?.born.earliest is some(born)
+    and died < born
+}
+
 // What SPEC.md asks of a link: the two holdings are neighbors on the card, the first has an owner,
-// no time is unaccounted for between them, and the card itself records the transfer.
+// no time is unaccounted for between them, and the card itself records the transfer. Only an heir
+// can have been born after the owner died.
 pub spec fn is_recorded_transfer(entries: [Entry], at: Int) -> Bool {
   0 < at < entries.size
     and entries[at - 1].content is :holding(earlier)
@@ -108,6 +117,9 @@ pub spec fn is_recorded_transfer(entries: [Entry], at: Int) -> Bool {
     and not (earlier.end.range.latest is some(ended)
       and later.start.range.earliest is some(began)
       and ended < began)
+    and (if died_before_birth(owner, later.owner) or died_before_birth(later.giver, later.owner) {
+      later.method is some(:descent | :inheritance | :bequest)
+    })
     and match later.giver {
       some(giver) => is_same_party(giver, owner)
       none => later.has_transfer and entries[at].follows_semicolon
