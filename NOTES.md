@@ -1,7 +1,8 @@
 # Notes
 
 ## Open questions
-None.
+- **Should life dates on one card break a link on another?** Each card is judged alone. So a sale is
+  linked if only other cards show that the owner died before the receiver was born.
 
 ## Rules that must always hold
 1. A doubtful attribution never becomes a certain one.
@@ -10,6 +11,8 @@ None.
 4. A date range narrows only when another recorded event requires it.
 5. Nothing on a card is silently dropped: wording that isn't understood is reported.
 6. An impossible sequence is reported, and never repaired by moving a date.
+7. No transfer is inferred from someone who died before the receiver was born, unless it's by descent,
+   inheritance or bequest.
 
 ## Other rules
 Doubt
@@ -57,7 +60,11 @@ Gaps
 - There's a gap after the making, unless the first owner commissioned the object, or the maker had it.
 - A transfer with no receiver, such as "Gift of Mary Hale", makes no ownership and leaves a gap. The
   museum isn't assumed.
-- A transfer after the owner's death is a gap, unless it's by descent, inheritance or bequest.
+- Unless it's by descent, inheritance or bequest, a transfer is a gap if it's dated after a death in
+  the owner's clause, or if the receiver's birth is wholly after the owner's death. A giver whom the
+  transfer's own clause names is still recorded.
+- That birth and death may be anywhere on the card. A name with no dates beside it has those of its
+  other mentions, and "the artist" has the maker's, unless the attribution is in doubt.
 
 Files
 - A blank or repeated id, or a mistake in the phrase list, stops the run before anything is written.

@@ -155,13 +155,13 @@ fn begins_at_making(made: Making, entries: [Entry]) -> Bool {
 
 pub fn read_history(phrases: Phrases, card: Card) -> History {
   claim result.making == making.read_making(phrases, card)
-  claim result.entries == provenance.read_entries(phrases, card)
+  claim result.entries == provenance.read_entries(phrases, card, result.making)
   claim result.making.is_from(card)
   claim every entry in result.entries { entry.quote.is_from(card) }
   claim result.dates == timeline.narrow(result.points)
 
   made = making.read_making(phrases, card)
-  entries = provenance.read_entries(phrases, card)
+  entries = provenance.read_entries(phrases, card, made)
   gaps = provenance.find_gaps(entries, begins_at_making(made, entries))
   occasions = occasions_in(entries)
   points = occasions.map(occasion => point_for(made, entries, occasion))

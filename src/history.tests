@@ -88,3 +88,21 @@ test "only an heir is linked to an owner who died before he was born, wherever t
     }
   }
 }
+
+test "an owner isn't given the life dates of someone who may be another person" {
+  (maker, owners) = each(
+    ("", "John Orr (1750-1820); by descent to John Orr (1800-1890)"),
+    ("", "John Orr (1750-1820); by descent to John Orr (b. 1800); lost; John Orr"),
+    ("attributed to Jan Steen (1626-1679)", "the artist"),
+    ("workshop of Jan Steen (1626-1679)", "the artist"),
+    ("designed by Jan Steen (1626-1679), cast by Ann Lee", "the artist"),
+  )
+
+  entries = history_of("{owners}; sold to Edith Vane (b. 1850)", maker).entries
+  expect previous_owner(entries, entries.size - 1) is not none
+}
+
+test "a receiver's birth may be given in another clause" {
+  note = "Mary Hale (d. 1820); sold to John Orr; gift of John Orr (1880-1950)"
+  expect previous_owner(history_of(note).entries, 1) is none
+}

@@ -169,6 +169,10 @@ pub fn joined_place(start: Name?, part: Name) -> Name {
 // the card mentions it, so two of them are never taken for the same.
 pub type Party = named(Name) | unnamed(Unnamed)
 
+pub fn Party.life(self) -> Life? {
+  if self is :named(name) { name.life } else { none }
+}
+
 pub data Unnamed { description: Text, field: Field, span: Span }
 
 // A party's tie to another, as the "workshop" or the "son" of someone.

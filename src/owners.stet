@@ -2,7 +2,7 @@
 import ./clauses { Clause, Unparsed }
 import ./dates { Date }
 import ./days { Day, Range }
-import ./items { Item, Name, Party, Unnamed }
+import ./items { Item, Life, Name, Party, Unnamed }
 import ./phrases { Direction, Method }
 
 pub data Mention {
@@ -10,7 +10,11 @@ pub data Mention {
   kin: Text? = none,       // "son", for "her son"
   is_maker: Bool = false,  // "the artist"
   place: Name? = none,
+  life_on_card: Life? = none,  // an owner's life dates, from any of the card's clauses
 }
+
+// The dates beside a name come first, since the card may also have a namesake's.
+pub fn Mention.life(self) -> Life? { @party.life() else @life_on_card }
 
 pub data Written { range: Range = Range {}, is_approximate: Bool = false }
 

@@ -4,6 +4,9 @@ import ./catalog { Card, Quote }
 import ./certainty { Certainty, weaker }
 import ./clauses { Clause, Unread }
 import ./days { Range }
+import ./items { Life }
+import ./lives { Lives }
+import ./making { Making }
 import ./owners { Holding, Mention }
 import ./phrases { Phrases }
 
@@ -37,7 +40,23 @@ fn content_of(note: Str, clause: Clause) -> Content {
   }
 }
 
-pub fn read_entries(phrases: Phrases, card: Card) -> List<Entry> {
+fn share_life_dates(edit contents: [Content], made: Making) {
+  var known = Lives(made)
+  for content in contents {
+    :holding(holding) = content else continue
+    if holding.owner is some(owner) { known.add(owner.party) }
+    if holding.giver is some(giver) { known.add(giver.party) }
+    if holding.agent is some(agent) { known.add(agent.party) }
+  }
+
+  for edit content in contents {
+    if edit content is :holding(holding) and edit holding.owner is some(owner) {
+      owner.life_on_card = known.find(owner)
+    }
+  }
+}
+
+pub fn read_entries(phrases: Phrases, card: Card, made: Making) -> List<Entry> {
   spec written = clauses.split(phrases, card.provenance, :provenance)
   claim result.size == written.size
   claim every at in 0..result.size {
@@ -49,7 +68,8 @@ pub fn read_entries(phrases: Phrases, card: Card) -> List<Entry> {
   }
 
   note = clauses.split(phrases, card.provenance, :provenance)
-  contents = note.map(clause => content_of(card.provenance, clause))
+  var contents = note.map(clause => content_of(card.provenance, clause))
+  share_life_dates(edit contents, made)
   List.filled_by(note.size, at => Entry {
     content: contents[at],
     certainty: weaker(note[at].certainty(), doubt_from_neighbors(note, contents, at)),
@@ -78,9 +98,7 @@ pub fn is_same_party(a: Mention, b: Mention) -> Bool {
   (a.is_maker and b.is_maker) or (a.party is :named(x) and b.party is :named(y) and x.is_same_as(y))
 }
 
-fn died_before(owner: Mention, range: Range) -> Bool {
-  owner.party is :named(name) and name.life is some(life) and life.died.is_before(range)
-}
+fn died_before(life: Life?, range: Range) -> Bool { life?.died.is_before(range) == true }
 
 // Returns none if the card records that the object passed straight from one holding to the next.
 fn gap_between(earlier: Holding, later: Holding, follows_semicolon: Bool) -> GapReason? {
@@ -93,9 +111,12 @@ fn gap_between(earlier: Holding, later: Holding, follows_semicolon: Bool) -> Gap
     if not follows_semicolon { return :sentence_break }
   }
 
-  follows_death = later.method?.follows_death == true
-  if not follows_death and died_before(owner, later.start.range) { return :owner_had_died }
-  none
+  if later.method?.follows_death == true { return none }
+  born = later.owner?.life()?.born else Range {}
+  had_died = died_before(owner.party.life(), later.start.range)
+    or died_before(owner.life(), born)
+    or died_before(later.giver?.life(), born)
+  if had_died { :owner_had_died } else { none }
 }
 
 spec fn died_before_birth(giver: Mention?, receiver: Mention?) -> Bool {

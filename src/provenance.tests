@@ -1,7 +1,7 @@
 import ./samples { sample_phrases }
 
 fn entries_of(provenance: Str) -> List<Entry> {
-  read_entries(sample_phrases(), Card { id: "1", provenance })
+  read_entries(sample_phrases(), Card { id: "1", provenance }, Making {})
 }
 
 fn gaps_in(provenance: Str) -> List<GapReason> {
