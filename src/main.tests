@@ -190,3 +190,50 @@ test "a dead owner doesn't sell to someone who wasn't yet born" with scenarios {
       """,
   )
 }
+
+test "a birth or a death alone makes an event impossible" with scenarios {
+  expect_report(
+    cards: """
+      1,,,"sold to Mary Hale (d. 1820), 1850"
+      2,Jan Steen (b. 1626),1600,
+      3,Jan Steen (b. 1626),1626,
+      """,
+    exit_code: 1,
+    report: """
+      1
+        impossible: an acquisition is outside the lifetime of Mary Hale
+          provenance: "sold to Mary Hale (d. 1820), 1850"
+        gap: nothing links the first recorded owner to the making
+          provenance: "sold to Mary Hale (d. 1820), 1850"
+
+      2
+        impossible: the making is outside the lifetime of Jan Steen
+          maker: "Jan Steen (b. 1626)"
+          date: "1600"
+        gap: no owner is recorded
+
+      3
+        gap: no owner is recorded
+
+      3 cards, 4 events, 3 gaps, 2 impossible sequences, 0 unparsed phrases
+      """,
+  )
+}
+
+test "an event is held against a life by its narrowed range" with scenarios {
+  expect_report(
+    cards: """
+      1,Jan Steen,1850,Mary Hale (1750-1820)
+      """,
+    exit_code: 1,
+    report: """
+      1
+        impossible: the start of an ownership is outside the lifetime of Mary Hale
+          provenance: "Mary Hale (1750-1820)"
+        gap: nothing links the first recorded owner to the making
+          provenance: "Mary Hale (1750-1820)"
+
+      1 card, 2 events, 1 gap, 1 impossible sequence, 0 unparsed phrases
+      """,
+  )
+}
