@@ -43,6 +43,51 @@ test "sequences that are only unusual" {
   ).is_empty()
 }
 
+// Each card puts the event that WHO has a part in within the year WHEN, by its own date or by
+// others.
+table Scene       | maker: Str             | date: Str | provenance: Str                      | may_follow_death: Bool {
+  painter         | "WHO"                  | "WHEN"    | ""                                   | false
+  undated_painter | "WHO"                  | ""        | "commissioned by John Orr, WHEN; sold to Mary Hale, WHEN" | false
+  with_workshop   | "WHO and workshop"     | "WHEN"    | ""                                   | false
+  master          | "workshop of WHO"      | "WHEN"    | ""                                   | true
+  copied          | "Frans Hals after WHO" | "WHEN"    | ""                                   | true
+  owner           | ""                     | ""        | "WHO, from WHEN"                     | false
+  undated_owner   | ""                     | "WHEN"    | "WHO; sold to John Orr, WHEN"        | false
+  buyer           | ""                     | ""        | "sold to WHO, WHEN"                  | false
+  undated_buyer   | ""                     | ""        | "Mary Hale, until WHEN; sold to WHO" | false
+  heir            | ""                     | ""        | "bequeathed to WHO, WHEN"            | false
+  patron          | ""                     | "1900"    | "commissioned by WHO, WHEN"          | false
+  seller          | ""                     | ""        | "bought from WHO by John Orr, WHEN"  | false
+  dealer          | ""                     | ""        | "sold through WHO to John Orr, WHEN" | false
+  testator        | ""                     | ""        | "bequest of WHO, WHEN"               | true
+}
+
+// The first and last years in which the person may have been alive.
+table LifeDates | wording: Str      | first: Int | last: Int {
+  both          | "1750-1820"       | 1750       | 1820
+  vague         | "c. 1750-1820"    | 1745       | 1825
+  birth         | "b. 1750"         | 1750       | 9999
+  death         | "d. 1820"         | 0          | 1820
+  died_by       | "d. before 1820"  | 0          | 1820
+  died_later    | "d. after 1820"   | 0          | 9999
+  open_ended    | "1750-after 1820" | 1750       | 9999
+}
+
+test "an event is reported just when it's wholly outside a life that its clause gives" {
+  scene = each(Scene.all)
+  life = each(LifeDates.all)
+  for year in [1744, 1745, 1749, 1750, 1820, 1821, 1825, 1826] {
+    notes = [scene.provenance, scene.maker, scene.date].map(note => {
+      note.replace("WHO", "Ann Lee ({life.wording})").replace("WHEN", "{year}")
+    })
+
+    found = impossibilities(notes[0], notes[1], notes[2])
+    is_outside = year < life.first or (year > life.last and not scene.may_follow_death)
+    expect found.size == if is_outside { 1 } else { 0 }
+    expect found.all(message => message.ends_with("is outside the lifetime of Ann Lee"))
+  }
+}
+
 test "unparsed wording is reported from every column" {
   found = findings_of(:unparsed, "Mary Hale; pawned", "so they say", "Georgian")
   expect found.map(finding => (finding.quotes[0].field, finding.quotes[0].text))
