@@ -13,6 +13,8 @@
 6. An impossible sequence is reported, and never repaired by moving a date.
 7. No transfer is inferred from someone who died before the receiver was born, unless it's by descent,
    inheritance or bequest.
+8. An event that's wholly outside a life given in its clause is reported, unless it's one that can
+   follow a death (see Lives).
 
 ## Other rules
 Doubt
@@ -32,8 +34,14 @@ Names
   the phrase list doesn't have the name.
 - Unnamed parties, such as "her son" and "a workshop", are never merged.
 - "Her son" is linked to the owner before only by a recorded descent, inheritance or bequest.
-- A period in brackets straight after a name is a lifetime. Life dates never narrow a range, but a
-  making or an acquisition outside them is reported as impossible.
+
+Lives
+- A period in brackets straight after a name is a lifetime. Life dates never narrow a range.
+- A making, an acquisition or the start of an ownership is impossible if its narrowed range is wholly
+  before the birth, or wholly after the death, of anyone whom its clause names: a maker, an owner, a
+  giver or a dealer. A commission is judged by the order's range alone.
+- A descent, an inheritance or a bequest may follow its giver's death, and the work of a workshop, a
+  follower or a copyist may follow the master's. A rejected attribution isn't judged.
 
 Dates
 - "Before 1820" and "after 1820" include 1820. The 19th century is 1800 to 1900, and "1800s" is 1800

@@ -67,27 +67,60 @@ fn conflict_finding(card: Card, found: History, conflict: Conflict) -> Finding {
   )
 }
 
-// Nobody makes or acquires a thing before they're born, or after they die.
+// Nobody has a part in an event before they're born, and few have one after they die.
 fn lifetime_finding(
   card: Card,
   found: History,
   occasion: Occasion,
   party: Party,
   quote: Quote,
+  may_follow_death: Bool = false,
 ) -> Finding? {
   :named(name) = party else return none
-  life = try name.life
-  if not found.points[found.point(occasion)].written.is_apart_from(
-    life.born.joined_with(life.died)
-  ) {
-    return none
-  }
+  life = (try name.life).range()
+  date = found.dates[found.point(occasion)].range
+  is_outside = if may_follow_death { date.is_before(life) } else { date.is_apart_from(life) }
+  if not is_outside { return none }
 
   impossible(
     "{describe(found, occasion)} is outside the lifetime of {name.text}",
     [found.event_id(card, occasion)],
     [quote] + found.quotes_for(occasion),
   )
+}
+
+fn lifetime_findings(card: Card, found: History) -> List<Finding> {
+  var findings = List<Finding>()
+  for maker in found.making.makers {
+    if maker.certainty is :rejected { continue }
+    if lifetime_finding(card, found, :making, maker.value.party, maker.quote) is some(finding) {
+      findings.push(finding)
+    }
+
+    // A workshop or a copyist may outlive the master, who may also be one of the makers.
+    master = maker.value.relation?.of else continue
+    finding = lifetime_finding(card, found, :making, master, maker.quote, may_follow_death: true)
+    findings.push_unique(finding else continue)
+  }
+
+  for at, entry in found.entries {
+    holding = found.holding(at) else continue
+    is_inherited = holding.method?.follows_death == true
+    parts = [
+      (holding.owner?.party, false),
+      (holding.giver?.party, is_inherited),
+      (holding.agent?.party, false),
+    ]
+
+    for (named, may_follow_death) in parts {
+      party = named else continue
+      finding =
+        lifetime_finding(card, found, found.arrival(at), party, entry.quote, may_follow_death)
+      findings.push(finding else continue)
+    }
+  }
+
+  findings
 }
 
 fn disagreement_finding(card: Card, found: History) -> Finding? {
@@ -110,18 +143,7 @@ pub fn findings_for(card: Card, found: History) -> List<Finding> {
   }
 
   if disagreement_finding(card, found) is some(finding) { findings.push(finding) }
-  for maker in found.making.makers {
-    if maker.certainty is :rejected { continue }
-    finding = lifetime_finding(card, found, :making, maker.value.party, maker.quote) else continue
-    findings.push(finding)
-  }
-
-  for at, entry in found.entries {
-    owner = found.holding(at)?.owner else continue
-    finding = lifetime_finding(card, found, found.arrival(at), owner.party, entry.quote)
-    findings.push(finding else continue)
-  }
-
+  findings.append(lifetime_findings(card, found))
   for conflict in timeline.find_conflicts(found.points) {
     findings.push(conflict_finding(card, found, conflict))
   }

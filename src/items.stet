@@ -9,6 +9,9 @@ import ./words
 
 pub data Life { born: Range, died: Range }
 
+// The days on which the person may have been alive.
+pub fn Life.range(self) -> Range { Range { earliest: @born.earliest, latest: @died.latest } }
+
 // A listed name has the phrase list's spelling, and any other has the card's.
 pub data Name { text: Text, is_listed: Bool, life: Life? = none }
 
