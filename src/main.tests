@@ -237,3 +237,33 @@ test "an event is held against a life by its narrowed range" with scenarios {
       """,
   )
 }
+
+test "a maker's life isn't taken for the making" with scenarios {
+  expect_report(
+    cards: """
+      1,Jan Steen (Leiden 1626-1679 Leiden),1663,"sold to Mary Hale, 1650"
+      2,"Jan Steen (Leiden, 1626-1679)",1700,
+      3,"Jan Steen (Leiden, d. 1679)",1663,
+      """,
+    exit_code: 1,
+    report: """
+      1
+        impossible: an acquisition (1650 at the latest) can't follow the making (1663 at the earliest)
+          date: "1663"
+          provenance: "sold to Mary Hale, 1650"
+        gap: nothing links the first recorded owner to the making
+          provenance: "sold to Mary Hale, 1650"
+
+      2
+        impossible: the making is outside the lifetime of Jan Steen
+          maker: "Jan Steen (Leiden, 1626-1679)"
+          date: "1700"
+        gap: no owner is recorded
+
+      3
+        gap: no owner is recorded
+
+      3 cards, 5 events, 3 gaps, 2 impossible sequences, 0 unparsed phrases
+      """,
+  )
+}

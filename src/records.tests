@@ -57,6 +57,16 @@ test "a workshop is linked to its master, who isn't the maker" {
   expect made.makers[0].relation == RelationRecord { kind: "workshop", of: "party/2" }
 }
 
+test "a maker's life and its places aren't the making's" {
+  var links = Directory()
+  card = Card { id: "7", maker: "Jan Steen (Leiden 1626-1679 Leiden)", date: "1663" }
+  [:making(made)] = remodel(edit links, sample_phrases(), card).events else panic("one event")
+  expect made.date.range == bounds(days.years(1663, 1663)) and made.places.is_empty()
+  expect made.makers.map(maker => maker.quote.text) == [card.maker]
+  expect links.parties()[0].born == bounds(days.years(1626, 1626))
+  expect links.parties()[0].died == bounds(days.years(1679, 1679))
+}
+
 test "only an heir is taken for the kin of the owner before" {
   events = events_of("Mary Hale; seized by John Orr; restituted to her heirs")
   expect acquisitions_in(events)[1].to?.relation == RelationRecord { kind: "heirs", of: none }
