@@ -1,5 +1,6 @@
 import ./samples { sample_phrases }
-import ./days
+import ./days { Range, years }
+import ./items { Life }
 
 fn parsed(note: Str, field: Field = :maker) -> MakerClause {
   read_clause(note, field, clauses.split(sample_phrases(), note, field)[0])
@@ -21,12 +22,55 @@ test "makers, with their place and date" {
   clause = parsed("By Jan Steen (1626-1679), Paris, France, about 1660")
   expect clause.makers.size == 1 and clause.places.map(place => place.text) == ["Paris, France"]
   expect parsed("Jan Steen, Leiden and Frans Hals, Delft").places.size == 2
-  expect clause.dates.map(date => date.moment()) == [days.years(1655, 1665)]
+  expect clause.dates.map(date => date.moment()) == [years(1655, 1665)]
   expect makers_in("attributed to a workshop") == ["(a workshop)"]
   expect makers_in("Designed by Ann Lee, cast by John Orr")
     == ["Ann Lee as designer", "John Orr as founder"]
   expect parsed("Jan Steen or Frans Hals").are_alternatives
   expect not parsed("Jan Steen and Frans Hals").are_alternatives
+}
+
+fn life_named(dates: Str) -> Life {
+  Life {
+    born: if dates.contains("1626") { years(1626, 1626) } else { Range {} },
+    died: if dates.contains("1679") { years(1679, 1679) } else { Range {} },
+  }
+}
+
+test "life dates in brackets, with any places around them, say nothing about the making" {
+  dates = each("1626-1679", "b. 1626", "d. 1679", "b. 1626, d. 1679")
+  (lead, rest) = each(
+    ("Jan Steen ", ""),
+    ("Ann Lee (?) ", ", Paris, 1663"),
+    ("workshop of Jan Steen ", " (Paris, 1660-1665)"),
+    ("Frans Hals, Paris and Jan Steen ", ""),
+  )
+
+  plain = parsed("{lead}{rest}")
+  for before in ["", "Leiden ", "Leiden, ", "The Hague (England), ", "Leiden? "] {
+    for after in ["", " Leiden", ", London, England", " in Delft"] {
+      clause = parsed("{lead}({before}{dates}{after}){rest}")
+      expect clause.places == plain.places and clause.dates == plain.dates
+      expect clause.makers.size == plain.makers.size
+      last = clause.makers[clause.makers.size - 1]
+      expect (last.relation?.of else last.party).life() == life_named(dates)
+    }
+  }
+}
+
+test "other places and dates beside a maker are the making's" {
+  (note, range) = each(
+    ("Jan Steen (Leiden, 1663)", years(1663, 1663)),
+    ("Jan Steen (1626-1679), Leiden", Range {}),
+    ("Jan Steen (1626-1679) (Leiden)", Range {}),
+    ("Jan Steen (Delft 1626-1679, painted in Leiden, 1663)", years(1663, 1663)),
+    ("Jan Steen, 1626-1679, Leiden", years(1626, 1679)),
+    ("Jan Steen, Leiden (1660-1665)", years(1660, 1665)),
+    ("unknown artist (Leiden, 1660-1665)", years(1660, 1665)),
+  )
+
+  expect parsed(note).places.map(place => place.text) == ["Leiden"]
+  expect (parsed(note).dates.first()?.moment() else Range {}) == range
 }
 
 test "a workshop's master isn't the maker" {
@@ -57,6 +101,9 @@ test "a clause that can be read in two ways isn't read at all" {
     "copy after workshop of Jan Steen",
     "Jan Steen, follower of Jan Steen",
     "workshop of Jan Steen, copy after",
+    "Jan Steen (Haarlem 1626-1679 Leiden)",
+    "Jan Steen (b. 1626, b. 1627)",
+    "Jan Steen (b. 1679, d. 1626)",
   )
 
   expect parsed(note) fails Unparsed { .. }

@@ -62,6 +62,12 @@ test "a date says no more than its wording" {
   expect holding.end.is_approximate and not holding.start.is_approximate
 }
 
+test "an owner's place and period may be in brackets" {
+  holding = holding_in("John Orr (London, 1850-1870)")
+  expect holding.owner?.place?.text == "London" and holding.owner?.life() is none
+  expect (holding.start.range, holding.end.range) == (years(1850, 1850), years(1870, 1870))
+}
+
 test "a clause that can be read in two ways isn't read at all" {
   note = each(
     "Pawned, 1940",
