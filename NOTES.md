@@ -37,6 +37,9 @@ Names
 
 Lives
 - A period in brackets straight after a name is a lifetime. Life dates never narrow a range.
+- In a maker note, such brackets may hold a period, a birth, a death or both of those, with listed
+  places before or after. Those places stay in the quote, and aren't places of the making. In an
+  ownership note, "Orr (London, 1850-1870)" is a place and a period of ownership.
 - A making, an acquisition or the start of an ownership is impossible if its narrowed range is wholly
   before the birth, or wholly after the death, of anyone whom its clause names: a maker, an owner, a
   giver or a dealer. A commission is judged by the order's range alone.

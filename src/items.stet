@@ -92,9 +92,9 @@ fn name_or_place(note: Str, tokens: [Token]) -> Content {
   if are_places { :place(name) } else { :name(name) }
 }
 
-// Leaves out fillers and words of doubt, which `Clause.certainty` accounts for. `and_joins` makes
-// "John and Mary Orr" one name.
-pub fn read_items(note: Str, clause: Clause, and_joins: Bool) -> List<Item> {
+// Leaves out fillers and words of doubt, which `Clause.certainty` accounts for, and the places of a
+// maker's birth and death. In an ownership note, "John and Mary Orr" is one name.
+pub fn read_items(note: Str, clause: Clause, field: Field) -> List<Item> {
   unknown = clause.tokens.filter(token => token.kind is :unknown)
   if not unknown.is_empty() {
     listed = unknown.map(token => "\"{wording(note, token.span)}\"").join(", ")
@@ -102,9 +102,15 @@ pub fn read_items(note: Str, clause: Clause, and_joins: Bool) -> List<Item> {
   }
 
   var items = List<Item>(), at: Size = 0, follows_comma = false, depth = 0
+  var life_end: Size = 0  // just past the tokens that are about a maker's life
   while at < clause.tokens.size {
     token = clause.tokens[at]
-    size = name_size(clause.tokens[at..], and_joins)
+    if field is :maker and token.kind is :open_bracket and at >= life_end and awaits_life(items) {
+      life_end = at + life_size(clause.tokens[at..])
+    }
+
+    is_about_life = at < life_end
+    size = name_size(clause.tokens[at..], and_joins: field is :provenance)
     taken = clause.tokens[at..at + max(size, 1)]
     at += taken.size
     content: Content = match token.kind {
@@ -122,8 +128,9 @@ pub fn read_items(note: Str, clause: Clause, and_joins: Bool) -> List<Item> {
       else => fail Unparsed { reason: "a hyphen joins things that aren't names" }
     }
 
+    if is_about_life and content is :place(_) { continue }
     if content is :date(date) and life_in(date, depth > 0) is some(life) {
-      if add_life(edit items, life) { continue }
+      if add_life(edit items, life, may_be_second: is_about_life) { continue }
       if date.marks is not none {
         fail Unparsed { reason: "can't tell whose life date it gives" }
       }
@@ -151,12 +158,46 @@ fn life_in(date: Date, is_in_brackets: Bool) -> Life? {
   }
 }
 
-// Life dates come straight after a name. Returns false if no name is there.
-fn add_life(edit items: List<Item>, life: Life) -> Bool {
+fn awaits_life(items: [Item]) -> Bool {
+  items.last()?.content is some(:name(name)) and name.life is none
+}
+
+// Given the tokens from an opening bracket on, returns how many of them are life dates and the
+// places around those, as in "(Leiden 1626-1679 Leiden)". Returns 0 if there are no life dates.
+fn life_size(tokens: [Token]) -> Size {
+  var size: Size = 0, depth = 0, has_dates = false
+  for token in tokens {
+    match token.kind {
+      :open_bracket => depth += 1
+      :close_bracket => depth -= 1
+      :date(date) if life_in(date, is_in_brackets: true) is not none => has_dates = true
+      :comma | :question_mark | :phrase(:place(_) | :particle | :filler | :doubt(_)) => {}
+      else => break
+    }
+
+    size += 1
+    if depth == 0 { break }
+  }
+
+  if has_dates { size } else { 0 }
+}
+
+// Life dates come straight after a name. Returns false if no name is there. With `may_be_second`,
+// a death may follow a birth, as in "(b. 1626, d. 1679)".
+fn add_life(edit items: List<Item>, life: Life, may_be_second: Bool) -> Bool {
   edit last = items.last() else return false
-  if edit last.content is :name(name) and name.life is none {
-    name.life = life
-    return true
+  if edit last.content is :name(name) {
+    first = name.life else {
+      name.life = life
+      return true
+    }
+
+    is_death_after_birth =
+      first.died == Range {} and life.born == Range {} and not life.died.is_before(first.born)
+    if may_be_second and is_death_after_birth {
+      name.life = Life { born: first.born, died: life.died }
+      return true
+    }
   }
 
   false

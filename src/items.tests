@@ -1,7 +1,7 @@
 import ./samples { sample_phrases }
 
 fn items_of(text: Str) -> List<Item> {
-  read_items(text, clauses.split(sample_phrases(), text, :provenance)[0], and_joins: true)
+  read_items(text, clauses.split(sample_phrases(), text, :provenance)[0], :provenance)
 }
 
 fn shown(text: Str) -> Text {

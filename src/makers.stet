@@ -105,7 +105,7 @@ fn Reader.read(edit self, item: Item) {
 
 pub fn read_clause(note: Str, field: Field, clause: Clause) -> MakerClause {
   var reader = Reader { note }
-  for item in items.read_items(note, clause, and_joins: false) {
+  for item in items.read_items(note, clause, field) {
     if field is :date and item.content is not (:date(_) | :phrase(:role(_))) {
       fail item.out_of_place(note)
     }

@@ -42,7 +42,7 @@ test "life dates in brackets, with any places around them, say nothing about the
   (lead, rest) = each(
     ("Jan Steen ", ""),
     ("Ann Lee (?) ", ", Paris, 1663"),
-    ("workshop of Jan Steen ", " (Paris, 1660-1665)"),
+    ("workshop of Jan Steen ", " (Paris, 1663)"),
     ("Frans Hals, Paris and Jan Steen ", ""),
   )
 
@@ -64,6 +64,7 @@ test "other places and dates beside a maker are the making's" {
     ("Jan Steen (1626-1679), Leiden", Range {}),
     ("Jan Steen (1626-1679) (Leiden)", Range {}),
     ("Jan Steen (Delft 1626-1679, painted in Leiden, 1663)", years(1663, 1663)),
+    ("workshop of Jan Steen (Delft 1626-1679) (Leiden, 1660-1665)", years(1660, 1665)),
     ("Jan Steen, 1626-1679, Leiden", years(1626, 1679)),
     ("Jan Steen, Leiden (1660-1665)", years(1660, 1665)),
     ("unknown artist (Leiden, 1660-1665)", years(1660, 1665)),

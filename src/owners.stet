@@ -206,7 +206,7 @@ fn Holding.add_dates(edit self, given: [Date]) {
 }
 
 pub fn read_clause(note: Str, clause: Clause) -> OwnerClause {
-  found = items.read_items(note, clause, and_joins: true)
+  found = items.read_items(note, clause, :provenance)
   if clause.certainty() is :rejected { fail Unparsed { reason: "it says what didn't happen" } }
   if found.any(item => item.content is :phrase(:gap)) {
     other = found.first_where(item => item.content is not (:phrase(:gap) | :date(_) | :place(_)))
