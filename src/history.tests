@@ -35,6 +35,11 @@ test "an ownership isn't stretched over a gap, a doubt or a line of descent" {
     == Range { earliest: 1850_01_01 }
 }
 
+test "an owner who had it since at least 1920 may have had it before" {
+  history = history_of("Mary Hale, since at least 1920; sold to John Orr, 1965")
+  expect history.range(:start(0)) == Range { latest: 1920_12_31 }
+}
+
 test "a doubtful date narrows nothing" {
   expect history_of("possibly Mary Hale, by 1818", date: "about 1820").range(:making)
     == years(1815, 1825)
