@@ -62,6 +62,41 @@ test "a date says no more than its wording" {
   expect holding.end.is_approximate and not holding.start.is_approximate
 }
 
+test "at least only ever makes an ownership longer" {
+  owner = each("John Orr", "sold to John Orr")
+  (start, began) = each(
+    ("1900", years(1900, 1900)),
+    ("about 1900", years(1895, 1905)),
+    ("the 1890s", years(1890, 1899)),
+    ("1900/01", years(1900, 1901)),
+  )
+
+  begun_by = Range { latest: began.latest }
+  for lead in ["since at least", "from at least", "by at least", "at least"] {
+    expect holding_in("{owner}, {lead} {start}") == holding_in("{owner}, by {start}")
+    for (end, ended) in [
+      (", until 1920", years(1920, 1920)),
+      (" until at least 1920", Range { earliest: 1920_01_01 }),
+    ] {
+      holding = holding_in("{owner}, {lead} {start}{end}")
+      expect (holding.start.range, holding.end.range) == (begun_by, ended)
+    }
+  }
+}
+
+test "at least lengthens a period at whichever end it stands" {
+  (start, began) = each(
+    ("from 1900", years(1900, 1900)),
+    ("from at least 1900", Range { latest: 1900_12_31 }),
+    ("at least 1900", Range { latest: 1900_12_31 }),
+  )
+
+  (end, ended) =
+    each(("1920", years(1920, 1920)), ("at least 1920", Range { earliest: 1920_01_01 }))
+  holding = holding_in("John Orr, {start} {each("to", "-")} {end}")
+  expect (holding.start.range, holding.end.range) == (began, ended)
+}
+
 test "an owner's place and period may be in brackets" {
   holding = holding_in("John Orr (London, 1850-1870)")
   expect holding.owner?.place?.text == "London" and holding.owner?.life() is none
@@ -86,6 +121,7 @@ test "a clause that can be read in two ways isn't read at all" {
     "sold to John Orr, 1900, 1910",
     "sold to John Orr, after 1900, before 1890",
     "John Orr, 1850, until 1840",
+    "John Orr, from at least 1920 to 1900",
     "London, 1900",
   )
 
