@@ -49,6 +49,9 @@ Lives
 Dates
 - "Before 1820" and "after 1820" include 1820. The 19th century is 1800 to 1900, and "1800s" is 1800
   to 1899. A year needs four digits, or three in the date column, unless it has BC or AD.
+- "At least 1920" is 1920 or later at an end: after "until" or "died", or as the second date of a
+  period or of "between". Anywhere else, even as a date of making, it's "by 1920", with or without
+  "since", "from" or "by".
 - In an ownership note, "1850-1870" is the period of ownership. Anywhere else it's one moment between
   those years, as "between 1850 and 1870" always is.
 - With words of transfer, a date is that of the acquisition. Without them, "Mary Hale, 1850" says

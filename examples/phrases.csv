@@ -242,7 +242,7 @@ after,date-after,
 no earlier than,date-after,
 not earlier than,date-after,
 not before,date-after,
-at least,date-after,
+at least,date-at-least,
 from,date-since,
 since,date-since,
 until,date-until,

@@ -117,7 +117,8 @@ fn Cursor.era(edit self) -> Era? {
 }
 
 fn Cursor.term(edit self) -> Term? {
-  var term = Term { limit: @accept(meaning => meaning is :before | :after) }
+  var term = Term { limit: @accept(meaning => meaning is :before | :after | :at_least) }
+  if term.limit == :before { _ = @accept(meaning => meaning is :at_least) }
   if @accept(meaning => meaning is :about(_)) is some(:about(slack)) { term.slack = slack }
   @skip_filler()
   if @accept(meaning => meaning is :part(_, _)) is some(:part(from, to)) { term.part = (from, to) }
@@ -185,9 +186,14 @@ fn Term.range(self, min_year_digits: Int) -> Range? {
   }
 
   // "Before 1820" includes 1820, since a cataloguer may have meant it to.
-  if @limit == :before { range.earliest = none }
+  if @limit is some(:before | :at_least) { range.earliest = none }
   if @limit == :after { range.latest = none }
   range
+}
+
+// "At least 1920" makes a stretch of time longer: it began by then, or it ended no sooner.
+fn Term.read_as_end(edit self) {
+  if @limit == :at_least { @limit = :after }
 }
 
 // Fills in what one of a pair leaves to the other, as in "about 1820-25" and "5th-4th century BC".
@@ -230,13 +236,19 @@ pub fn find_date(
   }
 
   if cursor.accept(meaning => meaning is :born | :died) is some(word) {
-    form = form_of(none, try (try cursor.term()).range(min_year_digits))
+    var term = try cursor.term()
+    if word is :died { term.read_as_end() }
+    form = form_of(none, try term.range(min_year_digits))
     marks: LifeEvent = if word is :born { :birth } else { :death }
     return Found { meaning: Date { form, marks }, end: cursor.at }
   }
 
-  lead = cursor.accept(meaning => meaning is :since | :until | :between)
+  var lead = cursor.accept(meaning => meaning is :since | :until | :between)
   var first = try cursor.term()
+  if lead == :until { first.read_as_end() }
+
+  // "Since at least 1920" says no more than "by 1920".
+  if lead == :since and first.limit == :at_least { lead = none }
   first_end = cursor.at
   joiner = cursor.accept(meaning => meaning is :either | :up_to)
   var second = (if joiner is none { none } else { cursor.term() }) else {
@@ -245,10 +257,17 @@ pub fn find_date(
     return Found { meaning: Date { form, is_approximate: first.slack > 0 }, end: first_end }
   }
 
+  if joiner == :up_to or lead is some(:until | :between) { second.read_as_end() }
   share_wording(edit first, edit second)
   from = try first.range(min_year_digits)
   to = try second.range(min_year_digits)
   if to.is_before(from) { return none }
+
+  // What lasted from at least 1920 can't have ended in 1900.
+  if first.limit == :at_least
+      and to.is_before(try Term { ..first, limit: none }.range(min_year_digits)) {
+    return none
+  }
 
   form: Form = if joiner == :up_to and lead is none | some(:since) {
     :period(from, to)

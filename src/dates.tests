@@ -54,6 +54,22 @@ test "a pair of dates is one moment or a period" {
   expect moment_of("late 18th-early 19th century") == years(1760, 1840)
 }
 
+test "at least is by at a start, and after at an end" {
+  expect date_of(each("at least 1920", "since at least 1920", "by at least 1920"))
+    == date_of("by 1920")
+  expect date_of("since 1915 or at least 1920")?.form == :since(Range { latest: 1920_12_31 })
+  expect date_of("until at least 1920")?.form == :until(Range { earliest: 1920_01_01 })
+  expect moment_of("between 1900 and at least 1920") == Range { earliest: 1900_01_01 }
+  expect moment_of("b. at least 1920") == Range { latest: 1920_12_31 }
+  expect moment_of("d. at least 1920") == Range { earliest: 1920_01_01 }
+}
+
+test "a list that gives at least the meaning of after is still obeyed" {
+  list = phrases.read_phrases("phrase,kind,value\nuntil,date-until,\nat least,date-after,\n")
+  expect find_date(list, words.split("until at least 1920"), 0, 4)?.meaning
+    == date_of("until at least 1920")
+}
+
 test "ancient dates" {
   expect moment_of("500-450 BC") == years(-499, -449)
   expect moment_of("5th or 4th century B.C.") == years(-499, -299)
@@ -80,6 +96,8 @@ table Piece | text: Str {
   late      | "late"
   before    | "before"
   after     | "after"
+  at_least  | "at least"
+  since     | "since"
   between   | "between"
   until     | "until"
   either    | "or"

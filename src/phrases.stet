@@ -53,6 +53,7 @@ pub type DateMeaning =
   | about(Year)
   | before
   | after
+  | at_least
   | since
   | until
   | between
@@ -204,20 +205,21 @@ fn read_date_meaning(kind: Str, value: Str) -> DateMeaning {
 }
 
 table plain_date_meaning(kind: Str) -> DateMeaning? {
-  "date-before"  => :before
-  "date-after"   => :after
-  "date-since"   => :since
-  "date-until"   => :until
-  "date-between" => :between
-  "date-or"      => :either
-  "date-to"      => :up_to
-  "date-century" => :century
-  "date-bc"      => :bc
-  "date-ad"      => :ad
-  "date-born"    => :born
-  "date-died"    => :died
-  "date-none"    => :undated
-  else           => none
+  "date-before"   => :before
+  "date-after"    => :after
+  "date-at-least" => :at_least
+  "date-since"    => :since
+  "date-until"    => :until
+  "date-between"  => :between
+  "date-or"       => :either
+  "date-to"       => :up_to
+  "date-century"  => :century
+  "date-bc"       => :bc
+  "date-ad"       => :ad
+  "date-born"     => :born
+  "date-died"     => :died
+  "date-none"     => :undated
+  else            => none
 }
 
 fn without_value<T: Owned>(kind: Str, value: Str, take meaning: T?) -> T {
