@@ -31,6 +31,12 @@ fn occasions_in(entries: [Entry]) -> List<Occasion> {
     if occasion is :order(at) | :start(at) | :end(at) { at < entries.size }
   }
 
+  claim result.size > 2 * entries.size and result[result.size - 2 * entries.size - 1] == :making
+  claim every at in 0..entries.size {
+    result[result.size - 2 * (entries.size - at)] == :start(at)
+      and result[result.size - 2 * (entries.size - at) + 1] == :end(at)
+  }
+
   var occasions = List<Occasion>()
   for at, entry in entries {
     if is_commission(entry) { occasions.push(:order(at)) }
@@ -158,6 +164,7 @@ pub fn read_history(phrases: Phrases, card: Card) -> History {
   claim result.entries == provenance.read_entries(phrases, card, result.making)
   claim result.making.is_from(card)
   claim every entry in result.entries { entry.quote.is_from(card) }
+  claim result.occasions == occasions_in(result.entries)
   claim result.dates == timeline.narrow(result.points)
 
   made = making.read_making(phrases, card)
@@ -170,6 +177,9 @@ pub fn read_history(phrases: Phrases, card: Card) -> History {
 
 // The position of an occasion on the timeline.
 pub fn History.point(self, occasion: Occasion) -> Size {
+  require if occasion is :start(at) | :end(at) { at < @entries.size }
+  claim if @occasions == occasions_in(@entries) { @occasions[result] == occasion }
+
   if occasion is :order(_) {
     return @occasions.find(occasion) else panic("it's a commission")
   }
