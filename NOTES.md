@@ -1,6 +1,8 @@
 # Notes
 
 ## Open questions
+- **Is every event outside a life impossible?** Taken literally, that would include "Bequest of Hale
+  (d. 1820), 1821", and a copy after a dead master. Those can happen, so they aren't reported.
 - **Should life dates on one card break a link on another?** Each card is judged alone. So a sale is
   linked if only other cards show that the owner died before the receiver was born.
 
@@ -8,13 +10,14 @@
 1. A doubtful attribution never becomes a certain one.
 2. No transfer is invented across a gap in ownership.
 3. Every event quotes the exact text it came from.
-4. A date range narrows only when another recorded event requires it.
+4. A date range narrows only when another recorded event requires it, and no range rules out a day
+   that the card allows.
 5. Nothing on a card is silently dropped: wording that isn't understood is reported.
 6. An impossible sequence is reported, and never repaired by moving a date.
 7. No transfer is inferred from someone who died before the receiver was born, unless it's by descent,
    inheritance or bequest.
-8. An event that's wholly outside a life given in its clause is reported, unless it's one that can
-   follow a death (see Lives).
+8. An event that's wholly outside a life given in its clause is reported, apart from the
+   exceptions under Lives.
 
 ## Other rules
 Doubt
