@@ -22,6 +22,7 @@ type Reader {
   connective: Item? = none,  // an "and" or an "or" that no maker has followed yet
   has_new_role: Bool = false,
   is_after_place: Bool = false,
+  is_after_relation: Bool = false,
 }
 
 // In "workshop of Steen", the maker is someone with no name, and never Steen himself.
@@ -47,6 +48,12 @@ fn Reader.add(edit self, item: Item, take maker: Maker) {
 
 fn Reader.add_name(edit self, item: Item, name: Name) {
   kind = @relation else return @add(item, Maker { party: :named(name) })
+
+  // In "Steen (after), engraved by Hals", the relation may well belong to the name before it.
+  if @unused_relation is some(relation) and not @found.makers.is_empty() {
+    if item.follows_comma or not @is_after_relation { fail relation.out_of_place(@note) }
+  }
+
   if @expects_maker() { return @add(item, associate(kind, name, item.span)) }
 
   // In "Hals after Steen", the relation describes the maker who was just named.
@@ -101,6 +108,7 @@ fn Reader.read(edit self, item: Item) {
   }
 
   @is_after_place = item.content is :place(_)
+  @is_after_relation = item.content is :phrase(:relation(_))
 }
 
 pub fn read_clause(note: Str, field: Field, clause: Clause) -> MakerClause {

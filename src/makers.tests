@@ -84,10 +84,17 @@ test "a workshop's master isn't the maker" {
   expect makers_in("Jan Steen and workshop") == ["Jan Steen", "(workshop of Jan Steen)"]
 }
 
+test "a relation that trails one maker isn't handed to the next name" {
+  trailing = each(" (after)", " (workshop)", ", circle of", " and workshop")
+  next = each(", engraved by Frans Hals", ", Frans Hals", ", 1660 Frans Hals", ", Haarlem")
+  expect parsed("Jan Steen{trailing}{next}") fails Unparsed { .. }
+}
+
 test "after a name is a copy, and after a year is a date" {
   expect makers_in("after Jan Steen, after 1700") == ["(copy of Jan Steen)"]
   expect makers_in("Engraved by Ann Lee after Jan Steen") == ["Ann Lee as engraver"]
-  expect parsed("Ann Lee after Jan Steen").makers[0].relation?.kind == "copy"
+  note = each("Ann Lee after Jan Steen", "Ann Lee (after Jan Steen)", "Ann Lee, after Jan Steen")
+  expect parsed(note).makers[0].relation?.kind == "copy"
 }
 
 test "a clause that can be read in two ways isn't read at all" {
