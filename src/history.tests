@@ -69,6 +69,9 @@ fn ways_to_pass_on(life: Str, transfer: Str) -> List<(Text, Text)> {
     ("", "Mary Hale ({life}); lost; Mary Hale; {transfer}"),
     ("Jan Steen ({life})", "Jan Steen; {transfer}"),
     ("Jan Steen ({life}); formerly attributed to Frans Hals", "the artist; {transfer}"),
+    ("workshop of Jan Steen ({life})", "Jan Steen; {transfer}"),
+    ("Frans Hals after Jan Steen ({life})", "Jan Steen; {transfer}"),
+    ("Jan Steen", "Jan Steen ({life}); lost; the artist; {transfer}"),
   ]
 }
 
@@ -90,6 +93,19 @@ test "only an heir is linked to an owner who died before he was born, wherever t
       expect (previous_owner(history.entries, last) is not none) == is_linked
       expect history.gaps.any(gap => gap.before == last and gap.reason is :owner_had_died)
         == not is_linked
+    }
+  }
+}
+
+test "only an heir is linked by a transfer after the owner's death, wherever the card gives it" {
+  (life, died_by) = each(("1750-1820", 1820), ("d. about 1820", 1825), ("b. 1750", 9999))
+  (date, earliest) = each(("1820", 1820), ("1821", 1821), ("about 1831", 1826), ("by 1900", 0))
+  for how in ["sold to", "to", "by descent to", "inherited by", "bequeathed to"] {
+    is_heir = how is "by descent to" | "inherited by" | "bequeathed to"
+    for (maker, note) in ways_to_pass_on(life, "{how} John Orr, {date}") {
+      entries = history_of(note, maker).entries
+      expect provenance.break_before(entries, entries.size - 1)
+        == if is_heir or earliest <= died_by { none } else { :owner_had_died }
     }
   }
 }

@@ -14,22 +14,27 @@ fn covering(known: Life?, life: Life) -> Life {
   Life { born: first.born.joined_with(life.born), died: first.died.joined_with(life.died) }
 }
 
-pub fn Lives.new(made: Making) -> Lives {
-  var lives = Lives {}
-  for maker in made.makers {
-    lives.add(maker.value.party)
-    if maker.certainty is :rejected { continue }
-    life = if maker.certainty.is_doubtful() { none } else { maker.value.party.life() }
-    lives.of_maker = covering(lives.of_maker, life else unknown)
-  }
-
-  lives
-}
+pub fn Lives.new() -> Lives { Lives {} }
 
 pub fn Lives.add(edit self, party: Party) {
   if party is :named(name) and name.life is some(life) {
     key = name.key()
     @by_name[key] = covering(@by_name.get(key), life)
+  }
+}
+
+// Call this last, since a maker with no dates beside him has those of his other mentions.
+pub fn Lives.add_makers(edit self, made: Making) {
+  for maker in made.makers {
+    @add(maker.value.party)
+    if maker.value.relation?.of is some(master) { @add(master) }
+  }
+
+  for maker in made.makers {
+    if maker.certainty is :rejected { continue }
+    mention = Mention { party: maker.value.party }
+    life = if maker.certainty.is_doubtful() { none } else { mention.life() else @find(mention) }
+    @of_maker = covering(@of_maker, life else unknown)
   }
 }
 

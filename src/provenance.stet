@@ -41,7 +41,7 @@ fn content_of(note: Str, clause: Clause) -> Content {
 }
 
 fn share_life_dates(edit contents: [Content], made: Making) {
-  var known = Lives(made)
+  var known = Lives()
   for content in contents {
     :holding(holding) = content else continue
     if holding.owner is some(owner) { known.add(owner.party) }
@@ -49,6 +49,7 @@ fn share_life_dates(edit contents: [Content], made: Making) {
     if holding.agent is some(agent) { known.add(agent.party) }
   }
 
+  known.add_makers(made)
   for edit content in contents {
     if edit content is :holding(holding) and edit holding.owner is some(owner) {
       owner.life_on_card = known.find(owner)
@@ -113,7 +114,7 @@ fn gap_between(earlier: Holding, later: Holding, follows_semicolon: Bool) -> Gap
 
   if later.method?.follows_death == true { return none }
   born = later.owner?.life()?.born else Range {}
-  had_died = died_before(owner.party.life(), later.start.range)
+  had_died = died_before(owner.life(), later.start.range)
     or died_before(owner.life(), born)
     or died_before(later.giver?.life(), born)
   if had_died { :owner_had_died } else { none }
