@@ -1,45 +1,130 @@
 // What a whole card says of its owners' lives, since it seldom gives a person's dates twice.
-import ./days { Range }
-import ./items { Life, Party }
+import ./days { Day, Range }
+import ./items { Life, Name, Party }
 import ./making { Making }
 import ./owners { Mention }
 
-pub type Lives { by_name: Map<Text, Life> = Map(), of_maker: Life? = none }
+// What life dates may show about a person, and so break a link.
+pub type Fact = dead_by(Day) | unborn_before(Day)
+
+pub spec fn shows(life: Life?, fact: Fact) -> Bool {
+  match fact {
+    :dead_by(day) => life?.died.latest is some(died) and died <= day
+    :unborn_before(day) => life?.born.earliest is some(born) and day <= born
+  }
+}
+
+spec fn is_dated_as(name: Name, key: Str) -> Bool { name.life is not none and name.key() == key }
+
+// The name has life dates somewhere, and they show the fact wherever it has them.
+spec fn mentions_show(names: [Name], key: Str, fact: Fact) -> Bool {
+  (any name in names { is_dated_as(name, key) }) and every name in names {
+    if is_dated_as(name, key) { shows(name.life, fact) }
+  }
+}
+
+spec fn is_shown_of(party: Party, names: [Name], fact: Fact) -> Bool {
+  party is :named(name)
+    and if name.life is none {
+      mentions_show(names, name.key(), fact)
+    } else {
+      shows(name.life, fact)
+    }
+}
+
+// A card with these `names` shows the fact about someone. For "the artist", it has to show it about
+// every maker who isn't rejected, and none of those may be in doubt.
+pub spec fn card_shows(made: Making, names: [Name], mention: Mention, fact: Fact) -> Bool {
+  if mention.party is :named(_) { return is_shown_of(mention.party, names, fact) }
+  mention.is_maker
+    and (any maker in made.makers { maker.certainty is not :rejected })
+    and every maker in made.makers {
+      maker.certainty is :rejected
+        or (not maker.certainty.is_doubtful() and is_shown_of(maker.value.party, names, fact))
+    }
+}
+
+pub type Lives { by_name: Map<Text, Life>, of_maker: Life? }
 
 const unknown = Life { born: Range {}, died: Range {} }
 
 // Where there's no telling which of two people is meant, the dates have to cover both.
 fn covering(known: Life?, life: Life) -> Life {
+  claim every fact: Fact {
+    shows(result, fact) == (shows(life, fact) and (known is none or shows(known, fact)))
+  }
+
   first = known else return life
   Life { born: first.born.joined_with(life.born), died: first.died.joined_with(life.died) }
 }
 
-pub fn Lives.new() -> Lives { Lives {} }
-
-pub fn Lives.add(edit self, party: Party) {
-  if party is :named(name) and name.life is some(life) {
-    key = name.key()
-    @by_name[key] = covering(@by_name.get(key), life)
+fn lives_by_name(names: [Name]) -> Map<Text, Life> {
+  claim every key: Text {
+    every fact: Fact {
+      shows(result.get(key), fact) == mentions_show(names, key, fact)
+    }
   }
+
+  var by_name = Map<Text, Life>()
+  for at, name in names {
+    invariant every key: Text {
+      by_name.has(key) == any seen in names[..at] { is_dated_as(seen, key) }
+    }
+
+    invariant every key: Text {
+      every fact: Fact {
+        shows(by_name.get(key), fact) == mentions_show(names[..at], key, fact)
+      }
+    }
+
+    life = name.life else continue
+    key = name.key()
+    by_name[key] = covering(by_name.get(key), life)
+  }
+
+  by_name
 }
 
-// Call this last, since a maker with no dates beside him has those of his other mentions.
-pub fn Lives.add_makers(edit self, made: Making) {
-  for maker in made.makers {
-    @add(maker.value.party)
-    if maker.value.relation?.of is some(master) { @add(master) }
+// Most cards have no life dates, and then no key has to be worked out.
+fn look_up(by_name: Map<Text, Life>, party: Party) -> Life? {
+  if party is :named(name) and not by_name.is_empty() { by_name.get(name.key()) } else { none }
+}
+
+pub fn Lives.new(made: Making, names: [Name]) -> Lives {
+  claim every mention: Mention {
+    if result.find(mention) returns found {
+      every fact: Fact {
+        shows(mention.party.life() else found, fact) == card_shows(made, names, mention, fact)
+      }
+    }
   }
 
-  for maker in made.makers {
+  by_name = lives_by_name(names)
+  var of_maker: Life? = none
+  for at, maker in made.makers {
+    invariant (of_maker is none) == every seen in made.makers[..at] { seen.certainty is :rejected }
+    invariant every fact: Fact {
+      (of_maker is none or shows(of_maker, fact)) == every seen in made.makers[..at] {
+        seen.certainty is :rejected
+          or (not seen.certainty.is_doubtful() and is_shown_of(seen.value.party, names, fact))
+      }
+    }
+
     if maker.certainty is :rejected { continue }
-    mention = Mention { party: maker.value.party }
-    life = if maker.certainty.is_doubtful() { none } else { mention.life() else @find(mention) }
-    @of_maker = covering(@of_maker, life else unknown)
+    party = maker.value.party
+    life = if maker.certainty.is_doubtful() {
+      none
+    } else {
+      party.life() else look_up(by_name, party)
+    }
+
+    of_maker = covering(of_maker, life else unknown)
   }
+
+  Lives { by_name, of_maker }
 }
 
 pub fn Lives.find(self, mention: Mention) -> Life? {
-  if @by_name.is_empty() { return none }
-  if mention.party is :named(name) { return @by_name.get(name.key()) }
-  if mention.is_maker { @of_maker } else { none }
+  if mention.party is :unnamed(_) and mention.is_maker { return @of_maker }
+  look_up(@by_name, mention.party)
 }

@@ -3,9 +3,9 @@ import json { Json }
 import ./catalog { Card, Quote }
 import ./certainty { Certainty, weaker }
 import ./clauses { Clause, Unread }
-import ./days { Range }
-import ./items { Life }
-import ./lives { Lives }
+import ./days { Day, Range }
+import ./items { Life, Name, Party }
+import ./lives { Fact, Lives, card_shows, shows }
 import ./making { Making }
 import ./owners { Holding, Mention }
 import ./phrases { Phrases }
@@ -40,21 +40,74 @@ fn content_of(note: Str, clause: Clause) -> Content {
   }
 }
 
-fn share_life_dates(edit contents: [Content], made: Making) {
-  var known = Lives()
-  for content in contents {
-    :holding(holding) = content else continue
-    if holding.owner is some(owner) { known.add(owner.party) }
-    if holding.giver is some(giver) { known.add(giver.party) }
-    if holding.agent is some(agent) { known.add(agent.party) }
+// The party is a maker, a master, an owner, a giver or a dealer somewhere on the card.
+spec fn is_on_card(party: Party, made: Making, contents: [Content]) -> Bool {
+  (any maker in made.makers {
+    maker.value.party == party or maker.value.relation?.of == party
+  })
+    or any content in contents {
+      content is :holding(holding)
+        and (holding.owner?.party == party
+          or holding.giver?.party == party
+          or holding.agent?.party == party)
+    }
+}
+
+fn add_if_dated(edit names: List<Name>, party: Party?) {
+  if party is some(:named(name)) and name.life is not none { names.push(name) }
+}
+
+fn dated_names(made: Making, contents: [Content]) -> List<Name> {
+  claim every name: Name {
+    result.has(name) == (name.life is not none and is_on_card(:named(name), made, contents))
   }
 
-  known.add_makers(made)
+  var names = List<Name>()
+  for maker in made.makers {
+    add_if_dated(edit names, maker.value.party)
+    add_if_dated(edit names, maker.value.relation?.of)
+  }
+
+  for content in contents {
+    :holding(holding) = content else continue
+    add_if_dated(edit names, holding.owner?.party)
+    add_if_dated(edit names, holding.giver?.party)
+    add_if_dated(edit names, holding.agent?.party)
+  }
+
+  names
+}
+
+// `shared` says what its clause does, and its owner has just the life dates that the card shows.
+spec fn has_lives_shared(shared: Content, own: Content, made: Making, names: [Name]) -> Bool {
+  if not (own is :holding(written) and written.owner is not none) { return shared == own }
+  shared is :holding(holding)
+    and holding.owner is some(owner)
+    and own is :holding(before)
+    and before.owner is some(named)
+    and holding
+      == Holding { ..before, owner: Mention { ..named, life_on_card: owner.life_on_card } }
+    and every fact: Fact {
+      shows(owner.life(), fact) == card_shows(made, names, named, fact)
+    }
+}
+
+fn share_life_dates(edit contents: [Content], made: Making) {
+  spec names = dated_names(made, old contents)
+  claim every at in 0..contents.size {
+    has_lives_shared(contents[at], (old contents)[at], made, names)
+  }
+
+  known = Lives(made, dated_names(made, contents))
   for edit content in contents {
     if edit content is :holding(holding) and edit holding.owner is some(owner) {
       owner.life_on_card = known.find(owner)
     }
   }
+}
+
+fn contents_of(note: Str, written: [Clause]) -> List<Content> {
+  written.map(clause => content_of(note, clause))
 }
 
 pub fn read_entries(phrases: Phrases, card: Card, made: Making) -> List<Entry> {
@@ -68,8 +121,13 @@ pub fn read_entries(phrases: Phrases, card: Card, made: Making) -> List<Entry> {
       and written[at].allows(result[at].certainty)
   }
 
+  spec own = contents_of(card.provenance, written)
+  claim every at in 0..result.size {
+    has_lives_shared(result[at].content, own[at], made, dated_names(made, own))
+  }
+
   note = clauses.split(phrases, card.provenance, :provenance)
-  var contents = note.map(clause => content_of(card.provenance, clause))
+  var contents = contents_of(card.provenance, note)
   share_life_dates(edit contents, made)
   List.filled_by(note.size, at => Entry {
     content: contents[at],
@@ -120,17 +178,22 @@ fn gap_between(earlier: Holding, later: Holding, follows_semicolon: Bool) -> Gap
   if had_died { :owner_had_died } else { none }
 }
 
-spec fn died_before_birth(giver: Mention?, receiver: Mention?) -> Bool {
-  giver?.party is some(:named(old_name))
-    and receiver?.party is some(:named(new_name))
-    and old_name.life?.died.latest is some(died)
-    and new_name.life?.born.earliest is some(born)
-    and died < born
+spec fn died_before_day(person: Mention?, day: Day?) -> Bool {
+  day is some(first) and person?.life()?.died.latest is some(died) and died < first
+}
+
+// The owner died before the transfer's date, or before the receiver was born. The transfer's own
+// clause may give that death too, beside the giver's name.
+spec fn comes_after_death(owner: Mention, later: Holding) -> Bool {
+  born = later.owner?.life()?.born.earliest
+  died_before_day(owner, later.start.range.earliest)
+    or died_before_day(owner, born)
+    or died_before_day(later.giver, born)
 }
 
 // What SPEC.md asks of a link: the two holdings are neighbors on the card, the first has an owner,
 // no time is unaccounted for between them, and the card itself records the transfer. Only an heir
-// can have been born after the owner died.
+// can have it from an owner who had died.
 pub spec fn is_recorded_transfer(entries: [Entry], at: Int) -> Bool {
   0 < at < entries.size
     and entries[at - 1].content is :holding(earlier)
@@ -139,7 +202,7 @@ pub spec fn is_recorded_transfer(entries: [Entry], at: Int) -> Bool {
     and not (earlier.end.range.latest is some(ended)
       and later.start.range.earliest is some(began)
       and ended < began)
-    and (if died_before_birth(owner, later.owner) or died_before_birth(later.giver, later.owner) {
+    and (if comes_after_death(owner, later) {
       later.method is some(:descent | :inheritance | :bequest)
     })
     and match later.giver {
@@ -151,8 +214,15 @@ pub spec fn is_recorded_transfer(entries: [Entry], at: Int) -> Bool {
 // Says why the entry at `at` isn't linked to the one before it, or returns none if it is.
 pub fn break_before(entries: [Entry], at: Size) -> GapReason? {
   require at < entries.size
-  claim if result is none { is_recorded_transfer(entries, at) }
-  claim if is_recorded_transfer(entries, at) { result is none | some(:owner_had_died) }
+  claim (result is none) == is_recorded_transfer(entries, at)
+
+  // The report never calls an owner dead unless the card does.
+  claim if result == :owner_had_died {
+    entries[at - 1].content is :holding(earlier)
+      and entries[at].content is :holding(later)
+      and earlier.owner is some(owner)
+      and comes_after_death(owner, later)
+  }
 
   if at == 0 { return :after_making }
   match (entries[at - 1].content, entries[at].content) {
