@@ -148,8 +148,24 @@ fn point_for(made: Making, entries: [Entry], occasion: Occasion) -> Point {
   }
 }
 
-// True if the first holding goes back to the making: it was commissioned, or the maker had it.
+// The first holding was commissioned, or the earliest party in it is "the artist" or a maker who
+// isn't in doubt.
+pub spec fn goes_back_to_making(made: Making, entries: [Entry]) -> Bool {
+  entries.size > 0
+    and entries[0].content is :holding(first)
+    and (first.method == :commission
+      or ((first.giver else first.owner) is some(earliest)
+        and (earliest.is_maker or any maker in made.makers {
+          maker.certainty is :certain | :unconfirmed
+            and earliest.party is :named(name)
+            and maker.value.party is :named(makers_name)
+            and name.is_same_as(makers_name)
+        })))
+}
+
 fn begins_at_making(made: Making, entries: [Entry]) -> Bool {
+  claim result == goes_back_to_making(made, entries)
+
   some(:holding(first)) = entries.first()?.content else return false
   if first.method == :commission { return true }
   earliest = (first.giver else first.owner) else return false
@@ -164,6 +180,11 @@ pub fn read_history(phrases: Phrases, card: Card) -> History {
   claim result.entries == provenance.read_entries(phrases, card, result.making)
   claim result.making.is_from(card)
   claim every entry in result.entries { entry.quote.is_from(card) }
+  claim provenance.are_the_gaps(
+    result.gaps,
+    result.entries,
+    goes_back_to_making(result.making, result.entries),
+  )
   claim result.occasions == occasions_in(result.entries)
   claim result.dates == timeline.narrow(result.points)
 

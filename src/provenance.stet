@@ -241,18 +241,71 @@ fn reason_for_skipped(skipped: [Entry]) -> GapReason? {
   if skipped.any(entry => entry.content is :gap) { :stated } else { :unparsed }
 }
 
+// The card accounts for how a holding began: by a link to the one before, or else from the making.
+pub spec fn is_accounted_for(entries: [Entry], at: Int, begins_at_making: Bool) -> Bool {
+  if at == 0 { begins_at_making } else { is_recorded_transfer(entries, at) }
+}
+
+// The note ends with an owner who, for all that it says, may still have the object.
+spec fn ends_with_owner(entries: [Entry]) -> Bool {
+  entries.last()?.content is some(:holding(last))
+    and last.owner is not none
+    and last.end.range.latest is none
+}
+
+// The gap's sides are holdings, and no other holding lies between them.
+pub spec fn Gap.lies_in(self, entries: [Entry]) -> Bool {
+  (if @after is some(at) { at < entries.size and entries[at].content is :holding(_) })
+    and (if @before is some(at) { at < entries.size and entries[at].content is :holding(_) })
+    and (if @after is some(first) and @before is some(last) { first < last })
+    and every at in 0..entries.size {
+      if @skips(at) { entries[at].content is not :holding(_) }
+    }
+}
+
+pub spec fn Gap.skips(self, at: Int) -> Bool {
+  (if @after is some(first) { first < at }) and if @before is some(last) { at < last }
+}
+
+// There's a gap just where the card doesn't account for a holding, or for the end of the chain.
+// Every clause that isn't a holding is inside one.
+pub spec fn are_the_gaps(gaps: [Gap], entries: [Entry], begins_at_making: Bool) -> Bool {
+  (every gap in gaps { gap.lies_in(entries) })
+    and (every at in 0..entries.size {
+      if entries[at].content is :holding(_) {
+        (any gap in gaps { gap.before == at })
+          == not is_accounted_for(entries, at, begins_at_making)
+      } else {
+        any gap in gaps { gap.skips(at) }
+      }
+    })
+    and (any gap in gaps { gap.before is none }) == not ends_with_owner(entries)
+}
+
 // Returns each gap once, however many clauses it covers. `begins_at_making` says whether the first
 // holding goes back to the making.
 pub fn find_gaps(entries: [Entry], begins_at_making: Bool) -> List<Gap> {
-  // A holding that isn't linked to the one before it is never passed over in silence.
-  claim every at in 1..entries.size {
-    if entries[at].content is :holding(_) and not is_recorded_transfer(entries, at) {
-      result.any(gap => gap.before == at)
-    }
-  }
+  claim are_the_gaps(result, entries, begins_at_making)
 
   var gaps = List<Gap>(), after: Size? = none, skipped_from: Size = 0
   for at, entry in entries {
+    invariant skipped_from <= at
+      and skipped_from == (if after is some(last) { last + 1 } else { 0 })
+    invariant if after is some(last) { entries[last].content is :holding(_) }
+    invariant every seen in skipped_from..at { entries[seen].content is not :holding(_) }
+    invariant every gap in gaps {
+      gap.lies_in(entries) and gap.before is some(last) and last < skipped_from
+    }
+
+    invariant every seen in 0..skipped_from {
+      if entries[seen].content is :holding(_) {
+        (any gap in gaps { gap.before == seen })
+          == not is_accounted_for(entries, seen, begins_at_making)
+      } else {
+        any gap in gaps { gap.skips(seen) }
+      }
+    }
+
     if entry.content is not :holding(_) { continue }
     found = reason_for_skipped(entries[skipped_from..at]) else break_before(entries, at)
     if found is some(reason) and not (at == 0 and begins_at_making) {
