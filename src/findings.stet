@@ -2,10 +2,9 @@
 import json { Json }
 import ./catalog { Card, Field, Quote }
 import ./days { Day, Range }
-import ./history { History, Occasion }
+import ./history { Conflict, History, Occasion }
 import ./items { Party }
 import ./provenance { Gap, GapReason }
-import ./timeline { Conflict }
 
 pub type Kind is Json = gap | impossible | unparsed
 
@@ -55,10 +54,9 @@ fn impossible(take message: Text, take events: List<Text>, take quotes: List<Quo
 }
 
 fn conflict_finding(card: Card, found: History, conflict: Conflict) -> Finding {
-  earlier = found.occasions[conflict.earlier]
-  later = found.occasions[conflict.later]
-  earliest = bound_text(found.points[conflict.earlier].written.earliest, 1, 1)
-  latest = bound_text(found.points[conflict.later].written.latest, 12, 31)
+  Conflict { earlier, later } = conflict
+  earliest = bound_text(found.date(earlier).written.earliest, 1, 1)
+  latest = bound_text(found.date(later).written.latest, 12, 31)
   impossible(
     "{describe(found, later)} ({latest} at the latest) can't follow "
       + "{describe(found, earlier)} ({earliest} at the earliest)",
@@ -78,7 +76,7 @@ fn lifetime_finding(
 ) -> Finding? {
   :named(name) = party else return none
   life = (try name.life).range()
-  date = found.dates[found.point(occasion)].range
+  date = found.date(occasion).range
   is_outside = if may_follow_death { date.is_before(life) } else { date.is_apart_from(life) }
   if not is_outside { return none }
 
@@ -144,9 +142,7 @@ pub fn findings_for(card: Card, found: History) -> List<Finding> {
 
   if disagreement_finding(card, found) is some(finding) { findings.push(finding) }
   findings.append(lifetime_findings(card, found))
-  for conflict in timeline.find_conflicts(found.points) {
-    findings.push(conflict_finding(card, found, conflict))
-  }
+  for conflict in found.conflicts() { findings.push(conflict_finding(card, found, conflict)) }
 
   findings + found.gaps.map(gap => gap_finding(card, found, gap))
 }

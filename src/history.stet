@@ -1,6 +1,7 @@
 // Puts a card's making and owners on one timeline.
 import ./catalog { Card, Quote }
 import ./certainty { Certainty, weaker }
+import ./chronology { comes_by, is_firm, is_in_order, is_occasion, passes_at_once, written_range }
 import ./days { Range }
 import ./making { Making }
 import ./owners { Holding, Mention, Written }
@@ -26,24 +27,40 @@ fn is_commission(entry: Entry) -> Bool {
 }
 
 // The timeline has a point for each order, one for the making, and then two for each entry.
-fn occasions_in(entries: [Entry]) -> List<Occasion> {
-  claim every occasion in result {
-    if occasion is :order(at) | :start(at) | :end(at) { at < entries.size }
-  }
+spec fn are_the_occasions(occasions: [Occasion], entries: [Entry]) -> Bool {
+  orders = occasions.size - (2 * entries.size + 1)
+  (every occasion: Occasion { occasions.has(occasion) == is_occasion(entries, occasion) })
+    and orders >= 0
+    and occasions[orders] == :making
+    and every at in 0..entries.size {
+      occasions[orders + 2 * at + 1] == :start(at) and occasions[orders + 2 * at + 2] == :end(at)
+    }
+}
 
-  claim result.size > 2 * entries.size and result[result.size - 2 * entries.size - 1] == :making
-  claim every at in 0..entries.size {
-    result[result.size - 2 * (entries.size - at)] == :start(at)
-      and result[result.size - 2 * (entries.size - at) + 1] == :end(at)
-  }
+fn occasions_in(entries: [Entry]) -> List<Occasion> {
+  claim are_the_occasions(result, entries)
 
   var occasions = List<Occasion>()
   for at, entry in entries {
+    invariant every occasion: Occasion {
+      occasions.has(occasion)
+        == (occasion is :order(seen) and seen < at and is_occasion(entries, occasion))
+    }
+
     if is_commission(entry) { occasions.push(:order(at)) }
   }
 
   occasions.push(:making)
   for at in 0..entries.size {
+    invariant every occasion: Occasion {
+      occasions.has(occasion)
+        == if occasion is :start(seen) | :end(seen) {
+          seen < at
+        } else {
+          is_occasion(entries, occasion)
+        }
+    }
+
     occasions.push(:start(at))
     occasions.push(:end(at))
   }
@@ -51,14 +68,18 @@ fn occasions_in(entries: [Entry]) -> List<Occasion> {
   occasions
 }
 
-pub data History {
-  making: Making,
-  entries: List<Entry>,
-  gaps: List<Gap>,
+pub type History {
+  pub readonly making: Making,
+  pub readonly entries: List<Entry>,
+  pub readonly gaps: List<Gap>,
   occasions: List<Occasion>,
   points: List<Point>,    // one for each occasion
   dates: List<Narrowed>,  // the same
 }
+  claim provenance.are_the_gaps(@gaps, @entries, goes_back_to_making(@making, @entries))
+  claim are_the_occasions(@occasions, @entries) and @points.size == @occasions.size
+  claim every at in 0..@points.size { stands_for(@points[at], @making, @entries, @occasions[at]) }
+  claim @dates == timeline.narrow(@points)
 
 // The owner from whom an entry's transfer came, with the clause that names them.
 pub data PreviousOwner { owner: Mention, certainty: Certainty, quote: Quote }
@@ -87,11 +108,7 @@ pub fn previous_owner(entries: [Entry], at: Size) -> PreviousOwner? {
 // True if one ownership ended at the moment that this one began.
 fn is_handover(entries: [Entry], at: Size) -> Bool {
   require at < entries.size
-  claim if result {
-    is_recorded_transfer(entries, at)
-      and not entries[at - 1].certainty.is_doubtful()
-      and not entries[at].certainty.is_doubtful()
-  }
+  claim result == passes_at_once(entries, at)
 
   previous = previous_owner(entries, at) else return false
   :holding(holding) = entries[at].content else panic("only holdings are linked")
@@ -112,27 +129,23 @@ pub fn written_for(made: Making, entries: [Entry], occasion: Occasion) -> Writte
   }
 }
 
+// The point has the occasion's written date and doubt, and its place in the card's order. Only the
+// two sides of a direct transfer are one moment.
+spec fn stands_for(point: Point, made: Making, entries: [Entry], occasion: Occasion) -> Bool {
+  point.written == written_range(made, entries, occasion)
+    and point.is_evidence == is_firm(made, entries, occasion)
+    and point.is_order == (occasion is :order(_))
+    and point.step == match occasion {
+      :order(_) => -1
+      :making => 0
+      :start(at) => if passes_at_once(entries, at) { 2 * at } else { 2 * at + 1 }
+      :end(at) => 2 * at + 2
+    }
+}
+
 fn point_for(made: Making, entries: [Entry], occasion: Occasion) -> Point {
   require if occasion is :order(at) | :start(at) | :end(at) { at < entries.size }
-
-  // Orders come first, and other events are in the card's order. Only the two sides of a recorded
-  // transfer are one moment.
-  claim result.is_order == (occasion is :order(_))
-  claim match occasion {
-    :order(_) => result.step < 0
-    :making => result.step == 0
-    :start(at) =>
-      result.step == 2 * at + 1 or (result.step == 2 * at and is_recorded_transfer(entries, at))
-    :end(at) => result.step == 2 * at + 2
-  }
-
-  // A doubtful clause is no evidence for another event's date.
-  claim if result.is_evidence {
-    match occasion {
-      :making => made.dates.any(date => not date.certainty.is_doubtful())
-      :order(at) | :start(at) | :end(at) => not entries[at].certainty.is_doubtful()
-    }
-  }
+  claim if is_occasion(entries, occasion) { stands_for(result, made, entries, occasion) }
 
   is_evidence = match occasion {
     :making => made.date_certainty() is some(level) and not level.is_doubtful()
@@ -180,13 +193,6 @@ pub fn read_history(phrases: Phrases, card: Card) -> History {
   claim result.entries == provenance.read_entries(phrases, card, result.making)
   claim result.making.is_from(card)
   claim every entry in result.entries { entry.quote.is_from(card) }
-  claim provenance.are_the_gaps(
-    result.gaps,
-    result.entries,
-    goes_back_to_making(result.making, result.entries),
-  )
-  claim result.occasions == occasions_in(result.entries)
-  claim result.dates == timeline.narrow(result.points)
 
   made = making.read_making(phrases, card)
   entries = provenance.read_entries(phrases, card, made)
@@ -197,9 +203,9 @@ pub fn read_history(phrases: Phrases, card: Card) -> History {
 }
 
 // The position of an occasion on the timeline.
-pub fn History.point(self, occasion: Occasion) -> Size {
+fn History.point(self, occasion: Occasion) -> Size {
   require if occasion is :start(at) | :end(at) { at < @entries.size }
-  claim if @occasions == occasions_in(@entries) { @occasions[result] == occasion }
+  claim result < @occasions.size and @occasions[result] == occasion
 
   if occasion is :order(_) {
     return @occasions.find(occasion) else panic("it's a commission")
@@ -207,6 +213,80 @@ pub fn History.point(self, occasion: Occasion) -> Size {
 
   orders = @occasions.size - (2 * @entries.size + 1)
   orders + occasion.step()
+}
+
+// When an occasion happened, with the occasions whose dates moved each end of `range`, if any did.
+pub data Dating { written: Range, range: Range, earliest_from: Occasion?, latest_from: Occasion? }
+
+pub fn History.date(self, occasion: Occasion) -> Dating {
+  claim chronology.is_required(@making, @entries, occasion, result)
+  claim if is_in_order(@making, @entries) {
+    every source: Occasion {
+      chronology.is_within(@making, @entries, occasion, result.range, source)
+    }
+  } else {
+    result.range == result.written
+  }
+
+  point = @point(occasion)
+  narrowed = @dates[point]
+  proof timeline_is_the_cards(self)
+  Dating {
+    written: @points[point].written,
+    range: narrowed.range,
+    earliest_from: narrowed.earliest_from.map(at => @occasions[at]),
+    latest_from: narrowed.latest_from.map(at => @occasions[at]),
+  }
+}
+
+// The timeline has the card's order, so it's possible just when the card's dates are in that order.
+proof fn timeline_is_the_cards(found: History) {
+  claim every i in 0..found.points.size {
+    every j in 0..found.points.size {
+      timeline.must_precede(found.points[i], found.points[j])
+        == comes_by(found.entries, found.occasions[i], found.occasions[j])
+    }
+  }
+
+  claim timeline.is_possible(found.points) == is_in_order(found.making, found.entries)
+}
+
+// `later` can't come before `earlier`, but its date does.
+pub data Conflict { earlier: Occasion, later: Occasion }
+
+// Returns a conflict for each occasion that's dated too early.
+pub fn History.conflicts(self) -> List<Conflict> {
+  claim every earlier: Occasion {
+    every later: Occasion {
+      if chronology.is_out_of_order(@making, @entries, earlier, later) {
+        any conflict in result { conflict.later == later }
+      }
+    }
+  }
+
+  claim every conflict in result {
+    chronology.is_out_of_order(@making, @entries, conflict.earlier, conflict.later)
+  }
+
+  proof timeline_is_the_cards(self)
+  conflicts = timeline.find_conflicts(@points).map(conflict => {
+    Conflict { earlier: @occasions[conflict.earlier], later: @occasions[conflict.later] }
+  })
+
+  prove every earlier: Occasion {
+    every later: Occasion {
+      if chronology.is_out_of_order(@making, @entries, earlier, later) {
+        any conflict in conflicts { conflict.later == later }
+      }
+    }
+  } by {
+    if @occasions.find(earlier) is some(i) and @occasions.find(later) is some(j) {
+      prove timeline.is_out_of_order(@points[i], @points[j])
+      prove any conflict in timeline.find_conflicts(@points) { conflict.later == j }
+    }
+  }
+
+  conflicts
 }
 
 // The occasion whose date an entry's acquisition has, or else the start of its ownership.

@@ -5,7 +5,7 @@ fn history_of(provenance: Str, maker: Str = "Jan Steen", date: Str = "") -> Hist
   read_history(sample_phrases(), Card { id: "1", maker, date, provenance })
 }
 
-fn History.range(self, occasion: Occasion) -> Range { @dates[@point(occasion)].range }
+fn History.range(self, occasion: Occasion) -> Range { @date(occasion).range }
 
 test "the example in SPEC.md" {
   history = history_of(
@@ -14,7 +14,7 @@ test "the example in SPEC.md" {
   )
 
   expect history.range(:making) == years(1815, 1822)
-  expect history.dates[0].latest_from == history.point(:start(0))
+  expect history.date(:making).latest_from == :start(0)
   expect history.range(:start(1)) == years(1815, 1870)
   expect history.range(:end(1)) == years(1870, 1870)
   expect history.range(:end(2)) == Range { earliest: 1870_01_01 }

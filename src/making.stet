@@ -3,7 +3,7 @@ import ./catalog { Card, Field, Quote }
 import ./certainty { Certainty, weaker }
 import ./clauses { Clause, Unread }
 import ./dates { Date }
-import ./days { Range }
+import ./days { Day, Range }
 import ./items { Name }
 import ./makers { Maker, MakerClause }
 import ./phrases { Phrases }
@@ -135,13 +135,33 @@ pub fn read_making(phrases: Phrases, card: Card) -> Making {
   making
 }
 
-// The dates that say something about when the object was made, which leaves out "n.d.".
+// The date says something about when the object was made, which "n.d." doesn't.
+pub spec fn is_given(date: Statement<Date>) -> Bool {
+  date.certainty != :rejected and date.value.moment() != Range {}
+}
+
 pub fn Making.dates_given(self) -> List<Statement<Date>> {
   @dates.filter(date => date.certainty is not :rejected and date.value.moment() != Range {})
 }
 
 // Covers every date that's given, since one wording of an event is no reason to narrow another.
 pub fn Making.range(self, only: Field? = none) -> Range {
+  spec counted =
+    @dates.filter(date => is_given(date) and (only is none or date.quote.field == only))
+  claim every date in counted {
+    every day: Day {
+      if date.value.moment().has(day) { result.has(day) }
+    }
+  }
+
+  // It's no wider than that takes.
+  claim if counted.is_empty() {
+    result == Range {}
+  } else {
+    (any date in counted { date.value.moment().earliest == result.earliest })
+      and any date in counted { date.value.moment().latest == result.latest }
+  }
+
   given = @dates_given().filter(date => only is none or date.quote.field == only)
   var range = given.first()?.value.moment() else return Range {}
   for date in given { range = range.joined_with(date.value.moment()) }

@@ -80,21 +80,18 @@ spec fn Event.quotes_card(self, card: Card) -> Bool {
   }
 }
 
-fn is_approximate(found: History, point: Size) -> Bool {
-  history.written_for(found.making, found.entries, found.occasions[point]).is_approximate
-}
-
 // A range that takes an end from an approximate date is approximate too.
 fn date_record(card: Card, found: History, occasion: Occasion) -> DateRecord {
-  point = found.point(occasion)
-  date = found.dates[point]
-  sources: [Size?; 3] = [point, date.earliest_from, date.latest_from]
+  date = found.date(occasion)
+  sources: [Occasion?; 3] = [occasion, date.earliest_from, date.latest_from]
   DateRecord {
     range: bounds(date.range),
-    as_written: bounds(found.points[point].written),
-    is_approximate: sources.any(source => source is some(at) and is_approximate(found, at)),
-    earliest_required_by: date.earliest_from.map(at => found.event_id(card, found.occasions[at])),
-    latest_required_by: date.latest_from.map(at => found.event_id(card, found.occasions[at])),
+    as_written: bounds(date.written),
+    is_approximate: sources.any(source => {
+      source is some(each) and history.written_for(found.making, found.entries, each).is_approximate
+    }),
+    earliest_required_by: date.earliest_from.map(source => found.event_id(card, source)),
+    latest_required_by: date.latest_from.map(source => found.event_id(card, source)),
   }
 }
 

@@ -10,7 +10,7 @@ pub data Point {
 }
 
 // The card requires the first point to come no later than the second.
-spec fn must_precede(first: Point, second: Point) -> Bool {
+pub spec fn must_precede(first: Point, second: Point) -> Bool {
   first.step <= second.step and not second.is_order
 }
 
@@ -108,7 +108,7 @@ fn narrow_one(points: [Point], at: Size) -> Narrowed {
   narrowed
 }
 
-spec fn is_out_of_order(earlier: Point, later: Point) -> Bool {
+pub spec fn is_out_of_order(earlier: Point, later: Point) -> Bool {
   must_precede(earlier, later)
     and earlier.written.earliest is some(earliest)
     and later.written.latest is some(latest)
@@ -130,10 +130,26 @@ pub fn find_conflicts(points: [Point]) -> List<Conflict> {
       and is_out_of_order(points[conflict.earlier], points[conflict.later])
   }
 
+  claim every i in 0..points.size {
+    every j in 0..points.size {
+      if is_out_of_order(points[i], points[j]) {
+        any conflict in result { conflict.later == j }
+      }
+    }
+  }
+
   var conflicts = List<Conflict>()
   for later, point in points {
     invariant conflicts.is_empty() == every j in 0..later {
       every i in 0..points.size { not is_out_of_order(points[i], points[j]) }
+    }
+
+    invariant every j in 0..later {
+      every i in 0..points.size {
+        if is_out_of_order(points[i], points[j]) {
+          any conflict in conflicts { conflict.later == j }
+        }
+      }
     }
 
     found = points.find_last_where(other => {
