@@ -9,6 +9,9 @@ pub data Bounds { earliest: Text?, latest: Text? }
 pub Bounds is Json { writes_null = true }
 
 pub fn bounds(range: Range) -> Bounds {
+  claim result.earliest == if range.earliest is some(day) { days.iso_text(day) } else { none }
+  claim result.latest == if range.latest is some(day) { days.iso_text(day) } else { none }
+
   Bounds { earliest: range.earliest.map(days.iso_text), latest: range.latest.map(days.iso_text) }
 }
 

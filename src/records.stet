@@ -3,6 +3,7 @@ import json { Json }
 import ./catalog { Card, Quote }
 import ./certainty { Certainty }
 import ./directory { Bounds, Directory, bounds }
+import ./fidelity
 import ./findings { Finding }
 import ./history { History, Occasion }
 import ./items { Party }
@@ -82,6 +83,8 @@ spec fn Event.quotes_card(self, card: Card) -> Bool {
 
 // A range that takes an end from an approximate date is approximate too.
 fn date_record(card: Card, found: History, occasion: Occasion) -> DateRecord {
+  claim fidelity.is_date_of(result, card, found, occasion)
+
   date = found.date(occasion)
   sources: [Occasion?; 3] = [occasion, date.earliest_from, date.latest_from]
   DateRecord {
@@ -107,6 +110,7 @@ fn maker_part(edit links: Directory, card: Card, maker: Statement<Maker>) -> Par
 }
 
 fn making_event(edit links: Directory, card: Card, found: History) -> MakingEvent {
+  claim fidelity.is_making(result, card, found)
   claim result.quotes == found.making.quotes and result.makers.size == found.making.makers.size
   claim every at in 0..result.makers.size {
     result.makers[at].certainty == found.making.makers[at].certainty
@@ -190,6 +194,8 @@ fn giver_part(
 
 fn holding_events(edit links: Directory, card: Card, found: History, at: Size) -> List<Event> {
   require at < found.entries.size
+  claim every event in result { fidelity.is_from_clause(event, card, found, at) }
+  claim fidelity.has_events_for(result, card, found, at)
   claim every event in result {
     match event {
       :acquisition(acquired) => acquired.quote == found.entries[at].quote
@@ -255,12 +261,24 @@ pub fn remodel(edit links: Directory, list: phrases.Phrases, card: Card) -> Obje
     }
   }
 
+  // The events are those of the card's history, no more and no fewer.
+  spec told = history.read_history(list, card)
+  claim every event in result.events { fidelity.is_on_card(event, card, told) }
+  claim result.events.any(event => event is :making(_)) == not told.making.quotes.is_empty()
+  claim every at in 0..told.entries.size { fidelity.has_events_for(result.events, card, told, at) }
+
   found = history.read_history(list, card)
   var events = List<Event>()
   if not found.making.quotes.is_empty() {
     events.push(:making(making_event(edit links, card, found)))
   }
 
-  for at in 0..found.entries.size { events.append(holding_events(edit links, card, found, at)) }
+  for at in 0..found.entries.size {
+    invariant every event in events { fidelity.is_on_card(event, card, found) }
+    invariant every done in 0..at { fidelity.has_events_for(events, card, found, done) }
+
+    events.append(holding_events(edit links, card, found, at))
+  }
+
   ObjectRecord { id: card.id, card, events, findings: findings.findings_for(card, found) }
 }
