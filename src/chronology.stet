@@ -100,7 +100,7 @@ spec fn bounds_end(made: Making, entries: [Entry], source: Occasion, occasion: O
 
 // Each end of the range is as written, or else it's the written date of the occasion that it names,
 // which rules out some of what was written.
-pub spec fn is_required(made: Making, entries: [Entry], occasion: Occasion, date: Dating) -> Bool {
+spec fn is_required(made: Making, entries: [Entry], occasion: Occasion, date: Dating) -> Bool {
   date.written == written_range(made, entries, occasion)
     and (match date.earliest_from {
       none => date.range.earliest == date.written.earliest
@@ -132,5 +132,16 @@ pub spec fn is_within(
   })
     and if bounds_end(made, entries, source, occasion) and written.latest is some(bound) {
       range.latest is some(latest) and latest <= bound
+    }
+}
+
+// The range has moved only where another occasion requires it, and wherever one does. If any dates
+// are out of order, there's no telling which is wrong, so it stays as written.
+pub spec fn is_the_date(made: Making, entries: [Entry], occasion: Occasion, date: Dating) -> Bool {
+  is_required(made, entries, occasion, date)
+    and if is_in_order(made, entries) {
+      every source: Occasion { is_within(made, entries, occasion, date.range, source) }
+    } else {
+      date.range == date.written
     }
 }

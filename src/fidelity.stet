@@ -2,20 +2,40 @@
 // of the claims on `records.remodel`, and none of them runs.
 import ./catalog { Card }
 import ./chronology { is_commissioned }
-import ./directory { bounds }
+import ./days { Day }
+import ./directory { Bounds, bounds }
 import ./history { History, Occasion }
 import ./records { Acquisition, DateRecord, Event, MakingEvent, Ownership }
+
+spec fn making_id(card: Card) -> [u8] { "{card.id}/making".bytes }
+spec fn acquisition_id(card: Card, at: Int) -> [u8] { "{card.id}/acquisition/{at + 1}".bytes }
+spec fn ownership_id(card: Card, at: Int) -> [u8] { "{card.id}/ownership/{at + 1}".bytes }
+
+// The id of the event that has the occasion's date. A transfer is the start of its ownership,
+// unless it's a commission.
+pub spec fn id_for(card: Card, found: History, occasion: Occasion) -> [u8] {
+  match occasion {
+    :making => making_id(card)
+    :order(at) => acquisition_id(card, at)
+    :start(at)
+      if found.entries.get(at)?.content is some(:holding(holding))
+        and holding.has_transfer
+        and holding.method != :commission => acquisition_id(card, at)
+    :start(at) | :end(at) => ownership_id(card, at)
+  }
+}
 
 spec fn names_event(id: Text?, card: Card, found: History, source: Occasion?) -> Bool {
   match source {
     none => id is none
-    some(occasion) => id == found.event_id(card, occasion)
+    some(occasion) => id is some(text) and text.bytes == id_for(card, found, occasion)
   }
 }
 
 // The record has the occasion's narrowed range and its written one, and names what moved each end.
 pub spec fn is_date_of(record: DateRecord, card: Card, found: History, occasion: Occasion) -> Bool {
   opaque
+  if not chronology.is_occasion(found.entries, occasion) { return false }
   date = found.date(occasion)
   record.range == bounds(date.range)
     and record.as_written == bounds(date.written)
@@ -24,7 +44,7 @@ pub spec fn is_date_of(record: DateRecord, card: Card, found: History, occasion:
 }
 
 pub spec fn is_making(event: MakingEvent, card: Card, found: History) -> Bool {
-  event.id == history.making_id(card)
+  event.id.bytes == making_id(card)
     and is_date_of(event.date, card, found, :making)
     and event.date_certainty == found.making.date_certainty()
 }
@@ -33,7 +53,7 @@ pub spec fn is_acquisition(event: Acquisition, card: Card, found: History, at: S
   found.entries.get(at) is some(entry)
     and entry.content is :holding(holding)
     and holding.has_transfer
-    and event.id == history.acquisition_id(card, at)
+    and event.id.bytes == acquisition_id(card, at)
     and event.quote == entry.quote
     and event.certainty == entry.certainty
     and event.method == holding.method
@@ -49,7 +69,7 @@ pub spec fn is_ownership(event: Ownership, card: Card, found: History, at: Size)
   found.entries.get(at) is some(entry)
     and entry.content is :holding(holding)
     and holding.owner is not none
-    and event.id == history.ownership_id(card, at)
+    and event.id.bytes == ownership_id(card, at)
     and event.quote == entry.quote
     and event.certainty == entry.certainty
     and is_date_of(event.start, card, found, :start(at))
@@ -84,4 +104,140 @@ pub spec fn has_events_for(events: [Event], card: Card, found: History, at: Size
         event is :ownership(_) and is_from_clause(event, card, found, at)
       }
     }
+}
+
+// The events are those of the card's history, no more and no fewer.
+pub spec fn are_the_events(events: [Event], card: Card, found: History) -> Bool {
+  (every event in events { is_on_card(event, card, found) })
+    and (any event in events { event is :making(_) }) == not found.making.quotes.is_empty()
+    and every at in 0..found.entries.size { has_events_for(events, card, found, at) }
+}
+
+// The rest is about the harm to avoid, as a reader of the records alone would check it.
+
+pub spec fn has_date(event: Event, date: DateRecord) -> Bool {
+  match event {
+    :making(made) => made.date == date
+    :acquisition(acquired) => acquired.date == date
+    :ownership(owned) => owned.start == date or owned.end == date
+  }
+}
+
+// The event has this id, isn't in doubt, and has a written date that `fits`.
+spec fn vouches(event: Event, id: [u8], end: End, day: Text?) -> Bool {
+  match event {
+    :making(made) => made.id.bytes == id
+      and made.date_certainty is some(:certain | :unconfirmed)
+      and end.of(made.date.as_written) == day
+    :acquisition(acquired) => acquired.id.bytes == id
+      and acquired.certainty is :certain | :unconfirmed
+      and end.of(acquired.date.as_written) == day
+    :ownership(owned) => owned.id.bytes == id
+      and owned.certainty is :certain | :unconfirmed
+      and (end.of(owned.start.as_written) == day or end.of(owned.end.as_written) == day)
+  }
+}
+
+pub type End = earliest | latest
+
+spec fn End.of(self, range: Bounds) -> Text? {
+  if self is :earliest { range.earliest } else { range.latest }
+}
+
+// An end that isn't as written names another of the events, which has that very day written.
+pub spec fn is_vouched_for(date: DateRecord, end: End, events: [Event]) -> Bool {
+  opaque
+  match if end is :earliest { date.earliest_required_by } else { date.latest_required_by } {
+    none => end.of(date.range) == end.of(date.as_written)
+    some(id) => end.of(date.range) is not none
+      and any event in events { vouches(event, id.bytes, end, end.of(date.range)) }
+  }
+}
+
+proof fn has_written_range(date: DateRecord, card: Card, found: History, occasion: Occasion) {
+  claim if is_date_of(date, card, found, occasion) {
+    date.as_written == bounds(chronology.written_range(found.making, found.entries, occasion))
+  }
+}
+
+proof fn a_source_is_recorded(
+  events: [Event],
+  card: Card,
+  found: History,
+  source: Occasion,
+  end: End,
+  day: Day,
+) {
+  require are_the_events(events, card, found)
+  require chronology.is_occasion(found.entries, source)
+  require chronology.is_firm(found.making, found.entries, source)
+
+  spec written = chronology.written_range(found.making, found.entries, source)
+
+  require (if end is :earliest { written.earliest } else { written.latest }) == day
+
+  claim any event in events {
+    vouches(event, id_for(card, found, source), end, days.iso_text(day))
+  }
+
+  prove every date: DateRecord {
+    if is_date_of(date, card, found, source) { end.of(date.as_written) == days.iso_text(day) }
+  } by {
+    has_written_range(date, card, found, source)
+  }
+
+  if source is :order(at) | :start(at) | :end(at) {
+    prove has_events_for(events, card, found, at)
+    prove found.entries[at].content is :holding(holding) and holding.is_complete()
+  } else {
+    prove found.making.date_certainty() is some(:certain | :unconfirmed)
+  }
+}
+
+proof fn a_date_is_vouched_for(
+  events: [Event],
+  card: Card,
+  found: History,
+  occasion: Occasion,
+  date: DateRecord,
+  end: End,
+) {
+  require are_the_events(events, card, found)
+  claim if is_date_of(date, card, found, occasion) { is_vouched_for(date, end, events) }
+
+  if chronology.is_occasion(found.entries, occasion) {
+    dating = found.date(occasion)
+    if dating.earliest_from is some(source) and dating.range.earliest is some(day) {
+      a_source_is_recorded(events, card, found, source, :earliest, day)
+    }
+
+    if dating.latest_from is some(source) and dating.range.latest is some(day) {
+      a_source_is_recorded(events, card, found, source, :latest, day)
+    }
+  }
+}
+
+pub spec fn are_vouched_for(events: [Event]) -> Bool {
+  every event in events {
+    every date: DateRecord {
+      every end: End {
+        if has_date(event, date) { is_vouched_for(date, end, events) }
+      }
+    }
+  }
+}
+
+pub proof fn every_date_is_vouched_for(events: [Event], card: Card, found: History) {
+  require are_the_events(events, card, found)
+  claim are_vouched_for(events)
+
+  prove every occasion: Occasion {
+    every date: DateRecord {
+      every end: End {
+        if is_date_of(date, card, found, occasion) { is_vouched_for(date, end, events) }
+      }
+    }
+  } by {
+    a_date_is_vouched_for(events, card, found, occasion, date, end)
+  }
 }

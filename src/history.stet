@@ -3,6 +3,7 @@ import ./catalog { Card, Quote }
 import ./certainty { Certainty, weaker }
 import ./chronology { comes_by, is_firm, is_in_order, is_occasion, passes_at_once, written_range }
 import ./days { Range }
+import ./fidelity
 import ./making { Making }
 import ./owners { Holding, Mention, Written }
 import ./phrases { Phrases }
@@ -76,6 +77,10 @@ pub type History {
   points: List<Point>,    // one for each occasion
   dates: List<Narrowed>,  // the same
 }
+  claim @making.is_quoted()
+  claim every entry in @entries {
+    if entry.content is :holding(holding) { holding.is_complete() }
+  }
   claim provenance.are_the_gaps(@gaps, @entries, goes_back_to_making(@making, @entries))
   claim are_the_occasions(@occasions, @entries) and @points.size == @occasions.size
   claim every at in 0..@points.size { stands_for(@points[at], @making, @entries, @occasions[at]) }
@@ -219,18 +224,19 @@ fn History.point(self, occasion: Occasion) -> Size {
 pub data Dating { written: Range, range: Range, earliest_from: Occasion?, latest_from: Occasion? }
 
 pub fn History.date(self, occasion: Occasion) -> Dating {
-  claim chronology.is_required(@making, @entries, occasion, result)
-  claim if is_in_order(@making, @entries) {
-    every source: Occasion {
-      chronology.is_within(@making, @entries, occasion, result.range, source)
-    }
-  } else {
-    result.range == result.written
-  }
+  claim is_occasion(@entries, occasion)
+  claim chronology.is_the_date(@making, @entries, occasion, result)
 
   point = @point(occasion)
   narrowed = @dates[point]
   proof timeline_is_the_cards(self)
+  prove if not is_in_order(@making, @entries) { narrowed.range == @points[point].written }
+  prove every source: Occasion {
+    if is_in_order(@making, @entries) {
+      chronology.is_within(@making, @entries, occasion, narrowed.range, source)
+    }
+  }
+
   Dating {
     written: @points[point].written,
     range: narrowed.range,
@@ -310,6 +316,8 @@ pub fn ownership_id(card: Card, at: Size) -> Text { "{card.id}/ownership/{at + 1
 
 // The event that a point on the timeline belongs to.
 pub fn History.event_id(self, card: Card, occasion: Occasion) -> Text {
+  claim result.bytes == fidelity.id_for(card, self, occasion)
+
   match occasion {
     :making => making_id(card)
     :order(at) => acquisition_id(card, at)

@@ -61,6 +61,13 @@ pub spec fn Making.is_from(self, card: Card) -> Bool {
     and every unread in @unread { unread.quote.is_from(card) }
 }
 
+// Whatever is said about the making is in a clause that's quoted.
+pub spec fn Making.is_quoted(self) -> Bool {
+  if @quotes.is_empty() {
+    @makers.is_empty() and @places.is_empty() and @dates.is_empty()
+  }
+}
+
 // A maker with a rival is open to question, as in "Steen; possibly Hals". So is one who follows
 // "formerly attributed to" or "circle of", and might be more of the same list.
 fn limit_from_rivals(note: [Clause], at: Size) -> Certainty {
@@ -91,7 +98,7 @@ fn statements<T: Copy + Owned>(
 }
 
 fn read_note(card: Card, field: Field, note: [Clause]) -> Making {
-  claim result.is_from(card)
+  claim result.is_from(card) and result.is_quoted()
   claim every maker in result.makers { keeps_doubt(maker, note) }
 
   var making = Making {}, understood = List<MakerClause?>(), stray = Certainty.certain
@@ -122,7 +129,7 @@ fn read_note(card: Card, field: Field, note: [Clause]) -> Making {
 }
 
 pub fn read_making(phrases: Phrases, card: Card) -> Making {
-  claim result.is_from(card)
+  claim result.is_from(card) and result.is_quoted()
   claim every maker in result.makers {
     keeps_doubt(maker, clauses.split(phrases, card.maker, :maker))
   }
@@ -170,5 +177,8 @@ pub fn Making.range(self, only: Field? = none) -> Range {
 
 // The range covers each date, so it's as sure as the surest of them.
 pub fn Making.date_certainty(self) -> Certainty? {
+  claim (result is some(:certain | :unconfirmed))
+    == any date in @dates { is_given(date) and date.certainty is :certain | :unconfirmed }
+
   @dates_given().max_by(date => date.certainty.strength)?.certainty
 }

@@ -30,6 +30,12 @@ pub data Holding {
   end: Written = Written {},
 }
 
+// The clause makes an event, and each of its dates has an event to belong to.
+pub spec fn Holding.is_complete(self) -> Bool {
+  (if @owner is none { @has_transfer and @end.range == Range {} })
+    and if @method is not none { @has_transfer }
+}
+
 pub type OwnerClause = holding(Holding) | gap
 
 type Slot = owner | giver | agent
@@ -144,7 +150,14 @@ fn Reader.add_place(edit self, item: Item, place: Name) {
   }
 }
 
+// The items give no dates, which are added last, and a method is a word of transfer.
+spec fn Holding.is_undated(self) -> Bool {
+  @end.range == Range {} and if @method is not none { @has_transfer }
+}
+
 fn Reader.read(edit self, item: Item) {
+  claim if succeeds and (old @holding).is_undated() { @holding.is_undated() }
+
   match item.content {
     :name(name) => @add_name(item, name)
     :place(place) => @add_place(item, place)
@@ -178,6 +191,8 @@ fn Written.add(edit self, range: Range, date: Date) {
 }
 
 fn Holding.add_dates(edit self, given: [Date]) {
+  claim if succeeds and (old self).is_complete() { @is_complete() }
+
   has_end = given.any(date => date.form is :until(_) | :period(_, _))
   for date in given {
     match date.form {
@@ -206,6 +221,8 @@ fn Holding.add_dates(edit self, given: [Date]) {
 }
 
 pub fn read_clause(note: Str, clause: Clause) -> OwnerClause {
+  claim if succeeds and result is :holding(holding) { holding.is_complete() }
+
   found = items.read_items(note, clause, :provenance)
   if clause.certainty() is :rejected { fail Unparsed { reason: "it says what didn't happen" } }
   if found.any(item => item.content is :phrase(:gap)) {

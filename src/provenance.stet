@@ -121,6 +121,10 @@ pub fn read_entries(phrases: Phrases, card: Card, made: Making) -> List<Entry> {
       and written[at].allows(result[at].certainty)
   }
 
+  claim every entry in result {
+    if entry.content is :holding(holding) { holding.is_complete() }
+  }
+
   spec own = contents_of(card.provenance, written)
   claim every at in 0..result.size {
     has_lives_shared(result[at].content, own[at], made, dated_names(made, own))

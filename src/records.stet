@@ -261,11 +261,8 @@ pub fn remodel(edit links: Directory, list: phrases.Phrases, card: Card) -> Obje
     }
   }
 
-  // The events are those of the card's history, no more and no fewer.
-  spec told = history.read_history(list, card)
-  claim every event in result.events { fidelity.is_on_card(event, card, told) }
-  claim result.events.any(event => event is :making(_)) == not told.making.quotes.is_empty()
-  claim every at in 0..told.entries.size { fidelity.has_events_for(result.events, card, told, at) }
+  claim fidelity.are_the_events(result.events, card, history.read_history(list, card))
+  claim fidelity.are_vouched_for(result.events)
 
   found = history.read_history(list, card)
   var events = List<Event>()
@@ -280,5 +277,6 @@ pub fn remodel(edit links: Directory, list: phrases.Phrases, card: Card) -> Obje
     events.append(holding_events(edit links, card, found, at))
   }
 
+  proof fidelity.every_date_is_vouched_for(events, card, found)
   ObjectRecord { id: card.id, card, events, findings: findings.findings_for(card, found) }
 }
