@@ -33,6 +33,36 @@ pub type Directory {
   party_records: Map<Identity, PartyRecord> = Map(),
   place_records: Map<Text, PlaceRecord> = Map(),
 }
+  claim every at, entry in @party_records.entry_list() { entry.value.id == "party/{at + 1}" }
+
+fn identity_of(card_id: Str, party: Party) -> Identity {
+  match party {
+    :named(name) => :named(name.key(), if name.is_listed { none } else { name.life })
+    :unnamed(unnamed) => :unnamed(card_id, unnamed)
+  }
+}
+
+// `id` is that of the party's record.
+pub spec fn Directory.lists(self, card_id: Str, party: Party, id: Str) -> Bool {
+  @party_records.get(identity_of(card_id, party)) is some(record) and record.id == id
+}
+
+// Every party keeps the id that it had.
+pub spec fn Directory.extends(self, earlier: Directory) -> Bool {
+  every identity: Identity {
+    if earlier.party_records.get(identity) is some(record) {
+      @party_records.get(identity)?.id == record.id
+    }
+  }
+}
+
+// An id never stands for two parties that the cards tell apart.
+pub proof fn ids_are_distinct(links: Directory, a: Identity, b: Identity) {
+  claim if links.party_records.get(a) is some(first)
+      and links.party_records.get(b) is some(second) {
+    (first.id == second.id) == (a == b)
+  }
+}
 
 pub fn Directory.new() -> Directory { Directory {} }
 
@@ -42,10 +72,12 @@ pub fn Directory.places(self) -> List<PlaceRecord> { @place_records.values() }
 
 // Returns the party's id, and adds the party if it's new.
 pub fn Directory.party(edit self, card_id: Str, party: Party) -> Text {
+  claim @lists(card_id, party, result) and @extends(old self)
+
   id = "party/{@party_records.size + 1}"
+  identity = identity_of(card_id, party)
   match party {
     :named(name) => {
-      identity = Identity.named(name.key(), if name.is_listed { none } else { name.life })
       first = PartyRecord { id, name: name.text, is_listed: name.is_listed }
       edit record = @party_records.get_or_insert(identity, first)
       if record.born is none and name.life is some(life) {
@@ -57,13 +89,15 @@ pub fn Directory.party(edit self, card_id: Str, party: Party) -> Text {
     }
     :unnamed(unnamed) => {
       first = PartyRecord { id, description: unnamed.description }
-      @party_records.get_or_insert(:unnamed(card_id, unnamed), first).id
+      @party_records.get_or_insert(identity, first).id
     }
   }
 }
 
 // Returns the place's id, and adds the place if it's new.
 pub fn Directory.place(edit self, name: Name) -> Text {
+  claim @extends(old self)
+
   id = "place/{@place_records.size + 1}"
   first = PlaceRecord { id, name: name.text, is_listed: name.is_listed }
   @place_records.get_or_insert(name.key(), first).id

@@ -1,11 +1,16 @@
 // What it means for the written records to say just what a card's History does. These are the terms
 // of the claims on `records.remodel`, and none of them runs.
-import ./catalog { Card }
+import ./catalog { Card, Quote }
 import ./chronology { is_commissioned }
 import ./days { Day }
-import ./directory { Bounds, bounds }
+import ./directory { Bounds, Directory, bounds }
+import ./certainty { Certainty }
+import ./makers { Maker }
+import ./making { Statement }
+import ./items { Party }
+import ./provenance { is_recorded_transfer }
 import ./history { History, Occasion }
-import ./records { Acquisition, DateRecord, Event, MakingEvent, Ownership }
+import ./records { Acquisition, DateRecord, Event, MakingEvent, Ownership, Part }
 
 spec fn making_id(card: Card) -> [u8] { "{card.id}/making".bytes }
 spec fn acquisition_id(card: Card, at: Int) -> [u8] { "{card.id}/acquisition/{at + 1}".bytes }
@@ -111,6 +116,121 @@ pub spec fn are_the_events(events: [Event], card: Card, found: History) -> Bool 
   (every event in events { is_on_card(event, card, found) })
     and (any event in events { event is :making(_) }) == not found.making.quotes.is_empty()
     and every at in 0..found.entries.size { has_events_for(events, card, found, at) }
+}
+
+pub spec fn is_id_of(id: Text?, party: Party?, links: Directory, card: Card) -> Bool {
+  match party {
+    none => id is none
+    some(named) => id is some(text) and links.lists(card.id, named, text)
+  }
+}
+
+// There's a part just if there's a party, and it has this certainty and this quote.
+pub spec fn is_part(
+  part: Part?,
+  party: Party?,
+  certainty: Certainty,
+  quote: Quote,
+  links: Directory,
+  card: Card,
+) -> Bool {
+  is_id_of(part?.party, party, links, card)
+    and if part is some(played) { played.certainty == certainty and played.quote == quote }
+}
+
+// The owner before, if the card records a transfer from them.
+pub spec fn linked_owner(found: History, at: Size) -> Party? {
+  if is_recorded_transfer(found.entries, at)
+      and found.entries[at - 1].content is :holding(earlier) {
+    earlier.owner?.party
+  } else {
+    none
+  }
+}
+
+// An object comes from the linked owner, or else from the giver whom its clause names, if any. A
+// giver who isn't named there is as doubtful as either clause.
+pub spec fn is_giver(from: Part?, links: Directory, card: Card, found: History, at: Size) -> Bool {
+  some(entry) = found.entries.get(at) else return false
+  :holding(holding) = entry.content else return false
+  linked = linked_owner(found, at)
+  if linked is none or holding.giver is not none {
+    return is_part(
+      from,
+      linked else holding.giver?.party,
+      entry.certainty,
+      entry.quote,
+      links,
+      card,
+    )
+  }
+
+  before = found.entries[at - 1]
+  is_part(
+    from,
+    linked,
+    certainty.weaker(before.certainty, entry.certainty),
+    before.quote,
+    links,
+    card,
+  )
+}
+
+// "Her son" is tied to the owner before only by a recorded descent, inheritance or bequest.
+pub spec fn is_owner(owner: Part?, links: Directory, card: Card, found: History, at: Size) -> Bool {
+  some(entry) = found.entries.get(at) else return false
+  :holding(holding) = entry.content else return false
+  is_heir = holding.method is some(:descent | :inheritance | :bequest)
+  kin_of = if is_heir and holding.owner?.kin is not none { linked_owner(found, at) } else { none }
+  is_part(owner, holding.owner?.party, entry.certainty, entry.quote, links, card)
+    and is_id_of(owner?.relation?.of, kin_of, links, card)
+}
+
+pub spec fn is_dealer(
+  dealer: Part?,
+  links: Directory,
+  card: Card,
+  found: History,
+  at: Size,
+) -> Bool {
+  found.entries.get(at) is some(entry)
+    and entry.content is :holding(holding)
+    and is_part(dealer, holding.agent?.party, entry.certainty, entry.quote, links, card)
+}
+
+pub spec fn has_clauses_parties(
+  event: Event,
+  links: Directory,
+  card: Card,
+  found: History,
+  at: Size,
+) -> Bool {
+  match event {
+    :making(_) => false
+    :acquisition(acquired) => is_giver(acquired.from, links, card, found, at)
+      and is_owner(acquired.to, links, card, found, at)
+      and is_dealer(acquired.through, links, card, found, at)
+    :ownership(owned) => is_owner(owned.owner, links, card, found, at)
+  }
+}
+
+pub spec fn is_maker(part: Part, maker: Statement<Maker>, links: Directory, card: Card) -> Bool {
+  is_part(part, maker.value.party, maker.certainty, maker.quote, links, card)
+    and is_id_of(part.relation?.of, maker.value.relation?.of, links, card)
+}
+
+pub spec fn has_makers(event: MakingEvent, links: Directory, card: Card, found: History) -> Bool {
+  event.makers.size == found.making.makers.size and every at in 0..event.makers.size {
+    is_maker(event.makers[at], found.making.makers[at], links, card)
+  }
+}
+
+// Each part in the event is played by the party that its clause gives, and is just as sure.
+pub spec fn has_its_parties(event: Event, links: Directory, card: Card, found: History) -> Bool {
+  if event is :making(made) { return has_makers(made, links, card, found) }
+  any at in 0..found.entries.size {
+    is_from_clause(event, card, found, at) and has_clauses_parties(event, links, card, found, at)
+  }
 }
 
 // The rest is about the harm to avoid, as a reader of the records alone would check it.

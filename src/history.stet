@@ -91,13 +91,12 @@ pub data PreviousOwner { owner: Mention, certainty: Certainty, quote: Quote }
 
 pub fn previous_owner(entries: [Entry], at: Size) -> PreviousOwner? {
   require at < entries.size
+  claim (result is not none) == is_recorded_transfer(entries, at)
   claim if result is some(previous) {
-    is_recorded_transfer(entries, at)
-      and entries[at - 1].content is :holding(earlier)
+    entries[at - 1].content is :holding(earlier)
       and earlier.owner == previous.owner
       and previous.quote == entries[at - 1].quote
-      and previous.certainty.strength <= entries[at - 1].certainty.strength
-      and previous.certainty.strength <= entries[at].certainty.strength
+      and previous.certainty == weaker(entries[at - 1].certainty, entries[at].certainty)
   }
 
   if provenance.break_before(entries, at) is not none { return none }

@@ -11,7 +11,6 @@ import ./makers { Maker }
 import ./making { Statement }
 import ./owners { Holding, Mention }
 import ./phrases { Method }
-import ./provenance { is_recorded_transfer }
 
 pub data DateRecord is Json {
   range: Bounds,
@@ -99,7 +98,7 @@ fn date_record(card: Card, found: History, occasion: Occasion) -> DateRecord {
 }
 
 fn maker_part(edit links: Directory, card: Card, maker: Statement<Maker>) -> Part {
-  claim result.certainty == maker.certainty and result.quote == maker.quote
+  claim fidelity.is_maker(result, maker, links, card) and links.extends(old links)
 
   party = links.party(card.id, maker.value.party)
   relation = maker.value.relation.map(tie => {
@@ -111,11 +110,8 @@ fn maker_part(edit links: Directory, card: Card, maker: Statement<Maker>) -> Par
 
 fn making_event(edit links: Directory, card: Card, found: History) -> MakingEvent {
   claim fidelity.is_making(result, card, found)
-  claim result.quotes == found.making.quotes and result.makers.size == found.making.makers.size
-  claim every at in 0..result.makers.size {
-    result.makers[at].certainty == found.making.makers[at].certainty
-      and result.makers[at].quote == found.making.makers[at].quote
-  }
+  claim result.quotes == found.making.quotes
+  claim fidelity.has_makers(result, links, card, found) and links.extends(old links)
 
   made = found.making
   var parts = List<Part>()
@@ -139,7 +135,9 @@ fn part(
   certainty: Certainty,
   quote: Quote,
 ) -> Part {
-  claim result.certainty == certainty and result.quote == quote
+  claim fidelity.is_part(result, mention.party, certainty, quote, links, card)
+  claim result.relation?.of is none and (result.relation is none) == (mention.kin is none)
+  claim links.extends(old links)
 
   Part {
     party: links.party(card.id, mention.party),
@@ -153,6 +151,10 @@ fn part(
 // An heir's kin is the owner before, if nothing lies between them. After any other transfer, as in
 // "seized by the state; restituted to her heirs", "her" may be someone else.
 fn owner_part(edit links: Directory, card: Card, found: History, at: Size, owner: Mention) -> Part {
+  require at < found.entries.size
+  proved require found.entries[at].content is :holding(holding) and holding.owner == owner
+  claim fidelity.is_owner(result, links, card, found, at) and links.extends(old links)
+
   var owned_by = part(edit links, card, owner, found.entries[at].certainty, found.entries[at].quote)
   if found.holding(at)?.method?.follows_death == true
       and edit owned_by.relation is some(relation)
@@ -171,14 +173,8 @@ fn giver_part(
   holding: Holding,
 ) -> Part? {
   require at < found.entries.size
-
-  // An object comes from someone only if its clause says so, or the card links it to the one
-  // before.
-  claim if result is some(giver) and holding.giver is none {
-    is_recorded_transfer(found.entries, at)
-      and giver.quote == found.entries[at - 1].quote
-      and giver.certainty.strength <= found.entries[at - 1].certainty.strength
-  }
+  proved require found.entries[at].content == :holding(holding)
+  claim fidelity.is_giver(result, links, card, found, at) and links.extends(old links)
 
   entry = found.entries[at]
   previous = history.previous_owner(found.entries, at)
@@ -196,19 +192,8 @@ fn holding_events(edit links: Directory, card: Card, found: History, at: Size) -
   require at < found.entries.size
   claim every event in result { fidelity.is_from_clause(event, card, found, at) }
   claim fidelity.has_events_for(result, card, found, at)
-  claim every event in result {
-    match event {
-      :acquisition(acquired) => acquired.quote == found.entries[at].quote
-        and acquired.certainty == found.entries[at].certainty
-        and if acquired.from is not none {
-          is_recorded_transfer(found.entries, at)
-            or (found.entries[at].content is :holding(own) and own.giver is not none)
-        }
-      :ownership(owned) =>
-        owned.quote == found.entries[at].quote and owned.certainty == found.entries[at].certainty
-      :making(_) => false
-    }
-  }
+  claim every event in result { fidelity.has_clauses_parties(event, links, card, found, at) }
+  claim links.extends(old links)
 
   holding = found.holding(at) else return []
   certainty = found.entries[at].certainty
@@ -249,20 +234,13 @@ pub fn remodel(edit links: Directory, list: phrases.Phrases, card: Card) -> Obje
   claim result.card == card
   claim every event in result.events { event.quotes_card(card) }
 
-  // Each maker is written with the certainty that was read, which `read_making` proves things
-  // about.
-  spec stated = making.read_making(list, card).makers
-  claim every event in result.events {
-    if event is :making(made) {
-      made.makers.size == stated.size and every at in 0..stated.size {
-        made.makers[at].certainty == stated[at].certainty
-          and made.makers[at].quote == stated[at].quote
-      }
-    }
-  }
-
-  claim fidelity.are_the_events(result.events, card, history.read_history(list, card))
+  spec told = history.read_history(list, card)
+  claim fidelity.are_the_events(result.events, card, told)
   claim fidelity.are_vouched_for(result.events)
+
+  // The ids stay right, however many cards follow.
+  claim every event in result.events { fidelity.has_its_parties(event, links, card, told) }
+  claim links.extends(old links)
 
   found = history.read_history(list, card)
   var events = List<Event>()
@@ -272,6 +250,8 @@ pub fn remodel(edit links: Directory, list: phrases.Phrases, card: Card) -> Obje
 
   for at in 0..found.entries.size {
     invariant every event in events { fidelity.is_on_card(event, card, found) }
+    invariant every event in events { fidelity.has_its_parties(event, links, card, found) }
+    invariant links.extends(old links)
     invariant every done in 0..at { fidelity.has_events_for(events, card, found, done) }
 
     events.append(holding_events(edit links, card, found, at))
