@@ -48,6 +48,11 @@ pub spec fn is_date_of(record: DateRecord, card: Card, found: History, occasion:
     and names_event(record.latest_required_by, card, found, date.latest_from)
 }
 
+// An acquisition has the date of its order, if it's a commission.
+pub spec fn arrival(found: History, at: Size) -> Occasion {
+  if is_commissioned(found.entries, at) { :order(at) } else { :start(at) }
+}
+
 pub spec fn is_making(event: MakingEvent, card: Card, found: History) -> Bool {
   event.id.bytes == making_id(card)
     and is_date_of(event.date, card, found, :making)
@@ -62,12 +67,7 @@ pub spec fn is_acquisition(event: Acquisition, card: Card, found: History, at: S
     and event.quote == entry.quote
     and event.certainty == entry.certainty
     and event.method == holding.method
-    and is_date_of(
-      event.date,
-      card,
-      found,
-      if is_commissioned(found.entries, at) { :order(at) } else { :start(at) },
-    )
+    and is_date_of(event.date, card, found, arrival(found, at))
 }
 
 pub spec fn is_ownership(event: Ownership, card: Card, found: History, at: Size) -> Bool {

@@ -5,6 +5,7 @@ import ./days { Day, Range }
 import ./history { Conflict, History, Occasion }
 import ./items { Party }
 import ./provenance { Gap, GapReason }
+import ./reporting
 
 pub type Kind is Json = gap | impossible | unparsed
 
@@ -17,6 +18,9 @@ pub data Finding is Json {
 }
 
 fn gap_finding(card: Card, found: History, gap: Gap) -> Finding {
+  proved require gap.lies_in(found.entries)
+  claim reporting.reports_gap(result, card, found, gap)
+
   var events = List<Text>()
   if gap.after is some(at) {
     has_owner = found.holding(at)?.owner is not none
@@ -26,6 +30,10 @@ fn gap_finding(card: Card, found: History, gap: Gap) -> Finding {
   if gap.before is some(at) { events.push(found.event_id(card, found.arrival(at))) }
   end = gap.before.map(at => at + 1) else found.entries.size
   quotes = found.entries[(gap.after else 0)..end].map(entry => entry.quote)
+  prove every at in (gap.after else 0)..end {
+    quotes[at - (gap.after else 0)] == found.entries[at].quote
+  }
+
   Finding { kind: :gap, reason: gap.reason, message: gap.reason.text, events, quotes }
 }
 
@@ -48,12 +56,18 @@ fn bound_text(bound: Day?, month: Int, edge: Int) -> Text {
 }
 
 fn impossible(take message: Text, take events: List<Text>, take quotes: List<Quote>) -> Finding {
+  claim result.kind == :impossible
+  claim every id in old events { result.events.has(id) }
+  claim every quote in old quotes { result.quotes.has(quote) }
+
   events.dedup()
   quotes.dedup()
   Finding { kind: :impossible, message, events, quotes }
 }
 
 fn conflict_finding(card: Card, found: History, conflict: Conflict) -> Finding {
+  claim result.kind == :impossible and reporting.names(result, card, found, conflict.later)
+
   Conflict { earlier, later } = conflict
   earliest = bound_text(found.date(earlier).written.earliest, 1, 1)
   latest = bound_text(found.date(later).written.latest, 12, 31)
@@ -88,6 +102,8 @@ fn lifetime_finding(
 }
 
 fn lifetime_findings(card: Card, found: History) -> List<Finding> {
+  claim every finding in result { finding.kind == :impossible }
+
   var findings = List<Finding>()
   for maker in found.making.makers {
     if maker.certainty is :rejected { continue }
@@ -134,15 +150,26 @@ fn unparsed(quote: Quote, reason: Str) -> Finding {
   Finding { kind: :unparsed, message: reason, events: [], quotes: [quote] }
 }
 
-pub fn findings_for(card: Card, found: History) -> List<Finding> {
+fn unparsed_findings(found: History) -> List<Finding> {
+  claim every finding in result { finding.kind == :unparsed }
+  claim reporting.has_the_unparsed(result, found)
+
   var findings = found.making.unread.map(unread => unparsed(unread.quote, unread.reason))
   for entry in found.entries {
     if entry.content is :unread(reason) { findings.push(unparsed(entry.quote, reason)) }
   }
 
+  findings
+}
+
+pub fn findings_for(card: Card, found: History) -> List<Finding> {
+  claim reporting.has_the_unparsed(result, found)
+  claim reporting.has_the_conflicts(result, card, found)
+  claim reporting.has_the_gaps(result, card, found)
+
+  var findings = unparsed_findings(found)
   if disagreement_finding(card, found) is some(finding) { findings.push(finding) }
   findings.append(lifetime_findings(card, found))
-  for conflict in found.conflicts() { findings.push(conflict_finding(card, found, conflict)) }
-
+  findings.append(found.conflicts().map(conflict => conflict_finding(card, found, conflict)))
   findings + found.gaps.map(gap => gap_finding(card, found, gap))
 }

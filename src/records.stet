@@ -11,6 +11,7 @@ import ./makers { Maker }
 import ./making { Statement }
 import ./owners { Holding, Mention }
 import ./phrases { Method }
+import ./reporting
 
 pub data DateRecord is Json {
   range: Bounds,
@@ -237,6 +238,9 @@ pub fn remodel(edit links: Directory, list: phrases.Phrases, card: Card) -> Obje
   spec told = history.read_history(list, card)
   claim fidelity.are_the_events(result.events, card, told)
   claim fidelity.are_vouched_for(result.events)
+  claim reporting.has_the_unparsed(result.findings, told)
+  claim reporting.has_the_conflicts(result.findings, card, told)
+  claim reporting.has_the_gaps(result.findings, card, told)
 
   // The ids stay right, however many cards follow.
   claim every event in result.events { fidelity.has_its_parties(event, links, card, told) }
