@@ -2,8 +2,11 @@
 import json { Json }
 import ./catalog { Card, Field, Quote }
 import ./days { Day, Range }
+import ./fidelity
 import ./history { Conflict, History, Occasion }
 import ./items { Party }
+import ./makers { Maker }
+import ./making { Statement }
 import ./provenance { Gap, GapReason }
 import ./reporting
 
@@ -88,6 +91,9 @@ fn lifetime_finding(
   quote: Quote,
   may_follow_death: Bool = false,
 ) -> Finding? {
+  claim (result is not none) == reporting.is_outside_life(found, occasion, party, may_follow_death)
+  claim if result is some(finding) { reporting.blames(finding, card, found, occasion, quote) }
+
   :named(name) = party else return none
   life = (try name.life).range()
   date = found.date(occasion).range
@@ -101,37 +107,84 @@ fn lifetime_finding(
   )
 }
 
-fn lifetime_findings(card: Card, found: History) -> List<Finding> {
-  claim every finding in result { finding.kind == :impossible }
+fn maker_findings(card: Card, found: History, maker: Statement<Maker>) -> List<Finding> {
+  claim result.is_empty() == not reporting.is_outside_makers_life(found, maker)
+  claim every finding in result { reporting.blames(finding, card, found, :making, maker.quote) }
 
+  if maker.certainty is :rejected { return [] }
   var findings = List<Finding>()
-  for maker in found.making.makers {
-    if maker.certainty is :rejected { continue }
-    if lifetime_finding(card, found, :making, maker.value.party, maker.quote) is some(finding) {
-      findings.push(finding)
-    }
-
-    // A workshop or a copyist may outlive the master, who may also be one of the makers.
-    master = maker.value.relation?.of else continue
-    finding = lifetime_finding(card, found, :making, master, maker.quote, may_follow_death: true)
-    findings.push_unique(finding else continue)
+  if lifetime_finding(card, found, :making, maker.value.party, maker.quote) is some(finding) {
+    findings.push(finding)
   }
 
-  for at, entry in found.entries {
-    holding = found.holding(at) else continue
-    is_inherited = holding.method?.follows_death == true
-    parts = [
-      (holding.owner?.party, false),
-      (holding.giver?.party, is_inherited),
-      (holding.agent?.party, false),
-    ]
+  // A workshop or a copyist may outlive the master.
+  master = maker.value.relation?.of else return findings
+  finding = lifetime_finding(card, found, :making, master, maker.quote, may_follow_death: true)
+  findings.push(finding else return findings)
+  findings
+}
 
-    for (named, may_follow_death) in parts {
-      party = named else continue
-      finding =
-        lifetime_finding(card, found, found.arrival(at), party, entry.quote, may_follow_death)
-      findings.push(finding else continue)
+fn clause_findings(card: Card, found: History, at: Size) -> List<Finding> {
+  require at < found.entries.size
+  claim result.is_empty() == not reporting.is_outside_clauses_life(found, at)
+  claim every finding in result {
+    reporting.blames(finding, card, found, fidelity.arrival(found, at), found.entries[at].quote)
+  }
+
+  holding = found.holding(at) else return []
+  is_inherited = holding.method?.follows_death == true
+  parts = [
+    (holding.owner?.party, false),
+    (holding.giver?.party, is_inherited),
+    (holding.agent?.party, false),
+  ]
+
+  var findings = List<Finding>()
+  for (named, may_follow_death) in parts {
+    party = named else continue
+    quote = found.entries[at].quote
+    finding = lifetime_finding(card, found, found.arrival(at), party, quote, may_follow_death)
+    findings.push(finding else continue)
+  }
+
+  findings
+}
+
+fn add_new(edit findings: List<Finding>, more: [Finding]) {
+  claim every finding: Finding {
+    findings.has(finding) == ((old findings).has(finding) or more.has(finding))
+  }
+
+  claim findings.is_empty() == ((old findings).is_empty() and more.is_empty())
+
+  for finding in more { findings.push_unique(finding) }
+}
+
+fn lifetime_findings(card: Card, found: History) -> List<Finding> {
+  claim every finding in result { finding.kind == :impossible }
+  claim reporting.has_the_lifetimes(result, card, found)
+  claim if not result.is_empty() { reporting.is_outside_any_life(found) }
+
+  var findings = List<Finding>()
+  for at, maker in found.making.makers {
+    invariant findings.is_empty() or reporting.is_outside_any_life(found)
+    invariant every done in found.making.makers[..at] {
+      reporting.has_makers_life(findings, card, found, done)
     }
+
+    // A master may also be one of the makers.
+    add_new(edit findings, maker_findings(card, found, maker))
+  }
+
+  for at in 0..found.entries.size {
+    invariant findings.is_empty() or reporting.is_outside_any_life(found)
+    invariant every maker in found.making.makers {
+      reporting.has_makers_life(findings, card, found, maker)
+    }
+
+    invariant every done in 0..at { reporting.has_clauses_lives(findings, card, found, done) }
+
+    findings.append(clause_findings(card, found, at))
   }
 
   findings
@@ -165,6 +218,8 @@ fn unparsed_findings(found: History) -> List<Finding> {
 pub fn findings_for(card: Card, found: History) -> List<Finding> {
   claim reporting.has_the_unparsed(result, found)
   claim reporting.has_the_conflicts(result, card, found)
+  claim reporting.has_the_lifetimes(result, card, found)
+  claim result.any(finding => finding.kind is :impossible) == reporting.is_impossible(found)
   claim reporting.has_the_gaps(result, card, found)
 
   var findings = unparsed_findings(found)

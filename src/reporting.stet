@@ -5,6 +5,9 @@ import ./chronology
 import ./fidelity { id_for }
 import ./findings { Finding }
 import ./history { History, Occasion }
+import ./items { Party }
+import ./makers { Maker }
+import ./making { Statement }
 import ./provenance { Gap }
 
 pub spec fn names(finding: Finding, card: Card, found: History, occasion: Occasion) -> Bool {
@@ -57,4 +60,96 @@ pub spec fn has_the_conflicts(findings: [Finding], card: Card, found: History) -
       }
     }
   }
+}
+
+// The occasion's narrowed range is wholly before the party's birth, or wholly after their death.
+pub spec fn is_outside_life(
+  found: History,
+  occasion: Occasion,
+  party: Party?,
+  may_follow_death: Bool,
+) -> Bool {
+  opaque
+  if not chronology.is_occasion(found.entries, occasion) { return false }
+  some(:named(name)) = party else return false
+  life = name.life else return false
+  range = found.date(occasion).range
+  (range.latest is some(latest) and life.born.earliest is some(born) and latest < born)
+    or (not may_follow_death
+      and range.earliest is some(earliest)
+      and life.died.latest is some(died)
+      and died < earliest)
+}
+
+// A workshop, a follower or a copyist may outlive the master. A rejected maker isn't judged.
+pub spec fn is_outside_makers_life(found: History, maker: Statement<Maker>) -> Bool {
+  maker.certainty != :rejected
+    and (is_outside_life(found, :making, maker.value.party, false)
+      or is_outside_life(found, :making, maker.value.relation?.of, true))
+}
+
+// Only a descent, an inheritance or a bequest may follow its giver's death.
+pub spec fn is_outside_clauses_life(found: History, at: Size) -> Bool {
+  some(:holding(holding)) = found.entries.get(at)?.content else return false
+  occasion = fidelity.arrival(found, at)
+  is_inherited = holding.method is some(:descent | :inheritance | :bequest)
+  is_outside_life(found, occasion, holding.owner?.party, false)
+    or is_outside_life(found, occasion, holding.giver?.party, is_inherited)
+    or is_outside_life(found, occasion, holding.agent?.party, false)
+}
+
+pub spec fn blames(
+  finding: Finding,
+  card: Card,
+  found: History,
+  occasion: Occasion,
+  clause: Quote,
+) -> Bool {
+  opaque
+  finding.kind == :impossible
+    and names(finding, card, found, occasion)
+    and finding.quotes.has(clause)
+}
+
+pub spec fn has_makers_life(
+  findings: [Finding],
+  card: Card,
+  found: History,
+  maker: Statement<Maker>,
+) -> Bool {
+  if is_outside_makers_life(found, maker) {
+    any finding in findings { blames(finding, card, found, :making, maker.quote) }
+  }
+}
+
+pub spec fn has_clauses_lives(findings: [Finding], card: Card, found: History, at: Size) -> Bool {
+  if is_outside_clauses_life(found, at) {
+    any finding in findings {
+      blames(finding, card, found, fidelity.arrival(found, at), found.entries[at].quote)
+    }
+  }
+}
+
+// Each event that's wholly outside a life is called impossible, with the clause that gives the
+// life.
+pub spec fn has_the_lifetimes(findings: [Finding], card: Card, found: History) -> Bool {
+  (every maker in found.making.makers { has_makers_life(findings, card, found, maker) })
+    and every at in 0..found.entries.size { has_clauses_lives(findings, card, found, at) }
+}
+
+// The maker note and the date column leave no day for the making.
+pub spec fn do_notes_disagree(found: History) -> Bool {
+  found.making.range(:maker).is_apart_from(found.making.range(:date))
+}
+
+pub spec fn is_outside_any_life(found: History) -> Bool {
+  (any maker in found.making.makers { is_outside_makers_life(found, maker) })
+    or any at in 0..found.entries.size { is_outside_clauses_life(found, at) }
+}
+
+// These are the only grounds for calling anything on a card impossible.
+pub spec fn is_impossible(found: History) -> Bool {
+  not chronology.is_in_order(found.making, found.entries)
+    or do_notes_disagree(found)
+    or is_outside_any_life(found)
 }
