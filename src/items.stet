@@ -54,6 +54,9 @@ fn is_listed_place_next(tokens: [Token]) -> Bool {
 // Returns how many tokens belong to the name that begins here, or 0. Words that stand together are
 // one name, so "Pupil of Jan Steen" is never taken for Jan Steen, even if "pupil of" isn't listed.
 fn name_size(tokens: [Token], and_joins: Bool) -> Size {
+  claim result <= tokens.size
+  claim every at in 0..result { tokens[at].kind is not :phrase(:alternative | :relation(_)) }
+
   if tokens[0].kind is :phrase(:party(_)) and is_listed_place_next(tokens[1..]) { return 1 }
   var size: Size = 0
   for at, token in tokens {
@@ -92,9 +95,20 @@ fn name_or_place(note: Str, tokens: [Token]) -> Content {
   if are_places { :place(name) } else { :name(name) }
 }
 
+pub spec fn keeps_qualifier(items: [Item], token: Token) -> Bool {
+  if token.kind is :phrase(meaning) and meaning is :alternative | :relation(_) {
+    any item in items { item.content == :phrase(meaning) and item.span == token.span }
+  }
+}
+
 // Leaves out fillers and words of doubt, which `Clause.certainty` accounts for, and the places of a
 // maker's birth and death. In an ownership note, "John and Mary Orr" is one name.
 pub fn read_items(note: Str, clause: Clause, field: Field) -> List<Item> {
+  // An "or" or a "workshop of" is never lost, or taken for part of a name.
+  claim if succeeds {
+    every token in clause.tokens { keeps_qualifier(result, token) }
+  }
+
   unknown = clause.tokens.filter(token => token.kind is :unknown)
   if not unknown.is_empty() {
     listed = unknown.map(token => "\"{wording(note, token.span)}\"").join(", ")
@@ -104,6 +118,9 @@ pub fn read_items(note: Str, clause: Clause, field: Field) -> List<Item> {
   var items = List<Item>(), at: Size = 0, follows_comma = false, depth = 0
   var life_end: Size = 0  // just past the tokens that are about a maker's life
   while at < clause.tokens.size {
+    invariant at <= clause.tokens.size
+    invariant every done in 0..at { keeps_qualifier(items, clause.tokens[done]) }
+
     token = clause.tokens[at]
     if field is :maker and token.kind is :open_bracket and at >= life_end and awaits_life(items) {
       life_end = at + life_size(clause.tokens[at..])
@@ -185,6 +202,11 @@ fn life_size(tokens: [Token]) -> Size {
 // Life dates come straight after a name. Returns false if no name is there. With `may_be_second`,
 // a death may follow a birth, as in "(b. 1626, d. 1679)".
 fn add_life(edit items: List<Item>, life: Life, may_be_second: Bool) -> Bool {
+  claim items.size == old items.size
+  claim every at in 0..items.size {
+    if (old items)[at].content is :phrase(_) { items[at] == (old items)[at] }
+  }
+
   edit last = items.last() else return false
   if edit last.content is :name(name) {
     first = name.life else {

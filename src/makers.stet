@@ -111,9 +111,97 @@ fn Reader.read(edit self, item: Item) {
   @is_after_relation = item.content is :phrase(:relation(_))
 }
 
+spec fn is_relation(item: Item) -> Bool { item.content is :phrase(:relation(_)) }
+
+// No relation comes before the name, as one does in "workshop of Steen and Hals".
+spec fn leads_with(found: [Item], name: Name) -> Bool {
+  any at in 0..found.size {
+    found[at].content == :name(name) and every before in 0..at { not is_relation(found[before]) }
+  }
+}
+
+// An "and" or an "or" comes before `at`, with no name since.
+spec fn follows_connective(found: [Item], at: Int) -> Bool {
+  at <= found.size and any start in 0..at {
+    found[start].content is :phrase(:also | :alternative)
+      and every between in start..at { found[between].content is not :name(_) }
+  }
+}
+
+// The relation at `at` is plainly about someone else, as in "Hals after Steen" and "Steen and
+// workshop", but not in "Steen (workshop)".
+spec fn is_about_another(found: [Item], at: Int) -> Bool {
+  follows_connective(found, at)
+    or (found.get(at + 1) is some(next) and next.content is :name(_) and not next.follows_comma)
+}
+
+// The items name this person as a maker, and not as the master of a workshop or a copyist.
+pub spec fn names_outright(found: [Item], name: Name) -> Bool {
+  leads_with(found, name) and every at in 0..found.size {
+    if is_relation(found[at]) { is_about_another(found, at) }
+  }
+}
+
+// What was read keeps the clause's "or", and has no master as a maker.
+pub spec fn MakerClause.is_faithful_to(self, note: Str, field: Field, clause: Clause) -> Bool {
+  (if clause.tokens.any(token => token.kind is :phrase(:alternative)) { @are_alternatives })
+    and every maker in @makers {
+      if maker.party is :named(name) { gives_as_maker(note, field, clause, name) }
+    }
+}
+
 pub fn read_clause(note: Str, field: Field, clause: Clause) -> MakerClause {
+  claim if succeeds { result.is_faithful_to(note, field, clause) }
+
+  read_makers(note, field, items.read_items(note, clause, field))
+}
+
+pub spec fn gives_as_maker(note: Str, field: Field, clause: Clause, name: Name) -> Bool {
+  opaque
+  items.read_items(note, clause, field) returns found and names_outright(found, name)
+}
+
+fn read_makers(note: Str, field: Field, found: [Item]) -> MakerClause {
+  claim if succeeds {
+    result.are_alternatives == found.any(item => item.content is :phrase(:alternative))
+  }
+
+  claim if succeeds {
+    every maker in result.makers {
+      if maker.party is :named(name) { names_outright(found, name) }
+    }
+  }
+
   var reader = Reader { note }
-  for item in items.read_items(note, clause, field) {
+  spec var last_relation = 0
+  for at, item in found {
+    invariant reader.found.are_alternatives
+      == found[..at].any(seen => seen.content is :phrase(:alternative))
+    invariant if reader.relation is none {
+      reader.unused_relation is none and every seen in 0..at { not is_relation(found[seen]) }
+    }
+
+    invariant if reader.connective is not none { follows_connective(found, at) }
+    invariant if reader.unused_relation is not none {
+      0 <= last_relation < at
+        and (if reader.is_after_relation { last_relation == at - 1 })
+        and if reader.connective is not none { follows_connective(found, last_relation) }
+    }
+
+    invariant every maker in reader.found.makers {
+      if maker.party is :named(name) { leads_with(found, name) }
+    }
+
+    invariant if reader.found.makers.any(maker => maker.party is :named(_)) {
+      every seen in 0..at {
+        if is_relation(found[seen]) {
+          is_about_another(found, seen)
+            or (reader.unused_relation is not none and seen == last_relation)
+        }
+      }
+    }
+
+    spec last_relation = if is_relation(item) { at } else { last_relation }
     if field is :date and item.content is not (:date(_) | :phrase(:role(_))) {
       fail item.out_of_place(note)
     }

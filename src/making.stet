@@ -40,13 +40,18 @@ fn certainty_of_dates(clause: Clause) -> Certainty {
   level
 }
 
-// The maker comes from one of the clauses, and is no surer than any word of it. To be certain, it
-// also needs every other clause to be certain, or to be about a rejected attribution.
-pub spec fn keeps_doubt(maker: Statement<Maker>, note: [Clause]) -> Bool {
+// The maker comes from one of the clauses, and is no surer than any word of it, or than "possible"
+// if it has an "or". A master isn't made the maker. To be certain, a maker also needs every other
+// clause to be certain, or to be about a rejected attribution.
+pub spec fn keeps_doubt(maker: Statement<Maker>, text: Str, field: Field, note: [Clause]) -> Bool {
   (any clause in note {
     clause.span.start == maker.quote.start
       and clause.span.end == maker.quote.end
       and clause.allows(maker.certainty)
+      and (if clause.tokens.any(token => token.kind is :phrase(:alternative)) {
+        maker.certainty is :possible | :rejected
+      })
+      and if maker.value.party is :named(name) { makers.gives_as_maker(text, field, clause, name) }
   })
     and if maker.certainty == :certain {
       every clause in note { clause.certainty() is :certain | :rejected }
@@ -91,7 +96,7 @@ fn statements<T: Copy + Owned>(
   quote: Quote,
 ) -> List<Statement<T>> {
   claim every statement in result {
-    statement.certainty == certainty and statement.quote == quote
+    statement.certainty == certainty and statement.quote == quote and values.has(statement.value)
   }
 
   values.map(value => Statement { value, certainty, quote })
@@ -99,10 +104,17 @@ fn statements<T: Copy + Owned>(
 
 fn read_note(card: Card, field: Field, note: [Clause]) -> Making {
   claim result.is_from(card) and result.is_quoted()
-  claim every maker in result.makers { keeps_doubt(maker, note) }
+  claim every maker in result.makers { keeps_doubt(maker, card.note(field), field, note) }
 
   var making = Making {}, understood = List<MakerClause?>(), stray = Certainty.certain
-  for clause in note {
+  for at, clause in note {
+    invariant understood.size == at and making.makers.is_empty()
+    invariant every done in 0..at {
+      if understood[done] is some(parsed) {
+        parsed.is_faithful_to(card.note(field), field, note[done])
+      }
+    }
+
     parsed: MakerClause? = makers.read_clause(card.note(field), field, clause) catch e {
       making.unread.push(Unread { quote: card.quote(field, clause.span), reason: e.reason })
       none
@@ -113,6 +125,8 @@ fn read_note(card: Card, field: Field, note: [Clause]) -> Making {
   }
 
   for at, clause in note {
+    invariant every maker in making.makers { keeps_doubt(maker, card.note(field), field, note) }
+
     parsed = understood[at] else continue
     quote = card.quote(field, clause.span)
     var of_makers = weaker(weaker(clause.certainty(), stray), limit_from_rivals(note, at))
@@ -131,7 +145,7 @@ fn read_note(card: Card, field: Field, note: [Clause]) -> Making {
 pub fn read_making(phrases: Phrases, card: Card) -> Making {
   claim result.is_from(card) and result.is_quoted()
   claim every maker in result.makers {
-    keeps_doubt(maker, clauses.split(phrases, card.maker, :maker))
+    keeps_doubt(maker, card.maker, :maker, clauses.split(phrases, card.maker, :maker))
   }
 
   var making = read_note(card, :maker, clauses.split(phrases, card.maker, :maker))
