@@ -56,6 +56,7 @@ pub spec fn arrival(found: History, at: Size) -> Occasion {
 pub spec fn is_making(event: MakingEvent, card: Card, found: History) -> Bool {
   event.id.bytes == making_id(card)
     and is_date_of(event.date, card, found, :making)
+    and event.quotes == found.making.quotes
     and event.date_certainty == found.making.date_certainty()
 }
 

@@ -30,6 +30,8 @@ fn stray_doubt(clause: Clause, parsed: MakerClause?) -> Certainty {
 
 // "Attributed to" doubts who made a thing and where, but not when, unless the date comes next.
 fn certainty_of_dates(clause: Clause) -> Certainty {
+  claim allows_date(clause, result)
+
   var level = Certainty.certain
   for at, token in clause.tokens {
     if token.certainty() is not :attributed or clause.tokens.get(at + 1)?.kind is some(:date(_)) {
@@ -56,6 +58,29 @@ pub spec fn keeps_doubt(maker: Statement<Maker>, text: Str, field: Field, note: 
     and if maker.certainty == :certain {
       every clause in note { clause.certainty() is :certain | :rejected }
     }
+}
+
+spec fn is_quote_of(quote: Quote, field: Field, clause: Clause) -> Bool {
+  quote.field == field and quote.start == clause.span.start and quote.end == clause.span.end
+}
+
+// The date comes from one of the clauses, and is no surer than any word of it but "attributed to".
+spec fn keeps_date_doubt(date: Statement<Date>, field: Field, note: [Clause]) -> Bool {
+  any clause in note {
+    is_quote_of(date.quote, field, clause) and allows_date(clause, date.certainty)
+  }
+}
+
+spec fn allows_date(clause: Clause, level: Certainty) -> Bool {
+  every token in clause.tokens {
+    token.certainty() == :attributed or level.strength <= token.certainty().strength
+  }
+}
+
+// The clause is quoted by the making, or else kept as unparsed.
+spec fn Making.accounts_for(self, field: Field, clause: Clause) -> Bool {
+  (any quote in @quotes { is_quote_of(quote, field, clause) })
+    or any unread in @unread { is_quote_of(unread.quote, field, clause) }
 }
 
 pub spec fn Making.is_from(self, card: Card) -> Bool {
@@ -105,10 +130,16 @@ fn statements<T: Copy + Owned>(
 fn read_note(card: Card, field: Field, note: [Clause]) -> Making {
   claim result.is_from(card) and result.is_quoted()
   claim every maker in result.makers { keeps_doubt(maker, card.note(field), field, note) }
+  claim every date in result.dates { keeps_date_doubt(date, field, note) }
+  claim every clause in note { result.accounts_for(field, clause) }
 
   var making = Making {}, understood = List<MakerClause?>(), stray = Certainty.certain
   for at, clause in note {
-    invariant understood.size == at and making.makers.is_empty()
+    invariant understood.size == at and making.makers.is_empty() and making.dates.is_empty()
+    invariant every done in 0..at {
+      if understood[done] is none { making.accounts_for(field, note[done]) }
+    }
+
     invariant every done in 0..at {
       if understood[done] is some(parsed) {
         parsed.is_faithful_to(card.note(field), field, note[done])
@@ -125,6 +156,11 @@ fn read_note(card: Card, field: Field, note: [Clause]) -> Making {
   }
 
   for at, clause in note {
+    invariant every i in 0..note.size {
+      if i < at or understood[i] is none { making.accounts_for(field, note[i]) }
+    }
+
+    invariant every date in making.dates { keeps_date_doubt(date, field, note) }
     invariant every maker in making.makers { keeps_doubt(maker, card.note(field), field, note) }
 
     parsed = understood[at] else continue
@@ -143,10 +179,16 @@ fn read_note(card: Card, field: Field, note: [Clause]) -> Making {
 }
 
 pub fn read_making(phrases: Phrases, card: Card) -> Making {
+  spec maker_note = clauses.split(phrases, card.maker, :maker)
+  spec date_note = clauses.split(phrases, card.date, :date)
   claim result.is_from(card) and result.is_quoted()
-  claim every maker in result.makers {
-    keeps_doubt(maker, card.maker, :maker, clauses.split(phrases, card.maker, :maker))
+  claim every maker in result.makers { keeps_doubt(maker, card.maker, :maker, maker_note) }
+  claim every date in result.dates {
+    keeps_date_doubt(date, :maker, maker_note) or keeps_date_doubt(date, :date, date_note)
   }
+
+  claim every clause in maker_note { result.accounts_for(:maker, clause) }
+  claim every clause in date_note { result.accounts_for(:date, clause) }
 
   var making = read_note(card, :maker, clauses.split(phrases, card.maker, :maker))
   dated = read_note(card, :date, clauses.split(phrases, card.date, :date))

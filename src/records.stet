@@ -111,7 +111,6 @@ fn maker_part(edit links: Directory, card: Card, maker: Statement<Maker>) -> Par
 
 fn making_event(edit links: Directory, card: Card, found: History) -> MakingEvent {
   claim fidelity.is_making(result, card, found)
-  claim result.quotes == found.making.quotes
   claim fidelity.has_makers(result, links, card, found) and links.extends(old links)
 
   made = found.making
