@@ -1,3 +1,4 @@
+import time
 import ./samples { sample_phrases }
 
 // Returns none unless all of the text is one date.
@@ -26,6 +27,28 @@ test "months and days" {
   expect moment_of("Feb. 1904") == Range { earliest: 1904_02_01, latest: 1904_02_29 }
 }
 
+test "every day of the calendar is read as itself, and no other day is read" {
+  year = each(1900, 1904, 1905, 2000)
+  list = sample_phrases()
+  for month in 0..=13 {
+    for day in 0..=32 {
+      text = "{year}-{month.zero_pad(2)}-{day.zero_pad(2)}"
+      range = find_date(list, words.split(text), 0, 4)?.meaning.moment()
+      expected = time.Date.of(year, month, day).map(date => "{date}")
+      expect range?.earliest.map(days.iso_text) == expected
+      expect range?.latest.map(days.iso_text) == expected
+    }
+  }
+}
+
+test "a date with one end leaves the other open" {
+  expect moment_of(each("since 1820", "after 1820", "after 1820 or 1830"))
+    == Range { earliest: 1820_01_01 }
+  expect moment_of(each("until 1830", "before 1830", "1820 or before 1830"))
+    == Range { latest: 1830_12_31 }
+  expect date_of("after 1820")?.form == :limit(Range { earliest: 1820_01_01 })
+}
+
 test "a vague date stays vague" {
   expect date_of(each("about 1820", "c.1820", "c1820", "Circa 1820", "about May 1820"))
     == Date { form: :around(years(1815, 1825)), is_approximate: true }
@@ -51,6 +74,7 @@ test "a pair of dates is one moment or a period" {
     == :period(years(1820, 1820), years(1825, 1825))
   expect date_of("until 1870-75")?.form == :until(years(1870, 1875))
   expect date_of("since 1870")?.form == :since(years(1870, 1870))
+  expect moment_of("1790-19th century") == years(1790, 1900)
   expect moment_of("late 18th-early 19th century") == years(1760, 1840)
 }
 
@@ -76,6 +100,7 @@ test "ancient dates" {
   expect moment_of("early 5th century BC") == years(-499, -459)
   expect moment_of("30 BC-AD 14") == years(-29, 14)
   expect moment_of("AD 50-70") == years(50, 70)
+  expect moment_of("200000 BC") == years(-199_999, -199_999)
 }
 
 test "what isn't a date isn't guessed at" {
@@ -84,6 +109,7 @@ test "what isn't a date isn't guessed at" {
   expect date_of(each("30 February 1901", "1901-13-01", "1850-1820", "1820-05", "between 1820"))
     is none
   expect date_of("99999999999999999999 BC") is none
+  expect date_of(each("1901-5-12", "AD 50-20 BC", "1820 or 900", "18th or 1820")) is none
 }
 
 table Piece | text: Str {

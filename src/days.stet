@@ -63,4 +63,8 @@ pub fn Range.joined_with(self, other: Range) -> Range {
 
 expect iso_text(1820_05_31) == "1820-05-31"
 expect iso_text(day_of(-499, 12, 31)) == "-0499-12-31"
+
+expect [0, 9999, 10_000].map(year => iso_text(day_of(year, 1, 1)))
+  == ["0000-01-01", "9999-01-01", "+10000-01-01"]
+
 expect [1900, 1904, 1905, 2000].map(year => days_in_month(year, 2)) == [28, 29, 28, 29]

@@ -114,6 +114,29 @@ fn expect_report(cards: Str, exit_code: u8, report: Str) {
   })
 }
 
+test "an unparsed phrase alone is a fault, and unlisted names are listed" with scenarios {
+  expect_report(
+    cards: """
+      1,Jan Steen,,"the artist; sold to Ann Lee, Bath, Somerset; pawned"
+      """,
+    exit_code: 1,
+    report: """
+      1
+        unparsed: not in the phrase list, or not a date: "pawned"
+          provenance: "pawned"
+        gap: wording that wasn't parsed may hide an owner
+          provenance: "sold to Ann Lee, Bath, Somerset"
+          provenance: "pawned"
+
+      Names that aren't in the phrase list
+        party: Ann Lee
+        place: Bath, Somerset
+
+      1 card, 4 events, 1 gap, 0 impossible sequences, 1 unparsed phrase
+      """,
+  )
+}
+
 test "a commission may come before the making" with scenarios {
   expect_report(
     cards: """

@@ -63,6 +63,7 @@ test "other places and dates beside a maker are the making's" {
     ("Jan Steen (Leiden, 1663)", years(1663, 1663)),
     ("Jan Steen (1626-1679), Leiden", Range {}),
     ("Jan Steen (1626-1679) (Leiden)", Range {}),
+    ("Jan Steen (1626-1679) Leiden", Range {}),
     ("Jan Steen (Delft 1626-1679, painted in Leiden, 1663)", years(1663, 1663)),
     ("workshop of Jan Steen (Delft 1626-1679) (Leiden, 1660-1665)", years(1660, 1665)),
     ("Jan Steen, 1626-1679, Leiden", years(1626, 1679)),
@@ -101,6 +102,9 @@ test "a clause that can be read in two ways isn't read at all" {
   note = each(
     "Steen, Jan",
     "Jan Steen or",
+    "Jan Steen and or Frans Hals",
+    "Jan Steen, workshop and Frans Hals",
+    "Frans Hals after Jan Steen and Rembrandt, circle of",
     "or Frans Hals",
     "workshop of",
     "attributed",

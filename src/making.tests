@@ -18,6 +18,19 @@ test "an attribution keeps its doubt" {
   expect certainties("Jan Steen; formerly attributed to Frans Hals") == [:certain, :rejected]
 }
 
+test "no word of doubt leaves a maker certain, wherever it stands" {
+  doubt =
+    each("probably", "attrib.", "said to be", "formerly attributed to", "not", "?", "\u{ff1f}")
+  pieces = [
+    "painted by", "Jan Steen", "(", "Leiden", "1626-1679", ")", "and", "Frans Hals", ",", "1660",
+  ]
+  expect certainties(pieces.join(" ")) == [:certain, :certain]
+  for at in 0..=pieces.size {
+    found = certainties("{pieces[..at].join(" ")} {doubt} {pieces[at..].join(" ")}")
+    expect found.size == 2 and found.all(level => level.is_doubtful())
+  }
+}
+
 test "a word of doubt that the list lacks doesn't leave a maker certain" {
   note = each(
     "Purportedly Jan Steen",

@@ -123,6 +123,10 @@ test "a clause that can be read in two ways isn't read at all" {
     "John Orr, 1850, until 1840",
     "John Orr, from at least 1920 to 1900",
     "London, 1900",
+    "private collection John Orr",
+    "(d. 1820) Mary Hale",
+    "Jr. Mary Hale",
+    "Mary Hale, lot",
   )
 
   expect parsed(note) fails Unparsed { .. }

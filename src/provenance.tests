@@ -56,4 +56,5 @@ test "doubt crosses a full stop that may not end a sentence, but not a semicolon
   expect entries_of("possibly sold to Lt. John Orr")[1].certainty == :unconfirmed
   expect entries_of("Mary Hale?, by descent to Lt. John Orr")[2].certainty == :unconfirmed
   expect entries_of("Mary Hale; possibly pawned")[0].certainty == :certain
+  expect entries_of("Mary Hale. John Orr. Ann Lee")[1].certainty == :certain
 }
