@@ -4,6 +4,7 @@ import ./samples
 
 const example_cards: [u8] = embed "../examples/cards.csv"
 const example_report: [u8] = embed "../examples/report.txt"
+const golden_records: [u8] = embed "golden/records.json"
 const command = "cards.csv --phrases phrases.csv --out out.json"
 
 fn with_tool(scene: fn()) {
@@ -25,6 +26,21 @@ test "the example's report and records" with scenarios {
     expect making.at("date").at("range").json() == `{"earliest":"1815-01-01","latest":"1822-12-31"}`
     expect written.at("parties").item(1).at("name").text() == "Mary Hale"
     expect written.at("places").item(0).at("name").text() == "London"
+  })
+}
+
+test "every member of a card's records is written as README.md describes it" with scenarios {
+  with_tool(() => {
+    write_file(
+      "cards.csv",
+      "id,maker,date,provenance,title\n"
+        + `7,"Attributed to the workshop of Jan Steen (1626-1679), Leiden",about 1660,`
+        + `"Mary Hale, Bath, by 1662; possibly by descent to her son; pawned",Jug`,
+    )
+
+    expect run_command(command).exit_code == 1
+    expect json.normalize(read_file("out.json") else "")
+      == json.normalize(golden_records.utf8_lossy())
   })
 }
 
