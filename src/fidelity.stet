@@ -1,15 +1,15 @@
 // What it means for the written records to say just what a card's History does. These are the terms
 // of the claims on `records.remodel`, and none of them runs.
 import ./catalog { Card, Quote }
+import ./certainty { Certainty }
 import ./chronology { is_commissioned }
 import ./days { Day }
 import ./directory { Bounds, Directory, bounds }
-import ./certainty { Certainty }
+import ./history { History, Occasion }
+import ./items { Party }
 import ./makers { Maker }
 import ./making { Statement }
-import ./items { Party }
 import ./provenance { is_recorded_transfer }
-import ./history { History, Occasion }
 import ./records { Acquisition, DateRecord, Event, MakingEvent, Ownership, Part }
 
 spec fn making_id(card: Card) -> [u8] { "{card.id}/making".bytes }
@@ -112,7 +112,7 @@ pub spec fn has_events_for(events: [Event], card: Card, found: History, at: Size
     }
 }
 
-// The events are those of the card's history, no more and no fewer.
+// Every event is one of the card's, and none of the card's is left out.
 pub spec fn are_the_events(events: [Event], card: Card, found: History) -> Bool {
   (every event in events { is_on_card(event, card, found) })
     and (any event in events { event is :making(_) }) == not found.making.quotes.is_empty()

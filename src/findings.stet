@@ -33,9 +33,6 @@ fn gap_finding(card: Card, found: History, gap: Gap) -> Finding {
   if gap.before is some(at) { events.push(found.event_id(card, found.arrival(at))) }
   end = gap.before.map(at => at + 1) else found.entries.size
   quotes = found.entries[(gap.after else 0)..end].map(entry => entry.quote)
-  prove every at in (gap.after else 0)..end {
-    quotes[at - (gap.after else 0)] == found.entries[at].quote
-  }
 
   Finding { kind: :gap, reason: gap.reason, message: gap.reason.text, events, quotes }
 }
@@ -167,7 +164,6 @@ fn lifetime_findings(card: Card, found: History) -> List<Finding> {
 
   var findings = List<Finding>()
   for at, maker in found.making.makers {
-    invariant findings.is_empty() or reporting.is_outside_any_life(found)
     invariant every done in found.making.makers[..at] {
       reporting.has_makers_life(findings, card, found, done)
     }
@@ -177,11 +173,6 @@ fn lifetime_findings(card: Card, found: History) -> List<Finding> {
   }
 
   for at in 0..found.entries.size {
-    invariant findings.is_empty() or reporting.is_outside_any_life(found)
-    invariant every maker in found.making.makers {
-      reporting.has_makers_life(findings, card, found, maker)
-    }
-
     invariant every done in 0..at { reporting.has_clauses_lives(findings, card, found, done) }
 
     findings.append(clause_findings(card, found, at))

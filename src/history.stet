@@ -43,11 +43,6 @@ fn occasions_in(entries: [Entry]) -> List<Occasion> {
 
   var occasions = List<Occasion>()
   for at, entry in entries {
-    invariant every occasion: Occasion {
-      occasions.has(occasion)
-        == (occasion is :order(seen) and seen < at and is_occasion(entries, occasion))
-    }
-
     if is_commission(entry) { occasions.push(:order(at)) }
   }
 

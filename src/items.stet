@@ -118,9 +118,6 @@ pub fn read_items(note: Str, clause: Clause, field: Field) -> List<Item> {
   var items = List<Item>(), at: Size = 0, follows_comma = false, depth = 0
   var life_end: Size = 0  // just past the tokens that are about a maker's life
   while at < clause.tokens.size {
-    invariant at <= clause.tokens.size
-    invariant every done in 0..at { keeps_qualifier(items, clause.tokens[done]) }
-
     token = clause.tokens[at]
     if field is :maker and token.kind is :open_bracket and at >= life_end and awaits_life(items) {
       life_end = at + life_size(clause.tokens[at..])

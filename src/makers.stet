@@ -175,8 +175,7 @@ fn read_makers(note: Str, field: Field, found: [Item]) -> MakerClause {
   var reader = Reader { note }
   spec var last_relation = 0
   for at, item in found {
-    invariant reader.found.are_alternatives
-      == found[..at].any(seen => seen.content is :phrase(:alternative))
+    // A name is taken as a maker only until the first relation.
     invariant if reader.relation is none {
       reader.unused_relation is none and every seen in 0..at { not is_relation(found[seen]) }
     }
@@ -192,6 +191,7 @@ fn read_makers(note: Str, field: Field, found: [Item]) -> MakerClause {
       if maker.party is :named(name) { leads_with(found, name) }
     }
 
+    // While there's a named maker, only the latest relation may still turn out to be about him.
     invariant if reader.found.makers.any(maker => maker.party is :named(_)) {
       every seen in 0..at {
         if is_relation(found[seen]) {

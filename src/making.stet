@@ -160,9 +160,6 @@ fn read_note(card: Card, field: Field, note: [Clause]) -> Making {
       if i < at or understood[i] is none { making.accounts_for(field, note[i]) }
     }
 
-    invariant every date in making.dates { keeps_date_doubt(date, field, note) }
-    invariant every maker in making.makers { keeps_doubt(maker, card.note(field), field, note) }
-
     parsed = understood[at] else continue
     quote = card.quote(field, clause.span)
     var of_makers = weaker(weaker(clause.certainty(), stray), limit_from_rivals(note, at))

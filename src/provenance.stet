@@ -295,7 +295,6 @@ pub fn find_gaps(entries: [Entry], begins_at_making: Bool) -> List<Gap> {
   for at, entry in entries {
     invariant skipped_from <= at
       and skipped_from == (if after is some(last) { last + 1 } else { 0 })
-    invariant if after is some(last) { entries[last].content is :holding(_) }
     invariant every seen in skipped_from..at { entries[seen].content is not :holding(_) }
     invariant every gap in gaps {
       gap.lies_in(entries) and gap.before is some(last) and last < skipped_from

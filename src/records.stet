@@ -254,10 +254,7 @@ pub fn remodel(edit links: Directory, list: phrases.Phrases, card: Card) -> Obje
   }
 
   for at in 0..found.entries.size {
-    invariant every event in events { fidelity.is_on_card(event, card, found) }
     invariant every event in events { fidelity.has_its_parties(event, links, card, found) }
-    invariant links.extends(old links)
-    invariant every done in 0..at { fidelity.has_events_for(events, card, found, done) }
 
     events.append(holding_events(edit links, card, found, at))
   }

@@ -144,14 +144,6 @@ pub fn find_conflicts(points: [Point]) -> List<Conflict> {
       every i in 0..points.size { not is_out_of_order(points[i], points[j]) }
     }
 
-    invariant every j in 0..later {
-      every i in 0..points.size {
-        if is_out_of_order(points[i], points[j]) {
-          any conflict in conflicts { conflict.later == j }
-        }
-      }
-    }
-
     found = points.find_last_where(other => {
       other.precedes(point) and point.written.is_before(other.written)
     })
