@@ -4,6 +4,8 @@
 - **Does an undated name share a namesake's death?** It does, so that no sale is linked to someone
   whom the card shows to be dead. The cost is a gap before the sale in "John Orr (1750-1820); by
   descent to his son John Orr; sold to Vane, 1870", until the son is given a date of his own.
+- **May an ownership outlast its owner?** "Hale (d. 1820), until 1830; sold to Orr" is linked and
+  isn't reported, since her estate may be meant. With the 1830 in the sale's clause, it's a gap.
 - **Is every event outside a life impossible?** Taken literally, that would include "Bequest of Hale
   (d. 1820), 1821", and a copy after a dead master. Those can happen, so they aren't reported.
 - **Should life dates on one card break a link on another?** Each card is judged alone. So a sale is
@@ -31,7 +33,8 @@ Doubt
   after Steen". "Steen (after), engraved by Hals" is unparsed.
 - Unparsed wording passes its doubt to the whole maker note, or to the ownership clauses beside it
   that no semicolon divides it from. So does a maker clause that names no maker.
-- A transfer from a doubtful owner has a giver who's as doubtful.
+- A transfer from a doubtful owner has a giver who's as doubtful, unless its own clause names the
+  giver, who is then as sure as that clause.
 - An unconfirmed event's date may narrow others. A doubtful one's may not.
 
 Names
