@@ -195,6 +195,14 @@ spec fn comes_after_death(owner: Mention, later: Holding) -> Bool {
     or died_before_day(later.giver, born)
 }
 
+spec fn follows_owners_death(entries: [Entry], at: Int) -> Bool {
+  0 < at < entries.size
+    and entries[at - 1].content is :holding(earlier)
+    and entries[at].content is :holding(later)
+    and earlier.owner is some(owner)
+    and comes_after_death(owner, later)
+}
+
 // What SPEC.md asks of a link: the two holdings are neighbors on the card, the first has an owner,
 // no time is unaccounted for between them, and the card itself records the transfer. Only an heir
 // can have it from an owner who had died.
@@ -219,14 +227,7 @@ pub spec fn is_recorded_transfer(entries: [Entry], at: Int) -> Bool {
 pub fn break_before(entries: [Entry], at: Size) -> GapReason? {
   require at < entries.size
   claim (result is none) == is_recorded_transfer(entries, at)
-
-  // The report never calls an owner dead unless the card does.
-  claim if result == :owner_had_died {
-    entries[at - 1].content is :holding(earlier)
-      and entries[at].content is :holding(later)
-      and earlier.owner is some(owner)
-      and comes_after_death(owner, later)
-  }
+  claim if result == :owner_had_died { follows_owners_death(entries, at) }
 
   if at == 0 { return :after_making }
   match (entries[at - 1].content, entries[at].content) {
@@ -272,9 +273,15 @@ pub spec fn Gap.skips(self, at: Int) -> Bool {
 }
 
 // There's a gap just where the card doesn't account for a holding, or for the end of the chain.
-// Every clause that isn't a holding is inside one.
+// Every clause that isn't a holding is inside one, and none calls an owner dead unless the card
+// does.
 pub spec fn are_the_gaps(gaps: [Gap], entries: [Entry], begins_at_making: Bool) -> Bool {
   (every gap in gaps { gap.lies_in(entries) })
+    and (every gap in gaps {
+      if gap.reason == :owner_had_died {
+        gap.before is some(at) and follows_owners_death(entries, at)
+      }
+    })
     and (every at in 0..entries.size {
       if entries[at].content is :holding(_) {
         (any gap in gaps { gap.before == at })
