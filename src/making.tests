@@ -71,3 +71,8 @@ test "each clause is quoted, whether or not it's understood" {
   expect making.quotes.map(quote => quote.text) == ["Jan Steen", "1660"]
   expect making.unread.map(unread => unread.quote.text) == ["so they say"]
 }
+
+test "a maker or a date is possible at best if the next clause offers another" {
+  expect certainties("Jan Steen\nor Frans Hals") == [:possible]
+  expect making_of("Jan Steen", "1660; or 1670").date_certainty() == :possible
+}

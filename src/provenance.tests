@@ -58,3 +58,17 @@ test "doubt crosses a full stop that may not end a sentence, but not a semicolon
   expect entries_of("Mary Hale; possibly pawned")[0].certainty == :certain
   expect entries_of("Mary Hale. John Orr. Ann Lee")[1].certainty == :certain
 }
+
+test "a doubtful owner isn't made certain by a line break, or by a semicolon in brackets" {
+  note = each(
+    "Possibly by descent\nto John Orr, 1820",
+    "Possibly Mary Hale\nand John Orr",
+    "Possibly (Mary Hale; sold to John Orr; sold to Edith Vane)",
+  )
+
+  expect entries_of(note)[1].certainty == :unconfirmed
+}
+
+test "an owner isn't certain if the next clause offers another" {
+  expect entries_of("Mary Hale; or John Orr")[0].certainty == :possible
+}
