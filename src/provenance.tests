@@ -72,3 +72,30 @@ test "a doubtful owner isn't made certain by a line break, or by a semicolon in 
 test "an owner isn't certain if the next clause offers another" {
   expect entries_of("Mary Hale; or John Orr")[0].certainty == :possible
 }
+
+table Statement | wording: Str {
+  joint_owners  | "Mary Hale and John Orr , Bath , 1850"
+  firm          | "Orr & Co. And John Orr"
+  heir          | "by descent to her son Thomas Hale , 1850"
+  purchase      | "bought from Mary Hale through Christie's by John Orr"
+  auction       | "his sale , Christie's , London , 1900 , lot 4 to John Orr"
+  two_owners    | "Mary Hale , 1820 by descent to her son , and sold to John Orr"
+  bracketed     | "[ Mary Hale ; sold to John Orr . Edith Vane ; given to Thomas Hale ]"
+}
+
+test "no part of a doubtful statement is certain, however it's divided into lines" (
+  statement: Statement,
+  doubt_is_last: Bool,
+  line_breaks: [Bool; 20],
+) {
+  wording = if doubt_is_last { "{statement.wording} ?" } else { "possibly {statement.wording}" }
+  var note = "Eastwick Museum;"
+  for at, word in wording.words().list() {
+    note.add(if line_breaks[at] { "\n{word}" } else { " {word}" })
+  }
+
+  entries = entries_of("{note}; Eastwick Museum")
+  last = entries.size - 1
+  expect entries[0].certainty == :certain and entries[last].certainty == :certain
+  expect entries[1..last].all(entry => entry.certainty is not :certain)
+}

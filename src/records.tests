@@ -283,3 +283,27 @@ test "every word of any card is quoted by an event or a finding" (
     expect made.makers.all(part => part.certainty is not :certain)
   }
 }
+
+test "neither side of an or is firm, whatever divides them" {
+  (before, after) = each(("or", ""), ("", "or"), ("", "(or"), ("", ", Or"))
+  joint = " {before}{each("; ", ". ", "\n", ";\n")}{after} "
+  end = if after == "(or" { ")" } else { "" }
+  var links = Directory()
+  card = Card {
+    id: "7",
+    maker: "Jan Steen{joint}Frans Hals{end}",
+    date: "1660{joint}about 1670{end}",
+    provenance: "sold to Mary Hale{joint}sold to John Orr{end}",
+  }
+
+  for event in remodel(edit links, sample_phrases(), card).events {
+    levels: List<Certainty> = match event {
+      :making(made) =>
+        made.makers.map(maker => maker.certainty) + [made.date_certainty else :possible]
+      :acquisition(acquired) => [acquired.certainty]
+      :ownership(owned) => [owned.certainty]
+    }
+
+    expect levels.all(level => level is :possible)
+  }
+}
