@@ -33,6 +33,10 @@ Doubt
   after Steen". "Steen (after), engraved by Hals" is unparsed.
 - Unparsed wording passes its doubt to the whole maker note, or to the ownership clauses beside it
   that no semicolon divides it from. So does a maker clause that names no maker.
+- An "or" that opens or closes a clause makes the ownership clause on its other side, or the whole
+  maker note or date column, possible at best: "Hale; or Orr".
+- Ownership clauses that are in one pair of brackets, or that no semicolon or sentence's full stop
+  divides, may be one statement. If any of them has a doubt, the others are unconfirmed at best.
 - A transfer from a doubtful owner has a giver who's as doubtful, unless its own clause names the
   giver, who is then as sure as that clause.
 - An unconfirmed event's date may narrow others. A doubtful one's may not.

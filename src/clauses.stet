@@ -40,7 +40,22 @@ pub data Clause {
   span: Span,
   tokens: List<Token>,
   follows_semicolon: Bool,  // or a comma that does a semicolon's job, and nothing else
+
+  // Clauses with the same number may be one statement. Only a semicolon or a full stop that's
+  // outside any brackets, and isn't an abbreviation's, ends a passage.
+  passage: Size,
 }
+
+// The clause is a rival to the one before it, as in "Hale; or Orr".
+pub fn Clause.opens_with_or(self) -> Bool {
+  first = @tokens.first_where(token => {
+    token.kind is not (:comma | :open_bracket) and not token.certainty().is_doubtful()
+  })
+
+  first?.kind is some(:phrase(:alternative))
+}
+
+pub fn Clause.ends_with_or(self) -> Bool { @tokens.last()?.kind is some(:phrase(:alternative)) }
 
 // No token of the clause is more doubtful than `level`.
 pub spec fn Clause.allows(self, level: Certainty) -> Bool {
@@ -135,7 +150,7 @@ fn starts_sentence(before: Kind, word_before: Word, kind: Kind, word: Word) -> B
 pub fn split(phrases: Phrases, text: Str, field: Field) -> List<Clause> {
   note = words.split(text)
   var clauses = List<Clause>(), at: Size = 0
-  var is_open = false, follows_semicolon = false
+  var is_open = false, follows_semicolon = false, passage: Size = 0, depth: Size = 0
   while at < note.size {
     found = find_token(phrases, note, at, field)
     token = Token { span: note[at].span.through(note[found.end - 1].span), kind: found.meaning }
@@ -143,12 +158,15 @@ pub fn split(phrases: Phrases, text: Str, field: Field) -> List<Clause> {
       is_open = not starts_sentence(before.kind, note[at - 1], token.kind, note[at])
     }
 
+    if token.kind is :open_bracket { depth += 1 }
+    if token.kind is :close_bracket and depth > 0 { depth -= 1 }
     if token.kind is :semicolon | :full_stop {
+      if depth == 0 { passage += 1 }
       follows_semicolon = is_open and token.kind is :semicolon
       is_open = false
     } else {
       if not is_open {
-        clauses.push(Clause { span: token.span, tokens: [], follows_semicolon })
+        clauses.push(Clause { span: token.span, tokens: [], follows_semicolon, passage })
       }
 
       edit clause = clauses[clauses.size - 1]
@@ -206,6 +224,7 @@ fn split_at_new_owners(clause: Clause) -> List<Clause> {
       span: tokens[0].span.through(tokens[tokens.size - 1].span),
       tokens: doubts.filter(doubt => not tokens.has(doubt)) + tokens,
       follows_semicolon: start > 0 or clause.follows_semicolon,
+      passage: clause.passage,
     })
 
     start = end + 1

@@ -22,6 +22,7 @@ pub data Making {
 // The doubt that a clause casts on the rest of its note. Where it names makers, its words of doubt
 // are about them. `parsed` is none if the clause wasn't understood.
 fn stray_doubt(clause: Clause, parsed: MakerClause?) -> Certainty {
+  if clause.opens_with_or() or clause.ends_with_or() { return :possible }
   own = clause.certainty()
   understood = parsed else return weaker(own.as_stray(), :unconfirmed)
   if understood.makers.is_empty() { return own.as_stray() }

@@ -33,6 +33,15 @@ fn doubt_from_neighbors(note: [Clause], contents: [Content], at: Size) -> Certai
   level
 }
 
+// One statement may have been divided into several clauses, and its doubt may be in any of them.
+fn doubt_from_passage(note: [Clause], at: Size) -> Certainty {
+  has_rival = (at > 0 and note[at - 1].ends_with_or()) or note.get(at + 1)?.opens_with_or() == true
+  if has_rival { return :possible }
+  has_doubt =
+    note.any(other => other.passage == note[at].passage and other.certainty().is_doubtful())
+  if has_doubt { :unconfirmed } else { :certain }
+}
+
 fn content_of(note: Str, clause: Clause) -> Content {
   match owners.read_clause(note, clause) catch e { return :unread(e.reason) } {
     :holding(holding) => :holding(holding)
@@ -135,7 +144,10 @@ pub fn read_entries(phrases: Phrases, card: Card, made: Making) -> List<Entry> {
   share_life_dates(edit contents, made)
   List.filled_by(note.size, at => Entry {
     content: contents[at],
-    certainty: weaker(note[at].certainty(), doubt_from_neighbors(note, contents, at)),
+    certainty: weaker(
+      note[at].certainty(),
+      weaker(doubt_from_neighbors(note, contents, at), doubt_from_passage(note, at)),
+    ),
     quote: card.quote(:provenance, note[at].span),
     follows_semicolon: note[at].follows_semicolon,
   })

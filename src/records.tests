@@ -297,13 +297,18 @@ test "neither side of an or is firm, whatever divides them" {
   }
 
   for event in remodel(edit links, sample_phrases(), card).events {
-    levels: List<Certainty> = match event {
-      :making(made) =>
-        made.makers.map(maker => maker.certainty) + [made.date_certainty else :possible]
-      :acquisition(acquired) => [acquired.certainty]
-      :ownership(owned) => [owned.certainty]
+    match event {
+      :making(made) => {
+        expect made.makers.all(maker => maker.certainty is :possible)
+        is_one_date = joint is " or\n " | " \nor "
+        expect if is_one_date {
+          made.date.as_written == bounds(days.years(1660, 1675))
+        } else {
+          made.date_certainty == :possible
+        }
+      }
+      :acquisition(acquired) => expect acquired.certainty == :possible
+      :ownership(owned) => expect owned.certainty == :possible
     }
-
-    expect levels.all(level => level is :possible)
   }
 }
