@@ -76,3 +76,14 @@ test "a maker or a date is possible at best if the next clause offers another" {
   expect certainties("Jan Steen\nor Frans Hals") == [:possible]
   expect making_of("Jan Steen", "1660; or 1670").date_certainty() == :possible
 }
+
+test "a maker isn't certain if a later clause takes the attribution back" {
+  expect certainties("Jan Steen; not by Jan Steen") == [:possible, :rejected]
+  expect certainties("Jan Steen. Copy after Jan Steen") == [:unconfirmed, :certain]
+}
+
+test "a rejected attribution to his workshop, or its help, doesn't put a maker in doubt" {
+  expect certainties("Jan Steen; formerly attributed to the workshop of Jan Steen")
+    == [:certain, :rejected]
+  expect certainties("Jan Steen and workshop") == [:certain, :certain]
+}
