@@ -4,7 +4,7 @@ import ./certainty { Certainty, weaker }
 import ./clauses { Clause, Unread }
 import ./dates { Date }
 import ./days { Day, Range }
-import ./items { Name }
+import ./items { Name, Party }
 import ./makers { Maker, MakerClause }
 import ./phrases { Phrases }
 
@@ -59,6 +59,28 @@ pub spec fn keeps_doubt(maker: Statement<Maker>, text: Str, field: Field, note: 
     and if maker.certainty == :certain {
       every clause in note { clause.certainty() is :certain | :rejected }
     }
+}
+
+spec fn is_called(party: Party?, name: Name) -> Bool {
+  party is some(:named(other)) and name.is_same_as(other)
+}
+
+// Nobody is a firm maker whom the note also rejects, or a certain one whom another clause has as
+// the master of a workshop or a copyist.
+spec fn agree(all: [Statement<Maker>]) -> Bool {
+  every maker in all {
+    every other in all {
+      if maker.value.party is :named(name) {
+        if other.certainty == :rejected {
+          if is_called(other.value.party, name) { maker.certainty is :possible | :rejected }
+        } else if other.quote != maker.quote and is_called(other.value.relation?.of, name) {
+          maker.certainty != :certain
+        } else {
+          true
+        }
+      }
+    }
+  }
 }
 
 spec fn is_quote_of(quote: Quote, field: Field, clause: Clause) -> Bool {
@@ -131,6 +153,7 @@ fn statements<T: Copy + Owned>(
 fn read_note(card: Card, field: Field, note: [Clause]) -> Making {
   claim result.is_from(card) and result.is_quoted()
   claim every maker in result.makers { keeps_doubt(maker, card.note(field), field, note) }
+  claim agree(result.makers)
   claim every date in result.dates { keeps_date_doubt(date, field, note) }
   claim every clause in note { result.accounts_for(field, clause) }
 
@@ -181,6 +204,7 @@ pub fn read_making(phrases: Phrases, card: Card) -> Making {
   spec date_note = clauses.split(phrases, card.date, :date)
   claim result.is_from(card) and result.is_quoted()
   claim every maker in result.makers { keeps_doubt(maker, card.maker, :maker, maker_note) }
+  claim agree(result.makers)
   claim every date in result.dates {
     keeps_date_doubt(date, :maker, maker_note) or keeps_date_doubt(date, :date, date_note)
   }
