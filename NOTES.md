@@ -29,6 +29,8 @@ Doubt
 - Doubt anywhere in a clause covers all of it, including its date. The exception is "attributed to",
   which leaves the date of the making alone unless the date comes next.
 - "A or B" makes each maker possible at best. In an ownership note it's unparsed, and so is a denial.
+- A maker whom the note also rejects is possible at best. One who's the master in another of its
+  clauses, as in "Steen. Copy after Steen", is unconfirmed at best.
 - A relation between two names is to the second only if that comes straight after it, as in "Hals
   after Steen". "Steen (after), engraved by Hals" is unparsed.
 - Unparsed wording passes its doubt to the whole maker note, or to the ownership clauses beside it

@@ -138,6 +138,24 @@ fn limit_from_rivals(note: [Clause], at: Size) -> Certainty {
   if has_rival or may_continue_list { :unconfirmed } else { :certain }
 }
 
+// Another clause may take a maker back, as in "Steen; not by Steen" and "Steen. Copy after Steen".
+fn reconsidered(maker: Statement<Maker>, all: [Statement<Maker>]) -> Certainty {
+  :named(name) = maker.value.party else return maker.certainty
+  is_also_rejected = all.any(other => {
+    other.certainty is :rejected and other.value.party is :named(former) and name.is_same_as(former)
+  })
+
+  if is_also_rejected { return weaker(maker.certainty, :possible) }
+  is_also_master = all.any(other => {
+    other.certainty is not :rejected
+      and other.quote != maker.quote
+      and other.value.relation?.of is some(:named(master))
+      and name.is_same_as(master)
+  })
+
+  if is_also_master { weaker(maker.certainty, :unconfirmed) } else { maker.certainty }
+}
+
 fn statements<T: Copy + Owned>(
   values: [T],
   certainty: Certainty,
@@ -196,6 +214,8 @@ fn read_note(card: Card, field: Field, note: [Clause]) -> Making {
     making.quotes.push(quote)
   }
 
+  making.makers =
+    making.makers.map(maker => Statement { ..maker, certainty: reconsidered(maker, making.makers) })
   making
 }
 
