@@ -125,3 +125,13 @@ test "the date column holds only dates" {
   expect parsed("designed 880, cast 925", :date).dates.size == 2
   expect parsed("Georgian", :date) fails Unparsed { reason: "can't tell how \"Georgian\" fits in" }
 }
+
+test "an engraver isn't made a master, and a master isn't made the maker" {
+  note = each(
+    "Copy after Jan Steen, engraved by Frans Hals",
+    "School of Paris, Jan Steen",
+    "After a 1642 Rembrandt",
+  )
+
+  expect parsed(note) fails Unparsed { .. }
+}
