@@ -135,3 +135,42 @@ test "an engraver isn't made a master, and a master isn't made the maker" {
 
   expect parsed(note) fails Unparsed { .. }
 }
+
+fn masters_in(note: Str) -> List<Text> {
+  parsed(note).makers.filter_map(maker => {
+    if maker.relation?.of is some(:named(master)) { copy master.text } else { none }
+  })
+}
+
+test "a name is a master only if a relation leads to it, straight or by a list of names" {
+  lead = each("", "Ann Lee ", "Ann Lee and ", "designed by ", "Ann Lee, cast by ")
+  relation = each("workshop of", "after", "circle")
+  for link in [
+    "",
+    "possibly",
+    "Jan Steen and",
+    "Jan Steen (1626-1679) or",
+    "Jan Steen, Delft, and",
+  ] {
+    expect masters_in("{lead}{relation} {link} Frans Hals").has("Frans Hals")
+  }
+
+  for other in [
+    "Paris,",
+    "a 1642",
+    "1640-42",
+    "the 17th century",
+    "engraved by",
+    "Jan Steen, engraved by",
+    "Jan Steen and engraved by",
+    "Jan Steen, Delft, 1660, engraved in Paris by",
+  ] {
+    expect parsed("{lead}{relation} {other} Frans Hals") fails Unparsed { .. }
+  }
+}
+
+test "a maker who has a role of his own may have a relation of his own" {
+  expect makers_in("designed by the workshop of Jan Steen, cast by a follower of Frans Hals")
+    == ["(workshop of Jan Steen) as designer", "(follower of Frans Hals) as founder"]
+  expect makers_in(each("after 1660, Jan Steen", "after 1660 by Jan Steen")) == ["Jan Steen"]
+}
