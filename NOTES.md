@@ -31,8 +31,9 @@ Doubt
 - "A or B" makes each maker possible at best. In an ownership note it's unparsed, and so is a denial.
 - A maker whom the note also rejects is possible at best. One who's the master in another of its
   clauses, as in "Steen. Copy after Steen", is unconfirmed at best.
-- A relation between two names is to the second only if that comes straight after it, as in "Hals
-  after Steen". "Steen (after), engraved by Hals" is unparsed.
+- A relation is to the name straight after it, as in "Hals after Steen", and to any that an "and" or
+  an "or" adds. "Steen (after), engraved by Hals", "after Steen, engraved by Hals", "school of Paris,
+  Steen" and "after a 1642 Steen" are unparsed.
 - Unparsed wording passes its doubt to the whole maker note, or to the ownership clauses beside it
   that no semicolon divides it from. So does a maker clause that names no maker.
 - An "or" that opens or closes a clause makes the ownership clause on its other side, or the whole

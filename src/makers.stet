@@ -17,12 +17,13 @@ type Reader {
   note: Str,
   found: MakerClause = MakerClause {},
   role: Text? = none,
-  relation: Text? = none,  // it covers every later name, since "workshop of A and B" may mean both
+  relation: Text? = none,  // it covers a list of names, since "workshop of A and B" may mean both
   unused_relation: Item? = none,  // no name has followed it yet
   connective: Item? = none,  // an "and" or an "or" that no maker has followed yet
   has_new_role: Bool = false,
   is_after_place: Bool = false,
   is_after_relation: Bool = false,
+  date_before: Date? = none,  // the item just before, if that's a date
 }
 
 // In "workshop of Steen", the maker is someone with no name, and never Steen himself.
@@ -47,11 +48,21 @@ fn Reader.add(edit self, item: Item, take maker: Maker) {
 }
 
 fn Reader.add_name(edit self, item: Item, name: Name) {
+  // In "after a 1642 Rembrandt", the "after" that was read with the date may be a relation.
+  may_be_master = @date_before?.form is some(:limit(first) | :period(first, _))
+    and first.earliest is not none
+    and first.latest is none
+  if may_be_master and not item.follows_comma { fail item.out_of_place(@note) }
+
   kind = @relation else return @add(item, Maker { party: :named(name) })
 
-  // In "Steen (after), engraved by Hals", the relation may well belong to the name before it.
-  if @unused_relation is some(relation) and not @found.makers.is_empty() {
-    if item.follows_comma or not @is_after_relation { fail relation.out_of_place(@note) }
+  // The relation may well not be about Hals in "school of Paris, Hals", "Steen (after), Hals" or
+  // "after Steen, engraved by Hals".
+  if @unused_relation is some(relation) {
+    may_trail = item.follows_comma and not @found.makers.is_empty()
+    if may_trail or not @is_after_relation { fail relation.out_of_place(@note) }
+  } else if @has_new_role {
+    fail item.out_of_place(@note)
   }
 
   if @expects_maker() { return @add(item, associate(kind, name, item.span)) }
@@ -109,6 +120,7 @@ fn Reader.read(edit self, item: Item) {
 
   @is_after_place = item.content is :place(_)
   @is_after_relation = item.content is :phrase(:relation(_))
+  @date_before = if item.content is :date(date) { date } else { none }
 }
 
 spec fn is_relation(item: Item) -> Bool { item.content is :phrase(:relation(_)) }
