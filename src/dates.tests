@@ -143,3 +143,7 @@ test "a date that's read always allows some day" (pieces: List<Piece>) {
     }
   }
 }
+
+test "a shortened year isn't put a century or a decade early" {
+  expect date_of(each("by 1898-02", "by 1899/00", "1890s-00s", "c. 1829-1", "by 1900-1850")) is none
+}
