@@ -147,3 +147,25 @@ test "a date that's read always allows some day" (pieces: List<Piece>) {
 test "a shortened year isn't put a century or a decade early" {
   expect date_of(each("by 1898-02", "by 1899/00", "1890s-00s", "c. 1829-1", "by 1900-1850")) is none
 }
+
+test "a shortened year means what the whole one does, or else isn't read" {
+  lead = each("", "about ", "by ", "after ", "from at least ", "until ", "between ")
+  joiner = each("-", "/", " or ")
+  for first in [1820, 1829, 1890, 1898, 1899] {
+    for last in first..first + 12 {
+      unit = if first % 10 == 0 and last % 10 == 0 { "s" } else { "" }
+      whole = date_of("{lead}{first}{unit}{joiner}{last}{unit}")
+      expect whole is not none
+      for (digits, size) in [(1, 10), (2, 100)] {
+        if last - first >= size or (digits == 1 and unit == "s") { continue }
+        short = date_of("{lead}{first}{unit}{joiner}{(last % size).zero_pad(digits)}{unit}")
+        expect short == if first / size == last / size { whole } else { none }
+      }
+    }
+  }
+}
+
+test "a period that's written backwards isn't read, however vague its ends are" {
+  qualifiers: [Str; 5] = ["", "about", "by", "after", "at least"]
+  expect date_of("{each(qualifiers)} 1900 - {each(qualifiers)} {each(1850, 1899)}") is none
+}
