@@ -191,13 +191,19 @@ fn Term.range(self, min_year_digits: Int) -> Range? {
   range
 }
 
+// The days that the term names, without its "about", "by" or "after".
+fn Term.plain_range(self, min_year_digits: Int) -> Range? {
+  Term { ..self, limit: none, slack: 0 }.range(min_year_digits)
+}
+
 // "At least 1920" makes a stretch of time longer: it began by then, or it ended no sooner.
 fn Term.read_as_end(edit self) {
   if @limit == :at_least { @limit = :after }
 }
 
 // Fills in what one of a pair leaves to the other, as in "about 1820-25" and "5th-4th century BC".
-fn share_wording(edit first: Term, edit second: Term) {
+// Returns false if a shortened year goes backwards, as in "1890s-00s".
+fn share_wording(edit first: Term, edit second: Term) -> Bool {
   if first.unit is :ordinal and second.unit is :century { first.unit = :century }
   if first.era is none { first.era = second.era }
   if second.era is none and first.era == :ad { second.era = :ad }
@@ -207,7 +213,10 @@ fn share_wording(edit first: Term, edit second: Term) {
   if is_shortened and first.era != :bc {
     second.number += first.number - first.number % (if second.digits == 1 { 10 } else { 100 })
     second.digits = 4
+    return second.number >= first.number
   }
+
+  true
 }
 
 fn form_of(lead: DateMeaning?, range: Range) -> Form {
@@ -258,17 +267,14 @@ pub fn find_date(
   }
 
   if joiner == :up_to or lead is some(:until | :between) { second.read_as_end() }
-  share_wording(edit first, edit second)
+  if not share_wording(edit first, edit second) { return none }
+
+  // A qualifier mustn't hide that a pair is backwards, as in "by 1900-1850".
+  first_days = try first.plain_range(min_year_digits)
+  if (try second.plain_range(min_year_digits)).is_before(first_days) { return none }
+
   from = try first.range(min_year_digits)
   to = try second.range(min_year_digits)
-  if to.is_before(from) { return none }
-
-  // What lasted from at least 1920 can't have ended in 1900.
-  if first.limit == :at_least
-      and to.is_before(try Term { ..first, limit: none }.range(min_year_digits)) {
-    return none
-  }
-
   form: Form = if joiner == :up_to and lead is none | some(:since) {
     :period(from, to)
   } else if first.limit == :after and second.limit == :before {
