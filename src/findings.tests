@@ -93,3 +93,8 @@ test "unparsed wording is reported from every column" {
   expect found.map(finding => (finding.quotes[0].field, finding.quotes[0].text))
     == [(Field.maker, "so they say"), (:date, "Georgian"), (:provenance, "pawned")]
 }
+
+test "a date isn't lost because its clause has another" {
+  expect impossibilities("Mary Hale, 1850, until about 1852; sold to John Orr, 1848").size == 1
+  expect impossibilities("sold to John Orr, 1600", date: "after 1660, before 1670").size == 1
+}
