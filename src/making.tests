@@ -87,3 +87,16 @@ test "a rejected attribution to his workshop, or its help, doesn't put a maker i
     == [:certain, :rejected]
   expect certainties("Jan Steen and workshop") == [:certain, :certain]
 }
+
+test "two one-ended dates that stand together are the two ends of the making" {
+  start = each("after 1660", "from 1660", "not before 1660")
+  end = each("before 1670", "until 1670", "by 1670")
+  for dates in ["{start}, {end}", "{start} {end}", "{end} ({start})"] {
+    expect making_of("Jan Steen", dates).range() == years(1660, 1670)
+    expect making_of("Jan Steen, {dates}").range() == years(1660, 1670)
+    expect making_of("", dates.replace("1670", "1650")).unread.size == 1
+  }
+
+  // These may be two stages of the work, or two opinions.
+  expect making_of("", each("designed {start}, cast {end}", "{start}; {end}")).range() == Range {}
+}

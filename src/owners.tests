@@ -131,3 +131,15 @@ test "a clause that can be read in two ways isn't read at all" {
 
   expect parsed(note) fails Unparsed { .. }
 }
+
+test "saying when an ownership ended never takes back that it still went on" {
+  held = each("1850", "about 1850", "the 1850s", "between 1850 and 1855")
+  still_held = holding_in("John Orr, {held}").end.range.earliest else panic("it's dated")
+  for end in ["1870", "about 1852", "before 1870", "after 1840", "at least 1860", "the 1800s"] {
+    ended = holding_in("John Orr, until {end}").end.range
+    both = Range { ..ended, earliest: max(still_held, ended.earliest else still_held) }
+    for dates in ["{held}, until {end}", "until {end}, {held}"] {
+      expect holding_in("John Orr, {dates}").end.range == both
+    }
+  }
+}
