@@ -75,12 +75,13 @@ Dates
 - In an ownership note, "1850-1870" is the period of ownership. Anywhere else it's one moment between
   those years, as "between 1850 and 1870" always is.
 - With words of transfer, a date is that of the acquisition. Without them, "Mary Hale, 1850" says
-  only that she had it then.
+  only that she had it then, so "Mary Hale, 1850, until about 1852" ends in 1850 at the earliest.
 - A commission's date is that of the order, which comes no later than the making, wherever it stands
   in the note. Two orders say nothing about each other. The acquisition has the order's date. The
   patron's ownership has no written start, and starts no earlier than the order or the making. In
   "commissioned by Hale, 1633-1650", the order is of 1633, and the ownership ends in 1650.
-- If the maker note and the date column both date the making, its range covers both.
+- If the maker note and the date column both date the making, its range covers both. So it does with
+  several dates in one, except that "after 1660, before 1670" is a single date.
 - The start of an ownership may narrow its own end, which then names that same ownership.
 - One ownership ends at the moment that the next begins only if they're linked, neither is in doubt,
   and the transfer isn't by descent, which may skip heirs.

@@ -2,6 +2,7 @@
 import ./catalog { Field, Span }
 import ./clauses { Clause, Unparsed }
 import ./dates { Date }
+import ./days { Range }
 import ./items { Item, Name, Party, Relation, Unnamed }
 
 pub data Maker { party: Party, role: Text? = none, relation: Relation? = none }
@@ -89,6 +90,25 @@ fn Reader.add_trailing_relation(edit self, item: Item, kind: Str) {
   }
 }
 
+// The range that two dates bound, if one has just a first day and the other just a last.
+fn bounded_by(first: Range, last: Range) -> Range? {
+  if first.latest is not none or last.earliest is not none { return none }
+  Range { earliest: try first.earliest, latest: try last.latest }
+}
+
+// "After 1660, before 1670" is one date.
+fn Reader.add_date(edit self, date: Date) {
+  if @date_before is none { return @found.dates.push(date) }
+  edit last = @found.dates[@found.dates.size - 1]
+  (one, other) = (last.moment(), date.moment())
+  range = bounded_by(one, other) else bounded_by(other, one) else return @found.dates.push(date)
+  if range.is_empty() {
+    fail Unparsed { reason: "its dates leave no day for the event" }
+  }
+
+  last = Date { form: :around(range), is_approximate: last.is_approximate or date.is_approximate }
+}
+
 fn Reader.read(edit self, item: Item) {
   match item.content {
     :name(name) => @add_name(item, name)
@@ -96,7 +116,7 @@ fn Reader.read(edit self, item: Item) {
       start = if @is_after_place { @found.places.pop() } else { none }
       @found.places.push(items.joined_place(start, place))
     }
-    :date(date) => @found.dates.push(date)
+    :date(date) => @add_date(date)
     :phrase(:unnamed) if @unused_relation is none => {
       description = items.wording(@note, item.span)
       @add(item, Maker { party: :unnamed(Unnamed { description, field: :maker, span: item.span }) })

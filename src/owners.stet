@@ -193,14 +193,10 @@ fn Written.add(edit self, range: Range, date: Date) {
 fn Holding.add_dates(edit self, given: [Date]) {
   claim if succeeds and (old self).is_complete() { @is_complete() }
 
-  has_end = given.any(date => date.form is :until(_) | :period(_, _))
   for date in given {
     match date.form {
       // With no words of transfer, "Hale, 1850" says only that she had it then.
-      :around(range) if not @has_transfer => {
-        @start.add(Range { latest: range.latest }, date)
-        if not has_end { @end.add(Range { earliest: range.earliest }, date) }
-      }
+      :around(range) if not @has_transfer => @start.add(Range { latest: range.latest }, date)
       :around(range) | :limit(range) | :since(range) => @start.add(range, date)
       :until(_) if @owner is none => fail Unparsed {
         reason: "it ends an ownership, but names no owner",
@@ -214,9 +210,19 @@ fn Holding.add_dates(edit self, given: [Date]) {
     }
   }
 
-  if given.any(date => date.form is :around(range) and @end.range.is_before(range))
-      and not @has_transfer {
-    fail Unparsed { reason: "it has the owner holding it after parting with it" }
+  if @has_transfer { return }
+
+  // She parted with it no sooner than she had it, whatever else is said about the end.
+  for date in given {
+    :around(held) = date.form else continue
+    if @end.range.is_before(held) {
+      fail Unparsed { reason: "it has the owner holding it after parting with it" }
+    }
+
+    if not Range { latest: held.earliest }.is_before(@end.range) {
+      @end.range.earliest = held.earliest
+      if date.is_approximate { @end.is_approximate = true }
+    }
   }
 }
 
