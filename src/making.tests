@@ -100,3 +100,7 @@ test "two one-ended dates that stand together are the two ends of the making" {
   // These may be two stages of the work, or two opinions.
   expect making_of("", each("designed {start}, cast {end}", "{start}; {end}")).range() == Range {}
 }
+
+test "made by 1670 isn't made in 1670" {
+  expect making_of("Jan Steen", "made by 1670").range() == Range { latest: 1670_12_31 }
+}
