@@ -68,3 +68,25 @@ test "only spaces and dividing marks lie between clauses" (note: Text) {
   between.add(note[at..])
   expect between.chars.all(c => c.is_space() or c is ';' | '.' | ',')
 }
+
+fn dates_in(text: Str) -> List<Date> {
+  split(sample_phrases(), text, :maker)
+    .flat_map(clause => clause.tokens)
+    .filter_map(token => if token.kind is :date(date) { date } else { none })
+}
+
+test "no phrase takes the word that limits a date" {
+  date = each("1670", "about 1670", "the late 17th century", "May 1670")
+  var tried = 0
+  for row in samples.phrase_list.utf8_lossy().lines() {
+    (phrase, rest) = row.cut(',')
+    last_word = phrase.cut_last(' ').1 else continue
+    if last_word is not ("by" | "after" | "from") or rest?.starts_with("date-") == true { continue }
+    expect dates_in("{phrase} {date}") == dates_in("{last_word} {date}")
+    expect split(sample_phrases(), "{phrase} May Morris", :maker)[0].tokens[0].span.end
+      == phrase.size
+    tried += 1
+  }
+
+  expect tried > 20
+}
