@@ -119,7 +119,15 @@ fn find_token(phrases: Phrases, note: [Word], at: Size, field: Field) -> Found<K
     if is_numbered { best.end += 1 } else { best.meaning = :unknown }
   }
 
+  // In "made by 1670", the phrase's last word belongs to the date.
   min_year_digits = if field is :date { 3 } else { 4 }
+  last = best.end - 1
+  if last > at
+      and dates.is_limit(phrases, note, last)
+      and dates.find_date(phrases, note, last, min_year_digits) is not none {
+    best.end = last
+  }
+
   if dates.find_date(phrases, note, at, min_year_digits) is some(found) and found.end >= best.end {
     best = Found { meaning: Kind.date(found.meaning), end: found.end }
   }

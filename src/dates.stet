@@ -63,8 +63,14 @@ fn Cursor.skip(edit self, key: Str) -> Bool {
   is_there
 }
 
+// True for a word that gives the date after it an open end, such as the "by" of "made by 1670".
+pub fn is_limit(phrases: Phrases, note: [Word], at: Size) -> Bool {
+  phrases.find_in_date(note, at)?.meaning is some(:before | :after | :since | :until)
+}
+
 fn Cursor.skip_filler(edit self) {
-  if @phrases.find(@note, @at) is some(found) and found.meaning is :filler { @at = found.end }
+  found = @phrases.find(@note, @at) else return
+  if found.meaning is :filler and not is_limit(@phrases, @note, found.end - 1) { @at = found.end }
 }
 
 fn Cursor.number(self, ahead: Size = 0) -> Number? {
