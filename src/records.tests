@@ -312,3 +312,8 @@ test "neither side of an or is firm, whatever divides them" {
     }
   }
 }
+
+test "an object doesn't come from someone whose own clause has it outlast her" {
+  note = "Mary Hale (d. 1820), {each("until 1830", "1900")}; sold to John Orr"
+  expect acquisitions_in(events_of(note)).map(sale => sale.from) == [none]
+}
