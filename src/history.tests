@@ -110,6 +110,19 @@ test "only an heir is linked by a transfer after the owner's death, wherever the
   }
 }
 
+test "or by one that the owner's own clause puts after her death" {
+  (date, earliest) =
+    each(("until 1820", 1820), ("until 1821", 1821), ("1800-1830", 1830), ("about 1831", 1826))
+  for how in ["sold to", "to", "by descent to", "inherited by", "bequeathed to"] {
+    is_heir = how is "by descent to" | "inherited by" | "bequeathed to"
+    for (maker, owner) in [("", "Mary Hale (d. 1820)"), ("Jan Steen (1750-1820)", "the artist")] {
+      entries = history_of("{owner}, {date}; {how} John Orr", maker).entries
+      expect provenance.break_before(entries, 1)
+        == if is_heir or earliest <= 1820 { none } else { :owner_had_died }
+    }
+  }
+}
+
 test "an owner isn't given the life dates of someone who may be another person" {
   (maker, owners) = each(
     ("", "John Orr (1750-1820); by descent to John Orr (1800-1890)"),

@@ -235,11 +235,26 @@ pub spec fn is_recorded_transfer(entries: [Entry], at: Int) -> Bool {
     }
 }
 
+// The harm to avoid: the owner was dead on every day that the two clauses leave for the transfer,
+// and it isn't to an heir.
+spec fn is_from_the_dead(entries: [Entry], at: Int) -> Bool {
+  0 < at < entries.size
+    and entries[at - 1].content is :holding(earlier)
+    and entries[at].content is :holding(later)
+    and later.method is not some(:descent | :inheritance | :bequest)
+    and earlier.owner?.life()?.died.latest is some(died)
+    and (any day: Day { earlier.end.range.has(day) and later.start.range.has(day) })
+    and every day: Day {
+      if earlier.end.range.has(day) and later.start.range.has(day) { died < day }
+    }
+}
+
 // Says why the entry at `at` isn't linked to the one before it, or returns none if it is.
 pub fn break_before(entries: [Entry], at: Size) -> GapReason? {
   require at < entries.size
   claim (result is none) == is_recorded_transfer(entries, at)
   claim if result == :owner_had_died { follows_owners_death(entries, at) }
+  claim if result is none { not is_from_the_dead(entries, at) }
 
   if at == 0 { return :after_making }
   match (entries[at - 1].content, entries[at].content) {
