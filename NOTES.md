@@ -4,8 +4,8 @@
 - **Does an undated name share a namesake's death?** It does, so that no sale is linked to someone
   whom the card shows to be dead. The cost is a gap before the sale in "John Orr (1750-1820); by
   descent to his son John Orr; sold to Vane, 1870", until the son is given a date of his own.
-- **May an ownership outlast its owner?** "Hale (d. 1820), until 1830; sold to Orr" is linked and
-  isn't reported, since her estate may be meant. With the 1830 in the sale's clause, it's a gap.
+- **May an ownership outlast its owner?** "Hale (d. 1820), until 1830" and "Hale (d. 1820), 1900"
+  aren't called impossible, since her estate may be meant. A sale that follows either is a gap.
 - **Is every event outside a life impossible?** Taken literally, that would include "Bequest of Hale
   (d. 1820), 1821", and a copy after a dead master. Those can happen, so they aren't reported.
 - **Should life dates on one card break a link on another?** Each card is judged alone. So a sale is
@@ -95,9 +95,9 @@ Gaps
 - There's a gap after the making, unless the first owner commissioned the object, or the maker had it.
 - A transfer with no receiver, such as "Gift of Mary Hale", makes no ownership and leaves a gap. The
   museum isn't assumed.
-- Unless it's by descent, inheritance or bequest, a transfer is a gap if it's dated wholly after the
-  owner's death, or if the receiver's birth is wholly after that death. A giver whom the transfer's
-  own clause names is still recorded.
+- Unless it's by descent, inheritance or bequest, a transfer is a gap if its date, the written end of
+  the ownership or the receiver's birth is wholly after the owner's death. A giver whom the
+  transfer's own clause names is still recorded.
 - That birth and death may be anywhere on the card, even in "workshop of Steen (1626-1679)". A name
   with no dates beside it has those of its other mentions, and "the artist" has the maker's, unless
   the attribution is in doubt.

@@ -189,6 +189,7 @@ fn gap_between(earlier: Holding, later: Holding, follows_semicolon: Bool) -> Gap
   if later.method?.follows_death == true { return none }
   born = later.owner?.life()?.born else Range {}
   had_died = died_before(owner.life(), later.start.range)
+    or died_before(owner.life(), earlier.end.range)
     or died_before(owner.life(), born)
     or died_before(later.giver?.life(), born)
   if had_died { :owner_had_died } else { none }
@@ -212,7 +213,7 @@ spec fn follows_owners_death(entries: [Entry], at: Int) -> Bool {
     and entries[at - 1].content is :holding(earlier)
     and entries[at].content is :holding(later)
     and earlier.owner is some(owner)
-    and comes_after_death(owner, later)
+    and (comes_after_death(owner, later) or died_before_day(owner, earlier.end.range.earliest))
 }
 
 // What SPEC.md asks of a link: the two holdings are neighbors on the card, the first has an owner,
@@ -226,7 +227,7 @@ pub spec fn is_recorded_transfer(entries: [Entry], at: Int) -> Bool {
     and not (earlier.end.range.latest is some(ended)
       and later.start.range.earliest is some(began)
       and ended < began)
-    and (if comes_after_death(owner, later) {
+    and (if follows_owners_death(entries, at) {
       later.method is some(:descent | :inheritance | :bequest)
     })
     and match later.giver {
@@ -243,10 +244,28 @@ spec fn is_from_the_dead(entries: [Entry], at: Int) -> Bool {
     and entries[at].content is :holding(later)
     and later.method is not some(:descent | :inheritance | :bequest)
     and earlier.owner?.life()?.died.latest is some(died)
-    and (any day: Day { earlier.end.range.has(day) and later.start.range.has(day) })
-    and every day: Day {
-      if earlier.end.range.has(day) and later.start.range.has(day) { died < day }
-    }
+    and meet_only_after(earlier.end.range, later.start.range, died)
+}
+
+spec fn meet_only_after(a: Range, b: Range, last: Day) -> Bool {
+  (any day: Day { a.has(day) and b.has(day) }) and every day: Day {
+    if a.has(day) and b.has(day) { last < day }
+  }
+}
+
+pub proof fn no_link_is_from_the_dead(entries: [Entry], at: Size) {
+  require at < entries.size
+  claim if is_recorded_transfer(entries, at) { not is_from_the_dead(entries, at) }
+
+  // If neither range begins after the death, then they meet on this day, which is no later.
+  if at > 0
+      and entries[at - 1].content is :holding(earlier)
+      and entries[at].content is :holding(later)
+      and earlier.owner?.life()?.died.latest is some(died) {
+    (ended, began) = (earlier.end.range, later.start.range)
+    day = min(died, min(ended.latest else died, began.latest else died))
+    prove if meet_only_after(ended, began, died) { not (ended.has(day) and began.has(day)) }
+  }
 }
 
 // Says why the entry at `at` isn't linked to the one before it, or returns none if it is.
@@ -254,7 +273,6 @@ pub fn break_before(entries: [Entry], at: Size) -> GapReason? {
   require at < entries.size
   claim (result is none) == is_recorded_transfer(entries, at)
   claim if result == :owner_had_died { follows_owners_death(entries, at) }
-  claim if result is none { not is_from_the_dead(entries, at) }
 
   if at == 0 { return :after_making }
   match (entries[at - 1].content, entries[at].content) {
