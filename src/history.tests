@@ -61,6 +61,11 @@ test "the chain goes back to the making only if the card says so" {
   ).gaps.size == 1
 }
 
+test "naming the maker doesn't hide the owners who came before" {
+  note = each("bought from the artist by John Orr, 1900", "sold at Christie's to Jan Steen")
+  expect history_of(note, "Jan Steen (1626-1679)").gaps.map(gap => gap.reason) == [:after_making]
+}
+
 // Maker notes and ownership notes, which give the last owner but one these life dates.
 fn ways_to_pass_on(life: Str, transfer: Str) -> List<(Text, Text)> {
   [
