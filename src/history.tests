@@ -66,6 +66,25 @@ test "naming the maker doesn't hide the owners who came before" {
   expect history_of(note, "Jan Steen (1626-1679)").gaps.map(gap => gap.reason) == [:after_making]
 }
 
+test "a transfer from the maker has a gap just when it would after a clause of his own" {
+  maker = each("Jan Steen (1626-1679)", "Jan Steen (b. 1626)", "Jan Steen")
+  giver = each("the artist", "Jan Steen")
+  for how in ["bought from", "gift of", "from", "bequest of", "by descent from"] {
+    for rest in [", 1679", ", 1680", ", by 1900", " (b. 1679)", " (b. 1680)", ""] {
+      transfer = "{how} {giver} to John Orr{rest}"
+      expect history_of(transfer, maker).gaps.size
+        == history_of("{giver}; {transfer}", maker).gaps.size
+    }
+  }
+}
+
+test "a maker who had it from someone else isn't its first owner" {
+  maker = each("the artist", "Jan Steen")
+  for how in ["to", "sold to", "bequeathed to", "by descent to", "from Mary Hale to"] {
+    expect history_of("{how} {maker}").gaps.map(gap => gap.reason) == [:after_making]
+  }
+}
+
 // Maker notes and ownership notes, which give the last owner but one these life dates.
 fn ways_to_pass_on(life: Str, transfer: Str) -> List<(Text, Text)> {
   [
