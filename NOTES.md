@@ -92,7 +92,8 @@ Gaps
   giver. So "Mary Hale; John Orr" is a gap, and so is a full stop. "Mary Hale, 1835; sold to John
   Orr, 1990" is taken at its word, unless the card says when her ownership or her life ended.
 - A comma does a semicolon's job in "Hale, by descent to her son" and "Hale, and sold to Orr".
-- There's a gap after the making, unless the first owner commissioned the object, or the maker had it.
+- There's a gap after the making, unless the first owner commissioned the object, or the maker had it
+  first. So "sold to the artist" leaves one, and so does a sale from him after his death.
 - A transfer with no receiver, such as "Gift of Mary Hale", makes no ownership and leaves a gap. The
   museum isn't assumed.
 - Unless it's by descent, inheritance or bequest, a transfer is a gap if its date, the written end of

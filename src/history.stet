@@ -161,12 +161,17 @@ fn point_for(made: Making, entries: [Entry], occasion: Occasion) -> Point {
 }
 
 // The first holding was commissioned, or the earliest party in it is "the artist" or a maker who
-// isn't in doubt.
+// isn't in doubt. That party didn't have it from someone else, or pass it on after dying, unless to
+// an heir.
 pub spec fn goes_back_to_making(made: Making, entries: [Entry]) -> Bool {
   entries.size > 0
     and entries[0].content is :holding(first)
     and (first.method == :commission
       or ((first.giver else first.owner) is some(earliest)
+        and (if first.has_transfer { first.giver is not none })
+        and (if first.giver is some(giver) and provenance.comes_after_death(giver, first) {
+          first.method is some(:descent | :inheritance | :bequest)
+        })
         and (earliest.is_maker or any maker in made.makers {
           maker.certainty is :certain | :unconfirmed
             and earliest.party is :named(name)
@@ -180,6 +185,12 @@ fn begins_at_making(made: Making, entries: [Entry]) -> Bool {
 
   some(:holding(first)) = entries.first()?.content else return false
   if first.method == :commission { return true }
+  if first.giver is some(giver) {
+    if first.method?.follows_death != true and provenance.had_died(giver, first) { return false }
+  } else if first.has_transfer {
+    return false
+  }
+
   earliest = (first.giver else first.owner) else return false
   earliest.is_maker or made.makers.any(maker => {
     not maker.certainty.is_doubtful()

@@ -10,7 +10,7 @@ pub data Mention {
   kin: Text? = none,       // "son", for "her son"
   is_maker: Bool = false,  // "the artist"
   place: Name? = none,
-  life_on_card: Life? = none,  // an owner's life dates, from any of the card's clauses
+  life_on_card: Life? = none,  // an owner's or a giver's, from any of the card's clauses
 }
 
 // The dates beside a name come first, since the card may also have a namesake's.

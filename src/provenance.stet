@@ -87,18 +87,23 @@ fn dated_names(made: Making, contents: [Content]) -> List<Name> {
   names
 }
 
-// `shared` says what its clause does, and its owner has just the life dates that the card shows.
-spec fn has_lives_shared(shared: Content, own: Content, made: Making, names: [Name]) -> Bool {
-  if not (own is :holding(written) and written.owner is not none) { return shared == own }
-  shared is :holding(holding)
-    and holding.owner is some(owner)
-    and own is :holding(before)
-    and before.owner is some(named)
-    and holding
-      == Holding { ..before, owner: Mention { ..named, life_on_card: owner.life_on_card } }
+// `shared` is the same mention, with just the life dates that the card shows.
+spec fn has_life_shared(shared: Mention?, own: Mention?, made: Making, names: [Name]) -> Bool {
+  named = own else return shared is none
+  shared is some(mention)
+    and mention == Mention { ..named, life_on_card: mention.life_on_card }
     and every fact: Fact {
-      shows(owner.life(), fact) == card_shows(made, names, named, fact)
+      shows(mention.life(), fact) == card_shows(made, names, named, fact)
     }
+}
+
+// `shared` says what its clause does, and its owner and its giver have the card's life dates.
+spec fn has_lives_shared(shared: Content, own: Content, made: Making, names: [Name]) -> Bool {
+  :holding(before) = own else return shared == own
+  shared is :holding(holding)
+    and holding == Holding { ..before, owner: holding.owner, giver: holding.giver }
+    and has_life_shared(holding.owner, before.owner, made, names)
+    and has_life_shared(holding.giver, before.giver, made, names)
 }
 
 fn share_life_dates(edit contents: [Content], made: Making) {
@@ -109,8 +114,9 @@ fn share_life_dates(edit contents: [Content], made: Making) {
 
   known = Lives(made, dated_names(made, contents))
   for edit content in contents {
-    if edit content is :holding(holding) and edit holding.owner is some(owner) {
-      owner.life_on_card = known.find(owner)
+    if edit content is :holding(holding) {
+      if edit holding.owner is some(owner) { owner.life_on_card = known.find(owner) }
+      if edit holding.giver is some(giver) { giver.life_on_card = known.find(giver) }
     }
   }
 }
@@ -175,6 +181,16 @@ pub fn is_same_party(a: Mention, b: Mention) -> Bool {
 
 fn died_before(life: Life?, range: Range) -> Bool { life?.died.is_before(range) == true }
 
+// True if the later clause shows that `owner` was dead by the time of its transfer.
+pub fn had_died(owner: Mention, later: Holding) -> Bool {
+  claim result == comes_after_death(owner, later)
+
+  born = later.owner?.life()?.born else Range {}
+  died_before(owner.life(), later.start.range)
+    or died_before(owner.life(), born)
+    or died_before(later.giver?.life(), born)
+}
+
 // Returns none if the card records that the object passed straight from one holding to the next.
 fn gap_between(earlier: Holding, later: Holding, follows_semicolon: Bool) -> GapReason? {
   owner = earlier.owner else return :no_receiver
@@ -187,12 +203,8 @@ fn gap_between(earlier: Holding, later: Holding, follows_semicolon: Bool) -> Gap
   }
 
   if later.method?.follows_death == true { return none }
-  born = later.owner?.life()?.born else Range {}
-  had_died = died_before(owner.life(), later.start.range)
-    or died_before(owner.life(), earlier.end.range)
-    or died_before(owner.life(), born)
-    or died_before(later.giver?.life(), born)
-  if had_died { :owner_had_died } else { none }
+  is_too_late = had_died(owner, later) or died_before(owner.life(), earlier.end.range)
+  if is_too_late { :owner_had_died } else { none }
 }
 
 spec fn died_before_day(person: Mention?, day: Day?) -> Bool {
@@ -201,7 +213,7 @@ spec fn died_before_day(person: Mention?, day: Day?) -> Bool {
 
 // The owner died before the transfer's date, or before the receiver was born. The transfer's own
 // clause may give that death too, beside the giver's name.
-spec fn comes_after_death(owner: Mention, later: Holding) -> Bool {
+pub spec fn comes_after_death(owner: Mention, later: Holding) -> Bool {
   born = later.owner?.life()?.born.earliest
   died_before_day(owner, later.start.range.earliest)
     or died_before_day(owner, born)
