@@ -45,6 +45,14 @@ test "parties that only sound alike aren't linked" {
     == [:other_giver]
 }
 
+test "a listed name doesn't link two people who were never alive together" {
+  expect gaps_in("John Orr (1750-1820); bought from John Orr (1850-1920) by Edith Vane")
+    == [:other_giver]
+
+  // Old cards often differ about one person's dates.
+  expect gaps_in("John Orr (1750-1820); bought from John Orr (1751-1820) by Edith Vane").is_empty()
+}
+
 test "several clauses make one gap" {
   expect find_gaps(entries_of("Mary Hale; lost; pawned; sold to John Orr"), begins_at_making: true)
     == [Gap { reason: :stated, after: 0, before: 3 }]
