@@ -175,7 +175,19 @@ pub table GapReason | text: Str {
 
 pub GapReason is Json
 
+// By the dates beside their names, the first had died before the second was born.
+pub spec fn died_before_birth(first: Party?, second: Party?) -> Bool {
+  first?.life()?.died.latest is some(died)
+    and second?.life()?.born.earliest is some(born)
+    and died < born
+}
+
 pub fn is_same_party(a: Mention, b: Mention) -> Bool {
+  // Two people who were never alive together aren't one, unless both are "the artist".
+  claim if result and not (a.is_maker and b.is_maker) {
+    not died_before_birth(a.party, b.party) and not died_before_birth(b.party, a.party)
+  }
+
   (a.is_maker and b.is_maker) or (a.party is :named(x) and b.party is :named(y) and x.is_same_as(y))
 }
 
