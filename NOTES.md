@@ -48,8 +48,10 @@ Names
 - Capitalized words that stand together are one name. In an ownership note, so is "John and Mary Orr".
 - In an ownership note, one unlisted word after an owner and a comma is taken for a place, and one
   that opens a clause is unparsed. Inverted names, such as "Steen, Jan", have to be listed.
-- Two people with one name are linked as one, unless the cards give them different life dates and
-  the phrase list doesn't have the name.
+- A listed name is one party, with the first life dates that any card gives it. An unlisted name is a
+  separate party for each set of life dates that's written beside it, and another where it has none.
+- A giver with the name of the owner before is that owner, unless both have life dates and those
+  differ. For a listed name, the two lives have to be wholly apart.
 - Unnamed parties, such as "her son" and "a workshop", are never merged.
 - "Her son" is linked to the owner before only by a recorded descent, inheritance or bequest.
 

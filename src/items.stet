@@ -17,10 +17,15 @@ pub data Name { text: Text, is_listed: Bool, life: Life? = none }
 
 pub fn Name.key(self) -> Text { words.key(@text) }
 
-// Two people with one name are told apart by their life dates, unless the name is listed.
+// Two people with one name are told apart by their life dates. If the name is listed, those may
+// differ, so long as the lives overlap.
 pub fn Name.is_same_as(self, other: Name) -> Bool {
-  lives_differ = @life is some(life) and other.life is some(other_life) and life != other_life
-  @key() == other.key() and (@is_listed or not lives_differ)
+  if @life is some(life) and other.life is some(other_life) {
+    if life.range().is_apart_from(other_life.range()) { return false }
+    if life != other_life and not @is_listed { return false }
+  }
+
+  @key() == other.key()
 }
 
 // A single capitalized word that isn't listed may not be a name at all.
