@@ -88,6 +88,13 @@ test "an event is reported just when it's wholly outside a life that its clause 
   }
 }
 
+test "lives that are in the wrong order are impossible, though no event has a date" {
+  expect impossibilities("Mary Hale (1900-1950); bequeathed to John Orr (1750-1820)")
+    == ["an acquisition is outside the lifetime of John Orr, who died before Mary Hale was born"]
+  expect impossibilities("sold to John Orr (1500-1550)", "Jan Steen (1626-1679)").size == 1
+  expect impossibilities("bought from Mary Hale (d. 1820) by John Orr (b. 1880)").size == 1
+}
+
 test "unparsed wording is reported from every column" {
   found = findings_of(:unparsed, "Mary Hale; pawned", "so they say", "Georgian")
   expect found.map(finding => (finding.quotes[0].field, finding.quotes[0].text))
