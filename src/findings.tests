@@ -95,6 +95,41 @@ test "lives that are in the wrong order are impossible, though no event has a da
   expect impossibilities("bought from Mary Hale (d. 1820) by John Orr (b. 1880)").size == 1
 }
 
+// On each card, OLD has to be alive after YOUNG's birth, or else needn't be.
+table Meeting  | maker: Str                     | provenance: Str                      | must_meet: Bool {
+  next_owner   | ""                             | "YOUNG; by descent to OLD"           | true
+  later_owner  | ""                             | "gift of YOUNG; lost; John Orr. OLD" | true
+  buyer        | ""                             | "bought from YOUNG by OLD"           | true
+  seller       | ""                             | "bought from OLD by YOUNG"           | true
+  dealer       | ""                             | "YOUNG; sold through OLD"            | true
+  after_dealer | ""                             | "sold through YOUNG; OLD"            | true
+  painter      | "YOUNG"                        | "OLD"                                | true
+  master       | "after YOUNG"                  | "OLD"                                | true
+  patron       | ""                             | "commissioned from YOUNG by OLD"     | true
+  earlier      | ""                             | "OLD; YOUNG"                         | false
+  testator     | ""                             | "inherited from OLD by YOUNG"        | false
+  rejected     | "formerly attributed to YOUNG" | "OLD"                                | false
+  early_order  | "YOUNG"                        | "commissioned by OLD"                | false
+}
+
+test "nobody has a part in an event if they died before someone who came no later was born" {
+  meeting = each(Meeting.all)
+  (life, died_by) = each(("1750-1820", 1820), ("d. about 1820", 1825), ("d. after 1820", 9999))
+  for born in [1820, 1821, 1825, 1826] {
+    notes = [meeting.provenance, meeting.maker].map(note => {
+      note.replace("OLD", "Ann Lee ({life})").replace("YOUNG", "Tom Lee (b. {born})")
+    })
+
+    found = findings_of(:impossible, notes[0], notes[1])
+    expect found.size == if meeting.must_meet and died_by < born { 1 } else { 0 }
+    for finding in found {
+      expect ["Ann Lee", "Tom Lee"].all(
+        name => finding.quotes.any(quote => quote.text.contains(name))
+      )
+    }
+  }
+}
+
 test "unparsed wording is reported from every column" {
   found = findings_of(:unparsed, "Mary Hale; pawned", "so they say", "Georgian")
   expect found.map(finding => (finding.quotes[0].field, finding.quotes[0].text))

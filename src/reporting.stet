@@ -8,7 +8,7 @@ import ./history { History, Occasion }
 import ./items { Party }
 import ./makers { Maker }
 import ./making { Statement }
-import ./provenance { Gap }
+import ./provenance { Entry, Gap, died_before_birth }
 
 pub spec fn names(finding: Finding, card: Card, found: History, occasion: Occasion) -> Bool {
   any id in finding.events { id.bytes == id_for(card, found, occasion) }
@@ -88,6 +88,27 @@ pub spec fn is_outside_makers_life(found: History, maker: Statement<Maker>) -> B
       or is_outside_life(found, :making, maker.value.relation?.of, true))
 }
 
+pub spec fn names_one_born_after(entry: Entry, party: Party?) -> Bool {
+  entry.content is :holding(holding)
+    and (died_before_birth(party, holding.owner?.party)
+      or died_before_birth(party, holding.giver?.party)
+      or died_before_birth(party, holding.agent?.party))
+}
+
+// The party died before the birth of someone in this clause, in an earlier one or in the making. An
+// order comes before all of the others.
+pub spec fn dies_too_soon(found: History, at: Size, party: Party?) -> Bool {
+  opaque
+  some(entry) = found.entries.get(at) else return false
+  if chronology.is_commissioned(found.entries, at) { return names_one_born_after(entry, party) }
+  (any earlier in 0..=at { names_one_born_after(found.entries[earlier], party) })
+    or any maker in found.making.makers {
+      maker.certainty != :rejected
+        and (died_before_birth(party, maker.value.party)
+          or died_before_birth(party, maker.value.relation?.of))
+    }
+}
+
 // Only a descent, an inheritance or a bequest may follow its giver's death.
 pub spec fn is_outside_clauses_life(found: History, at: Size) -> Bool {
   some(:holding(holding)) = found.entries.get(at)?.content else return false
@@ -96,6 +117,9 @@ pub spec fn is_outside_clauses_life(found: History, at: Size) -> Bool {
   is_outside_life(found, occasion, holding.owner?.party, false)
     or is_outside_life(found, occasion, holding.giver?.party, is_inherited)
     or is_outside_life(found, occasion, holding.agent?.party, false)
+    or dies_too_soon(found, at, holding.owner?.party)
+    or (not is_inherited and dies_too_soon(found, at, holding.giver?.party))
+    or dies_too_soon(found, at, holding.agent?.party)
 }
 
 pub spec fn blames(
