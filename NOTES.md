@@ -63,6 +63,9 @@ Lives
 - A making, an acquisition or the start of an ownership is impossible if its narrowed range is wholly
   before the birth, or wholly after the death, of anyone whom its clause names: a maker, an owner, a
   giver or a dealer. A commission is judged by the order's range alone.
+- So it is, even with no date, if one of those in an ownership clause died before the birth of a
+  maker, a master, or anyone in that clause or an earlier one. Only the dates beside the names count,
+  and for a commission, only those in its own clause.
 - A descent, an inheritance or a bequest may follow its giver's death, and the work of a workshop, a
   follower or a copyist may follow the master's. A rejected attribution isn't judged.
 

@@ -4,10 +4,10 @@ import ./catalog { Card, Field, Quote }
 import ./days { Day, Range }
 import ./fidelity
 import ./history { Conflict, History, Occasion }
-import ./items { Party }
+import ./items { Name, Party }
 import ./makers { Maker }
 import ./making { Statement }
-import ./provenance { Gap, GapReason }
+import ./provenance { Entry, Gap, GapReason }
 import ./reporting
 
 pub type Kind is Json = gap | impossible | unparsed
@@ -121,6 +121,65 @@ fn maker_findings(card: Card, found: History, maker: Statement<Maker>) -> List<F
   findings
 }
 
+// Returns the name of `other`, if they were born after `party` died.
+fn born_after(party: Party, other: Party?) -> Name? {
+  claim (result is not none) == provenance.died_before_birth(party, other)
+
+  some(:named(name)) = other else return none
+  if (try party.life()).died.is_before((try name.life).born) { name } else { none }
+}
+
+fn named_as_born_after(party: Party, entry: Entry) -> Name? {
+  claim (result is not none) == reporting.names_one_born_after(entry, party)
+
+  :holding(holding) = entry.content else return none
+  born_after(party, holding.owner?.party)
+    else born_after(party, holding.giver?.party)
+    else born_after(party, holding.agent?.party)
+}
+
+// Finds someone who was alive by the clause's event, but born after `party` died, with their
+// clause.
+fn find_born_after(found: History, at: Size, party: Party) -> (Name, Quote)? {
+  require at < found.entries.size
+  claim (result is not none) == reporting.dies_too_soon(found, at, party)
+
+  if party.life() is none { return none }
+  if found.arrival(at) is :order(_) {
+    return (try named_as_born_after(party, found.entries[at]), found.entries[at].quote)
+  }
+
+  for entry in found.entries[..at + 1] {
+    if named_as_born_after(party, entry) is some(name) { return (name, entry.quote) }
+  }
+
+  for maker in found.making.makers {
+    if maker.certainty is :rejected { continue }
+    later = born_after(party, maker.value.party) else born_after(party, maker.value.relation?.of)
+    if later is some(name) { return (name, maker.quote) }
+  }
+
+  none
+}
+
+// An event with no date of its own is still no earlier than the births of those before it.
+fn early_death_finding(card: Card, found: History, at: Size, party: Party) -> Finding? {
+  require at < found.entries.size
+  claim (result is not none) == reporting.dies_too_soon(found, at, party)
+  claim if result is some(finding) {
+    reporting.blames(finding, card, found, fidelity.arrival(found, at), found.entries[at].quote)
+  }
+
+  (other, quote) = try find_born_after(found, at, party)
+  :named(name) = party else panic("only a name has life dates")
+  impossible(
+    "{describe(found, found.arrival(at))} is outside the lifetime of {name.text}, "
+      + "who died before {other.text} was born",
+    [found.event_id(card, found.arrival(at))],
+    [quote, found.entries[at].quote],
+  )
+}
+
 fn clause_findings(card: Card, found: History, at: Size) -> List<Finding> {
   require at < found.entries.size
   claim result.is_empty() == not reporting.is_outside_clauses_life(found, at)
@@ -140,7 +199,11 @@ fn clause_findings(card: Card, found: History, at: Size) -> List<Finding> {
   for (named, may_follow_death) in parts {
     party = named else continue
     quote = found.entries[at].quote
-    finding = lifetime_finding(card, found, found.arrival(at), party, quote, may_follow_death)
+    var finding = lifetime_finding(card, found, found.arrival(at), party, quote, may_follow_death)
+    if finding is none and not may_follow_death {
+      finding = early_death_finding(card, found, at, party)
+    }
+
     findings.push(finding else continue)
   }
 
