@@ -72,7 +72,7 @@ Lives
 Dates
 - "Before 1820" and "after 1820" include 1820. The 19th century is 1800 to 1900, and "1800s" is 1800
   to 1899. A year needs four digits, or three in the date column, unless it has BC or AD.
-- A pair of dates that runs backwards is unparsed, whatever qualifies it. So is one whose shortened
+- A period that runs backwards is unparsed, whatever qualifies it. So is any pair whose shortened
   year would be in the next century or decade, such as "1898-02".
 - "At least 1920" is 1920 or later at an end: after "until" or "died", or as the second date of a
   period or of "between". Anywhere else, even as a date of making, it's "by 1920", with or without

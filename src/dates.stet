@@ -275,12 +275,16 @@ pub fn find_date(
   if joiner == :up_to or lead is some(:until | :between) { second.read_as_end() }
   if not share_wording(edit first, edit second) { return none }
 
-  // A qualifier mustn't hide that a pair is backwards, as in "by 1900-1850".
-  first_days = try first.plain_range(min_year_digits)
-  if (try second.plain_range(min_year_digits)).is_before(first_days) { return none }
-
   from = try first.range(min_year_digits)
   to = try second.range(min_year_digits)
+  if to.is_before(from) { return none }
+
+  // A qualifier mustn't hide that a stretch of time runs backwards, as in "by 1900-1850".
+  if joiner == :up_to or first.limit == :at_least {
+    first_days = try first.plain_range(min_year_digits)
+    if (try second.plain_range(min_year_digits)).is_before(first_days) { return none }
+  }
+
   form: Form = if joiner == :up_to and lead is none | some(:since) {
     :period(from, to)
   } else if first.limit == :after and second.limit == :before {

@@ -169,3 +169,7 @@ test "a period that's written backwards isn't read, however vague its ends are" 
   qualifiers: [Str; 5] = ["", "about", "by", "after", "at least"]
   expect date_of("{each(qualifiers)} 1900 - {each(qualifiers)} {each(1850, 1899)}") is none
 }
+
+test "two vague guesses may come in either order" {
+  expect moment_of(each("c. 1830 or 1825", "c. 1825 or 1830")) == years(1820, 1835)
+}
