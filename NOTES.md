@@ -10,6 +10,22 @@
   (d. 1820), 1821", and a copy after a dead master. Those can happen, so they aren't reported.
 - **Should life dates on one card break a link on another?** Each card is judged alone. So a sale is
   linked if only other cards show that the owner died before the receiver was born.
+- **Should a name with life dates elsewhere on the card be judged by them?** They break its links,
+  but never make its events impossible, since it may be a namesake's. So "Hale (d. 1820); lost; Orr,
+  1900; sold to Hale; sold to Vane" has no finding for the second Hale.
+- **When are namesakes one party?** A listed name always has one id, so "John Orr (1750-1820); by
+  descent to John Orr (1800-1890)" passes from a party to itself. An unlisted name has one id with
+  its life dates and another without. The phrase list could have an entry for each person instead.
+- **Should a maker note refuse words of ownership?** "Owned by" is a `filler`, and "acquired by" has
+  the same kind as "by", so "Unknown artist. Owned by Mary Hale" makes her a certain maker. Telling
+  them apart would take new kinds in the phrase list.
+- **Does a commission come from the owner before?** "Mary Hale; commissioned by John Orr" is linked,
+  as any transfer after a semicolon is. It could be a gap unless that owner is the maker.
+- **Is "sold to Orr, 1850-51" the sale or the ownership?** It's read as the ownership, so the sale is
+  of 1850. If the museum means one uncertain date by it, that's too narrow.
+- **Should other dates count as events?** A gap's date is only quoted, so "Hale, until 1950; stolen,
+  1940" isn't impossible. Nor is a sale in 1900 of a work "designed 1880, cast 1925", since the making
+  is one moment between those years. "Hale, 1850 and 1870" says only that she had it at some time then.
 
 ## Rules that must always hold
 1. A doubtful attribution never becomes a certain one.
@@ -19,8 +35,8 @@
    that the card allows.
 5. Nothing on a card is silently dropped: wording that isn't understood is reported.
 6. An impossible sequence is reported, and never repaired by moving a date.
-7. No transfer is inferred from someone who died before the receiver was born, unless it's by descent,
-   inheritance or bequest.
+7. No transfer is inferred from someone who died before its written date or the receiver's birth,
+   unless it's by descent, inheritance or bequest.
 8. An event that's wholly outside a life given in its clause is reported, apart from the
    exceptions under Lives.
 
@@ -63,9 +79,9 @@ Lives
 - A making, an acquisition or the start of an ownership is impossible if its narrowed range is wholly
   before the birth, or wholly after the death, of anyone whom its clause names: a maker, an owner, a
   giver or a dealer. A commission is judged by the order's range alone.
-- So it is, even with no date, if one of those in an ownership clause died before the birth of a
-  maker, a master, or anyone in that clause or an earlier one. Only the dates beside the names count,
-  and for a commission, only those in its own clause.
+- Even with no date, an acquisition or the start of an ownership is impossible if its owner, giver or
+  dealer died before the birth of a maker, a master, or anyone in that clause or an earlier one. Only
+  the dates beside the names count, and for a commission, only those in its own clause.
 - A descent, an inheritance or a bequest may follow its giver's death, and the work of a workshop, a
   follower or a copyist may follow the master's. A rejected attribution isn't judged.
 
