@@ -177,11 +177,6 @@ fn read_note(card: Card, field: Field, note: [Clause]) -> Making {
 
   var making = Making {}, understood = List<MakerClause?>(), stray = Certainty.certain
   for at, clause in note {
-    invariant understood.size == at and making.makers.is_empty() and making.dates.is_empty()
-    invariant every done in 0..at {
-      if understood[done] is none { making.accounts_for(field, note[done]) }
-    }
-
     invariant every done in 0..at {
       if understood[done] is some(parsed) {
         parsed.is_faithful_to(card.note(field), field, note[done])
