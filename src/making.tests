@@ -104,3 +104,8 @@ test "two one-ended dates that stand together are the two ends of the making" {
 test "made by 1670 isn't made in 1670" {
   expect making_of("Jan Steen", "made by 1670").range() == Range { latest: 1670_12_31 }
 }
+
+test "an owner who's named in the maker note isn't a maker" {
+  making = making_of("Unknown artist. {each("Owned by", "Collection of", "Acquired by")} Mary Hale")
+  expect making.makers.all(maker => maker.value.party is :unnamed(_)) and making.unread.size == 1
+}
