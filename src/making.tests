@@ -109,3 +109,49 @@ test "an owner who's named in the maker note isn't a maker" {
   making = making_of("Unknown artist. {each("Owned by", "Collection of", "Acquired by")} Mary Hale")
   expect making.makers.all(maker => maker.value.party is :unnamed(_)) and making.unread.size == 1
 }
+
+// Every phrase of the starter list that can introduce an owner, with what it needs before it.
+fn words_of_ownership() -> List<Text> {
+  var found: List<Text> = ["in the collection of", "owned by", "acquired by 1900 by"]
+  for row in samples.phrase_list.utf8_lossy().lines() {
+    [phrase, kind, _] = row.split(',').list() else continue
+
+    // "By" alone is also how a maker is named.
+    if kind is "owner" | "to-owner" | "to" and phrase != "by" { found.push(phrase) }
+  }
+
+  found
+}
+
+test "words of ownership never make anyone a maker, wherever they stand" {
+  words = each(words_of_ownership())
+  list = sample_phrases()
+  for lead in [
+    "",
+    "Jan Steen; ",
+    "Jan Steen, ",
+    "Jan Steen and ",
+    "painted in Delft, 1660, then ",
+  ] {
+    for owner in [" Mary Hale", "\nMary Hale, 1950", " the workshop of Mary Hale", " a collector"] {
+      making = read_making(list, Card { id: "1", maker: "{lead}{words}{owner}" })
+      expect making.makers.all(maker => maker.quote.text == "Jan Steen")
+      expect making.unread.any(unread => unread.quote.text.ends_with("{words}{owner}"))
+    }
+  }
+}
+
+test "nor do they date the making, unless the list has them as a date" {
+  dates = each("owned by 1900", "collection of 1900", "about collection of 1900")
+  for making in [making_of("Jan Steen, {dates}"), making_of("Jan Steen", dates)] {
+    expect making.dates.is_empty() and making.unread.size == 1
+  }
+
+  for making in [
+    making_of("By Jan Steen, acquired by 1900"),
+    making_of("By Jan Steen", "acquired by 1900"),
+  ] {
+    expect making.makers.map(maker => maker.certainty) == [Certainty.certain]
+    expect making.range() == Range { latest: 1900_12_31 }
+  }
+}
