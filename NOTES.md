@@ -16,9 +16,6 @@
 - **When are namesakes one party?** A listed name always has one id, so "John Orr (1750-1820); by
   descent to John Orr (1800-1890)" passes from a party to itself. An unlisted name has one id with
   its life dates and another without. The phrase list could have an entry for each person instead.
-- **Should a maker note refuse words of ownership?** "Owned by" is a `filler`, and "acquired by" has
-  the same kind as "by", so "Unknown artist. Owned by Mary Hale" makes her a certain maker. Telling
-  them apart would take new kinds in the phrase list.
 - **Does a commission come from the owner before?** "Mary Hale; commissioned by John Orr" is linked,
   as any transfer after a semicolon is. It could be a gap unless that owner is the maker.
 - **Is "sold to Orr, 1850-51" the sale or the ownership?** It's read as the ownership, so the sale is
@@ -39,6 +36,7 @@
    unless it's by descent, inheritance or bequest.
 8. An event that's wholly outside a life given in its clause is reported, apart from the
    exceptions under Lives.
+9. Words of ownership never make anyone a maker.
 
 ## Other rules
 Doubt
@@ -50,6 +48,8 @@ Doubt
 - A relation is to the name straight after it, as in "Hals after Steen", and to any that an "and" or
   an "or" adds. "Steen (after), engraved by Hals", "after Steen, engraved by Hals", "school of Paris,
   Steen" and "after a 1642 Steen" are unparsed.
+- In a maker note, "acquired by 1900" is a date of the making, but "acquired by 1900 by Hale" is
+  unparsed.
 - Unparsed wording passes its doubt to the whole maker note, or to the ownership clauses beside it
   that no semicolon divides it from. So does a maker clause that names no maker.
 - An "or" that opens or closes a clause makes the ownership clause on its other side, or the whole

@@ -75,9 +75,9 @@ decorated by,role,decorator
 decorated,role,decorator
 and,and,
 or,or,
-to,to,
+to,to-owner,
 by,to,
-acquired by,to,
+acquired by,to-owner,
 sold to,to,sale
 bought by,to,sale
 purchased by,to,sale
@@ -223,8 +223,8 @@ in,filler,
 on,filler,
 thence,filler,
 then,filler,
-owned by,filler,
-collection of,filler,
+owned by,owner,
+collection of,owner,
 about,date-about,5
 around,date-about,5
 circa,date-about,5

@@ -55,6 +55,10 @@ pub fn Clause.opens_with_or(self) -> Bool {
   first?.kind is some(:phrase(:alternative))
 }
 
+pub spec fn Clause.has_words_of_ownership(self) -> Bool {
+  any token in @tokens { token.kind is :phrase(:owner | :to_owner) }
+}
+
 pub fn Clause.ends_with_or(self) -> Bool { @tokens.last()?.kind is some(:phrase(:alternative)) }
 
 // No token of the clause is more doubtful than `level`.
@@ -105,7 +109,7 @@ fn find_token(phrases: Phrases, note: [Word], at: Size, field: Field) -> Found<K
   var best = Found { meaning: plain_kind(note, at), end: at + 1 }
   if is_initial(note, at) { best = Found { meaning: Kind.initial, end: at + 2 } }
   if phrases.find(note, at) is some(found) and found.end >= best.end {
-    best = Found { meaning: Kind.phrase(found.meaning), end: found.end }
+    best = Found { meaning: Kind.phrase(found.meaning.in_field(field)), end: found.end }
   }
 
   // A particle with a capital may be a surname, as in "Ann Le".
@@ -120,16 +124,20 @@ fn find_token(phrases: Phrases, note: [Word], at: Size, field: Field) -> Found<K
   }
 
   // In "made by 1670", the phrase's last word belongs to the date.
-  min_year_digits = if field is :date { 3 } else { 4 }
   last = best.end - 1
   if last > at
       and dates.is_limit(phrases, note, last)
-      and dates.find_date(phrases, note, last, min_year_digits) is not none {
+      and dates.find_date(phrases, note, last, field) is not none {
     best.end = last
   }
 
-  if dates.find_date(phrases, note, at, min_year_digits) is some(found) and found.end >= best.end {
-    best = Found { meaning: Kind.date(found.meaning), end: found.end }
+  if dates.find_date(phrases, note, at, field) is some(found) and found.end >= best.end {
+    // "Acquired by 1900" is only a date, but "acquired by 1900 by Hale" leads to an owner.
+    leads_to_owner = best.meaning is :phrase(:to_owner)
+      and phrases.find(note, found.end)?.meaning is some(:transfer(:to, none))
+    if not leads_to_owner {
+      best = Found { meaning: Kind.date(found.meaning), end: found.end }
+    }
   }
 
   best
@@ -138,7 +146,7 @@ fn find_token(phrases: Phrases, note: [Word], at: Size, field: Field) -> Found<K
 fn Kind.can_end_clause(self) -> Bool {
   match self {
     :phrase(:doubt(_) | :relation(_) | :role(_) | :transfer(_, _)) => false
-    :phrase(:also | :alternative | :title | :particle | :filler) => false
+    :phrase(:also | :alternative | :title | :particle | :filler | :owner | :to_owner) => false
     :comma | :open_bracket | :hyphen => false
     else => true
   }

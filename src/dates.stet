@@ -1,4 +1,5 @@
 // Reads dates as cataloguers write them, as ranges that are no narrower than the wording.
+import ./catalog { Field }
 import ./days { Range, day_of, days_in_month, years }
 import ./phrases { DateMeaning, Found, Percent, Phrases }
 import ./words { Word }
@@ -47,7 +48,7 @@ data Term {
 
 data Number { value: Int, digits: Int, ending: Text }
 
-type Cursor { phrases: read Phrases, note: [Word], at: Size }
+type Cursor { phrases: read Phrases, note: [Word], field: Field, at: Size }
 
 // Moves past the next phrase, and returns its meaning, if that's one that's wanted.
 fn Cursor.accept(edit self, is_wanted: fn(DateMeaning) -> Bool) -> DateMeaning? {
@@ -70,7 +71,8 @@ pub fn is_limit(phrases: Phrases, note: [Word], at: Size) -> Bool {
 
 fn Cursor.skip_filler(edit self) {
   found = @phrases.find(@note, @at) else return
-  if found.meaning is :filler and not is_limit(@phrases, @note, found.end - 1) { @at = found.end }
+  is_filler = found.meaning.in_field(@field) is :filler
+  if is_filler and not is_limit(@phrases, @note, found.end - 1) { @at = found.end }
 }
 
 fn Cursor.number(self, ahead: Size = 0) -> Number? {
@@ -237,15 +239,11 @@ fn form_of(lead: DateMeaning?, range: Range) -> Form {
   }
 }
 
-// Reads the date that begins at `start`, if there is one. A year with no BC or AD needs
-// `min_year_digits`, so that a price or a house number in a note isn't taken for one.
-pub fn find_date(
-  phrases: Phrases,
-  note: [Word],
-  start: Size,
-  min_year_digits: Int,
-) -> Found<Date>? {
-  var cursor = Cursor { phrases, note, at: start }
+// Reads the date that begins at `start`, if there is one.
+pub fn find_date(phrases: Phrases, note: [Word], start: Size, field: Field) -> Found<Date>? {
+  // A price or a house number in a note mustn't be taken for a year with no BC or AD.
+  min_year_digits = if field is :date { 3 } else { 4 }
+  var cursor = Cursor { phrases, note, field, at: start }
   if cursor.accept(meaning => meaning is :undated) is not none {
     return Found { meaning: Date { form: :limit(Range {}) }, end: cursor.at }
   }

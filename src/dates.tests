@@ -4,7 +4,7 @@ import ./samples { sample_phrases }
 // Returns none unless all of the text is one date.
 fn date_of(text: Str) -> Date? {
   note = words.split(text)
-  found = try find_date(sample_phrases(), note, 0, 4)
+  found = try find_date(sample_phrases(), note, 0, :provenance)
   if found.end == note.size { found.meaning } else { none }
 }
 
@@ -33,7 +33,7 @@ test "every day of the calendar is read as itself, and no other day is read" {
   for month in 0..=13 {
     for day in 0..=32 {
       text = "{year}-{month.zero_pad(2)}-{day.zero_pad(2)}"
-      range = find_date(list, words.split(text), 0, 4)?.meaning.moment()
+      range = find_date(list, words.split(text), 0, :provenance)?.meaning.moment()
       expected = time.Date.of(year, month, day).map(date => "{date}")
       expect range?.earliest.map(days.iso_text) == expected
       expect range?.latest.map(days.iso_text) == expected
@@ -90,7 +90,7 @@ test "at least is by at a start, and after at an end" {
 
 test "a list that gives at least the meaning of after is still obeyed" {
   list = phrases.read_phrases("phrase,kind,value\nuntil,date-until,\nat least,date-after,\n")
-  expect find_date(list, words.split("until at least 1920"), 0, 4)?.meaning
+  expect find_date(list, words.split("until at least 1920"), 0, :provenance)?.meaning
     == date_of("until at least 1920")
 }
 
@@ -137,7 +137,7 @@ test "a date that's read always allows some day" (pieces: List<Piece>) {
   note = words.split(pieces.map(piece => piece.text).join(" "))
   list = sample_phrases()
   for start in 0..note.size {
-    if find_date(list, note, start, 4) is some(found) {
+    if find_date(list, note, start, :provenance) is some(found) {
       expect start < found.end <= note.size
       expect not found.meaning.moment().is_empty()
     }

@@ -60,7 +60,7 @@ fn is_listed_place_next(tokens: [Token]) -> Bool {
 // one name, so "Pupil of Jan Steen" is never taken for Jan Steen, even if "pupil of" isn't listed.
 fn name_size(tokens: [Token], and_joins: Bool) -> Size {
   claim result <= tokens.size
-  claim every at in 0..result { tokens[at].kind is not :phrase(:alternative | :relation(_)) }
+  claim every at in 0..result { not is_qualifier(tokens[at]) }
 
   if tokens[0].kind is :phrase(:party(_)) and is_listed_place_next(tokens[1..]) { return 1 }
   var size: Size = 0
@@ -100,8 +100,12 @@ fn name_or_place(note: Str, tokens: [Token]) -> Content {
   if are_places { :place(name) } else { :name(name) }
 }
 
+spec fn is_qualifier(token: Token) -> Bool {
+  token.kind is :phrase(:alternative | :relation(_) | :owner | :to_owner)
+}
+
 pub spec fn keeps_qualifier(items: [Item], token: Token) -> Bool {
-  if token.kind is :phrase(meaning) and meaning is :alternative | :relation(_) {
+  if token.kind is :phrase(meaning) and is_qualifier(token) {
     any item in items { item.content == :phrase(meaning) and item.span == token.span }
   }
 }
@@ -109,7 +113,7 @@ pub spec fn keeps_qualifier(items: [Item], token: Token) -> Bool {
 // Leaves out fillers and words of doubt, which `Clause.certainty` accounts for, and the places of a
 // maker's birth and death. In an ownership note, "John and Mary Orr" is one name.
 pub fn read_items(note: Str, clause: Clause, field: Field) -> List<Item> {
-  // An "or" or a "workshop of" is never lost, or taken for part of a name.
+  // An "or", a "workshop of" or an "owned by" is never lost, or taken for part of a name.
   claim if succeeds {
     every token in clause.tokens { keeps_qualifier(result, token) }
   }

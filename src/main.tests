@@ -105,12 +105,23 @@ test "whatever fails, the records are the old ones or the new ones" with scenari
 const short_phrase_list = """
   phrase,kind,value
   commissioned by,to,commission
+  commissioned from,from,commission
   sold to,to,sale
   to,to,
+  by,to,
+  bought from,from,sale
+  owned by,owner,
+  collection of,owner,
+  acquired by,to-owner,
   by descent,method,descent
   her son,kin,son
+  his son,kin,son
   the artist,maker,
+  unknown artist,unnamed,
+  designed,role,designer
+  cast,role,founder
   -,date-to,
+  until,date-until,
   b.,date-born,
   d.,date-died,
   Bath,place,
@@ -120,6 +131,7 @@ const short_phrase_list = """
   Mary Hale,party,
   Thomas Hale,party,
   John Orr,party,
+  Edith Vane,party,
   """
 
 fn expect_report(cards: Str, exit_code: u8, report: Str) {
@@ -303,6 +315,56 @@ test "a maker's life isn't taken for the making" with scenarios {
         gap: no owner is recorded
 
       3 cards, 5 events, 3 gaps, 2 impossible sequences, 0 unparsed phrases
+      """,
+  )
+}
+
+test "words of ownership are unparsed in a maker note" with scenarios {
+  expect_report(
+    cards: """
+      1,Unknown artist. Owned by Mary Hale,,
+      2,Jan Steen; collection of Mary Hale,,
+      3,"Unknown artist; acquired by Mary Hale, 1900",,
+      4,By Jan Steen,,
+      """,
+    exit_code: 1,
+    report: """
+      1
+        unparsed: can't tell how "Owned by" fits in
+          maker: "Owned by Mary Hale"
+        gap: no owner is recorded
+
+      2
+        unparsed: can't tell how "collection of" fits in
+          maker: "collection of Mary Hale"
+        gap: no owner is recorded
+
+      3
+        unparsed: can't tell how "acquired by" fits in
+          maker: "acquired by Mary Hale, 1900"
+        gap: no owner is recorded
+
+      4
+        gap: no owner is recorded
+
+      4 cards, 4 events, 4 gaps, 0 impossible sequences, 3 unparsed phrases
+      """,
+  )
+}
+
+test "an ownership note reads them" with scenarios {
+  expect_report(
+    cards: """
+      1,Jan Steen,,"Owned by the artist; acquired by Mary Hale, 1670; collection of John Orr"
+      """,
+    exit_code: 0,
+    report: """
+      1
+        gap: no transfer is recorded
+          provenance: "acquired by Mary Hale, 1670"
+          provenance: "collection of John Orr"
+
+      1 card, 5 events, 1 gap, 0 impossible sequences, 0 unparsed phrases
       """,
   )
 }

@@ -174,9 +174,10 @@ pub spec fn names_outright(found: [Item], name: Name) -> Bool {
   }
 }
 
-// What was read keeps the clause's "or", and has no master as a maker.
+// What was read keeps the clause's "or", and has no master or owner as a maker.
 pub spec fn MakerClause.is_faithful_to(self, note: Str, field: Field, clause: Clause) -> Bool {
   (if clause.tokens.any(token => token.kind is :phrase(:alternative)) { @are_alternatives })
+    and not clause.has_words_of_ownership()
     and every maker in @makers {
       if maker.party is :named(name) { gives_as_maker(note, field, clause, name) }
     }
@@ -196,6 +197,10 @@ pub spec fn gives_as_maker(note: Str, field: Field, clause: Clause, name: Name) 
 fn read_makers(note: Str, field: Field, found: [Item]) -> MakerClause {
   claim if succeeds {
     result.are_alternatives == found.any(item => item.content is :phrase(:alternative))
+  }
+
+  claim if succeeds {
+    every item in found { item.content is not :phrase(:owner | :to_owner) }
   }
 
   claim if succeeds {

@@ -44,13 +44,15 @@ fn certainty_of_dates(clause: Clause) -> Certainty {
 }
 
 // The maker comes from one of the clauses, and is no surer than any word of it, or than "possible"
-// if it has an "or". A master isn't made the maker. To be certain, a maker also needs every other
-// clause to be certain, or to be about a rejected attribution.
+// if it has an "or". A master isn't made the maker, and the clause has no words of ownership. To be
+// certain, a maker also needs every other clause to be certain, or to be about a rejected
+// attribution.
 pub spec fn keeps_doubt(maker: Statement<Maker>, text: Str, field: Field, note: [Clause]) -> Bool {
   (any clause in note {
     clause.span.start == maker.quote.start
       and clause.span.end == maker.quote.end
       and clause.allows(maker.certainty)
+      and not clause.has_words_of_ownership()
       and (if clause.tokens.any(token => token.kind is :phrase(:alternative)) {
         maker.certainty is :possible | :rejected
       })

@@ -1,6 +1,6 @@
 // The museum's phrase list, which says what each phrase on a card means.
 import json { Json }
-import ./catalog { BadTable }
+import ./catalog { BadTable, Field }
 import ./certainty { Certainty }
 import ./words { Word }
 
@@ -45,6 +45,18 @@ pub type Meaning =
   | suffix
   | reference
   | filler
+  | owner
+  | to_owner
+
+// Words of ownership say nothing special in an ownership note, and have no place in any other.
+pub fn Meaning.in_field(self, field: Field) -> Meaning {
+  if field is not :provenance { return self }
+  match self {
+    :owner => :filler
+    :to_owner => :transfer(:to, none)
+    else => self
+  }
+}
 
 pub type Year = Int where 1 <= it <= 999_999
 pub type Percent = Int where 0 <= it <= 100
@@ -175,6 +187,8 @@ table plain_meaning(kind: Str) -> Meaning? {
   "suffix"    => :suffix
   "reference" => :reference
   "filler"    => :filler
+  "owner"     => :owner
+  "to-owner"  => :to_owner
   else        => none
 }
 
