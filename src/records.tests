@@ -317,3 +317,9 @@ test "an object doesn't come from someone whose own clause has it outlast her" {
   note = "Mary Hale (d. 1820), {each("until 1830", "1900")}; sold to John Orr"
   expect acquisitions_in(events_of(note)).map(sale => sale.from) == [none]
 }
+
+test "a son with his father's name isn't his own son" {
+  [descent] =
+    acquisitions_in(events_of("John Orr; by descent to his son John Orr")) else panic("one")
+  expect descent.to?.party != descent.to?.relation?.of
+}
