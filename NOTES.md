@@ -1,9 +1,9 @@
 # Notes
 
 ## Open questions
-- **Does an undated name share a namesake's death?** It does, so that no sale is linked to someone
-  whom the card shows to be dead. The cost is a gap before the sale in "John Orr (1750-1820); by
-  descent to his son John Orr; sold to Vane, 1870", until the son is given a date of his own.
+- **Do a father's dates fit an undated son?** Nothing rules him out, and he's the latest namesake. So
+  the seller in "John Orr (1750-1820); by descent to his son John Orr; bought from John Orr
+  (1750-1820) by Vane" is the son. Equal dates could be made to win instead.
 - **May an ownership outlast its owner?** "Hale (d. 1820), until 1830" and "Hale (d. 1820), 1900"
   aren't called impossible, since her estate may be meant. A sale that follows either is a gap.
 - **Is every event outside a life impossible?** Taken literally, that would include "Bequest of Hale
@@ -13,9 +13,6 @@
 - **Should a name with life dates elsewhere on the card be judged by them?** They break its links,
   but never make its events impossible, since it may be a namesake's. So "Hale (d. 1820); lost; Orr,
   1900; sold to Hale; sold to Vane" has no finding for the second Hale.
-- **When are namesakes one party?** A listed name always has one id, so "John Orr (1750-1820); by
-  descent to John Orr (1800-1890)" passes from a party to itself. An unlisted name has one id with
-  its life dates and another without. The phrase list could have an entry for each person instead.
 - **Does a commission come from the owner before?** "Mary Hale; commissioned by John Orr" is linked,
   as any transfer after a semicolon is. It could be a gap unless that owner is the maker.
 - **Is "sold to Orr, 1850-51" the sale or the ownership?** It's read as the ownership, so the sale is
@@ -37,6 +34,7 @@
 8. An event that's wholly outside a life given in its clause is reported, apart from the
    exceptions under Lives.
 9. Words of ownership never make anyone a maker.
+10. Nobody is recorded as their own kin or their own heir.
 
 ## Other rules
 Doubt
@@ -64,10 +62,15 @@ Names
 - Capitalized words that stand together are one name. In an ownership note, so is "John and Mary Orr".
 - In an ownership note, one unlisted word after an owner and a comma is taken for a place, and one
   that opens a clause is unparsed. Inverted names, such as "Steen, Jan", have to be listed.
-- A listed name is one party, with the first life dates that any card gives it. An unlisted name is a
-  separate party for each set of life dates that's written beside it, and another where it has none.
-- A giver with the name of the owner before is that owner, unless both have life dates and those
-  differ. For a listed name, the two lives have to be wholly apart.
+- A party has the first life dates that any card gives it. An unlisted name is a separate party for
+  each set of life dates that's written beside it, and another where it has none.
+- A mention fits a namesake only if it fits every date given for him so far. The latest namesake is
+  the one who was mentioned last, and in one clause the order is giver, dealer, owner.
+- An heir has the object from the giver whom his clause names, or else from the owner in the clause
+  just before, even across a full stop. "The artist" is a namesake of a maker who isn't in doubt.
+- A new person whose life dates a namesake on the card had first isn't linked between cards.
+- A giver with the name of the owner before is that owner, unless his life dates make him someone
+  else. For an unlisted name, any difference between the dates beside the two does.
 - Unnamed parties, such as "her son" and "a workshop", are never merged.
 - "Her son" is linked to the owner before only by a recorded descent, inheritance or bequest.
 
@@ -121,8 +124,8 @@ Gaps
   the ownership or the receiver's birth is wholly after the owner's death. A giver whom the
   transfer's own clause names is still recorded.
 - That birth and death may be anywhere on the card, even in "workshop of Steen (1626-1679)". A name
-  with no dates beside it has those of its other mentions, and "the artist" has the maker's, unless
-  the attribution is in doubt.
+  with no dates beside it has those of the same person's other mentions, and "the artist" has the
+  maker's, unless the attribution is in doubt.
 
 Files
 - A blank or repeated id, or a mistake in the phrase list, stops the run before anything is written.

@@ -49,6 +49,13 @@ pub fn Range.is_apart_from(self, other: Range) -> Bool {
   @is_before(other) or other.is_before(self)
 }
 
+// Every day of this range comes more than `count` years before every day of the other.
+pub fn Range.is_years_before(self, other: Range, count: u8) -> Bool {
+  @latest is some(latest)
+    and other.earliest is some(earliest)
+    and i128(earliest) - latest > day_of(count, 0, 0)
+}
+
 // The smallest range that covers both.
 pub fn Range.joined_with(self, other: Range) -> Range {
   claim every day: Day {

@@ -27,7 +27,10 @@ pub data PartyRecord is Json {
 
 pub data PlaceRecord is Json { id: Text, name: Text, is_listed: Bool }
 
-type Identity = named(Text, Life?) | unnamed(card_id: Text, Unnamed)
+type Identity =
+  | named(Text, Life?)
+  | namesake(card_id: Text, number: Size, Life?)
+  | unnamed(card_id: Text, Unnamed)
 
 pub type Directory {
   party_records: Map<Identity, PartyRecord> = Map(),
@@ -37,7 +40,15 @@ pub type Directory {
 
 fn identity_of(card_id: Str, party: Party) -> Identity {
   match party {
-    :named(name) => :named(name.key(), if name.is_listed { none } else { name.life })
+    :named(name) => {
+      life = if name.is_listed { none } else { name.life }
+      later = name.namesake else return :named(name.key(), life)
+      if later.linked_by is none {
+        :namesake(card_id, later.number, life)
+      } else {
+        :named(name.key(), later.linked_by)
+      }
+    }
     :unnamed(unnamed) => :unnamed(card_id, unnamed)
   }
 }
@@ -80,7 +91,7 @@ pub fn Directory.party(edit self, card_id: Str, party: Party) -> Text {
     :named(name) => {
       first = PartyRecord { id, name: name.text, is_listed: name.is_listed }
       edit record = @party_records.get_or_insert(identity, first)
-      if record.born is none and name.life is some(life) {
+      if record.born is none and (name.life else name.namesake?.linked_by) is some(life) {
         record.born = bounds(life.born)
         record.died = bounds(life.died)
       }

@@ -1,6 +1,6 @@
 // What a whole card says of its owners' lives, since it seldom gives a person's dates twice.
 import ./days { Day, Range }
-import ./items { Life, Name, Party }
+import ./items { Life, Name, Party, Person }
 import ./making { Making }
 import ./owners { Mention }
 
@@ -14,19 +14,21 @@ pub spec fn shows(life: Life?, fact: Fact) -> Bool {
   }
 }
 
-spec fn is_dated_as(name: Name, key: Str) -> Bool { name.life is not none and name.key() == key }
+spec fn is_dated_as(name: Name, person: Person) -> Bool {
+  name.life is not none and name.person() == person
+}
 
-// The name has life dates somewhere, and they show the fact wherever it has them.
-spec fn mentions_show(names: [Name], key: Str, fact: Fact) -> Bool {
-  (any name in names { is_dated_as(name, key) }) and every name in names {
-    if is_dated_as(name, key) { shows(name.life, fact) }
+// The person has life dates somewhere, and they show the fact wherever they stand.
+spec fn mentions_show(names: [Name], person: Person, fact: Fact) -> Bool {
+  (any name in names { is_dated_as(name, person) }) and every name in names {
+    if is_dated_as(name, person) { shows(name.life, fact) }
   }
 }
 
 spec fn is_shown_of(party: Party, names: [Name], fact: Fact) -> Bool {
   party is :named(name)
     and if name.life is none {
-      mentions_show(names, name.key(), fact)
+      mentions_show(names, name.person(), fact)
     } else {
       shows(name.life, fact)
     }
@@ -44,7 +46,7 @@ pub spec fn card_shows(made: Making, names: [Name], mention: Mention, fact: Fact
     }
 }
 
-pub type Lives { by_name: Map<Text, Life>, of_maker: Life? }
+pub type Lives { by_person: Map<Person, Life>, of_maker: Life? }
 
 const unknown = Life { born: Range {}, died: Range {} }
 
@@ -58,36 +60,42 @@ fn covering(known: Life?, life: Life) -> Life {
   Life { born: first.born.joined_with(life.born), died: first.died.joined_with(life.died) }
 }
 
-fn lives_by_name(names: [Name]) -> Map<Text, Life> {
-  claim every key: Text {
+fn lives_by_person(names: [Name]) -> Map<Person, Life> {
+  claim every person: Person {
     every fact: Fact {
-      shows(result.get(key), fact) == mentions_show(names, key, fact)
+      shows(result.get(person), fact) == mentions_show(names, person, fact)
     }
   }
 
-  var by_name = Map<Text, Life>()
+  claim result.is_empty() == every name in names { name.life is none }
+
+  var by_person = Map<Person, Life>()
   for at, name in names {
-    invariant every key: Text {
-      by_name.has(key) == any seen in names[..at] { is_dated_as(seen, key) }
+    invariant every person: Person {
+      by_person.has(person) == any seen in names[..at] { is_dated_as(seen, person) }
     }
 
-    invariant every key: Text {
+    invariant every person: Person {
       every fact: Fact {
-        shows(by_name.get(key), fact) == mentions_show(names[..at], key, fact)
+        shows(by_person.get(person), fact) == mentions_show(names[..at], person, fact)
       }
     }
 
     life = name.life else continue
-    key = name.key()
-    by_name[key] = covering(by_name.get(key), life)
+    person = name.person()
+    by_person[person] = covering(by_person.get(person), life)
   }
 
-  by_name
+  by_person
 }
 
 // Most cards have no life dates, and then no key has to be worked out.
-fn look_up(by_name: Map<Text, Life>, party: Party) -> Life? {
-  if party is :named(name) and not by_name.is_empty() { by_name.get(name.key()) } else { none }
+fn look_up(by_person: Map<Person, Life>, party: Party) -> Life? {
+  if party is :named(name) and not by_person.is_empty() {
+    by_person.get(name.person())
+  } else {
+    none
+  }
 }
 
 pub fn Lives.new(made: Making, names: [Name]) -> Lives {
@@ -99,7 +107,7 @@ pub fn Lives.new(made: Making, names: [Name]) -> Lives {
     }
   }
 
-  by_name = lives_by_name(names)
+  by_person = lives_by_person(names)
   var of_maker: Life? = none
   for at, maker in made.makers {
     invariant (of_maker is none) == every seen in made.makers[..at] { seen.certainty is :rejected }
@@ -115,16 +123,16 @@ pub fn Lives.new(made: Making, names: [Name]) -> Lives {
     life = if maker.certainty.is_doubtful() {
       none
     } else {
-      party.life() else look_up(by_name, party)
+      party.life() else look_up(by_person, party)
     }
 
     of_maker = covering(of_maker, life else unknown)
   }
 
-  Lives { by_name, of_maker }
+  Lives { by_person, of_maker }
 }
 
 pub fn Lives.find(self, mention: Mention) -> Life? {
   if mention.party is :unnamed(_) and mention.is_maker { return @of_maker }
-  look_up(@by_name, mention.party)
+  look_up(@by_person, mention.party)
 }

@@ -70,7 +70,7 @@ fn Reader.add_name(edit self, item: Item, name: Name) {
 
   // In "Hals after Steen", the relation describes the maker who was just named.
   edit last = @found.makers[@found.makers.size - 1]
-  is_same = last.party is :named(maker) and maker.is_same_as(name)
+  is_same = last.party is :named(maker) and maker.could_be(name)
   if is_same or last.relation is not none { fail item.out_of_place(@note) }
   last.relation = Relation { kind, of: :named(name) }
   @unused_relation = none

@@ -6,6 +6,7 @@ import ./dates { Date }
 import ./days { Day, Range }
 import ./items { Name, Party }
 import ./makers { Maker, MakerClause }
+import ./namesakes { Namesakes, Sighting, add_sighting, is_worded_as }
 import ./phrases { Phrases }
 
 // One thing that a clause says about the making.
@@ -64,7 +65,7 @@ pub spec fn keeps_doubt(maker: Statement<Maker>, text: Str, field: Field, note: 
 }
 
 spec fn is_called(party: Party?, name: Name) -> Bool {
-  party is some(:named(other)) and name.is_same_as(other)
+  party is some(:named(other)) and name.could_be(other)
 }
 
 // Nobody is a firm maker whom the note also rejects, or a certain one whom another clause has as
@@ -144,7 +145,7 @@ fn limit_from_rivals(note: [Clause], at: Size) -> Certainty {
 fn reconsidered(maker: Statement<Maker>, all: [Statement<Maker>]) -> Certainty {
   :named(name) = maker.value.party else return maker.certainty
   is_also_rejected = all.any(other => {
-    other.certainty is :rejected and other.value.party is :named(former) and name.is_same_as(former)
+    other.certainty is :rejected and other.value.party is :named(former) and name.could_be(former)
   })
 
   if is_also_rejected { return weaker(maker.certainty, :possible) }
@@ -152,7 +153,7 @@ fn reconsidered(maker: Statement<Maker>, all: [Statement<Maker>]) -> Certainty {
     other.certainty is not :rejected
       and other.quote != maker.quote
       and other.value.relation?.of is some(:named(master))
-      and name.is_same_as(master)
+      and name.could_be(master)
   })
 
   if is_also_master { weaker(maker.certainty, :unconfirmed) } else { maker.certainty }
@@ -216,11 +217,45 @@ fn read_note(card: Card, field: Field, note: [Clause]) -> Making {
   making
 }
 
+pub fn Making.sightings(self) -> List<Sighting> {
+  var seen = List<Sighting>()
+  for at, maker in @makers {
+    add_sighting(edit seen, :maker(at), maker.value.party)
+    add_sighting(edit seen, :master(at), maker.value.relation?.of)
+  }
+
+  seen
+}
+
+// The statement is the one that was read, and at most adds which namesake each name is.
+spec fn says_the_same(maker: Statement<Maker>, own: Statement<Maker>) -> Bool {
+  maker.certainty == own.certainty
+    and maker.quote == own.quote
+    and is_worded_as(maker.value.party, own.value.party)
+    and is_worded_as(maker.value.relation?.of, own.value.relation?.of)
+}
+
+fn identified(take maker: Statement<Maker>, at: Size, known: Namesakes) -> Statement<Maker> {
+  claim says_the_same(result, old maker)
+
+  known.identify(:maker(at), edit maker.value.party)
+  if edit maker.value.relation is some(relation) and edit relation.of is some(master) {
+    known.identify(:master(at), edit master)
+  }
+
+  maker
+}
+
 pub fn read_making(phrases: Phrases, card: Card) -> Making {
   spec maker_note = clauses.split(phrases, card.maker, :maker)
   spec date_note = clauses.split(phrases, card.date, :date)
   claim result.is_from(card) and result.is_quoted()
-  claim every maker in result.makers { keeps_doubt(maker, card.maker, :maker, maker_note) }
+  claim every maker in result.makers {
+    any own: Statement<Maker> {
+      says_the_same(maker, own) and keeps_doubt(own, card.maker, :maker, maker_note)
+    }
+  }
+
   claim agree(result.makers)
   claim every date in result.dates {
     keeps_date_doubt(date, :maker, maker_note) or keeps_date_doubt(date, :date, date_note)
@@ -230,6 +265,8 @@ pub fn read_making(phrases: Phrases, card: Card) -> Making {
   claim every clause in date_note { result.accounts_for(:date, clause) }
 
   var making = read_note(card, :maker, clauses.split(phrases, card.maker, :maker))
+  known = Namesakes(making.sightings())
+  making.makers = List.filled_by(making.makers.size, at => identified(making.makers[at], at, known))
   dated = read_note(card, :date, clauses.split(phrases, card.date, :date))
   making.dates.extend(dated.dates)
   making.quotes.extend(dated.quotes)

@@ -7,6 +7,7 @@ import ./days { Day, Range }
 import ./items { Life, Name, Party }
 import ./lives { Fact, Lives, card_shows, shows }
 import ./making { Making }
+import ./namesakes { Namesakes, add_sighting, is_worded_as }
 import ./owners { Holding, Mention }
 import ./phrases { Phrases }
 
@@ -121,8 +122,76 @@ fn share_life_dates(edit contents: [Content], made: Making) {
   }
 }
 
-fn contents_of(note: Str, written: [Clause]) -> List<Content> {
-  written.map(clause => content_of(note, clause))
+// True if the mention has this name, or is "the artist" where a maker who isn't in doubt has it.
+fn is_called(mention: Mention, name: Name, made: Making) -> Bool {
+  if mention.party is :named(own) { return own.key() == name.key() }
+  mention.is_maker and made.makers.any(maker => {
+    not maker.certainty.is_doubtful()
+      and maker.value.party is :named(own)
+      and own.key() == name.key()
+  })
+}
+
+// An owner who's called kin, or who is a namesake's heir, is nobody whom the card has named before.
+fn has_new_owner(holding: Holding, before: Content?, made: Making) -> Bool {
+  some(Mention { party: :named(name), kin, .. }) = holding.owner else return false
+  if kin is not none { return true }
+  if holding.method?.follows_death != true { return false }
+  if holding.giver is some(giver) and is_called(giver, name, made) { return true }
+  some(:holding(Holding { owner: some(earlier), .. })) = before else return false
+  is_from_earlier = if holding.giver is some(giver) { is_same_party(giver, earlier) } else { true }
+  is_from_earlier and is_called(earlier, name, made)
+}
+
+// The maker note comes first. In a clause, the names come in the order that the object passed.
+fn namesakes_in(contents: [Content], made: Making) -> Namesakes {
+  var seen = made.sightings()
+  for at, content in contents {
+    :holding(holding) = content else continue
+    is_new = has_new_owner(holding, contents.get(at - 1), made)
+    add_sighting(edit seen, :giver(at), holding.giver?.party)
+    add_sighting(edit seen, :dealer(at), holding.agent?.party)
+    add_sighting(edit seen, :owner(at), holding.owner?.party, is_new)
+  }
+
+  Namesakes(seen)
+}
+
+spec fn is_same_mention(mention: Mention?, own: Mention?) -> Bool {
+  written = own else return mention is none
+  mention is some(told)
+    and told == Mention { ..written, party: told.party }
+    and is_worded_as(told.party, written.party)
+}
+
+// `content` says what its clause does, and at most adds which namesake each party is.
+spec fn says_the_same(content: Content, own: Content) -> Bool {
+  :holding(written) = own else return content == own
+  content is :holding(told)
+    and told == Holding { ..written, owner: told.owner, giver: told.giver, agent: told.agent }
+    and is_same_mention(told.owner, written.owner)
+    and is_same_mention(told.giver, written.giver)
+    and is_same_mention(told.agent, written.agent)
+}
+
+fn identify(edit content: Content, at: Size, known: Namesakes) {
+  claim says_the_same(content, old content)
+
+  if edit content is :holding(holding) {
+    if edit holding.giver is some(giver) { known.identify(:giver(at), edit giver.party) }
+    if edit holding.agent is some(agent) { known.identify(:dealer(at), edit agent.party) }
+    if edit holding.owner is some(owner) { known.identify(:owner(at), edit owner.party) }
+  }
+}
+
+fn contents_of(note: Str, written: [Clause], made: Making) -> List<Content> {
+  claim result.size == written.size
+  claim every at in 0..result.size { says_the_same(result[at], content_of(note, written[at])) }
+
+  var contents = written.map(clause => content_of(note, clause))
+  known = namesakes_in(contents, made)
+  for at in 0..contents.size { identify(edit contents[at], at, known) }
+  contents
 }
 
 pub fn read_entries(phrases: Phrases, card: Card, made: Making) -> List<Entry> {
@@ -140,13 +209,13 @@ pub fn read_entries(phrases: Phrases, card: Card, made: Making) -> List<Entry> {
     if entry.content is :holding(holding) { holding.is_complete() }
   }
 
-  spec own = contents_of(card.provenance, written)
+  spec own = contents_of(card.provenance, written, made)
   claim every at in 0..result.size {
     has_lives_shared(result[at].content, own[at], made, dated_names(made, own))
   }
 
   note = clauses.split(phrases, card.provenance, :provenance)
-  var contents = contents_of(card.provenance, note)
+  var contents = contents_of(card.provenance, note, made)
   share_life_dates(edit contents, made)
   List.filled_by(note.size, at => Entry {
     content: contents[at],
