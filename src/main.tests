@@ -421,3 +421,32 @@ test "births that are over five years apart are two people's" with scenarios {
       """,
   )
 }
+
+test "a sale in 1850-51 isn't an ownership that ends in 1851" with scenarios {
+  expect_report(
+    cards: """
+      1,,,"Mary Hale; sold to John Orr, 1850-51; sold to Edith Vane, 1900"
+      2,,,"Mary Hale, until 1851; sold to John Orr, 1850-1851"
+      3,,,"Mary Hale; sold to John Orr, 1850-52; sold to Edith Vane, 1900"
+      """,
+    exit_code: 0,
+    report: """
+      1
+        gap: nothing links the first recorded owner to the making
+          provenance: "Mary Hale"
+
+      2
+        gap: nothing links the first recorded owner to the making
+          provenance: "Mary Hale, until 1851"
+
+      3
+        gap: nothing links the first recorded owner to the making
+          provenance: "Mary Hale"
+        gap: one ownership ends before the next begins
+          provenance: "sold to John Orr, 1850-52"
+          provenance: "sold to Edith Vane, 1900"
+
+      3 cards, 13 events, 4 gaps, 0 impossible sequences, 0 unparsed phrases
+      """,
+  )
+}
