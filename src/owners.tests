@@ -143,3 +143,48 @@ test "saying when an ownership ended never takes back that it still went on" {
     }
   }
 }
+
+test "with words of transfer, two consecutive years are what they'd be with a slash" {
+  transfer = each(
+    "sold to John Orr",
+    "to John Orr",
+    "John Orr, by descent",
+    "John Orr, bought from Mary Hale",
+    "commissioned by John Orr",
+  )
+
+  (first, second) = each(
+    ("1850", "51"),
+    ("1850", "1"),
+    ("1850", "1851"),
+    ("1899", "1900"),
+    ("451", "450 BC"),
+    ("1 BC", "AD 1"),
+  )
+
+  for lead in ["", "in ", "about ", "by ", "after "] {
+    for rest in ["", ", until 1950"] {
+      slashed = holding_in("{transfer}, {lead}{first}/{second}{rest}")
+      for dash in ["-", " \u{2013} ", " to "] {
+        expect holding_in("{transfer}, {lead}{first}{dash}{second}{rest}") == slashed
+      }
+    }
+  }
+}
+
+test "any other period is still an ownership" {
+  (note, start, end) = each(
+    ("John Orr, 1850-51", years(1850, 1850), years(1851, 1851)),
+    ("sold to John Orr, 1850-52", years(1850, 1850), years(1852, 1852)),
+    ("sold to John Orr, 1850s-60s", years(1850, 1859), years(1860, 1869)),
+    ("sold to John Orr, from 1850 to 1851", years(1850, 1850), years(1851, 1851)),
+    ("sold to John Orr, 1850 to at least 1851", years(1850, 1850), Range { earliest: 1851_01_01 }),
+    (
+      "sold to John Orr, May 1850-1851",
+      Range { earliest: 1850_05_01, latest: 1850_05_31 },
+      years(1851, 1851),
+    ),
+  )
+
+  expect (holding_in(note).start.range, holding_in(note).end.range) == (start, end)
+}

@@ -98,6 +98,9 @@ fn truth_of(owner: Owner, name: Str, acquired_in: Int, leaves_it_to_heir: Bool) 
     :period => {
       (truth.start, truth.end) = (Dating.exact.of(acquired_in), Dating.exact.of(parted_in))
       truth.tenure = ", {acquired_in}-{parted_in}"
+
+      // Two consecutive years say only when the transfer was.
+      if owner.held_for == 1 { (truth.start.last, truth.end) = (parted_in, Dated {}) }
     }
     :ends(acquired, parted) => {
       (truth.start, truth.end) = (acquired.of(acquired_in), parted.of(parted_in))
