@@ -15,8 +15,6 @@
   1900; sold to Hale; sold to Vane" has no finding for the second Hale.
 - **Does a commission come from the owner before?** "Mary Hale; commissioned by John Orr" is linked,
   as any transfer after a semicolon is. It could be a gap unless that owner is the maker.
-- **Is "sold to Orr, 1850-51" the sale or the ownership?** It's read as the ownership, so the sale is
-  of 1850. If the museum means one uncertain date by it, that's too narrow.
 - **Should other dates count as events?** A gap's date is only quoted, so "Hale, until 1950; stolen,
   1940" isn't impossible. Nor is a sale in 1900 of a work "designed 1880, cast 1925", since the making
   is one moment between those years. "Hale, 1850 and 1870" says only that she had it at some time then.
@@ -98,6 +96,8 @@ Dates
   "since", "from" or "by".
 - In an ownership note, "1850-1870" is the period of ownership. Anywhere else it's one moment between
   those years, as "between 1850 and 1870" always is.
+- With words of transfer, "about 1850-51", "by 1850-51" and "1850 to 1851" are each one date, as
+  "1850-51" is. A pair with "from", a month or a limit on its second year is still an ownership.
 - With words of transfer, a date is that of the acquisition. Without them, "Mary Hale, 1850" says
   only that she had it then, so "Mary Hale, 1850, until about 1852" ends in 1850 at the earliest.
 - A commission's date is that of the order, which comes no later than the making, wherever it stands

@@ -16,7 +16,8 @@ pub type LifeEvent = birth | death
 pub data Date {
   form: Form,
   is_approximate: Bool = false,
-  marks: LifeEvent? = none,  // "d. 1860" is about a person, and not about the object
+  marks: LifeEvent? = none,    // "d. 1860" is about a person, and not about the object
+  is_year_pair: Bool = false,  // a period such as "1820-21", which may be one uncertain year
 }
 
 // When a single event, such as the making, happened.
@@ -227,6 +228,14 @@ fn share_wording(edit first: Term, edit second: Term) -> Bool {
   true
 }
 
+// The second is the year after the first, and has no "by" or "at least" of its own.
+fn are_consecutive_years(first: Term, second: Term, min_year_digits: Int) -> Bool {
+  [first, second].all(term => term.unit is :year and term.month is none)
+    and second.limit is none
+    and first.years(min_year_digits) is some((year, _))
+    and second.years(min_year_digits) == (year + 1, year + 1)
+}
+
 fn form_of(lead: DateMeaning?, range: Range) -> Form {
   match lead {
     some(:since) => :since(range)
@@ -291,5 +300,8 @@ pub fn find_date(phrases: Phrases, note: [Word], start: Size, field: Field) -> F
     form_of(lead, from.joined_with(to))
   }
 
-  Found { meaning: Date { form, is_approximate: second.slack > 0 }, end: cursor.at }
+  // "From 1820 to 1821" says outright that it's a stretch of time.
+  is_year_pair =
+    form is :period(_, _) and lead is none and are_consecutive_years(first, second, min_year_digits)
+  Found { meaning: Date { form, is_approximate: second.slack > 0, is_year_pair }, end: cursor.at }
 }

@@ -202,7 +202,8 @@ fn Holding.add_dates(edit self, given: [Date]) {
         reason: "it ends an ownership, but names no owner",
       }
       :until(range) => @end.add(range, date)
-      :period(_, _) if @owner is none => @start.add(date.moment(), date)
+      :period(_, _) if @owner is none or (@has_transfer and date.is_year_pair) =>
+        @start.add(date.moment(), date)
       :period(first, last) => {
         @start.add(first, date)
         @end.add(last, date)
