@@ -450,3 +450,23 @@ test "a sale in 1850-51 isn't an ownership that ends in 1851" with scenarios {
       """,
   )
 }
+
+test "a bronze can be ordered before it's cast, but not sold" with scenarios {
+  expect_report(
+    cards: """
+      1,Jan Steen,"designed 1880, cast 1925","sold to John Orr, 1900"
+      2,Jan Steen,"designed 1880, cast 1925","commissioned by John Orr, 1920; sold to Edith Vane, 1925"
+      """,
+    exit_code: 1,
+    report: """
+      1
+        impossible: an acquisition (1900 at the latest) can't follow the making (1925 at the earliest)
+          date: "designed 1880, cast 1925"
+          provenance: "sold to John Orr, 1900"
+        gap: nothing links the first recorded owner to the making
+          provenance: "sold to John Orr, 1900"
+
+      2 cards, 8 events, 1 gap, 1 impossible sequence, 0 unparsed phrases
+      """,
+  )
+}
