@@ -140,3 +140,58 @@ test "a date isn't lost because its clause has another" {
   expect impossibilities("Mary Hale, 1850, until about 1852; sold to John Orr, 1848").size == 1
   expect impossibilities("sold to John Orr, 1600", date: "after 1660, before 1670").size == 1
 }
+
+// Each card has a first stage in 1880, and can't have reached its last one before `last`.
+table Stages    | maker: Str           | date: Str                               | last: Int {
+  date_column   | ""                   | "designed 1880, cast 1925"              | 1925
+  reversed      | ""                   | "cast 1925; designed 1880"              | 1925
+  trailing      | ""                   | "1925 (cast), 1880 (designed)"          | 1925
+  vague         | ""                   | "1880, cast about 1925"                 | 1920
+  bounded       | ""                   | "1880, cast after 1925, before 1930"    | 1925
+  doubtful      | ""                   | "1880; possibly cast 1925"              | 1925
+  makers        | "designed by Ann Lee, 1880, cast by Tom Lee, Paris, 1925" | "" | 1925
+  both_columns  | "Ann Lee, 1880-1930" | "cast 1925"                             | 1925
+  no_role       | ""                   | "designed 1880; 1925"                   | 1880
+  before_a_role | ""                   | "1925, designed 1880"                   | 1880
+  rejected      | ""                   | "1880-1930; not cast 1925"              | 1880
+}
+
+test "nobody has an object before every stage of its making, though it may be on order" {
+  stages = each(Stages.all)
+  for (wording, event) in [
+    ("sold to John Orr, WHEN", "7/acquisition/1"),
+    ("sold at Christie's, WHEN", "7/acquisition/1"),
+    ("possibly John Orr, by WHEN", "7/ownership/1"),
+    ("John Orr, 1890-WHEN", "7/ownership/1"),
+    ("John Orr, until WHEN", "7/ownership/1"),
+    ("commissioned by John Orr, 1870-WHEN", "7/ownership/1"),
+    ("commissioned by John Orr, WHEN", ""),
+  ] {
+    for year in [1900, 1919, 1920, 1924, 1925] {
+      provenance = wording.replace("WHEN", "{year}")
+      card = Card { id: "7", maker: stages.maker, date: stages.date, provenance }
+      found = history.read_history(sample_phrases(), card)
+      began_by = if wording.contains("1890") { 1890 } else { year }
+      is_too_soon = began_by < stages.last and not event.is_empty()
+
+      expect findings_for(card, found)
+          .filter(finding => finding.kind is :impossible)
+          .map(finding => finding.events.join(" "))
+        == if is_too_soon { ["7/making {event}"] } else { [] }
+      if is_too_soon {
+        for occasion in [Occasion.making, :start(0), :end(0)] {
+          expect found.date(occasion).range == found.date(occasion).written
+        }
+      }
+    }
+  }
+}
+
+test "an event that's before several stages is reported once" {
+  date = "designed 1880, cast 1925, decorated 1930"
+  expect impossibilities("sold to John Orr, 1870", date: date)
+    == ["an acquisition (1870 at the latest) can't follow the making (1880 at the earliest)"]
+  expect impossibilities("John Orr, until 1900", date: date) == [
+    "the start of an ownership (1900 at the latest) can't follow the making (1930 at the earliest)",
+  ]
+}
