@@ -15,9 +15,6 @@
   1900; sold to Hale; sold to Vane" has no finding for the second Hale.
 - **Does a commission come from the owner before?** "Mary Hale; commissioned by John Orr" is linked,
   as any transfer after a semicolon is. It could be a gap unless that owner is the maker.
-- **Should other dates count as events?** A gap's date is only quoted, so "Hale, until 1950; stolen,
-  1940" isn't impossible. Nor is a sale in 1900 of a work "designed 1880, cast 1925", since the making
-  is one moment between those years. "Hale, 1850 and 1870" says only that she had it at some time then.
 
 ## Rules that must always hold
 1. A doubtful attribution never becomes a certain one.
@@ -106,10 +103,18 @@ Dates
   "commissioned by Hale, 1633-1650", the order is of 1633, and the ownership ends in 1650.
 - If the maker note and the date column both date the making, its range covers both. So it does with
   several dates in one, except that "after 1660, before 1670" is a single date.
+- An acquisition or the start of an ownership is impossible if it's wholly before any date that's
+  given with a role, as "cast 1925" is, unless that date is rejected. So is the start of an ownership
+  that ends before then. A commission's order may come first. Such a date narrows nothing by itself.
+- A role covers the dates after it in its clause. If the clause's last role has none, as in "1925
+  (cast)", all of the clause's dates have a role.
+- A gap's date is only quoted, so "Hale, until 1950; stolen, 1940" isn't impossible. "Hale, 1850 and
+  1870" says only that she had it at some time then.
 - The start of an ownership may narrow its own end, which then names that same ownership.
 - One ownership ends at the moment that the next begins only if they're linked, neither is in doubt,
   and the transfer isn't by descent, which may skip heirs.
-- If a card has dates that are out of order, none of its dates is narrowed.
+- If a card has dates that are out of order, or an owner before a date with a role, none of its dates
+  is narrowed.
 
 Gaps
 - Two owners are linked only by a semicolon *and* words of transfer, or where the card names the

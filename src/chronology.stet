@@ -85,6 +85,22 @@ pub spec fn is_in_order(made: Making, entries: [Entry]) -> Bool {
   }
 }
 
+// The occasion's written date is wholly before one that's given with a role, as "cast 1925" is.
+pub spec fn is_before_a_stage(made: Making, entries: [Entry], occasion: Occasion) -> Bool {
+  written_range(made, entries, occasion).latest is some(latest)
+    and any date in made.dates { making.is_stage_after(date, latest) }
+}
+
+// An ownership begins no later than it ends. Only an order may come before a stage of the making.
+pub spec fn begins_too_soon(made: Making, entries: [Entry], at: Size) -> Bool {
+  is_before_a_stage(made, entries, :start(at)) or is_before_a_stage(made, entries, :end(at))
+}
+
+pub spec fn is_possible(made: Making, entries: [Entry]) -> Bool {
+  is_in_order(made, entries)
+    and every at in 0..entries.size { not begins_too_soon(made, entries, at) }
+}
+
 // `source` isn't in doubt, and is on the right side of `occasion` to bound it.
 spec fn bounds_start(made: Making, entries: [Entry], source: Occasion, occasion: Occasion) -> Bool {
   is_occasion(entries, source)
@@ -139,7 +155,7 @@ pub spec fn is_within(
 // are out of order, there's no telling which is wrong, so it stays as written.
 pub spec fn is_the_date(made: Making, entries: [Entry], occasion: Occasion, date: Dating) -> Bool {
   is_required(made, entries, occasion, date)
-    and if is_in_order(made, entries) {
+    and if is_possible(made, entries) {
       every source: Occasion { is_within(made, entries, occasion, date.range, source) }
     } else {
       date.range == date.written

@@ -18,6 +18,7 @@ pub data Date {
   is_approximate: Bool = false,
   marks: LifeEvent? = none,    // "d. 1860" is about a person, and not about the object
   is_year_pair: Bool = false,  // a period such as "1820-21", which may be one uncertain year
+  has_role: Bool = false,      // "cast 1925" is a stage of the making
 }
 
 // When a single event, such as the making, happened.

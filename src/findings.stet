@@ -1,9 +1,10 @@
 // What a person should look at on a card: gaps, impossible sequences and unparsed wording.
 import json { Json }
 import ./catalog { Card, Field, Quote }
+import ./chronology
 import ./days { Day, Range }
 import ./fidelity
-import ./history { Conflict, History, Occasion }
+import ./history { Conflict, EarlyStart, History, Occasion }
 import ./items { Name, Party }
 import ./makers { Maker }
 import ./making { Statement }
@@ -65,18 +66,53 @@ fn impossible(take message: Text, take events: List<Text>, take quotes: List<Quo
   Finding { kind: :impossible, message, events, quotes }
 }
 
-fn conflict_finding(card: Card, found: History, conflict: Conflict) -> Finding {
+// The earlier occasion is on `first` at the earliest, and the later one on `last` at the latest.
+fn order_finding(
+  card: Card,
+  found: History,
+  conflict: Conflict,
+  first: Day?,
+  last: Day?,
+) -> Finding {
   claim result.kind == :impossible and reporting.names(result, card, found, conflict.later)
 
   Conflict { earlier, later } = conflict
-  earliest = bound_text(found.date(earlier).written.earliest, 1, 1)
-  latest = bound_text(found.date(later).written.latest, 12, 31)
+  (earliest, latest) = (bound_text(first, 1, 1), bound_text(last, 12, 31))
   impossible(
     "{describe(found, later)} ({latest} at the latest) can't follow "
       + "{describe(found, earlier)} ({earliest} at the earliest)",
     [found.event_id(card, earlier), found.event_id(card, later)],
     found.quotes_for(earlier) + found.quotes_for(later),
   )
+}
+
+fn conflict_finding(card: Card, found: History, conflict: Conflict) -> Finding {
+  claim result.kind == :impossible and reporting.names(result, card, found, conflict.later)
+
+  first = found.date(conflict.earlier).written.earliest
+  order_finding(card, found, conflict, first, found.date(conflict.later).written.latest)
+}
+
+fn early_start_finding(card: Card, found: History, start: EarlyStart) -> Finding {
+  claim result.kind == :impossible and reporting.names(result, card, found, :start(start.entry))
+
+  conflict = Conflict { earlier: :making, later: :start(start.entry) }
+  last = found.date(start.shown_by).written.latest
+  order_finding(card, found, conflict, found.making.last_stage(), last)
+}
+
+// A date that's out of order is reported once, though it may also be before a stage of the making.
+fn sequence_findings(card: Card, found: History) -> List<Finding> {
+  claim every finding in result { finding.kind == :impossible }
+  claim reporting.has_the_conflicts(result, card, found)
+  claim reporting.has_the_early_starts(result, card, found)
+  claim result.is_empty() == chronology.is_possible(found.making, found.entries)
+
+  conflicts = found.conflicts()
+  others =
+    found.early_starts.filter(start => not conflicts.any(each => each.later == start.shown_by))
+  conflicts.map(conflict => conflict_finding(card, found, conflict))
+    + others.map(start => early_start_finding(card, found, start))
 }
 
 // Nobody has a part in an event before they're born, and few have one after they die.
@@ -272,6 +308,7 @@ fn unparsed_findings(found: History) -> List<Finding> {
 pub fn findings_for(card: Card, found: History) -> List<Finding> {
   claim reporting.has_the_unparsed(result, found)
   claim reporting.has_the_conflicts(result, card, found)
+  claim reporting.has_the_early_starts(result, card, found)
   claim reporting.has_the_lifetimes(result, card, found)
   claim result.any(finding => finding.kind is :impossible) == reporting.is_impossible(found)
   claim reporting.has_the_gaps(result, card, found)
@@ -279,6 +316,6 @@ pub fn findings_for(card: Card, found: History) -> List<Finding> {
   var findings = unparsed_findings(found)
   if disagreement_finding(card, found) is some(finding) { findings.push(finding) }
   findings.append(lifetime_findings(card, found))
-  findings.append(found.conflicts().map(conflict => conflict_finding(card, found, conflict)))
+  findings.append(sequence_findings(card, found))
   findings + found.gaps.map(gap => gap_finding(card, found, gap))
 }

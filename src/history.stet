@@ -68,6 +68,7 @@ pub type History {
   pub readonly making: Making,
   pub readonly entries: List<Entry>,
   pub readonly gaps: List<Gap>,
+  pub readonly early_starts: List<EarlyStart>,
   occasions: List<Occasion>,
   points: List<Point>,    // one for each occasion
   dates: List<Narrowed>,  // the same
@@ -80,6 +81,41 @@ pub type History {
   claim are_the_occasions(@occasions, @entries) and @points.size == @occasions.size
   claim every at in 0..@points.size { stands_for(@points[at], @making, @entries, @occasions[at]) }
   claim @dates == timeline.narrow(@points)
+  claim are_the_early_starts(@early_starts, @making, @entries)
+
+// The entry's acquisition or ownership begins before a stage of the making, as the written date of
+// `shown_by` shows. That's its start, or else its end.
+pub data EarlyStart { entry: Size, shown_by: Occasion }
+
+spec fn are_the_early_starts(starts: [EarlyStart], made: Making, entries: [Entry]) -> Bool {
+  (every start in starts {
+    start.entry < entries.size
+      and start.shown_by is :start(at) | :end(at)
+      and at == start.entry
+      and chronology.is_before_a_stage(made, entries, start.shown_by)
+  })
+    and every at in 0..entries.size {
+      if chronology.begins_too_soon(made, entries, at) {
+        any start in starts { start.entry == at }
+      }
+    }
+}
+
+fn early_starts_in(made: Making, entries: [Entry]) -> List<EarlyStart> {
+  claim are_the_early_starts(result, made, entries)
+
+  stage = Range { earliest: made.last_stage() }
+  var starts = List<EarlyStart>()
+  for at in 0..entries.size {
+    if written_for(made, entries, :start(at)).range.is_before(stage) {
+      starts.push(EarlyStart { entry: at, shown_by: :start(at) })
+    } else if written_for(made, entries, :end(at)).range.is_before(stage) {
+      starts.push(EarlyStart { entry: at, shown_by: :end(at) })
+    }
+  }
+
+  starts
+}
 
 // The owner from whom an entry's transfer came, with the clause that names them.
 pub data PreviousOwner { owner: Mention, certainty: Certainty, quote: Quote }
@@ -209,7 +245,16 @@ pub fn read_history(phrases: Phrases, card: Card) -> History {
   gaps = provenance.find_gaps(entries, begins_at_making(made, entries))
   occasions = occasions_in(entries)
   points = occasions.map(occasion => point_for(made, entries, occasion))
-  History { making: made, entries, gaps, occasions, dates: timeline.narrow(points), points }
+  early_starts = early_starts_in(made, entries)
+  History {
+    making: made,
+    entries,
+    gaps,
+    early_starts,
+    occasions,
+    dates: timeline.narrow(points),
+    points,
+  }
 }
 
 // The position of an occasion on the timeline.
@@ -233,8 +278,15 @@ pub fn History.date(self, occasion: Occasion) -> Dating {
   claim chronology.is_the_date(@making, @entries, occasion, result)
 
   point = @point(occasion)
+  if not @early_starts.is_empty() {
+    prove chronology.begins_too_soon(@making, @entries, @early_starts[0].entry)
+    written = @points[point].written
+    return Dating { written, range: written, earliest_from: none, latest_from: none }
+  }
+
   narrowed = @dates[point]
   proof timeline_is_the_cards(self)
+  prove chronology.is_possible(@making, @entries) == is_in_order(@making, @entries)
   prove if not is_in_order(@making, @entries) { narrowed.range == @points[point].written }
   prove every source: Occasion {
     if is_in_order(@making, @entries) {

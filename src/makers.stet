@@ -22,6 +22,7 @@ type Reader {
   unused_relation: Item? = none,  // no name has followed it yet
   connective: Item? = none,  // an "and" or an "or" that no maker has followed yet
   has_new_role: Bool = false,
+  has_undated_role: Bool = false,  // no date has followed the latest role
   is_after_place: Bool = false,
   is_after_relation: Bool = false,
   date_before: Date? = none,  // the item just before, if that's a date
@@ -106,7 +107,11 @@ fn Reader.add_date(edit self, date: Date) {
     fail Unparsed { reason: "its dates leave no day for the event" }
   }
 
-  last = Date { form: :around(range), is_approximate: last.is_approximate or date.is_approximate }
+  last = Date {
+    form: :around(range),
+    is_approximate: last.is_approximate or date.is_approximate,
+    has_role: date.has_role,
+  }
 }
 
 fn Reader.read(edit self, item: Item) {
@@ -116,7 +121,10 @@ fn Reader.read(edit self, item: Item) {
       start = if @is_after_place { @found.places.pop() } else { none }
       @found.places.push(items.joined_place(start, place))
     }
-    :date(date) => @add_date(date)
+    :date(date) => {
+      @add_date(Date { ..date, has_role: @role is not none })
+      @has_undated_role = false
+    }
     :phrase(:unnamed) if @unused_relation is none => {
       description = items.wording(@note, item.span)
       @add(item, Maker { party: :unnamed(Unnamed { description, field: :maker, span: item.span }) })
@@ -128,6 +136,7 @@ fn Reader.read(edit self, item: Item) {
     :phrase(:role(role)) => {
       @role = role
       @has_new_role = true
+      @has_undated_role = true
     }
     :phrase(:also | :alternative) if @connective is none and @unused_relation is none => {
       if @found.makers.is_empty() { fail item.out_of_place(@note) }
@@ -248,6 +257,11 @@ fn read_makers(note: Str, field: Field, found: [Item]) -> MakerClause {
 
   if copy reader.unused_relation is some(item) and copy reader.relation is some(kind) {
     reader.add_trailing_relation(item, kind)
+  }
+
+  // In "1925 (cast)", the roles come after their dates.
+  if reader.has_undated_role {
+    for edit date in reader.found.dates { date.has_role = true }
   }
 
   if reader.connective is some(item) { fail item.out_of_place(note) }

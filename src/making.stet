@@ -314,3 +314,22 @@ pub fn Making.date_certainty(self) -> Certainty? {
 
   @dates_given().max_by(date => date.certainty.strength)?.certainty
 }
+
+// The date is that of a stage of the making, and every day of it is after `day`.
+pub spec fn is_stage_after(date: Statement<Date>, day: Day) -> Bool {
+  is_given(date)
+    and date.value.has_role
+    and date.value.moment().earliest is some(first)
+    and day < first
+}
+
+// The first day by which the making can have reached every date that's given with a role.
+pub fn Making.last_stage(self) -> Day? {
+  claim every day: Day {
+    (result is some(first) and day < first) == any date in @dates { is_stage_after(date, day) }
+  }
+
+  @dates_given()
+    .filter_map(date => if date.value.has_role { date.value.moment().earliest } else { none })
+    .max()
+}

@@ -239,6 +239,7 @@ pub fn remodel(edit links: Directory, list: phrases.Phrases, card: Card) -> Obje
   claim fidelity.are_vouched_for(result.events)
   claim reporting.has_the_unparsed(result.findings, told)
   claim reporting.has_the_conflicts(result.findings, card, told)
+  claim reporting.has_the_early_starts(result.findings, card, told)
   claim reporting.has_the_lifetimes(result.findings, card, told)
   claim result.findings.any(finding => finding.kind is :impossible) == reporting.is_impossible(told)
   claim reporting.has_the_gaps(result.findings, card, told)

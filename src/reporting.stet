@@ -62,6 +62,18 @@ pub spec fn has_the_conflicts(findings: [Finding], card: Card, found: History) -
   }
 }
 
+// Each acquisition or ownership that begins before a stage of the making is called impossible.
+pub spec fn has_the_early_starts(findings: [Finding], card: Card, found: History) -> Bool {
+  every at in 0..found.entries.size {
+    if chronology.begins_too_soon(found.making, found.entries, at) {
+      any finding in findings {
+        finding.kind == :impossible
+          and (names(finding, card, found, :start(at)) or names(finding, card, found, :end(at)))
+      }
+    }
+  }
+}
+
 // The occasion's narrowed range is wholly before the party's birth, or wholly after their death.
 pub spec fn is_outside_life(
   found: History,
@@ -173,7 +185,7 @@ pub spec fn is_outside_any_life(found: History) -> Bool {
 
 // These are the only grounds for calling anything on a card impossible.
 pub spec fn is_impossible(found: History) -> Bool {
-  not chronology.is_in_order(found.making, found.entries)
+  not chronology.is_possible(found.making, found.entries)
     or do_notes_disagree(found)
     or is_outside_any_life(found)
 }
