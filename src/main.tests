@@ -470,3 +470,28 @@ test "a bronze can be ordered before it's cast, but not sold" with scenarios {
       """,
   )
 }
+
+test "a commission doesn't come from just any owner before it" with scenarios {
+  expect_report(
+    cards: """
+      1,Jan Steen,1660,"Mary Hale; commissioned by John Orr, 1658"
+      2,Jan Steen,1660,"Jan Steen; commissioned by John Orr, 1658"
+      3,Jan Steen,1660,"Mary Hale; commissioned from Mary Hale by John Orr, 1658"
+      """,
+    exit_code: 0,
+    report: """
+      1
+        gap: nothing links the first recorded owner to the making
+          provenance: "Mary Hale"
+        gap: no transfer is recorded
+          provenance: "Mary Hale"
+          provenance: "commissioned by John Orr, 1658"
+
+      3
+        gap: nothing links the first recorded owner to the making
+          provenance: "Mary Hale"
+
+      3 cards, 12 events, 3 gaps, 0 impossible sequences, 0 unparsed phrases
+      """,
+  )
+}
