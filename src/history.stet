@@ -208,12 +208,7 @@ pub spec fn goes_back_to_making(made: Making, entries: [Entry]) -> Bool {
         and (if first.giver is some(giver) and provenance.comes_after_death(giver, first) {
           first.method is some(:descent | :inheritance | :bequest)
         })
-        and (earliest.is_maker or any maker in made.makers {
-          maker.certainty is :certain | :unconfirmed
-            and earliest.party is :named(name)
-            and maker.value.party is :named(makers_name)
-            and name.is_same_as(makers_name)
-        })))
+        and provenance.is_a_maker(earliest, made)))
 }
 
 fn begins_at_making(made: Making, entries: [Entry]) -> Bool {

@@ -194,6 +194,25 @@ fn contents_of(note: Str, written: [Clause], made: Making) -> List<Content> {
   contents
 }
 
+// The mention is "the artist", or a maker who isn't in doubt.
+pub spec fn is_a_maker(mention: Mention, made: Making) -> Bool {
+  mention.is_maker or any maker in made.makers {
+    maker.certainty is :certain | :unconfirmed
+      and mention.party is :named(name)
+      and maker.value.party is :named(makers_name)
+      and name.is_same_as(makers_name)
+  }
+}
+
+// The harm to avoid: a commission whose clause names no giver comes from someone who didn't make
+// it.
+spec fn is_ordered_from_a_stranger(entries: [Entry], at: Int, made: Making) -> Bool {
+  is_recorded_transfer(entries, at)
+    and entries[at].content is :holding(Holding { method: some(:commission), giver: none, .. })
+    and entries[at - 1].content is :holding(Holding { owner: some(owner), .. })
+    and not is_a_maker(owner, made)
+}
+
 pub fn read_entries(phrases: Phrases, card: Card, made: Making) -> List<Entry> {
   spec written = clauses.split(phrases, card.provenance, :provenance)
   claim result.size == written.size
@@ -208,6 +227,8 @@ pub fn read_entries(phrases: Phrases, card: Card, made: Making) -> List<Entry> {
   claim every entry in result {
     if entry.content is :holding(holding) { holding.is_complete() }
   }
+
+  claim every at in 0..result.size { not is_ordered_from_a_stranger(result, at, made) }
 
   spec own = contents_of(card.provenance, written, made)
   claim every at in 0..result.size {
