@@ -13,8 +13,6 @@
 - **Should a name with life dates elsewhere on the card be judged by them?** They break its links,
   but never make its events impossible, since it may be a namesake's. So "Hale (d. 1820); lost; Orr,
   1900; sold to Hale; sold to Vane" has no finding for the second Hale.
-- **Does a commission come from the owner before?** "Mary Hale; commissioned by John Orr" is linked,
-  as any transfer after a semicolon is. It could be a gap unless that owner is the maker.
 
 ## Rules that must always hold
 1. A doubtful attribution never becomes a certain one.
@@ -120,6 +118,9 @@ Gaps
 - Two owners are linked only by a semicolon *and* words of transfer, or where the card names the
   giver. So "Mary Hale; John Orr" is a gap, and so is a full stop. "Mary Hale, 1835; sold to John
   Orr, 1990" is taken at its word, unless the card says when her ownership or her life ended.
+- A commission is linked to the owner before only if that's "the artist", a maker who isn't in doubt,
+  or the giver whom its clause names. Otherwise it has no giver but one whom it names, and its gap is
+  "no transfer is recorded" unless there's another reason.
 - A comma does a semicolon's job in "Hale, by descent to her son" and "Hale, and sold to Orr".
 - There's a gap after the making, unless the first owner commissioned the object, or the maker had it
   first. So "sold to the artist" leaves one, and so does a sale from him after his death.

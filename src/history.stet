@@ -223,10 +223,7 @@ fn begins_at_making(made: Making, entries: [Entry]) -> Bool {
   }
 
   earliest = (first.giver else first.owner) else return false
-  earliest.is_maker or made.makers.any(maker => {
-    not maker.certainty.is_doubtful()
-      and provenance.is_same_party(earliest, Mention { party: maker.value.party })
-  })
+  provenance.made_it(earliest, made)
 }
 
 pub fn read_history(phrases: Phrases, card: Card) -> History {

@@ -14,7 +14,13 @@ import ./phrases { Phrases }
 pub type Content = holding(Holding) | gap | unread(Text)
 
 // One clause of the note.
-pub data Entry { content: Content, certainty: Certainty, quote: Quote, follows_semicolon: Bool }
+pub data Entry {
+  content: Content,
+  certainty: Certainty,
+  quote: Quote,
+  follows_semicolon: Bool,
+  is_ordered_from_maker: Bool,  // it's a commission, and the owner before is a maker
+}
 
 // A full stop or a line break may have cut a sentence in two. So an entry takes on the doubt of
 // unparsed wording beside it, and isn't certain after what may be an abbreviation, as in "Prob.".
@@ -204,6 +210,21 @@ pub spec fn is_a_maker(mention: Mention, made: Making) -> Bool {
   }
 }
 
+pub fn made_it(mention: Mention, made: Making) -> Bool {
+  claim result == is_a_maker(mention, made)
+
+  mention.is_maker or made.makers.any(maker => {
+    not maker.certainty.is_doubtful()
+      and is_same_party(mention, Mention { party: maker.value.party })
+  })
+}
+
+fn is_ordered_from_maker(content: Content, before: Content?, made: Making) -> Bool {
+  content is :holding(Holding { method: some(:commission), .. })
+    and before is some(:holding(Holding { owner: some(owner), .. }))
+    and made_it(owner, made)
+}
+
 // The harm to avoid: a commission whose clause names no giver comes from someone who didn't make
 // it.
 spec fn is_ordered_from_a_stranger(entries: [Entry], at: Int, made: Making) -> Bool {
@@ -228,6 +249,13 @@ pub fn read_entries(phrases: Phrases, card: Card, made: Making) -> List<Entry> {
     if entry.content is :holding(holding) { holding.is_complete() }
   }
 
+  claim every at in 1..result.size {
+    if result[at].content is :holding(Holding { method: some(:commission), .. })
+        and result[at - 1].content is :holding(Holding { owner: some(owner), .. }) {
+      result[at].is_ordered_from_maker == is_a_maker(owner, made)
+    }
+  }
+
   claim every at in 0..result.size { not is_ordered_from_a_stranger(result, at, made) }
 
   spec own = contents_of(card.provenance, written, made)
@@ -237,7 +265,16 @@ pub fn read_entries(phrases: Phrases, card: Card, made: Making) -> List<Entry> {
 
   note = clauses.split(phrases, card.provenance, :provenance)
   var contents = contents_of(card.provenance, note, made)
+  prove contents == own
+  prove every content in contents {
+    if content is :holding(holding) { holding.is_complete() }
+  }
+
   share_life_dates(edit contents, made)
+  prove every at in 0..contents.size {
+    if contents[at] is :holding(holding) { holding.is_complete() }
+  }
+
   List.filled_by(note.size, at => Entry {
     content: contents[at],
     certainty: weaker(
@@ -246,6 +283,7 @@ pub fn read_entries(phrases: Phrases, card: Card, made: Making) -> List<Entry> {
     ),
     quote: card.quote(:provenance, note[at].span),
     follows_semicolon: note[at].follows_semicolon,
+    is_ordered_from_maker: is_ordered_from_maker(contents[at], contents.get(at - 1), made),
   })
 }
 
@@ -294,19 +332,24 @@ pub fn had_died(owner: Mention, later: Holding) -> Bool {
 }
 
 // Returns none if the card records that the object passed straight from one holding to the next.
-fn gap_between(earlier: Holding, later: Holding, follows_semicolon: Bool) -> GapReason? {
+fn gap_between(earlier: Holding, later: Holding, entry: Entry) -> GapReason? {
   owner = earlier.owner else return :no_receiver
   if earlier.end.range.is_before(later.start.range) { return :dates_apart }
   if later.giver is some(giver) {
     if not is_same_party(giver, owner) { return :other_giver }
   } else {
     if not later.has_transfer { return :no_transfer }
-    if not follows_semicolon { return :sentence_break }
+    if not entry.follows_semicolon { return :sentence_break }
   }
 
   if later.method?.follows_death == true { return none }
   is_too_late = had_died(owner, later) or died_before(owner.life(), earlier.end.range)
-  if is_too_late { :owner_had_died } else { none }
+  if is_too_late { return :owner_had_died }
+
+  // A patron has it from whoever made it, and not from whoever happens to be listed before.
+  is_stray_order =
+    later.method == :commission and later.giver is none and not entry.is_ordered_from_maker
+  if is_stray_order { :no_transfer } else { none }
 }
 
 spec fn died_before_day(person: Mention?, day: Day?) -> Bool {
@@ -332,7 +375,7 @@ spec fn follows_owners_death(entries: [Entry], at: Int) -> Bool {
 
 // What SPEC.md asks of a link: the two holdings are neighbors on the card, the first has an owner,
 // no time is unaccounted for between them, and the card itself records the transfer. Only an heir
-// can have it from an owner who had died.
+// can have it from an owner who had died, and a patron has it from a maker or a named giver.
 pub spec fn is_recorded_transfer(entries: [Entry], at: Int) -> Bool {
   0 < at < entries.size
     and entries[at - 1].content is :holding(earlier)
@@ -346,7 +389,9 @@ pub spec fn is_recorded_transfer(entries: [Entry], at: Int) -> Bool {
     })
     and match later.giver {
       some(giver) => is_same_party(giver, owner)
-      none => later.has_transfer and entries[at].follows_semicolon
+      none => later.has_transfer
+        and entries[at].follows_semicolon
+        and if later.method == :commission { entries[at].is_ordered_from_maker }
     }
 }
 
@@ -390,8 +435,7 @@ pub fn break_before(entries: [Entry], at: Size) -> GapReason? {
 
   if at == 0 { return :after_making }
   match (entries[at - 1].content, entries[at].content) {
-    (:holding(earlier), :holding(later)) =>
-      gap_between(earlier, later, entries[at].follows_semicolon)
+    (:holding(earlier), :holding(later)) => gap_between(earlier, later, entries[at])
     (:gap, _) | (_, :gap) => :stated
     else => :unparsed
   }
