@@ -495,3 +495,12 @@ test "a commission doesn't come from just any owner before it" with scenarios {
       """,
   )
 }
+
+test "a blank heading doesn't take the place of a column that has its name" with scenarios {
+  with_tool(() => {
+    write_file("cards.csv", "id,maker,provenance,column 5,\n1,Jan Steen,Mary Hale,oak,framed\n")
+    expect run_command(command)
+      == refused(`cards.csv: two columns have the same name, since a blank heading is "column 5"`)
+    expect read_file("out.json") is none
+  })
+}
