@@ -31,3 +31,20 @@ test "a quote counts bytes" {
   card = Card { id: "1", maker: "Dürer (?)" }
   expect card.quote(:maker, Span { start: 0, end: 6 }).text == "Dürer"
 }
+
+test "every cell is carried along, or else the headings are refused" {
+  choices: [Str; 6] = ["", " ", "title", "column 4", " Column 5", "column 6"]
+  headings = [each(choices), each(choices), each(choices)]
+  names = Set.of(List.filled_by(3, at => {
+    if headings[at].is_blank() { "column {at + 4}" } else { headings[at].trim().lower_ascii() }
+  }))
+
+  header = "id,maker,provenance,{headings.join(",")}\n"
+  if names.size == 3 {
+    expect read_cards("{header}1,,,a,b,c\n")[0].other_columns.values() == ["a", "b", "c"]
+  } else {
+    for rows in ["", "1,,,,,\n", "1,,,a,b,c\n"] {
+      expect read_cards(header + rows) fails BadTable { .. }
+    }
+  }
+}
