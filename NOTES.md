@@ -135,5 +135,7 @@ Gaps
 
 Files
 - A blank or repeated id, or a mistake in the phrase list, stops the run before anything is written.
+- A blank heading is named by its position, as "column 5". If another column has that name, the
+  catalog is refused, even if the cells are empty.
 - The records replace the output file all at once, and never replace an input.
 - Party and place ids are numbered in order of first mention, so they may change between catalogs.

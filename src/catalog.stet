@@ -59,7 +59,12 @@ pub spec fn Quote.is_from(self, card: Card) -> Bool {
 pub data BadTable { message: Text }
 
 // Calls `handle` for each row of a CSV table that isn't blank. Headings are read in lower case.
-pub fn each_row(text: Str, required: [Str], handle: fn(csv.Reader) fails BadTable) {
+pub fn each_row(
+  text: Str,
+  required: [Str],
+  handle: fn(csv.Reader) fails BadTable,
+  names_blank_headings: Bool = false,
+) {
   {
     var rows = csv.named_reader(text, ',')
     rows.rename_columns(name => name.trim().lower_ascii())
@@ -69,11 +74,26 @@ pub fn each_row(text: Str, required: [Str], handle: fn(csv.Reader) fails BadTabl
       }
     }
 
+    if names_blank_headings { check_blank_headings(rows.names) }
     while rows.next() {
       if not rows.row.all(cell => cell.is_blank()) { handle(rows) }
     }
   } catch csv.ParseError(e) {
     fail BadTable { message: "{e}" }
+  }
+}
+
+fn name_for_blank_heading(at: Size) -> Text { "column {at + 1}" }
+
+fn check_blank_headings(headings: [Text]) {
+  written = Set.of(headings)
+  for at, heading in headings {
+    name = name_for_blank_heading(at)
+    if heading.is_empty() and written.has(name) {
+      fail BadTable {
+        message: "two columns have the same name, since a blank heading is \"{name}\"",
+      }
+    }
   }
 }
 
@@ -91,7 +111,7 @@ pub fn read_cards(text: Str) -> List<Card> {
 
     lines_by_id[card.id] = row.line
     cards.push(card)
-  })
+  }, names_blank_headings: true)
 
   cards
 }
@@ -105,7 +125,7 @@ fn card_in(row: csv.Reader) -> Card {
       "maker" => card.maker = cell
       "date" => card.date = cell
       "provenance" => card.provenance = cell
-      "" => if not cell.is_empty() { card.other_columns["column {at + 1}"] = cell }
+      "" => if not cell.is_empty() { card.other_columns[name_for_blank_heading(at)] = cell }
       else => card.other_columns[name] = cell
     }
   }
