@@ -4,15 +4,6 @@
 - **Do a father's dates fit an undated son?** Nothing rules him out, and he's the latest namesake. So
   the seller in "John Orr (1750-1820); by descent to his son John Orr; bought from John Orr
   (1750-1820) by Vane" is the son. Equal dates could be made to win instead.
-- **May an ownership outlast its owner?** "Hale (d. 1820), until 1830" and "Hale (d. 1820), 1900"
-  aren't called impossible, since her estate may be meant. A sale that follows either is a gap.
-- **Is every event outside a life impossible?** Taken literally, that would include "Bequest of Hale
-  (d. 1820), 1821", and a copy after a dead master. Those can happen, so they aren't reported.
-- **Should life dates on one card break a link on another?** Each card is judged alone. So a sale is
-  linked if only other cards show that the owner died before the receiver was born.
-- **Should a name with life dates elsewhere on the card be judged by them?** They break its links,
-  but never make its events impossible, since it may be a namesake's. So "Hale (d. 1820); lost; Orr,
-  1900; sold to Hale; sold to Vane" has no finding for the second Hale.
 
 ## Rules that must always hold
 1. A doubtful attribution never becomes a certain one.
@@ -80,6 +71,10 @@ Lives
   the dates beside the names count, and for a commission, only those in its own clause.
 - A descent, an inheritance or a bequest may follow its giver's death, and the work of a workshop, a
   follower or a copyist may follow the master's. A rejected attribution isn't judged.
+- An estate may outlast its owner, so "Hale (d. 1820), until 1830" and "Hale (d. 1820), 1900" aren't
+  impossible. A sale that follows either is a gap.
+- Life dates elsewhere on a card break a name's links, but make nothing impossible.
+- Each card is judged alone, so life dates on another card break no link.
 
 Dates
 - "Before 1820" and "after 1820" include 1820. The 19th century is 1800 to 1900, and "1800s" is 1800
