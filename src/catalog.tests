@@ -40,7 +40,9 @@ test "every cell is carried along, or else the headings are refused" {
   }))
 
   header = "id,maker,provenance,{headings.join(",")}\n"
-  if names.size == 3 {
+
+  // The same heading is never accepted twice, unless it's wholly empty.
+  if names.size == 3 and headings.count(heading => heading == " ") < 2 {
     expect read_cards("{header}1,,,a,b,c\n")[0].other_columns.values() == ["a", "b", "c"]
   } else {
     for rows in ["", "1,,,,,\n", "1,,,a,b,c\n"] {
