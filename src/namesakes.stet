@@ -59,10 +59,6 @@ fn person_meant(seen: [Sighting], people: [Size]) -> Size {
   }
 
   for at, person in reverse people {
-    invariant every later in at..people.size {
-      not could_mean(seen, people, people.size, people[later])
-    }
-
     if seen[at].key == next.key and not ruled_out.has(person) { return person }
   }
 

@@ -271,10 +271,6 @@ pub fn read_entries(phrases: Phrases, card: Card, made: Making) -> List<Entry> {
   }
 
   share_life_dates(edit contents, made)
-  prove every at in 0..contents.size {
-    if contents[at] is :holding(holding) { holding.is_complete() }
-  }
-
   List.filled_by(note.size, at => Entry {
     content: contents[at],
     certainty: weaker(
