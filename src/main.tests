@@ -134,9 +134,9 @@ const short_phrase_list = """
   Edith Vane,party,
   """
 
-fn expect_report(cards: Str, exit_code: u8, report: Str) {
+fn expect_report(cards: Str, exit_code: u8, report: Str, phrase_list: Str = short_phrase_list) {
   with_tool(() => {
-    write_file("phrases.csv", short_phrase_list)
+    write_file("phrases.csv", phrase_list)
     write_file("cards.csv", "id,maker,date,provenance\n{cards}\n")
     expect run_command(command) == CommandResult { exit_code, stdout: "{report}\n" }
   })
@@ -503,4 +503,118 @@ test "a blank heading doesn't take the place of a column that has its name" with
       == refused(`cards.csv: two columns have the same name, since a blank heading is "column 5"`)
     expect read_file("out.json") is none
   })
+}
+
+// A list from before there were the kinds `unsold` and `auctioneer`.
+const older_sales_list = """
+  phrase,kind,value
+  sold to,to,sale
+  bought by,to,sale
+  purchased by,to,sale
+  given to,to,gift
+  to,to-owner,
+  by,to,
+  by,date-before,
+  sold by,by,sale
+  given by,by,gift
+  bought from,from,sale
+  sold,through,sale
+  sold at,through,sale
+  purchased at,through,sale
+  sale,through,sale
+  her sale,through,sale
+  at,through,
+  bought,method,sale
+  by descent,method,descent
+  her son,kin,son
+  his son,kin,son
+  her heirs,kin,heirs
+  in,filler,
+  lot,reference,
+  until,date-until,
+  -,date-to,
+  May,date-month,5
+  London,place,
+  Paris,place,
+  Jan Steen,party,
+  Mary Hale,party,
+  John Orr,party,
+  Edith Vane,party,
+  Eastwick Museum,party,
+  Christie's,party,
+  """
+
+test "a seller who is named after the date or the place isn't the buyer" with scenarios {
+  expect_report(
+    cards: """
+      1,Jan Steen,1660,Mary Hale; sold in 1950 by her heirs
+      2,Jan Steen,1660,Mary Hale; sold at Christie's by Mary Hale
+      3,Jan Steen,1660,"Mary Hale; sold in 1950 at Christie's by Edith Vane; sold to John Orr, 1960"
+      """,
+    exit_code: 0,
+    report: """
+      1
+        gap: nothing links the first recorded owner to the making
+          provenance: "Mary Hale"
+        gap: it came from someone other than the last recorded owner
+          provenance: "Mary Hale"
+          provenance: "sold in 1950 by her heirs"
+        gap: the card doesn't say who received it
+          provenance: "sold in 1950 by her heirs"
+
+      2
+        gap: nothing links the first recorded owner to the making
+          provenance: "Mary Hale"
+        gap: the card doesn't say who received it
+          provenance: "sold at Christie's by Mary Hale"
+
+      3
+        gap: nothing links the first recorded owner to the making
+          provenance: "Mary Hale"
+        gap: it came from someone other than the last recorded owner
+          provenance: "Mary Hale"
+          provenance: "sold in 1950 at Christie's by Edith Vane"
+        gap: the card doesn't say who received it
+          provenance: "sold in 1950 at Christie's by Edith Vane"
+          provenance: "sold to John Orr, 1960"
+
+      3 cards, 11 events, 8 gaps, 0 impossible sequences, 0 unparsed phrases
+      """,
+    phrase_list: older_sales_list,
+  )
+}
+
+test "a separate by may name the giver, the buyer or a date" with scenarios {
+  expect_report(
+    cards: """
+      1,Jan Steen,1660,"Mary Hale; sold at Christie's by Mary Hale to John Orr, 1950"
+      2,Jan Steen,1660,"Mary Hale; given to Eastwick Museum by Edith Vane, 1950"
+      3,Jan Steen,1660,"Mary Hale; purchased at Christie's, 1950, by John Orr"
+      4,Jan Steen,1660,Mary Hale; sold to John Orr by 1950
+      """,
+    exit_code: 0,
+    report: """
+      1
+        gap: nothing links the first recorded owner to the making
+          provenance: "Mary Hale"
+
+      2
+        gap: nothing links the first recorded owner to the making
+          provenance: "Mary Hale"
+        gap: it came from someone other than the last recorded owner
+          provenance: "Mary Hale"
+          provenance: "given to Eastwick Museum by Edith Vane, 1950"
+
+      3
+        gap: nothing links the first recorded owner to the making
+          provenance: "Mary Hale"
+
+      4
+        gap: nothing links the first recorded owner to the making
+          provenance: "Mary Hale"
+
+      4 cards, 16 events, 5 gaps, 0 impossible sequences, 0 unparsed phrases
+      """,
+    phrase_list: older_sales_list,
+  )
 }
