@@ -73,6 +73,48 @@ test "nobody is their own kin or their own heir, whatever other cards say" (
   }
 }
 
+table SaleWording | pattern: Str {
+  sold_by         | "sold by SELLER to BUYER"
+  bought_from     | "bought by BUYER from SELLER"
+  dated           | "sold in 1810 by SELLER to BUYER"
+  at_auction      | "sold at Christie's, London, by SELLER, bought by BUYER"
+  buyer_first     | "sold to BUYER by SELLER"
+  no_buyer        | "sold through Agnew by SELLER"
+}
+
+test "whoever a card names as the seller isn't recorded as the buyer" (
+  earlier: List<Step>,
+  sale: SaleWording,
+  seller: Person,
+  buyer: Person,
+) {
+  clause = sale.pattern.replace("SELLER", seller.wording()).replace("BUYER", buyer.wording())
+  note = earlier.map(step => step.wording()).join(" ") + " {clause}"
+  var links = Directory()
+  found = events_in(edit links, "1", note).first_where(event => {
+    event is :acquisition(acquired) and acquired.quote.text == clause
+  })
+
+  if found is some(:acquisition(sold)) {
+    expect sold.from is not none and sold.from?.party != sold.to?.party
+    expect (sold.to is none) == (sale is :no_buyer)
+  } else {
+    expect sale is not :no_buyer and seller.who == buyer.who
+  }
+}
+
+test "a sale from someone to himself is refused, but not one between namesakes" {
+  name = each("John Orr", "Tom Lee")
+  for (note, cast) in [
+    ("N; sold by N to N", "1"),
+    ("N; sold in 1810 by N (1750-1820) to N", "1"),
+    ("N; sold by N to his son N", "1 2"),
+    ("N (1750-1820); sold by N (1750-1820) to N (1780-1850)", "1 2"),
+  ] {
+    expect cast_of([note.replace("N", name)]) == cast
+  }
+}
+
 test "a repeated name is a new person if he's called kin, or is a namesake's heir" {
   name = each("John Orr", "Tom Lee")
   for (note, cast) in [

@@ -188,3 +188,44 @@ test "any other period is still an ownership" {
 
   expect (holding_in(note).start.range, holding_in(note).end.range) == (start, end)
 }
+
+test "a by means what it would straight after its verb, whatever stands between them" {
+  (verb, rest) = each(
+    ("sold", " in 1950"),
+    ("Sold", " (1950)"),
+    ("sold", " at Christie's"),
+    ("sold", " through Agnew, London, 12 May 1950, lot 4,"),
+    ("sold", " to John Orr"),
+    ("sold", " in 1950 at Christie's to John Orr"),
+    ("sold", " to John Orr by 1950"),
+    ("given", " to Eastwick Museum"),
+    ("presented", " to Eastwick Museum, London, in 1950"),
+    ("bequeathed", " to his son"),
+    ("purchased", " at Christie's, 1950,"),
+    ("bought", " in 1950"),
+    ("bought", " from John Orr"),
+    ("inherited", " from John Orr"),
+    ("commissioned", " from Jan Steen"),
+  )
+
+  for party in ["Mary Hale", "Ann Lee (1890-1960)", "her heirs", "the artist", "a dealer"] {
+    for by in ["by", "BY"] {
+      expect shown("{verb}{rest} {by} {party}") == shown("{verb} by {party},{rest}")
+    }
+  }
+}
+
+test "only the nearest phrase with a method says what a by means" {
+  expect shown("sold at Christie's, bought in 1950 by John Orr")
+    == "sale | owner John Orr | agent Christie's"
+  expect shown("bought at Christie's, sold in 1950 by Mary Hale")
+    == "sale | giver Mary Hale | agent Christie's"
+  expect shown(each("sold at Christie's, acquired by John Orr", "sale, Christie's, by John Orr"))
+    == "sale | owner John Orr | agent Christie's"
+}
+
+test "an owner who comes before the verb isn't taken for the one who received it" {
+  list = phrases.read_phrases(samples.phrase_list.utf8_lossy() + "given,method,gift\n")
+  note = "Mary Hale, {each("given", "given in 1950", "sold", "sold in 1950")} by her heirs"
+  expect read_clause(note, clauses.split(list, note, :provenance)[0]) fails Unparsed { .. }
+}

@@ -234,6 +234,12 @@ spec fn is_ordered_from_a_stranger(entries: [Entry], at: Int, made: Making) -> B
     and not is_a_maker(owner, made)
 }
 
+// The harm to avoid: the seller whom a clause names is also its buyer.
+spec fn is_sale_to_seller(content: Content) -> Bool {
+  content is :holding(Holding { method: some(:sale), giver: some(seller), owner: some(buyer), .. })
+    and is_same_party(seller, buyer)
+}
+
 pub fn read_entries(phrases: Phrases, card: Card, made: Making) -> List<Entry> {
   spec written = clauses.split(phrases, card.provenance, :provenance)
   claim result.size == written.size
@@ -257,6 +263,7 @@ pub fn read_entries(phrases: Phrases, card: Card, made: Making) -> List<Entry> {
   }
 
   claim every at in 0..result.size { not is_ordered_from_a_stranger(result, at, made) }
+  claim every entry in result { not is_sale_to_seller(entry.content) }
 
   spec own = contents_of(card.provenance, written, made)
   claim every at in 0..result.size {
