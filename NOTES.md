@@ -19,6 +19,7 @@
    exceptions under Lives.
 9. Words of ownership never make anyone a maker.
 10. Nobody is recorded as their own kin or their own heir.
+11. Someone whom the card names as the seller is never recorded as that sale's buyer.
 
 ## Other rules
 Doubt
@@ -41,6 +42,12 @@ Doubt
 - A transfer from a doubtful owner has a giver who's as doubtful, unless its own clause names the
   giver, who is then as sure as that clause.
 - An unconfirmed event's date may narrow others. A doubtful one's may not.
+
+Sales
+- A sale whose clause names one person as both seller and buyer is unparsed. One between namesakes,
+  as in "sold by John Orr to his son John Orr", is read.
+- An owner can't come before the verb of a separate "by": "Hale, sold in 1950 by her heirs" is
+  unparsed, as "Hale, sold by her heirs" is.
 
 Names
 - Capitalized words that stand together are one name. In an ownership note, so is "John and Mary Orr".

@@ -19,7 +19,8 @@ pub type Kind =
   | full_stop
   | unknown
 
-pub data Token { span: Span, kind: Kind }
+// `first_word` is a position among the note's words.
+pub data Token { span: Span, kind: Kind, first_word: Size }
 
 // The most that a clause with this token in it can be sure of.
 pub fn Token.certainty(self) -> Certainty {
@@ -169,7 +170,8 @@ pub fn split(phrases: Phrases, text: Str, field: Field) -> List<Clause> {
   var is_open = false, follows_semicolon = false, passage: Size = 0, depth: Size = 0
   while at < note.size {
     found = find_token(phrases, note, at, field)
-    token = Token { span: note[at].span.through(note[found.end - 1].span), kind: found.meaning }
+    span = note[at].span.through(note[found.end - 1].span)
+    token = Token { span, kind: found.meaning, first_word: at }
     if is_open and clauses.last()?.tokens.last() is some(before) {
       is_open = not starts_sentence(before.kind, note[at - 1], token.kind, note[at])
     }
@@ -195,7 +197,30 @@ pub fn split(phrases: Phrases, text: Str, field: Field) -> List<Clause> {
     at = found.end
   }
 
-  if field is :provenance { clauses.flat_map(split_at_new_owners) } else { clauses }
+  if field is not :provenance { return clauses }
+  for edit clause in clauses { mark_givers(phrases, note, edit clause.tokens) }
+  clauses.flat_map(split_at_new_owners)
+}
+
+// A "by" that stands apart from its verb, as in "sold in 1950 by Hale", leads to the giver if "sold
+// by" does. In "given to Orr by Hale" it does so as "from" would, since the owner may come first.
+fn mark_givers(phrases: Phrases, note: [Word], edit tokens: [Token]) {
+  var verb: Size? = none, follows_receiver = false
+  for edit token in tokens {
+    word = note[token.first_word]
+    is_bare_by =
+      token.kind is :phrase(:transfer(:to, none)) and word.key == "by" and word.span == token.span
+    if is_bare_by and verb is some(at) and phrases.has_giver_after_by(note[at]) {
+      token.kind = :phrase(:transfer(if follows_receiver { :from } else { :by }, none))
+    }
+
+    if token.kind is :phrase(:method(_) | :transfer(_, some(_))) {
+      verb = token.first_word
+      follows_receiver = false
+    }
+
+    if token.kind is :phrase(:transfer(:to, _)) { follows_receiver = true }
+  }
 }
 
 fn names_owner(tokens: [Token]) -> Bool {

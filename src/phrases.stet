@@ -115,6 +115,11 @@ pub fn Phrases.find_in_date(self, note: [Word], start: Size) -> Found<DateMeanin
   @longest(note, start, entry => entry.date_meaning)
 }
 
+// True if the word and "by" together are a phrase that a giver follows, as "sold by" is.
+pub fn Phrases.has_giver_after_by(self, verb: Word) -> Bool {
+  @entries.get("{verb.key} by")?.meaning is some(:transfer(:by, _))
+}
+
 pub fn read_phrases(text: Str) -> Phrases {
   var phrases = Phrases { entries: Map() }
   catalog.each_row(text, ["phrase", "kind", "value"], row => {

@@ -240,6 +240,24 @@ spec fn is_sale_to_seller(content: Content) -> Bool {
     and is_same_party(seller, buyer)
 }
 
+// Only the whole card shows whether "sold by John Orr to John Orr" is between two namesakes.
+fn without_sales_to_seller(take contents: List<Content>) -> List<Content> {
+  claim result.size == (old contents).size
+  claim every at, own in old contents {
+    if is_sale_to_seller(own) { result[at] is :unread(_) } else { result[at] == own }
+  }
+
+  for edit content in contents {
+    if content
+          is :holding(Holding { method: some(:sale), giver: some(seller), owner: some(buyer), .. })
+        and is_same_party(seller, buyer) {
+      content = :unread("it names the seller as the buyer")
+    }
+  }
+
+  contents
+}
+
 pub fn read_entries(phrases: Phrases, card: Card, made: Making) -> List<Entry> {
   spec written = clauses.split(phrases, card.provenance, :provenance)
   claim result.size == written.size
@@ -265,13 +283,13 @@ pub fn read_entries(phrases: Phrases, card: Card, made: Making) -> List<Entry> {
   claim every at in 0..result.size { not is_ordered_from_a_stranger(result, at, made) }
   claim every entry in result { not is_sale_to_seller(entry.content) }
 
-  spec own = contents_of(card.provenance, written, made)
+  spec own = without_sales_to_seller(contents_of(card.provenance, written, made))
   claim every at in 0..result.size {
     has_lives_shared(result[at].content, own[at], made, dated_names(made, own))
   }
 
   note = clauses.split(phrases, card.provenance, :provenance)
-  var contents = contents_of(card.provenance, note, made)
+  var contents = without_sales_to_seller(contents_of(card.provenance, note, made))
   prove contents == own
   prove every content in contents {
     if content is :holding(holding) { holding.is_complete() }
