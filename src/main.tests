@@ -618,3 +618,117 @@ test "a separate by may name the giver, the buyer or a date" with scenarios {
     phrase_list: older_sales_list,
   )
 }
+
+const sales_list = older_sales_list + "\nbought in,unsold,\nunsold,unsold,"
+
+test "a lot that didn't sell is reported, and ends no ownership" with scenarios {
+  expect_report(
+    cards: """
+      1,Jan Steen,1660,"Mary Hale, until 1920; her sale, Christie's, 1900, bought in; sold to John Orr, 1920"
+      2,Jan Steen,1660,"Mary Hale; bought in at Christie's, 1900; by descent to her son"
+      3,Jan Steen,1660,"Mary Hale; sale, Christie's, 1900 (Unsold)"
+      """,
+    exit_code: 1,
+    report: """
+      1
+        unparsed: it says what didn't happen
+          provenance: "her sale, Christie's, 1900, bought in"
+        gap: nothing links the first recorded owner to the making
+          provenance: "Mary Hale, until 1920"
+        gap: wording that wasn't parsed may hide an owner
+          provenance: "Mary Hale, until 1920"
+          provenance: "her sale, Christie's, 1900, bought in"
+          provenance: "sold to John Orr, 1920"
+
+      2
+        unparsed: it says what didn't happen
+          provenance: "bought in at Christie's, 1900"
+        gap: nothing links the first recorded owner to the making
+          provenance: "Mary Hale"
+        gap: wording that wasn't parsed may hide an owner
+          provenance: "Mary Hale"
+          provenance: "bought in at Christie's, 1900"
+          provenance: "by descent to her son"
+
+      3
+        unparsed: it says what didn't happen
+          provenance: "sale, Christie's, 1900 (Unsold)"
+        gap: nothing links the first recorded owner to the making
+          provenance: "Mary Hale"
+        gap: wording that wasn't parsed may hide an owner
+          provenance: "Mary Hale"
+          provenance: "sale, Christie's, 1900 (Unsold)"
+
+      3 cards, 10 events, 6 gaps, 0 impossible sequences, 3 unparsed phrases
+      """,
+    phrase_list: sales_list,
+  )
+}
+
+test "bought in by itself takes back a sale just before it that has no buyer" with scenarios {
+  expect_report(
+    cards: """
+      1,Jan Steen,1660,"Mary Hale; her sale, Christie's, 1900; bought in; sold to John Orr, 1910"
+      2,Jan Steen,1660,"Mary Hale; sold to John Orr, 1900; bought in"
+      """,
+    exit_code: 1,
+    report: """
+      1
+        unparsed: it says what didn't happen
+          provenance: "her sale, Christie's, 1900"
+        unparsed: it says what didn't happen
+          provenance: "bought in"
+        gap: nothing links the first recorded owner to the making
+          provenance: "Mary Hale"
+        gap: wording that wasn't parsed may hide an owner
+          provenance: "Mary Hale"
+          provenance: "her sale, Christie's, 1900"
+          provenance: "bought in"
+          provenance: "sold to John Orr, 1910"
+
+      2
+        unparsed: it says what didn't happen
+          provenance: "bought in"
+        gap: nothing links the first recorded owner to the making
+          provenance: "Mary Hale"
+        gap: wording that wasn't parsed may hide an owner
+          provenance: "sold to John Orr, 1900"
+          provenance: "bought in"
+
+      2 cards, 8 events, 4 gaps, 0 impossible sequences, 3 unparsed phrases
+      """,
+    phrase_list: sales_list,
+  )
+}
+
+test "bought in is still a purchase straight before a date or a place" with scenarios {
+  expect_report(
+    cards: """
+      1,Jan Steen,1660,Mary Hale; bought in 1900 by John Orr
+      2,Jan Steen,1660,"Mary Hale; bought in Paris by John Orr, 1900"
+      3,Jan Steen,1660,"Mary Hale; bought in, Paris, 1900"
+      """,
+    exit_code: 1,
+    report: """
+      1
+        gap: nothing links the first recorded owner to the making
+          provenance: "Mary Hale"
+
+      2
+        gap: nothing links the first recorded owner to the making
+          provenance: "Mary Hale"
+
+      3
+        unparsed: it says what didn't happen
+          provenance: "bought in, Paris, 1900"
+        gap: nothing links the first recorded owner to the making
+          provenance: "Mary Hale"
+        gap: wording that wasn't parsed may hide an owner
+          provenance: "Mary Hale"
+          provenance: "bought in, Paris, 1900"
+
+      3 cards, 10 events, 4 gaps, 0 impossible sequences, 1 unparsed phrase
+      """,
+    phrase_list: sales_list,
+  )
+}

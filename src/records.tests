@@ -323,3 +323,9 @@ test "a son with his father's name isn't his own son" {
     acquisitions_in(events_of("John Orr; by descent to his son John Orr")) else panic("one")
   expect descent.to?.party != descent.to?.relation?.of
 }
+
+test "a lot that was bought in isn't sold" {
+  events = events_of("Mary Hale; her sale, Christie's, 1900, bought in; by descent to her son")
+  expect acquisitions_in(events).map(acquired => acquired.method) == [Method.descent]
+  expect ownerships_in(events)[0].end.range.latest is none
+}
