@@ -119,3 +119,54 @@ test "an ownership note reads words of ownership as it reads a filler and a blan
     }
   }
 }
+
+fn are_read(provenance: Str) -> List<Bool> {
+  entries_of(provenance).map(entry => entry.content is not :unread(_))
+}
+
+test "words for an unsold lot take back only a sale with no receiver, and only if they stand alone" {
+  for before in [
+    "Mary Hale",
+    "sold to John Orr",
+    "her sale, to John Orr",
+    "gift of Mary Hale",
+    "lost",
+  ] {
+    expect are_read("{before}; bought in") == [true, false]
+  }
+
+  for after in ["bought in, 1905", "unsold at Sotheby's", "not withdrawn"] {
+    expect are_read("her sale, 1900; {after}") == [true, false]
+  }
+
+  expect are_read("sale, 1890; sale, 1900; bought in; unsold") == [true, false, false, false]
+  expect are_read("bought in; sale, 1900") == [false, true]
+  expect are_read("sale, 1900\nbought in\nJohn Orr") == [false, false, true]
+}
+
+test "a lot that was bought in casts the doubt that one which was not sold does" {
+  note = each(
+    "Mary Hale; her sale, 1900, WORDS; John Orr",
+    "Mary Hale. Her sale, 1900, WORDS. John Orr",
+    "(Mary Hale; WORDS, 1900; John Orr)",
+    "Mary Hale, by descent to her son, WORDS",
+  )
+
+  [unsold, not_sold] = ["bought in", "not sold"].map(words => {
+    entries_of(note.replace("WORDS", words)).map(entry => (entry.content, entry.certainty))
+  }) else panic("two notes")
+
+  expect unsold == not_sold
+}
+
+test "straight before a date or a listed place, words for an unsold lot are as if not listed" {
+  rows = samples.phrase_list.utf8_lossy().lines().filter(row => not row.ends_with(",unsold,"))
+  older = phrases.read_phrases(rows.join("\n"))
+  words = each("bought in", "Bought-in", "withdrawn")
+  for next in ["1900", "May 1900", "about 1900", "the late 1890s", "Paris", "The Hague"] {
+    for rest in ["", " by John Orr"] {
+      provenance = "Mary Hale; her sale; {words} {next}{rest}"
+      expect entries_of(provenance) == read_entries(older, Card { id: "1", provenance }, Making {})
+    }
+  }
+}

@@ -1,5 +1,6 @@
 import ./samples { sample_phrases }
 import ./days
+import ./clauses
 
 fn events_of(provenance: Str, maker: Str = "") -> List<Event> {
   var links = Directory()
@@ -328,4 +329,45 @@ test "a lot that was bought in isn't sold" {
   events = events_of("Mary Hale; her sale, Christie's, 1900, bought in; by descent to her son")
   expect acquisitions_in(events).map(acquired => acquired.method) == [Method.descent]
   expect ownerships_in(events)[0].end.range.latest is none
+}
+
+test "an auction that failed makes no event and moves no date, however that's written" {
+  auction = each(
+    "her sale, Christie's, London, 12 May 1900, lot 4",
+    "sold at Sotheby's, 1900",
+    "sold in 1900 by Mary Hale",
+  )
+
+  words = each("bought in", "Bought-in", "unsold", "WITHDRAWN")
+  for wording in [
+    "SALE, WORDS",
+    "SALE (WORDS)",
+    "SALE, WORDS at 40 guineas",
+    "SALE, WORDS, Paris",
+    "SALE, WORDS (1900)",
+    "SALE, WORDS by Mary Hale",
+    "WORDS, SALE",
+    "SALE; WORDS",
+    "SALE. [WORDS]",
+    "SALE\nWORDS",
+    "SALE; and then WORDS?",
+    "WORDS at Christie's, 1900",
+    "WORDS on 12 May 1900",
+    "WORDS in 1900",
+    "WORDS in London",
+  ] {
+    failed = wording.replace("SALE", auction).replace("WORDS", words)
+    var links = Directory()
+    card = Card { id: "7", provenance: "Mary Hale, until 1920; {failed}; by descent to her son" }
+    object = remodel(edit links, sample_phrases(), card)
+    [:ownership(hale), :acquisition(descent), :ownership(son)] =
+      object.events else panic("only the two owners have events")
+    expect hale.certainty == :certain and hale.start.range.latest == "1920-12-31"
+    expect hale.end.range == bounds(days.years(1920, 1920))
+    expect descent.from is none and son.start.range.earliest == "1920-01-01"
+
+    faults = object.findings.filter(finding => finding.kind is not :gap)
+    expect faults.all(finding => finding.message == "it says what didn't happen")
+    expect faults.size == clauses.split(sample_phrases(), failed, :provenance).size
+  }
 }
