@@ -20,6 +20,7 @@
 9. Words of ownership never make anyone a maker.
 10. Nobody is recorded as their own kin or their own heir.
 11. Someone whom the card names as the seller is never recorded as that sale's buyer.
+12. A clause that says a lot didn't sell makes no event, and narrows no date.
 
 ## Other rules
 Doubt
@@ -48,6 +49,13 @@ Sales
   as in "sold by John Orr to his son John Orr", is read.
 - An owner can't come before the verb of a separate "by": "Hale, sold in 1950 by her heirs" is
   unparsed, as "Hale, sold by her heirs" is.
+- An `unsold` phrase casts the doubt that "not sold" does on the wording around it. Its clause is
+  reported as a denial even if it also has words that aren't listed.
+- Beside such a phrase, fillers, a lot number, "and", commas, brackets and doubt count as nothing else,
+  but "not" does count. So "her sale; possibly bought in" makes no sale, and "her sale; bought in,
+  1900" does.
+- A date or a place follows such a phrase straight on even after a line break or a "the", but not
+  after another filler. So "bought in the 1890s" is a purchase, and "bought in on 12 May 1900" isn't.
 
 Names
 - Capitalized words that stand together are one name. In an ownership note, so is "John and Mary Orr".

@@ -131,6 +131,10 @@ by descent,method,descent
 by family descent,method,descent
 by exchange,method,exchange
 by marriage,method,marriage
+bought in,unsold,
+bought-in,unsold,
+unsold,unsold,
+withdrawn,unsold,
 his son,kin,son
 her son,kin,son
 their son,kin,son

@@ -30,6 +30,7 @@ pub fn Token.certainty(self) -> Certainty {
 
   match @kind {
     :phrase(:doubt(level)) => level
+    :phrase(:unsold) => :rejected
     :question_mark => :possible
     :unlisted | :initial | :unknown => :unconfirmed
     :phrase(_) | :date(_) => :certain
@@ -58,6 +59,22 @@ pub fn Clause.opens_with_or(self) -> Bool {
 
 pub spec fn Clause.has_words_of_ownership(self) -> Bool {
   any token in @tokens { token.kind is :phrase(:owner | :to_owner) }
+}
+
+pub fn Clause.says_unsold(self) -> Bool {
+  claim result == any token in @tokens { token.kind is :phrase(:unsold) }
+
+  @tokens.any(token => token.kind is :phrase(:unsold))
+}
+
+// Nothing in the clause says which sale failed, and it has no "not" to turn its meaning around.
+pub fn Clause.says_only_unsold(self) -> Bool {
+  @says_unsold() and @tokens.all(token => match token.kind {
+    :phrase(:doubt(level)) => level is not :rejected
+    :phrase(:unsold | :also | :filler | :reference) => true
+    :question_mark | :comma | :open_bracket | :close_bracket => true
+    else => false
+  })
 }
 
 pub fn Clause.ends_with_or(self) -> Bool { @tokens.last()?.kind is some(:phrase(:alternative)) }
@@ -105,11 +122,33 @@ fn is_initial(note: [Word], at: Size) -> Bool {
     and next.key == "."
 }
 
+// A "the" may come first, as in "the 1890s", but no other filler: "bought in on 12 May 1900" is
+// about a lot that didn't sell.
+fn begins_date_or_place(phrases: Phrases, note: [Word], at: Size, field: Field) -> Bool {
+  match phrases.find(note, at) {
+    some(Found { meaning: :place(_), .. }) => true
+    some(Found { meaning: :filler, end }) => note[at].key == "the"
+      and (phrases.find(note, end)?.meaning is some(:place(_))
+        or dates.find_date(phrases, note, end, field) is not none)
+    else => dates.find_date(phrases, note, at, field) is not none
+  }
+}
+
+// "Bought in 1900" and "bought in Paris" are read as though "bought in" weren't listed.
+fn find_phrase(phrases: Phrases, note: [Word], at: Size, field: Field) -> Found<Meaning>? {
+  var found = try phrases.find(note, at)
+  while found.meaning is :unsold and begins_date_or_place(phrases, note, found.end, field) {
+    found = try phrases.find(note[..found.end - 1], at)
+  }
+
+  found
+}
+
 // Returns the longest reading of the words that begin at `at`.
 fn find_token(phrases: Phrases, note: [Word], at: Size, field: Field) -> Found<Kind> {
   var best = Found { meaning: plain_kind(note, at), end: at + 1 }
   if is_initial(note, at) { best = Found { meaning: Kind.initial, end: at + 2 } }
-  if phrases.find(note, at) is some(found) and found.end >= best.end {
+  if find_phrase(phrases, note, at, field) is some(found) and found.end >= best.end {
     best = Found { meaning: Kind.phrase(found.meaning.in_field(field)), end: found.end }
   }
 
@@ -225,7 +264,7 @@ fn mark_givers(phrases: Phrases, note: [Word], edit tokens: [Token]) {
 
 fn names_owner(tokens: [Token]) -> Bool {
   tokens.any(token => token.kind is :phrase(:transfer(:to, _)))
-    or (not tokens.any(token => token.kind is :phrase(:transfer(_, _)))
+    or (not tokens.any(token => token.kind is :phrase(:transfer(_, _) | :unsold))
       and tokens.any(
         token => token.kind is :unlisted | :phrase(:party(_) | :kin(_) | :unnamed | :the_maker)
       ))

@@ -227,11 +227,15 @@ fn Holding.add_dates(edit self, given: [Date]) {
   }
 }
 
+pub const denial = "it says what didn't happen"
+
 pub fn read_clause(note: Str, clause: Clause) -> OwnerClause {
   claim if succeeds and result is :holding(holding) { holding.is_complete() }
+  claim if clause.says_unsold() { fails }
 
+  if clause.says_unsold() { fail Unparsed { reason: denial } }
   found = items.read_items(note, clause, :provenance)
-  if clause.certainty() is :rejected { fail Unparsed { reason: "it says what didn't happen" } }
+  if clause.certainty() is :rejected { fail Unparsed { reason: denial } }
   if found.any(item => item.content is :phrase(:gap)) {
     other = found.first_where(item => item.content is not (:phrase(:gap) | :date(_) | :place(_)))
     if other is some(item) { fail item.out_of_place(note) }

@@ -36,6 +36,7 @@ pub type Meaning =
   | method(Method)
   | kin(Text)
   | gap
+  | unsold
   | party(Text)
   | place(Text)
   | unnamed
@@ -185,6 +186,7 @@ table plain_meaning(kind: Str) -> Meaning? {
   "and"       => :also
   "or"        => :alternative
   "gap"       => :gap
+  "unsold"    => :unsold
   "unnamed"   => :unnamed
   "maker"     => :the_maker
   "title"     => :title

@@ -49,8 +49,11 @@ fn doubt_from_passage(note: [Clause], at: Size) -> Certainty {
   if has_doubt { :unconfirmed } else { :certain }
 }
 
-fn content_of(note: Str, clause: Clause) -> Content {
-  match owners.read_clause(note, clause) catch e { return :unread(e.reason) } {
+// In "her sale, 1900; bought in", the second clause takes back the first.
+fn content_of(note: Str, written: [Clause], at: Size) -> Content {
+  match owners.read_clause(note, written[at]) catch e { return :unread(e.reason) } {
+    :holding(Holding { method: some(:sale), owner: none, .. })
+      if written.get(at + 1)?.says_only_unsold() == true => :unread(owners.denial)
     :holding(holding) => :holding(holding)
     :gap => :gap
   }
@@ -192,9 +195,9 @@ fn identify(edit content: Content, at: Size, known: Namesakes) {
 
 fn contents_of(note: Str, written: [Clause], made: Making) -> List<Content> {
   claim result.size == written.size
-  claim every at in 0..result.size { says_the_same(result[at], content_of(note, written[at])) }
+  claim every at in 0..result.size { says_the_same(result[at], content_of(note, written, at)) }
 
-  var contents = written.map(clause => content_of(note, clause))
+  var contents = List.filled_by(written.size, at => content_of(note, written, at))
   known = namesakes_in(contents, made)
   for at in 0..contents.size { identify(edit contents[at], at, known) }
   contents
@@ -282,6 +285,17 @@ pub fn read_entries(phrases: Phrases, card: Card, made: Making) -> List<Entry> {
 
   claim every at in 0..result.size { not is_ordered_from_a_stranger(result, at, made) }
   claim every entry in result { not is_sale_to_seller(entry.content) }
+
+  // The harm to avoid: a lot that didn't sell is recorded as sold.
+  claim every at, clause in written {
+    if clause.says_unsold() { result[at].content is :unread(_) }
+  }
+
+  claim every at in 1..written.size {
+    if written[at].says_only_unsold() {
+      result[at - 1].content is not :holding(Holding { method: some(:sale), owner: none, .. })
+    }
+  }
 
   spec own = without_sales_to_seller(contents_of(card.provenance, written, made))
   claim every at in 0..result.size {

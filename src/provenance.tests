@@ -150,6 +150,7 @@ test "a lot that was bought in casts the doubt that one which was not sold does"
     "Mary Hale. Her sale, 1900, WORDS. John Orr",
     "(Mary Hale; WORDS, 1900; John Orr)",
     "Mary Hale, by descent to her son, WORDS",
+    "Mary Hale, WORDS, by descent to her son",
   )
 
   [unsold, not_sold] = ["bought in", "not sold"].map(words => {
