@@ -732,3 +732,32 @@ test "bought in is still a purchase straight before a date or a place" with scen
     phrase_list: sales_list,
   )
 }
+
+test "an auction house sells a lot, and owns it only if the card says so" with scenarios {
+  expect_report(
+    cards: """
+      1,Jan Steen,1660,"Mary Hale; Christie's, London, 12 May 1900, lot 4"
+      2,Jan Steen,1660,"Mary Hale; Christie's, 1900, lot 4, to John Orr"
+      3,Jan Steen,1660,"Mary Hale; sold to Christie's, 1900; sold to John Orr, 1901"
+      """,
+    exit_code: 0,
+    report: """
+      1
+        gap: nothing links the first recorded owner to the making
+          provenance: "Mary Hale"
+        gap: the card doesn't say who received it
+          provenance: "Christie's, London, 12 May 1900, lot 4"
+
+      2
+        gap: nothing links the first recorded owner to the making
+          provenance: "Mary Hale"
+
+      3
+        gap: nothing links the first recorded owner to the making
+          provenance: "Mary Hale"
+
+      3 cards, 13 events, 4 gaps, 0 impossible sequences, 0 unparsed phrases
+      """,
+    phrase_list: sales_list.replace("Christie's,party", "Christie's,auctioneer"),
+  )
+}

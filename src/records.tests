@@ -371,3 +371,10 @@ test "an auction that failed makes no event and moves no date, however that's wr
     expect faults.size == clauses.split(sample_phrases(), failed, :provenance).size
   }
 }
+
+test "an auction house that opens a clause doesn't become an owner" {
+  events = events_of("Mary Hale; Christie's, London, 12 May 1900, lot 4")
+  expect ownerships_in(events).map(owned => owned.quote.text) == ["Mary Hale"]
+  expect acquisitions_in(events).map(sale => (sale.method, sale.through?.party))
+    == [(Method.sale, "party/2")]
+}
