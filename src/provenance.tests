@@ -171,3 +171,62 @@ test "straight before a date or a listed place, words for an unsold lot are as i
     }
   }
 }
+
+// What each clause says, or none if it's unparsed, since the reason may quote its words.
+fn readings_of(provenance: Str) -> List<(Content?, Certainty)> {
+  entries_of(provenance).map(entry => {
+    (if entry.content is :unread(_) { none } else { entry.content }, entry.certainty)
+  })
+}
+
+test "an auction house that comes first is read as it would be after the word sale" {
+  house = each("Christie's", "SOTHEBY\u{2019}S")
+  for lead in ["", "possibly ", "then ", "1900, ", "London, ", "lot 4, "] {
+    for rest in [
+      "",
+      " London",
+      " (New York), 12 May 1900, lot 4",
+      ", Leeds, 1900-01",
+      ", until 1900",
+      ", to John Orr",
+      ", bought by John Orr from Mary Hale",
+      ", sold by Mary Hale",
+      ", by purchase to John Orr",
+      ", by descent to John Orr",
+      ", to John Orr, by descent to Edith Vane",
+      ", John Orr",
+      "; bought in",
+    ] {
+      opening = if lead == "London, " { "sale, London, at " } else { "{lead}sale, " }
+      expect readings_of("Mary Hale; {lead}{house}{rest}")
+        == readings_of("Mary Hale; {opening}{house}{rest}")
+    }
+  }
+}
+
+test "anywhere else, an auction house is a listed party" {
+  older = phrases.read_phrases(samples.phrase_list.utf8_lossy().replace(",auctioneer,", ",party,"))
+  note = each(
+    "sold to Christie's, 1900",
+    "to Christie's",
+    "acquired by Christie's",
+    "owned by Christie's, 1900-1910",
+    "owned by 1900, Christie's",
+    "the collection of Christie's, by descent to John Orr",
+    "by exchange, Christie's",
+    "bought from Christie's by John Orr",
+    "sold at Christie's",
+    "at Christie's, 1900",
+    "Mary Hale, Christie's",
+    "her son, Christie's",
+    "private collection, Christie's",
+    "Christie's Education Trust, 1900",
+    "Friends of Christie's",
+    "Mrs. Christie's",
+    "Christie's and Sotheby's",
+  )
+
+  card = Card { id: "1", maker: note, provenance: note }
+  expect entries_of(note) == read_entries(older, card, Making {})
+  expect making.read_making(sample_phrases(), card) == making.read_making(older, card)
+}
