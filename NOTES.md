@@ -4,6 +4,9 @@
 - **Do a father's dates fit an undated son?** Nothing rules him out, and he's the latest namesake. So
   the seller in "John Orr (1750-1820); by descent to his son John Orr; bought from John Orr
   (1750-1820) by Vane" is the son. Equal dates could be made to win instead.
+- **Should "sale, London, Christie's, 1900" be a sale through Christie's?** Words of transfer come
+  first, so it's an ordinary party there, and one that follows the place or the date of a sale is the
+  buyer. "Sale, Christie's, London, 1900" and "sale, London, at Christie's" are read as they're meant.
 
 ## Rules that must always hold
 1. A doubtful attribution never becomes a certain one.
@@ -56,6 +59,8 @@ Sales
   1900" does.
 - A date or a place follows such a phrase straight on even after a line break or a "the", but not
   after another filler. So "bought in the 1890s" is a purchase, and "bought in on 12 May 1900" isn't.
+- A date or a place may come before an auctioneer who opens a clause, as in "London, Christie's, 1900".
+  A longer name, such as "Christie's Ltd.", is an auctioneer only if it's listed as one.
 
 Names
 - Capitalized words that stand together are one name. In an ownership note, so is "John and Mary Orr".

@@ -331,8 +331,8 @@ Jan Steen,party,
 Frans Hals,party,
 Rembrandt van Rijn,party,
 Rembrandt,party,Rembrandt van Rijn
-Christie's,party,
-Sotheby's,party,
+Christie's,auctioneer,
+Sotheby's,auctioneer,
 Mary Hale,party,
 Thomas Hale,party,
 John Orr,party,

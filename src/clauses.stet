@@ -2,6 +2,7 @@
 import ./catalog { Field, Quote, Span }
 import ./certainty { Certainty, weaker }
 import ./dates { Date }
+import ./items
 import ./phrases { Found, Meaning, Phrases }
 import ./words { Word }
 
@@ -46,6 +47,9 @@ pub data Clause {
   // Clauses with the same number may be one statement. Only a semicolon or a full stop that's
   // outside any brackets, and isn't an abbreviation's, ends a passage.
   passage: Size,
+
+  // It's a sale through its first party, as in "Christie's, London, 1900".
+  is_auction: Bool = false,
 }
 
 // The clause is a rival to the one before it, as in "Hale; or Orr".
@@ -200,7 +204,7 @@ fn starts_sentence(before: Kind, word_before: Word, kind: Kind, word: Word) -> B
   if word_before.key != "." or word.shape is not :capitalized { return false }
   if kind is :phrase(:suffix) { return false }
   before is not :initial
-    or kind is not (:initial | :unlisted | :phrase(:party(_) | :place(_) | :particle))
+    or kind is not (:initial | :unlisted | :phrase(:party(_, _) | :place(_) | :particle))
 }
 
 pub fn split(phrases: Phrases, text: Str, field: Field) -> List<Clause> {
@@ -237,7 +241,11 @@ pub fn split(phrases: Phrases, text: Str, field: Field) -> List<Clause> {
   }
 
   if field is not :provenance { return clauses }
-  for edit clause in clauses { mark_givers(phrases, note, edit clause.tokens) }
+  for edit clause in clauses {
+    mark_givers(phrases, note, edit clause.tokens)
+    clause.is_auction = opens_with_auctioneer(phrases, note, clause.tokens)
+  }
+
   clauses.flat_map(split_at_new_owners)
 }
 
@@ -262,12 +270,34 @@ fn mark_givers(phrases: Phrases, note: [Word], edit tokens: [Token]) {
   }
 }
 
-fn names_owner(tokens: [Token]) -> Bool {
+fn Kind.is_party(self) -> Bool {
+  self is :unlisted | :phrase(:party(_, _) | :kin(_) | :unnamed | :the_maker)
+}
+
+// The first party is an auctioneer, and not a longer name such as "Friends of Christie's". No words
+// of transfer or ownership come before it.
+fn opens_with_auctioneer(phrases: Phrases, note: [Word], tokens: [Token]) -> Bool {
+  var at: Size = 0
+  while at < tokens.size {
+    first = tokens[at]
+    taken = tokens[at..at + max(items.name_size(tokens[at..], and_joins: true), 1)]
+    if taken.size == 1 and first.kind is :phrase(:party(_, true)) { return true }
+    if taken.any(token => token.kind.is_party() or token.kind is :initial) { return false }
+    if first.kind is :phrase(:transfer(_, _) | :method(_)) { return false }
+
+    // The token for "owned by" is only a filler here, and that for "acquired by 1900" a date.
+    if phrases.find(note, first.first_word)?.meaning is some(:owner | :to_owner) { return false }
+    at += taken.size
+  }
+
+  false
+}
+
+fn names_owner(tokens: [Token], is_auction: Bool) -> Bool {
   tokens.any(token => token.kind is :phrase(:transfer(:to, _)))
-    or (not tokens.any(token => token.kind is :phrase(:transfer(_, _) | :unsold))
-      and tokens.any(
-        token => token.kind is :unlisted | :phrase(:party(_) | :kin(_) | :unnamed | :the_maker)
-      ))
+    or (not is_auction
+      and not tokens.any(token => token.kind is :phrase(:transfer(_, _) | :unsold))
+      and tokens.any(token => token.kind.is_party()))
 }
 
 // True for "by descent to" and "and sold to". Without the "and", a phrase such as "bought by" may
@@ -294,10 +324,13 @@ fn split_at_new_owners(clause: Clause) -> List<Clause> {
   var parts = List<Clause>(), start: Size = 0
   for end in 1..=clause.tokens.size {
     tokens = clause.tokens[start..end]
+    is_auction = clause.is_auction and start == 0
     is_last = end == clause.tokens.size
     if not is_last {
       if clause.tokens[end].kind is not :comma { continue }
-      if not (begins_transfer(clause.tokens[end + 1..]) and names_owner(tokens)) { continue }
+      if not (begins_transfer(clause.tokens[end + 1..]) and names_owner(tokens, is_auction)) {
+        continue
+      }
     }
 
     parts.push(Clause {
@@ -305,6 +338,7 @@ fn split_at_new_owners(clause: Clause) -> List<Clause> {
       tokens: doubts.filter(doubt => not tokens.has(doubt)) + tokens,
       follows_semicolon: start > 0 or clause.follows_semicolon,
       passage: clause.passage,
+      is_auction,
     })
 
     start = end + 1

@@ -74,7 +74,7 @@ pub fn wording(note: Str, span: Span) -> Text {
 }
 
 fn is_proper(kind: Kind) -> Bool {
-  kind is :unlisted | :initial | :phrase(:party(_) | :place(_))
+  kind is :unlisted | :initial | :phrase(:party(_, _) | :place(_))
 }
 
 fn is_listed_place_next(tokens: [Token]) -> Bool {
@@ -84,11 +84,11 @@ fn is_listed_place_next(tokens: [Token]) -> Bool {
 
 // Returns how many tokens belong to the name that begins here, or 0. Words that stand together are
 // one name, so "Pupil of Jan Steen" is never taken for Jan Steen, even if "pupil of" isn't listed.
-fn name_size(tokens: [Token], and_joins: Bool) -> Size {
+pub fn name_size(tokens: [Token], and_joins: Bool) -> Size {
   claim result <= tokens.size
   claim every at in 0..result { not is_qualifier(tokens[at]) }
 
-  if tokens[0].kind is :phrase(:party(_)) and is_listed_place_next(tokens[1..]) { return 1 }
+  if tokens[0].kind is :phrase(:party(_, _)) and is_listed_place_next(tokens[1..]) { return 1 }
   var size: Size = 0
   for at, token in tokens {
     if is_proper(token.kind) or (size > 0 and token.kind is :phrase(:suffix)) {
@@ -111,7 +111,7 @@ fn name_size(tokens: [Token], and_joins: Bool) -> Size {
 }
 
 fn name_or_place(note: Str, tokens: [Token]) -> Content {
-  if tokens is [only] and only.kind is :phrase(:party(text)) {
+  if tokens is [only] and only.kind is :phrase(:party(text, _)) {
     return :name(Name { text, is_listed: true })
   }
 

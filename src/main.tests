@@ -619,7 +619,8 @@ test "a separate by may name the giver, the buyer or a date" with scenarios {
   )
 }
 
-const sales_list = older_sales_list + "\nbought in,unsold,\nunsold,unsold,"
+const sales_list = older_sales_list.replace("Christie's,party", "Christie's,auctioneer")
+  + "\nbought in,unsold,\nunsold,unsold,"
 
 test "a lot that didn't sell is reported, and ends no ownership" with scenarios {
   expect_report(
@@ -758,6 +759,6 @@ test "an auction house sells a lot, and owns it only if the card says so" with s
 
       3 cards, 13 events, 4 gaps, 0 impossible sequences, 0 unparsed phrases
       """,
-    phrase_list: sales_list.replace("Christie's,party", "Christie's,auctioneer"),
+    phrase_list: sales_list,
   )
 }

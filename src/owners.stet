@@ -60,6 +60,7 @@ data Awaited { slot: Slot, phrase: Item, is_optional: Bool }
 type Reader {
   note: Str,
   holding: Holding = Holding {},
+  first_slot: Slot = :owner,  // for a party that no phrase of transfer leads to
   awaited: Awaited? = none,
   latest: Slot? = none,  // the last to be filled
 }
@@ -91,7 +92,7 @@ fn Reader.add_transfer(edit self, item: Item, direction: Direction, method: Meth
 fn Reader.has_room(self) -> Bool { @awaited is not none or @latest is none }
 
 fn Reader.add_mention(edit self, item: Item, take mention: Mention) {
-  slot = @awaited?.slot else :owner
+  slot = @awaited?.slot else @first_slot
   if not @has_room() or @holding.mention(slot) is not none { fail item.out_of_place(@note) }
   match slot {
     :owner => @holding.owner = mention
@@ -243,6 +244,11 @@ pub fn read_clause(note: Str, clause: Clause) -> OwnerClause {
   }
 
   var reader = Reader { note }
+  if clause.is_auction {
+    reader.holding = Holding { has_transfer: true, method: :sale }
+    reader.first_slot = :agent
+  }
+
   for at, item in found {
     if at > 0 or item.content is not :phrase(:also) { reader.read(item) }
   }

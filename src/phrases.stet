@@ -37,7 +37,7 @@ pub type Meaning =
   | kin(Text)
   | gap
   | unsold
-  | party(Text)
+  | party(Text, is_auctioneer: Bool)
   | place(Text)
   | unnamed
   | the_maker
@@ -171,7 +171,8 @@ fn read_meaning(phrase: Str, kind: Str, value: Str) -> Meaning {
     "relation" => :relation(label)
     "role" => :role(label)
     "kin" => :kin(label)
-    "party" => :party(label)
+    "party" => :party(label, is_auctioneer: false)
+    "auctioneer" => :party(label, is_auctioneer: true)
     "place" => :place(label)
     "method" => :method(read_method(value))
     "to" => read_transfer(:to, value)

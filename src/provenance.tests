@@ -212,6 +212,7 @@ test "anywhere else, an auction house is a listed party" {
     "acquired by Christie's",
     "owned by Christie's, 1900-1910",
     "owned by 1900, Christie's",
+    "acquired by 1900, Christie's",
     "the collection of Christie's, by descent to John Orr",
     "by exchange, Christie's",
     "bought from Christie's by John Orr",
