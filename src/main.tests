@@ -762,3 +762,28 @@ test "an auction house sells a lot, and owns it only if the card says so" with s
     phrase_list: sales_list,
   )
 }
+
+test "a seller with the father's exact dates is the father" with scenarios {
+  expect_report(
+    cards: """
+      1,Jan Steen,1660,John Orr (1750-1820); by descent to his son John Orr; bought from John Orr (1750-1820) by Edith Vane
+      2,Jan Steen,1660,John Orr (1750-1820); by descent to his son John Orr; bought from John Orr by Edith Vane
+      """,
+    exit_code: 0,
+    report: """
+      1
+        gap: nothing links the first recorded owner to the making
+          provenance: "John Orr (1750-1820)"
+        gap: it came from someone other than the last recorded owner
+          provenance: "by descent to his son John Orr"
+          provenance: "bought from John Orr (1750-1820) by Edith Vane"
+
+      2
+        gap: nothing links the first recorded owner to the making
+          provenance: "John Orr (1750-1820)"
+
+      2 cards, 12 events, 3 gaps, 0 impossible sequences, 0 unparsed phrases
+      """,
+    phrase_list: older_sales_list,
+  )
+}
