@@ -26,6 +26,13 @@ spec fn could_mean(seen: [Sighting], people: [Size], at: Size, person: Size) -> 
   }
 }
 
+// The sighting at `at` has exactly the life dates that an earlier one gave for the person.
+spec fn repeats_dates(seen: [Sighting], people: [Size], at: Size, person: Size) -> Bool {
+  at < seen.size and at <= people.size and seen[at].life is not none and any before in 0..at {
+    people[before] == person and seen[before].life == seen[at].life
+  }
+}
+
 // Of those whom the sighting could mean, it's the one who was mentioned last. If there's nobody,
 // it's a new person.
 spec fn means(seen: [Sighting], people: [Size], at: Size, person: Size) -> Bool {
@@ -73,6 +80,17 @@ fn people_in(seen: [Sighting]) -> List<Size> {
   claim every at in 0..seen.size {
     every before in 0..at {
       if result[before] == result[at] { not seen[at].is_new and seen[at].fits(seen[before]) }
+    }
+  }
+
+  // Nor is someone who is named again with his own dates taken for a namesake who never had them.
+  claim every at in 0..seen.size {
+    every before in 0..at {
+      if seen[at].life is not none
+          and seen[at].life == seen[before].life
+          and could_mean(seen, result[..at], at, result[before]) {
+        repeats_dates(seen, result[..at], at, result[at])
+      }
     }
   }
 

@@ -165,6 +165,24 @@ test "life dates make a new person just when they can't be the same one's" {
   }
 }
 
+test "a mention with a namesake's exact dates is the latest who has them" {
+  for (note, cast) in [
+    ("N (1750-1820); his son N; N (1750-1820); N", "1 2 1 1"),
+    ("N (1750-1820); his son N (1751-1820); N (1750-1820)", "1 2 1"),
+    ("N; N (d. 1820); his son N; his son N; N (d. 1820)", "1 1 2 3 1"),
+    ("N (1750-1820); his son N; N (1751-1820)", "1 2 2"),
+    ("N (1750-1820); his son N; N (d. 1820)", "1 2 2"),
+    ("N (1750-1820); his son N; his son N (1750-1820)", "1 2 3"),
+    ("N (d. 1820); his son N (d. 1820); his son N; N (d. 1820)", "1 2 3 2"),
+    ("N (d. 1820); N (b. 1750); his son N (d. 1820); N (b. 1750); N (d. 1820)", "1 1 2 1 1"),
+    ("N (1750-1820); his son N; sold by N to N (1750-1820)", "1 2 1"),
+  ] {
+    expect cast_of([note.replace("N", "John Orr")]) == cast
+  }
+
+  expect cast_of(["his son Jan Steen; Jan Steen (1626-1679)"], "Jan Steen (1626-1679)") == "1 2 1"
+}
+
 test "any other mention is the latest namesake whom it fits" {
   for (note, cast) in [
     ("N (1750-1820); N (1780-1850); Mary Hale; N", "1 2 3 2"),
