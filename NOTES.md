@@ -1,9 +1,6 @@
 # Notes
 
 ## Open questions
-- **Do a father's dates fit an undated son?** Nothing rules him out, and he's the latest namesake. So
-  the seller in "John Orr (1750-1820); by descent to his son John Orr; bought from John Orr
-  (1750-1820) by Vane" is the son. Equal dates could be made to win instead.
 - **Should "sale, London, Christie's, 1900" be a sale through Christie's?** Words of transfer come
   first, so it's an ordinary party there, and one that follows the place or the date of a sale is the
   buyer. "Sale, Christie's, London, 1900" and "sale, London, at Christie's" are read as they're meant.
@@ -70,6 +67,8 @@ Names
   each set of life dates that's written beside it, and another where it has none.
 - A mention fits a namesake only if it fits every date given for him so far. The latest namesake is
   the one who was mentioned last, and in one clause the order is giver, dealer, owner.
+- A namesake has a mention's exact dates only if one earlier mention of him has just those. So "(d.
+  1820)" after "John Orr (1750-1820); by descent to his son John Orr" is still the son.
 - An heir has the object from the giver whom his clause names, or else from the owner in the clause
   just before, even across a full stop. "The artist" is a namesake of a maker who isn't in doubt.
 - A new person whose life dates a namesake on the card had first isn't linked between cards.

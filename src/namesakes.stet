@@ -33,16 +33,25 @@ spec fn repeats_dates(seen: [Sighting], people: [Size], at: Size, person: Size) 
   }
 }
 
-// Of those whom the sighting could mean, it's the one who was mentioned last. If there's nobody,
-// it's a new person.
+// The sighting could mean the person, and it doesn't have another's exact dates rather than his.
+spec fn fits_best(seen: [Sighting], people: [Size], at: Size, person: Size) -> Bool {
+  could_mean(seen, people, at, person)
+    and (repeats_dates(seen, people, at, person) or every before in 0..at {
+      not (could_mean(seen, people, at, people[before])
+        and repeats_dates(seen, people, at, people[before]))
+    })
+}
+
+// Of those whom the sighting fits best, it's the one who was mentioned last. If it could mean
+// nobody, it's a new person.
 spec fn means(seen: [Sighting], people: [Size], at: Size, person: Size) -> Bool {
   at <= people.size
     and if person == at {
       every before in 0..at { not could_mean(seen, people, at, people[before]) }
     } else {
-      could_mean(seen, people, at, person) and any last in 0..at {
+      fits_best(seen, people, at, person) and any last in 0..at {
         people[last] == person
-          and every later in last + 1..at { not could_mean(seen, people, at, people[later]) }
+          and every later in last + 1..at { not fits_best(seen, people, at, people[later]) }
       }
     }
 }
@@ -54,7 +63,7 @@ fn person_meant(seen: [Sighting], people: [Size]) -> Size {
 
   next = seen[people.size]
   if next.is_new { return people.size }
-  var ruled_out = Set<Size>()
+  var ruled_out = Set<Size>(), dated_alike = Set<Size>()
   for at, person in people {
     invariant every known: Size {
       ruled_out.has(known) == any before in 0..at {
@@ -62,7 +71,22 @@ fn person_meant(seen: [Sighting], people: [Size]) -> Size {
       }
     }
 
-    if seen[at].key == next.key and not next.fits(seen[at]) { ruled_out.add(person) }
+    invariant every known: Size {
+      dated_alike.has(known) == any before in 0..at {
+        people[before] == known
+          and seen[before].key == next.key
+          and next.life is not none
+          and seen[before].life == next.life
+      }
+    }
+
+    if seen[at].key != next.key { continue }
+    if not next.fits(seen[at]) { ruled_out.add(person) }
+    if next.life is not none and seen[at].life == next.life { dated_alike.add(person) }
+  }
+
+  for person in reverse people {
+    if dated_alike.has(person) and not ruled_out.has(person) { return person }
   }
 
   for at, person in reverse people {
