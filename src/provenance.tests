@@ -172,6 +172,13 @@ test "straight before a date or a listed place, words for an unsold lot are as i
   }
 }
 
+test "a listed place may have a the before it" {
+  list = phrases.read_phrases(samples.phrase_list.utf8_lossy() + "Netherlands,place,\n")
+  card = Card { id: "1", provenance: "bought in the Netherlands by John Orr" }
+  expect read_entries(list, card, Making {})[0].content is :holding(_)
+  expect are_read("bought in the sale") == [false]
+}
+
 // What each clause says, or none if it's unparsed, since the reason may quote its words.
 fn readings_of(provenance: Str) -> List<(Content?, Certainty)> {
   entries_of(provenance).map(entry => {
