@@ -4,6 +4,11 @@
 - **Should "sale, London, Christie's, 1900" be a sale through Christie's?** Words of transfer come
   first, so it's an ordinary party there, and one that follows the place or the date of a sale is the
   buyer. "Sale, Christie's, London, 1900" and "sale, London, at Christie's" are read as they're meant.
+- **Should "bought in" with more beside it take back the sale before?** It doesn't, since it may be
+  about another auction. So "her sale, 1900; bought in at 40 guineas" still records that sale, and
+  reports the second clause.
+- **Does "her sale" name the seller?** Only a giver in the sale's own clause counts as named. So "Mary
+  Hale; her sale, 1900, to Mary Hale" is a sale from her to herself, as "Hale; sold to Hale" is.
 
 ## Rules that must always hold
 1. A doubtful attribution never becomes a certain one.
