@@ -1,14 +1,14 @@
 # Notes
 
 ## Open questions
-- **Should "sale, London, Christie's, 1900" be a sale through Christie's?** Words of transfer come
-  first, so it's an ordinary party there, and one that follows the place or the date of a sale is the
-  buyer. "Sale, Christie's, London, 1900" and "sale, London, at Christie's" are read as they're meant.
-- **Should "bought in" with more beside it take back the sale before?** It doesn't, since it may be
-  about another auction. So "her sale, 1900; bought in at 40 guineas" still records that sale, and
-  reports the second clause.
-- **Does "her sale" name the seller?** Only a giver in the sale's own clause counts as named. So "Mary
-  Hale; her sale, 1900, to Mary Hale" is a sale from her to herself, as "Hale; sold to Hale" is.
+- **Is "Christie's, 1900, from Mary Hale" a purchase?** Its first phrase of transfer is "from", so it
+  is, and at the end of a note the museum is its buyer. "Sale, Christie's, 1900, from Mary Hale" isn't.
+- **Should an estate sale bridge the time after an ownership's written end?** It doesn't, and nor does
+  a descent. So "Hale (d. 1899), until 1899; her estate sale, 1900" has a gap, as one ownership ends
+  before the next begins.
+- **Should the museum be supplied when it gets back what it sold to someone unnamed?** It isn't, since
+  it's still the last owner recorded. So "Eastwick Museum; sold, 1930; gift of John Orr, 1950" ends
+  with a gap.
 
 ## Rules that must always hold
 1. A doubtful attribution never becomes a certain one.
@@ -19,13 +19,16 @@
 5. Nothing on a card is silently dropped: wording that isn't understood is reported.
 6. An impossible sequence is reported, and never repaired by moving a date.
 7. No transfer is inferred from someone who died before its written date or the receiver's birth,
-   unless it's by descent, inheritance or bequest.
+   unless it's by descent, inheritance, bequest or an estate sale.
 8. An event that's wholly outside a life given in its clause is reported, apart from the
    exceptions under Lives.
 9. Words of ownership never make anyone a maker.
 10. Nobody is recorded as their own kin or their own heir.
 11. Someone whom the card names as the seller is never recorded as that sale's buyer.
 12. A clause that says a lot didn't sell makes no event, and narrows no date.
+13. The museum is supplied only as the receiver of a transfer that the note's last clause records,
+    and is always marked as supplied.
+14. Joining a sale to its buyer removes no gap but the one between them.
 
 ## Other rules
 Doubt
@@ -63,6 +66,29 @@ Sales
   after another filler. So "bought in the 1890s" is a purchase, and "bought in on 12 May 1900" isn't.
 - A date or a place may come before an auctioneer who opens a clause, as in "London, Christie's, 1900".
   A longer name, such as "Christie's Ltd.", is an auctioneer only if it's listed as one.
+- An auctioneer may be a sale's dealer wherever it stands, as in "sold to John Orr, Christie's". Words
+  of ownership make it the owner if no party and no phrase of transfer comes between, as in "owned by
+  Christie's, by purchase".
+- An estate sale's method is `sale`. Its buyer isn't an heir, so he isn't tied to the owner before as
+  kin, or taken for a namesake.
+
+A sale and its buyer
+- "At" and "through" are phrases of transfer, so "at Christie's, purchased 1952" isn't a purchase.
+- A buyer may be unnamed, as in "bought by a dealer", and may have a place of his own.
+- The buyer starts on the sale's own date if the two are written for the same days, however vague.
+  "Late 1900" isn't a plain year, and a dated purchase never joins an undated sale.
+- The inferred seller is the owner before, if the sale is linked to her. "The artist" counts as any
+  maker who isn't in doubt.
+- Every life date that the card gives for the buyer has to allow the sale's date.
+- The joined clause is an estate sale only if the sale is one. The buyer's birth may show a gap before
+  it that the sale alone didn't.
+- Joining changes no event's id. The acquisition has the sale's, and the purchase's isn't used.
+
+The museum
+- Any spelling that links to the museum's name is the museum, even in a clause that's in doubt. An
+  `auctioneer` can't be the museum.
+- A clause names the museum if it's the giver or the dealer. The last owner recorded before is the
+  last who has an ownership, even across a gap.
 
 Names
 - Capitalized words that stand together are one name. In an ownership note, so is "John and Mary Orr".
@@ -93,10 +119,10 @@ Lives
 - Even with no date, an acquisition or the start of an ownership is impossible if its owner, giver or
   dealer died before the birth of a maker, a master, or anyone in that clause or an earlier one. Only
   the dates beside the names count, and for a commission, only those in its own clause.
-- A descent, an inheritance or a bequest may follow its giver's death, and the work of a workshop, a
-  follower or a copyist may follow the master's. A rejected attribution isn't judged.
+- A descent, an inheritance, a bequest or an estate sale may follow its giver's death, and the work of
+  a workshop, a follower or a copyist may follow the master's. A rejected attribution isn't judged.
 - An estate may outlast its owner, so "Hale (d. 1820), until 1830" and "Hale (d. 1820), 1900" aren't
-  impossible. A sale that follows either is a gap.
+  impossible. A sale that follows either is a gap, unless it's an estate sale.
 - Life dates elsewhere on a card break a name's links, but make nothing impossible.
 - Each card is judged alone, so life dates on another card break no link.
 
@@ -129,7 +155,7 @@ Dates
   1870" says only that she had it at some time then.
 - The start of an ownership may narrow its own end, which then names that same ownership.
 - One ownership ends at the moment that the next begins only if they're linked, neither is in doubt,
-  and the transfer isn't by descent, which may skip heirs.
+  and the transfer isn't by descent or an estate sale, either of which may skip heirs.
 - If a card has dates that are out of order, or an owner before a date with a role, none of its dates
   is narrowed.
 
@@ -142,12 +168,13 @@ Gaps
   "no transfer is recorded" unless there's another reason.
 - A comma does a semicolon's job in "Hale, by descent to her son" and "Hale, and sold to Orr".
 - There's a gap after the making, unless the first owner commissioned the object, or the maker had it
-  first. So "sold to the artist" leaves one, and so does a sale from him after his death.
-- A transfer with no receiver, such as "Gift of Mary Hale", makes no ownership and leaves a gap. The
-  museum isn't assumed.
-- Unless it's by descent, inheritance or bequest, a transfer is a gap if its date, the written end of
-  the ownership or the receiver's birth is wholly after the owner's death. A giver whom the
-  transfer's own clause names is still recorded.
+  first. So "sold to the artist" leaves one, and so does a sale from him after his death, unless
+  it's an estate sale.
+- A transfer with no receiver, such as "Gift of Mary Hale", makes no ownership and leaves a gap,
+  unless it's a sale that's joined to its buyer, or `--museum` supplies the receiver.
+- Unless it's by descent, inheritance, bequest or an estate sale, a transfer is a gap if its date, the
+  written end of the ownership or the receiver's birth is wholly after the owner's death. A giver whom
+  the transfer's own clause names is still recorded.
 - That birth and death may be anywhere on the card, even in "workshop of Steen (1626-1679)". A name
   with no dates beside it has those of the same person's other mentions, and "the artist" has the
   maker's, unless the attribution is in doubt.
