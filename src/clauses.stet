@@ -243,6 +243,7 @@ pub fn split(phrases: Phrases, text: Str, field: Field) -> List<Clause> {
   if field is not :provenance { return clauses }
   for edit clause in clauses {
     mark_givers(phrases, note, edit clause.tokens)
+    mark_owning_auctioneers(phrases, note, edit clause.tokens)
     clause.is_auction = opens_with_auctioneer(phrases, note, clause.tokens)
   }
 
@@ -270,8 +271,29 @@ fn mark_givers(phrases: Phrases, note: [Word], edit tokens: [Token]) {
   }
 }
 
+fn Kind.is_transfer(self) -> Bool { self is :phrase(:transfer(_, _) | :method(_)) }
+
 fn Kind.is_party(self) -> Bool {
   self is :unlisted | :phrase(:party(_, _) | :kin(_) | :unnamed | :the_maker)
+}
+
+// The token for "owned by" is only a filler here, and that for "acquired by 1900" a date.
+fn is_about_owning(phrases: Phrases, note: [Word], token: Token) -> Bool {
+  phrases.find(note, token.first_word)?.meaning is some(:owner | :to_owner)
+}
+
+// In "owned by Christie's, by purchase", the auction house is an owner like any other party.
+fn mark_owning_auctioneers(phrases: Phrases, note: [Word], edit tokens: [Token]) {
+  for at in 0..tokens.size {
+    :phrase(:party(name, true)) = tokens[at].kind else continue
+    lead = tokens[..at].last_where(token => {
+      token.kind.is_party() or token.kind.is_transfer() or is_about_owning(phrases, note, token)
+    })
+
+    if lead is some(token) and is_about_owning(phrases, note, token) {
+      tokens[at].kind = :phrase(:party(name, is_auctioneer: false))
+    }
+  }
 }
 
 // The first party is an auctioneer, and not a longer name such as "Friends of Christie's". No words
@@ -283,10 +305,7 @@ fn opens_with_auctioneer(phrases: Phrases, note: [Word], tokens: [Token]) -> Boo
     taken = tokens[at..at + max(items.name_size(tokens[at..], and_joins: true), 1)]
     if taken.size == 1 and first.kind is :phrase(:party(_, true)) { return true }
     if taken.any(token => token.kind.is_party() or token.kind is :initial) { return false }
-    if first.kind is :phrase(:transfer(_, _) | :method(_)) { return false }
-
-    // The token for "owned by" is only a filler here, and that for "acquired by 1900" a date.
-    if phrases.find(note, first.first_word)?.meaning is some(:owner | :to_owner) { return false }
+    if first.kind.is_transfer() or is_about_owning(phrases, note, first) { return false }
     at += taken.size
   }
 

@@ -61,7 +61,7 @@ pub fn Name.is_one_unlisted_word(self) -> Bool {
 
 pub type Content = name(Name) | place(Name) | date(Date) | phrase(Meaning)
 
-pub data Item { span: Span, content: Content, follows_comma: Bool }
+pub data Item { span: Span, content: Content, follows_comma: Bool, is_auctioneer: Bool }
 
 // The reason to give for an item that a clause has no room for.
 pub fn Item.out_of_place(self, note: Str) -> Unparsed {
@@ -189,6 +189,7 @@ pub fn read_items(note: Str, clause: Clause, field: Field) -> List<Item> {
       span: token.span.through(taken[taken.size - 1].span),
       content,
       follows_comma,
+      is_auctioneer: taken.size == 1 and token.kind is :phrase(:party(_, true)),
     })
 
     follows_comma = false

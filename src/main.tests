@@ -787,3 +787,72 @@ test "a seller with the father's exact dates is the father" with scenarios {
     phrase_list: older_sales_list,
   )
 }
+
+const saleroom_list = """
+  phrase,kind,value
+  possibly,doubt,possible
+  sold to,to,sale
+  bought by,to,sale
+  purchased by,to,sale
+  given to,to,gift
+  to,to-owner,
+  by,to,
+  by,date-before,
+  from,from,
+  acquired from,from,
+  purchased from,from,sale
+  gift of,from,gift
+  bequest of,from,bequest
+  confiscated from,from,seizure
+  sold by,by,sale
+  sale,through,sale
+  her sale,through,sale
+  purchased at,through,sale
+  bought,method,sale
+  purchased,method,sale
+  by bequest,method,bequest
+  whereabouts unknown,gap,
+  the artist,maker,
+  lot,reference,
+  until,date-until,
+  -,date-to,
+  d.,date-died,
+  May,date-month,5
+  Bath,place,
+  London,place,
+  Jan Steen,party,
+  Mary Hale,party,
+  John Orr,party,
+  Eastwick Museum,party,
+  the Eastwick,party,Eastwick Museum
+  Christie's,auctioneer,
+  """
+
+test "an auction house after the place of a sale isn't its buyer" with scenarios {
+  expect_report(
+    cards: """
+      1,Jan Steen,1660,"Mary Hale; sale, London, Christie's, 1900"
+      2,Jan Steen,1660,"Mary Hale; sale, London, Christie's, 1900, to John Orr"
+      3,Jan Steen,1660,"Mary Hale; sold to Christie's, 1900"
+      """,
+    exit_code: 0,
+    report: """
+      1
+        gap: nothing links the first recorded owner to the making
+          provenance: "Mary Hale"
+        gap: the card doesn't say who received it
+          provenance: "sale, London, Christie's, 1900"
+
+      2
+        gap: nothing links the first recorded owner to the making
+          provenance: "Mary Hale"
+
+      3
+        gap: nothing links the first recorded owner to the making
+          provenance: "Mary Hale"
+
+      3 cards, 11 events, 4 gaps, 0 impossible sequences, 0 unparsed phrases
+      """,
+    phrase_list: saleroom_list,
+  )
+}

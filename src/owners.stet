@@ -60,7 +60,8 @@ data Awaited { slot: Slot, phrase: Item, is_optional: Bool }
 type Reader {
   note: Str,
   holding: Holding = Holding {},
-  first_slot: Slot = :owner,  // for a party that no phrase of transfer leads to
+  first_slot: Slot = :owner,   // for a party that no phrase of transfer leads to
+  lacks_dealer: Bool = false,  // it's a sale, and no phrase leads to its dealer
   awaited: Awaited? = none,
   latest: Slot? = none,  // the last to be filled
 }
@@ -110,6 +111,11 @@ fn Reader.unnamed(self, item: Item) -> Mention {
 }
 
 fn Reader.add_name(edit self, item: Item, name: Name) {
+  // In "sale, London, Christie's", the auction house is read as though an "at" came before it.
+  if item.is_auctioneer and @lacks_dealer and @awaited is none and @holding.agent is none {
+    @awaited = Awaited { slot: :agent, phrase: item, is_optional: false }
+  }
+
   is_one_word = name.is_one_unlisted_word()
   if @has_room() {
     // The capital of "Pawned" may only be there because it begins the clause.
@@ -228,6 +234,15 @@ fn Holding.add_dates(edit self, given: [Date]) {
   }
 }
 
+fn is_sale_without_dealer(found: [Item]) -> Bool {
+  for at in 1..found.size {
+    is_party = found[at].content is :name(_) | :phrase(:kin(_) | :unnamed | :the_maker)
+    if is_party and found[at - 1].content is :phrase(:transfer(:through, _)) { return false }
+  }
+
+  found.any(item => item.content is :phrase(:method(:sale) | :transfer(_, some(:sale))))
+}
+
 pub const denial = "it says what didn't happen"
 
 pub fn read_clause(note: Str, clause: Clause) -> OwnerClause {
@@ -243,7 +258,7 @@ pub fn read_clause(note: Str, clause: Clause) -> OwnerClause {
     return :gap
   }
 
-  var reader = Reader { note }
+  var reader = Reader { note, lacks_dealer: is_sale_without_dealer(found) }
   if clause.is_auction {
     reader.holding = Holding { has_transfer: true, method: :sale }
     reader.first_slot = :agent

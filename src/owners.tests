@@ -229,3 +229,39 @@ test "an owner who comes before the verb isn't taken for the one who received it
   note = "Mary Hale, {each("given", "given in 1950", "sold", "sold in 1950")} by her heirs"
   expect read_clause(note, clauses.split(list, note, :provenance)[0]) fails Unparsed { .. }
 }
+
+test "in a sale with no other dealer, an auction house is read as it would be after an at" {
+  note = each(
+    "sale, London, HOUSE, 1900",
+    "her sale, 12 May 1900, HOUSE, London, lot 4, to John Orr",
+    "sale, London, HOUSE, sold by Mary Hale",
+    "purchased, HOUSE, 1952",
+    "sold to John Orr, HOUSE, London, 1900",
+    "sold by Mary Hale (HOUSE) to John Orr",
+    "owned by John Orr, HOUSE, by purchase",
+    "acquired by 1900, by purchase, HOUSE",
+    "sold to Sotheby's, HOUSE",
+    "bought from Sotheby's, HOUSE",
+  )
+
+  holding = holding_in(note.replace("HOUSE", "Christie's"))
+  expect holding == holding_in(note.replace("HOUSE", "at Christie's"))
+  expect holding.agent?.party == :named(Name { text: "Christie's", is_listed: true })
+}
+
+test "a phrase may still make it the giver or the owner, and so may another dealer" {
+  expect shown("sale, London, from Christie's") == "sale | giver Christie's"
+  expect shown(
+    each(
+      "sale, London, to Christie's",
+      "owned by Christie's, by purchase",
+      "by purchase, the collection of Christie's",
+      "owned by 1900, Christie's, by purchase",
+    )
+  ) == "sale | owner Christie's"
+  expect shown("sale, London, Christie's, through Agnew") == "sale | owner Christie's | agent Agnew"
+  expect shown("sale, London, Christie's Ltd.") == "sale | owner Christie's Ltd."
+  expect parsed(
+    each("sale, London, Christie's, Sotheby's", "gift of Mary Hale, Christie's")
+  ) fails Unparsed { .. }
+}

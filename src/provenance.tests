@@ -211,7 +211,7 @@ test "an auction house that comes first is read as it would be after the word sa
   }
 }
 
-test "anywhere else, an auction house is a listed party" {
+test "unless it's a sale's dealer, an auction house is a listed party" {
   older = phrases.read_phrases(samples.phrase_list.utf8_lossy().replace(",auctioneer,", ",party,"))
   note = each(
     "sold to Christie's, 1900",
