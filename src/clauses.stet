@@ -50,6 +50,9 @@ pub data Clause {
 
   // It's a sale through its first party, as in "Christie's, London, 1900".
   is_auction: Bool = false,
+
+  // Its first phrase of transfer tells of getting the object, as "from" and "bought by" do.
+  is_from_receivers_side: Bool = false,
 }
 
 // The clause is a rival to the one before it, as in "Hale; or Orr".
@@ -247,7 +250,17 @@ pub fn split(phrases: Phrases, text: Str, field: Field) -> List<Clause> {
     clause.is_auction = opens_with_auctioneer(phrases, note, clause.tokens)
   }
 
-  clauses.flat_map(split_at_new_owners)
+  var parts = clauses.flat_map(split_at_new_owners)
+  for edit part in parts {
+    part.is_from_receivers_side = is_from_receivers_side(phrases, note, part.tokens)
+  }
+
+  parts
+}
+
+fn is_from_receivers_side(phrases: Phrases, note: [Word], tokens: [Token]) -> Bool {
+  first = tokens.first_where(token => token.kind.is_transfer()) else return false
+  first.kind is :phrase(:transfer(:from, _)) or phrases.has_method_at(note, first.first_word)
 }
 
 // A "by" that stands apart from its verb, as in "sold in 1950 by Hale", leads to the giver if "sold

@@ -16,9 +16,10 @@ pub type LifeEvent = birth | death
 pub data Date {
   form: Form,
   is_approximate: Bool = false,
-  marks: LifeEvent? = none,    // "d. 1860" is about a person, and not about the object
-  is_year_pair: Bool = false,  // a period such as "1820-21", which may be one uncertain year
-  has_role: Bool = false,      // "cast 1925" is a stage of the making
+  marks: LifeEvent? = none,          // "d. 1860" is about a person, and not about the object
+  is_year_pair: Bool = false,        // a period such as "1820-21", which may be one uncertain year
+  has_role: Bool = false,            // "cast 1925" is a stage of the making
+  part: (Percent, Percent)? = none,  // the "late" of "late 1900", whose range is the whole year
 }
 
 // When a single event, such as the making, happened.
@@ -39,7 +40,7 @@ type Era = bc | ad
 data Term {
   limit: DateMeaning? = none,
   slack: Int = 0,
-  part: (Percent, Percent) = (0, 100),
+  part: (Percent, Percent)? = none,
   unit: Unit = :year,
   number: Int = 0,
   digits: Int = 0,
@@ -179,7 +180,8 @@ fn Term.years(self, min_year_digits: Int) -> (Int, Int)? {
 
   (first, last) = if @era == :bc { (1 - high, 1 - low) } else { (low, high) }
   length = last - first
-  (first + length * @part.0 / 100, first + (length * @part.1).ceil_div(100))
+  (from, to) = @part else return (first, last)
+  (first + length * from / 100, first + (length * to).ceil_div(100))
 }
 
 fn Term.range(self, min_year_digits: Int) -> Range? {
@@ -277,7 +279,8 @@ pub fn find_date(phrases: Phrases, note: [Word], start: Size, field: Field) -> F
   var second = (if joiner is none { none } else { cursor.term() }) else {
     if lead == :between { return none }
     form = form_of(lead, try first.range(min_year_digits))
-    return Found { meaning: Date { form, is_approximate: first.slack > 0 }, end: first_end }
+    date = Date { form, is_approximate: first.slack > 0, part: first.part }
+    return Found { meaning: date, end: first_end }
   }
 
   if joiner == :up_to or lead is some(:until | :between) { second.read_as_end() }
@@ -304,5 +307,6 @@ pub fn find_date(phrases: Phrases, note: [Word], start: Size, field: Field) -> F
   // "From 1820 to 1821" says outright that it's a stretch of time.
   is_year_pair =
     form is :period(_, _) and lead is none and are_consecutive_years(first, second, min_year_digits)
-  Found { meaning: Date { form, is_approximate: second.slack > 0, is_year_pair }, end: cursor.at }
+  date = Date { form, is_approximate: second.slack > 0, is_year_pair, part: first.part }
+  Found { meaning: date, end: cursor.at }
 }

@@ -13,20 +13,28 @@ import ./provenance { is_recorded_transfer }
 import ./records { Acquisition, DateRecord, Event, MakingEvent, Ownership, Part }
 
 spec fn making_id(card: Card) -> [u8] { "{card.id}/making".bytes }
-spec fn acquisition_id(card: Card, at: Int) -> [u8] { "{card.id}/acquisition/{at + 1}".bytes }
-spec fn ownership_id(card: Card, at: Int) -> [u8] { "{card.id}/ownership/{at + 1}".bytes }
+
+spec fn acquisition_id(card: Card, found: History, at: Size) -> [u8] {
+  entry = found.entries.get(at) else return []
+  "{card.id}/acquisition/{entry.first_clause + 1}".bytes
+}
+
+spec fn ownership_id(card: Card, found: History, at: Size) -> [u8] {
+  entry = found.entries.get(at) else return []
+  "{card.id}/ownership/{entry.last_clause + 1}".bytes
+}
 
 // The id of the event that has the occasion's date. A transfer is the start of its ownership,
 // unless it's a commission.
 pub spec fn id_for(card: Card, found: History, occasion: Occasion) -> [u8] {
   match occasion {
     :making => making_id(card)
-    :order(at) => acquisition_id(card, at)
+    :order(at) => acquisition_id(card, found, at)
     :start(at)
       if found.entries.get(at)?.content is some(:holding(holding))
         and holding.has_transfer
-        and holding.method != :commission => acquisition_id(card, at)
-    :start(at) | :end(at) => ownership_id(card, at)
+        and holding.method != :commission => acquisition_id(card, found, at)
+    :start(at) | :end(at) => ownership_id(card, found, at)
   }
 }
 
@@ -64,7 +72,7 @@ pub spec fn is_acquisition(event: Acquisition, card: Card, found: History, at: S
   found.entries.get(at) is some(entry)
     and entry.content is :holding(holding)
     and holding.has_transfer
-    and event.id.bytes == acquisition_id(card, at)
+    and event.id.bytes == acquisition_id(card, found, at)
     and event.quote == entry.quote
     and event.certainty == entry.certainty
     and event.method == holding.method
@@ -75,7 +83,7 @@ pub spec fn is_ownership(event: Ownership, card: Card, found: History, at: Size)
   found.entries.get(at) is some(entry)
     and entry.content is :holding(holding)
     and holding.owner is not none
-    and event.id.bytes == ownership_id(card, at)
+    and event.id.bytes == ownership_id(card, found, at)
     and event.quote == entry.quote
     and event.certainty == entry.certainty
     and is_date_of(event.start, card, found, :start(at))

@@ -8,6 +8,7 @@ import ./making { Making }
 import ./owners { Holding, Mention, Written }
 import ./phrases { Phrases }
 import ./provenance { Entry, Gap, is_recorded_transfer }
+import ./receivers
 import ./timeline { Narrowed, Point }
 
 // A moment in the object's history. Each number is the position of an entry in the ownership note.
@@ -228,12 +229,16 @@ fn begins_at_making(made: Making, entries: [Entry]) -> Bool {
 
 pub fn read_history(phrases: Phrases, card: Card) -> History {
   claim result.making == making.read_making(phrases, card)
-  claim result.entries == provenance.read_entries(phrases, card, result.making)
+  claim result.entries == receivers.join_sales(
+    card,
+    result.making,
+    provenance.read_entries(phrases, card, result.making),
+  )
   claim result.making.is_from(card)
   claim every entry in result.entries { entry.quote.is_from(card) }
 
   made = making.read_making(phrases, card)
-  entries = provenance.read_entries(phrases, card, made)
+  entries = receivers.join_sales(card, made, provenance.read_entries(phrases, card, made))
   gaps = provenance.find_gaps(entries, begins_at_making(made, entries))
   occasions = occasions_in(entries)
   points = occasions.map(occasion => point_for(made, entries, occasion))
@@ -360,8 +365,14 @@ pub fn History.starts_with_acquisition(self, at: Size) -> Bool {
 
 // An event's id has the number of its clause, so that it stays the same if the phrase list grows.
 pub fn making_id(card: Card) -> Text { "{card.id}/making" }
-pub fn acquisition_id(card: Card, at: Size) -> Text { "{card.id}/acquisition/{at + 1}" }
-pub fn ownership_id(card: Card, at: Size) -> Text { "{card.id}/ownership/{at + 1}" }
+
+pub fn History.acquisition_id(self, card: Card, at: Size) -> Text {
+  "{card.id}/acquisition/{@entries[at].first_clause + 1}"
+}
+
+pub fn History.ownership_id(self, card: Card, at: Size) -> Text {
+  "{card.id}/ownership/{@entries[at].last_clause + 1}"
+}
 
 // The event that a point on the timeline belongs to.
 pub fn History.event_id(self, card: Card, occasion: Occasion) -> Text {
@@ -369,9 +380,9 @@ pub fn History.event_id(self, card: Card, occasion: Occasion) -> Text {
 
   match occasion {
     :making => making_id(card)
-    :order(at) => acquisition_id(card, at)
-    :start(at) if @starts_with_acquisition(at) => acquisition_id(card, at)
-    :start(at) | :end(at) => ownership_id(card, at)
+    :order(at) => @acquisition_id(card, at)
+    :start(at) if @starts_with_acquisition(at) => @acquisition_id(card, at)
+    :start(at) | :end(at) => @ownership_id(card, at)
   }
 }
 

@@ -3,7 +3,7 @@ import ./clauses { Clause, Unparsed }
 import ./dates { Date }
 import ./days { Day, Range }
 import ./items { Item, Life, Name, Party, Unnamed }
-import ./phrases { Direction, Method }
+import ./phrases { Direction, Method, Percent }
 
 pub data Mention {
   party: Party,
@@ -16,7 +16,11 @@ pub data Mention {
 // The dates beside a name come first, since the card may also have a namesake's.
 pub fn Mention.life(self) -> Life? { @party.life() else @life_on_card }
 
-pub data Written { range: Range = Range {}, is_approximate: Bool = false }
+pub data Written {
+  range: Range = Range {},
+  is_approximate: Bool = false,
+  part: (Percent, Percent)? = none,
+}
 
 // What one clause says. It has an owner, or words of transfer, or both.
 pub data Holding {
@@ -195,6 +199,7 @@ fn Written.add(edit self, range: Range, date: Date) {
   }
 
   if date.is_approximate { @is_approximate = true }
+  if date.part is not none { @part = date.part }
 }
 
 fn Holding.add_dates(edit self, given: [Date]) {

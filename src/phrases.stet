@@ -116,6 +116,15 @@ pub fn Phrases.find_in_date(self, note: [Word], start: Size) -> Found<DateMeanin
   @longest(note, start, entry => entry.date_meaning)
 }
 
+// True if a `method` phrase begins here, even as the start of a longer one, as in "bought by".
+pub fn Phrases.has_method_at(self, note: [Word], start: Size) -> Bool {
+  found = @longest(note, start, entry => {
+    if entry.meaning is some(:method(method)) { method } else { none }
+  })
+
+  found is not none
+}
+
 // True if the word and "by" together are a phrase that a giver follows, as "sold by" is.
 pub fn Phrases.has_giver_after_by(self, verb: Word) -> Bool {
   @entries.get("{verb.key} by")?.meaning is some(:transfer(:by, _))

@@ -13,13 +13,18 @@ import ./phrases { Phrases }
 
 pub type Content = holding(Holding) | gap | unread(Text)
 
-// One clause of the note.
+// One clause of the note, or a sale and its buyer that count as one.
 pub data Entry {
   content: Content,
   certainty: Certainty,
   quote: Quote,
   follows_semicolon: Bool,
   is_ordered_from_maker: Bool,  // it's a commission, and the owner before is a maker
+  is_purchase: Bool,
+
+  // Positions among the note's clauses. They differ only for a sale and its buyer.
+  first_clause: Size,
+  last_clause: Size,
 }
 
 // A full stop or a line break may have cut a sentence in two. So an entry takes on the doubt of
@@ -76,7 +81,7 @@ fn add_if_dated(edit names: List<Name>, party: Party?) {
   if party is some(:named(name)) and name.life is not none { names.push(name) }
 }
 
-fn dated_names(made: Making, contents: [Content]) -> List<Name> {
+pub fn dated_names(made: Making, contents: [Content]) -> List<Name> {
   claim every name: Name {
     result.has(name) == (name.life is not none and is_on_card(:named(name), made, contents))
   }
@@ -319,6 +324,10 @@ pub fn read_entries(phrases: Phrases, card: Card, made: Making) -> List<Entry> {
     quote: card.quote(:provenance, note[at].span),
     follows_semicolon: note[at].follows_semicolon,
     is_ordered_from_maker: is_ordered_from_maker(contents[at], contents.get(at - 1), made),
+    is_purchase: note[at].is_from_receivers_side
+      and contents[at] is :holding(Holding { method: none | some(:sale), .. }),
+    first_clause: at,
+    last_clause: at,
   })
 }
 

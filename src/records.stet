@@ -204,7 +204,7 @@ fn holding_events(edit links: Directory, card: Card, found: History, at: Size) -
   var events = List<Event>()
   if holding.has_transfer {
     events.push(:acquisition(Acquisition {
-      id: history.acquisition_id(card, at),
+      id: found.acquisition_id(card, at),
       certainty,
       method: holding.method,
       from,
@@ -218,7 +218,7 @@ fn holding_events(edit links: Directory, card: Card, found: History, at: Size) -
 
   if to is some(owner) {
     events.push(:ownership(Ownership {
-      id: history.ownership_id(card, at),
+      id: found.ownership_id(card, at),
       certainty,
       owner,
       start: date_record(card, found, :start(at)),

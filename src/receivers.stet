@@ -1,0 +1,104 @@
+// Finds the receiver whom a clause leaves out: the buyer in the clause after a sale.
+import ./catalog { Card, Span }
+import ./certainty { weaker }
+import ./days { Range }
+import ./items { Name }
+import ./making { Making }
+import ./owners { Holding, Mention, Written }
+import ./provenance { Entry, is_recorded_transfer, is_same_party, made_it }
+
+// True if `start` is 1900, say, and not "late 1900", and every day of `date` is in that year.
+fn is_year_of(start: Written, date: Range) -> Bool {
+  (some(first), some(last)) = (date.earliest, date.latest) else return false
+  year = days.year_of(first)
+  start.part is none and start.range == days.years(year, year) and days.year_of(last) == year
+}
+
+fn starts_at_sale(start: Written, sale: Written) -> Bool {
+  start.range == Range {}
+    or (start.range == sale.range and start.part == sale.part)
+    or is_year_of(start, sale.range)
+}
+
+// "The artist; his sale; bought by Jan Steen" has one person on both sides too.
+fn is_seller(buyer: Mention, seller: Mention?, made: Making) -> Bool {
+  known = seller else return false
+  is_same_party(known, buyer)
+    or (known.is_maker and made_it(buyer, made))
+    or (buyer.is_maker and made_it(known, made))
+}
+
+// A card may give someone's birth in one place and his death in another, so each mention counts.
+fn may_be_alive(buyer: Mention, date: Range, dated: [Name]) -> Bool {
+  if buyer.life()?.range().is_apart_from(date) == true { return false }
+  :named(name) = buyer.party else return true
+  not dated.any(other => {
+    other.life?.range().is_apart_from(date) == true and other.person() == name.person()
+  })
+}
+
+fn awaits_buyer(entry: Entry) -> Bool {
+  entry.content is :holding(Holding { method: some(:sale), owner: none, .. })
+    and not entry.is_purchase
+}
+
+fn gives_only_buyer(entry: Entry) -> Bool {
+  entry.follows_semicolon
+    and entry.is_purchase
+    and entry.content
+      is :holding(Holding { owner: some(_), giver: none, agent: none, place: none, .. })
+}
+
+// True if the entry at `at` and the next are about one sale.
+fn is_one_sale(entries: [Entry], at: Size, made: Making, dated: [Name]) -> Bool {
+  if not (at + 1 < entries.size
+      and awaits_buyer(entries[at])
+      and gives_only_buyer(entries[at + 1])) {
+    return false
+  }
+
+  :holding(sale) = entries[at].content else panic("it's a sale")
+  :holding(purchase) = entries[at + 1].content else panic("it's a purchase")
+  buyer = purchase.owner else panic("it has a buyer")
+  is_linked = provenance.break_before(entries, at) is none
+  starts_at_sale(purchase.start, sale.start)
+    and not entries[at].certainty.is_doubtful()
+    and not entries[at + 1].certainty.is_doubtful()
+    and not is_seller(buyer, sale.giver, made)
+    and not (is_linked
+      and entries[at - 1].content is :holding(earlier)
+      and is_seller(buyer, earlier.owner, made))
+    and may_be_alive(buyer, sale.start.range, dated)
+}
+
+fn joined(card: Card, first: Entry, second: Entry) -> Entry {
+  :holding(sale) = first.content else panic("it's a sale")
+  :holding(purchase) = second.content else panic("it's a purchase")
+  Entry {
+    ..first,
+    content: :holding(Holding { ..sale, owner: purchase.owner, end: purchase.end }),
+    certainty: weaker(first.certainty, second.certainty),
+    quote: card.quote(:provenance, Span { start: first.quote.start, end: second.quote.end }),
+    last_clause: second.last_clause,
+  }
+}
+
+// Makes one entry of "her sale, 1900; bought by John Orr".
+pub fn join_sales(card: Card, made: Making, take apart: List<Entry>) -> List<Entry> {
+  // Most cards have no such pair, and then nothing has to be copied.
+  if not (apart.any(awaits_buyer) and apart.any(gives_only_buyer)) { return apart }
+
+  dated = provenance.dated_names(made, apart.map(entry => entry.content))
+  var entries = List<Entry>(), at: Size = 0
+  while at < apart.size {
+    if is_one_sale(apart, at, made, dated) {
+      entries.push(joined(card, apart[at], apart[at + 1]))
+      at += 2
+    } else {
+      entries.push(apart[at])
+      at += 1
+    }
+  }
+
+  entries
+}

@@ -1,0 +1,170 @@
+// Receivers whom a clause leaves out, as a reader of the records sees them.
+import ./certainty { Certainty }
+import ./directory { Directory, bounds }
+import ./history
+import ./provenance { read_entries }
+import ./records { ObjectRecord }
+import ./samples { sample_phrases }
+
+fn record_of(provenance: Str, maker: Str = "Jan Steen") -> ObjectRecord {
+  var links = Directory()
+  records.remodel(edit links, sample_phrases(), Card { id: "7", maker, provenance })
+}
+
+fn entries_of(provenance: Str) -> List<Entry> {
+  read_entries(sample_phrases(), Card { id: "7", provenance }, Making {})
+}
+
+fn is_joined(provenance: Str, maker: Str = "Jan Steen") -> Bool {
+  found = history.read_history(sample_phrases(), Card { id: "7", maker, provenance })
+  found.entries.size < entries_of(provenance).size
+}
+
+test "a purchase is told by its method and its first phrase of transfer" {
+  for note in [
+    "acquired from Mary Hale",
+    "John Orr, from Mary Hale",
+    "possibly BOUGHT BY John Orr",
+    "purchased at Christie's",
+    "bought in 1900",
+    "by purchase to John Orr",
+    "bought, sold in 1900 at Christie's",
+    "Christie's, 1900, from Mary Hale",
+  ] {
+    expect entries_of(note)[0].is_purchase
+  }
+
+  for note in [
+    "John Orr, from 1900",
+    "her sale, bought by John Orr",
+    "sold by Mary Hale",
+    "sold to John Orr from Mary Hale",
+    "acquired by John Orr",
+    "at Christie's, purchased 1952",
+    "Christie's, 1900",
+    "gift of Mary Hale",
+    "from Mary Hale, by exchange",
+    "not bought by John Orr",
+  ] {
+    expect not entries_of(note)[0].is_purchase
+  }
+}
+
+test "a sale and its buyer make one acquisition, and every event keeps its id" {
+  both = "her sale, Christie's, 12 May 1900; bought by Ann Lee, Bath, 1900-1920"
+  [_, :ownership(hale), :acquisition(sale), :ownership(lee), :acquisition(gift), _] =
+    record_of("Mary Hale; {both}; given to John Orr").events else panic("six events")
+  expect (sale.from?.party, sale.to, gift.from?.party)
+    == (hale.owner.party, lee.owner, lee.owner.party)
+  expect sale.method == :sale and sale.through is not none and lee.owner.place is not none
+  expect sale.date.as_written == bounds(Range { earliest: 1900_05_12, latest: 1900_05_12 })
+  expect lee.start == sale.date and lee.end.as_written == bounds(days.years(1920, 1920))
+  expect sale.quote.text == both and lee.quote == sale.quote
+  expect [sale.id, lee.id, gift.id] == ["7/acquisition/2", "7/ownership/3", "7/acquisition/4"]
+}
+
+test "it's as sure as the less sure of the two, and neither may be in doubt" {
+  for (note, level) in [
+    ("sale, Christie's; bought by John Orr", Certainty.certain),
+    ("sale, Hotel Drouot; bought by John Orr", :unconfirmed),
+    ("sale, Christie's; bought by Ann Lee", :unconfirmed),
+  ] {
+    [_, :acquisition(sale), :ownership(owned)] = record_of(note).events else panic("three events")
+    expect sale.certainty == level and owned.certainty == level
+  }
+
+  expect not is_joined(
+    each(
+      "probably her sale; bought by John Orr",
+      "her sale; bought by John Orr?",
+      "her sale; bought by John Orr; or Edith Vane",
+    )
+  )
+}
+
+test "the buyer starts with no date, on the sale's own, or in a plain year that contains it" {
+  for (sale, start, joins) in [
+    ("", "", true),
+    ("", "1900", false),
+    ("1900", "n.d.", true),
+    ("1900", "until 1920", true),
+    ("1900", "from 1900", true),
+    ("1900", "1900-about 1920", true),
+    ("1900", "1899", false),
+    ("1900", "May 1900", false),
+    ("1900", "about 1900", false),
+    ("1900", "after 1900", false),
+    ("1900", "1900-01", false),
+    ("1900-01", "1900/01", true),
+    ("1900-01", "1900", false),
+    ("about 1900", "c. 1900", true),
+    ("about 1900", "1900", false),
+    ("by 1900", "1900", false),
+    ("12 May 1900", "1900-05-12", true),
+    ("12 May 1900", "1900", true),
+    ("12 May 1900", "May 1900", false),
+    ("12 May 1900", "the 1900s", false),
+    ("12 May 1900", "late 1900", false),
+    ("early 1900", "late 1900", false),
+    ("late 1900", "late 1900", true),
+    ("late 1900", "1900", true),
+    ("May 44 BC", "44 BC", true),
+  ] {
+    expect is_joined("her sale, {sale}; bought by John Orr, {start}") == joins
+  }
+}
+
+test "the purchase gives its buyer, and no giver, dealer or place of sale" {
+  sale = each("her sale", "sold by Mary Hale", "Christie's, London")
+  for purchase in ["bought by a dealer", "John Orr, by purchase", "purchased by John Orr, Bath"] {
+    expect is_joined("{sale}; {purchase}")
+    expect not is_joined("{sale}{each(". ", "\n", "; lost; ")}{purchase}")
+  }
+
+  for purchase in [
+    "purchased",
+    "bought from Mary Hale by John Orr",
+    "bought at Christie's by John Orr",
+    "bought by John Orr, Christie's",
+    "bought in Paris by John Orr",
+  ] {
+    expect not is_joined("{sale}; {purchase}")
+  }
+}
+
+test "the buyer isn't the seller, though he may be a namesake or an owner from long before" {
+  expect not is_joined(
+    each(
+      "sold by John Orr; bought by John Orr",
+      "Mary Hale; her sale; bought by Mary Hale",
+      "the artist; his sale; bought by Jan Steen",
+      "sold by Jan Steen; bought by the artist",
+    )
+  )
+
+  expect is_joined(
+    each(
+      "John Orr; his sale; bought by his son John Orr",
+      "John Orr; sold to Mary Hale; her sale; bought by John Orr",
+      "John Orr; lost; sale; bought by John Orr",
+    )
+  )
+
+  // The seller may himself have been joined to a sale.
+  twice = record_of("the artist; his sale; bought by John Orr; his sale; bought by John Orr")
+  expect twice.findings.map(gap => gap.events) == [["7/acquisition/4", "7/acquisition/5"]]
+}
+
+test "every life date that the card gives for the buyer allows the sale's date" {
+  (life, allows) =
+    each(("b. 1900", true), ("b. 1901", false), ("d. 1900", true), ("d. 1899", false))
+  sale = "sale, 1900; bought by"
+  expect is_joined("{sale} John Orr ({life})") == allows
+  expect is_joined("{sale} John Orr; bequest of John Orr ({life})") == allows
+  expect is_joined("{sale} the artist", "Jan Steen ({life})") == allows
+  expect is_joined("{sale} Jan Steen", "workshop of Jan Steen ({life})") == allows
+  expect is_joined("{sale} John Orr; given to his son John Orr ({life})")
+
+  other = if life.starts_with("b.") { "d. 1980" } else { "b. 1820" }
+  expect is_joined("{sale} John Orr ({other}); bequest of John Orr ({life})") == allows
+}
