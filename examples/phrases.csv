@@ -121,6 +121,10 @@ sold at,through,sale
 sold through,through,sale
 bought at,through,sale
 purchased at,through,sale
+estate sale,estate-sale,
+his estate sale,estate-sale,
+her estate sale,estate-sale,
+posthumous sale,estate-sale,
 purchased,method,sale
 bought,method,sale
 by purchase,method,sale

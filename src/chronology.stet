@@ -43,13 +43,15 @@ pub spec fn is_firm(made: Making, entries: [Entry], occasion: Occasion) -> Bool 
   }
 }
 
-// One ownership ended at the moment that this one began. Descent may skip heirs.
+// One ownership ended at the moment that this one began. Descent may skip heirs, and so may an
+// estate sale.
 pub spec fn passes_at_once(entries: [Entry], at: Int) -> Bool {
   is_recorded_transfer(entries, at)
     and entries[at - 1].certainty is :certain | :unconfirmed
     and entries[at].certainty is :certain | :unconfirmed
     and entries[at].content is :holding(holding)
     and holding.method != :descent
+    and not holding.is_estate_sale
 }
 
 // The card requires `first` to come no later than `second`. Orders come before the making, but say

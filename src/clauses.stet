@@ -53,6 +53,7 @@ pub data Clause {
 
   // Its first phrase of transfer tells of getting the object, as "from" and "bought by" do.
   is_from_receivers_side: Bool = false,
+  is_estate_sale: Bool = false,
 }
 
 // The clause is a rival to the one before it, as in "Hale; or Orr".
@@ -253,9 +254,15 @@ pub fn split(phrases: Phrases, text: Str, field: Field) -> List<Clause> {
   var parts = clauses.flat_map(split_at_new_owners)
   for edit part in parts {
     part.is_from_receivers_side = is_from_receivers_side(phrases, note, part.tokens)
+    part.is_estate_sale = part.tokens.any(token => is_estate_sale(phrases, note, token))
   }
 
   parts
+}
+
+fn is_estate_sale(phrases: Phrases, note: [Word], token: Token) -> Bool {
+  token.kind is :phrase(:transfer(:through, _))
+    and phrases.find(note, token.first_word)?.meaning is some(:estate_sale)
 }
 
 fn is_from_receivers_side(phrases: Phrases, note: [Word], tokens: [Token]) -> Bool {

@@ -224,10 +224,9 @@ fn clause_findings(card: Card, found: History, at: Size) -> List<Finding> {
   }
 
   holding = found.holding(at) else return []
-  is_inherited = holding.method?.follows_death == true
   parts = [
     (holding.owner?.party, false),
-    (holding.giver?.party, is_inherited),
+    (holding.giver?.party, holding.may_follow_death()),
     (holding.agent?.party, false),
   ]
 

@@ -60,6 +60,9 @@ table Scene       | maker: Str             | date: Str | provenance: Str        
   seller          | ""                     | ""        | "bought from WHO by John Orr, WHEN"  | false
   dealer          | ""                     | ""        | "sold through WHO to John Orr, WHEN" | false
   testator        | ""                     | ""        | "bequest of WHO, WHEN"               | true
+  estate          | ""                     | ""        | "estate sale from WHO, WHEN"         | true
+  estates_buyer   | ""                     | ""        | "estate sale to WHO, WHEN"           | false
+  estates_dealer  | ""                     | ""        | "estate sale, WHO, WHEN"             | false
 }
 
 // The first and last years in which the person may have been alive.
@@ -108,6 +111,7 @@ table Meeting  | maker: Str                     | provenance: Str               
   patron       | ""                             | "commissioned from YOUNG by OLD"     | true
   earlier      | ""                             | "OLD; YOUNG"                         | false
   testator     | ""                             | "inherited from OLD by YOUNG"        | false
+  estate       | ""                             | "estate sale from OLD to YOUNG"      | false
   rejected     | "formerly attributed to YOUNG" | "OLD"                                | false
   early_order  | "YOUNG"                        | "commissioned by OLD"                | false
 }

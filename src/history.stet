@@ -148,7 +148,9 @@ fn is_handover(entries: [Entry], at: Size) -> Bool {
 
   previous = previous_owner(entries, at) else return false
   :holding(holding) = entries[at].content else panic("only holdings are linked")
-  not previous.certainty.is_doubtful() and (holding.method?.is_one_step else true)
+  not previous.certainty.is_doubtful()
+    and (holding.method?.is_one_step else true)
+    and not holding.is_estate_sale
 }
 
 // What the card says of this occasion's date alone.
@@ -199,7 +201,7 @@ fn point_for(made: Making, entries: [Entry], occasion: Occasion) -> Point {
 
 // The first holding was commissioned, or the earliest party in it is "the artist" or a maker who
 // isn't in doubt. That party didn't have it from someone else, or pass it on after dying, unless to
-// an heir.
+// an heir or by an estate sale.
 pub spec fn goes_back_to_making(made: Making, entries: [Entry]) -> Bool {
   entries.size > 0
     and entries[0].content is :holding(first)
@@ -207,7 +209,7 @@ pub spec fn goes_back_to_making(made: Making, entries: [Entry]) -> Bool {
       or ((first.giver else first.owner) is some(earliest)
         and (if first.has_transfer { first.giver is not none })
         and (if first.giver is some(giver) and provenance.comes_after_death(giver, first) {
-          first.method is some(:descent | :inheritance | :bequest)
+          first.is_to_heir_or_from_estate()
         })
         and provenance.is_a_maker(earliest, made)))
 }
@@ -218,7 +220,7 @@ fn begins_at_making(made: Making, entries: [Entry]) -> Bool {
   some(:holding(first)) = entries.first()?.content else return false
   if first.method == :commission { return true }
   if first.giver is some(giver) {
-    if first.method?.follows_death != true and provenance.had_died(giver, first) { return false }
+    if not first.may_follow_death() and provenance.had_died(giver, first) { return false }
   } else if first.has_transfer {
     return false
   }

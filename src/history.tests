@@ -186,3 +186,28 @@ test "a commission is linked only to its maker, or to the giver whom it names" {
     expect (previous_owner(history.entries, 1) is not none) == reason.is_empty()
   }
 }
+
+test "an estate sale is linked to an owner who had died, wherever the card gives the death" {
+  for rest in [", 1900", " to John Orr (b. 1880)", ", 1900; bought by John Orr (b. 1880)"] {
+    for (sale, reason) in [("estate sale", ""), ("sale", "owner_had_died")] {
+      for (maker, note) in ways_to_pass_on("1750-1820", "{sale}{rest}") {
+        entries = history_of(note, maker).entries
+        at = entries.find_where(entry => entry.quote.text.contains(sale)) else panic("it's there")
+        expect (provenance.break_before(entries, at)?.name else "") == reason
+      }
+    }
+  }
+
+  note = "posthumous sale, 1700, from the artist to John Orr"
+  expect history_of(note, "Jan Steen (1626-1679)").gaps.is_empty()
+}
+
+test "an estate sale doesn't say when the ownership before it ended" {
+  expect history_of("Mary Hale, 1850; her estate sale, 1900").range(:end(0)) == years(1850, 1900)
+  expect history_of("Mary Hale, 1850; her sale, 1900").range(:end(0)) == years(1900, 1900)
+}
+
+test "a buyer's words don't make an estate sale of the sale before" {
+  note = "Mary Hale (d. 1899); her sale, 1900; purchased at her estate sale by John Orr"
+  expect history_of(note).gaps.map(gap => gap.reason) == [:after_making, :owner_had_died]
+}

@@ -971,3 +971,46 @@ test "or else they stay apart, with a gap between them" with scenarios {
     phrase_list: saleroom_list,
   )
 }
+
+const estate_list = saleroom_list + "\nestate sale,estate-sale,\nher estate sale,estate-sale,"
+
+test "only an estate sale may follow its giver's death" with scenarios {
+  expect_report(
+    cards: """
+      1,Jan Steen,1660,"Mary Hale (d. 1899); her estate sale, Christie's, 1900; bought by John Orr"
+      2,Jan Steen,1660,"Mary Hale (d. 1899); her sale, Christie's, 1900; bought by John Orr"
+      3,Jan Steen,1660,"estate sale, Christie's, 1900, from Mary Hale (d. 1899) to John Orr"
+      4,Jan Steen,1660,"Mary Hale (d. 1899); whereabouts unknown; her estate sale, 1900"
+      """,
+    exit_code: 0,
+    report: """
+      1
+        gap: nothing links the first recorded owner to the making
+          provenance: "Mary Hale (d. 1899)"
+
+      2
+        gap: nothing links the first recorded owner to the making
+          provenance: "Mary Hale (d. 1899)"
+        gap: the last recorded owner had died by then
+          provenance: "Mary Hale (d. 1899)"
+          provenance: "her sale, Christie's, 1900; bought by John Orr"
+
+      3
+        gap: nothing links the first recorded owner to the making
+          provenance: "estate sale, Christie's, 1900, from Mary Hale (d. 1899) to John Orr"
+
+      4
+        gap: nothing links the first recorded owner to the making
+          provenance: "Mary Hale (d. 1899)"
+        gap: the card says that there's a gap
+          provenance: "Mary Hale (d. 1899)"
+          provenance: "whereabouts unknown"
+          provenance: "her estate sale, 1900"
+        gap: the card doesn't say who received it
+          provenance: "her estate sale, 1900"
+
+      4 cards, 14 events, 7 gaps, 0 impossible sequences, 0 unparsed phrases
+      """,
+    phrase_list: estate_list,
+  )
+}

@@ -27,11 +27,22 @@ pub data Holding {
   owner: Mention? = none,
   has_transfer: Bool = false,
   method: Method? = none,
+  is_estate_sale: Bool = false,
   giver: Mention? = none,
   agent: Mention? = none,
   place: Name? = none,          // of the transfer, where no party has been named yet
   start: Written = Written {},  // or of the order, if it's a commission
   end: Written = Written {},
+}
+
+pub fn Holding.may_follow_death(self) -> Bool {
+  claim result == @is_to_heir_or_from_estate()
+
+  @is_estate_sale or @method?.follows_death == true
+}
+
+pub spec fn Holding.is_to_heir_or_from_estate(self) -> Bool {
+  @is_estate_sale or @method is some(:descent | :inheritance | :bequest)
 }
 
 // The clause makes an event, and each of its dates has an event to belong to.
@@ -276,6 +287,7 @@ pub fn read_clause(note: Str, clause: Clause) -> OwnerClause {
   reader.stop_waiting()
 
   var holding = take reader.holding
+  holding.is_estate_sale = clause.is_estate_sale
   if not holding.has_transfer and (holding.owner is none or holding.agent is not none) {
     fail Unparsed { reason: "it gives no clear owner or transfer" }
   }

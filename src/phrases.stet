@@ -34,6 +34,7 @@ pub type Meaning =
   | alternative
   | transfer(Direction, Method?)
   | method(Method)
+  | estate_sale
   | kin(Text)
   | gap
   | unsold
@@ -50,7 +51,9 @@ pub type Meaning =
   | to_owner
 
 // Words of ownership say nothing special in an ownership note, and have no place in any other.
+// "Estate sale" is read as "her sale" is, and only marks its clause.
 pub fn Meaning.in_field(self, field: Field) -> Meaning {
+  if self is :estate_sale { return :transfer(:through, :sale) }
   if field is not :provenance { return self }
   match self {
     :owner => :filler
@@ -193,20 +196,21 @@ fn read_meaning(phrase: Str, kind: Str, value: Str) -> Meaning {
 }
 
 table plain_meaning(kind: Str) -> Meaning? {
-  "and"       => :also
-  "or"        => :alternative
-  "gap"       => :gap
-  "unsold"    => :unsold
-  "unnamed"   => :unnamed
-  "maker"     => :the_maker
-  "title"     => :title
-  "particle"  => :particle
-  "suffix"    => :suffix
-  "reference" => :reference
-  "filler"    => :filler
-  "owner"     => :owner
-  "to-owner"  => :to_owner
-  else        => none
+  "and"         => :also
+  "or"          => :alternative
+  "estate-sale" => :estate_sale
+  "gap"         => :gap
+  "unsold"      => :unsold
+  "unnamed"     => :unnamed
+  "maker"       => :the_maker
+  "title"       => :title
+  "particle"    => :particle
+  "suffix"      => :suffix
+  "reference"   => :reference
+  "filler"      => :filler
+  "owner"       => :owner
+  "to-owner"    => :to_owner
+  else          => none
 }
 
 fn read_transfer(direction: Direction, value: Str) -> Meaning {

@@ -25,7 +25,8 @@ test "a mistake in the list is refused, with its line" {
   expect refusal("maybe,doubt,{each("certain", "unconfirmed", "")}")
     == "line 2: the value must be probable, attributed, possible or rejected"
   expect refusal("maybe,dout,possible") == "line 2: \"dout\" isn't a kind of phrase"
-  expect refusal("maybe,filler,possible") == "line 2: the value must be blank for this kind"
+  expect refusal(each("maybe,filler,possible", "estate sale,estate-sale,sale"))
+    == "line 2: the value must be blank for this kind"
   expect refusal(",filler,") == "line 2: the phrase is blank"
   expect refusal("{each("Steen (?)", ";", ".")},party,")
     == "line 2: a phrase can't contain ? or ; or be just a full stop"

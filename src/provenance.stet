@@ -386,7 +386,7 @@ fn gap_between(earlier: Holding, later: Holding, entry: Entry) -> GapReason? {
     if not entry.follows_semicolon { return :sentence_break }
   }
 
-  if later.method?.follows_death == true { return none }
+  if later.may_follow_death() { return none }
   is_too_late = had_died(owner, later) or died_before(owner.life(), earlier.end.range)
   if is_too_late { return :owner_had_died }
 
@@ -418,8 +418,9 @@ spec fn follows_owners_death(entries: [Entry], at: Int) -> Bool {
 }
 
 // What SPEC.md asks of a link: the two holdings are neighbors on the card, the first has an owner,
-// no time is unaccounted for between them, and the card itself records the transfer. Only an heir
-// can have it from an owner who had died, and a patron has it from a maker or a named giver.
+// no time is unaccounted for between them, and the card itself records the transfer. Only an heir,
+// or a buyer at an estate sale, can have it from an owner who had died. A patron has it from a
+// maker or a named giver.
 pub spec fn is_recorded_transfer(entries: [Entry], at: Int) -> Bool {
   0 < at < entries.size
     and entries[at - 1].content is :holding(earlier)
@@ -428,9 +429,7 @@ pub spec fn is_recorded_transfer(entries: [Entry], at: Int) -> Bool {
     and not (earlier.end.range.latest is some(ended)
       and later.start.range.earliest is some(began)
       and ended < began)
-    and (if follows_owners_death(entries, at) {
-      later.method is some(:descent | :inheritance | :bequest)
-    })
+    and (if follows_owners_death(entries, at) { later.is_to_heir_or_from_estate() })
     and match later.giver {
       some(giver) => is_same_party(giver, owner)
       none => later.has_transfer
@@ -440,12 +439,13 @@ pub spec fn is_recorded_transfer(entries: [Entry], at: Int) -> Bool {
 }
 
 // The harm to avoid: the owner was dead on every day that the two clauses leave for the transfer,
-// and it isn't to an heir.
+// and it's neither to an heir nor an estate sale.
 spec fn is_from_the_dead(entries: [Entry], at: Int) -> Bool {
   0 < at < entries.size
     and entries[at - 1].content is :holding(earlier)
     and entries[at].content is :holding(later)
     and later.method is not some(:descent | :inheritance | :bequest)
+    and not later.is_estate_sale
     and earlier.owner?.life()?.died.latest is some(died)
     and meet_only_after(earlier.end.range, later.start.range, died)
 }

@@ -238,3 +238,22 @@ test "unless it's a sale's dealer, an auction house is a listed party" {
   expect entries_of(note) == read_entries(older, card, Making {})
   expect making.read_making(sample_phrases(), card) == making.read_making(older, card)
 }
+
+test "an estate sale is read as any other sale is, and only marks its own clause" {
+  words = each("estate sale", "His estate sale", "her estate sale", "posthumous sale")
+  for note in [
+    "WORDS",
+    "WORDS, Christie's, London, 12 May 1900, lot 4, to John Orr",
+    "WORDS, London, Christie's",
+    "WORDS\nChristie's, by Mary Hale",
+    "purchased at WORDS by John Orr",
+    "WORDS, to John Orr, and sold to Edith Vane",
+    "Mary Hale, WORDS",
+    "WORDS, by descent",
+    "WORDS, 1900; bought in",
+  ] {
+    var expected = readings_of(note.replace("WORDS", "her sale"))
+    if edit expected[0].0 is some(:holding(first)) { first.is_estate_sale = true }
+    expect readings_of(note.replace("WORDS", words)) == expected
+  }
+}

@@ -121,16 +121,16 @@ pub spec fn dies_too_soon(found: History, at: Size, party: Party?) -> Bool {
     }
 }
 
-// Only a descent, an inheritance or a bequest may follow its giver's death.
+// Only a descent, an inheritance, a bequest or an estate sale may follow its giver's death.
 pub spec fn is_outside_clauses_life(found: History, at: Size) -> Bool {
   some(:holding(holding)) = found.entries.get(at)?.content else return false
   occasion = fidelity.arrival(found, at)
-  is_inherited = holding.method is some(:descent | :inheritance | :bequest)
+  may_follow_death = holding.is_to_heir_or_from_estate()
   is_outside_life(found, occasion, holding.owner?.party, false)
-    or is_outside_life(found, occasion, holding.giver?.party, is_inherited)
+    or is_outside_life(found, occasion, holding.giver?.party, may_follow_death)
     or is_outside_life(found, occasion, holding.agent?.party, false)
     or dies_too_soon(found, at, holding.owner?.party)
-    or (not is_inherited and dies_too_soon(found, at, holding.giver?.party))
+    or (not may_follow_death and dies_too_soon(found, at, holding.giver?.party))
     or dies_too_soon(found, at, holding.agent?.party)
 }
 

@@ -31,12 +31,13 @@ fn Dating.of(self, year: Int) -> Dated {
   }
 }
 
-table Way     | plain: Str            | with_giver: Str                  | is_to_heir: Bool {
-  sale        | "sold to OWNER"       | "bought from GIVER by OWNER"     | false
-  gift        | "given to OWNER"      | "gift of GIVER to OWNER"         | false
-  bequest     | "bequeathed to OWNER" | "bequeathed by GIVER to OWNER"   | true
-  inheritance | "inherited by OWNER"  | "inherited from GIVER by OWNER"  | true
-  descent     | "by descent to OWNER" | "by descent from GIVER to OWNER" | true
+table Way     | plain: Str             | with_giver: Str                   | may_follow_death: Bool {
+  sale        | "sold to OWNER"        | "bought from GIVER by OWNER"      | false
+  gift        | "given to OWNER"       | "gift of GIVER to OWNER"          | false
+  bequest     | "bequeathed to OWNER"  | "bequeathed by GIVER to OWNER"    | true
+  inheritance | "inherited by OWNER"   | "inherited from GIVER by OWNER"   | true
+  estate_sale | "estate sale to OWNER" | "estate sale from GIVER to OWNER" | true
+  descent     | "by descent to OWNER"  | "by descent from GIVER to OWNER"  | true
 }
 
 type LifeWording = unwritten | both | birth(Dating) | death(Dating)
@@ -68,10 +69,10 @@ data Truth {
   end: Dated = Dated {},
 }
 
-fn truth_of(owner: Owner, name: Str, acquired_in: Int, leaves_it_to_heir: Bool) -> Truth {
+fn truth_of(owner: Owner, name: Str, acquired_in: Int, dies_as_owner: Bool) -> Truth {
   parted_in = acquired_in + owner.held_for
   born_in = acquired_in - owner.age
-  died_in = if leaves_it_to_heir {
+  died_in = if dies_as_owner {
     max(parted_in - owner.lived_on, acquired_in)
   } else {
     parted_in + owner.lived_on
@@ -117,7 +118,7 @@ fn giveaway(earlier: Truth, later: Truth, owner: Owner) -> GapReason? {
   if earlier.end.last < later.start.first { return :dates_apart }
   if owner.transfer is :names_giver { return :other_giver }
   had_died = earlier.died.last < max(later.start.first, later.born.first)
-  if had_died and not owner.way.is_to_heir { :owner_had_died } else { none }
+  if had_died and not owner.way.may_follow_death { :owner_had_died } else { none }
 }
 
 fn Bounds.has_year(self, year: Int) -> Bool {
@@ -144,7 +145,7 @@ test "the records never contradict the owners' true lives" (
     name = if at == 0 { copy provenance } else { "Ann Le" + "e".repeat(at) }
     year = if at == 0 { 1700 } else { truths[at - 1].parted_in + (owner.left_out else 0) }
     heir = everyone.get(at + 1)
-    truths.push(truth_of(owner, name, year, heir?.way.is_to_heir == true))
+    truths.push(truth_of(owner, name, year, heir?.way.may_follow_death == true))
     if at == 0 { continue }
 
     // Descent may skip heirs. Any other owner who's left out is admitted to, unless it's plain.
@@ -188,7 +189,8 @@ test "the records never contradict the owners' true lives" (
     if at == 0 { continue }
 
     acquired = acquisitions[at - 1]
-    expect acquired.method?.name == owner.way.name and acquired.to == owned.owner
+    expect acquired.method?.name == owner.way.name.trim_prefix("estate_")
+    expect acquired.to == owned.owner
     expect acquired.date == owned.start
     expect acquired.through.map(dealer => (names[dealer.party], dealer.certainty))
       == if owner.transfer is :names_dealer { ("Christie's", acquired.certainty) } else { none }
