@@ -4,6 +4,7 @@ import ./certainty { Certainty, weaker }
 import ./chronology { comes_by, is_firm, is_in_order, is_occasion, passes_at_once, written_range }
 import ./days { Range }
 import ./fidelity
+import ./items { Name }
 import ./making { Making }
 import ./owners { Holding, Mention, Written }
 import ./phrases { Phrases }
@@ -229,18 +230,20 @@ fn begins_at_making(made: Making, entries: [Entry]) -> Bool {
   provenance.made_it(earliest, made)
 }
 
-pub fn read_history(phrases: Phrases, card: Card) -> History {
+pub fn read_history(phrases: Phrases, card: Card, museum: Name? = none) -> History {
   claim result.making == making.read_making(phrases, card)
-  claim result.entries == receivers.join_sales(
+  claim result.entries == receivers.add_receivers(
     card,
     result.making,
     provenance.read_entries(phrases, card, result.making),
+    museum,
   )
   claim result.making.is_from(card)
   claim every entry in result.entries { entry.quote.is_from(card) }
 
   made = making.read_making(phrases, card)
-  entries = receivers.join_sales(card, made, provenance.read_entries(phrases, card, made))
+  entries =
+    receivers.add_receivers(card, made, provenance.read_entries(phrases, card, made), museum)
   gaps = provenance.find_gaps(entries, begins_at_making(made, entries))
   occasions = occasions_in(entries)
   points = occasions.map(occasion => point_for(made, entries, occasion))

@@ -5,6 +5,7 @@ import json { Json }
 import system
 import ./catalog { BadTable, Card }
 import ./directory { Directory }
+import ./items { Name }
 import ./phrases { Phrases }
 import ./records
 import ./report { Report }
@@ -14,10 +15,11 @@ import ./report { Report }
 data Options {
   catalog: cli.File,  // the cards, as CSV with the columns id, maker, date and provenance
   phrases: cli.File,  // the phrase list, as CSV with the columns phrase, kind and value
-  out: cli.File,      // where to write the linked records, as JSON
+  out: cli.File,  // where to write the linked records, as JSON
+  museum: Text?,  // our museum, as the phrase list names it, to receive a closing gift or purchase
 }
 
-Options is cli.Cli { catalog as "CATALOG" }
+Options is cli.Cli { catalog as "CATALOG", museum as "--museum NAME" }
 
 data Stop { exit_code: u8, message: Text }
 
@@ -40,6 +42,15 @@ fn read_table<T: Owned>(file: cli.File, out: cli.File, parse: fn(Str) -> T fails
   }
 }
 
+fn find_museum(list: Phrases, given: Str) -> Name {
+  text = list.party(given) else fail Stop {
+    exit_code: bad_input,
+    message: "--museum: \"{given}\" isn't listed as a party in the phrase list",
+  }
+
+  Name { text, is_listed: true }
+}
+
 // Writes one item of a list on a line of its own.
 fn add_item<T: Json>(at: Size, item: T, add: fn([u8]) fails io.Error) {
   add(if at == 0 { "\n" } else { ",\n" })
@@ -48,12 +59,12 @@ fn add_item<T: Json>(at: Size, item: T, add: fn([u8]) fails io.Error) {
 
 // Writes each object as soon as it's made, since the records are far larger than the cards.
 // Returns the report, and whether it has faults.
-fn write_records(out: Path, list: Phrases, cards: [Card]) -> (Text, Bool) {
+fn write_records(out: Path, list: Phrases, cards: [Card], museum: Name?) -> (Text, Bool) {
   var links = Directory(), summary = Report()
   io.save_or_print(out, add => {
     add(`{"objects":[`)
     for at, card in cards {
-      object = records.remodel(edit links, list, card)
+      object = records.remodel(edit links, list, card, museum)
       add_item(at, object, add)
       summary.add(object)
     }
@@ -70,8 +81,9 @@ fn write_records(out: Path, list: Phrases, cards: [Card]) -> (Text, Bool) {
 
 fn run(options: Options) -> u8 {
   list = read_table(options.phrases, options.out, phrases.read_phrases)
+  museum = options.museum.map(given => find_museum(list, given))
   cards = read_table(options.catalog, options.out, catalog.read_cards)
-  (text, has_faults) = write_records(options.out.path(), list, cards) catch e {
+  (text, has_faults) = write_records(options.out.path(), list, cards, museum) catch e {
     fail Stop { exit_code: write_failed, message: "{e}" }
   }
 

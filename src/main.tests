@@ -134,11 +134,17 @@ const short_phrase_list = """
   Edith Vane,party,
   """
 
-fn expect_report(cards: Str, exit_code: u8, report: Str, phrase_list: Str = short_phrase_list) {
+fn expect_report(
+  cards: Str,
+  exit_code: u8,
+  report: Str,
+  phrase_list: Str = short_phrase_list,
+  options: Str = "",
+) {
   with_tool(() => {
     write_file("phrases.csv", phrase_list)
     write_file("cards.csv", "id,maker,date,provenance\n{cards}\n")
-    expect run_command(command) == CommandResult { exit_code, stdout: "{report}\n" }
+    expect run_command("{command} {options}") == CommandResult { exit_code, stdout: "{report}\n" }
   })
 }
 
@@ -1013,4 +1019,81 @@ test "only an estate sale may follow its giver's death" with scenarios {
       """,
     phrase_list: estate_list,
   )
+}
+
+test "the museum receives a closing gift, bequest or purchase" with scenarios {
+  expect_report(
+    cards: """
+      1,Jan Steen,1660,"Gift of Mary Hale, 1925"
+      2,Jan Steen,1660,"Mary Hale; by bequest, 1930"
+      3,Jan Steen,1660,"Mary Hale; acquired from John Orr, 1925"
+      4,Jan Steen,1660,"Mary Hale. Purchased at Christie's, 1952"
+      5,Jan Steen,1660,"The artist; possibly purchased from the artist, 1670"
+      6,Jan Steen,1660,"Eastwick Museum; sold to John Orr, 1930; gift of John Orr, 1950-1955"
+      """,
+    exit_code: 0,
+    report: """
+      1
+        gap: nothing links the first recorded owner to the making
+          provenance: "Gift of Mary Hale, 1925"
+
+      2
+        gap: nothing links the first recorded owner to the making
+          provenance: "Mary Hale"
+
+      3
+        gap: nothing links the first recorded owner to the making
+          provenance: "Mary Hale"
+        gap: it came from someone other than the last recorded owner
+          provenance: "Mary Hale"
+          provenance: "acquired from John Orr, 1925"
+
+      4
+        gap: nothing links the first recorded owner to the making
+          provenance: "Mary Hale"
+        gap: the sentence ends, so the transfer may not have been direct
+          provenance: "Mary Hale"
+          provenance: "Purchased at Christie's, 1952"
+
+      6
+        gap: nothing links the first recorded owner to the making
+          provenance: "Eastwick Museum"
+
+      6 cards, 25 events, 7 gaps, 0 impossible sequences, 0 unparsed phrases
+      """,
+    phrase_list: saleroom_list,
+    options: "--museum 'Eastwick Museum'",
+  )
+}
+
+test "the museum has to be a listed party, or nothing is written" with scenarios {
+  with_tool(() => {
+    write_file("phrases.csv", saleroom_list)
+    write_file(
+      "cards.csv",
+      "id,maker,date,provenance\n1,Jan Steen,1660,\"Gift of Mary Hale, 1925\"\n",
+    )
+    for name in ["Westwick Museum", "Eastwick", "Eastwick Museum Trust", "Christie's", "Bath", ""] {
+      expect run_command("{command} --museum \"{name}\"")
+        == refused("--museum: \"{name}\" isn't listed as a party in the phrase list")
+    }
+
+    expect read_file("out.json") is none
+  })
+}
+
+test "only a supplied part is marked, and it links to the museum by any spelling" with scenarios {
+  with_tool(() => {
+    write_file("phrases.csv", saleroom_list)
+    write_file("cards.csv", "id,maker,provenance\n1,,Gift of Mary Hale\n2,,Eastwick Museum\n")
+    expect run_command("{command} --museum 'the EASTWICK'").exit_code == 0
+    text = read_file("out.json") else panic("the records are written")
+    written = json.parse(text)
+    (supplied, named) = (written.at("objects").item(0), written.at("objects").item(1))
+    owner = supplied.at("events").item(1).at("owner")
+    expect owner.at("is_supplied").json() == "true" and text.count("is_supplied") == 2
+    expect supplied.at("events").item(0).at("to").json() == owner.json()
+    expect named.at("events").item(0).at("owner").at("party").text() == owner.at("party").text()
+    expect written.at("parties").item(1).at("name").text() == "Eastwick Museum"
+  })
 }

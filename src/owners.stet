@@ -11,6 +11,12 @@ pub data Mention {
   is_maker: Bool = false,  // "the artist"
   place: Name? = none,
   life_on_card: Life? = none,  // an owner's or a giver's, from any of the card's clauses
+  is_supplied: Bool = false,   // it's the museum, though the clause doesn't name it
+}
+
+// Any spelling that links to the museum's name is the museum.
+pub fn Mention.is_museum(self, museum: Name) -> Bool {
+  @party is :named(name) and name.key() == museum.key()
 }
 
 // The dates beside a name come first, since the card may also have a namesake's.

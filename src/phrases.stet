@@ -119,6 +119,11 @@ pub fn Phrases.find_in_date(self, note: [Word], start: Size) -> Found<DateMeanin
   @longest(note, start, entry => entry.date_meaning)
 }
 
+// The spelling to link by, if the whole text is a phrase of the kind `party`.
+pub fn Phrases.party(self, text: Str) -> Text? {
+  if @entries.get(words.key(text))?.meaning is some(:party(name, false)) { name } else { none }
+}
+
 // True if a `method` phrase begins here, even as the start of a longer one, as in "bought by".
 pub fn Phrases.has_method_at(self, note: [Word], start: Size) -> Bool {
   found = @longest(note, start, entry => {

@@ -1,4 +1,4 @@
-// Finds the receiver whom a clause leaves out: the buyer in the clause after a sale.
+// Finds the receiver whom a clause leaves out: the buyer in the clause after a sale, or the museum.
 import ./catalog { Card, Span }
 import ./certainty { weaker }
 import ./days { Range }
@@ -84,7 +84,7 @@ fn joined(card: Card, first: Entry, second: Entry) -> Entry {
 }
 
 // Makes one entry of "her sale, 1900; bought by John Orr".
-pub fn join_sales(card: Card, made: Making, take apart: List<Entry>) -> List<Entry> {
+fn join_sales(card: Card, made: Making, take apart: List<Entry>) -> List<Entry> {
   // Most cards have no such pair, and then nothing has to be copied.
   if not (apart.any(awaits_buyer) and apart.any(gives_only_buyer)) { return apart }
 
@@ -101,4 +101,45 @@ pub fn join_sales(card: Card, made: Making, take apart: List<Entry>) -> List<Ent
   }
 
   entries
+}
+
+fn last_owner(entries: [Entry]) -> Mention? {
+  for entry in reverse entries {
+    if entry.content is :holding(Holding { owner: some(owner), .. }) { return owner }
+  }
+
+  none
+}
+
+// The last clause is a gift, a bequest or a purchase with no receiver. It doesn't name the museum,
+// and doesn't only repeat how the museum got the object.
+fn ends_with_transfer_to(entries: [Entry], museum: Name) -> Bool {
+  entry = entries.last() else return false
+  :holding(holding) = entry.content else return false
+  holding.owner is none
+    and (holding.method is some(:gift | :bequest) or entry.is_purchase)
+    and holding.giver?.is_museum(museum) != true
+    and holding.agent?.is_museum(museum) != true
+    and last_owner(entries)?.is_museum(museum) != true
+}
+
+// Makes the museum the receiver of a closing "Gift of Mary Hale, 1925".
+fn supply_museum(take entries: List<Entry>, museum: Name?) -> List<Entry> {
+  name = museum else return entries
+  if ends_with_transfer_to(entries, name)
+      and edit entries[entries.size - 1].content is :holding(last) {
+    last.owner = Mention { party: :named(name), is_supplied: true }
+  }
+
+  entries
+}
+
+// Sales are joined first, since a supplied buyer doesn't count for that.
+pub fn add_receivers(
+  card: Card,
+  made: Making,
+  take apart: List<Entry>,
+  museum: Name?,
+) -> List<Entry> {
+  supply_museum(join_sales(card, made, apart), museum)
 }

@@ -3,12 +3,17 @@ import ./certainty { Certainty }
 import ./directory { Directory, bounds }
 import ./history
 import ./provenance { read_entries }
-import ./records { ObjectRecord }
+import ./records { Acquisition, ObjectRecord }
 import ./samples { sample_phrases }
 
-fn record_of(provenance: Str, maker: Str = "Jan Steen") -> ObjectRecord {
+fn record_of(provenance: Str, museum: Name? = none) -> ObjectRecord {
   var links = Directory()
-  records.remodel(edit links, sample_phrases(), Card { id: "7", maker, provenance })
+  records.remodel(
+    edit links,
+    sample_phrases(),
+    Card { id: "7", maker: "Jan Steen", provenance },
+    museum,
+  )
 }
 
 fn entries_of(provenance: Str) -> List<Entry> {
@@ -167,4 +172,48 @@ test "every life date that the card gives for the buyer allows the sale's date" 
 
   other = if life.starts_with("b.") { "d. 1980" } else { "b. 1820" }
   expect is_joined("{sale} John Orr ({other}); bequest of John Orr ({life})") == allows
+}
+
+const eastwick = Name { text: "Eastwick Museum", is_listed: true }
+
+test "a supplied museum is as sure as its clause, and leaves the written date alone" {
+  note = each("Gift of Mary Hale, 1950-1955", "possibly by bequest, about 1930", "from Ann Lee")
+  [_, :acquisition(before)] = record_of(note).events else panic("nobody receives it")
+  [_, :acquisition(acquired), :ownership(owned)] =
+    record_of(note, eastwick).events else panic("the museum receives it")
+  expect acquired == Acquisition { ..before, to: owned.owner } and owned.owner.is_supplied
+  expect owned.certainty == before.certainty and owned.owner.certainty == before.certainty
+  expect owned.start == before.date and owned.end.as_written == bounds(Range {})
+}
+
+fn is_supplied(provenance: Str) -> Bool {
+  record_of(provenance, eastwick).events
+    .any(event => { event is :ownership(owned) and owned.owner.is_supplied })
+}
+
+test "the museum isn't supplied to a clause that names it, or straight after its own ownership" {
+  for note in [
+    "purchased through Eastwick Museum",
+    "bequest of EASTWICK MUSEUM",
+    "possibly Eastwick Museum; purchased, 1950",
+    "Eastwick Museum; lost; pawned; sold; gift of John Orr",
+    "her sale; bought by Eastwick Museum. Purchased, 1950",
+    "gift of Mary Hale; pawned",
+    "gift of Mary Hale; lost",
+    "not a gift of Mary Hale",
+    "purchased at Christie's; bought in",
+    "inherited from Mary Hale",
+    "her estate sale",
+    "",
+  ] {
+    expect not is_supplied(note)
+  }
+
+  for note in [
+    "Eastwick Museum; John Orr; given by John Orr",
+    "sold by Eastwick Museum; gift of John Orr",
+    "Mary Hale; lost; purchased, London, Christie's",
+  ] {
+    expect is_supplied(note)
+  }
 }

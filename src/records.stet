@@ -6,7 +6,7 @@ import ./directory { Bounds, Directory, bounds }
 import ./fidelity
 import ./findings { Finding }
 import ./history { History, Occasion }
-import ./items { Party }
+import ./items { Name, Party }
 import ./makers { Maker }
 import ./making { Statement }
 import ./owners { Holding, Mention }
@@ -24,14 +24,17 @@ pub data DateRecord is Json {
 pub data RelationRecord is Json { kind: Text, of: Text? }
 
 // A party's part in an event.
-pub data Part is Json {
+pub data Part {
   party: Text,
+  is_supplied: Bool = false,
   role: Text? = none,
   relation: RelationRecord? = none,
   place: Text? = none,
   certainty: Certainty,
   quote: Quote,
 }
+
+pub Part is Json { omits_defaults = true }
 
 pub data Location is Json { place: Text, certainty: Certainty, quote: Quote }
 
@@ -141,6 +144,7 @@ fn part(
 
   Part {
     party: links.party(card.id, mention.party),
+    is_supplied: mention.is_supplied,
     relation: mention.kin.map(kind => RelationRecord { kind, of: none }),
     place: mention.place.map(place => links.place(place)),
     certainty,
@@ -230,11 +234,16 @@ fn holding_events(edit links: Directory, card: Card, found: History, at: Size) -
   events
 }
 
-pub fn remodel(edit links: Directory, list: phrases.Phrases, card: Card) -> ObjectRecord {
+pub fn remodel(
+  edit links: Directory,
+  list: phrases.Phrases,
+  card: Card,
+  museum: Name? = none,
+) -> ObjectRecord {
   claim result.card == card
   claim every event in result.events { event.quotes_card(card) }
 
-  spec told = history.read_history(list, card)
+  spec told = history.read_history(list, card, museum)
   claim fidelity.are_the_events(result.events, card, told)
   claim fidelity.are_vouched_for(result.events)
   claim reporting.has_the_unparsed(result.findings, told)
@@ -248,7 +257,7 @@ pub fn remodel(edit links: Directory, list: phrases.Phrases, card: Card) -> Obje
   claim every event in result.events { fidelity.has_its_parties(event, links, card, told) }
   claim links.extends(old links)
 
-  found = history.read_history(list, card)
+  found = history.read_history(list, card, museum)
   var events = List<Event>()
   if not found.making.quotes.is_empty() {
     events.push(:making(making_event(edit links, card, found)))
