@@ -69,6 +69,7 @@ fn occasions_in(entries: [Entry]) -> List<Occasion> {
 pub type History {
   pub readonly making: Making,
   pub readonly entries: List<Entry>,
+  pub readonly museum: Name?,
   pub readonly gaps: List<Gap>,
   pub readonly early_starts: List<EarlyStart>,
   occasions: List<Occasion>,
@@ -79,7 +80,7 @@ pub type History {
   claim every entry in @entries {
     if entry.content is :holding(holding) { holding.is_complete() }
   }
-  claim provenance.are_the_gaps(@gaps, @entries, goes_back_to_making(@making, @entries))
+  claim provenance.are_the_gaps(@gaps, @entries, goes_back_to_making(@making, @entries), @museum)
   claim are_the_occasions(@occasions, @entries) and @points.size == @occasions.size
   claim every at in 0..@points.size { stands_for(@points[at], @making, @entries, @occasions[at]) }
   claim @dates == timeline.narrow(@points)
@@ -238,19 +239,21 @@ pub fn read_history(phrases: Phrases, card: Card, museum: Name? = none) -> Histo
     provenance.read_entries(phrases, card, result.making),
     museum,
   )
+  claim result.museum == museum
   claim result.making.is_from(card)
   claim every entry in result.entries { entry.quote.is_from(card) }
 
   made = making.read_making(phrases, card)
   entries =
     receivers.add_receivers(card, made, provenance.read_entries(phrases, card, made), museum)
-  gaps = provenance.find_gaps(entries, begins_at_making(made, entries))
+  gaps = provenance.find_gaps(entries, begins_at_making(made, entries), museum)
   occasions = occasions_in(entries)
   points = occasions.map(occasion => point_for(made, entries, occasion))
   early_starts = early_starts_in(made, entries)
   History {
     making: made,
     entries,
+    museum,
     gaps,
     early_starts,
     occasions,

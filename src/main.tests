@@ -1097,3 +1097,95 @@ test "only a supplied part is marked, and it links to the museum by any spelling
     expect written.at("parties").item(1).at("name").text() == "Eastwick Museum"
   })
 }
+
+test "a note that doesn't reach the museum has one gap at its end" with scenarios {
+  expect_report(
+    cards: """
+      1,Jan Steen,1660,"The artist; sold by the artist, 1670"
+      2,Jan Steen,1660,"Mary Hale; confiscated from Mary Hale, 1940"
+      3,Jan Steen,1660,"Mary Hale; given to Eastwick Museum, 1925. Gift of Mary Hale"
+      4,Jan Steen,1660,"Gift of Eastwick Museum, 1925"
+      5,Jan Steen,1660,"Gift of Mary Hale, 1900; John Orr"
+      6,Jan Steen,1660,"The artist; sold to John Orr, until 1700"
+      7,Jan Steen,1660,"The artist; sold to Eastwick Museum, 1670"
+      """,
+    exit_code: 0,
+    report: """
+      1
+        gap: the card doesn't say who received it
+          provenance: "sold by the artist, 1670"
+
+      2
+        gap: nothing links the first recorded owner to the making
+          provenance: "Mary Hale"
+        gap: the card doesn't say who received it
+          provenance: "confiscated from Mary Hale, 1940"
+
+      3
+        gap: nothing links the first recorded owner to the making
+          provenance: "Mary Hale"
+        gap: it came from someone other than the last recorded owner
+          provenance: "given to Eastwick Museum, 1925"
+          provenance: "Gift of Mary Hale"
+        gap: the card doesn't say who received it
+          provenance: "Gift of Mary Hale"
+
+      4
+        gap: nothing links the first recorded owner to the making
+          provenance: "Gift of Eastwick Museum, 1925"
+        gap: the card doesn't say who received it
+          provenance: "Gift of Eastwick Museum, 1925"
+
+      5
+        gap: nothing links the first recorded owner to the making
+          provenance: "Gift of Mary Hale, 1900"
+        gap: the card doesn't say who received it
+          provenance: "Gift of Mary Hale, 1900"
+          provenance: "John Orr"
+        gap: the last recorded owner isn't the museum
+          provenance: "John Orr"
+
+      6
+        gap: the last ownership ends, and no later one is recorded
+          provenance: "sold to John Orr, until 1700"
+
+      7 cards, 24 events, 12 gaps, 0 impossible sequences, 0 unparsed phrases
+      """,
+    phrase_list: saleroom_list,
+    options: "--museum 'THE EASTWICK'",
+  )
+}
+
+test "an object is followed through the saleroom and into the museum" with scenarios {
+  expect_report(
+    cards: """
+      1,Jan Steen,1660,"The artist; sold to Mary Hale (d. 1699), 1670; her estate sale, London, Christie's, 1700; bought by John Orr. Bequest of John Orr, 1725"
+      2,Jan Steen,1660,"Mary Hale; Christie's, 1900; bought by John Orr"
+      3,Jan Steen,1660,"Mary Hale; her sale, Christie's, 1952; purchased by the Eastwick"
+      4,Jan Steen,1660,"Mary Hale; her sale, Christie's, 1952; purchased, 1952"
+      """,
+    exit_code: 0,
+    report: """
+      2
+        gap: nothing links the first recorded owner to the making
+          provenance: "Mary Hale"
+        gap: the last recorded owner isn't the museum
+          provenance: "Christie's, 1900; bought by John Orr"
+
+      3
+        gap: nothing links the first recorded owner to the making
+          provenance: "Mary Hale"
+
+      4
+        gap: nothing links the first recorded owner to the making
+          provenance: "Mary Hale"
+        gap: the card doesn't say who received it
+          provenance: "her sale, Christie's, 1952"
+          provenance: "purchased, 1952"
+
+      4 cards, 21 events, 5 gaps, 0 impossible sequences, 0 unparsed phrases
+      """,
+    phrase_list: estate_list,
+    options: "--museum 'Eastwick Museum'",
+  )
+}

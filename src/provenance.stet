@@ -343,6 +343,7 @@ pub table GapReason | text: Str {
   sentence_break    | "the sentence ends, so the transfer may not have been direct"
   owner_had_died    | "the last recorded owner had died by then"
   no_successor      | "the last ownership ends, and no later one is recorded"
+  not_museum        | "the last recorded owner isn't the museum"
 }
 
 pub GapReason is Json
@@ -505,6 +506,14 @@ spec fn ends_with_owner(entries: [Entry]) -> Bool {
     and last.end.range.latest is none
 }
 
+// It ends with such an owner, but a museum was given, and that owner has another name or none.
+spec fn ends_outside(entries: [Entry], museum: Name?) -> Bool {
+  ends_with_owner(entries)
+    and museum is some(ours)
+    and entries.last()?.content is some(:holding(last))
+    and not (last.owner?.party is some(:named(name)) and name.key() == ours.key())
+}
+
 // The gap's sides are holdings, and no other holding lies between them.
 pub spec fn Gap.lies_in(self, entries: [Entry]) -> Bool {
   (if @after is some(at) { at < entries.size and entries[at].content is :holding(_) })
@@ -522,7 +531,12 @@ pub spec fn Gap.skips(self, at: Int) -> Bool {
 // There's a gap just where the card doesn't account for a holding, or for the end of the chain.
 // Every clause that isn't a holding is inside one, and none calls an owner dead unless the card
 // does.
-pub spec fn are_the_gaps(gaps: [Gap], entries: [Entry], begins_at_making: Bool) -> Bool {
+pub spec fn are_the_gaps(
+  gaps: [Gap],
+  entries: [Entry],
+  begins_at_making: Bool,
+  museum: Name?,
+) -> Bool {
   (every gap in gaps { gap.lies_in(entries) })
     and (every gap in gaps {
       if gap.reason == :owner_had_died {
@@ -537,13 +551,17 @@ pub spec fn are_the_gaps(gaps: [Gap], entries: [Entry], begins_at_making: Bool) 
         any gap in gaps { gap.skips(at) }
       }
     })
-    and (any gap in gaps { gap.before is none }) == not ends_with_owner(entries)
+    and (every gap in gaps {
+      (gap.reason == :not_museum) == (gap.before is none and ends_outside(entries, museum))
+    })
+    and (any gap in gaps { gap.before is none })
+      == (not ends_with_owner(entries) or ends_outside(entries, museum))
 }
 
 // Returns each gap once, however many clauses it covers. `begins_at_making` says whether the first
 // holding goes back to the making.
-pub fn find_gaps(entries: [Entry], begins_at_making: Bool) -> List<Gap> {
-  claim are_the_gaps(result, entries, begins_at_making)
+pub fn find_gaps(entries: [Entry], begins_at_making: Bool, museum: Name? = none) -> List<Gap> {
+  claim are_the_gaps(result, entries, begins_at_making, museum)
 
   var gaps = List<Gap>(), after: Size? = none, skipped_from: Size = 0
   for at, entry in entries {
@@ -573,16 +591,17 @@ pub fn find_gaps(entries: [Entry], begins_at_making: Bool) -> List<Gap> {
     skipped_from = at + 1
   }
 
-  if gap_at_end(entries, skipped_from) is some(reason) {
+  if gap_at_end(entries, skipped_from, museum) is some(reason) {
     gaps.push(Gap { reason, after, before: none })
   }
 
   gaps
 }
 
-fn gap_at_end(entries: [Entry], skipped_from: Size) -> GapReason? {
+fn gap_at_end(entries: [Entry], skipped_from: Size, museum: Name?) -> GapReason? {
   last = entries.last() else return :nothing_recorded
   :holding(holding) = last.content else return reason_for_skipped(entries[skipped_from..])
-  if holding.owner is none { return :no_receiver }
-  if holding.end.range.latest is not none { :no_successor } else { none }
+  owner = holding.owner else return :no_receiver
+  if holding.end.range.latest is not none { return :no_successor }
+  if museum is some(ours) and not owner.is_museum(ours) { :not_museum } else { none }
 }

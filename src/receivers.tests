@@ -2,7 +2,7 @@
 import ./certainty { Certainty }
 import ./directory { Directory, bounds }
 import ./history
-import ./provenance { read_entries }
+import ./provenance { Gap, find_gaps, read_entries }
 import ./records { Acquisition, ObjectRecord }
 import ./samples { sample_phrases }
 
@@ -216,4 +216,83 @@ test "the museum isn't supplied to a clause that names it, or straight after its
   ] {
     expect is_supplied(note)
   }
+}
+
+test "a note that ends with another owner has a gap that quotes him, if a museum is given" {
+  last = each("John Orr", "by descent to her son", "sale; bought by John Orr, until at least 1990")
+  note = "Eastwick Museum; {last}"
+  findings = record_of(note, eastwick).findings
+  gap = findings[findings.size - 1]
+  expect gap.reason == :not_museum and gap.quotes.map(quote => quote.text) == [last]
+  expect findings[..findings.size - 1] == record_of(note).findings
+}
+
+test "no gap is added to a note that ends with the museum, or with a gap" {
+  note = each(
+    "possibly Eastwick Museum",
+    "Eastwick Museum, until 1990",
+    "John Orr, until 1990",
+    "John Orr; lost",
+    "John Orr; pawned",
+    "John Orr; his sale",
+    "",
+  )
+
+  expect record_of(note, eastwick).findings == record_of(note).findings
+}
+
+table Wording | text: Str {
+  owner       | "Mary Hale"
+  dead_owner  | "Mary Hale (d. 1899), until 1899"
+  artist      | "the artist"
+  museum      | "given to Eastwick Museum"
+  sale        | "her sale"
+  dated_sale  | "sale, London, Christie's, 12 May 1900"
+  artists     | "sold by the artist"
+  estate_sale | "her estate sale, 1900"
+  buyer       | "bought by John Orr"
+  dated_buyer | "bought by John Orr (b. 1880), 1900, until 1920"
+  buyback     | "bought by Mary Hale"
+  rumor       | "possibly bought by John Orr"
+  purchase    | "purchased, 1952"
+  gift        | "gift of John Orr"
+  lost        | "lost"
+  unsold      | "bought in"
+}
+
+fn note_of(steps: [(Wording, Bool)]) -> Text {
+  steps
+    .map(((wording, ends_sentence)) => wording.text + if ends_sentence { "." } else { ";" })
+    .join(" ")
+}
+
+// Where in the note the clause after each gap begins, or -1 for the gap at the end.
+fn places_of(gaps: [Gap], entries: [Entry]) -> List<Int> {
+  gaps.map(gap => if gap.before is some(at) { Int(entries[at].quote.start) } else { -1 })
+}
+
+test "joining loses only the gaps inside a joined quote" (steps: List<(Wording, Bool)>) {
+  card = Card { id: "7", provenance: "lost; {note_of(steps)}" }
+  apart = entries_of(card.provenance)
+  found = history.read_history(sample_phrases(), card)
+  kept = places_of(found.gaps, found.entries)
+  for place in places_of(find_gaps(apart, begins_at_making: false), apart) {
+    expect kept.has(place)
+      != found.entries.any(entry => entry.quote.start < place < entry.quote.end)
+  }
+}
+
+test "the museum changes nothing but who received the last transfer" (
+  steps: List<(Wording, Bool)>,
+) {
+  var expected = record_of(note_of(steps)).events
+  events = record_of(note_of(steps), eastwick).events
+  if events.size > expected.size {
+    some(:ownership(owned)) = events.last() else panic("an ownership is added")
+    expect owned.owner.is_supplied and steps.last()?.0 is some(:purchase | :gift)
+    if edit expected[expected.size - 1] is :acquisition(acquired) { acquired.to = owned.owner }
+    expected.push(:ownership(owned))
+  }
+
+  expect events == expected
 }
