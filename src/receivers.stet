@@ -2,16 +2,20 @@
 import ./catalog { Card, Span }
 import ./certainty { weaker }
 import ./days { Range }
-import ./items { Name }
+import ./items { Life, Name, Person }
 import ./making { Making }
 import ./owners { Holding, Mention, Written }
 import ./provenance { Entry, is_recorded_transfer, is_same_party, made_it }
 
 // True if `start` is 1900, say, and not "late 1900", and every day of `date` is in that year.
 fn is_year_of(start: Written, date: Range) -> Bool {
-  (some(first), some(last)) = (date.earliest, date.latest) else return false
+  (some(first), some(last)) = (start.range.earliest, start.range.latest) else return false
+  (some(earliest), some(latest)) = (date.earliest, date.latest) else return false
   year = days.year_of(first)
-  start.part is none and start.range == days.years(year, year) and days.year_of(last) == year
+  start.part is none
+    and start.range == days.years(year, year)
+    and first <= earliest
+    and latest <= last
 }
 
 fn starts_at_sale(start: Written, sale: Written) -> Bool {
@@ -29,12 +33,11 @@ fn is_seller(buyer: Mention, seller: Mention?, made: Making) -> Bool {
 }
 
 // A card may give someone's birth in one place and his death in another, so each mention counts.
-fn may_be_alive(buyer: Mention, date: Range, dated: [Name]) -> Bool {
+fn may_be_alive(buyer: Mention, date: Range, lives: [(Person, Life?)]) -> Bool {
   if buyer.life()?.range().is_apart_from(date) == true { return false }
   :named(name) = buyer.party else return true
-  not dated.any(other => {
-    other.life?.range().is_apart_from(date) == true and other.person() == name.person()
-  })
+  person = name.person()
+  not lives.any(((other, life)) => other == person and life?.range().is_apart_from(date) == true)
 }
 
 fn awaits_buyer(entry: Entry) -> Bool {
@@ -50,7 +53,7 @@ fn gives_only_buyer(entry: Entry) -> Bool {
 }
 
 // True if the entry at `at` and the next are about one sale.
-fn is_one_sale(entries: [Entry], at: Size, made: Making, dated: [Name]) -> Bool {
+fn is_one_sale(entries: [Entry], at: Size, made: Making, lives: [(Person, Life?)]) -> Bool {
   if not (at + 1 < entries.size
       and awaits_buyer(entries[at])
       and gives_only_buyer(entries[at + 1])) {
@@ -68,7 +71,7 @@ fn is_one_sale(entries: [Entry], at: Size, made: Making, dated: [Name]) -> Bool 
     and not (is_linked
       and entries[at - 1].content is :holding(earlier)
       and is_seller(buyer, earlier.owner, made))
-    and may_be_alive(buyer, sale.start.range, dated)
+    and may_be_alive(buyer, sale.start.range, lives)
 }
 
 fn joined(card: Card, first: Entry, second: Entry) -> Entry {
@@ -89,9 +92,10 @@ fn join_sales(card: Card, made: Making, take apart: List<Entry>) -> List<Entry> 
   if not (apart.any(awaits_buyer) and apart.any(gives_only_buyer)) { return apart }
 
   dated = provenance.dated_names(made, apart.map(entry => entry.content))
+  lives = dated.map(name => (name.person(), name.life))
   var entries = List<Entry>(), at: Size = 0
   while at < apart.size {
-    if is_one_sale(apart, at, made, dated) {
+    if is_one_sale(apart, at, made, lives) {
       entries.push(joined(card, apart[at], apart[at + 1]))
       at += 2
     } else {

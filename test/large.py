@@ -1,7 +1,7 @@
 #!/usr/bin/env python3
-# Runs a catalog of 50,000 cards, and one card with 2,000 owners, through the built program. It
-# checks the written JSON with another parser: each quote is exact, each link leads somewhere, and
-# each narrowed date names an event of the same object.
+# Runs a catalog of 50,000 cards, and one card with 2,000 owners, through the built program, and then
+# one with 2,000 sales that ends in the museum. It checks the written JSON with another parser: each
+# quote is exact, each link leads somewhere, and each narrowed date names an event of the same object.
 import csv
 import json
 import os
@@ -26,26 +26,14 @@ cards = {
 owners = "; ".join(f"sold to {name(n)}, {1000 + n // 2}" for n in range(2_000))
 cards["long"] = {"maker": "", "date": "", "provenance": owners}
 
-with open("cards.csv", "w", newline="", encoding="utf-8-sig") as file:
-    writer = csv.DictWriter(file, ["id", "maker", "date", "provenance"])
-    writer.writeheader()
-    writer.writerows({"id": id, **card} for id, card in cards.items())
-
-phrases = os.path.join(examples, "phrases.csv")
-command = [os.environ["PROGRAM"], "cards.csv", "--phrases", phrases, "--out", "records.json"]
-report = subprocess.run(command, check=True, capture_output=True, encoding="utf-8").stdout
-totals = "50,001 cards, 304,000 events, 100,001 gaps, 0 impossible sequences, 0 unparsed phrases"
-assert report.splitlines()[-1] == totals, report.splitlines()[-1]
-
-with open("records.json", encoding="utf-8") as file:
-    records = json.load(file)
-known = {record["id"] for record in records["parties"] + records["places"]}
+sales = "; ".join(f"sale, {1100 + n}; bought by {name(n)} (b. {1080 + n})" for n in range(2_000))
+auctioned = {"sales": {"maker": "", "date": "", "provenance": sales + "; by bequest"}}
 
 
-def check(value, card, event_ids):
+def check(value, card, event_ids, known):
     if isinstance(value, list):
         for item in value:
-            check(item, card, event_ids)
+            check(item, card, event_ids, known)
     elif isinstance(value, dict):
         if "field" in value:
             assert card[value["field"]][value["start"] : value["end"]] == value["text"].encode(), value
@@ -56,10 +44,30 @@ def check(value, card, event_ids):
         for key, item in value.items():
             if key in ("party", "place", "of"):
                 assert item in known, value
-            check(item, card, event_ids)
+            check(item, card, event_ids, known)
 
 
-assert [record["id"] for record in records["objects"]] == list(cards)
-for record in records["objects"]:
-    card = {field: text.encode() for field, text in cards[record["id"]].items()}
-    check([record["events"], record["findings"]], card, {event["id"] for event in record["events"]})
+def run(cards, options, totals):
+    with open("cards.csv", "w", newline="", encoding="utf-8-sig") as file:
+        writer = csv.DictWriter(file, ["id", "maker", "date", "provenance"])
+        writer.writeheader()
+        writer.writerows({"id": id, **card} for id, card in cards.items())
+
+    phrases = os.path.join(examples, "phrases.csv")
+    command = [os.environ["PROGRAM"], "cards.csv", "--phrases", phrases, "--out", "records.json"]
+    report = subprocess.run(command + options, check=True, capture_output=True, encoding="utf-8").stdout
+    last_line = report.splitlines()[-1]
+    assert last_line == totals + ", 0 impossible sequences, 0 unparsed phrases", last_line
+
+    with open("records.json", encoding="utf-8") as file:
+        records = json.load(file)
+    known = {record["id"] for record in records["parties"] + records["places"]}
+    assert [record["id"] for record in records["objects"]] == list(cards)
+    for record in records["objects"]:
+        card = {field: text.encode() for field, text in cards[record["id"]].items()}
+        event_ids = {event["id"] for event in record["events"]}
+        check([record["events"], record["findings"]], card, event_ids, known)
+
+
+run(cards, [], "50,001 cards, 304,000 events, 100,001 gaps")
+run(auctioned, ["--museum", "Eastwick Museum"], "1 card, 4,002 events, 1 gap")
