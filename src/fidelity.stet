@@ -192,6 +192,7 @@ pub spec fn is_owner(owner: Part?, links: Directory, card: Card, found: History,
   is_heir = holding.method is some(:descent | :inheritance | :bequest)
   kin_of = if is_heir and holding.owner?.kin is not none { linked_owner(found, at) } else { none }
   is_part(owner, holding.owner?.party, entry.certainty, entry.quote, links, card)
+    and owner?.is_supplied == holding.owner?.is_supplied
     and is_id_of(owner?.relation?.of, kin_of, links, card)
 }
 

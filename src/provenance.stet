@@ -243,7 +243,7 @@ spec fn is_ordered_from_a_stranger(entries: [Entry], at: Int, made: Making) -> B
 }
 
 // The harm to avoid: the seller whom a clause names is also its buyer.
-spec fn is_sale_to_seller(content: Content) -> Bool {
+pub spec fn is_sale_to_seller(content: Content) -> Bool {
   content is :holding(Holding { method: some(:sale), giver: some(seller), owner: some(buyer), .. })
     and is_same_party(seller, buyer)
 }
@@ -274,6 +274,8 @@ pub fn read_entries(phrases: Phrases, card: Card, made: Making) -> List<Entry> {
       and result[at].quote.start == written[at].span.start
       and result[at].quote.end == written[at].span.end
       and result[at].follows_semicolon == written[at].follows_semicolon
+      and result[at].first_clause == at
+      and result[at].last_clause == at
       and written[at].allows(result[at].certainty)
   }
 
@@ -387,9 +389,8 @@ fn gap_between(earlier: Holding, later: Holding, entry: Entry) -> GapReason? {
     if not entry.follows_semicolon { return :sentence_break }
   }
 
-  if later.may_follow_death() { return none }
   is_too_late = had_died(owner, later) or died_before(owner.life(), earlier.end.range)
-  if is_too_late { return :owner_had_died }
+  if is_too_late and not later.may_follow_death() { return :owner_had_died }
 
   // A patron has it from whoever made it, and not from whoever happens to be listed before.
   is_stray_order =
@@ -500,7 +501,7 @@ pub spec fn is_accounted_for(entries: [Entry], at: Int, begins_at_making: Bool) 
 }
 
 // The note ends with an owner who, for all that it says, may still have the object.
-spec fn ends_with_owner(entries: [Entry]) -> Bool {
+pub spec fn ends_with_owner(entries: [Entry]) -> Bool {
   entries.last()?.content is some(:holding(last))
     and last.owner is not none
     and last.end.range.latest is none
@@ -528,7 +529,8 @@ pub spec fn Gap.skips(self, at: Int) -> Bool {
   (if @after is some(first) { first < at }) and if @before is some(last) { at < last }
 }
 
-// There's a gap just where the card doesn't account for a holding, or for the end of the chain.
+// There's a gap just where the card doesn't account for a holding, or for the end of the chain,
+// which has to be at the museum if one is given.
 // Every clause that isn't a holding is inside one, and none calls an owner dead unless the card
 // does.
 pub spec fn are_the_gaps(

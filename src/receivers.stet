@@ -5,10 +5,13 @@ import ./days { Range }
 import ./items { Life, Name, Person }
 import ./making { Making }
 import ./owners { Holding, Mention, Written }
-import ./provenance { Entry, is_recorded_transfer, is_same_party, made_it }
+import ./provenance { Entry, is_same_party, made_it }
+import ./receiving
 
 // True if `start` is 1900, say, and not "late 1900", and every day of `date` is in that year.
 fn is_year_of(start: Written, date: Range) -> Bool {
+  claim result == receiving.is_plain_year_around(start, date)
+
   (some(first), some(last)) = (start.range.earliest, start.range.latest) else return false
   (some(earliest), some(latest)) = (date.earliest, date.latest) else return false
   year = days.year_of(first)
@@ -30,6 +33,10 @@ fn is_seller(buyer: Mention, seller: Mention?, made: Making) -> Bool {
   is_same_party(known, buyer)
     or (known.is_maker and made_it(buyer, made))
     or (buyer.is_maker and made_it(known, made))
+}
+
+spec fn are_lives_of(lives: [(Person, Life?)], dated: [Name]) -> Bool {
+  lives.size == dated.size and every at, name in dated { lives[at] == (name.person(), name.life) }
 }
 
 // A card may give someone's birth in one place and his death in another, so each mention counts.
@@ -54,6 +61,10 @@ fn gives_only_buyer(entry: Entry) -> Bool {
 
 // True if the entry at `at` and the next are about one sale.
 fn is_one_sale(entries: [Entry], at: Size, made: Making, lives: [(Person, Life?)]) -> Bool {
+  claim every dated: List<Name> {
+    if are_lives_of(lives, dated) { result == receiving.are_one_sale(entries, at, made, dated) }
+  }
+
   if not (at + 1 < entries.size
       and awaits_buyer(entries[at])
       and gives_only_buyer(entries[at + 1])) {
@@ -88,6 +99,13 @@ fn joined(card: Card, first: Entry, second: Entry) -> Entry {
 
 // Makes one entry of "her sale, 1900; bought by John Orr".
 fn join_sales(card: Card, made: Making, take apart: List<Entry>) -> List<Entry> {
+  proved require receiving.are_as_read(apart, card)
+  spec names = provenance.dated_names(made, (old apart).map(entry => entry.content))
+  claim receiving.cover(result, (old apart).size) and receiving.are_sound(result, card)
+  claim every entry in result { receiving.is_from_its_clauses(entry, old apart, made, names) }
+  claim receiving.keeps_the_gaps(result, old apart, made)
+  claim provenance.ends_with_owner(result) == provenance.ends_with_owner(old apart)
+
   // Most cards have no such pair, and then nothing has to be copied.
   if not (apart.any(awaits_buyer) and apart.any(gives_only_buyer)) { return apart }
 
@@ -95,6 +113,11 @@ fn join_sales(card: Card, made: Making, take apart: List<Entry>) -> List<Entry> 
   lives = dated.map(name => (name.person(), name.life))
   var entries = List<Entry>(), at: Size = 0
   while at < apart.size {
+    invariant at <= apart.size
+      and receiving.cover(entries, at)
+      and receiving.are_sound(entries, card)
+    invariant every entry in entries { receiving.is_from_its_clauses(entry, apart, made, dated) }
+
     if is_one_sale(apart, at, made, lives) {
       entries.push(joined(card, apart[at], apart[at + 1]))
       at += 2
@@ -118,6 +141,8 @@ fn last_owner(entries: [Entry]) -> Mention? {
 // The last clause is a gift, a bequest or a purchase with no receiver. It doesn't name the museum,
 // and doesn't only repeat how the museum got the object.
 fn ends_with_transfer_to(entries: [Entry], museum: Name) -> Bool {
+  claim result == receiving.is_museums_to_receive(entries, museum)
+
   entry = entries.last() else return false
   :holding(holding) = entry.content else return false
   holding.owner is none
@@ -129,6 +154,17 @@ fn ends_with_transfer_to(entries: [Entry], museum: Name) -> Bool {
 
 // Makes the museum the receiver of a closing "Gift of Mary Hale, 1925".
 fn supply_museum(take entries: List<Entry>, museum: Name?) -> List<Entry> {
+  claim result.size == (old entries).size
+  claim every at, own in old entries {
+    if at == result.size - 1
+        and museum is some(name)
+        and receiving.is_museums_to_receive(old entries, name) {
+      receiving.has_museum_supplied(result[at], own, name)
+    } else {
+      result[at] == own
+    }
+  }
+
   name = museum else return entries
   if ends_with_transfer_to(entries, name)
       and edit entries[entries.size - 1].content is :holding(last) {
@@ -145,5 +181,11 @@ pub fn add_receivers(
   take apart: List<Entry>,
   museum: Name?,
 ) -> List<Entry> {
+  proved require receiving.are_as_read(apart, card)
+  claim result == supply_museum(join_sales(card, made, old apart), museum)
+  claim receiving.cover(result, (old apart).size) and receiving.are_sound(result, card)
+  claim receiving.keeps_the_gaps(result, old apart, made)
+  claim receiving.invents_no_owner(result, old apart, museum)
+
   supply_museum(join_sales(card, made, apart), museum)
 }

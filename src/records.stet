@@ -140,6 +140,7 @@ fn part(
 ) -> Part {
   claim fidelity.is_part(result, mention.party, certainty, quote, links, card)
   claim result.relation?.of is none and (result.relation is none) == (mention.kin is none)
+  claim result.is_supplied == mention.is_supplied
   claim links.extends(old links)
 
   Part {
