@@ -1189,3 +1189,268 @@ test "an object is followed through the saleroom and into the museum" with scena
     options: "--museum 'Eastwick Museum'",
   )
 }
+
+const sources_list = """
+  phrase,kind,value
+  possibly,doubt,possible
+  sold to,to,sale
+  bought by,to,sale
+  to,to-owner,
+  by,to,
+  by,date-before,
+  from,from,
+  from,date-since,
+  acquired from,from,
+  purchased from,from,sale
+  gift of,from,gift
+  sale,through,sale
+  her sale,through,sale
+  sold at,through,sale
+  bought,method,sale
+  purchased,method,sale
+  by purchase,method,sale
+  by gift,method,gift
+  collection of,owner,
+  the,filler,
+  in,filler,
+  lot,reference,
+  May,date-month,5
+  Bath,place,
+  London,place,
+  Jan Steen,party,
+  Mary Hale,party,
+  John Orr,party,
+  Eastwick Museum,party,
+  Christie's,auctioneer,
+  """
+
+test "a note that ends with whom the object came from doesn't reach the museum" with scenarios {
+  expect_report(
+    cards: """
+      1,Jan Steen,1660,"From the collection of Mary Hale, Bath, 1850"
+      2,Jan Steen,1660,"From Mary Hale, 1925"
+      3,Jan Steen,1660,Possibly from Mary Hale
+      4,Jan Steen,1660,"Gift of John Orr, 1925. From the collection of Mary Hale"
+      """,
+    exit_code: 0,
+    report: """
+      1
+        gap: nothing links the first recorded owner to the making
+          provenance: "From the collection of Mary Hale, Bath, 1850"
+        gap: the card doesn't say who received it
+          provenance: "From the collection of Mary Hale, Bath, 1850"
+
+      2
+        gap: nothing links the first recorded owner to the making
+          provenance: "From Mary Hale, 1925"
+        gap: the card doesn't say who received it
+          provenance: "From Mary Hale, 1925"
+
+      3
+        gap: nothing links the first recorded owner to the making
+          provenance: "Possibly from Mary Hale"
+        gap: the card doesn't say who received it
+          provenance: "Possibly from Mary Hale"
+
+      4
+        gap: nothing links the first recorded owner to the making
+          provenance: "Gift of John Orr, 1925"
+        gap: the card doesn't say who received it
+          provenance: "Gift of John Orr, 1925"
+          provenance: "From the collection of Mary Hale"
+        gap: the card doesn't say who received it
+          provenance: "From the collection of Mary Hale"
+
+      4 cards, 9 events, 9 gaps, 0 impossible sequences, 0 unparsed phrases
+      """,
+    phrase_list: sources_list,
+    options: "--museum 'Eastwick Museum'",
+  )
+}
+
+test "the museum isn't the buyer at a sale that only names its seller" with scenarios {
+  expect_report(
+    cards: """
+      1,Jan Steen,1660,"Christie's, London, 12 May 1900, lot 4, from the collection of Mary Hale"
+      2,Jan Steen,1660,"From Mary Hale, sold at Christie's, 1900"
+      3,Jan Steen,1660,"From Mary Hale, her sale, Christie's, 1900"
+      """,
+    exit_code: 0,
+    report: """
+      1
+        gap: nothing links the first recorded owner to the making
+          provenance: "Christie's, London, 12 May 1900, lot 4, from the collection of Mary Hale"
+        gap: the card doesn't say who received it
+          provenance: "Christie's, London, 12 May 1900, lot 4, from the collection of Mary Hale"
+
+      2
+        gap: nothing links the first recorded owner to the making
+          provenance: "From Mary Hale, sold at Christie's, 1900"
+        gap: the card doesn't say who received it
+          provenance: "From Mary Hale, sold at Christie's, 1900"
+
+      3
+        gap: nothing links the first recorded owner to the making
+          provenance: "From Mary Hale, her sale, Christie's, 1900"
+        gap: the card doesn't say who received it
+          provenance: "From Mary Hale, her sale, Christie's, 1900"
+
+      3 cards, 6 events, 6 gaps, 0 impossible sequences, 0 unparsed phrases
+      """,
+    phrase_list: sources_list,
+    options: "--museum 'Eastwick Museum'",
+  )
+}
+
+test "words of getting the object still lead to the museum, wherever the giver stands"
+    with scenarios {
+  expect_report(
+    cards: """
+      1,Jan Steen,1660,"Acquired from Mary Hale, 1925"
+      2,Jan Steen,1660,Purchased in 1925 from Mary Hale
+      3,Jan Steen,1660,"From Mary Hale, by purchase, 1925"
+      4,Jan Steen,1660,"From Mary Hale, by gift, 1925"
+      5,Jan Steen,1660,"Purchased from the collection of Mary Hale, 1925"
+      6,Jan Steen,1660,"Christie's, 1900, purchased from Mary Hale"
+      """,
+    exit_code: 0,
+    report: """
+      1
+        gap: nothing links the first recorded owner to the making
+          provenance: "Acquired from Mary Hale, 1925"
+
+      2
+        gap: nothing links the first recorded owner to the making
+          provenance: "Purchased in 1925 from Mary Hale"
+
+      3
+        gap: nothing links the first recorded owner to the making
+          provenance: "From Mary Hale, by purchase, 1925"
+
+      4
+        gap: nothing links the first recorded owner to the making
+          provenance: "From Mary Hale, by gift, 1925"
+
+      5
+        gap: nothing links the first recorded owner to the making
+          provenance: "Purchased from the collection of Mary Hale, 1925"
+
+      6
+        gap: nothing links the first recorded owner to the making
+          provenance: "Christie's, 1900, purchased from Mary Hale"
+
+      6 cards, 18 events, 6 gaps, 0 impossible sequences, 0 unparsed phrases
+      """,
+    phrase_list: sources_list,
+    options: "--museum 'Eastwick Museum'",
+  )
+}
+
+test "a sale from a named seller is joined to its buyer" with scenarios {
+  expect_report(
+    cards: """
+      1,Jan Steen,1660,"Christie's, 1900, from Mary Hale; bought by John Orr"
+      2,Jan Steen,1660,"From Mary Hale, sold at Christie's, 1900; bought by John Orr"
+      3,Jan Steen,1660,"Christie's, 1900, from Mary Hale; bought by Mary Hale"
+      4,Jan Steen,1660,"From Mary Hale, 1900; bought by John Orr"
+      5,Jan Steen,1660,"From Mary Hale, by purchase, 1900; bought by John Orr"
+      """,
+    exit_code: 0,
+    report: """
+      1
+        gap: nothing links the first recorded owner to the making
+          provenance: "Christie's, 1900, from Mary Hale; bought by John Orr"
+
+      2
+        gap: nothing links the first recorded owner to the making
+          provenance: "From Mary Hale, sold at Christie's, 1900; bought by John Orr"
+
+      3
+        gap: nothing links the first recorded owner to the making
+          provenance: "Christie's, 1900, from Mary Hale"
+        gap: the card doesn't say who received it
+          provenance: "Christie's, 1900, from Mary Hale"
+          provenance: "bought by Mary Hale"
+
+      4
+        gap: nothing links the first recorded owner to the making
+          provenance: "From Mary Hale, 1900"
+        gap: the card doesn't say who received it
+          provenance: "From Mary Hale, 1900"
+          provenance: "bought by John Orr"
+
+      5
+        gap: nothing links the first recorded owner to the making
+          provenance: "From Mary Hale, by purchase, 1900"
+        gap: the card doesn't say who received it
+          provenance: "From Mary Hale, by purchase, 1900"
+          provenance: "bought by John Orr"
+
+      5 cards, 18 events, 8 gaps, 0 impossible sequences, 0 unparsed phrases
+      """,
+    phrase_list: sources_list,
+  )
+}
+
+test "such a sale is joined in the same way when a museum is given" with scenarios {
+  expect_report(
+    cards: """
+      1,Jan Steen,1660,"Christie's, 1900, from Mary Hale; bought by John Orr"
+      2,Jan Steen,1660,"Christie's, 1900, from Mary Hale; bought by Eastwick Museum"
+      """,
+    exit_code: 0,
+    report: """
+      1
+        gap: nothing links the first recorded owner to the making
+          provenance: "Christie's, 1900, from Mary Hale; bought by John Orr"
+        gap: the last recorded owner isn't the museum
+          provenance: "Christie's, 1900, from Mary Hale; bought by John Orr"
+
+      2
+        gap: nothing links the first recorded owner to the making
+          provenance: "Christie's, 1900, from Mary Hale; bought by Eastwick Museum"
+
+      2 cards, 6 events, 3 gaps, 0 impossible sequences, 0 unparsed phrases
+      """,
+    phrase_list: sources_list,
+    options: "--museum 'Eastwick Museum'",
+  )
+}
+
+test "of the listed phrases that lead to a giver, only some make a purchase" with scenarios {
+  expect_report(
+    cards: """
+      1,Jan Steen,1660,"Ex Mary Hale, 1850"
+      2,Jan Steen,1660,"From the collection of Mary Hale, 1850"
+      3,Jan Steen,1660,"Received from Mary Hale, 1925"
+      4,Jan Steen,1660,"Bought of Mary Hale, 1925"
+      """,
+    exit_code: 0,
+    report: """
+      1
+        gap: nothing links the first recorded owner to the making
+          provenance: "Ex Mary Hale, 1850"
+        gap: the card doesn't say who received it
+          provenance: "Ex Mary Hale, 1850"
+
+      2
+        gap: nothing links the first recorded owner to the making
+          provenance: "From the collection of Mary Hale, 1850"
+        gap: the card doesn't say who received it
+          provenance: "From the collection of Mary Hale, 1850"
+
+      3
+        gap: nothing links the first recorded owner to the making
+          provenance: "Received from Mary Hale, 1925"
+
+      4
+        gap: nothing links the first recorded owner to the making
+          provenance: "Bought of Mary Hale, 1925"
+
+      4 cards, 10 events, 6 gaps, 0 impossible sequences, 0 unparsed phrases
+      """,
+    phrase_list: sources_list
+      + "\nex,from,\nfrom the collection of,from,\nreceived from,from,\nbought of,from,sale",
+    options: "--museum 'Eastwick Museum'",
+  )
+}
