@@ -2,6 +2,7 @@
 import ./certainty { Certainty }
 import ./directory { Directory, bounds }
 import ./history
+import ./phrases
 import ./provenance { Gap, find_gaps, read_entries }
 import ./records { Acquisition, ObjectRecord }
 import ./samples { sample_phrases }
@@ -295,4 +296,102 @@ test "the museum changes nothing but who received the last transfer" (
   }
 
   expect events == expected
+}
+
+// Ways of saying whom an object came from, none of which says that anyone got it.
+table Source  | text: Str {
+  from        | "from"
+  shouted     | "FROM"
+  composed    | "thence from the collection of"
+  ex          | "ex"
+  abbreviated | "ex coll."
+  out_of      | "out of"
+  estate      | "from the estate of"
+  trailing    | "formerly from the house of"
+  run_on      | "therefrom"
+  dashed      | "- from"
+}
+
+table Giver | text: Str {
+  listed    | "Mary Hale"
+  unlisted  | "Ann Lee (d. 1960)"
+  placed    | "Edith Vane, Bath"
+  unnamed   | "a dealer"
+  kin       | "her son"
+  artist    | "the artist"
+  house     | "Sotheby's"
+}
+
+const source_rows = """
+  ex,from,
+  ex coll.,from,
+  out of,from,
+  from the estate of,from,
+  formerly from the house of,from,
+  therefrom,from,
+  - from,from,
+  received from,from,
+  taken over from,from,
+  had of,from,sale
+  """
+
+// The example list has few `from` phrases, so this adds more.
+fn history_of(provenance: Str, museum: Name? = none) -> history.History {
+  listed = phrases.read_phrases(samples.phrase_list.utf8_lossy() + source_rows) catch e {
+    panic("{e.message}")
+  }
+
+  history.read_history(listed, Card { id: "7", maker: "Jan Steen", provenance }, museum)
+}
+
+test "a clause that only says whom it came from has no receiver, and a gap follows it" (
+  before: List<(Wording, Bool)>,
+  source: Source,
+  giver: Giver,
+  after: List<(Wording, Bool)>,
+) {
+  (opening, closing) = each(("", ""), ("possibly ", ""), ("", ", 1900"), ("1900, ", ", lot 4"))
+  clause = "{opening}{source.text} {giver.text}{closing}"
+  for rest in ["", "; bought by Eastwick Museum", "; {note_of(after)}"] {
+    found = history_of("{note_of(before)} {clause}{rest}", eastwick)
+    at = found.entries.find_where(entry => entry.quote.text == clause) else panic("it stands alone")
+    expect found.entries[at].content is :holding(Holding { giver: some(_), owner: none, .. })
+    expect found.gaps.any(gap => gap.after == at)
+  }
+}
+
+fn reaches_museum(provenance: Str) -> Bool {
+  history_of(provenance, eastwick).gaps.all(gap => gap.before is not none)
+}
+
+test "saying whom it came from doesn't change who received it" (source: Source, giver: Giver) {
+  for (transfer, is_ours, awaits_buyer) in [
+    ("purchased in 1925", true, false),
+    ("by purchase", true, false),
+    ("bought at Christie's", true, false),
+    ("by gift", true, false),
+    ("by bequest", true, false),
+    ("by exchange", false, false),
+    ("by descent", false, false),
+    ("through Christie's", false, false),
+    ("at Christie's, purchased 1925", false, true),
+    ("sold at Christie's, 1900", false, true),
+    ("her estate sale, 1900", false, true),
+    ("sale, London, Christie's", false, true),
+  ] {
+    origin = "{source.text} {giver.text}"
+    for clause in [transfer, "{origin}, {transfer}", "{transfer}, {origin}"] {
+      expect reaches_museum(clause) == is_ours
+      expect history_of("{clause}; bought by John Orr").entries.size
+        == if awaits_buyer { 1 } else { 2 }
+    }
+  }
+
+  auction = "Christie's, London, 12 May 1900, lot 4, {source.text} {giver.text}"
+  expect not reaches_museum(auction) and reaches_museum("{auction}; bought by Eastwick Museum")
+}
+
+test "a phrase that tells of getting it from someone reaches the museum" (giver: Giver) {
+  phrase = each("acquired from", "RECEIVED\nFROM", "taken over from", "bought from", "had of")
+  expect reaches_museum("{each("", "possibly ", "Christie's, 1900, ")}{phrase} {giver.text}")
 }
