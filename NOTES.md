@@ -1,14 +1,9 @@
 # Notes
 
 ## Open questions
-- **Is "Christie's, 1900, from Mary Hale" a purchase?** Its first phrase of transfer is "from", so it
-  is, and at the end of a note the museum is its buyer. "Sale, Christie's, 1900, from Mary Hale" isn't.
-- **Should an estate sale bridge the time after an ownership's written end?** It doesn't, and nor does
-  a descent. So "Hale (d. 1899), until 1899; her estate sale, 1900" has a gap, as one ownership ends
-  before the next begins.
-- **Should the museum be supplied when it gets back what it sold to someone unnamed?** It isn't, since
-  it's still the last owner recorded. So "Eastwick Museum; sold, 1930; gift of John Orr, 1950" ends
-  with a gap.
+- **Should a listed "formerly from" or "originally from" make a purchase?** It's a word and then "from",
+  so it does, though it only says whom the object came from. The phrase list has no way to tell it from
+  "acquired from". The example list has neither, and a clause with one is unparsed.
 
 ## Rules that must always hold
 1. A doubtful attribution never becomes a certain one.
@@ -29,6 +24,8 @@
 13. The museum is supplied only as the receiver of a transfer that the note's last clause records,
     and is always marked as supplied.
 14. Joining a sale to its buyer removes no gap but the one between them.
+15. A clause that only says whom an object came from never makes the museum its owner, or removes the
+    gap after it.
 
 ## Other rules
 Doubt
@@ -74,6 +71,10 @@ Sales
 
 A sale and its buyer
 - "At" and "through" are phrases of transfer, so "at Christie's, purchased 1952" isn't a purchase.
+- A `from` phrase is judged as it's listed, and a mark isn't a word. So with no method, "- from" is
+  passed over, and so is "acquired from the" if that's listed whole.
+- A `from` phrase that's passed over is still a phrase of transfer for every other rule. So in "from
+  Mary Hale, Christie's, 1900", the auctioneer doesn't open the clause.
 - A buyer may be unnamed, as in "bought by a dealer", and may have a place of his own.
 - The buyer starts on the sale's own date if the two are written for the same days, however vague.
   "Late 1900" isn't a plain year, and a dated purchase never joins an undated sale.

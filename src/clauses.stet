@@ -51,7 +51,8 @@ pub data Clause {
   // It's a sale through its first party, as in "Christie's, London, 1900".
   is_auction: Bool = false,
 
-  // Its first phrase of transfer tells of getting the object, as "from" and "bought by" do.
+  // Its first phrase of transfer tells of getting the object, as "acquired from" and "bought by"
+  // do. One that only names the giver is passed over.
   is_from_receivers_side: Bool = false,
   is_estate_sale: Bool = false,
 }
@@ -265,8 +266,20 @@ fn is_estate_sale(phrases: Phrases, note: [Word], token: Token) -> Bool {
     and phrases.find(note, token.first_word)?.meaning is some(:estate_sale)
 }
 
+// "From" and "ex" say where the object was, and not that anyone got it. With no method, it takes
+// one or more words and then "from" to say that, as in "acquired from".
+fn only_names_giver(note: [Word], token: Token) -> Bool {
+  if token.kind is not :phrase(:transfer(:from, none)) { return false }
+  rest = note[token.first_word..]
+  last = rest.find_where(word => word.span.end == token.span.end) else panic("it ends with a word")
+  not (rest[last].key == "from" and rest[..last].any(word => word.shape is not :mark))
+}
+
 fn is_from_receivers_side(phrases: Phrases, note: [Word], tokens: [Token]) -> Bool {
-  first = tokens.first_where(token => token.kind.is_transfer()) else return false
+  first = tokens.first_where(token => {
+    token.kind.is_transfer() and not only_names_giver(note, token)
+  }) else return false
+
   first.kind is :phrase(:transfer(:from, _)) or phrases.has_method_at(note, first.first_word)
 }
 

@@ -29,19 +29,22 @@ fn is_joined(provenance: Str, maker: Str = "Jan Steen") -> Bool {
 test "a purchase is told by its method and its first phrase of transfer" {
   for note in [
     "acquired from Mary Hale",
-    "John Orr, from Mary Hale",
+    "John Orr, acquired from Mary Hale",
+    "from Mary Hale, bought by John Orr",
     "possibly BOUGHT BY John Orr",
     "purchased at Christie's",
     "bought in 1900",
     "by purchase to John Orr",
     "bought, sold in 1900 at Christie's",
-    "Christie's, 1900, from Mary Hale",
+    "Christie's, 1900, acquired from Mary Hale",
   ] {
     expect entries_of(note)[0].is_purchase
   }
 
   for note in [
     "John Orr, from 1900",
+    "John Orr, from Mary Hale",
+    "Christie's, 1900, from Mary Hale",
     "her sale, bought by John Orr",
     "sold by Mary Hale",
     "sold to John Orr from Mary Hale",
@@ -178,7 +181,8 @@ test "every life date that the card gives for the buyer allows the sale's date" 
 const eastwick = Name { text: "Eastwick Museum", is_listed: true }
 
 test "a supplied museum is as sure as its clause, and leaves the written date alone" {
-  note = each("Gift of Mary Hale, 1950-1955", "possibly by bequest, about 1930", "from Ann Lee")
+  note =
+    each("Gift of Mary Hale, 1950-1955", "possibly by bequest, about 1930", "acquired from Ann Lee")
   [_, :acquisition(before)] = record_of(note).events else panic("nobody receives it")
   [_, :acquisition(acquired), :ownership(owned)] =
     record_of(note, eastwick).events else panic("the museum receives it")
@@ -204,6 +208,7 @@ test "the museum isn't supplied to a clause that names it, or straight after its
     "not a gift of Mary Hale",
     "purchased at Christie's; bought in",
     "inherited from Mary Hale",
+    "from Ann Lee",
     "her estate sale",
     "",
   ] {
