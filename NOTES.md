@@ -1,9 +1,13 @@
 # Notes
 
 ## Open questions
-- **Should a listed "formerly from" or "originally from" make a purchase?** It's a word and then "from",
-  so it does, though it only says whom the object came from. The phrase list has no way to tell it from
-  "acquired from". The example list has neither, and a clause with one is unparsed.
+- **May "whom" reach back past a clause that has no owner?** It doesn't, since that could invent a
+  transfer across a gap. So the last clause is unparsed in "Hale; lost; from whom bought by Orr", and
+  in "Hale; her sale, Christie's; from whom bought by Orr", where it may mean Christie's.
+- **Should "whom" be as sure as a repeated name?** In "possibly Hale; from Hale, bought by Orr" the
+  giver is certain. With "from whom" she stays possible, since the card has only named her in doubt.
+  For the same reason, the sale in "possibly Hale, from whom bought by Orr" is unconfirmed, where a
+  real semicolon would leave it certain.
 
 ## Rules that must always hold
 1. A doubtful attribution never becomes a certain one.
@@ -26,6 +30,9 @@
 14. Joining a sale to its buyer removes no gap but the one between them.
 15. A clause that only says whom an object came from never makes the museum its owner, or removes the
     gap after it.
+16. In the records, the giver whom a `whom` phrase stands for is the same party as that owner, and
+    never a second one.
+17. Quotes keep the card's own words, with no name put in for "whom".
 
 ## Other rules
 Doubt
@@ -84,6 +91,19 @@ A sale and its buyer
 - The joined clause is an estate sale only if the sale is one. The buyer's birth may show a gap before
   it that the sale alone didn't.
 - Joining changes no event's id. The acquisition has the sale's, and the purchase's isn't used.
+
+"From whom" and "by whom sold"
+- The previous owner is the one in the clause just before. If that clause is a gap, is unparsed or has
+  no receiver, the message is the same as at the start of the note, unless the clause has another fault.
+- The giver is as doubtful as the more doubtful of the two clauses, and has the quote of the later one.
+- Only the name is repeated, and not the owner's place, kinship or life dates. So "Hale (d. 1850), by
+  whom sold to Orr, 1900" has a gap and still has its giver, but isn't impossible.
+- The phrase may follow an abbreviation's full stop, as in "Orr & Co. from whom". Neither that nor a line
+  break counts after words that can't end a clause, such as "prob." or "and".
+- The comma before the phrase doesn't end a statement, so doubt on one side leaves the other
+  unconfirmed at best.
+- A separate "by" after the phrase leads to a second giver, and so is unparsed, if any of the phrase's
+  words makes a `by` phrase with it: "by whom sold in 1900 by Orr".
 
 The museum
 - Any spelling that links to the museum's name is the museum, even in a clause that's in doubt. An
