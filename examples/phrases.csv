@@ -110,6 +110,11 @@ given by,by,gift
 presented by,by,gift
 donated by,by,gift
 bequeathed by,by,bequest
+from whom,whom,
+by whom sold,whom,sale
+by whom given,whom,gift
+by whom presented,whom,gift
+by whom bequeathed,whom,bequest
 through,through,
 via,through,
 at,through,

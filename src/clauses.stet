@@ -66,6 +66,11 @@ pub fn Clause.opens_with_or(self) -> Bool {
   first?.kind is some(:phrase(:alternative))
 }
 
+// Not even a filler or a word of doubt comes first. Those of a later part may be among the tokens.
+pub fn Clause.opens_with_whom(self) -> Bool {
+  @tokens.any(token => token.kind.is_whom() and token.span.start == @span.start)
+}
+
 pub spec fn Clause.has_words_of_ownership(self) -> Bool {
   any token in @tokens { token.kind is :phrase(:owner | :to_owner) }
 }
@@ -194,6 +199,7 @@ fn find_token(phrases: Phrases, note: [Word], at: Size, field: Field) -> Found<K
 
 fn Kind.can_end_clause(self) -> Bool {
   match self {
+    :phrase(:transfer(:whom, _)) => true  // as the name that it stands for could
     :phrase(:doubt(_) | :relation(_) | :role(_) | :transfer(_, _)) => false
     :phrase(:also | :alternative | :title | :particle | :filler | :owner | :to_owner) => false
     :comma | :open_bracket | :hyphen => false
@@ -266,13 +272,22 @@ fn is_estate_sale(phrases: Phrases, note: [Word], token: Token) -> Bool {
     and phrases.find(note, token.first_word)?.meaning is some(:estate_sale)
 }
 
+fn Token.words(self, note: [Word]) -> [Word] {
+  from note
+
+  rest = note[@first_word..]
+  last = rest.find_where(word => word.span.end == @span.end) else panic("it ends with a word")
+  rest[..last + 1]
+}
+
 // "From" and "ex" say where the object was, and not that anyone got it. With no method, it takes
 // one or more words and then "from" to say that, as in "acquired from".
 fn only_names_giver(note: [Word], token: Token) -> Bool {
+  if token.kind is :phrase(:transfer(:whom, none)) { return true }
   if token.kind is not :phrase(:transfer(:from, none)) { return false }
-  rest = note[token.first_word..]
-  last = rest.find_where(word => word.span.end == token.span.end) else panic("it ends with a word")
-  not (rest[last].key == "from" and rest[..last].any(word => word.shape is not :mark))
+  phrase = token.words(note)
+  last = phrase.size - 1
+  not (phrase[last].key == "from" and phrase[..last].any(word => word.shape is not :mark))
 }
 
 fn is_from_receivers_side(phrases: Phrases, note: [Word], tokens: [Token]) -> Bool {
@@ -280,23 +295,25 @@ fn is_from_receivers_side(phrases: Phrases, note: [Word], tokens: [Token]) -> Bo
     token.kind.is_transfer() and not only_names_giver(note, token)
   }) else return false
 
+  if first.kind.is_whom() { return false }
   first.kind is :phrase(:transfer(:from, _)) or phrases.has_method_at(note, first.first_word)
 }
 
 // A "by" that stands apart from its verb, as in "sold in 1950 by Hale", leads to the giver if "sold
 // by" does. In "given to Orr by Hale" it does so as "from" would, since the owner may come first.
 fn mark_givers(phrases: Phrases, note: [Word], edit tokens: [Token]) {
-  var verb: Size? = none, follows_receiver = false
+  var verb = note[..0], follows_receiver = false
   for edit token in tokens {
     word = note[token.first_word]
     is_bare_by =
       token.kind is :phrase(:transfer(:to, none)) and word.key == "by" and word.span == token.span
-    if is_bare_by and verb is some(at) and phrases.has_giver_after_by(note[at]) {
+    if is_bare_by and verb.any(each => phrases.has_giver_after_by(each)) {
       token.kind = :phrase(:transfer(if follows_receiver { :from } else { :by }, none))
     }
 
     if token.kind is :phrase(:method(_) | :transfer(_, some(_))) {
-      verb = token.first_word
+      // The verb is a phrase's first word, except in one such as "by whom sold".
+      verb = if token.kind.is_whom() { token.words(note) } else { note[token.first_word..][..1] }
       follows_receiver = false
     }
 
@@ -305,6 +322,8 @@ fn mark_givers(phrases: Phrases, note: [Word], edit tokens: [Token]) {
 }
 
 fn Kind.is_transfer(self) -> Bool { self is :phrase(:transfer(_, _) | :method(_)) }
+
+fn Kind.is_whom(self) -> Bool { self is :phrase(:transfer(:whom, _)) }
 
 fn Kind.is_party(self) -> Bool {
   self is :unlisted | :phrase(:party(_, _) | :kin(_) | :unnamed | :the_maker)

@@ -158,10 +158,23 @@ pub spec fn linked_owner(found: History, at: Size) -> Party? {
 }
 
 // An object comes from the linked owner, or else from the giver whom its clause names, if any. A
-// giver who isn't named there is as doubtful as either clause.
+// giver who isn't named there is as doubtful as either clause. "Whom" is always the owner before.
 pub spec fn is_giver(from: Part?, links: Directory, card: Card, found: History, at: Size) -> Bool {
   some(entry) = found.entries.get(at) else return false
   :holding(holding) = entry.content else return false
+  if holding.giver?.is_whom == true {
+    return found.entries.get(at - 1) is some(earlier)
+      and earlier.content.owner() is some(owner)
+      and is_part(
+        from,
+        owner.party,
+        certainty.weaker(earlier.certainty, entry.certainty),
+        entry.quote,
+        links,
+        card,
+      )
+  }
+
   linked = linked_owner(found, at)
   if linked is none or holding.giver is not none {
     return is_part(

@@ -12,6 +12,7 @@ pub data Mention {
   place: Name? = none,
   life_on_card: Life? = none,  // an owner's or a giver's, from any of the card's clauses
   is_supplied: Bool = false,   // it's the museum, though the clause doesn't name it
+  is_whom: Bool = false,       // it's a giver who stands for the owner in the clause before
 }
 
 // Any spelling that links to the museum's name is the museum.
@@ -62,9 +63,9 @@ pub type OwnerClause = holding(Holding) | gap
 type Slot = owner | giver | agent
 
 table slot_for(direction: Direction) -> Slot {
-  :to          => :owner
-  :from or :by => :giver
-  :through     => :agent
+  :to                   => :owner
+  :from or :by or :whom => :giver
+  :through              => :agent
 }
 
 fn Holding.mention(self, slot: Slot) -> edit Mention? {
@@ -108,6 +109,11 @@ fn Reader.add_transfer(edit self, item: Item, direction: Direction, method: Meth
   if method is some(how) { @add_method(item, how) }
   if direction is not :through { @holding.has_transfer = true }
   @awaited = Awaited { slot: slot_for(direction), phrase: item, is_optional: is_sale }
+
+  // The phrase stands in for the party until the whole note has been read.
+  if direction is :whom {
+    @add_mention(item, Mention { ..@unnamed(item), is_whom: true })
+  }
 }
 
 // True if the next party has a place to go: after a phrase of transfer, or as the first one.
@@ -148,7 +154,8 @@ fn Reader.add_name(edit self, item: Item, name: Name) {
   }
 
   edit last = @holding.mention(@latest else panic("a party was named")) else panic("it's filled")
-  awaits_name = last.kin is not none and last.party is :unnamed(_) and last.place is none
+  awaits_name =
+    last.kin is not none and last.party is :unnamed(_) and not last.is_whom and last.place is none
   may_be_place = is_one_word and item.follows_comma
   is_after_surname = last.party is :named(surname) and surname.is_one_unlisted_word()
   if awaits_name and not may_be_place {
@@ -287,6 +294,10 @@ pub fn read_clause(note: Str, clause: Clause) -> OwnerClause {
   }
 
   for at, item in found {
+    if item.content is :phrase(:transfer(:whom, _)) and item.span.start != clause.span.start {
+      fail item.out_of_place(note)
+    }
+
     if at > 0 or item.content is not :phrase(:also) { reader.read(item) }
   }
 

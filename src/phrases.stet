@@ -23,7 +23,8 @@ pub Method is Json
 
 // The part that's played by the name after a phrase of transfer. Both `from` and `by` name the
 // giver, but "Hale, bought from Orr" is about how Hale got it, and "Hale, sold by Orr" isn't.
-pub type Direction = to | from | by | through
+// No name follows `whom`, whose giver is the previous owner.
+pub type Direction = to | from | by | through | whom
 
 // README.md describes each of these.
 pub type Meaning =
@@ -196,6 +197,7 @@ fn read_meaning(phrase: Str, kind: Str, value: Str) -> Meaning {
     "from" => read_transfer(:from, value)
     "by" => read_transfer(:by, value)
     "through" => read_transfer(:through, value)
+    "whom" => read_transfer(:whom, value)
     else => without_value(kind, value, plain_meaning(kind))
   }
 }

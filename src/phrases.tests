@@ -30,7 +30,8 @@ test "a mistake in the list is refused, with its line" {
   expect refusal(",filler,") == "line 2: the phrase is blank"
   expect refusal("{each("Steen (?)", ";", ".")},party,")
     == "line 2: a phrase can't contain ? or ; or be just a full stop"
-  expect refusal("won by,to,lottery").starts_with("line 2: the value must be one of sale, gift")
+  expect refusal(each("won by,to,lottery", "from whom won,whom,lottery"))
+    .starts_with("line 2: the value must be one of sale, gift")
   expect refusal("Smarch,date-month,13") == "line 2: the value must be a number from 1 to 12"
   expect refusal("late,date-part,{each("60", "70-60", "0-101")}")
     == "line 2: the value must be a range of percentages, such as 0-50"

@@ -13,6 +13,14 @@ import ./phrases { Phrases }
 
 pub type Content = holding(Holding) | gap | unread(Text)
 
+pub fn Content.owner(self) -> read Mention? {
+  if self is :holding(holding) and holding.owner is some(owner) { owner } else { none }
+}
+
+pub fn Content.says_whom(self) -> Bool {
+  self is :holding(holding) and holding.giver?.is_whom == true
+}
+
 // One clause of the note, or a sale and its buyer that count as one.
 pub data Entry {
   content: Content,
@@ -54,8 +62,11 @@ fn doubt_from_passage(note: [Clause], at: Size) -> Certainty {
   if has_doubt { :unconfirmed } else { :certain }
 }
 
+const no_previous_owner = "there's no previous owner for it to mean"
+
 // In "her sale, 1900; bought in", the second clause takes back the first.
 fn content_of(note: Str, written: [Clause], at: Size) -> Content {
+  if at == 0 and written[at].opens_with_whom() { return :unread(no_previous_owner) }
   match owners.read_clause(note, written[at]) catch e { return :unread(e.reason) } {
     :holding(Holding { method: some(:sale), owner: none, .. })
       if written.get(at + 1)?.says_only_unsold() == true => :unread(owners.denial)
@@ -153,7 +164,12 @@ fn has_new_owner(holding: Holding, before: Content?, made: Making) -> Bool {
   if holding.method?.follows_death != true { return false }
   if holding.giver is some(giver) and is_called(giver, name, made) { return true }
   some(:holding(Holding { owner: some(earlier), .. })) = before else return false
-  is_from_earlier = if holding.giver is some(giver) { is_same_party(giver, earlier) } else { true }
+  is_from_earlier = if holding.giver is some(giver) {
+    is_owner_before(giver, earlier)
+  } else {
+    true
+  }
+
   is_from_earlier and is_called(earlier, name, made)
 }
 
@@ -248,18 +264,40 @@ pub spec fn is_sale_to_seller(content: Content) -> Bool {
     and is_same_party(seller, buyer)
 }
 
-// Only the whole card shows whether "sold by John Orr to John Orr" is between two namesakes.
-fn without_sales_to_seller(take contents: List<Content>) -> List<Content> {
-  claim result.size == (old contents).size
-  claim every at, own in old contents {
-    if is_sale_to_seller(own) { result[at] is :unread(_) } else { result[at] == own }
+// Reads "from whom" as though the card had repeated the owner in the clause before. Her life dates
+// are left out, since a clause is judged only by those that it gives.
+fn with_whom_named(content: Content, before: Content?) -> Content {
+  :holding(holding) = content else return content
+  giver = holding.giver else return content
+  if not giver.is_whom { return content }
+  owner = before?.owner() else return :unread(no_previous_owner)
+  party: Party = if owner.party is :named(name) {
+    :named(Name { ..name, life: none })
+  } else {
+    owner.party
   }
 
-  for edit content in contents {
-    if content
+  :holding(Holding { ..holding, giver: Mention { ..giver, party, is_maker: owner.is_maker } })
+}
+
+// Only the whole card shows who "whom" is, and whether "sold by John Orr to John Orr" is between
+// two namesakes. Either may make a clause unparsed, which leaves no owner for a "whom" in the next.
+fn with_givers_settled(take contents: List<Content>) -> List<Content> {
+  claim result.size == (old contents).size
+  claim every at, own in old contents {
+    named = with_whom_named(own, result.get(at - 1))
+    if is_sale_to_seller(named) { result[at] is :unread(_) } else { result[at] == named }
+  }
+
+  for at in 0..contents.size {
+    if contents[at].says_whom() {
+      contents[at] = with_whom_named(contents[at], contents.get(at - 1))
+    }
+
+    if contents[at]
           is :holding(Holding { method: some(:sale), giver: some(seller), owner: some(buyer), .. })
         and is_same_party(seller, buyer) {
-      content = :unread("it names the seller as the buyer")
+      contents[at] = :unread("it names the seller as the buyer")
     }
   }
 
@@ -304,13 +342,13 @@ pub fn read_entries(phrases: Phrases, card: Card, made: Making) -> List<Entry> {
     }
   }
 
-  spec own = without_sales_to_seller(contents_of(card.provenance, written, made))
+  spec own = with_givers_settled(contents_of(card.provenance, written, made))
   claim every at in 0..result.size {
     has_lives_shared(result[at].content, own[at], made, dated_names(made, own))
   }
 
   note = clauses.split(phrases, card.provenance, :provenance)
-  var contents = without_sales_to_seller(contents_of(card.provenance, note, made))
+  var contents = with_givers_settled(contents_of(card.provenance, note, made))
   prove contents == own
   prove every content in contents {
     if content is :holding(holding) { holding.is_complete() }
@@ -366,6 +404,11 @@ pub fn is_same_party(a: Mention, b: Mention) -> Bool {
   (a.is_maker and b.is_maker) or (a.party is :named(x) and b.party is :named(y) and x.is_same_as(y))
 }
 
+// `owner` is the one in the clause before the giver's.
+fn is_owner_before(giver: Mention, owner: Mention) -> Bool {
+  giver.is_whom or is_same_party(giver, owner)
+}
+
 fn died_before(life: Life?, range: Range) -> Bool { life?.died.is_before(range) == true }
 
 // True if the later clause shows that `owner` was dead by the time of its transfer.
@@ -383,7 +426,7 @@ fn gap_between(earlier: Holding, later: Holding, entry: Entry) -> GapReason? {
   owner = earlier.owner else return :no_receiver
   if earlier.end.range.is_before(later.start.range) { return :dates_apart }
   if later.giver is some(giver) {
-    if not is_same_party(giver, owner) { return :other_giver }
+    if not is_owner_before(giver, owner) { return :other_giver }
   } else {
     if not later.has_transfer { return :no_transfer }
     if not entry.follows_semicolon { return :sentence_break }
@@ -433,7 +476,7 @@ pub spec fn is_recorded_transfer(entries: [Entry], at: Int) -> Bool {
       and ended < began)
     and (if follows_owners_death(entries, at) { later.is_to_heir_or_from_estate() })
     and match later.giver {
-      some(giver) => is_same_party(giver, owner)
+      some(giver) => giver.is_whom or is_same_party(giver, owner)
       none => later.has_transfer
         and entries[at].follows_semicolon
         and if later.method == :commission { entries[at].is_ordered_from_maker }

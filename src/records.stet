@@ -182,6 +182,14 @@ fn giver_part(
   claim fidelity.is_giver(result, links, card, found, at) and links.extends(old links)
 
   entry = found.entries[at]
+  if holding.giver is some(giver) and giver.is_whom {
+    // Linked or not, it's that owner's own party, and saying "whom" removes no doubt about her.
+    before = found.entries[at - 1]
+    owner = before.content.owner() else panic("a clause with no owner before it is unparsed")
+    level = certainty.weaker(before.certainty, entry.certainty)
+    return part(edit links, card, Mention { ..giver, party: owner.party }, level, entry.quote)
+  }
+
   previous = history.previous_owner(found.entries, at)
   if holding.giver is some(giver) {
     // The earlier clause may have the life dates that say which of two namesakes this is.

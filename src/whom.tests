@@ -1,0 +1,158 @@
+// "From whom" and "by whom sold", as a reader of the records sees them.
+import ./catalog { Card }
+import ./certainty { Certainty }
+import ./directory { Directory }
+import ./items { Name }
+import ./phrases
+import ./records { Acquisition, ObjectRecord, Ownership }
+import ./samples
+
+const eastwick = Name { text: "Eastwick Museum", is_listed: true }
+const no_owner = "there's no previous owner for it to mean"
+
+// `rows` are added to the example list.
+fn record_of(provenance: Str, rows: Str = "") -> ObjectRecord {
+  list = phrases.read_phrases(samples.phrase_list.utf8_lossy() + rows) catch e {
+    panic("{e.message}")
+  }
+
+  var links = Directory()
+  records.remodel(edit links, list, Card { id: "7", maker: "Jan Steen", provenance }, eastwick)
+}
+
+fn acquisitions_in(object: ObjectRecord) -> List<Acquisition> {
+  object.events.filter_map(event => if event is :acquisition(acquired) { acquired } else { none })
+}
+
+fn ownerships_in(object: ObjectRecord) -> List<Ownership> {
+  object.events.filter_map(event => if event is :ownership(owned) { owned } else { none })
+}
+
+// The quote and the message of each finding that isn't a gap.
+fn faults_in(object: ObjectRecord) -> List<(Text, Text)> {
+  object.findings
+    .filter(finding => finding.kind is not :gap)
+    .map(finding => (finding.quotes[0].text, finding.message))
+}
+
+// The last ownership but one, and the acquisition that follows it.
+fn last_transfer(object: ObjectRecord) -> (Ownership, Acquisition) {
+  [.., :ownership(owned), :acquisition(acquired), :ownership(_)] =
+    object.events else panic("it ends with a transfer between two owners")
+  (owned, acquired)
+}
+
+test "the giver is the previous owner's own party, with or without a gap between them" {
+  owner = each(
+    "Mary Hale, Bath",
+    "Ann Lee (1820-1910)",
+    "private collection, Paris",
+    "the artist",
+    "Mary Hale; by descent to her son",
+    "John Orr; by descent to his son John Orr",
+    "Ann Lee (1750-1820); Ann Lee (1820-1910)",
+    "sale, 1840; bought by a dealer",
+  )
+
+  for (end, gaps) in [("", 0), (", until 1850", 1)] {
+    clause = "by whom sold to Eastwick Museum, 1900"
+    object = record_of("{owner}{end}{each("; ", ". ", "\n")}{clause}")
+    (owned, sale) = last_transfer(object)
+    expect sale.from?.party == owned.owner.party and sale.method == :sale
+    expect sale.from?.place is none and sale.from?.relation is none
+    expect sale.quote.text == clause and sale.from?.quote == sale.quote
+    expect object.findings.count(finding => finding.events.last() == sale.id) == gaps
+  }
+}
+
+test "each listed phrase has its method" {
+  for (phrase, method) in [
+    ("from whom", ""),
+    ("by whom sold", "sale"),
+    ("by whom given", "gift"),
+    ("by whom presented", "gift"),
+    ("by whom bequeathed", "bequest"),
+  ] {
+    (_, acquired) = last_transfer(record_of("Mary Hale; {phrase} to John Orr"))
+    expect (acquired.method?.name else "") == method
+  }
+}
+
+test "a doubtful owner doesn't become a certain giver" {
+  for (note, of_sale, of_giver) in [
+    ("Mary Hale; by whom sold", Certainty.certain, Certainty.certain),
+    ("possibly Mary Hale; by whom sold", :certain, :possible),
+    ("possibly Mary Hale, until 1850. By whom sold", :certain, :possible),
+    ("Purportedly Mary Hale; by whom sold", :certain, :unconfirmed),
+    ("Mary Hale; by whom sold, probably", :probable, :probable),
+  ] {
+    (_, sale) = last_transfer(record_of("{note} to John Orr, 1900"))
+    expect sale.certainty == of_sale and sale.from?.certainty == of_giver
+  }
+}
+
+test "a sale after the owner's death has a gap and its giver, and isn't impossible" {
+  object = record_of("Ann Lee (d. 1850); by whom sold to Eastwick Museum, 1900")
+  (owned, sale) = last_transfer(object)
+  expect sale.from?.party == owned.owner.party
+  expect object.findings.map(finding => finding.reason?.name else "")
+    == ["after_making", "owner_had_died"]
+}
+
+test "a phrase that opens the note has no owner to mean, whatever follows it" {
+  clause = each("From whom bought by John Orr", "by whom given", "from whom pawned")
+  expect faults_in(record_of(clause)) == [(clause, no_owner)]
+}
+
+test "nor has one after a gap, unparsed wording or a transfer with no receiver" {
+  between = each("lost", "pawned", "her sale, Christie's", "by whom sold to Mary Hale")
+  (sale, gift) = ("from whom bought by John Orr", "by whom given")
+  object = record_of("Mary Hale; {between}; {sale}; {gift}")
+  expect faults_in(object).last_items(2) == [(sale, no_owner), (gift, no_owner)]
+  expect ownerships_in(object).size == 1
+}
+
+test "the owner isn't her own buyer or her own heir" {
+  sale = "by whom sold to John Orr"
+  expect faults_in(record_of("John Orr; {sale}")) == [(sale, "it names the seller as the buyer")]
+
+  words = each("by whom bequeathed to", "from whom by descent to", "by whom sold to his son")
+  (owned, acquired) = last_transfer(record_of("John Orr; {words} John Orr"))
+  expect acquired.from?.party == owned.owner.party and acquired.to?.party != owned.owner.party
+}
+
+test "no other name takes the giver's place" {
+  clause = each(
+    "from whom John Orr",
+    "from whom, her son, John Orr",
+    "from whom bought from John Orr",
+    "by whom sold in 1900 by John Orr",
+    "by whom given to Edith Vane by John Orr",
+  )
+
+  expect faults_in(record_of("a dealer; {clause}")).map(fault => fault.0) == [clause]
+}
+
+test "a listed phrase with a method is never a purchase, but a buyer may follow it" {
+  rows = "from whom purchased,whom,sale\npurchased from whom,whom,sale\n"
+  words = each("from whom purchased", "purchased from whom")
+  expect acquisitions_in(record_of("Mary Hale; {words}", rows))[0].to is none
+  expect acquisitions_in(record_of("Mary Hale; {words} by John Orr", rows))[0].to is not none
+}
+
+test "a phrase that doesn't open its clause is unparsed" {
+  lead = each("John Orr ", "possibly ", "then ", "and ", "1900 ", "by whom sold ")
+  clause = "{lead}from whom bought by Edith Vane"
+  expect faults_in(record_of("Mary Hale; {clause}"))
+    == [(clause, "can't tell how \"from whom\" fits in")]
+}
+
+test "so is one in the maker note or the date column" {
+  phrase = each("from whom", "by whom sold")
+  card = Card { id: "7", maker: "Jan Steen, {phrase}", date: "{phrase}, 1900" }
+  var links = Directory()
+  object = records.remodel(edit links, samples.sample_phrases(), card)
+  message = "can't tell how \"{phrase}\" fits in"
+  expect object.events.is_empty()
+  expect faults_in(object) == [(card.maker, message), (card.date, message)]
+}
