@@ -212,7 +212,7 @@ fn Kind.can_end_clause(self) -> Bool {
 fn starts_sentence(before: Kind, word_before: Word, kind: Kind, word: Word) -> Bool {
   if not before.can_end_clause() or kind is :semicolon { return false }
   if word.starts_line { return true }
-  if word_before.key != "." or word.shape is not :capitalized { return false }
+  if word_before.key != "." or not (word.shape is :capitalized or kind.is_whom()) { return false }
   if kind is :phrase(:suffix) { return false }
   before is not :initial
     or kind is not (:initial | :unlisted | :phrase(:party(_, _) | :place(_) | :particle))
@@ -225,7 +225,13 @@ pub fn split(phrases: Phrases, text: Str, field: Field) -> List<Clause> {
   while at < note.size {
     found = find_token(phrases, note, at, field)
     span = note[at].span.through(note[found.end - 1].span)
-    token = Token { span, kind: found.meaning, first_word: at }
+
+    // The comma in "Hale, from whom" does a semicolon's job, but both sides are one passage.
+    is_comma_before_whom = field is :provenance
+      and found.meaning is :comma
+      and phrases.find(note, found.end)?.meaning is some(:transfer(:whom, _))
+    kind = if is_comma_before_whom { Kind.semicolon } else { found.meaning }
+    token = Token { span, kind, first_word: at }
     if is_open and clauses.last()?.tokens.last() is some(before) {
       is_open = not starts_sentence(before.kind, note[at - 1], token.kind, note[at])
     }
@@ -233,7 +239,7 @@ pub fn split(phrases: Phrases, text: Str, field: Field) -> List<Clause> {
     if token.kind is :open_bracket { depth += 1 }
     if token.kind is :close_bracket and depth > 0 { depth -= 1 }
     if token.kind is :semicolon | :full_stop {
-      if depth == 0 { passage += 1 }
+      if depth == 0 and not is_comma_before_whom { passage += 1 }
       follows_semicolon = is_open and token.kind is :semicolon
       is_open = false
     } else {

@@ -51,6 +51,22 @@ test "a comma ends a clause where a new owner clearly follows" {
     == [Certainty.possible, :possible]
 }
 
+test "so does one straight before a whom phrase, and so does an abbreviation's full stop" {
+  expect divided("Mary Hale, Bath{each(", ", ",\n", "\n, ")}from whom bought, by whom sold")
+    == "Mary Hale, Bath ; from whom bought ; by whom sold"
+  expect divided("Mary Hale, by whom sold to Orr, and sold to Vane")
+    == "Mary Hale ; by whom sold to Orr ; and sold to Vane"
+  expect divided("Orr & Co. from whom") == "Orr & Co. | from whom"
+
+  note = each(
+    "Hale from whom",
+    "Hale, and from whom",
+    "Hale, prob. by whom sold",
+    "Hale, by whom purchased",
+  )
+  expect divided(note) == note
+}
+
 test "a clause is as doubtful as its most doubtful word" {
   expect certainty_of("Jan Steen, Leiden, about 1660") == :certain
   expect certainty_of("Purportedly Jan Steen") == :unconfirmed

@@ -56,7 +56,7 @@ test "the giver is the previous owner's own party, with or without a gap between
 
   for (end, gaps) in [("", 0), (", until 1850", 1)] {
     clause = "by whom sold to Eastwick Museum, 1900"
-    object = record_of("{owner}{end}{each("; ", ". ", "\n")}{clause}")
+    object = record_of("{owner}{end}{each("; ", ". ", "\n", ", ")}{clause}")
     (owned, sale) = last_transfer(object)
     expect sale.from?.party == owned.owner.party and sale.method == :sale
     expect sale.from?.place is none and sale.from?.relation is none
@@ -85,10 +85,17 @@ test "a doubtful owner doesn't become a certain giver" {
     ("possibly Mary Hale, until 1850. By whom sold", :certain, :possible),
     ("Purportedly Mary Hale; by whom sold", :certain, :unconfirmed),
     ("Mary Hale; by whom sold, probably", :probable, :probable),
+    ("Mary Hale, by whom sold", :certain, :certain),
+    ("possibly Mary Hale, by whom sold", :unconfirmed, :possible),
   ] {
     (_, sale) = last_transfer(record_of("{note} to John Orr, 1900"))
     expect sale.certainty == of_sale and sale.from?.certainty == of_giver
   }
+}
+
+test "doubt after the comma leaves the owner before it unconfirmed, and doesn't take her back" {
+  rest = each("to John Orr?", "at Christie's, bought in", "to John Orr, by descent to his son?")
+  expect ownerships_in(record_of("Mary Hale, by whom sold {rest}"))[0].certainty == :unconfirmed
 }
 
 test "a sale after the owner's death has a gap and its giver, and isn't impossible" {
