@@ -227,6 +227,8 @@ table Fragment | wording: Str {
   place        | "London"
   sold_to      | "sold to"
   gift_of      | "gift of"
+  from_whom    | "from whom"
+  by_whom_sold | "by whom sold"
   descent      | "by descent"
   to           | "to"
   auction      | "his sale"

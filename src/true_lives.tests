@@ -42,7 +42,7 @@ table Way     | plain: Str             | with_giver: Str                   | may
 
 type LifeWording = unwritten | both | birth(Dating) | death(Dating)
 type Tenure = period | ends(acquired: Dating, parted: Dating)
-type Transfer = plain | names_giver | names_dealer
+type Transfer = plain | names_giver | names_dealer | says_whom
 
 data Owner {
   way: Way,
@@ -154,7 +154,10 @@ test "the records never contradict the owners' true lives" (
     is_admitted = owner.left_out is not none and gap is none and owner.way is not :descent
     gaps.push(if is_admitted { :stated } else { gap })
 
+    // A cataloguer writes "from whom" only if nobody came between.
+    says_whom = owner.transfer is :says_whom and owner.left_out is none
     provenance.add(if is_admitted { "; whereabouts unknown; " } else { "; " })
+    if says_whom { provenance.add("from whom ") }
     if owner.is_rumor { provenance.add("possibly ") }
     if owner.transfer is :names_dealer { provenance.add("through Christie's, ") }
     wording = if owner.transfer is :names_giver { owner.way.with_giver } else { owner.way.plain }

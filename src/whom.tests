@@ -1,10 +1,10 @@
 // "From whom" and "by whom sold", as a reader of the records sees them.
-import ./catalog { Card }
+import ./catalog { Card, Span }
 import ./certainty { Certainty }
 import ./directory { Directory }
 import ./items { Name }
 import ./phrases
-import ./records { Acquisition, ObjectRecord, Ownership }
+import ./records { Acquisition, Event, ObjectRecord, Ownership, Part }
 import ./samples
 
 const eastwick = Name { text: "Eastwick Museum", is_listed: true }
@@ -162,4 +162,94 @@ test "so is one in the maker note or the date column" {
   message = "can't tell how \"{phrase}\" fits in"
   expect object.events.is_empty()
   expect faults_in(object) == [(card.maker, message), (card.date, message)]
+}
+
+// The test below writes one history twice: with "whom", and with each owner's name repeated.
+
+table Joint | text: Str | when_repeated: Str {
+  semicolon | "; "      | "; "
+  full_stop | ". "      | ". "
+  new_line  | "\n"      | "\n"
+  comma     | ", "      | "; "
+}
+
+table Opening | text: Str              | when_repeated: Str {
+  from        | "from whom"            | "from GIVER"
+  purchased   | "from whom purchased"  | "from GIVER purchased"
+  descent     | "from whom by descent" | "from GIVER by descent"
+  sold        | "by whom sold"         | "sold by GIVER"
+  given       | "by whom given"        | "given by GIVER"
+  bequeathed  | "by whom bequeathed"   | "bequeathed by GIVER"
+}
+
+// The method of an opening may clash with one of these, so some clauses are unparsed.
+table Rest    | text: Str {
+  plain       | " to OWNER"
+  by          | " in 1900 by OWNER"
+  kin         | " to her son OWNER, Bath, 1880"
+  dealer      | " through Christie's, 1920, to OWNER"
+  period      | " to OWNER, 1850-1870"
+  wrapped     | "\nto OWNER"
+  auction     | " at Christie's, London, 1900; bought by OWNER"
+  house       | ", London, Christie's; bought by OWNER"
+  onward      | " to Thomas Hale, by descent to OWNER"
+  no_receiver | ", 1925"
+}
+
+table Owner | text: Str         | life: Str {
+  hale      | "Mary Hale"       | ""
+  dead_hale | "Mary Hale"       | " (d. 1850)"
+  father    | "John Orr"        | " (1790-1860)"
+  son       | "John Orr"        | " (b. 1890)"
+  artist    | "the artist"      | ""
+  museum    | "Eastwick Museum" | ""
+}
+
+data Step { joint: Joint, opening: Opening, rest: Rest, owner: Owner }
+
+const no_quote = Card { id: "7" }.quote(:provenance, Span { start: 0, end: 0 })
+
+// Each mention of "the artist" is a party of its own, so parties are compared only where they're
+// named.
+fn unquoted(part: Part, links: Directory) -> Part {
+  name = links.parties().first_where(party => party.id == part.party)?.name
+  Part { ..part, party: name else "", relation: none, quote: no_quote }
+}
+
+// The events with no quotes, and the findings with just the events that they name.
+fn reading_of(provenance: Str) -> (List<Event>, List<(Text, List<Text>)>) {
+  var links = Directory()
+  card = Card { id: "7", maker: "Jan Steen", provenance }
+  object = records.remodel(edit links, samples.sample_phrases(), card, eastwick)
+  events = object.events.map(event => match event {
+    :making(_) => event
+    :acquisition(acquired) => Event.acquisition(Acquisition {
+      ..acquired,
+      from: acquired.from.map(part => unquoted(part, links)),
+      to: acquired.to.map(part => unquoted(part, links)),
+      through: acquired.through.map(part => unquoted(part, links)),
+      quote: no_quote,
+    })
+    :ownership(owned) =>
+      Event.ownership(Ownership { ..owned, owner: unquoted(owned.owner, links), quote: no_quote })
+  })
+
+  (events, object.findings.map(finding => (finding.message, finding.events)))
+}
+
+test "a whom phrase reads as the repeated name would" (first: Owner, steps: List<Step>) {
+  var note = "{first.text}{first.life}", repeated = copy note, giver = first
+  for step in steps.first_items(6) {
+    rest = step.rest.text.replace("OWNER", "{step.owner.text}{step.owner.life}")
+    note.add("{step.joint.text}{step.opening.text}{rest}")
+    opening = step.opening.when_repeated.replace("GIVER", giver.text)
+    repeated.add("{step.joint.when_repeated}{opening}{rest}")
+    reading = reading_of(note)
+    expect reading == reading_of(repeated)
+
+    // The history can go on only from an owner whom its last clause names.
+    has_owner = reading.0.last() is some(:ownership(owned)) and not owned.owner.is_supplied
+    if not has_owner or not faults_in(record_of(note)).is_empty() { break }
+    giver = step.owner
+  }
 }

@@ -1,7 +1,8 @@
 #!/usr/bin/env python3
 # Runs a catalog of 50,000 cards, and one card with 2,000 owners, through the built program, and then
-# one with 2,000 sales that ends in the museum. It checks the written JSON with another parser: each
-# quote is exact, each link leads somewhere, and each narrowed date names an event of the same object.
+# two with 2,000 sales that end in the museum, one of which says "by whom sold" for each. It checks the
+# written JSON with another parser: each quote is exact, each link leads somewhere, and each narrowed
+# date names an event of the same object.
 import csv
 import json
 import os
@@ -28,6 +29,9 @@ cards["long"] = {"maker": "", "date": "", "provenance": owners}
 
 sales = "; ".join(f"sale, {1100 + n}; bought by {name(n)} (b. {1080 + n})" for n in range(2_000))
 auctioned = {"sales": {"maker": "", "date": "", "provenance": sales + "; by bequest"}}
+
+dealers = "".join(f", by whom sold to {name(n)} (b. {1080 + n}), {1100 + n}" for n in range(2_000))
+dealt = {"whom": {"maker": "", "date": "", "provenance": f"the artist{dealers}, by whom given"}}
 
 
 def check(value, card, event_ids, known):
@@ -71,3 +75,4 @@ def run(cards, options, totals):
 
 run(cards, [], "50,001 cards, 304,000 events, 100,001 gaps")
 run(auctioned, ["--museum", "Eastwick Museum"], "1 card, 4,002 events, 1 gap")
+run(dealt, ["--museum", "Eastwick Museum"], "1 card, 4,003 events, 0 gaps")
