@@ -240,6 +240,7 @@ pub fn read_history(phrases: Phrases, card: Card, museum: Name? = none) -> Histo
     museum,
   )
   claim result.museum == museum
+  claim provenance.whom_is_owner_before(result.entries)
   claim result.making.is_from(card)
   claim every entry in result.entries { entry.quote.is_from(card) }
 

@@ -267,6 +267,20 @@ pub spec fn is_sale_to_seller(content: Content) -> Bool {
 // Reads "from whom" as though the card had repeated the owner in the clause before. Her life dates
 // are left out, since a clause is judged only by those that it gives.
 fn with_whom_named(content: Content, before: Content?) -> Content {
+  claim if content is :holding(own) and own.giver is some(whom) and whom.is_whom {
+    if before is some(:holding(earlier)) and earlier.owner is some(owner) {
+      result is :holding(told)
+        and told == Holding { ..own, giver: told.giver }
+        and told.giver is some(giver)
+        and giver == Mention { ..whom, party: giver.party, is_maker: giver.is_maker }
+        and repeats(giver, owner)
+    } else {
+      result is :unread(_)
+    }
+  } else {
+    result == content
+  }
+
   :holding(holding) = content else return content
   giver = holding.giver else return content
   if not giver.is_whom { return content }
@@ -280,16 +294,26 @@ fn with_whom_named(content: Content, before: Content?) -> Content {
   :holding(Holding { ..holding, giver: Mention { ..giver, party, is_maker: owner.is_maker } })
 }
 
+// `content` is `own` with its "whom" named, unless that makes a sale to its seller.
+spec fn is_settled(content: Content, own: Content, before: Content?) -> Bool {
+  named = with_whom_named(own, before)
+  if is_sale_to_seller(named) { content is :unread(_) } else { content == named }
+}
+
 // Only the whole card shows who "whom" is, and whether "sold by John Orr to John Orr" is between
 // two namesakes. Either may make a clause unparsed, which leaves no owner for a "whom" in the next.
 fn with_givers_settled(take contents: List<Content>) -> List<Content> {
   claim result.size == (old contents).size
-  claim every at, own in old contents {
-    named = with_whom_named(own, result.get(at - 1))
-    if is_sale_to_seller(named) { result[at] is :unread(_) } else { result[at] == named }
-  }
+  claim every at, own in old contents { is_settled(result[at], own, result.get(at - 1)) }
+  claim every at, content in result { means_owner_before(content, result.get(at - 1)) }
 
   for at in 0..contents.size {
+    invariant contents.size == (old contents).size
+    invariant every later in at..contents.size { contents[later] == (old contents)[later] }
+    invariant every done in 0..at {
+      is_settled(contents[done], (old contents)[done], contents.get(done - 1))
+    }
+
     if contents[at].says_whom() {
       contents[at] = with_whom_named(contents[at], contents.get(at - 1))
     }
@@ -302,6 +326,30 @@ fn with_givers_settled(take contents: List<Content>) -> List<Content> {
   }
 
   contents
+}
+
+// The giver is the owner over again: the same unnamed party, or the same person with no dates
+// beside the name.
+spec fn repeats(giver: Mention, owner: Mention) -> Bool {
+  giver.is_maker == owner.is_maker
+    and if owner.party is :named(name) {
+      giver.party == :named(Name { ..name, life: none })
+    } else {
+      giver.party == owner.party
+    }
+}
+
+// The harm to avoid: "whom" is taken for anyone but the owner in the clause just before.
+spec fn means_owner_before(content: Content, before: Content?) -> Bool {
+  if content is :holding(later) and later.giver is some(giver) and giver.is_whom {
+    before is some(:holding(earlier)) and earlier.owner is some(owner) and repeats(giver, owner)
+  }
+}
+
+pub spec fn whom_is_owner_before(entries: [Entry]) -> Bool {
+  every at, entry in entries {
+    means_owner_before(entry.content, entries.get(at - 1)?.content)
+  }
 }
 
 pub fn read_entries(phrases: Phrases, card: Card, made: Making) -> List<Entry> {
@@ -330,6 +378,7 @@ pub fn read_entries(phrases: Phrases, card: Card, made: Making) -> List<Entry> {
 
   claim every at in 0..result.size { not is_ordered_from_a_stranger(result, at, made) }
   claim every entry in result { not is_sale_to_seller(entry.content) }
+  claim whom_is_owner_before(result)
 
   // The harm to avoid: a lot that didn't sell is recorded as sold.
   claim every at, clause in written {
@@ -355,6 +404,7 @@ pub fn read_entries(phrases: Phrases, card: Card, made: Making) -> List<Entry> {
   }
 
   share_life_dates(edit contents, made)
+  prove every at, content in contents { means_owner_before(content, contents.get(at - 1)) }
   List.filled_by(note.size, at => Entry {
     content: contents[at],
     certainty: weaker(

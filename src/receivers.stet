@@ -186,6 +186,7 @@ pub fn add_receivers(
   claim receiving.cover(result, (old apart).size) and receiving.are_sound(result, card)
   claim receiving.keeps_the_gaps(result, old apart, made)
   claim receiving.invents_no_owner(result, old apart, museum)
+  claim if provenance.whom_is_owner_before(old apart) { provenance.whom_is_owner_before(result) }
 
   supply_museum(join_sales(card, made, apart), museum)
 }
