@@ -1,0 +1,109 @@
+# Reviews
+
+## 2027-01-07, at d5fb1ad
+I read the code, and ran about 400 handwritten cards through the built program with
+examples/phrases.csv: "whom", auctions, unsold lots, namesakes, roles, doubt and odd dates. These gave
+no trouble:
+- 250,000 random cards had no panic, inexact quote, repeated event id, or person who is their own heir.
+  Among the 100,000 that were chains of owners, every "whom" giver was the previous owner's party.
+- CSV that's cut short, ragged or has a heading twice is refused, and so is an `--out` that's a link to
+  an input. Pipes work, and an output that can't be written gives exit code 3.
+- Half a million cards took 29 seconds and 776 MB.
+
+### Bugs, worst first
+Each card is an ownership note unless it says otherwise. None has an unparsed phrase or an impossible
+sequence reported, so each exits with 0.
+
+1. **"Thence by descent" is read backwards, which invents transfers across two gaps.**
+   - Input: `John Orr; Mary Hale, by 1850, thence by descent; sold to Edith Vane, 1990`
+   - Right: it went from Hale to unnamed heirs. Nothing links Orr to Hale, or Hale to Vane, and SPEC.md
+     says that no transfer is invented across a gap. With a semicolon before "thence", both gaps are
+     reported. Leaving the clause unparsed would also do.
+   - Got: a certain descent from Orr to Hale, a certain sale from Hale to Vane in 1990, and neither gap.
+     `John Orr; Mary Hale, thence by bequest, 1925` likewise becomes a bequest from Orr to Hale.
+
+2. **"By bequest of" and "by gift of" make the giver the receiver, and "sale of" makes her the dealer.**
+   - Input: `John Orr; by bequest of Mary Hale, 1925`
+   - Right: Hale is the giver, with a gap after Orr, as for "bequest of Mary Hale". With `--museum`, the
+     museum receives it. Or else the clause is unparsed.
+   - Got: a certain bequest from Orr to a new party called "of Mary Hale", who then owns it. There's no
+     gap between them, and no museum is supplied. The only sign is that name among the unlisted ones.
+   - `John Orr; sale of Mary Hale, 1900; bought by Edith Vane` gives a certain sale from Orr to Vane,
+     through "of Mary Hale", with no gap. So do "estate sale of" and "sale, collection of Mary Hale",
+     and the last has no unlisted name to show for it.
+
+3. **A maker stays certain beside a denial that has a capital.**
+   - Input: the maker note `Jan Steen; Not Verified`, `Jan Steen. Not Authentic.` or
+     `JAN STEEN. NOT AUTOGRAPH.`
+   - Right: Steen isn't certain, since SPEC.md says that a doubtful attribution never becomes a certain
+     one. `Jan Steen; not verified` makes him possible.
+   - Got: Steen is `certain`, and "Verified" is a second, rejected maker. He's also certain in
+     `Jan Steen; not by J. Steen` and `Jan Steen. Formerly attributed to Steen`.
+
+4. **A named maker is replaced by his workshop, which gets his role.**
+   - Input: the maker note `Designed by Jan Steen, made by his workshop`
+   - Right: Steen is the designer and his workshop the maker, as they are with "and" for the comma.
+   - Got: one certain maker, "workshop of Jan Steen", as the designer. Steen isn't a maker, and "made"
+     is lost. In `Designed by Jan Steen, engraved by Frans Hals, printed by his workshop`, both men are
+     replaced by workshops.
+
+5. **A role that follows its name goes to the next maker.**
+   - Input: the maker note `Jan Steen (painted), Frans Hals (engraved)`
+   - Right: Steen is the painter and Hals the engraver, or the clause is unparsed.
+   - Got: Hals is the certain painter, Steen has no role, and "engraved" is lost. With "designer" and
+     "engraver" listed as roles, `Jan Steen (designer), Frans Hals (engraver)` makes Hals the designer.
+
+6. **A giver who's called kin is taken for his own ancestor, and the gap between them is lost.**
+   - Input: `John Orr (1750-1820); bequest of his grandson John Orr, 1925`
+   - Right: the giver is a second John Orr, and there's a gap before him. NOTES.md has a giver with the
+     owner's name be that owner, but its rules 2 and 10 must always hold.
+   - Got: a certain bequest in 1925 from the grandfather's party, marked as "grandson", with no gap
+     before it. `John Orr; sold by his son, John Orr, to Edith Vane, 1925` is linked in the same way.
+
+7. **A death on the card is ignored if another mention gives only the birth.**
+   - Input: the maker note `Jan Steen (1626-1679)`, with `Jan Steen (b. 1626); sold to John Orr, 1800`
+   - Right: an `owner_had_died` gap and no giver, as there is without "(b. 1626)". Rule 7 in NOTES.md
+     says so, and the death "may be anywhere on the card".
+   - Got: a certain sale from Steen in 1800, and no findings at all. A mention with no dates is linked
+     too, once "(b. 1780)" and "(d. 1850)" stand beside two other mentions of the same person.
+
+8. **"Before 1670 and after 1660" is dropped without a word.**
+   - Input: the date `before 1670 and after 1660`, with `Mary Hale, 1600`
+   - Right: 1660 to 1670 and an impossible sequence, as with a comma for the "and", or with the halves
+     swapped. Rule 5 in NOTES.md says that nothing is silently dropped.
+   - Got: the making has no written date, and is narrowed to 1600 at the latest.
+     `Mary Hale; sold to John Orr before 1870 and after 1860` loses its date too.
+
+9. **A shortened year BC is taken at face value.**
+   - Input: the date `440-39 BC`, `520/19 BC` or `c. 520-10 BC`
+   - Right: 440 to 439 BC, and so on, as "1820-25" ends in 1825. Or else it's unparsed.
+   - Got: a certain making from 440 BC to 39 BC.
+
+### For the owner to decide
+These follow README.md or NOTES.md, or could be meant, but each could hurt. I saw every one.
+- **Several dates of making can hide an impossible owner.** The date `1880, cast by 1925`, with
+  `Mary Hale, 1870`, gives a certain making by 1870 and no impossible sequence. That rules out the 1880
+  on the card. So does `Jan Steen, 1880` with the date `19th century`.
+- **Life dates after "her son" or "the artist" are an ownership.** In `Mary Hale; by descent to her son
+  (1820-1890)`, he inherits in 1820, and her ownership ends by then. `the artist (1626-1679)` narrows
+  an undated making to 1626 at the latest.
+- **"Bought in 1900" after a sale is a purchase.** With `--museum`, `Mary Hale; her sale, Christie's;
+  bought in 1900` has the museum buy what may be an unsold lot.
+- **Some failed sales are still recorded,** though the second clause is reported: `her sale, 1900; not
+  sold`, `her sale, 1900; bought in at 40 guineas`, and the first clause of `her sale; Christie's, 1900;
+  bought in`.
+- **Doubt after a semicolon covers nothing.** In `sold to John Orr, 1900; unverified`, the sale is
+  certain, and "unverified" is reported as unparsed.
+- **People can sell or give to themselves,** in `Mary Hale; her sale, 1900, by Mary Hale`, `John Orr, by
+  whom given to John Orr` and, where Steen is the maker, `sold by the artist to Jan Steen`.
+- **A listed son is his father on another card.** `John Orr (1780-1850)` links to the John Orr of
+  1750-1820, though the card that names both tells them apart.
+- **Any length of time is bridged.** `Mary Hale, 1635; sold to John Orr, 1990` is a certain sale from her.
+- **A sale over several days ends the buyer's ownership.** In `Christie's, 12 May 1900-14 May 1900, to
+  John Orr`, he has it for just those days.
+- **"Late 1900s" is 1959 to 1999,** which rules out 1908.
+- **"B.C." is an era even after a town.** `sold to John Orr, Vancouver, B.C. 1950` is dated 1950 BC.
+- **The museum misses a gift back.** It isn't supplied in `Eastwick Museum; sold, 1930; gift of John
+  Orr, 1950`.
+- **A listed "formerly from" is a purchase.** `Formerly from Mary Hale, 1850` then has the museum
+  acquire the object in 1850.
