@@ -1,0 +1,64 @@
+// What a reader of the records sees of a card, for the tests of how its wording is read.
+import ./catalog { Card, Span }
+import ./directory { Directory }
+import ./items { Name }
+import ./phrases
+import ./records { Acquisition, Event, ObjectRecord, Ownership, Part }
+import ./samples
+
+const eastwick = Name { text: "Eastwick Museum", is_listed: true }
+
+// `rows` are added to the example list.
+pub fn record_of(provenance: Str, rows: Str = "") -> ObjectRecord {
+  list = phrases.read_phrases(samples.phrase_list.utf8_lossy() + rows) catch e {
+    panic("{e.message}")
+  }
+
+  var links = Directory()
+  records.remodel(edit links, list, Card { id: "7", maker: "Jan Steen", provenance }, eastwick)
+}
+
+pub fn acquisitions_in(object: ObjectRecord) -> List<Acquisition> {
+  object.events.filter_map(event => if event is :acquisition(acquired) { acquired } else { none })
+}
+
+pub fn ownerships_in(object: ObjectRecord) -> List<Ownership> {
+  object.events.filter_map(event => if event is :ownership(owned) { owned } else { none })
+}
+
+// The quote and the message of each finding that isn't a gap.
+pub fn faults_in(object: ObjectRecord) -> List<(Text, Text)> {
+  object.findings
+    .filter(finding => finding.kind is not :gap)
+    .map(finding => (finding.quotes[0].text, finding.message))
+}
+
+const no_quote = Card { id: "7" }.quote(:provenance, Span { start: 0, end: 0 })
+
+// Each mention of "the artist" is a party of its own, so parties are compared only where they're
+// named.
+fn unquoted(part: Part, links: Directory) -> Part {
+  name = links.parties().first_where(party => party.id == part.party)?.name
+  Part { ..part, party: name else "", relation: none, quote: no_quote }
+}
+
+// The events with no quotes, and the findings with just the events that they name.
+pub fn reading_of(provenance: Str) -> (List<Event>, List<(Text, List<Text>)>) {
+  var links = Directory()
+  card = Card { id: "7", maker: "Jan Steen", provenance }
+  object = records.remodel(edit links, samples.sample_phrases(), card, eastwick)
+  events = object.events.map(event => match event {
+    :making(_) => event
+    :acquisition(acquired) => Event.acquisition(Acquisition {
+      ..acquired,
+      from: acquired.from.map(part => unquoted(part, links)),
+      to: acquired.to.map(part => unquoted(part, links)),
+      through: acquired.through.map(part => unquoted(part, links)),
+      quote: no_quote,
+    })
+    :ownership(owned) =>
+      Event.ownership(Ownership { ..owned, owner: unquoted(owned.owner, links), quote: no_quote })
+  })
+
+  (events, object.findings.map(finding => (finding.message, finding.events)))
+}
