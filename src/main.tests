@@ -1658,3 +1658,139 @@ test "an older phrase list leaves from whom unparsed" with scenarios {
     phrase_list: list_without_whom,
   )
 }
+
+const list_with_then = """
+  phrase,kind,value
+  possibly,doubt,possible
+  probably,doubt,probable
+  formerly attributed to,doubt,rejected
+  not,doubt,rejected
+  workshop of,relation,workshop
+  after,relation,copy
+  copy after,relation,copy
+  and,and,
+  sold to,to,sale
+  bought by,to,sale
+  to,to-owner,
+  by,to,
+  by,date-before,
+  from,from,
+  gift of,from,gift
+  sold by,by,sale
+  sale,through,sale
+  sold,through,sale
+  estate sale,estate-sale,
+  bought,method,sale
+  by descent,method,descent
+  by gift,method,gift
+  by bequest,method,bequest
+  by marriage,method,marriage
+  collection of,owner,
+  her son,kin,son
+  thence,then,
+  then,then,
+  the,filler,
+  of,particle,
+  of the,particle,
+  van,particle,
+  Wm.,title,
+  -,date-to,
+  d.,date-died,
+  Bath,place,
+  London,place,
+  Paris,place,
+  Jan Steen,party,
+  Frans Hals,party,
+  Mary Hale,party,
+  John Orr,party,
+  Edith Vane,party,
+  Eastwick Museum,party,
+  Christie's,auctioneer,
+  """
+
+test "thence by descent passes the object on from the owner before it" with scenarios {
+  expect_report(
+    cards: """
+      1,Jan Steen,1660,"John Orr; Mary Hale, by 1850, thence by descent; sold to Edith Vane, 1990"
+      2,Jan Steen,1660,"John Orr; sold to Mary Hale, 1850, and thence by descent"
+      3,Jan Steen,1660,John Orr; Mary Hale thence probably by descent
+      4,Jan Steen,1660,"Mary Hale, Bath, then sold, 1900; bought by John Orr"
+      """,
+    exit_code: 0,
+    report: """
+      1
+        gap: nothing links the first recorded owner to the making
+          provenance: "John Orr"
+        gap: no transfer is recorded
+          provenance: "John Orr"
+          provenance: "Mary Hale, by 1850"
+        gap: the card doesn't say who received it
+          provenance: "thence by descent"
+          provenance: "sold to Edith Vane, 1990"
+
+      2
+        gap: nothing links the first recorded owner to the making
+          provenance: "John Orr"
+        gap: the card doesn't say who received it
+          provenance: "and thence by descent"
+
+      3
+        gap: nothing links the first recorded owner to the making
+          provenance: "John Orr"
+        gap: no transfer is recorded
+          provenance: "John Orr"
+          provenance: "Mary Hale"
+        gap: the card doesn't say who received it
+          provenance: "thence probably by descent"
+
+      4
+        gap: nothing links the first recorded owner to the making
+          provenance: "Mary Hale, Bath"
+
+      4 cards, 19 events, 9 gaps, 0 impossible sequences, 0 unparsed phrases
+      """,
+    phrase_list: list_with_then,
+  )
+}
+
+test "its bequest reaches the museum, and a then with no method is a filler" with scenarios {
+  expect_report(
+    cards: """
+      1,Jan Steen,1660,"John Orr; Mary Hale, thence by bequest, 1925"
+      2,Jan Steen,1660,"John Orr; Mary Hale, by descent"
+      3,Jan Steen,1660,"Mary Hale, London, then Paris"
+      4,Jan Steen,1660,"Mary Hale, thence by descent to her son"
+      """,
+    exit_code: 0,
+    report: """
+      1
+        gap: nothing links the first recorded owner to the making
+          provenance: "John Orr"
+        gap: no transfer is recorded
+          provenance: "John Orr"
+          provenance: "Mary Hale"
+
+      2
+        gap: nothing links the first recorded owner to the making
+          provenance: "John Orr"
+        gap: the last recorded owner isn't the museum
+          provenance: "Mary Hale, by descent"
+
+      3
+        gap: nothing links the first recorded owner to the making
+          provenance: "Mary Hale, London, then Paris"
+        gap: the last recorded owner isn't the museum
+          provenance: "Mary Hale, London, then Paris"
+
+      4
+        gap: nothing links the first recorded owner to the making
+          provenance: "Mary Hale"
+        gap: the last recorded owner isn't the museum
+          provenance: "thence by descent to her son"
+
+      4 cards, 15 events, 8 gaps, 0 impossible sequences, 0 unparsed phrases
+      """,
+    phrase_list: list_with_then,
+    options: "--museum 'Eastwick Museum'",
+  )
+}
