@@ -1,9 +1,92 @@
 // "Thence by descent" and "then sold", as a reader of the records sees them.
-import ./readings { acquisitions_in, ownerships_in, record_of }
+import ./readings { acquisitions_in, faults_in, ownerships_in, reading_of, record_of }
 
 test "an object goes from the owner before thence by descent, and not to her" {
   object = record_of("John Orr; Mary Hale, by 1850, thence by descent; sold to Edith Vane, 1990")
   [descent, sale] = acquisitions_in(object) else panic("two transfers")
   expect descent.to is none and sale.from is none
   expect descent.from?.party == ownerships_in(object)[1].owner.party
+}
+
+// Each of these is a whole clause with one owner.
+table Owner  | text: Str {
+  listed     | "Mary Hale"
+  unlisted   | "Ann Lee (1790-1860), Leeds"
+  unnamed    | "private collection, Paris"
+  artist     | "the artist"
+  dated      | "Mary Hale, Bath, by 1850"
+  buyer      | "sold to Mary Hale, 1850"
+  heir       | "by descent to her son"
+  with_giver | "Mary Hale, inherited from Edith Vane"
+  with_agent | "Mary Hale, by purchase through Agnew"
+  with_whom  | "by whom given to Mary Hale"
+  at_auction | "Christie's, 1850, to Mary Hale"
+  after_sale | "his sale, 1850, Mary Hale"
+}
+
+table Joint | text: Str {
+  comma     | ", "
+  space     | " "
+}
+
+table Lead  | text: Str {
+  thence    | "thence"
+  then      | "THEN"
+  also      | "and thence"
+  set_off   | "then,"
+  dated     | "thence in 1900"
+  bare_year | "then 1900,"
+}
+
+table Onward  | text: Str {
+  descent     | "by descent"
+  inheritance | "by inheritance"
+  bequest     | "by bequest"
+  purchase    | "purchased"
+  sale        | "sold"
+  auction     | "sold at Christie's"
+  estate_sale | "her estate sale"
+  to_heir     | "by descent to her son"
+  to_buyer    | "sold to Thomas Hale"
+  by_buyer    | "bought by Thomas Hale"
+  by_heirs    | "sold in 1900 by her heirs"
+  from_other  | "gift of Thomas Hale"
+}
+
+data Step { owner: Owner, joint: Joint, lead: Lead, onward: Onward }
+
+test "a then phrase between an owner and a method reads as it would after a semicolon" (
+  steps: List<Step>,
+) {
+  var note = "John Orr", divided = "John Orr"
+  for step in steps.first_items(4) {
+    onward = "{step.lead.text} {step.onward.text}"
+    note.add("; {step.owner.text}{step.joint.text}{onward}")
+    divided.add("; {step.owner.text}; {onward}")
+  }
+
+  expect reading_of(note) == reading_of(divided)
+}
+
+test "an owner never receives the transfer that a then phrase puts after her" {
+  owner = each(Owner.all).text
+  for wording in [
+    ", thence METHOD",
+    " probably thence METHOD",
+    " (?) thence, possibly, METHOD",
+    " (thence METHOD)",
+    " [and then METHOD, 1900]",
+    " (London, thence METHOD)",
+    ", 1890 and then 1900 METHOD",
+    ", thence\nMETHOD",
+  ] {
+    for method in ["by descent", "by inheritance", "by gift", "purchased"] {
+      object = record_of("John Orr; {owner}{wording.replace("METHOD", method)}")
+      onward = acquisitions_in(object)
+        .filter(acquired => { acquired.quote.end > "John Orr; {owner}".size + 5 })
+
+      expect onward.all(acquired => acquired.to is none or acquired.to?.is_supplied == true)
+      expect onward.size == 1 or not faults_in(object).is_empty()
+    }
+  }
 }
