@@ -33,6 +33,7 @@
 16. In the records, the giver whom a `whom` phrase stands for is the same party as that owner, and
     never a second one.
 17. Quotes keep the card's own words, with no name put in for "whom".
+18. An owner never receives the transfer that a `then` phrase puts after her.
 
 ## Other rules
 Doubt
@@ -188,6 +189,9 @@ Gaps
   or the giver whom its clause names. Otherwise it has no giver but one whom it names, and its gap is
   "no transfer is recorded" unless there's another reason.
 - A comma does a semicolon's job in "Hale, by descent to her son" and "Hale, and sold to Orr".
+- The clause that a `then` phrase opens needs no comma, and takes in an "and", a word of doubt or an
+  opening bracket just before it. Doubt on either side covers both. The owner has to be in the same
+  clause, and a giver or a dealer isn't one, so "from Hale, thence by descent" is one clause.
 - There's a gap after the making, unless the first owner commissioned the object, or the maker had it
   first. So "sold to the artist" leaves one, and so does a sale from him after his death, unless
   it's an estate sale.

@@ -234,8 +234,8 @@ the,filler,
 a,filler,
 in,filler,
 on,filler,
-thence,filler,
-then,filler,
+thence,then,
+then,then,
 owned by,owner,
 collection of,owner,
 about,date-about,5

@@ -3,6 +3,7 @@ import ./catalog { Field, Quote, Span }
 import ./certainty { Certainty, weaker }
 import ./dates { Date }
 import ./items
+import ./owners
 import ./phrases { Found, Meaning, Phrases }
 import ./words { Word }
 
@@ -141,7 +142,7 @@ fn is_initial(note: [Word], at: Size) -> Bool {
 fn begins_date_or_place(phrases: Phrases, note: [Word], at: Size, field: Field) -> Bool {
   match phrases.find(note, at) {
     some(Found { meaning: :place(_), .. }) => true
-    some(Found { meaning: :filler, end }) => note[at].key == "the"
+    some(Found { meaning: :filler | :then, end }) => note[at].key == "the"
       and (phrases.find(note, end)?.meaning is some(:place(_))
         or dates.find_date(phrases, note, end, field) is not none)
     else => dates.find_date(phrases, note, at, field) is not none
@@ -264,7 +265,7 @@ pub fn split(phrases: Phrases, text: Str, field: Field) -> List<Clause> {
     clause.is_auction = opens_with_auctioneer(phrases, note, clause.tokens)
   }
 
-  var parts = clauses.flat_map(split_at_new_owners)
+  var parts = clauses.flat_map(clause => split_at_new_owners(phrases, text, note, clause))
   for edit part in parts {
     part.is_from_receivers_side = is_from_receivers_side(phrases, note, part.tokens)
     part.is_estate_sale = part.tokens.any(token => is_estate_sale(phrases, note, token))
@@ -317,7 +318,7 @@ fn mark_givers(phrases: Phrases, note: [Word], edit tokens: [Token]) {
       token.kind = :phrase(:transfer(if follows_receiver { :from } else { :by }, none))
     }
 
-    if token.kind is :phrase(:method(_) | :transfer(_, some(_))) {
+    if token.kind.has_method() {
       // The verb is a phrase's first word, except in one such as "by whom sold".
       verb = if token.kind.is_whom() { token.words(note) } else { note[token.first_word..][..1] }
       follows_receiver = false
@@ -328,6 +329,8 @@ fn mark_givers(phrases: Phrases, note: [Word], edit tokens: [Token]) {
 }
 
 fn Kind.is_transfer(self) -> Bool { self is :phrase(:transfer(_, _) | :method(_)) }
+
+fn Kind.has_method(self) -> Bool { self is :phrase(:method(_) | :transfer(_, some(_))) }
 
 fn Kind.is_whom(self) -> Bool { self is :phrase(:transfer(:whom, _)) }
 
@@ -394,21 +397,70 @@ fn begins_transfer(tokens: [Token]) -> Bool {
   }
 }
 
-// Divides "Hale, by descent to her son" at its comma. Doubt may be meant for both parts, so each
-// keeps all of the clause's words of doubt.
-fn split_at_new_owners(clause: Clause) -> List<Clause> {
+// The token for "thence" is only a filler, and a date takes one in, as in "then 1900".
+fn says_then(phrases: Phrases, note: [Word], token: Token) -> Bool {
+  if token.kind is not (:phrase(:filler) | :date(_)) { return false }
+  own = token.words(note)
+  for at in 0..own.size {
+    if phrases.find(own, at)?.meaning is some(:then) { return true }
+  }
+
+  false
+}
+
+// True for "thence by descent" and "and then, in 1900, sold", but not for "then Paris, by descent".
+fn begins_onward_transfer(phrases: Phrases, note: [Word], tokens: [Token]) -> Bool {
+  at = tokens.find_where(token => {
+    says_then(phrases, note, token)
+      or token.kind is not (:phrase(:also | :doubt(_) | :filler) | :open_bracket)
+  }) else return false
+
+  if not says_then(phrases, note, tokens[at]) { return false }
+  next = tokens[at..].first_where(token => {
+    token.kind.has_method() or token.kind.is_party() or token.kind is :initial | :phrase(:place(_))
+  })
+
+  next?.kind.has_method() == true
+}
+
+fn open_brackets(tokens: [Token]) -> Int {
+  tokens.count(token => token.kind is :open_bracket)
+    - tokens.count(token => token.kind is :close_bracket)
+}
+
+// Unlike `names_owner`, it finds an owner whom no "to" leads to, as in "Hale, inherited from Orr".
+fn would_have_owner(text: Str, tokens: [Token], is_auction: Bool) -> Bool {
+  last = tokens.last() else return false
+  closing = List.filled(max(open_brackets(tokens), 0), Token { ..last, kind: :close_bracket })
+  span = tokens[0].span.through(last.span)
+  owners.has_owner(text, Clause {
+    span,
+    tokens: copy tokens + closing,
+    follows_semicolon: false,
+    passage: 0,
+    is_auction,
+  })
+}
+
+// Divides "Hale, by descent to her son" at its comma, and "Hale thence by descent" after its owner.
+// Doubt may be meant for both parts, so each keeps all of the clause's words of doubt.
+fn split_at_new_owners(phrases: Phrases, text: Str, note: [Word], clause: Clause) -> List<Clause> {
   doubts = clause.tokens.filter(token => token.certainty().is_doubtful())
   var parts = List<Clause>(), start: Size = 0
   for end in 1..=clause.tokens.size {
     tokens = clause.tokens[start..end]
     is_auction = clause.is_auction and start == 0
-    is_last = end == clause.tokens.size
-    if not is_last {
-      if clause.tokens[end].kind is not :comma { continue }
-      if not (begins_transfer(clause.tokens[end + 1..]) and names_owner(tokens, is_auction)) {
-        continue
-      }
+    is_at_comma = clause.tokens.get(end)?.kind is some(:comma)
+    next = if is_at_comma { end + 1 } else { end }
+    rest = clause.tokens[next..]
+    ends_here = if begins_onward_transfer(phrases, note, rest) {
+      names_owner(tokens, is_auction) or would_have_owner(text, tokens, is_auction)
+    } else {
+      end == clause.tokens.size
+        or (is_at_comma and begins_transfer(rest) and names_owner(tokens, is_auction))
     }
+
+    if not ends_here { continue }
 
     parts.push(Clause {
       span: tokens[0].span.through(tokens[tokens.size - 1].span),
@@ -418,7 +470,7 @@ fn split_at_new_owners(clause: Clause) -> List<Clause> {
       is_auction,
     })
 
-    start = end + 1
+    start = next
   }
 
   parts

@@ -272,20 +272,8 @@ fn is_sale_without_dealer(found: [Item]) -> Bool {
   found.any(item => item.content is :phrase(:method(:sale) | :transfer(_, some(:sale))))
 }
 
-pub const denial = "it says what didn't happen"
-
-pub fn read_clause(note: Str, clause: Clause) -> OwnerClause {
-  claim if succeeds and result is :holding(holding) { holding.is_complete() }
-  claim if clause.says_unsold() { fails }
-
-  if clause.says_unsold() { fail Unparsed { reason: denial } }
-  found = items.read_items(note, clause, :provenance)
-  if clause.certainty() is :rejected { fail Unparsed { reason: denial } }
-  if found.any(item => item.content is :phrase(:gap)) {
-    other = found.first_where(item => item.content is not (:phrase(:gap) | :date(_) | :place(_)))
-    if other is some(item) { fail item.out_of_place(note) }
-    return :gap
-  }
+fn read_parties(note: Str, clause: Clause, found: [Item]) -> Reader {
+  claim if succeeds { result.holding.is_undated() }
 
   var reader = Reader { note, lacks_dealer: is_sale_without_dealer(found) }
   if clause.is_auction {
@@ -301,6 +289,34 @@ pub fn read_clause(note: Str, clause: Clause) -> OwnerClause {
     if at > 0 or item.content is not :phrase(:also) { reader.read(item) }
   }
 
+  reader
+}
+
+// True if the first words of a clause have an owner, whatever the rest of it may say.
+pub fn has_owner(note: Str, start: Clause) -> Bool {
+  reader = read_parties(note, start, items.read_items(note, start, :provenance)) catch _ {
+    return false
+  }
+
+  reader.holding.owner is not none
+}
+
+pub const denial = "it says what didn't happen"
+
+pub fn read_clause(note: Str, clause: Clause) -> OwnerClause {
+  claim if succeeds and result is :holding(holding) { holding.is_complete() }
+  claim if clause.says_unsold() { fails }
+
+  if clause.says_unsold() { fail Unparsed { reason: denial } }
+  found = items.read_items(note, clause, :provenance)
+  if clause.certainty() is :rejected { fail Unparsed { reason: denial } }
+  if found.any(item => item.content is :phrase(:gap)) {
+    other = found.first_where(item => item.content is not (:phrase(:gap) | :date(_) | :place(_)))
+    if other is some(item) { fail item.out_of_place(note) }
+    return :gap
+  }
+
+  var reader = read_parties(note, clause, found)
   reader.stop_waiting()
 
   var holding = take reader.holding

@@ -48,13 +48,16 @@ pub type Meaning =
   | suffix
   | reference
   | filler
+  | then
   | owner
   | to_owner
 
 // Words of ownership say nothing special in an ownership note, and have no place in any other.
-// "Estate sale" is read as "her sale" is, and only marks its clause.
+// "Estate sale" is read as "her sale" is, and only marks its clause. "Thence" is read as a filler,
+// and may only mark where a clause begins.
 pub fn Meaning.in_field(self, field: Field) -> Meaning {
   if self is :estate_sale { return :transfer(:through, :sale) }
+  if self is :then { return :filler }
   if field is not :provenance { return self }
   match self {
     :owner => :filler
@@ -215,6 +218,7 @@ table plain_meaning(kind: Str) -> Meaning? {
   "suffix"      => :suffix
   "reference"   => :reference
   "filler"      => :filler
+  "then"        => :then
   "owner"       => :owner
   "to-owner"    => :to_owner
   else          => none

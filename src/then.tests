@@ -1,5 +1,10 @@
 // "Thence by descent" and "then sold", as a reader of the records sees them.
+import ./catalog { Card }
+import ./directory { Directory }
+import ./phrases
 import ./readings { acquisitions_in, faults_in, ownerships_in, reading_of, record_of }
+import ./records
+import ./samples
 
 test "an object goes from the owner before thence by descent, and not to her" {
   object = record_of("John Orr; Mary Hale, by 1850, thence by descent; sold to Edith Vane, 1990")
@@ -89,4 +94,32 @@ test "an owner never receives the transfer that a then phrase puts after her" {
       expect onward.size == 1 or not faults_in(object).is_empty()
     }
   }
+}
+
+test "anywhere else it's a filler" {
+  older = phrases.read_phrases(samples.phrase_list.utf8_lossy().replace(",then,\n", ",filler,\n"))
+  note = each(
+    "Mary Hale, London, then Paris",
+    "Mary Hale, then Paris, by descent",
+    "Mary Hale, by descent, then London",
+    "Mary Hale, thence to her son by descent",
+    "Mary Hale; thence by descent",
+    "Mary Hale, 1850 and then 1870",
+    "from Mary Hale, thence by descent",
+    "her sale, Christie's, then bought by John Orr",
+    "her sale, London, Christie's, then bought by John Orr",
+    "Christie's, 1900, then sold to John Orr",
+    "bought in then 1900",
+  )
+
+  card = Card { id: "7", maker: note, date: "then 1660", provenance: note }
+  var links = Directory()
+  expect records.remodel(edit links, samples.sample_phrases(), card)
+    == records.remodel(edit links, older, card)
+}
+
+test "doubt on either side covers both, as it does at a comma" {
+  note = each("possibly Mary Hale thence by descent", "Mary Hale, thence by descent?")
+  expect ownerships_in(record_of(note))[0].certainty == :possible
+  expect acquisitions_in(record_of(note))[0].certainty == :possible
 }
