@@ -1794,3 +1794,31 @@ test "its bequest reaches the museum, and a then with no method is a filler" wit
     options: "--museum 'Eastwick Museum'",
   )
 }
+
+test "an unlisted word in a denial is reported as a name" with scenarios {
+  expect_report(
+    cards: """
+      1,Jan Steen; Not Verified,1660,
+      2,Jan Steen; not by J. Steen,1660,
+      3,Jan Steen; formerly attributed to Frans Hals,1660,
+      """,
+    exit_code: 0,
+    report: """
+      1
+        gap: no owner is recorded
+
+      2
+        gap: no owner is recorded
+
+      3
+        gap: no owner is recorded
+
+      Names that aren't in the phrase list
+        party: Verified
+        party: J. Steen
+
+      3 cards, 3 events, 3 gaps, 0 impossible sequences, 0 unparsed phrases
+      """,
+    phrase_list: list_with_then,
+  )
+}

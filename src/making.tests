@@ -155,3 +155,8 @@ test "nor do they date the making, unless the list has them as a date" {
     expect making.range() == Range { latest: 1900_12_31 }
   }
 }
+
+test "a denial that has an unlisted word leaves the other makers unconfirmed" {
+  denial = each("Not Verified", "not by J. Steen", "formerly attributed to Steen")
+  expect certainties("Jan Steen; {denial}") == [:unconfirmed, :rejected]
+}
