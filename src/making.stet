@@ -47,7 +47,7 @@ fn certainty_of_dates(clause: Clause) -> Certainty {
 // The maker comes from one of the clauses, and is no surer than any word of it, or than "possible"
 // if it has an "or". A master isn't made the maker, and the clause has no words of ownership. To be
 // certain, a maker also needs every other clause to be certain, or to be about a rejected
-// attribution.
+// attribution, and the note to have no unlisted word.
 pub spec fn keeps_doubt(maker: Statement<Maker>, text: Str, field: Field, note: [Clause]) -> Bool {
   (any clause in note {
     clause.span.start == maker.quote.start
@@ -60,8 +60,14 @@ pub spec fn keeps_doubt(maker: Statement<Maker>, text: Str, field: Field, note: 
       and if maker.value.party is :named(name) { makers.gives_as_maker(text, field, clause, name) }
   })
     and if maker.certainty == :certain {
-      every clause in note { clause.certainty() is :certain | :rejected }
+      every clause in note {
+        clause.certainty() is :certain | :rejected and is_all_listed(clause)
+      }
     }
+}
+
+spec fn is_all_listed(clause: Clause) -> Bool {
+  every token in clause.tokens { token.kind is not (:unlisted | :initial | :unknown) }
 }
 
 spec fn is_called(party: Party?, name: Name) -> Bool {
@@ -129,7 +135,9 @@ pub spec fn Making.is_quoted(self) -> Bool {
 fn limit_from_rivals(note: [Clause], at: Size) -> Certainty {
   require at < note.size
   claim if result == :certain {
-    every clause in note { clause.certainty() is :certain | :rejected }
+    every clause in note {
+      clause.certainty() is :certain | :rejected and is_all_listed(clause)
+    }
   }
 
   has_rival = note.any(clause => clause.certainty() is not (:certain | :rejected))

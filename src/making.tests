@@ -160,3 +160,25 @@ test "a denial that has an unlisted word leaves the other makers unconfirmed" {
   denial = each("Not Verified", "not by J. Steen", "formerly attributed to Steen")
   expect certainties("Jan Steen; {denial}") == [:unconfirmed, :rejected]
 }
+
+test "no maker is certain beside any denial with an unlisted word, wherever that stands" {
+  denial = each("not", "NOT BY", "formerly attributed to", "erroneously")
+  joint = each("; ", ". ", "\n")
+  for rest in [
+    "Authentic",
+    "J. Steen",
+    "Ann Lee",
+    "Frans Hals and Ann Lee",
+    "Frans Hals (Haarlem)",
+  ] {
+    for note in [
+      "Jan Steen{joint}{denial} {rest}",
+      "{denial} {rest}{joint}made by Jan Steen",
+      "Jan Steen and workshop; Leiden{joint}{denial} {rest}; 1660",
+    ] {
+      expect not certainties(note).is_empty() and not certainties(note).has(:certain)
+    }
+  }
+
+  expect certainties("Jan Steen{joint}{denial} Frans Hals") == [:certain, :rejected]
+}
