@@ -34,6 +34,7 @@
     never a second one.
 17. Quotes keep the card's own words, with no name put in for "whom".
 18. An owner never receives the transfer that a `then` phrase puts after her.
+19. A maker is never certain beside a denial that has an unlisted word.
 
 ## Other rules
 Doubt

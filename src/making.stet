@@ -131,7 +131,8 @@ pub spec fn Making.is_quoted(self) -> Bool {
 }
 
 // A maker with a rival is open to question, as in "Steen; possibly Hals". So is one who follows
-// "formerly attributed to" or "circle of", and might be more of the same list.
+// "formerly attributed to" or "circle of", and might be more of the same list. A denial
+// with an unlisted word may be about him, as in "Steen; Not Verified".
 fn limit_from_rivals(note: [Clause], at: Size) -> Certainty {
   require at < note.size
   claim if result == :certain {
@@ -140,7 +141,11 @@ fn limit_from_rivals(note: [Clause], at: Size) -> Certainty {
     }
   }
 
-  has_rival = note.any(clause => clause.certainty() is not (:certain | :rejected))
+  has_rival = note.any(clause => {
+    clause.certainty() is not (:certain | :rejected)
+      or clause.tokens.any(token => token.certainty() is :unconfirmed)
+  })
+
   may_continue_list = note[..at].any(clause => {
     clause.certainty() is :rejected
       or clause.tokens.any(token => token.kind is :phrase(:relation(_)))
