@@ -117,6 +117,10 @@ Names
 - Capitalized words that stand together are one name. In an ownership note, so is "John and Mary Orr".
 - In an ownership note, one unlisted word after an owner and a comma is taken for a place, and one
   that opens a clause is unparsed. Inverted names, such as "Steen, Jan", have to be listed.
+- A word before a full stop isn't a whole name if a title, an initial or a particle other than "of"
+  comes first, or if it's taken for a place. So "Ann Roe, Leeds. John Orr" is two owners.
+- A listed place after a full stop isn't a name, so the maker note "Gabriel Metsu. Leiden" is read.
+  Outside an ownership note, a word in lower case may be an abbreviation too: "copy aft. Steen".
 - A party has the first life dates that any card gives it. An unlisted name is a separate party for
   each set of life dates that's written beside it, and another where it has none.
 - A mention fits a namesake only if it fits every date given for him so far. The latest namesake is

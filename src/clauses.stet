@@ -19,6 +19,7 @@ pub type Kind =
   | close_bracket
   | semicolon
   | full_stop
+  | unclear_stop(word: Span)  // it may end a sentence, or be part of a name such as "Geo. Romney"
   | unknown
 
 // `first_word` is a position among the note's words.
@@ -34,7 +35,7 @@ pub fn Token.certainty(self) -> Certainty {
     :phrase(:doubt(level)) => level
     :phrase(:unsold) => :rejected
     :question_mark => :possible
-    :unlisted | :initial | :unknown => :unconfirmed
+    :unlisted | :initial | :unknown | :unclear_stop(_) => :unconfirmed
     :phrase(_) | :date(_) => :certain
     :hyphen | :comma | :open_bracket | :close_bracket | :semicolon | :full_stop => :certain
   }
@@ -203,7 +204,7 @@ fn Kind.can_end_clause(self) -> Bool {
     :phrase(:transfer(:whom, _)) => true  // as the name that it stands for could
     :phrase(:doubt(_) | :relation(_) | :role(_) | :transfer(_, _)) => false
     :phrase(:also | :alternative | :title | :particle | :filler | :owner | :to_owner) => false
-    :comma | :open_bracket | :hyphen => false
+    :comma | :open_bracket | :hyphen | :unclear_stop(_) => false
     else => true
   }
 }
@@ -219,6 +220,67 @@ fn starts_sentence(before: Kind, word_before: Word, kind: Kind, word: Word) -> B
     or kind is not (:initial | :unlisted | :phrase(:party(_, _) | :place(_) | :particle))
 }
 
+// A listed place isn't a name, unless it only begins one, as in "London Gallery".
+fn begins_name(phrases: Phrases, note: [Word], start: Size, field: Field) -> Bool {
+  var at = start
+  while at < note.size {
+    found = find_token(phrases, note, at, field)
+    match found.meaning {
+      :unlisted | :initial | :phrase(:party(_, _) | :title) => return true
+      :phrase(:place(_)) if note.get(found.end)?.starts_line == true => break
+      :phrase(:particle | :place(_)) => at = found.end
+      else => break
+    }
+  }
+
+  false
+}
+
+fn Token.is_of(self, note: [Word]) -> Bool {
+  own = @words(note)
+  own[0].key == "of" and (own.size == 1 or (own.size == 2 and own[1].key == "the"))
+}
+
+// One word after these tokens is taken for a place, as in "Mary Hale, Leeds". After "her son" it
+// may be his name.
+fn leads_to_place(tokens: [Token]) -> Bool {
+  mark =
+    tokens.last_where(token => token.kind is not (:phrase(:filler | :doubt(_)) | :question_mark))
+  if mark?.kind is not some(:comma | :open_bracket | :close_bracket) { return false }
+  last = tokens.find_last_where(token => {
+    token.kind.is_party() or token.kind is :phrase(:transfer(_, _))
+  }) else return false
+
+  if tokens[last].kind is not :phrase(:kin(_)) { return tokens[last].kind.is_party() }
+  tokens[last..].any(token => token.kind is :phrase(:place(_)))
+}
+
+// True if the last token would be a name by itself in an ownership note, as "Geo" would in "sold to
+// Geo" but "Roe" wouldn't in "Ann Roe".
+fn ends_with_whole_name(note: [Word], tokens: [Token]) -> Bool {
+  var start: Size = 0, end: Size = 0
+  while end < tokens.size {
+    start = end
+    end += max(items.name_size(tokens[start..], and_joins: true), 1)
+  }
+
+  name = tokens[start..]
+  name.last()?.kind is some(:unlisted)
+    and (name.size == 1 or (name.size == 2 and name[0].is_of(note)))
+    and not leads_to_place(tokens[..start])
+}
+
+// True if the full stop at `at` stands between an unlisted word and a name, on one line. `before`
+// is its clause so far.
+fn may_abbreviate(phrases: Phrases, note: [Word], at: Size, field: Field, before: [Token]) -> Bool {
+  before.last()?.kind is some(:unlisted | :unknown)
+    and note[at - 1].shape is :capitalized | :lower_case
+    and not note[at].starts_line
+    and note.get(at + 1)?.starts_line == false
+    and begins_name(phrases, note, at + 1, field)
+    and (field is not :provenance or ends_with_whole_name(note, before))
+}
+
 pub fn split(phrases: Phrases, text: Str, field: Field) -> List<Clause> {
   note = words.split(text)
   var clauses = List<Clause>(), at: Size = 0
@@ -232,8 +294,12 @@ pub fn split(phrases: Phrases, text: Str, field: Field) -> List<Clause> {
       and found.meaning is :comma
       and phrases.find(note, found.end)?.meaning is some(:transfer(:whom, _))
     kind = if is_comma_before_whom { Kind.semicolon } else { found.meaning }
-    token = Token { span, kind, first_word: at }
-    if is_open and clauses.last()?.tokens.last() is some(before) {
+    var token = Token { span, kind, first_word: at }
+    if is_open and clauses.last() is some(open) and open.tokens.last() is some(before) {
+      if token.kind is :full_stop and may_abbreviate(phrases, note, at, field, open.tokens) {
+        token.kind = :unclear_stop(word: note[at - 1].span)
+      }
+
       is_open = not starts_sentence(before.kind, note[at - 1], token.kind, note[at])
     }
 

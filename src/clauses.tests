@@ -17,7 +17,9 @@ fn divided(text: Str) -> Text {
 fn certainty_of(text: Str) -> Certainty { split(sample_phrases(), text, :maker)[0].certainty() }
 
 test "semicolons and full stops end clauses" {
-  expect divided(" Mary Hale;sold to Orr. Edith Vane. ") == "Mary Hale ; sold to Orr | Edith Vane"
+  expect divided(" Mary Hale;sold to Ann Orr. Edith Vane. ")
+    == "Mary Hale ; sold to Ann Orr | Edith Vane"
+  expect divided(" Mary Hale;sold to Orr. Edith Vane. ") == "Mary Hale ; sold to Orr. Edith Vane"
   expect divided(each("Hale;; Orr", "Hale.; Orr", "Hale;. Orr")) == "Hale | Orr"
   expect divided(" . ; ") == ""
 }

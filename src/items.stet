@@ -144,6 +144,11 @@ pub fn read_items(note: Str, clause: Clause, field: Field) -> List<Item> {
     every token in clause.tokens { keeps_qualifier(result, token) }
   }
 
+  stop = clause.tokens.first_where(token => token.kind is :unclear_stop(_))
+  if stop?.kind is some(:unclear_stop(word)) {
+    fail Unparsed { reason: "can't tell whether \"{wording(note, word)}.\" is an abbreviation" }
+  }
+
   unknown = clause.tokens.filter(token => token.kind is :unknown)
   if not unknown.is_empty() {
     listed = unknown.map(token => "\"{wording(note, token.span)}\"").join(", ")

@@ -34,11 +34,12 @@ test "no word of doubt leaves a maker certain, wherever it stands" {
 test "a word of doubt that the list lacks doesn't leave a maker certain" {
   note = each(
     "Purportedly Jan Steen",
-    "Att. Jan Steen",
+    "Att.\nJan Steen",
     "Jan Steen. So they say",
     "Jan Steen\nworkshop of",
   )
   expect not certainties(note).is_empty() and certainties(note).all(level => level == :unconfirmed)
+  expect certainties("Att. Jan Steen").is_empty()
 }
 
 test "doubt that strays into another clause isn't lost" {

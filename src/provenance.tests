@@ -60,9 +60,9 @@ test "several clauses make one gap" {
 
 test "doubt crosses a full stop that may not end a sentence, but not a semicolon" {
   expect entries_of("Mary Hale. This is doubtful")[0].certainty == :possible
-  expect entries_of("Presum. Mary Hale")[1].certainty == :unconfirmed
-  expect entries_of("possibly sold to Lt. John Orr")[1].certainty == :unconfirmed
-  expect entries_of("Mary Hale?, by descent to Lt. John Orr")[2].certainty == :unconfirmed
+  expect entries_of("Presum.\nMary Hale")[1].certainty == :unconfirmed
+  expect entries_of("possibly sold to Lt.\nJohn Orr")[1].certainty == :unconfirmed
+  expect entries_of("Mary Hale?, by descent to Lt.\nJohn Orr")[2].certainty == :unconfirmed
   expect entries_of("Mary Hale; possibly pawned")[0].certainty == :certain
   expect entries_of("Mary Hale. John Orr. Ann Lee")[1].certainty == :certain
 }
