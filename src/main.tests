@@ -1901,3 +1901,66 @@ test "a listed abbreviation, an initial and the end of a sentence are read" with
     phrase_list: list_with_then,
   )
 }
+
+test "of after a gift, a bequest or a sale leads to the giver" with scenarios {
+  expect_report(
+    cards: """
+      1,Jan Steen,1660,"John Orr; by bequest of Mary Hale, 1925"
+      2,Jan Steen,1660,"Mary Hale; by gift of Mary Hale, 1925"
+      3,Jan Steen,1660,"John Orr; sale of Mary Hale, Christie's, 1900; bought by Edith Vane"
+      4,Jan Steen,1660,"Mary Hale; estate sale of Mary Hale (d. 1899), 1900; bought by Edith Vane"
+      5,Jan Steen,1660,"John Orr; sale, collection of Mary Hale, 1900; bought by Edith Vane"
+      6,Jan Steen,1660,"John Orr; by marriage of Mary Hale, 1900"
+      """,
+    exit_code: 1,
+    report: """
+      1
+        gap: nothing links the first recorded owner to the making
+          provenance: "John Orr"
+        gap: it came from someone other than the last recorded owner
+          provenance: "John Orr"
+          provenance: "by bequest of Mary Hale, 1925"
+
+      2
+        gap: nothing links the first recorded owner to the making
+          provenance: "Mary Hale"
+
+      3
+        gap: nothing links the first recorded owner to the making
+          provenance: "John Orr"
+        gap: it came from someone other than the last recorded owner
+          provenance: "John Orr"
+          provenance: "sale of Mary Hale, Christie's, 1900; bought by Edith Vane"
+        gap: the last recorded owner isn't the museum
+          provenance: "sale of Mary Hale, Christie's, 1900; bought by Edith Vane"
+
+      4
+        gap: nothing links the first recorded owner to the making
+          provenance: "Mary Hale"
+        gap: the last recorded owner isn't the museum
+          provenance: "estate sale of Mary Hale (d. 1899), 1900; bought by Edith Vane"
+
+      5
+        gap: nothing links the first recorded owner to the making
+          provenance: "John Orr"
+        gap: it came from someone other than the last recorded owner
+          provenance: "John Orr"
+          provenance: "sale, collection of Mary Hale, 1900; bought by Edith Vane"
+        gap: the last recorded owner isn't the museum
+          provenance: "sale, collection of Mary Hale, 1900; bought by Edith Vane"
+
+      6
+        unparsed: can't tell how "of" fits in
+          provenance: "by marriage of Mary Hale, 1900"
+        gap: nothing links the first recorded owner to the making
+          provenance: "John Orr"
+        gap: wording that wasn't parsed may hide an owner
+          provenance: "John Orr"
+          provenance: "by marriage of Mary Hale, 1900"
+
+      6 cards, 22 events, 13 gaps, 0 impossible sequences, 1 unparsed phrase
+      """,
+    phrase_list: list_with_then,
+    options: "--museum 'Eastwick Museum'",
+  )
+}
