@@ -75,6 +75,8 @@ Sales
 - An auctioneer may be a sale's dealer wherever it stands, as in "sold to John Orr, Christie's". Words
   of ownership make it the owner if no party and no phrase of transfer comes between, as in "owned by
   Christie's, by purchase".
+- Only marks, fillers, doubt and a lot number may stand between a phrase and the "of" that leads to
+  its giver, so "by bequest, 1925, of Hale" is unparsed. "Sale of Paris" gives a place if that's listed.
 - An estate sale's method is `sale`. Its buyer isn't an heir, so he isn't tied to the owner before as
   kin, or taken for a namesake.
 
@@ -121,6 +123,7 @@ Names
   comes first, or if it's taken for a place. So "Ann Roe, Leeds. John Orr" is two owners.
 - A listed place after a full stop isn't a name, so the maker note "Gabriel Metsu. Leiden" is read.
   Outside an ownership note, a word in lower case may be an abbreviation too: "copy aft. Steen".
+- "Hale, of Leeds" is unparsed unless Leeds is a listed place.
 - A party has the first life dates that any card gives it. An unlisted name is a separate party for
   each set of life dates that's written beside it, and another where it has none.
 - A mention fits a namesake only if it fits every date given for him so far. The latest namesake is

@@ -236,9 +236,40 @@ fn begins_name(phrases: Phrases, note: [Word], start: Size, field: Field) -> Boo
   false
 }
 
+fn begins_party(phrases: Phrases, note: [Word], start: Size) -> Bool {
+  var at = start
+  while at < note.size {
+    found = find_token(phrases, note, at, :provenance)
+    if not found.meaning.is_aside() {
+      return found.meaning.is_party() or begins_name(phrases, note, at, :provenance)
+    }
+
+    at = found.end
+  }
+
+  false
+}
+
+// It's "of" or "of the", and isn't listed as anything more than part of a name or a filler.
 fn Token.is_of(self, note: [Word]) -> Bool {
+  if note[@first_word].key != "of" { return false }
   own = @words(note)
-  own[0].key == "of" and (own.size == 1 or (own.size == 2 and own[1].key == "the"))
+  @kind is :phrase(:particle | :filler) | :unlisted | :unknown
+    and (own.size == 1 or (own.size == 2 and own[1].key == "the"))
+}
+
+// If the "of" at `at` leads to a giver, as in "by bequest of Hale", returns where it ends. `before`
+// is its clause so far. A "the" is left to the party if it can be, as in "of the artist".
+fn end_of_givers_of(phrases: Phrases, note: [Word], at: Size, before: [Token]) -> Size? {
+  method = match (try before.last_where(token => not token.kind.is_aside())).kind {
+    :phrase(:method(method) | :transfer(:through, some(method))) => method
+    else => return none
+  }
+
+  if method is not (:gift | :bequest | :sale) { return none }
+  has_unlisted_the = note.get(at + 1)?.key == "the" and phrases.find(note, at + 1) is none
+  end = if has_unlisted_the { at + 2 } else { at + 1 }
+  if begins_party(phrases, note, end) { end } else { none }
 }
 
 // One word after these tokens is taken for a place, as in "Mary Hale, Leeds". After "her son" it
@@ -286,7 +317,7 @@ pub fn split(phrases: Phrases, text: Str, field: Field) -> List<Clause> {
   var clauses = List<Clause>(), at: Size = 0
   var is_open = false, follows_semicolon = false, passage: Size = 0, depth: Size = 0
   while at < note.size {
-    found = find_token(phrases, note, at, field)
+    var found = find_token(phrases, note, at, field)
     span = note[at].span.through(note[found.end - 1].span)
 
     // The comma in "Hale, from whom" does a semicolon's job, but both sides are one passage.
@@ -301,6 +332,14 @@ pub fn split(phrases: Phrases, text: Str, field: Field) -> List<Clause> {
       }
 
       is_open = not starts_sentence(before.kind, note[at - 1], token.kind, note[at])
+      if is_open
+          and field is :provenance
+          and token.is_of(note)
+          and end_of_givers_of(phrases, note, at, open.tokens) is some(end) {
+        token.kind = :phrase(:transfer(:from, none))
+        token.span.end = note[end - 1].span.end
+        found.end = end
+      }
     }
 
     if token.kind is :open_bracket { depth += 1 }
@@ -333,6 +372,7 @@ pub fn split(phrases: Phrases, text: Str, field: Field) -> List<Clause> {
 
   var parts = clauses.flat_map(clause => split_at_new_owners(phrases, text, note, clause))
   for edit part in parts {
+    mark_sellers(phrases, note, edit part.tokens)
     part.is_from_receivers_side = is_from_receivers_side(phrases, note, part.tokens)
     part.is_estate_sale = part.tokens.any(token => is_estate_sale(phrases, note, token))
   }
@@ -392,6 +432,34 @@ fn mark_givers(phrases: Phrases, note: [Word], edit tokens: [Token]) {
 
     if token.kind is :phrase(:transfer(:to, _)) { follows_receiver = true }
   }
+}
+
+// In "sale, collection of Hale", the words of ownership lead to the seller as "from" would. A
+// phrase such as "through" can't do without its party, so there it's that phrase which reads as
+// "from".
+fn mark_sellers(phrases: Phrases, note: [Word], edit tokens: [Token]) {
+  if not tokens.any(token => token.kind is :phrase(:method(:sale) | :transfer(_, some(:sale)))) {
+    return
+  }
+
+  for at in 0..tokens.size {
+    token = tokens[at]
+    if token.kind is not :phrase(:filler) or not is_about_owning(phrases, note, token) { continue }
+    lead = tokens[..at].find_last_where(earlier => not earlier.kind.is_aside()) else continue
+    :phrase(:transfer(:through, method)) = tokens[lead].kind else continue
+    if begins_party(phrases, note, token.first_word + token.words(note).size) {
+      tokens[if method is none { lead } else { at }].kind = :phrase(:transfer(:from, none))
+    }
+  }
+}
+
+// It makes no item, so what's on each side of it stands together.
+pub fn Kind.is_aside(self) -> Bool {
+  self is :phrase(:doubt(_) | :filler | :reference)
+    | :question_mark
+    | :comma
+    | :open_bracket
+    | :close_bracket
 }
 
 fn Kind.is_transfer(self) -> Bool { self is :phrase(:transfer(_, _) | :method(_)) }

@@ -182,6 +182,13 @@ pub fn read_items(note: Str, clause: Clause, field: Field) -> List<Item> {
       else => fail Unparsed { reason: "a hyphen joins things that aren't names" }
     }
 
+    if content is :name(name) and not name.is_listed {
+      first = name.text.cut(' ').0
+      if first.equals_no_case_ascii("of") {
+        fail Unparsed { reason: "can't tell how \"{first}\" fits in" }
+      }
+    }
+
     if is_about_life and content is :place(_) { continue }
     if content is :date(date) and life_in(date, depth > 0) is some(life) {
       if add_life(edit items, life, may_be_second: is_about_life) { continue }
