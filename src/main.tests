@@ -1964,3 +1964,53 @@ test "of after a gift, a bequest or a sale leads to the giver" with scenarios {
     options: "--museum 'Eastwick Museum'",
   )
 }
+
+test "life dates may follow a line break, a relation, or of and a place" with scenarios {
+  expect_report(
+    cards: """
+      1,"Jan Steen
+      (1626-1679)",1660,"Mary Hale, 1640"
+      2,"Jan Steen, after (1626-1679)",1800,"Mary Hale, 1750"
+      3,Jan Steen,1660,"Mary Hale of Bath (1780-1850); sold to John Orr, 1820"
+      4,Jan Steen,1660,"Mary Hale of Bath (1780-1850); sold to John Orr, 1900"
+      5,Jan Steen,1660,"Mary Hale, Bath (1780-1850); sold to John Orr, 1900"
+      """,
+    exit_code: 1,
+    report: """
+      1
+        impossible: the start of an ownership (1640 at the latest) can't follow the making (1660 at the earliest)
+          date: "1660"
+          provenance: "Mary Hale, 1640"
+        gap: nothing links the first recorded owner to the making
+          provenance: "Mary Hale, 1640"
+
+      2
+        impossible: the start of an ownership (1750 at the latest) can't follow the making (1800 at the earliest)
+          date: "1800"
+          provenance: "Mary Hale, 1750"
+        gap: nothing links the first recorded owner to the making
+          provenance: "Mary Hale, 1750"
+
+      3
+        gap: nothing links the first recorded owner to the making
+          provenance: "Mary Hale of Bath (1780-1850)"
+
+      4
+        gap: nothing links the first recorded owner to the making
+          provenance: "Mary Hale of Bath (1780-1850)"
+        gap: the last recorded owner had died by then
+          provenance: "Mary Hale of Bath (1780-1850)"
+          provenance: "sold to John Orr, 1900"
+
+      5
+        gap: nothing links the first recorded owner to the making
+          provenance: "Mary Hale, Bath (1780-1850)"
+        gap: one ownership ends before the next begins
+          provenance: "Mary Hale, Bath (1780-1850)"
+          provenance: "sold to John Orr, 1900"
+
+      5 cards, 16 events, 7 gaps, 2 impossible sequences, 0 unparsed phrases
+      """,
+    phrase_list: list_with_then,
+  )
+}
