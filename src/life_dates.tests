@@ -1,0 +1,132 @@
+// Life dates that stand apart from their name, as a reader of the records sees them.
+import json
+import ./catalog { Card }
+import ./clauses
+import ./directory { Directory }
+import ./readings { ownerships_in, record_of }
+import ./records
+import ./samples { sample_phrases }
+
+// Every date of an event or a party, and what each finding says of which events.
+fn dates_and_findings(maker: Str, provenance: Str) -> List<Text> {
+  var links = Directory()
+  card = Card { id: "7", maker, date: "1660", provenance }
+  object = records.remodel(edit links, sample_phrases(), card)
+  dates = object.events.map(event => match event {
+    :making(made) => json.encode(made.date)
+    :acquisition(acquired) => json.encode(acquired.date)
+    :ownership(owned) => json.encode(owned.start) + json.encode(owned.end)
+  })
+
+  dates
+    + links.parties().map(party => json.encode(party))
+    + object.findings.map(finding => "{finding.message} {finding.events}")
+}
+
+table Person | text: Str {
+  listed     | "Jan Steen"
+  unlisted   | "Ann Lee"
+  titled     | "Mrs. J. van Loon"
+  suffixed   | "John Orr Jr."
+  like_place | "Jack London"
+  doubted    | "Jan Steen (?)"
+  of_place   | "Jan Steen of Leiden"
+  related    | "Jan Steen (workshop)"
+  shortened  | "Geo. Romney"
+  unknown    | "formerly Jan Steen"
+}
+
+// There may be a line break at each "|".
+table Dates  | text: Str {
+  period     | "|(1626-1679)"
+  square     | "|[c. 1626-|1679]"
+  inside     | "|(|1626-1679)"
+  birth      | "|(b. 1626)"
+  death      | "|(died 1679)"
+  bare_death | "|d. 1679"
+  doubted    | "|(?)|(1626-1679)"
+  of_place   | "|of Bath|(1626-1679)"
+}
+
+fn Dates.written(self, breaks: [Bool]) -> Text {
+  var text = ""
+  for at, piece in @text.split('|').list()[1..] {
+    text.add("{if breaks[at] { "\n" } else { " " }}{piece}")
+  }
+
+  text
+}
+
+test "a line break before a name's life dates changes no date and no gap" (
+  person: Person,
+  dates: Dates,
+  breaks: [Bool; 2],
+) {
+  // Only brackets reach past a relation or a place.
+  if dates is :bare_death and person is :of_place | :related { return }
+  (broken, whole) = (dates.written(breaks), dates.written([false, false]))
+  for maker in ["NAME", "after NAME, Delft", "Frans Hals and NAME\nDelft, 1655-1665"] {
+    expect dates_and_findings(maker.replace("NAME", person.text + broken), "Mary Hale, 1640")
+      == dates_and_findings(maker.replace("NAME", person.text + whole), "Mary Hale, 1640")
+  }
+
+  for note in [
+    "NAME; sold to Mary Hale, 1700",
+    "Mary Hale; sold to NAME, 1670\nEdith Vane",
+    "Mary Hale; by bequest of NAME",
+    "NAME, thence by descent",
+  ] {
+    expect dates_and_findings("", note.replace("NAME", person.text + broken))
+      == dates_and_findings("", note.replace("NAME", person.text + whole))
+  }
+}
+
+test "nor does one among the places around a maker's dates" (breaks: [Bool; 4]) {
+  var maker = "Jan Steen"
+  for at, piece in ["(Leiden", "b. 1626", "d. 1679", "Leiden)"] {
+    maker.add(if breaks[at] { "\n{piece}" } else { " {piece}" })
+  }
+
+  expect dates_and_findings(maker, "") == dates_and_findings("Jan Steen (1626-1679)", "")
+}
+
+test "brackets after a relation, or of and a place, give what they would straight after the name" {
+  life = each("(1626-1679)", "(b. 1626)", "(Leiden 1626-1679 Leiden)", "[1626-1679]")
+  between = each(
+    ", after",
+    " (workshop)",
+    ", circle of",
+    " and workshop",
+    " of Leiden",
+    ", of Leiden",
+    " of Leiden, follower of",
+  )
+
+  for name in ["Jan Steen", "possibly Frans Hals or Jan Steen"] {
+    expect dates_and_findings("{name}{between} {life}", "Mary Hale, 1640")
+      == dates_and_findings("{name} {life}{between}", "Mary Hale, 1640")
+  }
+}
+
+test "so they do for an owner, a giver and a dealer" {
+  life = each("(1780-1850)", "(d. 1850)")
+  note = each("NAME; sold to John Orr, 1900", "gift of NAME, 1900", "sold through NAME to John Orr")
+  expect dates_and_findings("", note.replace("NAME", "Mary Hale of Bath {life}"))
+    == dates_and_findings("", note.replace("NAME", "Mary Hale {life}, Bath"))
+}
+
+test "a period is still an ownership after a place with no of, outside brackets or after a life" {
+  note = each(
+    "Mary Hale, Bath (1780-1850)",
+    "Mary Hale of Bath, 1780-1850",
+    "Mary Hale of Bath (London, 1780-1850)",
+    "Mary Hale (1760-1855) of Bath (1780-1850)",
+  )
+
+  expect ownerships_in(record_of(note))[0].start.as_written.earliest == "1780-01-01"
+}
+
+test "any other line in brackets is still a clause of its own" {
+  maker = each("Jan Steen\n(1660)", "Jan Steen (1626-1679)\n(1660-1665)", "Leiden\n(1660-1665)")
+  expect clauses.split(sample_phrases(), maker, :maker).size == 2
+}
