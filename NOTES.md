@@ -35,6 +35,7 @@
 17. Quotes keep the card's own words, with no name put in for "whom".
 18. An owner never receives the transfer that a `then` phrase puts after her.
 19. A maker is never certain beside a denial that has an unlisted word.
+20. A line break before a name's life dates changes no date and no gap.
 
 ## Other rules
 Doubt
@@ -143,6 +144,9 @@ Lives
 - In a maker note, such brackets may hold a period, a birth, a death or both of those, with listed
   places before or after. Those places stay in the quote, and aren't places of the making. In an
   ownership note, "Orr (London, 1850-1870)" is a place and a period of ownership.
+- Brackets after "Steen and workshop" or "Hale, of Bath" give life dates too, but not those after "Hale
+  of Bath, England". A line break doesn't end a clause before "d. 1850" either, or among the places
+  around a maker's life dates.
 - A making, an acquisition or the start of an ownership is impossible if its narrowed range is wholly
   before the birth, or wholly after the death, of anyone whom its clause names: a maker, an owner, a
   giver or a dealer. A commission is judged by the order's range alone.

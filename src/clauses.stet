@@ -211,9 +211,15 @@ fn Kind.can_end_clause(self) -> Bool {
 
 // A clause may end with no mark of its own: at the end of a line, or where the full stop of an
 // abbreviation also ends the sentence, as in "Orr & Co. Sold in 1900".
-fn starts_sentence(before: Kind, word_before: Word, kind: Kind, word: Word) -> Bool {
+fn starts_sentence(
+  before: Kind,
+  word_before: Word,
+  kind: Kind,
+  word: Word,
+  starts_line: Bool,
+) -> Bool {
   if not before.can_end_clause() or kind is :semicolon { return false }
-  if word.starts_line { return true }
+  if starts_line { return true }
   if word_before.key != "." or not (word.shape is :capitalized or kind.is_whom()) { return false }
   if kind is :phrase(:suffix) { return false }
   before is not :initial
@@ -251,11 +257,9 @@ fn begins_party(phrases: Phrases, note: [Word], start: Size) -> Bool {
 }
 
 // It's "of" or "of the", and isn't listed as anything more than part of a name or a filler.
-fn Token.is_of(self, note: [Word]) -> Bool {
-  if note[@first_word].key != "of" { return false }
-  own = @words(note)
+pub fn Token.is_of(self, text: Str) -> Bool {
   @kind is :phrase(:particle | :filler) | :unlisted | :unknown
-    and (own.size == 1 or (own.size == 2 and own[1].key == "the"))
+    and words.key(text[@span.start..@span.end]) is "of" | "of the"
 }
 
 // If the "of" at `at` leads to a giver, as in "by bequest of Hale", returns where it ends. `before`
@@ -288,7 +292,7 @@ fn leads_to_place(tokens: [Token]) -> Bool {
 
 // True if the last token would be a name by itself in an ownership note, as "Geo" would in "sold to
 // Geo" but "Roe" wouldn't in "Ann Roe".
-fn ends_with_whole_name(note: [Word], tokens: [Token]) -> Bool {
+fn ends_with_whole_name(text: Str, tokens: [Token]) -> Bool {
   var start: Size = 0, end: Size = 0
   while end < tokens.size {
     start = end
@@ -297,19 +301,56 @@ fn ends_with_whole_name(note: [Word], tokens: [Token]) -> Bool {
 
   name = tokens[start..]
   name.last()?.kind is some(:unlisted)
-    and (name.size == 1 or (name.size == 2 and name[0].is_of(note)))
+    and (name.size == 1 or (name.size == 2 and name[0].is_of(text)))
     and not leads_to_place(tokens[..start])
 }
 
 // True if the full stop at `at` stands between an unlisted word and a name, on one line. `before`
 // is its clause so far.
-fn may_abbreviate(phrases: Phrases, note: [Word], at: Size, field: Field, before: [Token]) -> Bool {
+fn may_abbreviate(
+  phrases: Phrases,
+  text: Str,
+  note: [Word],
+  at: Size,
+  field: Field,
+  before: [Token],
+) -> Bool {
   before.last()?.kind is some(:unlisted | :unknown)
     and note[at - 1].shape is :capitalized | :lower_case
     and not note[at].starts_line
     and note.get(at + 1)?.starts_line == false
     and begins_name(phrases, note, at + 1, field)
-    and (field is not :provenance or ends_with_whole_name(note, before))
+    and (field is not :provenance or ends_with_whole_name(text, before))
+}
+
+// True if the last name among `before` has life dates that end after the word at `start`.
+fn is_life_unfinished(
+  phrases: Phrases,
+  text: Str,
+  note: [Word],
+  start: Size,
+  field: Field,
+  before: [Token],
+) -> Bool {
+  last = before.find_last_where(
+    token => token.kind is :unlisted | :initial | :phrase(:party(_, _) | :title)
+  ) else return false
+  name_end = last + items.name_size(before[last..], and_joins: false)
+  var tokens = copy before[name_end..], at = start
+  while at < note.size {
+    found = find_token(phrases, note, at, field)
+    may_go_on = found.meaning.is_aside()
+      or found.meaning is :date(_)
+        | :phrase(:place(_) | :particle | :relation(_) | :also | :alternative)
+    if not may_go_on { break }
+    span = note[at].span.through(note[found.end - 1].span)
+    tokens.push(Token { span, kind: found.meaning, first_word: at })
+    at = found.end
+  }
+
+  life =
+    items.find_life(text, tokens, 0, open_brackets(before[..name_end]), field) else return false
+  name_end + life.end > before.size
 }
 
 pub fn split(phrases: Phrases, text: Str, field: Field) -> List<Clause> {
@@ -327,14 +368,17 @@ pub fn split(phrases: Phrases, text: Str, field: Field) -> List<Clause> {
     kind = if is_comma_before_whom { Kind.semicolon } else { found.meaning }
     var token = Token { span, kind, first_word: at }
     if is_open and clauses.last() is some(open) and open.tokens.last() is some(before) {
-      if token.kind is :full_stop and may_abbreviate(phrases, note, at, field, open.tokens) {
+      if token.kind is :full_stop and may_abbreviate(phrases, text, note, at, field, open.tokens) {
         token.kind = :unclear_stop(word: note[at - 1].span)
       }
 
-      is_open = not starts_sentence(before.kind, note[at - 1], token.kind, note[at])
+      starts_line =
+        note[at].starts_line and not is_life_unfinished(phrases, text, note, at, field, open.tokens)
+      is_open = not starts_sentence(before.kind, note[at - 1], token.kind, note[at], starts_line)
       if is_open
           and field is :provenance
-          and token.is_of(note)
+          and note[at].key == "of"
+          and token.is_of(text)
           and end_of_givers_of(phrases, note, at, open.tokens) is some(end) {
         token.kind = :phrase(:transfer(:from, none))
         token.span.end = note[end - 1].span.end

@@ -156,14 +156,10 @@ pub fn read_items(note: Str, clause: Clause, field: Field) -> List<Item> {
   }
 
   var items = List<Item>(), at: Size = 0, follows_comma = false, depth = 0
-  var life_end: Size = 0  // just past the tokens that are about a maker's life
+  var last_name: Size = 0, its_life = LifeTokens {}
   while at < clause.tokens.size {
     token = clause.tokens[at]
-    if field is :maker and token.kind is :open_bracket and at >= life_end and awaits_life(items) {
-      life_end = at + life_size(clause.tokens[at..])
-    }
-
-    is_about_life = at < life_end
+    is_about_life = its_life.start <= at < its_life.end
     size = name_size(clause.tokens[at..], and_joins: field is :provenance)
     taken = clause.tokens[at..at + max(size, 1)]
     at += taken.size
@@ -182,16 +178,19 @@ pub fn read_items(note: Str, clause: Clause, field: Field) -> List<Item> {
       else => fail Unparsed { reason: "a hyphen joins things that aren't names" }
     }
 
-    if content is :name(name) and not name.is_listed {
+    if content is :name(name) {
       first = name.text.cut(' ').0
-      if first.equals_no_case_ascii("of") {
+      if not name.is_listed and first.equals_no_case_ascii("of") {
         fail Unparsed { reason: "can't tell how \"{first}\" fits in" }
       }
+
+      last_name = items.size
+      its_life = find_life(note, clause.tokens, at, depth, field) else LifeTokens {}
     }
 
     if is_about_life and content is :place(_) { continue }
     if content is :date(date) and life_in(date, depth > 0) is some(life) {
-      if add_life(edit items, life, may_be_second: is_about_life) { continue }
+      if is_about_life and add_life(edit items, last_name, life) { continue }
       if date.marks is not none {
         fail Unparsed { reason: "can't tell whose life date it gives" }
       }
@@ -220,8 +219,53 @@ fn life_in(date: Date, is_in_brackets: Bool) -> Life? {
   }
 }
 
-fn awaits_life(items: [Item]) -> Bool {
-  items.last()?.content is some(:name(name)) and name.life is none
+// The positions of the tokens that are about a person's life.
+pub data LifeTokens { start: Size = 0, end: Size = 0 }
+
+// Given a clause's tokens, finds the life dates of the name that ends at `name_end`, inside `depth`
+// brackets. They come straight after it, or in brackets after a relation or after "of" and a place.
+pub fn find_life(
+  note: Str,
+  tokens: [Token],
+  name_end: Size,
+  depth: Int,
+  field: Field,
+) -> LifeTokens? {
+  var at = name_end, opened = 0, needs_bracket = false
+  while at < tokens.size {
+    (token, rest) = (tokens[at], tokens[at + 1..])
+    match token.kind {
+      :date(date)
+        if not needs_bracket
+          and life_in(date, depth + opened > 0) is not none => return LifeTokens {
+            start: at,
+            end: at + 1,
+          }
+      :open_bracket => {
+        size = if field is :maker { life_size(tokens[at..]) } else { 0 }
+        if size > 0 { return LifeTokens { start: at, end: at + size } }
+        opened += 1
+        needs_bracket = false
+      }
+      :close_bracket => opened -= 1
+      :phrase(:relation(_)) => needs_bracket = true
+      :phrase(:also | :alternative) if is_relation_next(rest) => {}
+      :phrase(:particle)
+          if rest.first()?.kind is some(:phrase(:place(_))) and token.is_of(note) => {
+        needs_bracket = true
+        at += 1
+      }
+      else => if not token.kind.is_aside() { break }
+    }
+
+    at += 1
+  }
+
+  none
+}
+
+fn is_relation_next(tokens: [Token]) -> Bool {
+  tokens.first_where(token => not token.kind.is_aside())?.kind is some(:phrase(:relation(_)))
 }
 
 // Given the tokens from an opening bracket on, returns how many of them are life dates and the
@@ -244,30 +288,23 @@ fn life_size(tokens: [Token]) -> Size {
   if has_dates { size } else { 0 }
 }
 
-// Life dates come straight after a name. Returns false if no name is there. With `may_be_second`,
-// a death may follow a birth, as in "(b. 1626, d. 1679)".
-fn add_life(edit items: List<Item>, life: Life, may_be_second: Bool) -> Bool {
+// A death may follow a birth, as in "(b. 1626, d. 1679)". Returns false for any other second date.
+fn add_life(edit items: List<Item>, to: Size, life: Life) -> Bool {
   claim items.size == old items.size
   claim every at in 0..items.size {
     if (old items)[at].content is :phrase(_) { items[at] == (old items)[at] }
   }
 
-  edit last = items.last() else return false
-  if edit last.content is :name(name) {
-    first = name.life else {
-      name.life = life
-      return true
-    }
-
-    is_death_after_birth =
-      first.died == Range {} and life.born == Range {} and not life.died.is_before(first.born)
-    if may_be_second and is_death_after_birth {
-      name.life = Life { born: first.born, died: life.died }
-      return true
-    }
+  :name(name) = edit items[to].content else panic("life dates are found only for a name")
+  first = name.life else {
+    name.life = life
+    return true
   }
 
-  false
+  is_death_after_birth =
+    first.died == Range {} and life.born == Range {} and not life.died.is_before(first.born)
+  if is_death_after_birth { name.life = Life { born: first.born, died: life.died } }
+  is_death_after_birth
 }
 
 // Adds the next part to a place, as in "Paris, France".
