@@ -226,14 +226,24 @@ fn starts_sentence(
     or kind is not (:initial | :unlisted | :phrase(:party(_, _) | :place(_) | :particle))
 }
 
+// A note that's being divided, for the rules that have to look past the word at hand.
+type Source { phrases: read Phrases, text: Str, note: [Word], field: Field }
+
+// The token that begins at `at`, taken by itself.
+fn Source.token(self, at: Size) -> Found<Token> {
+  Found { meaning: kind, end } = find_token(@phrases, @note, at, @field)
+  span = @note[at].span.through(@note[end - 1].span)
+  Found { meaning: Token { span, kind, first_word: at }, end }
+}
+
 // A listed place isn't a name, unless it only begins one, as in "London Gallery".
-fn begins_name(phrases: Phrases, note: [Word], start: Size, field: Field) -> Bool {
+fn Source.begins_name(self, start: Size) -> Bool {
   var at = start
-  while at < note.size {
-    found = find_token(phrases, note, at, field)
-    match found.meaning {
+  while at < @note.size {
+    found = @token(at)
+    match found.meaning.kind {
       :unlisted | :initial | :phrase(:party(_, _) | :title) => return true
-      :phrase(:place(_)) if note.get(found.end)?.starts_line == true => break
+      :phrase(:place(_)) if @note.get(found.end)?.starts_line == true => break
       :phrase(:particle | :place(_)) => at = found.end
       else => break
     }
@@ -242,12 +252,12 @@ fn begins_name(phrases: Phrases, note: [Word], start: Size, field: Field) -> Boo
   false
 }
 
-fn begins_party(phrases: Phrases, note: [Word], start: Size) -> Bool {
+fn Source.begins_party(self, start: Size) -> Bool {
   var at = start
-  while at < note.size {
-    found = find_token(phrases, note, at, :provenance)
-    if not found.meaning.is_aside() {
-      return found.meaning.is_party() or begins_name(phrases, note, at, :provenance)
+  while at < @note.size {
+    found = @token(at)
+    if not found.meaning.kind.is_aside() {
+      return found.meaning.kind.is_party() or @begins_name(at)
     }
 
     at = found.end
@@ -262,18 +272,18 @@ pub fn Token.is_of(self, text: Str) -> Bool {
     and words.key(text[@span.start..@span.end]) is "of" | "of the"
 }
 
-// If the "of" at `at` leads to a giver, as in "by bequest of Hale", returns where it ends. `before`
-// is its clause so far. A "the" is left to the party if it can be, as in "of the artist".
-fn end_of_givers_of(phrases: Phrases, note: [Word], at: Size, before: [Token]) -> Size? {
-  method = match (try before.last_where(token => not token.kind.is_aside())).kind {
-    :phrase(:method(method) | :transfer(:through, some(method))) => method
-    else => return none
-  }
-
-  if method is not (:gift | :bequest | :sale) { return none }
-  has_unlisted_the = note.get(at + 1)?.key == "the" and phrases.find(note, at + 1) is none
+// Reads the token as "from" if it's the "of" of "by bequest of Hale". `before` is its clause so
+// far. A "the" is left to the party if it can be, as in "of the artist".
+fn Source.as_givers_of(self, token: Token, before: [Token]) -> Found<Token>? {
+  at = token.first_word
+  if not (@field is :provenance and @note[at].key == "of" and token.is_of(@text)) { return none }
+  lead = try before.last_where(earlier => not earlier.kind.is_aside())
+  :phrase(:method(method) | :transfer(:through, some(method))) = lead.kind else return none
+  has_unlisted_the = @note.get(at + 1)?.key == "the" and @phrases.find(@note, at + 1) is none
   end = if has_unlisted_the { at + 2 } else { at + 1 }
-  if begins_party(phrases, note, end) { end } else { none }
+  if not (method is :gift | :bequest | :sale and @begins_party(end)) { return none }
+  span = @note[at].span.through(@note[end - 1].span)
+  Found { meaning: Token { span, kind: :phrase(:transfer(:from, none)), first_word: at }, end }
 }
 
 // One word after these tokens is taken for a place, as in "Mary Hale, Leeds". After "her son" it
@@ -307,85 +317,62 @@ fn ends_with_whole_name(text: Str, tokens: [Token]) -> Bool {
 
 // True if the full stop at `at` stands between an unlisted word and a name, on one line. `before`
 // is its clause so far.
-fn may_abbreviate(
-  phrases: Phrases,
-  text: Str,
-  note: [Word],
-  at: Size,
-  field: Field,
-  before: [Token],
-) -> Bool {
+fn Source.may_abbreviate(self, at: Size, before: [Token]) -> Bool {
   before.last()?.kind is some(:unlisted | :unknown)
-    and note[at - 1].shape is :capitalized | :lower_case
-    and not note[at].starts_line
-    and note.get(at + 1)?.starts_line == false
-    and begins_name(phrases, note, at + 1, field)
-    and (field is not :provenance or ends_with_whole_name(text, before))
+    and @note[at - 1].shape is :capitalized | :lower_case
+    and not @note[at].starts_line
+    and @note.get(at + 1)?.starts_line == false
+    and @begins_name(at + 1)
+    and (@field is not :provenance or ends_with_whole_name(@text, before))
 }
 
-// True if the last name among `before` has life dates that end after the word at `start`.
-fn is_life_unfinished(
-  phrases: Phrases,
-  text: Str,
-  note: [Word],
-  start: Size,
-  field: Field,
-  before: [Token],
-) -> Bool {
-  last = before.find_last_where(
-    token => token.kind is :unlisted | :initial | :phrase(:party(_, _) | :title)
-  ) else return false
+// True if the last name in `before` has life dates that go on to the word at `start`, or past it.
+fn Source.is_life_unfinished(self, start: Size, before: [Token]) -> Bool {
+  last = before.find_last_where(token => {
+    token.kind is :unlisted | :initial | :phrase(:party(_, _) | :title)
+  }) else return false
+
   name_end = last + items.name_size(before[last..], and_joins: false)
-  var tokens = copy before[name_end..], at = start
-  while at < note.size {
-    found = find_token(phrases, note, at, field)
-    may_go_on = found.meaning.is_aside()
-      or found.meaning is :date(_)
-        | :phrase(:place(_) | :particle | :relation(_) | :also | :alternative)
+  var after_name = copy before[name_end..], at = start
+  while at < @note.size {
+    Found { meaning: token, end } = @token(at)
+    may_go_on = token.kind.is_aside()
+      or token.kind is :date(_)
+      or token.kind is :phrase(:place(_) | :particle | :relation(_) | :also | :alternative)
     if not may_go_on { break }
-    span = note[at].span.through(note[found.end - 1].span)
-    tokens.push(Token { span, kind: found.meaning, first_word: at })
-    at = found.end
+    after_name.push(token)
+    at = end
   }
 
-  life =
-    items.find_life(text, tokens, 0, open_brackets(before[..name_end]), field) else return false
+  depth = open_brackets(before[..name_end])
+  life = items.find_life(@text, after_name, 0, depth, @field) else return false
   name_end + life.end > before.size
 }
 
 pub fn split(phrases: Phrases, text: Str, field: Field) -> List<Clause> {
   note = words.split(text)
+  source = Source { phrases, text, note, field }
   var clauses = List<Clause>(), at: Size = 0
   var is_open = false, follows_semicolon = false, passage: Size = 0, depth: Size = 0
   while at < note.size {
-    var found = find_token(phrases, note, at, field)
-    span = note[at].span.through(note[found.end - 1].span)
+    var found = source.token(at)
 
     // The comma in "Hale, from whom" does a semicolon's job, but both sides are one passage.
     is_comma_before_whom = field is :provenance
-      and found.meaning is :comma
+      and found.meaning.kind is :comma
       and phrases.find(note, found.end)?.meaning is some(:transfer(:whom, _))
-    kind = if is_comma_before_whom { Kind.semicolon } else { found.meaning }
-    var token = Token { span, kind, first_word: at }
+    if is_comma_before_whom { found.meaning.kind = :semicolon }
     if is_open and clauses.last() is some(open) and open.tokens.last() is some(before) {
-      if token.kind is :full_stop and may_abbreviate(phrases, text, note, at, field, open.tokens) {
-        token.kind = :unclear_stop(word: note[at - 1].span)
+      if found.meaning.kind is :full_stop and source.may_abbreviate(at, open.tokens) {
+        found.meaning.kind = :unclear_stop(word: note[at - 1].span)
       }
 
-      starts_line =
-        note[at].starts_line and not is_life_unfinished(phrases, text, note, at, field, open.tokens)
-      is_open = not starts_sentence(before.kind, note[at - 1], token.kind, note[at], starts_line)
-      if is_open
-          and field is :provenance
-          and note[at].key == "of"
-          and token.is_of(text)
-          and end_of_givers_of(phrases, note, at, open.tokens) is some(end) {
-        token.kind = :phrase(:transfer(:from, none))
-        token.span.end = note[end - 1].span.end
-        found.end = end
-      }
+      breaks = note[at].starts_line and not source.is_life_unfinished(at, open.tokens)
+      is_open = not starts_sentence(before.kind, note[at - 1], found.meaning.kind, note[at], breaks)
+      if is_open and source.as_givers_of(found.meaning, open.tokens) is some(from) { found = from }
     }
 
+    Found { meaning: token, end } = take found
     if token.kind is :open_bracket { depth += 1 }
     if token.kind is :close_bracket and depth > 0 { depth -= 1 }
     if token.kind is :semicolon | :full_stop {
@@ -404,7 +391,7 @@ pub fn split(phrases: Phrases, text: Str, field: Field) -> List<Clause> {
       follows_semicolon = false
     }
 
-    at = found.end
+    at = end
   }
 
   if field is not :provenance { return clauses }
@@ -414,9 +401,9 @@ pub fn split(phrases: Phrases, text: Str, field: Field) -> List<Clause> {
     clause.is_auction = opens_with_auctioneer(phrases, note, clause.tokens)
   }
 
-  var parts = clauses.flat_map(clause => split_at_new_owners(phrases, text, note, clause))
+  var parts = clauses.flat_map(clause => split_at_new_owners(source, clause))
   for edit part in parts {
-    mark_sellers(phrases, note, edit part.tokens)
+    mark_sellers(source, edit part.tokens)
     part.is_from_receivers_side = is_from_receivers_side(phrases, note, part.tokens)
     part.is_estate_sale = part.tokens.any(token => is_estate_sale(phrases, note, token))
   }
@@ -481,17 +468,18 @@ fn mark_givers(phrases: Phrases, note: [Word], edit tokens: [Token]) {
 // In "sale, collection of Hale", the words of ownership lead to the seller as "from" would. A
 // phrase such as "through" can't do without its party, so there it's that phrase which reads as
 // "from".
-fn mark_sellers(phrases: Phrases, note: [Word], edit tokens: [Token]) {
+fn mark_sellers(source: Source, edit tokens: [Token]) {
   if not tokens.any(token => token.kind is :phrase(:method(:sale) | :transfer(_, some(:sale)))) {
     return
   }
 
   for at in 0..tokens.size {
     token = tokens[at]
-    if token.kind is not :phrase(:filler) or not is_about_owning(phrases, note, token) { continue }
+    if token.kind is not :phrase(:filler) { continue }
+    if not is_about_owning(source.phrases, source.note, token) { continue }
     lead = tokens[..at].find_last_where(earlier => not earlier.kind.is_aside()) else continue
     :phrase(:transfer(:through, method)) = tokens[lead].kind else continue
-    if begins_party(phrases, note, token.first_word + token.words(note).size) {
+    if source.begins_party(token.first_word + token.words(source.note).size) {
       tokens[if method is none { lead } else { at }].kind = :phrase(:transfer(:from, none))
     }
   }
@@ -576,24 +564,23 @@ fn begins_transfer(tokens: [Token]) -> Bool {
 }
 
 // The token for "thence" is only a filler, and a date takes one in, as in "then 1900".
-fn says_then(phrases: Phrases, note: [Word], token: Token) -> Bool {
+fn Source.says_then(self, token: Token) -> Bool {
   if token.kind is not (:phrase(:filler) | :date(_)) { return false }
-  own = token.words(note)
+  own = token.words(@note)
   for at in 0..own.size {
-    if phrases.find(own, at)?.meaning is some(:then) { return true }
+    if @phrases.find(own, at)?.meaning is some(:then) { return true }
   }
 
   false
 }
 
 // True for "thence by descent" and "and then, in 1900, sold", but not for "then Paris, by descent".
-fn begins_onward_transfer(phrases: Phrases, note: [Word], tokens: [Token]) -> Bool {
+fn Source.begins_onward_transfer(self, tokens: [Token]) -> Bool {
   at = tokens.find_where(token => {
-    says_then(phrases, note, token)
-      or token.kind is not (:phrase(:also | :doubt(_) | :filler) | :open_bracket)
+    @says_then(token) or token.kind is not (:phrase(:also | :doubt(_) | :filler) | :open_bracket)
   }) else return false
 
-  if not says_then(phrases, note, tokens[at]) { return false }
+  if not @says_then(tokens[at]) { return false }
   next = tokens[at..].first_where(token => {
     token.kind.has_method() or token.kind.is_party() or token.kind is :initial | :phrase(:place(_))
   })
@@ -622,7 +609,7 @@ fn would_have_owner(text: Str, tokens: [Token], is_auction: Bool) -> Bool {
 
 // Divides "Hale, by descent to her son" at its comma, and "Hale thence by descent" after its owner.
 // Doubt may be meant for both parts, so each keeps all of the clause's words of doubt.
-fn split_at_new_owners(phrases: Phrases, text: Str, note: [Word], clause: Clause) -> List<Clause> {
+fn split_at_new_owners(source: Source, clause: Clause) -> List<Clause> {
   doubts = clause.tokens.filter(token => token.certainty().is_doubtful())
   var parts = List<Clause>(), start: Size = 0
   for end in 1..=clause.tokens.size {
@@ -631,8 +618,8 @@ fn split_at_new_owners(phrases: Phrases, text: Str, note: [Word], clause: Clause
     is_at_comma = clause.tokens.get(end)?.kind is some(:comma)
     next = if is_at_comma { end + 1 } else { end }
     rest = clause.tokens[next..]
-    ends_here = if begins_onward_transfer(phrases, note, rest) {
-      names_owner(tokens, is_auction) or would_have_owner(text, tokens, is_auction)
+    ends_here = if source.begins_onward_transfer(rest) {
+      names_owner(tokens, is_auction) or would_have_owner(source.text, tokens, is_auction)
     } else {
       end == clause.tokens.size
         or (is_at_comma and begins_transfer(rest) and names_owner(tokens, is_auction))
