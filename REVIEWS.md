@@ -1,4 +1,6 @@
 # Reviews
+Each review tells of the program at the commit that it names. Bugs 1, 2 and 3 of the first have been
+fixed since, and so have 3 and 5 of the second, within the limits that README.md gives.
 
 ## 2027-01-07, at d5fb1ad
 I read the code, and ran about 400 handwritten cards through the built program with
