@@ -1,14 +1,5 @@
 # Notes
 
-## Open questions
-- **May "whom" reach back past a clause that has no owner?** It doesn't, since that could invent a
-  transfer across a gap. So the last clause is unparsed in "Hale; lost; from whom bought by Orr", and
-  in "Hale; her sale, Christie's; from whom bought by Orr", where it may mean Christie's.
-- **Should "whom" be as sure as a repeated name?** In "possibly Hale; from Hale, bought by Orr" the
-  giver is certain. With "from whom" she stays possible, since the card has only named her in doubt.
-  For the same reason, the sale in "possibly Hale, from whom bought by Orr" is unconfirmed, where a
-  real semicolon would leave it certain.
-
 ## Rules that must always hold
 1. A doubtful attribution never becomes a certain one.
 2. No transfer is invented across a gap in ownership.
@@ -98,9 +89,11 @@ A sale and its buyer
 - Joining changes no event's id. The acquisition has the sale's, and the purchase's isn't used.
 
 "From whom" and "by whom sold"
-- The previous owner is the one in the clause just before. If that clause is a gap, is unparsed or has
-  no receiver, the message is the same as at the start of the note, unless the clause has another fault.
+- "Whom" never reaches back past a clause that is a gap, is unparsed or has no receiver, since that
+  could invent a transfer across a gap. The message is then the same as at the start of the note,
+  unless the clause has another fault.
 - The giver is as doubtful as the more doubtful of the two clauses, and has the quote of the later one.
+  So she stays possible in "possibly Hale; from whom bought by Orr", where a repeated name is certain.
 - Only the name is repeated, and not the owner's place, kinship or life dates. So "Hale (d. 1850), by
   whom sold to Orr, 1900" has a gap and still has its giver, but isn't impossible.
 - The phrase may follow an abbreviation's full stop, as in "Orr & Co. from whom". Neither that nor a line
