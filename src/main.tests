@@ -77,6 +77,28 @@ test "input that can't be used is named, and nothing is written" with scenarios 
   })
 }
 
+test "a repeated id is refused, and nothing is written" with scenarios {
+  with_tool(() => {
+    write_file(
+      "cards.csv",
+      "id,maker,date,provenance\n7,Jan Steen,1660,Mary Hale\n7,Jan Steen,1661,John Orr\n",
+    )
+
+    expect run_command(command) == refused("cards.csv: line 3: the id \"7\" is also on line 2")
+    expect read_file("out.json") is none
+  })
+}
+
+test "a mistake after a phrase list's good rows is refused, and nothing is written" with scenarios {
+  with_tool(() => {
+    list = samples.phrase_list.utf8_lossy() + "maybe,dout,"
+    write_file("phrases.csv", list)
+    expect run_command(command)
+      == refused("phrases.csv: line {list.lines().size}: \"dout\" isn't a kind of phrase")
+    expect read_file("out.json") is none
+  })
+}
+
 test "the records never replace an input" with scenarios {
   with_tool(() => {
     for input in ["cards.csv", "phrases.csv"] {
@@ -2012,5 +2034,211 @@ test "life dates may follow a line break, a relation, or of and a place" with sc
       5 cards, 16 events, 7 gaps, 2 impossible sequences, 0 unparsed phrases
       """,
     phrase_list: list_with_then,
+  )
+}
+
+test "an onward transfer opens a clause after a giver, in brackets, with a date or after an and"
+    with scenarios {
+  expect_report(
+    cards: """
+      1,Jan Steen,1660,"Mary Hale, inherited from Edith Vane, thence by descent to John Orr"
+      2,Jan Steen,1660,Mary Hale (thence by descent)
+      3,Jan Steen,1660,"Mary Hale, then in 1900 sold to John Orr"
+      4,Jan Steen,1660,"Mary Hale, and sold to John Orr"
+      """,
+    exit_code: 0,
+    report: """
+      1
+        gap: nothing links the first recorded owner to the making
+          provenance: "Mary Hale, inherited from Edith Vane"
+
+      2
+        gap: nothing links the first recorded owner to the making
+          provenance: "Mary Hale"
+        gap: the card doesn't say who received it
+          provenance: "(thence by descent)"
+
+      3
+        gap: nothing links the first recorded owner to the making
+          provenance: "Mary Hale"
+
+      4
+        gap: nothing links the first recorded owner to the making
+          provenance: "Mary Hale"
+
+      4 cards, 16 events, 5 gaps, 0 impossible sequences, 0 unparsed phrases
+      """,
+    phrase_list: samples.phrase_list.utf8_lossy(),
+  )
+}
+
+test "words of ownership name an owner or a seller, and an abbreviation may end a sentence"
+    with scenarios {
+  expect_report(
+    cards: """
+      1,Jan Steen,1660,"owned by Christie's, by purchase; sold to John Orr"
+      2,Jan Steen,1660,"Mary Hale, Leeds; sold to Morel & Co. Sold to John Orr, 1900"
+      3,Jan Steen,1660,"Mary Hale; sale through collection of Edith Vane, 1900"
+      """,
+    exit_code: 0,
+    report: """
+      1
+        gap: nothing links the first recorded owner to the making
+          provenance: "owned by Christie's, by purchase"
+
+      2
+        gap: nothing links the first recorded owner to the making
+          provenance: "Mary Hale, Leeds"
+        gap: the sentence ends, so the transfer may not have been direct
+          provenance: "sold to Morel & Co."
+          provenance: "Sold to John Orr, 1900"
+
+      3
+        gap: nothing links the first recorded owner to the making
+          provenance: "Mary Hale"
+        gap: it came from someone other than the last recorded owner
+          provenance: "Mary Hale"
+          provenance: "sale through collection of Edith Vane, 1900"
+        gap: the card doesn't say who received it
+          provenance: "sale through collection of Edith Vane, 1900"
+
+      Names that aren't in the phrase list
+        party: Morel & Co.
+        place: Leeds
+
+      3 cards, 14 events, 6 gaps, 0 impossible sequences, 0 unparsed phrases
+      """,
+    phrase_list: samples.phrase_list.utf8_lossy(),
+  )
+}
+
+test "each unparsed ownership clause is reported with its reason" with scenarios {
+  expect_report(
+    cards: """
+      1,Jan Steen,1660,"sold to John Orr, 1900, 1910"
+      2,Jan Steen,1660,"sold, until 1900"
+      3,Jan Steen,1660,sold by John Orr to John Orr
+      4,Jan Steen,1660,Mary Hale (Bath
+      5,Jan Steen,1660,Pawned
+      6,Jan Steen,1660,Mary Hale or John Orr
+      7,Jan Steen,1660,"Mary Hale, Bath, d. 1860"
+      """,
+    exit_code: 1,
+    report: """
+      1
+        unparsed: it gives two dates for one event
+          provenance: "sold to John Orr, 1900, 1910"
+        gap: wording that wasn't parsed may hide an owner
+          provenance: "sold to John Orr, 1900, 1910"
+
+      2
+        unparsed: it ends an ownership, but names no owner
+          provenance: "sold, until 1900"
+        gap: wording that wasn't parsed may hide an owner
+          provenance: "sold, until 1900"
+
+      3
+        unparsed: it names the seller as the buyer
+          provenance: "sold by John Orr to John Orr"
+        gap: wording that wasn't parsed may hide an owner
+          provenance: "sold by John Orr to John Orr"
+
+      4
+        unparsed: its brackets don't match
+          provenance: "Mary Hale (Bath"
+        gap: wording that wasn't parsed may hide an owner
+          provenance: "Mary Hale (Bath"
+
+      5
+        unparsed: "Pawned" isn't in the phrase list, and may not be a name
+          provenance: "Pawned"
+        gap: wording that wasn't parsed may hide an owner
+          provenance: "Pawned"
+
+      6
+        unparsed: can't tell how "or" fits in
+          provenance: "Mary Hale or John Orr"
+        gap: wording that wasn't parsed may hide an owner
+          provenance: "Mary Hale or John Orr"
+
+      7
+        unparsed: can't tell whose life date it gives
+          provenance: "Mary Hale, Bath, d. 1860"
+        gap: wording that wasn't parsed may hide an owner
+          provenance: "Mary Hale, Bath, d. 1860"
+
+      7 cards, 7 events, 7 gaps, 0 impossible sequences, 7 unparsed phrases
+      """,
+    phrase_list: samples.phrase_list.utf8_lossy(),
+  )
+}
+
+test "a sale is impossible only if it's before every day that a vague making allows"
+    with scenarios {
+  expect_report(
+    cards: """
+      1,Jan Steen,about 1820,"sold to John Orr, 1815"
+      2,Jan Steen,about 1820,"sold to John Orr, 1814"
+      3,Jan Steen,late 17th century,"sold to John Orr, 12 May 1659"
+      4,Jan Steen,450 BC,"sold to John Orr, 500 BC"
+      """,
+    exit_code: 1,
+    report: """
+      1
+        gap: nothing links the first recorded owner to the making
+          provenance: "sold to John Orr, 1815"
+
+      2
+        impossible: an acquisition (1814 at the latest) can't follow the making (1815 at the earliest)
+          date: "about 1820"
+          provenance: "sold to John Orr, 1814"
+        gap: nothing links the first recorded owner to the making
+          provenance: "sold to John Orr, 1814"
+
+      3
+        impossible: an acquisition (1659-05-12 at the latest) can't follow the making (1660 at the earliest)
+          date: "late 17th century"
+          provenance: "sold to John Orr, 12 May 1659"
+        gap: nothing links the first recorded owner to the making
+          provenance: "sold to John Orr, 12 May 1659"
+
+      4
+        impossible: an acquisition (500 BC at the latest) can't follow the making (450 BC at the earliest)
+          date: "450 BC"
+          provenance: "sold to John Orr, 500 BC"
+        gap: nothing links the first recorded owner to the making
+          provenance: "sold to John Orr, 500 BC"
+
+      4 cards, 12 events, 4 gaps, 3 impossible sequences, 0 unparsed phrases
+      """,
+    phrase_list: samples.phrase_list.utf8_lossy(),
+  )
+}
+
+test "two dates of making that disagree are impossible, and so are lives in the wrong order"
+    with scenarios {
+  expect_report(
+    cards: """
+      1,"Jan Steen, 1660",1670,
+      2,Jan Steen,,Mary Hale (1900-1950); bequeathed to John Orr (1750-1820)
+      """,
+    exit_code: 1,
+    report: """
+      1
+        impossible: the maker note and the date column give different dates for the making
+          maker: "Jan Steen, 1660"
+          date: "1670"
+        gap: no owner is recorded
+
+      2
+        impossible: an acquisition is outside the lifetime of John Orr, who died before Mary Hale was born
+          provenance: "Mary Hale (1900-1950)"
+          provenance: "bequeathed to John Orr (1750-1820)"
+        gap: nothing links the first recorded owner to the making
+          provenance: "Mary Hale (1900-1950)"
+
+      2 cards, 5 events, 2 gaps, 2 impossible sequences, 0 unparsed phrases
+      """,
+    phrase_list: samples.phrase_list.utf8_lossy(),
   )
 }
