@@ -1,7 +1,7 @@
 // The people and places that the events of all the cards link to.
 import json { Json }
 import ./days { Range }
-import ./items { Life, Name, Party, Unnamed }
+import ./parties { Life, Name, Party, Unnamed }
 
 // A range as ISO 8601 dates. An unknown end is written as null.
 pub data Bounds { earliest: Text?, latest: Text? }

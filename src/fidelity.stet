@@ -6,9 +6,9 @@ import ./chronology { is_commissioned }
 import ./days { Day }
 import ./directory { Bounds, Directory, bounds }
 import ./history { History, Occasion }
-import ./items { Party }
 import ./makers { Maker }
 import ./making { Statement }
+import ./parties { Party }
 import ./provenance { is_recorded_transfer }
 import ./records { Acquisition, DateRecord, Event, MakingEvent, Ownership, Part }
 

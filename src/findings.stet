@@ -5,9 +5,9 @@ import ./chronology
 import ./days { Day, Range }
 import ./fidelity
 import ./history { Conflict, EarlyStart, History, Occasion }
-import ./items { Name, Party }
 import ./makers { Maker }
 import ./making { Statement }
+import ./parties { Name, Party }
 import ./provenance { Entry, Gap, GapReason }
 import ./reporting
 

@@ -4,9 +4,9 @@ import ./certainty { Certainty, weaker }
 import ./chronology { comes_by, is_firm, is_in_order, is_occasion, passes_at_once, written_range }
 import ./days { Range }
 import ./fidelity
-import ./items { Name }
 import ./making { Making }
 import ./owners { Holding, Mention, Written }
+import ./parties { Name }
 import ./phrases { Phrases }
 import ./provenance { Entry, Gap, is_recorded_transfer }
 import ./receivers

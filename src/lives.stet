@@ -1,8 +1,8 @@
 // What a whole card says of its owners' lives, since it seldom gives a person's dates twice.
 import ./days { Day, Range }
-import ./items { Life, Name, Party, Person }
 import ./making { Making }
 import ./owners { Mention }
+import ./parties { Life, Name, Party, Person }
 
 // What life dates may show about a person, and so break a link.
 pub type Fact = dead_by(Day) | unborn_before(Day)

@@ -5,7 +5,7 @@ import json { Json }
 import system
 import ./catalog { BadTable, Card }
 import ./directory { Directory }
-import ./items { Name }
+import ./parties { Name }
 import ./phrases { Phrases }
 import ./records
 import ./report { Report }

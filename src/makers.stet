@@ -3,7 +3,8 @@ import ./catalog { Field, Span }
 import ./clauses { Clause, Unparsed }
 import ./dates { Date }
 import ./days { Range }
-import ./items { Item, Name, Party, Relation, Unnamed }
+import ./items { Item }
+import ./parties { Name, Party, Relation, Unnamed }
 
 pub data Maker { party: Party, role: Text? = none, relation: Relation? = none }
 
@@ -119,7 +120,7 @@ fn Reader.read(edit self, item: Item) {
     :name(name) => @add_name(item, name)
     :place(place) => {
       start = if @is_after_place { @found.places.pop() } else { none }
-      @found.places.push(items.joined_place(start, place))
+      @found.places.push(parties.joined_place(start, place))
     }
     :date(date) => {
       @add_date(Date { ..date, has_role: @role is not none })

@@ -1,6 +1,6 @@
-import ./samples { sample_phrases }
 import ./days { Range, years }
-import ./items { Life }
+import ./parties { Life }
+import ./samples { sample_phrases }
 
 fn parsed(note: Str, field: Field = :maker) -> MakerClause {
   read_clause(note, field, clauses.split(sample_phrases(), note, field)[0])

@@ -4,9 +4,9 @@ import ./certainty { Certainty, weaker }
 import ./clauses { Clause, Unread }
 import ./dates { Date }
 import ./days { Day, Range }
-import ./items { Name, Party }
 import ./makers { Maker, MakerClause }
 import ./namesakes { Namesakes, Sighting, add_sighting, is_worded_as }
+import ./parties { Name, Party }
 import ./phrases { Phrases }
 
 // One thing that a clause says about the making.

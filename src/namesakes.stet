@@ -1,5 +1,5 @@
 // Tells apart the people on one card who have the same name.
-import ./items { Life, Name, Namesake, Party }
+import ./parties { Life, Name, Namesake, Party }
 
 // Where a card has a name. Each number is the position of a maker, or of an ownership clause.
 pub type Seat = maker(Size) | master(Size) | giver(Size) | dealer(Size) | owner(Size)
@@ -13,7 +13,7 @@ pub fn add_sighting(edit seen: List<Sighting>, seat: Seat, party: Party?, is_new
 }
 
 fn Sighting.fits(self, other: Sighting) -> Bool {
-  @key == other.key and items.could_be_one_life(@life, other.life)
+  @key == other.key and parties.could_be_one_life(@life, other.life)
 }
 
 // In what follows, a person is known by the position of their first sighting, and `people` has one

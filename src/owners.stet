@@ -2,7 +2,8 @@
 import ./clauses { Clause, Unparsed }
 import ./dates { Date }
 import ./days { Day, Range }
-import ./items { Item, Life, Name, Party, Unnamed }
+import ./items { Item }
+import ./parties { Life, Name, Party, Unnamed }
 import ./phrases { Direction, Method, Percent }
 
 pub data Mention {
@@ -161,7 +162,7 @@ fn Reader.add_name(edit self, item: Item, name: Name) {
   if awaits_name and not may_be_place {
     last.party = :named(name)
   } else if may_be_place and not awaits_name and not is_after_surname and name.life is none {
-    last.place = items.joined_place(last.place, name)
+    last.place = parties.joined_place(last.place, name)
   } else {
     fail item.out_of_place(@note)
   }
@@ -177,9 +178,9 @@ fn Reader.add_kin(edit self, item: Item, kin: Str) {
 fn Reader.add_place(edit self, item: Item, place: Name) {
   @stop_waiting()
   if @latest is some(slot) and edit @holding.mention(slot) is some(last) {
-    last.place = items.joined_place(last.place, place)
+    last.place = parties.joined_place(last.place, place)
   } else if @holding.has_transfer {
-    @holding.place = items.joined_place(@holding.place, place)
+    @holding.place = parties.joined_place(@holding.place, place)
   } else {
     fail item.out_of_place(@note)
   }

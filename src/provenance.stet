@@ -4,11 +4,11 @@ import ./catalog { Card, Quote }
 import ./certainty { Certainty, weaker }
 import ./clauses { Clause, Unread }
 import ./days { Day, Range }
-import ./items { Life, Name, Party }
 import ./lives { Fact, Lives, card_shows, shows }
 import ./making { Making }
 import ./namesakes { Namesakes, add_sighting, is_worded_as }
 import ./owners { Holding, Mention }
+import ./parties { Life, Name, Party }
 import ./phrases { Phrases }
 
 pub type Content = holding(Holding) | gap | unread(Text)

@@ -1,7 +1,7 @@
 // What a reader of the records sees of a card, for the tests of how its wording is read.
 import ./catalog { Card, Span }
 import ./directory { Directory }
-import ./items { Name }
+import ./parties { Name }
 import ./phrases
 import ./records { Acquisition, Event, ObjectRecord, Ownership, Part }
 import ./samples

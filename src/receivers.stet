@@ -2,9 +2,9 @@
 import ./catalog { Card, Span }
 import ./certainty { weaker }
 import ./days { Range }
-import ./items { Life, Name, Person }
 import ./making { Making }
 import ./owners { Holding, Mention, Written }
+import ./parties { Life, Name, Person }
 import ./provenance { Entry, is_same_party, made_it }
 import ./receiving
 

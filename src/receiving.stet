@@ -4,9 +4,9 @@ import ./catalog { Card }
 import ./certainty
 import ./days { Range }
 import ./history
-import ./items { Life, Name }
 import ./making { Making }
 import ./owners { Holding, Mention, Written }
+import ./parties { Life, Name }
 import ./provenance { Entry, is_a_maker, is_recorded_transfer, is_same_party }
 
 // `start` runs from a 1 January to the next 31 December, and wholly contains `date`.

@@ -6,10 +6,10 @@ import ./directory { Bounds, Directory, bounds }
 import ./fidelity
 import ./findings { Finding }
 import ./history { History, Occasion }
-import ./items { Name, Party }
 import ./makers { Maker }
 import ./making { Statement }
 import ./owners { Holding, Mention }
+import ./parties { Name, Party }
 import ./phrases { Method }
 import ./reporting
 

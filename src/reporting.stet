@@ -5,9 +5,9 @@ import ./chronology
 import ./fidelity { id_for }
 import ./findings { Finding }
 import ./history { History, Occasion }
-import ./items { Party }
 import ./makers { Maker }
 import ./making { Statement }
+import ./parties { Party }
 import ./provenance { Entry, Gap, died_before_birth }
 
 pub spec fn names(finding: Finding, card: Card, found: History, occasion: Occasion) -> Bool {
