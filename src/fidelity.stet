@@ -218,7 +218,7 @@ pub spec fn is_dealer(
 ) -> Bool {
   found.entries.get(at) is some(entry)
     and entry.content is :holding(holding)
-    and is_part(dealer, holding.agent?.party, entry.certainty, entry.quote, links, card)
+    and is_part(dealer, holding.dealer?.party, entry.certainty, entry.quote, links, card)
 }
 
 pub spec fn has_clauses_parties(

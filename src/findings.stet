@@ -171,7 +171,7 @@ fn named_as_born_after(party: Party, entry: Entry) -> Name? {
   :holding(holding) = entry.content else return none
   born_after(party, holding.owner?.party)
     else born_after(party, holding.giver?.party)
-    else born_after(party, holding.agent?.party)
+    else born_after(party, holding.dealer?.party)
 }
 
 // Finds someone who was alive by the clause's event, but born after `party` died, with their
@@ -227,7 +227,7 @@ fn clause_findings(card: Card, found: History, at: Size) -> List<Finding> {
   parts = [
     (holding.owner?.party, false),
     (holding.giver?.party, holding.may_follow_death()),
-    (holding.agent?.party, false),
+    (holding.dealer?.party, false),
   ]
 
   var findings = List<Finding>()

@@ -70,7 +70,7 @@ spec fn is_all_listed(clause: Clause) -> Bool {
   every token in clause.tokens { token.kind is not (:unlisted | :initial | :unknown) }
 }
 
-spec fn is_called(party: Party?, name: Name) -> Bool {
+spec fn could_be_person(party: Party?, name: Name) -> Bool {
   party is some(:named(other)) and name.could_be(other)
 }
 
@@ -81,8 +81,8 @@ spec fn agree(all: [Statement<Maker>]) -> Bool {
     every other in all {
       if maker.value.party is :named(name) {
         if other.certainty == :rejected {
-          if is_called(other.value.party, name) { maker.certainty is :possible | :rejected }
-        } else if other.quote != maker.quote and is_called(other.value.relation?.of, name) {
+          if could_be_person(other.value.party, name) { maker.certainty is :possible | :rejected }
+        } else if other.quote != maker.quote and could_be_person(other.value.relation?.of, name) {
           maker.certainty != :certain
         } else {
           true

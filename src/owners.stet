@@ -37,7 +37,7 @@ pub data Holding {
   method: Method? = none,
   is_estate_sale: Bool = false,
   giver: Mention? = none,
-  agent: Mention? = none,
+  dealer: Mention? = none,
   place: Name? = none,          // of the transfer, where no party has been named yet
   start: Written = Written {},  // or of the order, if it's a commission
   end: Written = Written {},
@@ -61,19 +61,19 @@ pub spec fn Holding.is_complete(self) -> Bool {
 
 pub type OwnerClause = holding(Holding) | gap
 
-type Slot = owner | giver | agent
+type Slot = owner | giver | dealer
 
 table slot_for(direction: Direction) -> Slot {
   :to                   => :owner
   :from or :by or :whom => :giver
-  :through              => :agent
+  :through              => :dealer
 }
 
 fn Holding.mention(self, slot: Slot) -> edit Mention? {
   match slot {
     :owner => @owner
     :giver => @giver
-    :agent => @agent
+    :dealer => @dealer
   }
 }
 
@@ -126,7 +126,7 @@ fn Reader.add_mention(edit self, item: Item, take mention: Mention) {
   match slot {
     :owner => @holding.owner = mention
     :giver => @holding.giver = mention
-    :agent => @holding.agent = mention
+    :dealer => @holding.dealer = mention
   }
 
   @awaited = none
@@ -140,8 +140,8 @@ fn Reader.unnamed(self, item: Item) -> Mention {
 
 fn Reader.add_name(edit self, item: Item, name: Name) {
   // In "sale, London, Christie's", the auction house is read as though an "at" came before it.
-  if item.is_auctioneer and @lacks_dealer and @awaited is none and @holding.agent is none {
-    @awaited = Awaited { slot: :agent, phrase: item, is_optional: false }
+  if item.is_auctioneer and @lacks_dealer and @awaited is none and @holding.dealer is none {
+    @awaited = Awaited { slot: :dealer, phrase: item, is_optional: false }
   }
 
   is_one_word = name.is_one_unlisted_word()
@@ -279,7 +279,7 @@ fn read_parties(note: Str, clause: Clause, found: [Item]) -> Reader {
   var reader = Reader { note, lacks_dealer: is_sale_without_dealer(found) }
   if clause.is_auction {
     reader.holding = Holding { has_transfer: true, method: :sale }
-    reader.first_slot = :agent
+    reader.first_slot = :dealer
   }
 
   for at, item in found {
@@ -322,7 +322,7 @@ pub fn read_clause(note: Str, clause: Clause) -> OwnerClause {
 
   var holding = take reader.holding
   holding.is_estate_sale = clause.is_estate_sale
-  if not holding.has_transfer and (holding.owner is none or holding.agent is not none) {
+  if not holding.has_transfer and (holding.owner is none or holding.dealer is not none) {
     fail Unparsed { reason: "it gives no clear owner or transfer" }
   }
 

@@ -38,7 +38,7 @@ test "who received it, from whom, and how" {
   expect shown(each("sold by Ann Lee to Agnew", "bought by Agnew from Ann Lee"))
     == "sale | owner Agnew | giver Ann Lee"
   expect shown("his sale, Christie's, London, 12 May 1901, lot 145, to John Orr")
-    == "sale | owner John Orr | agent Christie's in London"
+    == "sale | owner John Orr | dealer Christie's in London"
   expect holding_in("his sale, Paris, 1901").place?.text == "Paris"
   expect parsed(each("whereabouts unknown, 1933-45", "[...]", "Stolen, Paris, 1940")) == :gap
 }
@@ -217,11 +217,11 @@ test "a by means what it would straight after its verb, whatever stands between 
 
 test "only the nearest phrase with a method says what a by means" {
   expect shown("sold at Christie's, bought in 1950 by John Orr")
-    == "sale | owner John Orr | agent Christie's"
+    == "sale | owner John Orr | dealer Christie's"
   expect shown("bought at Christie's, sold in 1950 by Mary Hale")
-    == "sale | giver Mary Hale | agent Christie's"
+    == "sale | giver Mary Hale | dealer Christie's"
   expect shown(each("sold at Christie's, acquired by John Orr", "sale, Christie's, by John Orr"))
-    == "sale | owner John Orr | agent Christie's"
+    == "sale | owner John Orr | dealer Christie's"
 }
 
 test "an owner who comes before the verb isn't taken for the one who received it" {
@@ -246,7 +246,7 @@ test "in a sale with no other dealer, an auction house is read as it would be af
 
   holding = holding_in(note.replace("HOUSE", "Christie's"))
   expect holding == holding_in(note.replace("HOUSE", "at Christie's"))
-  expect holding.agent?.party == :named(Name { text: "Christie's", is_listed: true })
+  expect holding.dealer?.party == :named(Name { text: "Christie's", is_listed: true })
 }
 
 test "a phrase may still make it the giver or the owner, and so may another dealer" {
@@ -259,7 +259,8 @@ test "a phrase may still make it the giver or the owner, and so may another deal
       "owned by 1900, Christie's, by purchase",
     )
   ) == "sale | owner Christie's"
-  expect shown("sale, London, Christie's, through Agnew") == "sale | owner Christie's | agent Agnew"
+  expect shown("sale, London, Christie's, through Agnew")
+    == "sale | owner Christie's | dealer Agnew"
   expect shown("sale, London, Christie's Ltd.") == "sale | owner Christie's Ltd."
   expect parsed(
     each("sale, London, Christie's, Sotheby's", "gift of Mary Hale, Christie's")

@@ -84,7 +84,7 @@ spec fn is_on_card(party: Party, made: Making, contents: [Content]) -> Bool {
       content is :holding(holding)
         and (holding.owner?.party == party
           or holding.giver?.party == party
-          or holding.agent?.party == party)
+          or holding.dealer?.party == party)
     }
 }
 
@@ -107,7 +107,7 @@ pub fn dated_names(made: Making, contents: [Content]) -> List<Name> {
     :holding(holding) = content else continue
     add_if_dated(edit names, holding.owner?.party)
     add_if_dated(edit names, holding.giver?.party)
-    add_if_dated(edit names, holding.agent?.party)
+    add_if_dated(edit names, holding.dealer?.party)
   }
 
   names
@@ -148,7 +148,7 @@ fn share_life_dates(edit contents: [Content], made: Making) {
 }
 
 // True if the mention has this name, or is "the artist" where a maker who isn't in doubt has it.
-fn is_called(mention: Mention, name: Name, made: Making) -> Bool {
+fn goes_by_name(mention: Mention, name: Name, made: Making) -> Bool {
   if mention.party is :named(own) { return own.key() == name.key() }
   mention.is_maker and made.makers.any(maker => {
     not maker.certainty.is_doubtful()
@@ -162,7 +162,7 @@ fn has_new_owner(holding: Holding, before: Content?, made: Making) -> Bool {
   some(Mention { party: :named(name), kin, .. }) = holding.owner else return false
   if kin is not none { return true }
   if holding.method?.follows_death != true { return false }
-  if holding.giver is some(giver) and is_called(giver, name, made) { return true }
+  if holding.giver is some(giver) and goes_by_name(giver, name, made) { return true }
   some(:holding(Holding { owner: some(earlier), .. })) = before else return false
   is_from_earlier = if holding.giver is some(giver) {
     is_owner_before(giver, earlier)
@@ -170,7 +170,7 @@ fn has_new_owner(holding: Holding, before: Content?, made: Making) -> Bool {
     true
   }
 
-  is_from_earlier and is_called(earlier, name, made)
+  is_from_earlier and goes_by_name(earlier, name, made)
 }
 
 // The maker note comes first. In a clause, the names come in the order that the object passed.
@@ -180,7 +180,7 @@ fn namesakes_in(contents: [Content], made: Making) -> Namesakes {
     :holding(holding) = content else continue
     is_new = has_new_owner(holding, contents.get(at - 1), made)
     add_sighting(edit seen, :giver(at), holding.giver?.party)
-    add_sighting(edit seen, :dealer(at), holding.agent?.party)
+    add_sighting(edit seen, :dealer(at), holding.dealer?.party)
     add_sighting(edit seen, :owner(at), holding.owner?.party, is_new)
   }
 
@@ -198,10 +198,10 @@ spec fn is_same_mention(mention: Mention?, own: Mention?) -> Bool {
 spec fn says_the_same(content: Content, own: Content) -> Bool {
   :holding(written) = own else return content == own
   content is :holding(told)
-    and told == Holding { ..written, owner: told.owner, giver: told.giver, agent: told.agent }
+    and told == Holding { ..written, owner: told.owner, giver: told.giver, dealer: told.dealer }
     and is_same_mention(told.owner, written.owner)
     and is_same_mention(told.giver, written.giver)
-    and is_same_mention(told.agent, written.agent)
+    and is_same_mention(told.dealer, written.dealer)
 }
 
 fn identify(edit content: Content, at: Size, known: Namesakes) {
@@ -209,7 +209,7 @@ fn identify(edit content: Content, at: Size, known: Namesakes) {
 
   if edit content is :holding(holding) {
     if edit holding.giver is some(giver) { known.identify(:giver(at), edit giver.party) }
-    if edit holding.agent is some(agent) { known.identify(:dealer(at), edit agent.party) }
+    if edit holding.dealer is some(dealer) { known.identify(:dealer(at), edit dealer.party) }
     if edit holding.owner is some(owner) { known.identify(:owner(at), edit owner.party) }
   }
 }

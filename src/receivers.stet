@@ -56,7 +56,7 @@ fn gives_only_buyer(entry: Entry) -> Bool {
   entry.follows_semicolon
     and entry.is_purchase
     and entry.content
-      is :holding(Holding { owner: some(_), giver: none, agent: none, place: none, .. })
+      is :holding(Holding { owner: some(_), giver: none, dealer: none, place: none, .. })
 }
 
 // True if the entry at `at` and the next are about one sale.
@@ -148,7 +148,7 @@ fn ends_with_transfer_to(entries: [Entry], museum: Name) -> Bool {
   holding.owner is none
     and (holding.method is some(:gift | :bequest) or entry.is_purchase)
     and holding.giver?.is_museum(museum) != true
-    and holding.agent?.is_museum(museum) != true
+    and holding.dealer?.is_museum(museum) != true
     and last_owner(entries)?.is_museum(museum) != true
 }
 

@@ -53,7 +53,7 @@ pub spec fn are_one_sale(apart: [Entry], at: Int, made: Making, dated: [Name]) -
     and apart[at + 1].is_purchase
     and apart[at + 1].content is :holding(purchase)
     and purchase.owner is some(buyer)
-    and (purchase.giver is none and purchase.agent is none and purchase.place is none)
+    and (purchase.giver is none and purchase.dealer is none and purchase.place is none)
     and (purchase.start.range == Range {}
       or (purchase.start.range == sale.start.range and purchase.start.part == sale.start.part)
       or is_plain_year_around(purchase.start, sale.start.range))
@@ -121,7 +121,7 @@ pub spec fn keeps_the_gaps(entries: [Entry], apart: [Entry], made: Making) -> Bo
     }
 }
 
-spec fn is_called(mention: Mention?, museum: Name) -> Bool {
+spec fn is_the_museum(mention: Mention?, museum: Name) -> Bool {
   mention?.party is some(:named(name)) and name.key() == museum.key()
 }
 
@@ -131,7 +131,7 @@ pub spec fn owner_in(entry: Entry) -> Mention? {
 
 pub spec fn is_last_owner(entries: [Entry], museum: Name) -> Bool {
   any at in 0..entries.size {
-    is_called(owner_in(entries[at]), museum)
+    is_the_museum(owner_in(entries[at]), museum)
       and every later in at + 1..entries.size { owner_in(entries[later]) is none }
   }
 }
@@ -141,8 +141,8 @@ pub spec fn is_museums_to_receive(entries: [Entry], museum: Name) -> Bool {
     and entry.content is :holding(last)
     and last.owner is none
     and (last.method == :gift or last.method == :bequest or entry.is_purchase)
-    and not is_called(last.giver, museum)
-    and not is_called(last.agent, museum)
+    and not is_the_museum(last.giver, museum)
+    and not is_the_museum(last.dealer, museum)
     and not is_last_owner(entries, museum)
 }
 

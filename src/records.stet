@@ -222,7 +222,7 @@ fn holding_events(edit links: Directory, card: Card, found: History, at: Size) -
       method: holding.method,
       from,
       to,
-      through: holding.agent.map(agent => part(edit links, card, agent, certainty, quote)),
+      through: holding.dealer.map(dealer => part(edit links, card, dealer, certainty, quote)),
       place: holding.place.map(place => links.place(place)),
       date: date_record(card, found, found.arrival(at)),
       quote,

@@ -104,7 +104,7 @@ pub spec fn names_one_born_after(entry: Entry, party: Party?) -> Bool {
   entry.content is :holding(holding)
     and (died_before_birth(party, holding.owner?.party)
       or died_before_birth(party, holding.giver?.party)
-      or died_before_birth(party, holding.agent?.party))
+      or died_before_birth(party, holding.dealer?.party))
 }
 
 // The party died before the birth of someone in this clause, in an earlier one or in the making. An
@@ -128,10 +128,10 @@ pub spec fn is_outside_clauses_life(found: History, at: Size) -> Bool {
   may_follow_death = holding.is_to_heir_or_from_estate()
   is_outside_life(found, occasion, holding.owner?.party, false)
     or is_outside_life(found, occasion, holding.giver?.party, may_follow_death)
-    or is_outside_life(found, occasion, holding.agent?.party, false)
+    or is_outside_life(found, occasion, holding.dealer?.party, false)
     or dies_too_soon(found, at, holding.owner?.party)
     or (not may_follow_death and dies_too_soon(found, at, holding.giver?.party))
-    or dies_too_soon(found, at, holding.agent?.party)
+    or dies_too_soon(found, at, holding.dealer?.party)
 }
 
 pub spec fn blames(

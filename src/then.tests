@@ -14,19 +14,19 @@ test "an object goes from the owner before thence by descent, and not to her" {
 }
 
 // Each of these is a whole clause with one owner.
-table Owner  | text: Str {
-  listed     | "Mary Hale"
-  unlisted   | "Ann Lee (1790-1860), Leeds"
-  unnamed    | "private collection, Paris"
-  artist     | "the artist"
-  dated      | "Mary Hale, Bath, by 1850"
-  buyer      | "sold to Mary Hale, 1850"
-  heir       | "by descent to her son"
-  with_giver | "Mary Hale, inherited from Edith Vane"
-  with_agent | "Mary Hale, by purchase through Agnew"
-  with_whom  | "by whom given to Mary Hale"
-  at_auction | "Christie's, 1850, to Mary Hale"
-  after_sale | "his sale, 1850, Mary Hale"
+table Owner   | text: Str {
+  listed      | "Mary Hale"
+  unlisted    | "Ann Lee (1790-1860), Leeds"
+  unnamed     | "private collection, Paris"
+  artist      | "the artist"
+  dated       | "Mary Hale, Bath, by 1850"
+  buyer       | "sold to Mary Hale, 1850"
+  heir        | "by descent to her son"
+  with_giver  | "Mary Hale, inherited from Edith Vane"
+  with_dealer | "Mary Hale, by purchase through Agnew"
+  with_whom   | "by whom given to Mary Hale"
+  at_auction  | "Christie's, 1850, to Mary Hale"
+  after_sale  | "his sale, 1850, Mary Hale"
 }
 
 table Joint | text: Str {
