@@ -14,117 +14,122 @@ import ./records { Acquisition, DateRecord, Event, MakingEvent, Ownership, Part 
 
 spec fn making_id(card: Card) -> [u8] { "{card.id}/making".bytes }
 
-spec fn acquisition_id(card: Card, found: History, at: Size) -> [u8] {
-  entry = found.entries.get(at) else return []
+spec fn acquisition_id(card: Card, history: History, at: Size) -> [u8] {
+  entry = history.entries.get(at) else return []
   "{card.id}/acquisition/{entry.first_clause + 1}".bytes
 }
 
-spec fn ownership_id(card: Card, found: History, at: Size) -> [u8] {
-  entry = found.entries.get(at) else return []
+spec fn ownership_id(card: Card, history: History, at: Size) -> [u8] {
+  entry = history.entries.get(at) else return []
   "{card.id}/ownership/{entry.last_clause + 1}".bytes
 }
 
 // The id of the event that has the occasion's date. A transfer is the start of its ownership,
 // unless it's a commission.
-pub spec fn id_for(card: Card, found: History, occasion: Occasion) -> [u8] {
+pub spec fn id_for(card: Card, history: History, occasion: Occasion) -> [u8] {
   match occasion {
     :making => making_id(card)
-    :order(at) => acquisition_id(card, found, at)
+    :order(at) => acquisition_id(card, history, at)
     :start(at)
-      if found.entries.get(at)?.content is some(:holding(holding))
+      if history.entries.get(at)?.content is some(:holding(holding))
         and holding.has_transfer
-        and holding.method != :commission => acquisition_id(card, found, at)
-    :start(at) | :end(at) => ownership_id(card, found, at)
+        and holding.method != :commission => acquisition_id(card, history, at)
+    :start(at) | :end(at) => ownership_id(card, history, at)
   }
 }
 
-spec fn names_event(id: Text?, card: Card, found: History, source: Occasion?) -> Bool {
+spec fn names_event(id: Text?, card: Card, history: History, source: Occasion?) -> Bool {
   match source {
     none => id is none
-    some(occasion) => id is some(text) and text.bytes == id_for(card, found, occasion)
+    some(occasion) => id is some(text) and text.bytes == id_for(card, history, occasion)
   }
 }
 
 // The record has the occasion's narrowed range and its written one, and names what moved each end.
-pub spec fn is_date_of(record: DateRecord, card: Card, found: History, occasion: Occasion) -> Bool {
+pub spec fn is_date_of(
+  record: DateRecord,
+  card: Card,
+  history: History,
+  occasion: Occasion,
+) -> Bool {
   opaque
-  if not chronology.is_occasion(found.entries, occasion) { return false }
-  date = found.date(occasion)
+  if not chronology.is_occasion(history.entries, occasion) { return false }
+  date = history.date(occasion)
   record.range == bounds(date.range)
     and record.as_written == bounds(date.written)
-    and names_event(record.earliest_required_by, card, found, date.earliest_from)
-    and names_event(record.latest_required_by, card, found, date.latest_from)
+    and names_event(record.earliest_required_by, card, history, date.earliest_from)
+    and names_event(record.latest_required_by, card, history, date.latest_from)
 }
 
 // An acquisition has the date of its order, if it's a commission.
-pub spec fn arrival(found: History, at: Size) -> Occasion {
-  if is_commissioned(found.entries, at) { :order(at) } else { :start(at) }
+pub spec fn arrival(history: History, at: Size) -> Occasion {
+  if is_commissioned(history.entries, at) { :order(at) } else { :start(at) }
 }
 
-pub spec fn is_making(event: MakingEvent, card: Card, found: History) -> Bool {
+pub spec fn is_making(event: MakingEvent, card: Card, history: History) -> Bool {
   event.id.bytes == making_id(card)
-    and is_date_of(event.date, card, found, :making)
-    and event.quotes == found.making.quotes
-    and event.date_certainty == found.making.date_certainty()
+    and is_date_of(event.date, card, history, :making)
+    and event.quotes == history.making.quotes
+    and event.date_certainty == history.making.date_certainty()
 }
 
-pub spec fn is_acquisition(event: Acquisition, card: Card, found: History, at: Size) -> Bool {
-  found.entries.get(at) is some(entry)
+pub spec fn is_acquisition(event: Acquisition, card: Card, history: History, at: Size) -> Bool {
+  history.entries.get(at) is some(entry)
     and entry.content is :holding(holding)
     and holding.has_transfer
-    and event.id.bytes == acquisition_id(card, found, at)
+    and event.id.bytes == acquisition_id(card, history, at)
     and event.quote == entry.quote
     and event.certainty == entry.certainty
     and event.method == holding.method
-    and is_date_of(event.date, card, found, arrival(found, at))
+    and is_date_of(event.date, card, history, arrival(history, at))
 }
 
-pub spec fn is_ownership(event: Ownership, card: Card, found: History, at: Size) -> Bool {
-  found.entries.get(at) is some(entry)
+pub spec fn is_ownership(event: Ownership, card: Card, history: History, at: Size) -> Bool {
+  history.entries.get(at) is some(entry)
     and entry.content is :holding(holding)
     and holding.owner is not none
-    and event.id.bytes == ownership_id(card, found, at)
+    and event.id.bytes == ownership_id(card, history, at)
     and event.quote == entry.quote
     and event.certainty == entry.certainty
-    and is_date_of(event.start, card, found, :start(at))
-    and is_date_of(event.end, card, found, :end(at))
+    and is_date_of(event.start, card, history, :start(at))
+    and is_date_of(event.end, card, history, :end(at))
 }
 
-pub spec fn is_from_clause(event: Event, card: Card, found: History, at: Size) -> Bool {
+pub spec fn is_from_clause(event: Event, card: Card, history: History, at: Size) -> Bool {
   opaque
   match event {
     :making(_) => false
-    :acquisition(acquired) => is_acquisition(acquired, card, found, at)
-    :ownership(owned) => is_ownership(owned, card, found, at)
+    :acquisition(acquired) => is_acquisition(acquired, card, history, at)
+    :ownership(owned) => is_ownership(owned, card, history, at)
   }
 }
 
 // The event is the making, or comes from one of the ownership note's clauses.
-pub spec fn is_on_card(event: Event, card: Card, found: History) -> Bool {
-  if event is :making(made) { return is_making(made, card, found) }
-  any at in 0..found.entries.size { is_from_clause(event, card, found, at) }
+pub spec fn is_on_card(event: Event, card: Card, history: History) -> Bool {
+  if event is :making(made) { return is_making(made, card, history) }
+  any at in 0..history.entries.size { is_from_clause(event, card, history, at) }
 }
 
 // The clause's transfer and its owner each have their event.
-pub spec fn has_events_for(events: [Event], card: Card, found: History, at: Size) -> Bool {
-  some(:holding(holding)) = found.entries.get(at)?.content else return true
+pub spec fn has_events_for(events: [Event], card: Card, history: History, at: Size) -> Bool {
+  some(:holding(holding)) = history.entries.get(at)?.content else return true
   (if holding.has_transfer {
     any event in events {
-      event is :acquisition(_) and is_from_clause(event, card, found, at)
+      event is :acquisition(_) and is_from_clause(event, card, history, at)
     }
   })
     and if holding.owner is not none {
       any event in events {
-        event is :ownership(_) and is_from_clause(event, card, found, at)
+        event is :ownership(_) and is_from_clause(event, card, history, at)
       }
     }
 }
 
 // Every event is one of the card's, and none of the card's is left out.
-pub spec fn are_the_events(events: [Event], card: Card, found: History) -> Bool {
-  (every event in events { is_on_card(event, card, found) })
-    and (any event in events { event is :making(_) }) == not found.making.quotes.is_empty()
-    and every at in 0..found.entries.size { has_events_for(events, card, found, at) }
+pub spec fn are_the_events(events: [Event], card: Card, history: History) -> Bool {
+  (every event in events { is_on_card(event, card, history) })
+    and (any event in events { event is :making(_) }) == not history.making.quotes.is_empty()
+    and every at in 0..history.entries.size { has_events_for(events, card, history, at) }
 }
 
 pub spec fn is_id_of(id: Text?, party: Party?, links: Directory, card: Card) -> Bool {
@@ -148,9 +153,9 @@ pub spec fn is_part(
 }
 
 // The owner before, if the card records a transfer from them.
-pub spec fn linked_owner(found: History, at: Size) -> Party? {
-  if is_recorded_transfer(found.entries, at)
-      and found.entries[at - 1].content is :holding(earlier) {
+pub spec fn linked_owner(history: History, at: Size) -> Party? {
+  if is_recorded_transfer(history.entries, at)
+      and history.entries[at - 1].content is :holding(earlier) {
     earlier.owner?.party
   } else {
     none
@@ -159,11 +164,17 @@ pub spec fn linked_owner(found: History, at: Size) -> Party? {
 
 // An object comes from the linked owner, or else from the giver whom its clause names, if any. A
 // giver who isn't named there is as doubtful as either clause. "Whom" is always the owner before.
-pub spec fn is_giver(from: Part?, links: Directory, card: Card, found: History, at: Size) -> Bool {
-  some(entry) = found.entries.get(at) else return false
+pub spec fn is_giver(
+  from: Part?,
+  links: Directory,
+  card: Card,
+  history: History,
+  at: Size,
+) -> Bool {
+  some(entry) = history.entries.get(at) else return false
   :holding(holding) = entry.content else return false
   if holding.giver?.is_whom == true {
-    return found.entries.get(at - 1) is some(earlier)
+    return history.entries.get(at - 1) is some(earlier)
       and earlier.content.owner() is some(owner)
       and is_part(
         from,
@@ -175,7 +186,7 @@ pub spec fn is_giver(from: Part?, links: Directory, card: Card, found: History, 
       )
   }
 
-  linked = linked_owner(found, at)
+  linked = linked_owner(history, at)
   if linked is none or holding.giver is not none {
     return is_part(
       from,
@@ -187,7 +198,7 @@ pub spec fn is_giver(from: Part?, links: Directory, card: Card, found: History, 
     )
   }
 
-  before = found.entries[at - 1]
+  before = history.entries[at - 1]
   is_part(
     from,
     linked,
@@ -199,11 +210,17 @@ pub spec fn is_giver(from: Part?, links: Directory, card: Card, found: History, 
 }
 
 // "Her son" is tied to the owner before only by a recorded descent, inheritance or bequest.
-pub spec fn is_owner(owner: Part?, links: Directory, card: Card, found: History, at: Size) -> Bool {
-  some(entry) = found.entries.get(at) else return false
+pub spec fn is_owner(
+  owner: Part?,
+  links: Directory,
+  card: Card,
+  history: History,
+  at: Size,
+) -> Bool {
+  some(entry) = history.entries.get(at) else return false
   :holding(holding) = entry.content else return false
   is_heir = holding.method is some(:descent | :inheritance | :bequest)
-  kin_of = if is_heir and holding.owner?.kin is not none { linked_owner(found, at) } else { none }
+  kin_of = if is_heir and holding.owner?.kin is not none { linked_owner(history, at) } else { none }
   is_part(owner, holding.owner?.party, entry.certainty, entry.quote, links, card)
     and owner?.is_supplied == holding.owner?.is_supplied
     and is_id_of(owner?.relation?.of, kin_of, links, card)
@@ -213,10 +230,10 @@ pub spec fn is_dealer(
   dealer: Part?,
   links: Directory,
   card: Card,
-  found: History,
+  history: History,
   at: Size,
 ) -> Bool {
-  found.entries.get(at) is some(entry)
+  history.entries.get(at) is some(entry)
     and entry.content is :holding(holding)
     and is_part(dealer, holding.dealer?.party, entry.certainty, entry.quote, links, card)
 }
@@ -225,15 +242,15 @@ pub spec fn has_clauses_parties(
   event: Event,
   links: Directory,
   card: Card,
-  found: History,
+  history: History,
   at: Size,
 ) -> Bool {
   match event {
     :making(_) => false
-    :acquisition(acquired) => is_giver(acquired.from, links, card, found, at)
-      and is_owner(acquired.to, links, card, found, at)
-      and is_dealer(acquired.through, links, card, found, at)
-    :ownership(owned) => is_owner(owned.owner, links, card, found, at)
+    :acquisition(acquired) => is_giver(acquired.from, links, card, history, at)
+      and is_owner(acquired.to, links, card, history, at)
+      and is_dealer(acquired.through, links, card, history, at)
+    :ownership(owned) => is_owner(owned.owner, links, card, history, at)
   }
 }
 
@@ -242,17 +259,18 @@ pub spec fn is_maker(part: Part, maker: Statement<Maker>, links: Directory, card
     and is_id_of(part.relation?.of, maker.value.relation?.of, links, card)
 }
 
-pub spec fn has_makers(event: MakingEvent, links: Directory, card: Card, found: History) -> Bool {
-  event.makers.size == found.making.makers.size and every at in 0..event.makers.size {
-    is_maker(event.makers[at], found.making.makers[at], links, card)
+pub spec fn has_makers(event: MakingEvent, links: Directory, card: Card, history: History) -> Bool {
+  event.makers.size == history.making.makers.size and every at in 0..event.makers.size {
+    is_maker(event.makers[at], history.making.makers[at], links, card)
   }
 }
 
 // Each part in the event is played by the party that its clause gives, and is just as sure.
-pub spec fn has_its_parties(event: Event, links: Directory, card: Card, found: History) -> Bool {
-  if event is :making(made) { return has_makers(made, links, card, found) }
-  any at in 0..found.entries.size {
-    is_from_clause(event, card, found, at) and has_clauses_parties(event, links, card, found, at)
+pub spec fn has_its_parties(event: Event, links: Directory, card: Card, history: History) -> Bool {
+  if event is :making(made) { return has_makers(made, links, card, history) }
+  any at in 0..history.entries.size {
+    is_from_clause(event, card, history, at)
+      and has_clauses_parties(event, links, card, history, at)
   }
 }
 
@@ -297,65 +315,65 @@ pub spec fn is_vouched_for(date: DateRecord, end: End, events: [Event]) -> Bool 
   }
 }
 
-proof fn has_written_range(date: DateRecord, card: Card, found: History, occasion: Occasion) {
-  claim if is_date_of(date, card, found, occasion) {
-    date.as_written == bounds(chronology.written_range(found.making, found.entries, occasion))
+proof fn has_written_range(date: DateRecord, card: Card, history: History, occasion: Occasion) {
+  claim if is_date_of(date, card, history, occasion) {
+    date.as_written == bounds(chronology.written_range(history.making, history.entries, occasion))
   }
 }
 
 proof fn a_source_is_recorded(
   events: [Event],
   card: Card,
-  found: History,
+  history: History,
   source: Occasion,
   end: End,
   day: Day,
 ) {
-  require are_the_events(events, card, found)
-  require chronology.is_occasion(found.entries, source)
-  require chronology.is_firm(found.making, found.entries, source)
+  require are_the_events(events, card, history)
+  require chronology.is_occasion(history.entries, source)
+  require chronology.is_firm(history.making, history.entries, source)
 
-  spec written = chronology.written_range(found.making, found.entries, source)
+  spec written = chronology.written_range(history.making, history.entries, source)
 
   require (if end is :earliest { written.earliest } else { written.latest }) == day
 
   claim any event in events {
-    vouches(event, id_for(card, found, source), end, days.iso_text(day))
+    vouches(event, id_for(card, history, source), end, days.iso_text(day))
   }
 
   prove every date: DateRecord {
-    if is_date_of(date, card, found, source) { end.of(date.as_written) == days.iso_text(day) }
+    if is_date_of(date, card, history, source) { end.of(date.as_written) == days.iso_text(day) }
   } by {
-    has_written_range(date, card, found, source)
+    has_written_range(date, card, history, source)
   }
 
   if source is :order(at) | :start(at) | :end(at) {
-    prove has_events_for(events, card, found, at)
-    prove found.entries[at].content is :holding(holding) and holding.is_complete()
+    prove has_events_for(events, card, history, at)
+    prove history.entries[at].content is :holding(holding) and holding.is_complete()
   } else {
-    prove found.making.date_certainty() is some(:certain | :unconfirmed)
+    prove history.making.date_certainty() is some(:certain | :unconfirmed)
   }
 }
 
 proof fn a_date_is_vouched_for(
   events: [Event],
   card: Card,
-  found: History,
+  history: History,
   occasion: Occasion,
   date: DateRecord,
   end: End,
 ) {
-  require are_the_events(events, card, found)
-  claim if is_date_of(date, card, found, occasion) { is_vouched_for(date, end, events) }
+  require are_the_events(events, card, history)
+  claim if is_date_of(date, card, history, occasion) { is_vouched_for(date, end, events) }
 
-  if chronology.is_occasion(found.entries, occasion) {
-    dating = found.date(occasion)
+  if chronology.is_occasion(history.entries, occasion) {
+    dating = history.date(occasion)
     if dating.earliest_from is some(source) and dating.range.earliest is some(day) {
-      a_source_is_recorded(events, card, found, source, :earliest, day)
+      a_source_is_recorded(events, card, history, source, :earliest, day)
     }
 
     if dating.latest_from is some(source) and dating.range.latest is some(day) {
-      a_source_is_recorded(events, card, found, source, :latest, day)
+      a_source_is_recorded(events, card, history, source, :latest, day)
     }
   }
 }
@@ -370,17 +388,17 @@ pub spec fn are_vouched_for(events: [Event]) -> Bool {
   }
 }
 
-pub proof fn every_date_is_vouched_for(events: [Event], card: Card, found: History) {
-  require are_the_events(events, card, found)
+pub proof fn every_date_is_vouched_for(events: [Event], card: Card, history: History) {
+  require are_the_events(events, card, history)
   claim are_vouched_for(events)
 
   prove every occasion: Occasion {
     every date: DateRecord {
       every end: End {
-        if is_date_of(date, card, found, occasion) { is_vouched_for(date, end, events) }
+        if is_date_of(date, card, history, occasion) { is_vouched_for(date, end, events) }
       }
     }
   } by {
-    a_date_is_vouched_for(events, card, found, occasion, date, end)
+    a_date_is_vouched_for(events, card, history, occasion, date, end)
   }
 }

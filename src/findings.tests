@@ -1,8 +1,9 @@
+import ./history { read_history }
 import ./samples { sample_phrases }
 
 fn findings_of(kind: Kind, provenance: Str, maker: Str = "", date: Str = "") -> List<Finding> {
   card = Card { id: "7", maker, date, provenance }
-  findings_for(card, history.read_history(sample_phrases(), card)).filter(each => each.kind == kind)
+  findings_for(card, read_history(sample_phrases(), card)).filter(each => each.kind == kind)
 }
 
 fn impossibilities(provenance: Str, maker: Str = "", date: Str = "") -> List<Text> {
@@ -84,10 +85,10 @@ test "an event is reported just when it's wholly outside a life that its clause 
       note.replace("WHO", "Ann Lee ({life.wording})").replace("WHEN", "{year}")
     })
 
-    found = impossibilities(notes[0], notes[1], notes[2])
+    messages = impossibilities(notes[0], notes[1], notes[2])
     is_outside = year < life.first or (year > life.last and not scene.may_follow_death)
-    expect found.size == if is_outside { 1 } else { 0 }
-    expect found.all(message => message.ends_with("is outside the lifetime of Ann Lee"))
+    expect messages.size == if is_outside { 1 } else { 0 }
+    expect messages.all(message => message.ends_with("is outside the lifetime of Ann Lee"))
   }
 }
 
@@ -124,9 +125,9 @@ test "nobody has a part in an event if they died before someone who came no late
       note.replace("OLD", "Ann Lee ({life})").replace("YOUNG", "Tom Lee (b. {born})")
     })
 
-    found = findings_of(:impossible, notes[0], notes[1])
-    expect found.size == if meeting.must_meet and died_by < born { 1 } else { 0 }
-    for finding in found {
+    findings = findings_of(:impossible, notes[0], notes[1])
+    expect findings.size == if meeting.must_meet and died_by < born { 1 } else { 0 }
+    for finding in findings {
       expect ["Ann Lee", "Tom Lee"].all(
         name => finding.quotes.any(quote => quote.text.contains(name))
       )
@@ -135,8 +136,8 @@ test "nobody has a part in an event if they died before someone who came no late
 }
 
 test "unparsed wording is reported from every column" {
-  found = findings_of(:unparsed, "Mary Hale; pawned", "so they say", "Georgian")
-  expect found.map(finding => (finding.quotes[0].field, finding.quotes[0].text))
+  findings = findings_of(:unparsed, "Mary Hale; pawned", "so they say", "Georgian")
+  expect findings.map(finding => (finding.quotes[0].field, finding.quotes[0].text))
     == [(Field.maker, "so they say"), (:date, "Georgian"), (:provenance, "pawned")]
 }
 
@@ -174,17 +175,17 @@ test "nobody has an object before every stage of its making, though it may be on
     for year in [1900, 1919, 1920, 1924, 1925] {
       provenance = wording.replace("WHEN", "{year}")
       card = Card { id: "7", maker: stages.maker, date: stages.date, provenance }
-      found = history.read_history(sample_phrases(), card)
+      history = read_history(sample_phrases(), card)
       began_by = if wording.contains("1890") { 1890 } else { year }
       is_too_soon = began_by < stages.last and not event.is_empty()
 
-      expect findings_for(card, found)
+      expect findings_for(card, history)
           .filter(finding => finding.kind is :impossible)
           .map(finding => finding.events.join(" "))
         == if is_too_soon { ["7/making {event}"] } else { [] }
       if is_too_soon {
         for occasion in [Occasion.making, :start(0), :end(0)] {
-          expect found.date(occasion).range == found.date(occasion).written
+          expect history.date(occasion).range == history.date(occasion).written
         }
       }
     }

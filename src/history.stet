@@ -309,15 +309,15 @@ pub fn History.date(self, occasion: Occasion) -> Dating {
 }
 
 // The timeline has the card's order, so it's possible just when the card's dates are in that order.
-proof fn timeline_is_the_cards(found: History) {
-  claim every i in 0..found.points.size {
-    every j in 0..found.points.size {
-      timeline.must_precede(found.points[i], found.points[j])
-        == comes_by(found.entries, found.occasions[i], found.occasions[j])
+proof fn timeline_is_the_cards(history: History) {
+  claim every i in 0..history.points.size {
+    every j in 0..history.points.size {
+      timeline.must_precede(history.points[i], history.points[j])
+        == comes_by(history.entries, history.occasions[i], history.occasions[j])
     }
   }
 
-  claim timeline.is_possible(found.points) == is_in_order(found.making, found.entries)
+  claim timeline.is_possible(history.points) == is_in_order(history.making, history.entries)
 }
 
 // `later` can't come before `earlier`, but its date does.

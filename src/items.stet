@@ -1,11 +1,12 @@
 // Reduces a clause to the items that it mentions: names, places, dates and phrases.
 import unicode
 import ./catalog { Field, Span }
-import ./clauses { Clause, Kind, Token, Unparsed }
+import ./clauses { Clause, Unparsed }
 import ./dates { Date }
 import ./days { Range }
 import ./parties { Life, Name }
 import ./phrases { Meaning }
+import ./tokens { Kind, Token }
 
 pub type Content = name(Name) | place(Name) | date(Date) | phrase(Meaning)
 

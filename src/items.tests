@@ -1,12 +1,13 @@
+import ./dividing
 import ./samples { sample_phrases }
 
 fn items_of(text: Str) -> List<Item> {
-  read_items(text, clauses.split(sample_phrases(), text, :provenance)[0], :provenance)
+  read_items(text, dividing.split(sample_phrases(), text, :provenance)[0], :provenance)
 }
 
 fn shown(text: Str) -> Text {
-  found = items_of(text) catch e { return e.reason }
-  found
+  items = items_of(text) catch e { return e.reason }
+  items
     .map(item => match item.content {
       :name(name) => if name.is_listed { "[{name.text}]" } else { "<{name.text}>" }
       :place(name) => "@{name.text}"

@@ -1,8 +1,8 @@
 // Life dates that stand apart from their name, as a reader of the records sees them.
 import json
 import ./catalog { Card }
-import ./clauses
 import ./directory { Directory }
+import ./dividing
 import ./readings { ownerships_in, record_of }
 import ./records
 import ./samples { sample_phrases }
@@ -128,5 +128,5 @@ test "a period is still an ownership after a place with no of, outside brackets 
 
 test "any other line in brackets is still a clause of its own" {
   maker = each("Jan Steen\n(1660)", "Jan Steen (1626-1679)\n(1660-1665)", "Leiden\n(1660-1665)")
-  expect clauses.split(sample_phrases(), maker, :maker).size == 2
+  expect dividing.split(sample_phrases(), maker, :maker).size == 2
 }

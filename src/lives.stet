@@ -100,9 +100,9 @@ fn look_up(by_person: Map<Person, Life>, party: Party) -> Life? {
 
 pub fn Lives.new(made: Making, names: [Name]) -> Lives {
   claim every mention: Mention {
-    if result.find(mention) returns found {
+    if result.find(mention) returns life {
       every fact: Fact {
-        shows(mention.party.life() else found, fact) == card_shows(made, names, mention, fact)
+        shows(mention.party.life() else life, fact) == card_shows(made, names, mention, fact)
       }
     }
   }

@@ -3,7 +3,7 @@ import ./catalog { Field, Span }
 import ./clauses { Clause, Unparsed }
 import ./dates { Date }
 import ./days { Range }
-import ./items { Item }
+import ./items { Item, read_items }
 import ./parties { Name, Party, Relation, Unnamed }
 
 pub data Maker { party: Party, role: Text? = none, relation: Relation? = none }
@@ -17,7 +17,7 @@ pub data MakerClause {
 
 type Reader {
   note: Str,
-  found: MakerClause = MakerClause {},
+  parsed: MakerClause = MakerClause {},
   role: Text? = none,
   relation: Text? = none,  // it covers a list of names, since "workshop of A and B" may mean both
   unused_relation: Item? = none,  // no name has followed it yet
@@ -38,13 +38,13 @@ fn associate(kind: Str, of: Name, span: Span) -> Maker {
 }
 
 fn Reader.expects_maker(self) -> Bool {
-  @found.makers.is_empty() or @connective is not none or @has_new_role
+  @parsed.makers.is_empty() or @connective is not none or @has_new_role
 }
 
 fn Reader.add(edit self, item: Item, take maker: Maker) {
   if not @expects_maker() { fail item.out_of_place(@note) }
   maker.role = @role
-  @found.makers.push(maker)
+  @parsed.makers.push(maker)
   @connective = none
   @unused_relation = none
   @has_new_role = false
@@ -62,7 +62,7 @@ fn Reader.add_name(edit self, item: Item, name: Name) {
   // The relation may well not be about Hals in "school of Paris, Hals", "Steen (after), Hals" or
   // "after Steen, engraved by Hals".
   if @unused_relation is some(relation) {
-    may_trail = item.follows_comma and not @found.makers.is_empty()
+    may_trail = item.follows_comma and not @parsed.makers.is_empty()
     if may_trail or not @is_after_relation { fail relation.out_of_place(@note) }
   } else if @has_new_role {
     fail item.out_of_place(@note)
@@ -71,7 +71,7 @@ fn Reader.add_name(edit self, item: Item, name: Name) {
   if @expects_maker() { return @add(item, associate(kind, name, item.span)) }
 
   // In "Hals after Steen", the relation describes the maker who was just named.
-  edit last = @found.makers[@found.makers.size - 1]
+  edit last = @parsed.makers[@parsed.makers.size - 1]
   is_same = last.party is :named(maker) and maker.could_be(name)
   if is_same or last.relation is not none { fail item.out_of_place(@note) }
   last.relation = Relation { kind, of: :named(name) }
@@ -81,10 +81,10 @@ fn Reader.add_name(edit self, item: Item, name: Name) {
 // Deals with a relation that comes last, as in "Steen and workshop" or "Steen, circle of".
 fn Reader.add_trailing_relation(edit self, item: Item, kind: Str) {
   some(Maker { party: :named(name), relation: none, .. }) =
-    copy @found.makers.last() else fail item.out_of_place(@note)
+    copy @parsed.makers.last() else fail item.out_of_place(@note)
   if @connective is not none { return @add(item, associate(kind, name, item.span)) }
 
-  for edit maker in @found.makers {
+  for edit maker in @parsed.makers {
     if maker.relation is not none { fail item.out_of_place(@note) }
     if maker.party is :named(named) {
       maker = Maker { ..associate(kind, named, item.span), role: maker.role }
@@ -100,10 +100,10 @@ fn bounded_by(first: Range, last: Range) -> Range? {
 
 // "After 1660, before 1670" is one date.
 fn Reader.add_date(edit self, date: Date) {
-  if @date_before is none { return @found.dates.push(date) }
-  edit last = @found.dates[@found.dates.size - 1]
+  if @date_before is none { return @parsed.dates.push(date) }
+  edit last = @parsed.dates[@parsed.dates.size - 1]
   (one, other) = (last.moment(), date.moment())
-  range = bounded_by(one, other) else bounded_by(other, one) else return @found.dates.push(date)
+  range = bounded_by(one, other) else bounded_by(other, one) else return @parsed.dates.push(date)
   if range.is_empty() {
     fail Unparsed { reason: "its dates leave no day for the event" }
   }
@@ -119,8 +119,8 @@ fn Reader.read(edit self, item: Item) {
   match item.content {
     :name(name) => @add_name(item, name)
     :place(place) => {
-      start = if @is_after_place { @found.places.pop() } else { none }
-      @found.places.push(parties.joined_place(start, place))
+      start = if @is_after_place { @parsed.places.pop() } else { none }
+      @parsed.places.push(parties.joined_place(start, place))
     }
     :date(date) => {
       @add_date(Date { ..date, has_role: @role is not none })
@@ -140,8 +140,8 @@ fn Reader.read(edit self, item: Item) {
       @has_undated_role = true
     }
     :phrase(:also | :alternative) if @connective is none and @unused_relation is none => {
-      if @found.makers.is_empty() { fail item.out_of_place(@note) }
-      if item.content is :phrase(:alternative) { @found.are_alternatives = true }
+      if @parsed.makers.is_empty() { fail item.out_of_place(@note) }
+      if item.content is :phrase(:alternative) { @parsed.are_alternatives = true }
       @connective = item
     }
     :phrase(:transfer(:to, none)) => {}  // This is the "by" of "by Jan Steen".
@@ -156,31 +156,31 @@ fn Reader.read(edit self, item: Item) {
 spec fn is_relation(item: Item) -> Bool { item.content is :phrase(:relation(_)) }
 
 // No relation comes before the name, as one does in "workshop of Steen and Hals".
-spec fn leads_with(found: [Item], name: Name) -> Bool {
-  any at in 0..found.size {
-    found[at].content == :name(name) and every before in 0..at { not is_relation(found[before]) }
+spec fn leads_with(items: [Item], name: Name) -> Bool {
+  any at in 0..items.size {
+    items[at].content == :name(name) and every before in 0..at { not is_relation(items[before]) }
   }
 }
 
 // An "and" or an "or" comes before `at`, with no name since.
-spec fn follows_connective(found: [Item], at: Int) -> Bool {
-  at <= found.size and any start in 0..at {
-    found[start].content is :phrase(:also | :alternative)
-      and every between in start..at { found[between].content is not :name(_) }
+spec fn follows_connective(items: [Item], at: Int) -> Bool {
+  at <= items.size and any start in 0..at {
+    items[start].content is :phrase(:also | :alternative)
+      and every between in start..at { items[between].content is not :name(_) }
   }
 }
 
 // The relation at `at` is plainly about someone else, as in "Hals after Steen" and "Steen and
 // workshop", but not in "Steen (workshop)".
-spec fn is_about_another(found: [Item], at: Int) -> Bool {
-  follows_connective(found, at)
-    or (found.get(at + 1) is some(next) and next.content is :name(_) and not next.follows_comma)
+spec fn is_about_another(items: [Item], at: Int) -> Bool {
+  follows_connective(items, at)
+    or (items.get(at + 1) is some(next) and next.content is :name(_) and not next.follows_comma)
 }
 
 // The items name this person as a maker, and not as the master of a workshop or a copyist.
-pub spec fn names_outright(found: [Item], name: Name) -> Bool {
-  leads_with(found, name) and every at in 0..found.size {
-    if is_relation(found[at]) { is_about_another(found, at) }
+pub spec fn names_outright(items: [Item], name: Name) -> Bool {
+  leads_with(items, name) and every at in 0..items.size {
+    if is_relation(items[at]) { is_about_another(items, at) }
   }
 }
 
@@ -196,53 +196,53 @@ pub spec fn MakerClause.is_faithful_to(self, note: Str, field: Field, clause: Cl
 pub fn read_clause(note: Str, field: Field, clause: Clause) -> MakerClause {
   claim if succeeds { result.is_faithful_to(note, field, clause) }
 
-  read_makers(note, field, items.read_items(note, clause, field))
+  read_makers(note, field, read_items(note, clause, field))
 }
 
 pub spec fn gives_as_maker(note: Str, field: Field, clause: Clause, name: Name) -> Bool {
   opaque
-  items.read_items(note, clause, field) returns found and names_outright(found, name)
+  read_items(note, clause, field) returns items and names_outright(items, name)
 }
 
-fn read_makers(note: Str, field: Field, found: [Item]) -> MakerClause {
+fn read_makers(note: Str, field: Field, items: [Item]) -> MakerClause {
   claim if succeeds {
-    result.are_alternatives == found.any(item => item.content is :phrase(:alternative))
+    result.are_alternatives == items.any(item => item.content is :phrase(:alternative))
   }
 
   claim if succeeds {
-    every item in found { item.content is not :phrase(:owner | :to_owner) }
+    every item in items { item.content is not :phrase(:owner | :to_owner) }
   }
 
   claim if succeeds {
     every maker in result.makers {
-      if maker.party is :named(name) { names_outright(found, name) }
+      if maker.party is :named(name) { names_outright(items, name) }
     }
   }
 
   var reader = Reader { note }
   spec var last_relation = 0
-  for at, item in found {
+  for at, item in items {
     // A name is taken as a maker only until the first relation.
     invariant if reader.relation is none {
-      reader.unused_relation is none and every seen in 0..at { not is_relation(found[seen]) }
+      reader.unused_relation is none and every seen in 0..at { not is_relation(items[seen]) }
     }
 
-    invariant if reader.connective is not none { follows_connective(found, at) }
+    invariant if reader.connective is not none { follows_connective(items, at) }
     invariant if reader.unused_relation is not none {
       0 <= last_relation < at
         and (if reader.is_after_relation { last_relation == at - 1 })
-        and if reader.connective is not none { follows_connective(found, last_relation) }
+        and if reader.connective is not none { follows_connective(items, last_relation) }
     }
 
-    invariant every maker in reader.found.makers {
-      if maker.party is :named(name) { leads_with(found, name) }
+    invariant every maker in reader.parsed.makers {
+      if maker.party is :named(name) { leads_with(items, name) }
     }
 
     // While there's a named maker, only the latest relation may still turn out to be about him.
-    invariant if reader.found.makers.any(maker => maker.party is :named(_)) {
+    invariant if reader.parsed.makers.any(maker => maker.party is :named(_)) {
       every seen in 0..at {
-        if is_relation(found[seen]) {
-          is_about_another(found, seen)
+        if is_relation(items[seen]) {
+          is_about_another(items, seen)
             or (reader.unused_relation is not none and seen == last_relation)
         }
       }
@@ -262,10 +262,13 @@ fn read_makers(note: Str, field: Field, found: [Item]) -> MakerClause {
 
   // In "1925 (cast)", the roles come after their dates.
   if reader.has_undated_role {
-    for edit date in reader.found.dates { date.has_role = true }
+    for edit date in reader.parsed.dates { date.has_role = true }
   }
 
   if reader.connective is some(item) { fail item.out_of_place(note) }
-  if reader.found == MakerClause {} { fail Unparsed { reason: "it gives no maker, place or date" } }
-  reader.found
+  if reader.parsed == MakerClause {} {
+    fail Unparsed { reason: "it gives no maker, place or date" }
+  }
+
+  reader.parsed
 }

@@ -1,9 +1,10 @@
 import ./days { Range, years }
+import ./dividing
 import ./parties { Life }
 import ./samples { sample_phrases }
 
 fn parsed(note: Str, field: Field = :maker) -> MakerClause {
-  read_clause(note, field, clauses.split(sample_phrases(), note, field)[0])
+  read_clause(note, field, dividing.split(sample_phrases(), note, field)[0])
 }
 
 fn makers_in(note: Str) -> List<Text> {

@@ -4,6 +4,7 @@ import ./certainty { Certainty, weaker }
 import ./clauses { Clause, Unread }
 import ./dates { Date }
 import ./days { Day, Range }
+import ./dividing
 import ./makers { Maker, MakerClause }
 import ./namesakes { Namesakes, Sighting, add_sighting, is_worded_as }
 import ./parties { Name, Party }
@@ -260,8 +261,8 @@ fn identified(take maker: Statement<Maker>, at: Size, known: Namesakes) -> State
 }
 
 pub fn read_making(phrases: Phrases, card: Card) -> Making {
-  spec maker_note = clauses.split(phrases, card.maker, :maker)
-  spec date_note = clauses.split(phrases, card.date, :date)
+  spec maker_note = dividing.split(phrases, card.maker, :maker)
+  spec date_note = dividing.split(phrases, card.date, :date)
   claim result.is_from(card) and result.is_quoted()
   claim every maker in result.makers {
     any own: Statement<Maker> {
@@ -277,10 +278,10 @@ pub fn read_making(phrases: Phrases, card: Card) -> Making {
   claim every clause in maker_note { result.accounts_for(:maker, clause) }
   claim every clause in date_note { result.accounts_for(:date, clause) }
 
-  var making = read_note(card, :maker, clauses.split(phrases, card.maker, :maker))
+  var making = read_note(card, :maker, dividing.split(phrases, card.maker, :maker))
   known = Namesakes(making.sightings())
   making.makers = List.filled_by(making.makers.size, at => identified(making.makers[at], at, known))
-  dated = read_note(card, :date, clauses.split(phrases, card.date, :date))
+  dated = read_note(card, :date, dividing.split(phrases, card.date, :date))
   making.dates.extend(dated.dates)
   making.quotes.extend(dated.quotes)
   making.unread.extend(dated.unread)

@@ -26,8 +26,8 @@ test "no word of doubt leaves a maker certain, wherever it stands" {
   ]
   expect certainties(pieces.join(" ")) == [:certain, :certain]
   for at in 0..=pieces.size {
-    found = certainties("{pieces[..at].join(" ")} {doubt} {pieces[at..].join(" ")}")
-    expect found.size == 2 and found.all(level => level.is_doubtful())
+    levels = certainties("{pieces[..at].join(" ")} {doubt} {pieces[at..].join(" ")}")
+    expect levels.size == 2 and levels.all(level => level.is_doubtful())
   }
 }
 
@@ -113,15 +113,15 @@ test "an owner who's named in the maker note isn't a maker" {
 
 // Every phrase of the starter list that can introduce an owner, with what it needs before it.
 fn words_of_ownership() -> List<Text> {
-  var found: List<Text> = ["in the collection of", "owned by", "acquired by 1900 by"]
+  var wordings: List<Text> = ["in the collection of", "owned by", "acquired by 1900 by"]
   for row in samples.phrase_list.utf8_lossy().lines() {
     [phrase, kind, _] = row.split(',').list() else continue
 
     // "By" alone is also how a maker is named.
-    if kind is "owner" | "to-owner" | "to" and phrase != "by" { found.push(phrase) }
+    if kind is "owner" | "to-owner" | "to" and phrase != "by" { wordings.push(phrase) }
   }
 
-  found
+  wordings
 }
 
 test "words of ownership never make anyone a maker, wherever they stand" {

@@ -91,11 +91,11 @@ test "whoever a card names as the seller isn't recorded as the buyer" (
   clause = sale.pattern.replace("SELLER", seller.wording()).replace("BUYER", buyer.wording())
   note = earlier.map(step => step.wording()).join(" ") + " {clause}"
   var links = Directory()
-  found = events_in(edit links, "1", note).first_where(event => {
+  recorded = events_in(edit links, "1", note).first_where(event => {
     event is :acquisition(acquired) and acquired.quote.text == clause
   })
 
-  if found is some(:acquisition(sold)) {
+  if recorded is some(:acquisition(sold)) {
     expect sold.from is not none and sold.from?.party != sold.to?.party
     expect (sold.to is none) == (sale is :no_buyer)
   } else {

@@ -2,7 +2,7 @@
 import ./clauses { Clause, Unparsed }
 import ./dates { Date }
 import ./days { Day, Range }
-import ./items { Item }
+import ./items { Item, read_items }
 import ./parties { Life, Name, Party, Unnamed }
 import ./phrases { Direction, Method, Percent }
 
@@ -264,25 +264,25 @@ fn Holding.add_dates(edit self, given: [Date]) {
   }
 }
 
-fn is_sale_without_dealer(found: [Item]) -> Bool {
-  for at in 1..found.size {
-    is_party = found[at].content is :name(_) | :phrase(:kin(_) | :unnamed | :the_maker)
-    if is_party and found[at - 1].content is :phrase(:transfer(:through, _)) { return false }
+fn is_sale_without_dealer(items: [Item]) -> Bool {
+  for at in 1..items.size {
+    is_party = items[at].content is :name(_) | :phrase(:kin(_) | :unnamed | :the_maker)
+    if is_party and items[at - 1].content is :phrase(:transfer(:through, _)) { return false }
   }
 
-  found.any(item => item.content is :phrase(:method(:sale) | :transfer(_, some(:sale))))
+  items.any(item => item.content is :phrase(:method(:sale) | :transfer(_, some(:sale))))
 }
 
-fn read_parties(note: Str, clause: Clause, found: [Item]) -> Reader {
+fn read_parties(note: Str, clause: Clause, items: [Item]) -> Reader {
   claim if succeeds { result.holding.is_undated() }
 
-  var reader = Reader { note, lacks_dealer: is_sale_without_dealer(found) }
+  var reader = Reader { note, lacks_dealer: is_sale_without_dealer(items) }
   if clause.is_auction {
     reader.holding = Holding { has_transfer: true, method: :sale }
     reader.first_slot = :dealer
   }
 
-  for at, item in found {
+  for at, item in items {
     if item.content is :phrase(:transfer(:whom, _)) and item.span.start != clause.span.start {
       fail item.out_of_place(note)
     }
@@ -295,9 +295,7 @@ fn read_parties(note: Str, clause: Clause, found: [Item]) -> Reader {
 
 // True if the first words of a clause have an owner, whatever the rest of it may say.
 pub fn has_owner(note: Str, start: Clause) -> Bool {
-  reader = read_parties(note, start, items.read_items(note, start, :provenance)) catch _ {
-    return false
-  }
+  reader = read_parties(note, start, read_items(note, start, :provenance)) catch _ { return false }
 
   reader.holding.owner is not none
 }
@@ -309,15 +307,15 @@ pub fn read_clause(note: Str, clause: Clause) -> OwnerClause {
   claim if clause.says_unsold() { fails }
 
   if clause.says_unsold() { fail Unparsed { reason: denial } }
-  found = items.read_items(note, clause, :provenance)
+  items = read_items(note, clause, :provenance)
   if clause.certainty() is :rejected { fail Unparsed { reason: denial } }
-  if found.any(item => item.content is :phrase(:gap)) {
-    other = found.first_where(item => item.content is not (:phrase(:gap) | :date(_) | :place(_)))
+  if items.any(item => item.content is :phrase(:gap)) {
+    other = items.first_where(item => item.content is not (:phrase(:gap) | :date(_) | :place(_)))
     if other is some(item) { fail item.out_of_place(note) }
     return :gap
   }
 
-  var reader = read_parties(note, clause, found)
+  var reader = read_parties(note, clause, items)
   reader.stop_waiting()
 
   var holding = take reader.holding
@@ -326,6 +324,6 @@ pub fn read_clause(note: Str, clause: Clause) -> OwnerClause {
     fail Unparsed { reason: "it gives no clear owner or transfer" }
   }
 
-  holding.add_dates(found.filter_map(item => if item.content is :date(date) { date } else { none }))
+  holding.add_dates(items.filter_map(item => if item.content is :date(date) { date } else { none }))
   :holding(holding)
 }

@@ -1,8 +1,9 @@
 import ./days { years }
+import ./dividing
 import ./samples { sample_phrases }
 
 fn parsed(note: Str) -> OwnerClause {
-  read_clause(note, clauses.split(sample_phrases(), note, :provenance)[0])
+  read_clause(note, dividing.split(sample_phrases(), note, :provenance)[0])
 }
 
 fn holding_in(note: Str) -> Holding {
@@ -227,7 +228,7 @@ test "only the nearest phrase with a method says what a by means" {
 test "an owner who comes before the verb isn't taken for the one who received it" {
   list = phrases.read_phrases(samples.phrase_list.utf8_lossy() + "given,method,gift\n")
   note = "Mary Hale, {each("given", "given in 1950", "sold", "sold in 1950")} by her heirs"
-  expect read_clause(note, clauses.split(list, note, :provenance)[0]) fails Unparsed { .. }
+  expect read_clause(note, dividing.split(list, note, :provenance)[0]) fails Unparsed { .. }
 }
 
 test "in a sale with no other dealer, an auction house is read as it would be after an at" {

@@ -4,6 +4,7 @@ import ./catalog { Card, Quote }
 import ./certainty { Certainty, weaker }
 import ./clauses { Clause, Unread }
 import ./days { Day, Range }
+import ./dividing
 import ./lives { Fact, Lives, card_shows, shows }
 import ./making { Making }
 import ./namesakes { Namesakes, add_sighting, is_worded_as }
@@ -353,7 +354,7 @@ pub spec fn whom_is_owner_before(entries: [Entry]) -> Bool {
 }
 
 pub fn read_entries(phrases: Phrases, card: Card, made: Making) -> List<Entry> {
-  spec written = clauses.split(phrases, card.provenance, :provenance)
+  spec written = dividing.split(phrases, card.provenance, :provenance)
   claim result.size == written.size
   claim every at in 0..result.size {
     result[at].quote.is_from(card)
@@ -396,7 +397,7 @@ pub fn read_entries(phrases: Phrases, card: Card, made: Making) -> List<Entry> {
     has_lives_shared(result[at].content, own[at], made, dated_names(made, own))
   }
 
-  note = clauses.split(phrases, card.provenance, :provenance)
+  note = dividing.split(phrases, card.provenance, :provenance)
   var contents = with_givers_settled(contents_of(card.provenance, note, made))
   prove contents == own
   prove every content in contents {
@@ -677,8 +678,8 @@ pub fn find_gaps(entries: [Entry], begins_at_making: Bool, museum: Name? = none)
     }
 
     if entry.content is not :holding(_) { continue }
-    found = reason_for_skipped(entries[skipped_from..at]) else break_before(entries, at)
-    if found is some(reason) and not (at == 0 and begins_at_making) {
+    cause = reason_for_skipped(entries[skipped_from..at]) else break_before(entries, at)
+    if cause is some(reason) and not (at == 0 and begins_at_making) {
       gaps.push(Gap { reason, after, before: at })
     }
 

@@ -1,7 +1,7 @@
 // Receivers whom a clause leaves out, as a reader of the records sees them.
 import ./certainty { Certainty }
 import ./directory { Directory, bounds }
-import ./history
+import ./history { History, read_history }
 import ./phrases
 import ./provenance { Gap, find_gaps, read_entries }
 import ./records { Acquisition, ObjectRecord }
@@ -22,8 +22,8 @@ fn entries_of(provenance: Str) -> List<Entry> {
 }
 
 fn is_joined(provenance: Str, maker: Str = "Jan Steen") -> Bool {
-  found = history.read_history(sample_phrases(), Card { id: "7", maker, provenance })
-  found.entries.size < entries_of(provenance).size
+  history = read_history(sample_phrases(), Card { id: "7", maker, provenance })
+  history.entries.size < entries_of(provenance).size
 }
 
 test "a purchase is told by its method and its first phrase of transfer" {
@@ -280,11 +280,11 @@ fn places_of(gaps: [Gap], entries: [Entry]) -> List<Int> {
 test "joining loses only the gaps inside a joined quote" (steps: List<(Wording, Bool)>) {
   card = Card { id: "7", provenance: "lost; {note_of(steps)}" }
   apart = entries_of(card.provenance)
-  found = history.read_history(sample_phrases(), card)
-  kept = places_of(found.gaps, found.entries)
+  history = read_history(sample_phrases(), card)
+  kept = places_of(history.gaps, history.entries)
   for place in places_of(find_gaps(apart, begins_at_making: false), apart) {
     expect kept.has(place)
-      != found.entries.any(entry => entry.quote.start < place < entry.quote.end)
+      != history.entries.any(entry => entry.quote.start < place < entry.quote.end)
   }
 }
 
@@ -341,12 +341,12 @@ const source_rows = """
   """
 
 // The example list has few `from` phrases, so this adds more.
-fn history_of(provenance: Str, museum: Name? = none) -> history.History {
+fn history_of(provenance: Str, museum: Name? = none) -> History {
   listed = phrases.read_phrases(samples.phrase_list.utf8_lossy() + source_rows) catch e {
     panic("{e.message}")
   }
 
-  history.read_history(listed, Card { id: "7", maker: "Jan Steen", provenance }, museum)
+  read_history(listed, Card { id: "7", maker: "Jan Steen", provenance }, museum)
 }
 
 test "a clause that only says whom it came from has no receiver, and a gap follows it" (
@@ -358,10 +358,11 @@ test "a clause that only says whom it came from has no receiver, and a gap follo
   (opening, closing) = each(("", ""), ("possibly ", ""), ("", ", 1900"), ("1900, ", ", lot 4"))
   clause = "{opening}{source.text} {giver.text}{closing}"
   for rest in ["", "; bought by Eastwick Museum", "; {note_of(after)}"] {
-    found = history_of("{note_of(before)} {clause}{rest}", eastwick)
-    at = found.entries.find_where(entry => entry.quote.text == clause) else panic("it stands alone")
-    expect found.entries[at].content is :holding(Holding { giver: some(_), owner: none, .. })
-    expect found.gaps.any(gap => gap.after == at)
+    history = history_of("{note_of(before)} {clause}{rest}", eastwick)
+    at = history.entries.find_where(entry => entry.quote.text == clause)
+      else panic("it stands alone")
+    expect history.entries[at].content is :holding(Holding { giver: some(_), owner: none, .. })
+    expect history.gaps.any(gap => gap.after == at)
   }
 }
 

@@ -5,7 +5,7 @@ import ./certainty { Certainty }
 import ./directory { Bounds, Directory, bounds }
 import ./fidelity
 import ./findings { Finding }
-import ./history { History, Occasion }
+import ./history { History, Occasion, making_id, previous_owner, read_history, written_for }
 import ./makers { Maker }
 import ./making { Statement }
 import ./owners { Holding, Mention }
@@ -85,19 +85,19 @@ spec fn Event.quotes_card(self, card: Card) -> Bool {
 }
 
 // A range that takes an end from an approximate date is approximate too.
-fn date_record(card: Card, found: History, occasion: Occasion) -> DateRecord {
-  claim fidelity.is_date_of(result, card, found, occasion)
+fn date_record(card: Card, history: History, occasion: Occasion) -> DateRecord {
+  claim fidelity.is_date_of(result, card, history, occasion)
 
-  date = found.date(occasion)
+  date = history.date(occasion)
   sources: [Occasion?; 3] = [occasion, date.earliest_from, date.latest_from]
   DateRecord {
     range: bounds(date.range),
     as_written: bounds(date.written),
     is_approximate: sources.any(source => {
-      source is some(each) and history.written_for(found.making, found.entries, each).is_approximate
+      source is some(each) and written_for(history.making, history.entries, each).is_approximate
     }),
-    earliest_required_by: date.earliest_from.map(source => found.event_id(card, source)),
-    latest_required_by: date.latest_from.map(source => found.event_id(card, source)),
+    earliest_required_by: date.earliest_from.map(source => history.event_id(card, source)),
+    latest_required_by: date.latest_from.map(source => history.event_id(card, source)),
   }
 }
 
@@ -112,20 +112,20 @@ fn maker_part(edit links: Directory, card: Card, maker: Statement<Maker>) -> Par
   Part { party, role: maker.value.role, relation, certainty: maker.certainty, quote: maker.quote }
 }
 
-fn making_event(edit links: Directory, card: Card, found: History) -> MakingEvent {
-  claim fidelity.is_making(result, card, found)
-  claim fidelity.has_makers(result, links, card, found) and links.extends(old links)
+fn making_event(edit links: Directory, card: Card, history: History) -> MakingEvent {
+  claim fidelity.is_making(result, card, history)
+  claim fidelity.has_makers(result, links, card, history) and links.extends(old links)
 
-  made = found.making
+  made = history.making
   var parts = List<Part>()
   for maker in made.makers { parts.push(maker_part(edit links, card, maker)) }
   MakingEvent {
-    id: history.making_id(card),
+    id: making_id(card),
     makers: parts,
     places: made.places.map(place => {
       Location { place: links.place(place.value), certainty: place.certainty, quote: place.quote }
     }),
-    date: date_record(card, found, :making),
+    date: date_record(card, history, :making),
     date_certainty: made.date_certainty(),
     quotes: made.quotes,
   }
@@ -155,15 +155,22 @@ fn part(
 
 // An heir's kin is the owner before, if nothing lies between them. After any other transfer, as in
 // "seized by the state; restituted to her heirs", "her" may be someone else.
-fn owner_part(edit links: Directory, card: Card, found: History, at: Size, owner: Mention) -> Part {
-  require at < found.entries.size
-  proved require found.entries[at].content is :holding(holding) and holding.owner == owner
-  claim fidelity.is_owner(result, links, card, found, at) and links.extends(old links)
+fn owner_part(
+  edit links: Directory,
+  card: Card,
+  history: History,
+  at: Size,
+  owner: Mention,
+) -> Part {
+  require at < history.entries.size
+  proved require history.entries[at].content is :holding(holding) and holding.owner == owner
+  claim fidelity.is_owner(result, links, card, history, at) and links.extends(old links)
 
-  var owned_by = part(edit links, card, owner, found.entries[at].certainty, found.entries[at].quote)
-  if found.holding(at)?.method?.follows_death == true
+  var owned_by =
+    part(edit links, card, owner, history.entries[at].certainty, history.entries[at].quote)
+  if history.holding(at)?.method?.follows_death == true
       and edit owned_by.relation is some(relation)
-      and history.previous_owner(found.entries, at) is some(previous) {
+      and previous_owner(history.entries, at) is some(previous) {
     relation.of = links.party(card.id, previous.owner.party)
   }
 
@@ -173,24 +180,24 @@ fn owner_part(edit links: Directory, card: Card, found: History, at: Size, owner
 fn giver_part(
   edit links: Directory,
   card: Card,
-  found: History,
+  history: History,
   at: Size,
   holding: Holding,
 ) -> Part? {
-  require at < found.entries.size
-  proved require found.entries[at].content == :holding(holding)
-  claim fidelity.is_giver(result, links, card, found, at) and links.extends(old links)
+  require at < history.entries.size
+  proved require history.entries[at].content == :holding(holding)
+  claim fidelity.is_giver(result, links, card, history, at) and links.extends(old links)
 
-  entry = found.entries[at]
+  entry = history.entries[at]
   if holding.giver is some(giver) and giver.is_whom {
     // Linked or not, it's that owner's own party, and saying "whom" removes no doubt about her.
-    before = found.entries[at - 1]
+    before = history.entries[at - 1]
     owner = before.content.owner() else panic("a clause with no owner before it is unparsed")
     level = certainty.weaker(before.certainty, entry.certainty)
     return part(edit links, card, Mention { ..giver, party: owner.party }, level, entry.quote)
   }
 
-  previous = history.previous_owner(found.entries, at)
+  previous = previous_owner(history.entries, at)
   if holding.giver is some(giver) {
     // The earlier clause may have the life dates that say which of two namesakes this is.
     party: Party = previous?.owner.party else giver.party
@@ -201,41 +208,44 @@ fn giver_part(
   part(edit links, card, Mention { ..before.owner, kin: none }, before.certainty, before.quote)
 }
 
-fn holding_events(edit links: Directory, card: Card, found: History, at: Size) -> List<Event> {
-  require at < found.entries.size
-  claim every event in result { fidelity.is_from_clause(event, card, found, at) }
-  claim fidelity.has_events_for(result, card, found, at)
-  claim every event in result { fidelity.has_clauses_parties(event, links, card, found, at) }
+fn holding_events(edit links: Directory, card: Card, history: History, at: Size) -> List<Event> {
+  require at < history.entries.size
+  claim every event in result { fidelity.is_from_clause(event, card, history, at) }
+  claim fidelity.has_events_for(result, card, history, at)
+  claim every event in result {
+    fidelity.has_clauses_parties(event, links, card, history, at)
+  }
+
   claim links.extends(old links)
 
-  holding = found.holding(at) else return []
-  certainty = found.entries[at].certainty
-  quote = found.entries[at].quote
-  from = giver_part(edit links, card, found, at, holding)
-  to = holding.owner.map(owner => owner_part(edit links, card, found, at, owner))
+  holding = history.holding(at) else return []
+  certainty = history.entries[at].certainty
+  quote = history.entries[at].quote
+  from = giver_part(edit links, card, history, at, holding)
+  to = holding.owner.map(owner => owner_part(edit links, card, history, at, owner))
 
   var events = List<Event>()
   if holding.has_transfer {
     events.push(:acquisition(Acquisition {
-      id: found.acquisition_id(card, at),
+      id: history.acquisition_id(card, at),
       certainty,
       method: holding.method,
       from,
       to,
       through: holding.dealer.map(dealer => part(edit links, card, dealer, certainty, quote)),
       place: holding.place.map(place => links.place(place)),
-      date: date_record(card, found, found.arrival(at)),
+      date: date_record(card, history, history.arrival(at)),
       quote,
     }))
   }
 
   if to is some(owner) {
     events.push(:ownership(Ownership {
-      id: found.ownership_id(card, at),
+      id: history.ownership_id(card, at),
       certainty,
       owner,
-      start: date_record(card, found, :start(at)),
-      end: date_record(card, found, :end(at)),
+      start: date_record(card, history, :start(at)),
+      end: date_record(card, history, :end(at)),
       quote,
     }))
   }
@@ -252,32 +262,33 @@ pub fn remodel(
   claim result.card == card
   claim every event in result.events { event.quotes_card(card) }
 
-  spec told = history.read_history(list, card, museum)
-  claim fidelity.are_the_events(result.events, card, told)
+  spec expected = read_history(list, card, museum)
+  claim fidelity.are_the_events(result.events, card, expected)
   claim fidelity.are_vouched_for(result.events)
-  claim reporting.has_the_unparsed(result.findings, told)
-  claim reporting.has_the_conflicts(result.findings, card, told)
-  claim reporting.has_the_early_starts(result.findings, card, told)
-  claim reporting.has_the_lifetimes(result.findings, card, told)
-  claim result.findings.any(finding => finding.kind is :impossible) == reporting.is_impossible(told)
-  claim reporting.has_the_gaps(result.findings, card, told)
+  claim reporting.has_the_unparsed(result.findings, expected)
+  claim reporting.has_the_conflicts(result.findings, card, expected)
+  claim reporting.has_the_early_starts(result.findings, card, expected)
+  claim reporting.has_the_lifetimes(result.findings, card, expected)
+  claim result.findings.any(finding => finding.kind is :impossible)
+    == reporting.is_impossible(expected)
+  claim reporting.has_the_gaps(result.findings, card, expected)
 
   // The ids stay right, however many cards follow.
-  claim every event in result.events { fidelity.has_its_parties(event, links, card, told) }
+  claim every event in result.events { fidelity.has_its_parties(event, links, card, expected) }
   claim links.extends(old links)
 
-  found = history.read_history(list, card, museum)
+  history = read_history(list, card, museum)
   var events = List<Event>()
-  if not found.making.quotes.is_empty() {
-    events.push(:making(making_event(edit links, card, found)))
+  if not history.making.quotes.is_empty() {
+    events.push(:making(making_event(edit links, card, history)))
   }
 
-  for at in 0..found.entries.size {
-    invariant every event in events { fidelity.has_its_parties(event, links, card, found) }
+  for at in 0..history.entries.size {
+    invariant every event in events { fidelity.has_its_parties(event, links, card, history) }
 
-    events.append(holding_events(edit links, card, found, at))
+    events.append(holding_events(edit links, card, history, at))
   }
 
-  proof fidelity.every_date_is_vouched_for(events, card, found)
-  ObjectRecord { id: card.id, card, events, findings: findings.findings_for(card, found) }
+  proof fidelity.every_date_is_vouched_for(events, card, history)
+  ObjectRecord { id: card.id, card, events, findings: findings.findings_for(card, history) }
 }

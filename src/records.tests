@@ -1,6 +1,6 @@
-import ./samples { sample_phrases }
 import ./days
-import ./clauses
+import ./dividing
+import ./samples { sample_phrases }
 
 fn events_of(provenance: Str, maker: Str = "") -> List<Event> {
   var links = Directory()
@@ -216,8 +216,8 @@ test "an order is impossible just when it's after the making, wherever it stands
 
   var links = Directory()
   card = Card { id: "7", date: "1700-1705", provenance: "{before}{order}, {year}" }
-  found = remodel(edit links, sample_phrases(), card).findings
-  expect found.count(finding => finding.kind is :impossible) == if year > 1705 { 1 } else { 0 }
+  findings = remodel(edit links, sample_phrases(), card).findings
+  expect findings.count(finding => finding.kind is :impossible) == if year > 1705 { 1 } else { 0 }
 }
 
 table Fragment | wording: Str {
@@ -370,7 +370,7 @@ test "an auction that failed makes no event and moves no date, however that's wr
 
     faults = object.findings.filter(finding => finding.kind is not :gap)
     expect faults.all(finding => finding.message == "it says what didn't happen")
-    expect faults.size == clauses.split(sample_phrases(), failed, :provenance).size
+    expect faults.size == dividing.split(sample_phrases(), failed, :provenance).size
   }
 }
 

@@ -10,52 +10,52 @@ import ./making { Statement }
 import ./parties { Party }
 import ./provenance { Entry, Gap, died_before_birth }
 
-pub spec fn names(finding: Finding, card: Card, found: History, occasion: Occasion) -> Bool {
-  any id in finding.events { id.bytes == id_for(card, found, occasion) }
+pub spec fn names(finding: Finding, card: Card, history: History, occasion: Occasion) -> Bool {
+  any id in finding.events { id.bytes == id_for(card, history, occasion) }
 }
 
 // The finding names the event after the gap, and quotes both sides and all that lies between.
-pub spec fn reports_gap(finding: Finding, card: Card, found: History, gap: Gap) -> Bool {
+pub spec fn reports_gap(finding: Finding, card: Card, history: History, gap: Gap) -> Bool {
   finding.kind == :gap
     and finding.reason == gap.reason
-    and (if gap.before is some(at) { names(finding, card, found, fidelity.arrival(found, at)) })
-    and every at in 0..found.entries.size {
+    and (if gap.before is some(at) { names(finding, card, history, fidelity.arrival(history, at)) })
+    and every at in 0..history.entries.size {
       if gap.after == at or gap.skips(at) or gap.before == at {
-        finding.quotes.has(found.entries[at].quote)
+        finding.quotes.has(history.entries[at].quote)
       }
     }
 }
 
-pub spec fn has_the_gaps(findings: [Finding], card: Card, found: History) -> Bool {
-  (every gap in found.gaps {
-    any finding in findings { reports_gap(finding, card, found, gap) }
+pub spec fn has_the_gaps(findings: [Finding], card: Card, history: History) -> Bool {
+  (every gap in history.gaps {
+    any finding in findings { reports_gap(finding, card, history, gap) }
   })
     and every finding in findings {
       if finding.kind == :gap {
-        any gap in found.gaps { reports_gap(finding, card, found, gap) }
+        any gap in history.gaps { reports_gap(finding, card, history, gap) }
       }
     }
 }
 
-spec fn is_unparsed(found: History, quote: Quote) -> Bool {
-  (any unread in found.making.unread { unread.quote == quote })
-    or any entry in found.entries { entry.content is :unread(_) and entry.quote == quote }
+spec fn is_unparsed(history: History, quote: Quote) -> Bool {
+  (any unread in history.making.unread { unread.quote == quote })
+    or any entry in history.entries { entry.content is :unread(_) and entry.quote == quote }
 }
 
-pub spec fn has_the_unparsed(findings: [Finding], found: History) -> Bool {
+pub spec fn has_the_unparsed(findings: [Finding], history: History) -> Bool {
   every quote: Quote {
-    is_unparsed(found, quote)
+    is_unparsed(history, quote)
       == any finding in findings { finding.kind == :unparsed and finding.quotes.has(quote) }
   }
 }
 
 // Each occasion that's dated before one that it has to follow is called impossible.
-pub spec fn has_the_conflicts(findings: [Finding], card: Card, found: History) -> Bool {
+pub spec fn has_the_conflicts(findings: [Finding], card: Card, history: History) -> Bool {
   every earlier: Occasion {
     every later: Occasion {
-      if chronology.is_out_of_order(found.making, found.entries, earlier, later) {
+      if chronology.is_out_of_order(history.making, history.entries, earlier, later) {
         any finding in findings {
-          finding.kind == :impossible and names(finding, card, found, later)
+          finding.kind == :impossible and names(finding, card, history, later)
         }
       }
     }
@@ -63,12 +63,12 @@ pub spec fn has_the_conflicts(findings: [Finding], card: Card, found: History) -
 }
 
 // Each acquisition or ownership that begins before a stage of the making is called impossible.
-pub spec fn has_the_early_starts(findings: [Finding], card: Card, found: History) -> Bool {
-  every at in 0..found.entries.size {
-    if chronology.begins_too_soon(found.making, found.entries, at) {
+pub spec fn has_the_early_starts(findings: [Finding], card: Card, history: History) -> Bool {
+  every at in 0..history.entries.size {
+    if chronology.begins_too_soon(history.making, history.entries, at) {
       any finding in findings {
         finding.kind == :impossible
-          and (names(finding, card, found, :start(at)) or names(finding, card, found, :end(at)))
+          and (names(finding, card, history, :start(at)) or names(finding, card, history, :end(at)))
       }
     }
   }
@@ -76,16 +76,16 @@ pub spec fn has_the_early_starts(findings: [Finding], card: Card, found: History
 
 // The occasion's narrowed range is wholly before the party's birth, or wholly after their death.
 pub spec fn is_outside_life(
-  found: History,
+  history: History,
   occasion: Occasion,
   party: Party?,
   may_follow_death: Bool,
 ) -> Bool {
   opaque
-  if not chronology.is_occasion(found.entries, occasion) { return false }
+  if not chronology.is_occasion(history.entries, occasion) { return false }
   some(:named(name)) = party else return false
   life = name.life else return false
-  range = found.date(occasion).range
+  range = history.date(occasion).range
   (range.latest is some(latest) and life.born.earliest is some(born) and latest < born)
     or (not may_follow_death
       and range.earliest is some(earliest)
@@ -94,10 +94,10 @@ pub spec fn is_outside_life(
 }
 
 // A workshop, a follower or a copyist may outlive the master. A rejected maker isn't judged.
-pub spec fn is_outside_makers_life(found: History, maker: Statement<Maker>) -> Bool {
+pub spec fn is_outside_makers_life(history: History, maker: Statement<Maker>) -> Bool {
   maker.certainty != :rejected
-    and (is_outside_life(found, :making, maker.value.party, false)
-      or is_outside_life(found, :making, maker.value.relation?.of, true))
+    and (is_outside_life(history, :making, maker.value.party, false)
+      or is_outside_life(history, :making, maker.value.relation?.of, true))
 }
 
 pub spec fn names_one_born_after(entry: Entry, party: Party?) -> Bool {
@@ -109,12 +109,12 @@ pub spec fn names_one_born_after(entry: Entry, party: Party?) -> Bool {
 
 // The party died before the birth of someone in this clause, in an earlier one or in the making. An
 // order comes before all of the others.
-pub spec fn dies_too_soon(found: History, at: Size, party: Party?) -> Bool {
+pub spec fn dies_too_soon(history: History, at: Size, party: Party?) -> Bool {
   opaque
-  some(entry) = found.entries.get(at) else return false
-  if chronology.is_commissioned(found.entries, at) { return names_one_born_after(entry, party) }
-  (any earlier in 0..=at { names_one_born_after(found.entries[earlier], party) })
-    or any maker in found.making.makers {
+  some(entry) = history.entries.get(at) else return false
+  if chronology.is_commissioned(history.entries, at) { return names_one_born_after(entry, party) }
+  (any earlier in 0..=at { names_one_born_after(history.entries[earlier], party) })
+    or any maker in history.making.makers {
       maker.certainty != :rejected
         and (died_before_birth(party, maker.value.party)
           or died_before_birth(party, maker.value.relation?.of))
@@ -122,70 +122,70 @@ pub spec fn dies_too_soon(found: History, at: Size, party: Party?) -> Bool {
 }
 
 // Only a descent, an inheritance, a bequest or an estate sale may follow its giver's death.
-pub spec fn is_outside_clauses_life(found: History, at: Size) -> Bool {
-  some(:holding(holding)) = found.entries.get(at)?.content else return false
-  occasion = fidelity.arrival(found, at)
+pub spec fn is_outside_clauses_life(history: History, at: Size) -> Bool {
+  some(:holding(holding)) = history.entries.get(at)?.content else return false
+  occasion = fidelity.arrival(history, at)
   may_follow_death = holding.is_to_heir_or_from_estate()
-  is_outside_life(found, occasion, holding.owner?.party, false)
-    or is_outside_life(found, occasion, holding.giver?.party, may_follow_death)
-    or is_outside_life(found, occasion, holding.dealer?.party, false)
-    or dies_too_soon(found, at, holding.owner?.party)
-    or (not may_follow_death and dies_too_soon(found, at, holding.giver?.party))
-    or dies_too_soon(found, at, holding.dealer?.party)
+  is_outside_life(history, occasion, holding.owner?.party, false)
+    or is_outside_life(history, occasion, holding.giver?.party, may_follow_death)
+    or is_outside_life(history, occasion, holding.dealer?.party, false)
+    or dies_too_soon(history, at, holding.owner?.party)
+    or (not may_follow_death and dies_too_soon(history, at, holding.giver?.party))
+    or dies_too_soon(history, at, holding.dealer?.party)
 }
 
 pub spec fn blames(
   finding: Finding,
   card: Card,
-  found: History,
+  history: History,
   occasion: Occasion,
   clause: Quote,
 ) -> Bool {
   opaque
   finding.kind == :impossible
-    and names(finding, card, found, occasion)
+    and names(finding, card, history, occasion)
     and finding.quotes.has(clause)
 }
 
 pub spec fn has_makers_life(
   findings: [Finding],
   card: Card,
-  found: History,
+  history: History,
   maker: Statement<Maker>,
 ) -> Bool {
-  if is_outside_makers_life(found, maker) {
-    any finding in findings { blames(finding, card, found, :making, maker.quote) }
+  if is_outside_makers_life(history, maker) {
+    any finding in findings { blames(finding, card, history, :making, maker.quote) }
   }
 }
 
-pub spec fn has_clauses_lives(findings: [Finding], card: Card, found: History, at: Size) -> Bool {
-  if is_outside_clauses_life(found, at) {
+pub spec fn has_clauses_lives(findings: [Finding], card: Card, history: History, at: Size) -> Bool {
+  if is_outside_clauses_life(history, at) {
     any finding in findings {
-      blames(finding, card, found, fidelity.arrival(found, at), found.entries[at].quote)
+      blames(finding, card, history, fidelity.arrival(history, at), history.entries[at].quote)
     }
   }
 }
 
 // Each event that's wholly outside a life is called impossible, with the clause that gives the
 // life.
-pub spec fn has_the_lifetimes(findings: [Finding], card: Card, found: History) -> Bool {
-  (every maker in found.making.makers { has_makers_life(findings, card, found, maker) })
-    and every at in 0..found.entries.size { has_clauses_lives(findings, card, found, at) }
+pub spec fn has_the_lifetimes(findings: [Finding], card: Card, history: History) -> Bool {
+  (every maker in history.making.makers { has_makers_life(findings, card, history, maker) })
+    and every at in 0..history.entries.size { has_clauses_lives(findings, card, history, at) }
 }
 
 // The maker note and the date column leave no day for the making.
-pub spec fn do_notes_disagree(found: History) -> Bool {
-  found.making.range(:maker).is_apart_from(found.making.range(:date))
+pub spec fn do_notes_disagree(history: History) -> Bool {
+  history.making.range(:maker).is_apart_from(history.making.range(:date))
 }
 
-pub spec fn is_outside_any_life(found: History) -> Bool {
-  (any maker in found.making.makers { is_outside_makers_life(found, maker) })
-    or any at in 0..found.entries.size { is_outside_clauses_life(found, at) }
+pub spec fn is_outside_any_life(history: History) -> Bool {
+  (any maker in history.making.makers { is_outside_makers_life(history, maker) })
+    or any at in 0..history.entries.size { is_outside_clauses_life(history, at) }
 }
 
 // These are the only grounds for calling anything on a card impossible.
-pub spec fn is_impossible(found: History) -> Bool {
-  not chronology.is_possible(found.making, found.entries)
-    or do_notes_disagree(found)
-    or is_outside_any_life(found)
+pub spec fn is_impossible(history: History) -> Bool {
+  not chronology.is_possible(history.making, history.entries)
+    or do_notes_disagree(history)
+    or is_outside_any_life(history)
 }

@@ -144,11 +144,11 @@ pub fn find_conflicts(points: [Point]) -> List<Conflict> {
       every i in 0..points.size { not is_out_of_order(points[i], points[j]) }
     }
 
-    found = points.find_last_where(other => {
+    nearest = points.find_last_where(other => {
       other.precedes(point) and point.written.is_before(other.written)
     })
 
-    if found is some(earlier) { conflicts.push(Conflict { earlier, later }) }
+    if nearest is some(earlier) { conflicts.push(Conflict { earlier, later }) }
   }
 
   conflicts

@@ -1,3 +1,5 @@
+import ./certainty { Certainty }
+import ./dates { Date }
 import ./samples { sample_phrases }
 
 // Joins the clauses with " ; " where a semicolon was, and with " | " at any other break.

@@ -1,0 +1,126 @@
+// Marks who has which part in an ownership clause, where its phrases don't say so by themselves.
+import ./items
+import ./phrases { Found, Phrases }
+import ./tokens { Source, Token }
+import ./words { Word }
+
+// Reads the token as "from" if it's the "of" of "by bequest of Hale". `before` is its clause so
+// far. A "the" is left to the party if it can be, as in "of the artist".
+pub fn as_givers_of(source: Source, token: Token, before: [Token]) -> Found<Token>? {
+  at = token.first_word
+  if not (source.field is :provenance
+      and source.note[at].key == "of"
+      and token.is_of(source.text)) {
+    return none
+  }
+
+  lead = try before.last_where(earlier => not earlier.kind.is_aside())
+  :phrase(:method(method) | :transfer(:through, some(method))) = lead.kind else return none
+  has_unlisted_the =
+    source.note.get(at + 1)?.key == "the" and source.phrases.find(source.note, at + 1) is none
+  end = if has_unlisted_the { at + 2 } else { at + 1 }
+  if not (method is :gift | :bequest | :sale and source.begins_party(end)) { return none }
+  span = source.note[at].span.through(source.note[end - 1].span)
+  Found { meaning: Token { span, kind: :phrase(:transfer(:from, none)), first_word: at }, end }
+}
+
+// A "by" that stands apart from its verb, as in "sold in 1950 by Hale", leads to the giver if "sold
+// by" does. In "given to Orr by Hale" it does so as "from" would, since the owner may come first.
+pub fn mark_givers(phrases: Phrases, note: [Word], edit tokens: [Token]) {
+  var verb = note[..0], follows_receiver = false
+  for edit token in tokens {
+    word = note[token.first_word]
+    is_bare_by =
+      token.kind is :phrase(:transfer(:to, none)) and word.key == "by" and word.span == token.span
+    if is_bare_by and verb.any(each => phrases.has_giver_after_by(each)) {
+      token.kind = :phrase(:transfer(if follows_receiver { :from } else { :by }, none))
+    }
+
+    if token.kind.has_method() {
+      // The verb is a phrase's first word, except in one such as "by whom sold".
+      verb = if token.kind.is_whom() { token.words(note) } else { note[token.first_word..][..1] }
+      follows_receiver = false
+    }
+
+    if token.kind is :phrase(:transfer(:to, _)) { follows_receiver = true }
+  }
+}
+
+// In "sale, collection of Hale", the words of ownership lead to the seller as "from" would. A
+// phrase such as "through" can't do without its party, so there it's that phrase which reads as
+// "from".
+pub fn mark_sellers(source: Source, edit tokens: [Token]) {
+  if not tokens.any(token => token.kind is :phrase(:method(:sale) | :transfer(_, some(:sale)))) {
+    return
+  }
+
+  for at in 0..tokens.size {
+    token = tokens[at]
+    if token.kind is not :phrase(:filler) { continue }
+    if not is_about_owning(source.phrases, source.note, token) { continue }
+    lead = tokens[..at].find_last_where(earlier => not earlier.kind.is_aside()) else continue
+    :phrase(:transfer(:through, method)) = tokens[lead].kind else continue
+    if source.begins_party(token.first_word + token.words(source.note).size) {
+      tokens[if method is none { lead } else { at }].kind = :phrase(:transfer(:from, none))
+    }
+  }
+}
+
+// The token for "owned by" is only a filler here, and that for "acquired by 1900" a date.
+fn is_about_owning(phrases: Phrases, note: [Word], token: Token) -> Bool {
+  phrases.find(note, token.first_word)?.meaning is some(:owner | :to_owner)
+}
+
+// In "owned by Christie's, by purchase", the auction house is an owner like any other party.
+pub fn mark_owning_auctioneers(phrases: Phrases, note: [Word], edit tokens: [Token]) {
+  for at in 0..tokens.size {
+    :phrase(:party(name, true)) = tokens[at].kind else continue
+    lead = tokens[..at].last_where(token => {
+      token.kind.is_party() or token.kind.is_transfer() or is_about_owning(phrases, note, token)
+    })
+
+    if lead is some(token) and is_about_owning(phrases, note, token) {
+      tokens[at].kind = :phrase(:party(name, is_auctioneer: false))
+    }
+  }
+}
+
+// The first party is an auctioneer, and not a longer name such as "Friends of Christie's". No words
+// of transfer or ownership come before it.
+pub fn opens_with_auctioneer(phrases: Phrases, note: [Word], tokens: [Token]) -> Bool {
+  var at: Size = 0
+  while at < tokens.size {
+    first = tokens[at]
+    taken = tokens[at..at + max(items.name_size(tokens[at..], and_joins: true), 1)]
+    if taken.size == 1 and first.kind is :phrase(:party(_, true)) { return true }
+    if taken.any(token => token.kind.is_party() or token.kind is :initial) { return false }
+    if first.kind.is_transfer() or is_about_owning(phrases, note, first) { return false }
+    at += taken.size
+  }
+
+  false
+}
+
+// "From" and "ex" say where the object was, and not that anyone got it. With no method, it takes
+// one or more words and then "from" to say that, as in "acquired from".
+fn only_names_giver(note: [Word], token: Token) -> Bool {
+  if token.kind is :phrase(:transfer(:whom, none)) { return true }
+  if token.kind is not :phrase(:transfer(:from, none)) { return false }
+  phrase = token.words(note)
+  last = phrase.size - 1
+  not (phrase[last].key == "from" and phrase[..last].any(word => word.shape is not :mark))
+}
+
+pub fn is_from_receivers_side(phrases: Phrases, note: [Word], tokens: [Token]) -> Bool {
+  first = tokens.first_where(token => {
+    token.kind.is_transfer() and not only_names_giver(note, token)
+  }) else return false
+
+  if first.kind.is_whom() { return false }
+  first.kind is :phrase(:transfer(:from, _)) or phrases.has_method_at(note, first.first_word)
+}
+
+pub fn is_estate_sale(phrases: Phrases, note: [Word], token: Token) -> Bool {
+  token.kind is :phrase(:transfer(:through, _))
+    and phrases.find(note, token.first_word)?.meaning is some(:estate_sale)
+}
