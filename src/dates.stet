@@ -51,35 +51,35 @@ data Term {
 
 data Number { value: Int, digits: Int, ending: Text }
 
-type Cursor { phrases: read Phrases, note: [Word], field: Field, at: Size }
+type Cursor { phrases: read Phrases, words: [Word], field: Field, at: Size }
 
 // Moves past the next phrase, and returns its meaning, if that's one that's wanted.
 fn Cursor.accept(edit self, is_wanted: fn(DateMeaning) -> Bool) -> DateMeaning? {
-  found = try @phrases.find_in_date(@note, @at)
+  found = try @phrases.find_in_date(@words, @at)
   if not is_wanted(found.meaning) { return none }
   @at = found.end
   found.meaning
 }
 
 fn Cursor.skip(edit self, key: Str) -> Bool {
-  is_there = @note.get(@at) is some(word) and word.key == key
+  is_there = @words.get(@at) is some(word) and word.key == key
   if is_there { @at += 1 }
   is_there
 }
 
 // True for a word that gives the date after it an open end, such as the "by" of "made by 1670".
-pub fn is_limit(phrases: Phrases, note: [Word], at: Size) -> Bool {
-  phrases.find_in_date(note, at)?.meaning is some(:before | :after | :since | :until)
+pub fn is_limit(phrases: Phrases, words: [Word], at: Size) -> Bool {
+  phrases.find_in_date(words, at)?.meaning is some(:before | :after | :since | :until)
 }
 
 fn Cursor.skip_filler(edit self) {
-  found = @phrases.find(@note, @at) else return
+  found = @phrases.find(@words, @at) else return
   is_filler = found.meaning.in_field(@field) is :filler
-  if is_filler and not is_limit(@phrases, @note, found.end - 1) { @at = found.end }
+  if is_filler and not is_limit(@phrases, @words, found.end - 1) { @at = found.end }
 }
 
 fn Cursor.number(self, ahead: Size = 0) -> Number? {
-  word = try @note.get(@at + ahead)
+  word = try @words.get(@at + ahead)
   digits = word.key.bytes.find_where(byte => not byte.is_digit()) else word.key.size
   if not (1 <= digits <= 6) { return none }
   Number { value: try word.key[..digits].to_int(), digits, ending: word.key[digits..] }
@@ -113,7 +113,7 @@ fn Cursor.month_and_day(edit self, edit term: Term) {
 
 // Reads what comes after the year in "1901-05-12".
 fn Cursor.iso_month_and_day(edit self, edit term: Term) {
-  has_dashes = [0, 2].all(ahead => @note.get(@at + ahead) is some(word) and word.key == "-")
+  has_dashes = [0, 2].all(ahead => @words.get(@at + ahead) is some(word) and word.key == "-")
   if has_dashes and @number(1) is some(month) and @number(3) is some(day) {
     if [month, day].all(part => part.digits == 2 and part.ending.is_empty()) {
       term.month = month.value
@@ -252,10 +252,10 @@ fn form_of(lead: DateMeaning?, range: Range) -> Form {
 }
 
 // Reads the date that begins at `start`, if there is one.
-pub fn find_date(phrases: Phrases, note: [Word], start: Size, field: Field) -> Found<Date>? {
+pub fn find_date(phrases: Phrases, words: [Word], start: Size, field: Field) -> Found<Date>? {
   // A price or a house number in a note mustn't be taken for a year with no BC or AD.
   min_year_digits = if field is :date { 3 } else { 4 }
-  var cursor = Cursor { phrases, note, field, at: start }
+  var cursor = Cursor { phrases, words, field, at: start }
   if cursor.accept(meaning => meaning is :undated) is not none {
     return Found { meaning: Date { form: :limit(Range {}) }, end: cursor.at }
   }

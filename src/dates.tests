@@ -3,9 +3,9 @@ import ./samples { sample_phrases }
 
 // Returns none unless all of the text is one date.
 fn date_of(text: Str) -> Date? {
-  note = words.split(text)
-  found = try find_date(sample_phrases(), note, 0, :provenance)
-  if found.end == note.size { found.meaning } else { none }
+  written = words.split(text)
+  found = try find_date(sample_phrases(), written, 0, :provenance)
+  if found.end == written.size { found.meaning } else { none }
 }
 
 fn moment_of(text: Str) -> Range? { date_of(text)?.moment() }
@@ -134,11 +134,11 @@ table Piece | text: Str {
 }
 
 test "a date that's read always allows some day" (pieces: List<Piece>) {
-  note = words.split(pieces.map(piece => piece.text).join(" "))
+  written = words.split(pieces.map(piece => piece.text).join(" "))
   list = sample_phrases()
-  for start in 0..note.size {
-    if find_date(list, note, start, :provenance) is some(found) {
-      expect start < found.end <= note.size
+  for start in 0..written.size {
+    if find_date(list, written, start, :provenance) is some(found) {
+      expect start < found.end <= written.size
       expect not found.meaning.moment().is_empty()
     }
   }

@@ -24,7 +24,7 @@ fn leads_to_place(tokens: [Token]) -> Bool {
 
 // True if the last token would be a name by itself in an ownership note, as "Geo" would in "sold to
 // Geo" but "Roe" wouldn't in "Ann Roe".
-fn ends_with_whole_name(text: Str, tokens: [Token]) -> Bool {
+fn ends_with_whole_name(note: Str, tokens: [Token]) -> Bool {
   var start: Size = 0, end: Size = 0
   while end < tokens.size {
     start = end
@@ -33,7 +33,7 @@ fn ends_with_whole_name(text: Str, tokens: [Token]) -> Bool {
 
   name = tokens[start..]
   name.last()?.kind is some(:unlisted)
-    and (name.size == 1 or (name.size == 2 and name[0].is_of(text)))
+    and (name.size == 1 or (name.size == 2 and name[0].is_of(note)))
     and not leads_to_place(tokens[..start])
 }
 
@@ -41,11 +41,11 @@ fn ends_with_whole_name(text: Str, tokens: [Token]) -> Bool {
 // is its clause so far.
 fn may_abbreviate(source: Source, at: Size, before: [Token]) -> Bool {
   before.last()?.kind is some(:unlisted | :unknown)
-    and source.note[at - 1].shape is :capitalized | :lower_case
-    and not source.note[at].starts_line
-    and source.note.get(at + 1)?.starts_line == false
+    and source.words[at - 1].shape is :capitalized | :lower_case
+    and not source.words[at].starts_line
+    and source.words.get(at + 1)?.starts_line == false
     and source.begins_name(at + 1)
-    and (source.field is not :provenance or ends_with_whole_name(source.text, before))
+    and (source.field is not :provenance or ends_with_whole_name(source.note, before))
 }
 
 // True if the last name in `before` has life dates that go on to the word at `start`, or past it.
@@ -56,7 +56,7 @@ fn is_life_unfinished(source: Source, start: Size, before: [Token]) -> Bool {
 
   name_end = last + items.name_size(before[last..], and_joins: false)
   var after_name = copy before[name_end..], at = start
-  while at < source.note.size {
+  while at < source.words.size {
     Found { meaning: token, end } = source.token(at)
     may_go_on = token.kind.is_aside()
       or token.kind is :date(_)
@@ -67,7 +67,7 @@ fn is_life_unfinished(source: Source, start: Size, before: [Token]) -> Bool {
   }
 
   depth = open_brackets(before[..name_end])
-  life = items.find_life(source.text, after_name, 0, depth, source.field) else return false
+  life = items.find_life(source.note, after_name, 0, depth, source.field) else return false
   name_end + life.end > before.size
 }
 
@@ -106,11 +106,11 @@ fn names_owner(tokens: [Token], is_auction: Bool) -> Bool {
 }
 
 // Unlike `names_owner`, it finds an owner whom no "to" leads to, as in "Hale, inherited from Orr".
-fn would_have_owner(text: Str, tokens: [Token], is_auction: Bool) -> Bool {
+fn would_have_owner(note: Str, tokens: [Token], is_auction: Bool) -> Bool {
   last = tokens.last() else return false
   closing = List.filled(max(open_brackets(tokens), 0), Token { ..last, kind: :close_bracket })
   span = tokens[0].span.through(last.span)
-  owners.has_owner(text, Clause {
+  owners.has_owner(note, Clause {
     span,
     tokens: copy tokens + closing,
     follows_semicolon: false,
@@ -139,7 +139,7 @@ fn begins_transfer(tokens: [Token]) -> Bool {
 // The token for "thence" is only a filler, and a date takes one in, as in "then 1900".
 fn says_then(source: Source, token: Token) -> Bool {
   if token.kind is not (:phrase(:filler) | :date(_)) { return false }
-  own = token.words(source.note)
+  own = token.words(source.words)
   for at in 0..own.size {
     if source.phrases.find(own, at)?.meaning is some(:then) { return true }
   }
@@ -174,7 +174,7 @@ fn split_at_new_owners(source: Source, clause: Clause) -> List<Clause> {
     next = if is_at_comma { end + 1 } else { end }
     rest = clause.tokens[next..]
     ends_here = if begins_onward_transfer(source, rest) {
-      names_owner(tokens, is_auction) or would_have_owner(source.text, tokens, is_auction)
+      names_owner(tokens, is_auction) or would_have_owner(source.note, tokens, is_auction)
     } else {
       end == clause.tokens.size
         or (is_at_comma and begins_transfer(rest) and names_owner(tokens, is_auction))
@@ -196,26 +196,31 @@ fn split_at_new_owners(source: Source, clause: Clause) -> List<Clause> {
   pieces
 }
 
-pub fn split(phrases: Phrases, text: Str, field: Field) -> List<Clause> {
-  note = words.split(text)
-  source = Source { phrases, text, note, field }
+pub fn split(phrases: Phrases, note: Str, field: Field) -> List<Clause> {
+  source = Source { phrases, note, words: words.split(note), field }
   var clauses = List<Clause>(), at: Size = 0
   var is_open = false, follows_semicolon = false, passage: Size = 0, depth: Size = 0
-  while at < note.size {
+  while at < source.words.size {
     var found = source.token(at)
 
     // The comma in "Hale, from whom" does a semicolon's job, but both sides are one passage.
     is_comma_before_whom = field is :provenance
       and found.meaning.kind is :comma
-      and phrases.find(note, found.end)?.meaning is some(:transfer(:whom, _))
+      and phrases.find(source.words, found.end)?.meaning is some(:transfer(:whom, _))
     if is_comma_before_whom { found.meaning.kind = :semicolon }
     if is_open and clauses.last() is some(open) and open.tokens.last() is some(before) {
       if found.meaning.kind is :full_stop and may_abbreviate(source, at, open.tokens) {
-        found.meaning.kind = :unclear_stop(word: note[at - 1].span)
+        found.meaning.kind = :unclear_stop(word: source.words[at - 1].span)
       }
 
-      breaks = note[at].starts_line and not is_life_unfinished(source, at, open.tokens)
-      is_open = not starts_sentence(before.kind, note[at - 1], found.meaning.kind, note[at], breaks)
+      breaks = source.words[at].starts_line and not is_life_unfinished(source, at, open.tokens)
+      is_open = not starts_sentence(
+        before.kind,
+        source.words[at - 1],
+        found.meaning.kind,
+        source.words[at],
+        breaks,
+      )
       if is_open and parts.as_givers_of(source, found.meaning, open.tokens) is some(from) {
         found = from
       }
@@ -245,16 +250,17 @@ pub fn split(phrases: Phrases, text: Str, field: Field) -> List<Clause> {
 
   if field is not :provenance { return clauses }
   for edit clause in clauses {
-    parts.mark_givers(phrases, note, edit clause.tokens)
-    parts.mark_owning_auctioneers(phrases, note, edit clause.tokens)
-    clause.is_auction = parts.opens_with_auctioneer(phrases, note, clause.tokens)
+    parts.mark_givers(phrases, source.words, edit clause.tokens)
+    parts.mark_owning_auctioneers(phrases, source.words, edit clause.tokens)
+    clause.is_auction = parts.opens_with_auctioneer(phrases, source.words, clause.tokens)
   }
 
   var pieces = clauses.flat_map(clause => split_at_new_owners(source, clause))
   for edit piece in pieces {
     parts.mark_sellers(source, edit piece.tokens)
-    piece.is_from_receivers_side = parts.is_from_receivers_side(phrases, note, piece.tokens)
-    piece.is_estate_sale = piece.tokens.any(token => parts.is_estate_sale(phrases, note, token))
+    piece.is_from_receivers_side = parts.is_from_receivers_side(phrases, source.words, piece.tokens)
+    piece.is_estate_sale =
+      piece.tokens.any(token => parts.is_estate_sale(phrases, source.words, token))
   }
 
   pieces

@@ -49,8 +49,13 @@ fn certainty_of_dates(clause: Clause) -> Certainty {
 // if it has an "or". A master isn't made the maker, and the clause has no words of ownership. To be
 // certain, a maker also needs every other clause to be certain, or to be about a rejected
 // attribution, and the note to have no unlisted word.
-pub spec fn keeps_doubt(maker: Statement<Maker>, text: Str, field: Field, note: [Clause]) -> Bool {
-  (any clause in note {
+pub spec fn keeps_doubt(
+  maker: Statement<Maker>,
+  note: Str,
+  field: Field,
+  clauses: [Clause],
+) -> Bool {
+  (any clause in clauses {
     clause.span.start == maker.quote.start
       and clause.span.end == maker.quote.end
       and clause.allows(maker.certainty)
@@ -58,10 +63,10 @@ pub spec fn keeps_doubt(maker: Statement<Maker>, text: Str, field: Field, note: 
       and (if clause.tokens.any(token => token.kind is :phrase(:alternative)) {
         maker.certainty is :possible | :rejected
       })
-      and if maker.value.party is :named(name) { makers.gives_as_maker(text, field, clause, name) }
+      and if maker.value.party is :named(name) { makers.gives_as_maker(note, field, clause, name) }
   })
     and if maker.certainty == :certain {
-      every clause in note {
+      every clause in clauses {
         clause.certainty() is :certain | :rejected and is_all_listed(clause)
       }
     }
@@ -98,8 +103,8 @@ spec fn is_quote_of(quote: Quote, field: Field, clause: Clause) -> Bool {
 }
 
 // The date comes from one of the clauses, and is no surer than any word of it but "attributed to".
-spec fn keeps_date_doubt(date: Statement<Date>, field: Field, note: [Clause]) -> Bool {
-  any clause in note {
+spec fn keeps_date_doubt(date: Statement<Date>, field: Field, clauses: [Clause]) -> Bool {
+  any clause in clauses {
     is_quote_of(date.quote, field, clause) and allows_date(clause, date.certainty)
   }
 }
@@ -134,20 +139,20 @@ pub spec fn Making.is_quoted(self) -> Bool {
 // A maker with a rival is open to question, as in "Steen; possibly Hals". So is one who follows
 // "formerly attributed to" or "circle of", and might be more of the same list. A denial
 // with an unlisted word may be about him, as in "Steen; Not Verified".
-fn limit_from_rivals(note: [Clause], at: Size) -> Certainty {
-  require at < note.size
+fn limit_from_rivals(clauses: [Clause], at: Size) -> Certainty {
+  require at < clauses.size
   claim if result == :certain {
-    every clause in note {
+    every clause in clauses {
       clause.certainty() is :certain | :rejected and is_all_listed(clause)
     }
   }
 
-  has_rival = note.any(clause => {
+  has_rival = clauses.any(clause => {
     clause.certainty() is not (:certain | :rejected)
       or clause.tokens.any(token => token.certainty() is :unconfirmed)
   })
 
-  may_continue_list = note[..at].any(clause => {
+  may_continue_list = clauses[..at].any(clause => {
     clause.certainty() is :rejected
       or clause.tokens.any(token => token.kind is :phrase(:relation(_)))
   })
@@ -185,18 +190,18 @@ fn statements<T: Copy + Owned>(
   values.map(value => Statement { value, certainty, quote })
 }
 
-fn read_note(card: Card, field: Field, note: [Clause]) -> Making {
+fn read_note(card: Card, field: Field, clauses: [Clause]) -> Making {
   claim result.is_from(card) and result.is_quoted()
-  claim every maker in result.makers { keeps_doubt(maker, card.note(field), field, note) }
+  claim every maker in result.makers { keeps_doubt(maker, card.note(field), field, clauses) }
   claim agree(result.makers)
-  claim every date in result.dates { keeps_date_doubt(date, field, note) }
-  claim every clause in note { result.accounts_for(field, clause) }
+  claim every date in result.dates { keeps_date_doubt(date, field, clauses) }
+  claim every clause in clauses { result.accounts_for(field, clause) }
 
   var making = Making {}, understood = List<MakerClause?>(), stray = Certainty.certain
-  for at, clause in note {
+  for at, clause in clauses {
     invariant every done in 0..at {
       if understood[done] is some(parsed) {
-        parsed.is_faithful_to(card.note(field), field, note[done])
+        parsed.is_faithful_to(card.note(field), field, clauses[done])
       }
     }
 
@@ -209,14 +214,14 @@ fn read_note(card: Card, field: Field, note: [Clause]) -> Making {
     understood.push(parsed)
   }
 
-  for at, clause in note {
-    invariant every i in 0..note.size {
-      if i < at or understood[i] is none { making.accounts_for(field, note[i]) }
+  for at, clause in clauses {
+    invariant every i in 0..clauses.size {
+      if i < at or understood[i] is none { making.accounts_for(field, clauses[i]) }
     }
 
     parsed = understood[at] else continue
     quote = card.quote(field, clause.span)
-    var of_makers = weaker(weaker(clause.certainty(), stray), limit_from_rivals(note, at))
+    var of_makers = weaker(weaker(clause.certainty(), stray), limit_from_rivals(clauses, at))
     if parsed.are_alternatives { of_makers = weaker(of_makers, :possible) }
     making.makers.append(statements(parsed.makers, of_makers, quote))
     making.places.append(statements(parsed.places, of_makers, quote))
@@ -261,22 +266,22 @@ fn identified(take maker: Statement<Maker>, at: Size, known: Namesakes) -> State
 }
 
 pub fn read_making(phrases: Phrases, card: Card) -> Making {
-  spec maker_note = dividing.split(phrases, card.maker, :maker)
-  spec date_note = dividing.split(phrases, card.date, :date)
+  spec maker_clauses = dividing.split(phrases, card.maker, :maker)
+  spec date_clauses = dividing.split(phrases, card.date, :date)
   claim result.is_from(card) and result.is_quoted()
   claim every maker in result.makers {
     any own: Statement<Maker> {
-      says_the_same(maker, own) and keeps_doubt(own, card.maker, :maker, maker_note)
+      says_the_same(maker, own) and keeps_doubt(own, card.maker, :maker, maker_clauses)
     }
   }
 
   claim agree(result.makers)
   claim every date in result.dates {
-    keeps_date_doubt(date, :maker, maker_note) or keeps_date_doubt(date, :date, date_note)
+    keeps_date_doubt(date, :maker, maker_clauses) or keeps_date_doubt(date, :date, date_clauses)
   }
 
-  claim every clause in maker_note { result.accounts_for(:maker, clause) }
-  claim every clause in date_note { result.accounts_for(:date, clause) }
+  claim every clause in maker_clauses { result.accounts_for(:maker, clause) }
+  claim every clause in date_clauses { result.accounts_for(:date, clause) }
 
   var making = read_note(card, :maker, dividing.split(phrases, card.maker, :maker))
   known = Namesakes(making.sightings())

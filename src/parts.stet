@@ -9,27 +9,27 @@ import ./words { Word }
 pub fn as_givers_of(source: Source, token: Token, before: [Token]) -> Found<Token>? {
   at = token.first_word
   if not (source.field is :provenance
-      and source.note[at].key == "of"
-      and token.is_of(source.text)) {
+      and source.words[at].key == "of"
+      and token.is_of(source.note)) {
     return none
   }
 
   lead = try before.last_where(earlier => not earlier.kind.is_aside())
   :phrase(:method(method) | :transfer(:through, some(method))) = lead.kind else return none
   has_unlisted_the =
-    source.note.get(at + 1)?.key == "the" and source.phrases.find(source.note, at + 1) is none
+    source.words.get(at + 1)?.key == "the" and source.phrases.find(source.words, at + 1) is none
   end = if has_unlisted_the { at + 2 } else { at + 1 }
   if not (method is :gift | :bequest | :sale and source.begins_party(end)) { return none }
-  span = source.note[at].span.through(source.note[end - 1].span)
+  span = source.words[at].span.through(source.words[end - 1].span)
   Found { meaning: Token { span, kind: :phrase(:transfer(:from, none)), first_word: at }, end }
 }
 
 // A "by" that stands apart from its verb, as in "sold in 1950 by Hale", leads to the giver if "sold
 // by" does. In "given to Orr by Hale" it does so as "from" would, since the owner may come first.
-pub fn mark_givers(phrases: Phrases, note: [Word], edit tokens: [Token]) {
-  var verb = note[..0], follows_receiver = false
+pub fn mark_givers(phrases: Phrases, words: [Word], edit tokens: [Token]) {
+  var verb = words[..0], follows_receiver = false
   for edit token in tokens {
-    word = note[token.first_word]
+    word = words[token.first_word]
     is_bare_by =
       token.kind is :phrase(:transfer(:to, none)) and word.key == "by" and word.span == token.span
     if is_bare_by and verb.any(each => phrases.has_giver_after_by(each)) {
@@ -38,7 +38,7 @@ pub fn mark_givers(phrases: Phrases, note: [Word], edit tokens: [Token]) {
 
     if token.kind.has_method() {
       // The verb is a phrase's first word, except in one such as "by whom sold".
-      verb = if token.kind.is_whom() { token.words(note) } else { note[token.first_word..][..1] }
+      verb = if token.kind.is_whom() { token.words(words) } else { words[token.first_word..][..1] }
       follows_receiver = false
     }
 
@@ -57,29 +57,29 @@ pub fn mark_sellers(source: Source, edit tokens: [Token]) {
   for at in 0..tokens.size {
     token = tokens[at]
     if token.kind is not :phrase(:filler) { continue }
-    if not is_about_owning(source.phrases, source.note, token) { continue }
+    if not is_about_owning(source.phrases, source.words, token) { continue }
     lead = tokens[..at].find_last_where(earlier => not earlier.kind.is_aside()) else continue
     :phrase(:transfer(:through, method)) = tokens[lead].kind else continue
-    if source.begins_party(token.first_word + token.words(source.note).size) {
+    if source.begins_party(token.first_word + token.words(source.words).size) {
       tokens[if method is none { lead } else { at }].kind = :phrase(:transfer(:from, none))
     }
   }
 }
 
 // The token for "owned by" is only a filler here, and that for "acquired by 1900" a date.
-fn is_about_owning(phrases: Phrases, note: [Word], token: Token) -> Bool {
-  phrases.find(note, token.first_word)?.meaning is some(:owner | :to_owner)
+fn is_about_owning(phrases: Phrases, words: [Word], token: Token) -> Bool {
+  phrases.find(words, token.first_word)?.meaning is some(:owner | :to_owner)
 }
 
 // In "owned by Christie's, by purchase", the auction house is an owner like any other party.
-pub fn mark_owning_auctioneers(phrases: Phrases, note: [Word], edit tokens: [Token]) {
+pub fn mark_owning_auctioneers(phrases: Phrases, words: [Word], edit tokens: [Token]) {
   for at in 0..tokens.size {
     :phrase(:party(name, true)) = tokens[at].kind else continue
     lead = tokens[..at].last_where(token => {
-      token.kind.is_party() or token.kind.is_transfer() or is_about_owning(phrases, note, token)
+      token.kind.is_party() or token.kind.is_transfer() or is_about_owning(phrases, words, token)
     })
 
-    if lead is some(token) and is_about_owning(phrases, note, token) {
+    if lead is some(token) and is_about_owning(phrases, words, token) {
       tokens[at].kind = :phrase(:party(name, is_auctioneer: false))
     }
   }
@@ -87,14 +87,14 @@ pub fn mark_owning_auctioneers(phrases: Phrases, note: [Word], edit tokens: [Tok
 
 // The first party is an auctioneer, and not a longer name such as "Friends of Christie's". No words
 // of transfer or ownership come before it.
-pub fn opens_with_auctioneer(phrases: Phrases, note: [Word], tokens: [Token]) -> Bool {
+pub fn opens_with_auctioneer(phrases: Phrases, words: [Word], tokens: [Token]) -> Bool {
   var at: Size = 0
   while at < tokens.size {
     first = tokens[at]
     taken = tokens[at..at + max(items.name_size(tokens[at..], and_joins: true), 1)]
     if taken.size == 1 and first.kind is :phrase(:party(_, true)) { return true }
     if taken.any(token => token.kind.is_party() or token.kind is :initial) { return false }
-    if first.kind.is_transfer() or is_about_owning(phrases, note, first) { return false }
+    if first.kind.is_transfer() or is_about_owning(phrases, words, first) { return false }
     at += taken.size
   }
 
@@ -103,24 +103,24 @@ pub fn opens_with_auctioneer(phrases: Phrases, note: [Word], tokens: [Token]) ->
 
 // "From" and "ex" say where the object was, and not that anyone got it. With no method, it takes
 // one or more words and then "from" to say that, as in "acquired from".
-fn only_names_giver(note: [Word], token: Token) -> Bool {
+fn only_names_giver(words: [Word], token: Token) -> Bool {
   if token.kind is :phrase(:transfer(:whom, none)) { return true }
   if token.kind is not :phrase(:transfer(:from, none)) { return false }
-  phrase = token.words(note)
+  phrase = token.words(words)
   last = phrase.size - 1
   not (phrase[last].key == "from" and phrase[..last].any(word => word.shape is not :mark))
 }
 
-pub fn is_from_receivers_side(phrases: Phrases, note: [Word], tokens: [Token]) -> Bool {
+pub fn is_from_receivers_side(phrases: Phrases, words: [Word], tokens: [Token]) -> Bool {
   first = tokens.first_where(token => {
-    token.kind.is_transfer() and not only_names_giver(note, token)
+    token.kind.is_transfer() and not only_names_giver(words, token)
   }) else return false
 
   if first.kind.is_whom() { return false }
-  first.kind is :phrase(:transfer(:from, _)) or phrases.has_method_at(note, first.first_word)
+  first.kind is :phrase(:transfer(:from, _)) or phrases.has_method_at(words, first.first_word)
 }
 
-pub fn is_estate_sale(phrases: Phrases, note: [Word], token: Token) -> Bool {
+pub fn is_estate_sale(phrases: Phrases, words: [Word], token: Token) -> Bool {
   token.kind is :phrase(:transfer(:through, _))
-    and phrases.find(note, token.first_word)?.meaning is some(:estate_sale)
+    and phrases.find(words, token.first_word)?.meaning is some(:estate_sale)
 }

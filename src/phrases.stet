@@ -100,14 +100,14 @@ pub data Found<T> { meaning: T, end: Size }
 
 fn Phrases.longest<T: Copy + Owned>(
   self,
-  note: [Word],
+  words: [Word],
   start: Size,
   pick: fn(Entry) -> T?,
 ) -> Found<T>? {
   var key = "", found: Found<T>? = none
-  for at in start..note.size {
+  for at in start..words.size {
     if at > start { key.push(' ') }
-    key.add(note[at].key)
+    key.add(words[at].key)
     entry = @entries.get(key) else break
     if pick(entry) is some(meaning) { found = Found { meaning, end: at + 1 } }
   }
@@ -115,12 +115,12 @@ fn Phrases.longest<T: Copy + Owned>(
   found
 }
 
-pub fn Phrases.find(self, note: [Word], start: Size) -> Found<Meaning>? {
-  @longest(note, start, entry => entry.meaning)
+pub fn Phrases.find(self, words: [Word], start: Size) -> Found<Meaning>? {
+  @longest(words, start, entry => entry.meaning)
 }
 
-pub fn Phrases.find_in_date(self, note: [Word], start: Size) -> Found<DateMeaning>? {
-  @longest(note, start, entry => entry.date_meaning)
+pub fn Phrases.find_in_date(self, words: [Word], start: Size) -> Found<DateMeaning>? {
+  @longest(words, start, entry => entry.date_meaning)
 }
 
 // The spelling to link by, if the whole text is a phrase of the kind `party`.
@@ -129,8 +129,8 @@ pub fn Phrases.party(self, text: Str) -> Text? {
 }
 
 // True if a `method` phrase begins here, even as the start of a longer one, as in "bought by".
-pub fn Phrases.has_method_at(self, note: [Word], start: Size) -> Bool {
-  found = @longest(note, start, entry => {
+pub fn Phrases.has_method_at(self, words: [Word], start: Size) -> Bool {
+  found = @longest(words, start, entry => {
     if entry.meaning is some(:method(method)) { method } else { none }
   })
 

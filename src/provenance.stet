@@ -38,15 +38,15 @@ pub data Entry {
 
 // A full stop or a line break may have cut a sentence in two. So an entry takes on the doubt of
 // unparsed wording beside it, and isn't certain after what may be an abbreviation, as in "Prob.".
-fn doubt_from_neighbors(note: [Clause], contents: [Content], at: Size) -> Certainty {
+fn doubt_from_neighbors(clauses: [Clause], contents: [Content], at: Size) -> Certainty {
   var level = Certainty.certain
   for other in [at - 1, at + 1] {
-    if not (0 <= other < note.size) or note[max(at, other)].follows_semicolon { continue }
+    if not (0 <= other < clauses.size) or clauses[max(at, other)].follows_semicolon { continue }
     if contents[other] is :unread(_) {
-      level = weaker(level, weaker(note[other].certainty().as_stray(), :unconfirmed))
+      level = weaker(level, weaker(clauses[other].certainty().as_stray(), :unconfirmed))
     }
 
-    if other < at and note[other].tokens.last()?.kind is some(:unlisted) {
+    if other < at and clauses[other].tokens.last()?.kind is some(:unlisted) {
       level = weaker(level, :unconfirmed)
     }
   }
@@ -55,22 +55,23 @@ fn doubt_from_neighbors(note: [Clause], contents: [Content], at: Size) -> Certai
 }
 
 // One statement may have been divided into several clauses, and its doubt may be in any of them.
-fn doubt_from_passage(note: [Clause], at: Size) -> Certainty {
-  has_rival = (at > 0 and note[at - 1].ends_with_or()) or note.get(at + 1)?.opens_with_or() == true
+fn doubt_from_passage(clauses: [Clause], at: Size) -> Certainty {
+  has_rival =
+    (at > 0 and clauses[at - 1].ends_with_or()) or clauses.get(at + 1)?.opens_with_or() == true
   if has_rival { return :possible }
   has_doubt =
-    note.any(other => other.passage == note[at].passage and other.certainty().is_doubtful())
+    clauses.any(other => other.passage == clauses[at].passage and other.certainty().is_doubtful())
   if has_doubt { :unconfirmed } else { :certain }
 }
 
 const no_previous_owner = "there's no previous owner for it to mean"
 
 // In "her sale, 1900; bought in", the second clause takes back the first.
-fn content_of(note: Str, written: [Clause], at: Size) -> Content {
-  if at == 0 and written[at].opens_with_whom() { return :unread(no_previous_owner) }
-  match owners.read_clause(note, written[at]) catch e { return :unread(e.reason) } {
+fn content_of(note: Str, clauses: [Clause], at: Size) -> Content {
+  if at == 0 and clauses[at].opens_with_whom() { return :unread(no_previous_owner) }
+  match owners.read_clause(note, clauses[at]) catch e { return :unread(e.reason) } {
     :holding(Holding { method: some(:sale), owner: none, .. })
-      if written.get(at + 1)?.says_only_unsold() == true => :unread(owners.denial)
+      if clauses.get(at + 1)?.says_only_unsold() == true => :unread(owners.denial)
     :holding(holding) => :holding(holding)
     :gap => :gap
   }
@@ -215,11 +216,11 @@ fn identify(edit content: Content, at: Size, known: Namesakes) {
   }
 }
 
-fn contents_of(note: Str, written: [Clause], made: Making) -> List<Content> {
-  claim result.size == written.size
-  claim every at in 0..result.size { says_the_same(result[at], content_of(note, written, at)) }
+fn contents_of(note: Str, clauses: [Clause], made: Making) -> List<Content> {
+  claim result.size == clauses.size
+  claim every at in 0..result.size { says_the_same(result[at], content_of(note, clauses, at)) }
 
-  var contents = List.filled_by(written.size, at => content_of(note, written, at))
+  var contents = List.filled_by(clauses.size, at => content_of(note, clauses, at))
   known = namesakes_in(contents, made)
   for at in 0..contents.size { identify(edit contents[at], at, known) }
   contents
@@ -397,8 +398,8 @@ pub fn read_entries(phrases: Phrases, card: Card, made: Making) -> List<Entry> {
     has_lives_shared(result[at].content, own[at], made, dated_names(made, own))
   }
 
-  note = dividing.split(phrases, card.provenance, :provenance)
-  var contents = with_givers_settled(contents_of(card.provenance, note, made))
+  clauses = dividing.split(phrases, card.provenance, :provenance)
+  var contents = with_givers_settled(contents_of(card.provenance, clauses, made))
   prove contents == own
   prove every content in contents {
     if content is :holding(holding) { holding.is_complete() }
@@ -406,16 +407,16 @@ pub fn read_entries(phrases: Phrases, card: Card, made: Making) -> List<Entry> {
 
   share_life_dates(edit contents, made)
   prove every at, content in contents { means_owner_before(content, contents.get(at - 1)) }
-  List.filled_by(note.size, at => Entry {
+  List.filled_by(clauses.size, at => Entry {
     content: contents[at],
     certainty: weaker(
-      note[at].certainty(),
-      weaker(doubt_from_neighbors(note, contents, at), doubt_from_passage(note, at)),
+      clauses[at].certainty(),
+      weaker(doubt_from_neighbors(clauses, contents, at), doubt_from_passage(clauses, at)),
     ),
-    quote: card.quote(:provenance, note[at].span),
-    follows_semicolon: note[at].follows_semicolon,
+    quote: card.quote(:provenance, clauses[at].span),
+    follows_semicolon: clauses[at].follows_semicolon,
     is_ordered_from_maker: is_ordered_from_maker(contents[at], contents.get(at - 1), made),
-    is_purchase: note[at].is_from_receivers_side
+    is_purchase: clauses[at].is_from_receivers_side
       and contents[at] is :holding(Holding { method: none | some(:sale), .. }),
     first_clause: at,
     last_clause: at,

@@ -59,15 +59,15 @@ pub fn Token.certainty(self) -> Certainty {
 }
 
 // It's "of" or "of the", and isn't listed as anything more than part of a name or a filler.
-pub fn Token.is_of(self, text: Str) -> Bool {
+pub fn Token.is_of(self, note: Str) -> Bool {
   @kind is :phrase(:particle | :filler) | :unlisted | :unknown
-    and words.key(text[@span.start..@span.end]) is "of" | "of the"
+    and words.key(note[@span.start..@span.end]) is "of" | "of the"
 }
 
-pub fn Token.words(self, note: [Word]) -> [Word] {
-  from note
+pub fn Token.words(self, words: [Word]) -> [Word] {
+  from words
 
-  rest = note[@first_word..]
+  rest = words[@first_word..]
   last = rest.find_where(word => word.span.end == @span.end) else panic("it ends with a word")
   rest[..last + 1]
 }
@@ -78,13 +78,13 @@ pub fn open_brackets(tokens: [Token]) -> Int {
 }
 
 // A note that's being divided, for the rules that have to look past the word at hand.
-pub data Source { phrases: read Phrases, text: Str, note: [Word], field: Field }
+pub data Source { phrases: read Phrases, note: Str, words: List<Word>, field: Field }
 
-fn plain_kind(note: [Word], at: Size) -> Kind {
-  word = note[at]
-  is_tight = 0 < at < note.size - 1
-    and note[at - 1].span.end == word.span.start
-    and word.span.end == note[at + 1].span.start
+fn plain_kind(words: [Word], at: Size) -> Kind {
+  word = words[at]
+  is_tight = 0 < at < words.size - 1
+    and words[at - 1].span.end == word.span.start
+    and word.span.end == words[at + 1].span.start
 
   match word.key {
     "?" => :question_mark
@@ -92,72 +92,72 @@ fn plain_kind(note: [Word], at: Size) -> Kind {
     "(" | "[" => :open_bracket
     ")" | "]" => :close_bracket
     ";" => :semicolon
-    "." => if is_tight and note[at + 1].shape is :number { :unknown } else { :full_stop }
+    "." => if is_tight and words[at + 1].shape is :number { :unknown } else { :full_stop }
     "-" if is_tight => :hyphen
     else => if word.shape is :capitalized { :unlisted } else { :unknown }
   }
 }
 
-fn is_initial(note: [Word], at: Size) -> Bool {
-  note[at].shape is :capitalized
-    and note[at].key.char_count() == 1
-    and note.get(at + 1) is some(next)
+fn is_initial(words: [Word], at: Size) -> Bool {
+  words[at].shape is :capitalized
+    and words[at].key.char_count() == 1
+    and words.get(at + 1) is some(next)
     and next.key == "."
 }
 
 // A "the" may come first, as in "the 1890s", but no other filler: "bought in on 12 May 1900" is
 // about a lot that didn't sell.
-fn begins_date_or_place(phrases: Phrases, note: [Word], at: Size, field: Field) -> Bool {
-  match phrases.find(note, at) {
+fn begins_date_or_place(phrases: Phrases, words: [Word], at: Size, field: Field) -> Bool {
+  match phrases.find(words, at) {
     some(Found { meaning: :place(_), .. }) => true
-    some(Found { meaning: :filler | :then, end }) => note[at].key == "the"
-      and (phrases.find(note, end)?.meaning is some(:place(_))
-        or dates.find_date(phrases, note, end, field) is not none)
-    else => dates.find_date(phrases, note, at, field) is not none
+    some(Found { meaning: :filler | :then, end }) => words[at].key == "the"
+      and (phrases.find(words, end)?.meaning is some(:place(_))
+        or dates.find_date(phrases, words, end, field) is not none)
+    else => dates.find_date(phrases, words, at, field) is not none
   }
 }
 
 // "Bought in 1900" and "bought in Paris" are read as though "bought in" weren't listed.
-fn find_phrase(phrases: Phrases, note: [Word], at: Size, field: Field) -> Found<Meaning>? {
-  var found = try phrases.find(note, at)
-  while found.meaning is :unsold and begins_date_or_place(phrases, note, found.end, field) {
-    found = try phrases.find(note[..found.end - 1], at)
+fn find_phrase(phrases: Phrases, words: [Word], at: Size, field: Field) -> Found<Meaning>? {
+  var found = try phrases.find(words, at)
+  while found.meaning is :unsold and begins_date_or_place(phrases, words, found.end, field) {
+    found = try phrases.find(words[..found.end - 1], at)
   }
 
   found
 }
 
 // Returns the longest reading of the words that begin at `at`.
-fn find_token(phrases: Phrases, note: [Word], at: Size, field: Field) -> Found<Kind> {
-  var best = Found { meaning: plain_kind(note, at), end: at + 1 }
-  if is_initial(note, at) { best = Found { meaning: Kind.initial, end: at + 2 } }
-  if find_phrase(phrases, note, at, field) is some(found) and found.end >= best.end {
+fn find_token(phrases: Phrases, words: [Word], at: Size, field: Field) -> Found<Kind> {
+  var best = Found { meaning: plain_kind(words, at), end: at + 1 }
+  if is_initial(words, at) { best = Found { meaning: Kind.initial, end: at + 2 } }
+  if find_phrase(phrases, words, at, field) is some(found) and found.end >= best.end {
     best = Found { meaning: Kind.phrase(found.meaning.in_field(field)), end: found.end }
   }
 
   // A particle with a capital may be a surname, as in "Ann Le".
-  follows_name = at > 0 and note[at - 1].shape is :capitalized
-  if best.meaning is :phrase(:particle) and follows_name and note[at].shape is :capitalized {
+  follows_name = at > 0 and words[at - 1].shape is :capitalized
+  if best.meaning is :phrase(:particle) and follows_name and words[at].shape is :capitalized {
     best.meaning = :unlisted
   }
 
   if best.meaning is :phrase(:reference) {
-    is_numbered = note.get(best.end) is some(word) and word.shape is :number
+    is_numbered = words.get(best.end) is some(word) and word.shape is :number
     if is_numbered { best.end += 1 } else { best.meaning = :unknown }
   }
 
   // In "made by 1670", the phrase's last word belongs to the date.
   last = best.end - 1
   if last > at
-      and dates.is_limit(phrases, note, last)
-      and dates.find_date(phrases, note, last, field) is not none {
+      and dates.is_limit(phrases, words, last)
+      and dates.find_date(phrases, words, last, field) is not none {
     best.end = last
   }
 
-  if dates.find_date(phrases, note, at, field) is some(found) and found.end >= best.end {
+  if dates.find_date(phrases, words, at, field) is some(found) and found.end >= best.end {
     // "Acquired by 1900" is only a date, but "acquired by 1900 by Hale" leads to an owner.
     leads_to_owner = best.meaning is :phrase(:to_owner)
-      and phrases.find(note, found.end)?.meaning is some(:transfer(:to, none))
+      and phrases.find(words, found.end)?.meaning is some(:transfer(:to, none))
     if not leads_to_owner {
       best = Found { meaning: Kind.date(found.meaning), end: found.end }
     }
@@ -168,19 +168,19 @@ fn find_token(phrases: Phrases, note: [Word], at: Size, field: Field) -> Found<K
 
 // The token that begins at `at`, taken by itself.
 pub fn Source.token(self, at: Size) -> Found<Token> {
-  Found { meaning: kind, end } = find_token(@phrases, @note, at, @field)
-  span = @note[at].span.through(@note[end - 1].span)
+  Found { meaning: kind, end } = find_token(@phrases, @words, at, @field)
+  span = @words[at].span.through(@words[end - 1].span)
   Found { meaning: Token { span, kind, first_word: at }, end }
 }
 
 // A listed place isn't a name, unless it only begins one, as in "London Gallery".
 pub fn Source.begins_name(self, start: Size) -> Bool {
   var at = start
-  while at < @note.size {
+  while at < @words.size {
     found = @token(at)
     match found.meaning.kind {
       :unlisted | :initial | :phrase(:party(_, _) | :title) => return true
-      :phrase(:place(_)) if @note.get(found.end)?.starts_line == true => break
+      :phrase(:place(_)) if @words.get(found.end)?.starts_line == true => break
       :phrase(:particle | :place(_)) => at = found.end
       else => break
     }
@@ -191,7 +191,7 @@ pub fn Source.begins_name(self, start: Size) -> Bool {
 
 pub fn Source.begins_party(self, start: Size) -> Bool {
   var at = start
-  while at < @note.size {
+  while at < @words.size {
     found = @token(at)
     if not found.meaning.kind.is_aside() {
       return found.meaning.kind.is_party() or @begins_name(at)
