@@ -4,7 +4,7 @@ import ./clauses { Clause }
 import ./items
 import ./owners
 import ./parts
-import ./phrases { Found, Phrases }
+import ./phrases { Phrases }
 import ./tokens { Kind, Source, Token, open_brackets }
 import ./words { Word }
 
@@ -57,13 +57,13 @@ fn is_life_unfinished(source: Source, start: Size, before: [Token]) -> Bool {
   name_end = last + items.name_size(before[last..], and_joins: false)
   var after_name = copy before[name_end..], at = start
   while at < source.words.size {
-    Found { meaning: token, end } = source.token(at)
+    token = source.token(at)
     may_go_on = token.kind.is_aside()
       or token.kind is :date(_)
       or token.kind is :phrase(:place(_) | :particle | :relation(_) | :also | :alternative)
     if not may_go_on { break }
     after_name.push(token)
-    at = end
+    at = token.end_word
   }
 
   depth = open_brackets(before[..name_end])
@@ -139,7 +139,7 @@ fn begins_transfer(tokens: [Token]) -> Bool {
 // The token for "thence" is only a filler, and a date takes one in, as in "then 1900".
 fn says_then(source: Source, token: Token) -> Bool {
   if token.kind is not (:phrase(:filler) | :date(_)) { return false }
-  own = token.words(source.words)
+  own = source.words_of(token)
   for at in 0..own.size {
     if source.phrases.find(own, at)?.meaning is some(:then) { return true }
   }
@@ -201,32 +201,24 @@ pub fn split(phrases: Phrases, note: Str, field: Field) -> List<Clause> {
   var clauses = List<Clause>(), at: Size = 0
   var is_open = false, follows_semicolon = false, passage: Size = 0, depth: Size = 0
   while at < source.words.size {
-    var found = source.token(at)
+    var token = source.token(at)
 
     // The comma in "Hale, from whom" does a semicolon's job, but both sides are one passage.
     is_comma_before_whom = field is :provenance
-      and found.meaning.kind is :comma
-      and phrases.find(source.words, found.end)?.meaning is some(:transfer(:whom, _))
-    if is_comma_before_whom { found.meaning.kind = :semicolon }
+      and token.kind is :comma
+      and source.meaning_at(token.end_word) is some(:transfer(:whom, _))
+    if is_comma_before_whom { token.kind = :semicolon }
     if is_open and clauses.last() is some(open) and open.tokens.last() is some(before) {
-      if found.meaning.kind is :full_stop and may_abbreviate(source, at, open.tokens) {
-        found.meaning.kind = :unclear_stop(word: source.words[at - 1].span)
+      if token.kind is :full_stop and may_abbreviate(source, at, open.tokens) {
+        token.kind = :unclear_stop(word: source.words[at - 1].span)
       }
 
       breaks = source.words[at].starts_line and not is_life_unfinished(source, at, open.tokens)
-      is_open = not starts_sentence(
-        before.kind,
-        source.words[at - 1],
-        found.meaning.kind,
-        source.words[at],
-        breaks,
-      )
-      if is_open and parts.as_givers_of(source, found.meaning, open.tokens) is some(from) {
-        found = from
-      }
+      is_open =
+        not starts_sentence(before.kind, source.words[at - 1], token.kind, source.words[at], breaks)
+      if is_open and parts.as_givers_of(source, token, open.tokens) is some(from) { token = from }
     }
 
-    Found { meaning: token, end } = take found
     if token.kind is :open_bracket { depth += 1 }
     if token.kind is :close_bracket and depth > 0 { depth -= 1 }
     if token.kind is :semicolon | :full_stop {
@@ -245,22 +237,21 @@ pub fn split(phrases: Phrases, note: Str, field: Field) -> List<Clause> {
       follows_semicolon = false
     }
 
-    at = end
+    at = token.end_word
   }
 
   if field is not :provenance { return clauses }
   for edit clause in clauses {
-    parts.mark_givers(phrases, source.words, edit clause.tokens)
-    parts.mark_owning_auctioneers(phrases, source.words, edit clause.tokens)
-    clause.is_auction = parts.opens_with_auctioneer(phrases, source.words, clause.tokens)
+    parts.mark_givers(source, edit clause.tokens)
+    parts.mark_owning_auctioneers(source, edit clause.tokens)
+    clause.is_auction = parts.opens_with_auctioneer(source, clause.tokens)
   }
 
   var pieces = clauses.flat_map(clause => split_at_new_owners(source, clause))
   for edit piece in pieces {
     parts.mark_sellers(source, edit piece.tokens)
-    piece.is_from_receivers_side = parts.is_from_receivers_side(phrases, source.words, piece.tokens)
-    piece.is_estate_sale =
-      piece.tokens.any(token => parts.is_estate_sale(phrases, source.words, token))
+    piece.is_from_receivers_side = parts.is_from_receivers_side(source, piece.tokens)
+    piece.is_estate_sale = piece.tokens.any(token => parts.is_estate_sale(source, token))
   }
 
   pieces

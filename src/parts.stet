@@ -1,12 +1,10 @@
 // Marks who has which part in an ownership clause, where its phrases don't say so by themselves.
 import ./items
-import ./phrases { Found, Phrases }
 import ./tokens { Source, Token }
-import ./words { Word }
 
 // Reads the token as "from" if it's the "of" of "by bequest of Hale". `before` is its clause so
 // far. A "the" is left to the party if it can be, as in "of the artist".
-pub fn as_givers_of(source: Source, token: Token, before: [Token]) -> Found<Token>? {
+pub fn as_givers_of(source: Source, token: Token, before: [Token]) -> Token? {
   at = token.first_word
   if not (source.field is :provenance
       and source.words[at].key == "of"
@@ -16,29 +14,27 @@ pub fn as_givers_of(source: Source, token: Token, before: [Token]) -> Found<Toke
 
   lead = try before.last_where(earlier => not earlier.kind.is_aside())
   :phrase(:method(method) | :transfer(:through, some(method))) = lead.kind else return none
-  has_unlisted_the =
-    source.words.get(at + 1)?.key == "the" and source.phrases.find(source.words, at + 1) is none
+  has_unlisted_the = source.words.get(at + 1)?.key == "the" and source.meaning_at(at + 1) is none
   end = if has_unlisted_the { at + 2 } else { at + 1 }
   if not (method is :gift | :bequest | :sale and source.begins_party(end)) { return none }
   span = source.words[at].span.through(source.words[end - 1].span)
-  Found { meaning: Token { span, kind: :phrase(:transfer(:from, none)), first_word: at }, end }
+  Token { ..token, span, kind: :phrase(:transfer(:from, none)), end_word: end }
 }
 
 // A "by" that stands apart from its verb, as in "sold in 1950 by Hale", leads to the giver if "sold
 // by" does. In "given to Orr by Hale" it does so as "from" would, since the owner may come first.
-pub fn mark_givers(phrases: Phrases, words: [Word], edit tokens: [Token]) {
-  var verb = words[..0], follows_receiver = false
+pub fn mark_givers(source: Source, edit tokens: [Token]) {
+  var verb = source.words[..0], follows_receiver = false
   for edit token in tokens {
-    word = words[token.first_word]
-    is_bare_by =
-      token.kind is :phrase(:transfer(:to, none)) and word.key == "by" and word.span == token.span
-    if is_bare_by and verb.any(each => phrases.has_giver_after_by(each)) {
+    own = source.words_of(token)
+    is_bare_by = token.kind is :phrase(:transfer(:to, none)) and own is [word] and word.key == "by"
+    if is_bare_by and verb.any(each => source.phrases.has_giver_after_by(each)) {
       token.kind = :phrase(:transfer(if follows_receiver { :from } else { :by }, none))
     }
 
     if token.kind.has_method() {
       // The verb is a phrase's first word, except in one such as "by whom sold".
-      verb = if token.kind.is_whom() { token.words(words) } else { words[token.first_word..][..1] }
+      verb = if token.kind.is_whom() { own } else { own[..1] }
       follows_receiver = false
     }
 
@@ -57,29 +53,29 @@ pub fn mark_sellers(source: Source, edit tokens: [Token]) {
   for at in 0..tokens.size {
     token = tokens[at]
     if token.kind is not :phrase(:filler) { continue }
-    if not is_about_owning(source.phrases, source.words, token) { continue }
+    if not is_about_owning(source, token) { continue }
     lead = tokens[..at].find_last_where(earlier => not earlier.kind.is_aside()) else continue
     :phrase(:transfer(:through, method)) = tokens[lead].kind else continue
-    if source.begins_party(token.first_word + token.words(source.words).size) {
+    if source.begins_party(token.end_word) {
       tokens[if method is none { lead } else { at }].kind = :phrase(:transfer(:from, none))
     }
   }
 }
 
 // The token for "owned by" is only a filler here, and that for "acquired by 1900" a date.
-fn is_about_owning(phrases: Phrases, words: [Word], token: Token) -> Bool {
-  phrases.find(words, token.first_word)?.meaning is some(:owner | :to_owner)
+fn is_about_owning(source: Source, token: Token) -> Bool {
+  source.meaning_at(token.first_word) is some(:owner | :to_owner)
 }
 
 // In "owned by Christie's, by purchase", the auction house is an owner like any other party.
-pub fn mark_owning_auctioneers(phrases: Phrases, words: [Word], edit tokens: [Token]) {
+pub fn mark_owning_auctioneers(source: Source, edit tokens: [Token]) {
   for at in 0..tokens.size {
     :phrase(:party(name, true)) = tokens[at].kind else continue
     lead = tokens[..at].last_where(token => {
-      token.kind.is_party() or token.kind.is_transfer() or is_about_owning(phrases, words, token)
+      token.kind.is_party() or token.kind.is_transfer() or is_about_owning(source, token)
     })
 
-    if lead is some(token) and is_about_owning(phrases, words, token) {
+    if lead is some(token) and is_about_owning(source, token) {
       tokens[at].kind = :phrase(:party(name, is_auctioneer: false))
     }
   }
@@ -87,14 +83,14 @@ pub fn mark_owning_auctioneers(phrases: Phrases, words: [Word], edit tokens: [To
 
 // The first party is an auctioneer, and not a longer name such as "Friends of Christie's". No words
 // of transfer or ownership come before it.
-pub fn opens_with_auctioneer(phrases: Phrases, words: [Word], tokens: [Token]) -> Bool {
+pub fn opens_with_auctioneer(source: Source, tokens: [Token]) -> Bool {
   var at: Size = 0
   while at < tokens.size {
     first = tokens[at]
     taken = tokens[at..at + max(items.name_size(tokens[at..], and_joins: true), 1)]
     if taken.size == 1 and first.kind is :phrase(:party(_, true)) { return true }
     if taken.any(token => token.kind.is_party() or token.kind is :initial) { return false }
-    if first.kind.is_transfer() or is_about_owning(phrases, words, first) { return false }
+    if first.kind.is_transfer() or is_about_owning(source, first) { return false }
     at += taken.size
   }
 
@@ -103,24 +99,25 @@ pub fn opens_with_auctioneer(phrases: Phrases, words: [Word], tokens: [Token]) -
 
 // "From" and "ex" say where the object was, and not that anyone got it. With no method, it takes
 // one or more words and then "from" to say that, as in "acquired from".
-fn only_names_giver(words: [Word], token: Token) -> Bool {
+fn only_names_giver(source: Source, token: Token) -> Bool {
   if token.kind is :phrase(:transfer(:whom, none)) { return true }
   if token.kind is not :phrase(:transfer(:from, none)) { return false }
-  phrase = token.words(words)
+  phrase = source.words_of(token)
   last = phrase.size - 1
   not (phrase[last].key == "from" and phrase[..last].any(word => word.shape is not :mark))
 }
 
-pub fn is_from_receivers_side(phrases: Phrases, words: [Word], tokens: [Token]) -> Bool {
+pub fn is_from_receivers_side(source: Source, tokens: [Token]) -> Bool {
   first = tokens.first_where(token => {
-    token.kind.is_transfer() and not only_names_giver(words, token)
+    token.kind.is_transfer() and not only_names_giver(source, token)
   }) else return false
 
   if first.kind.is_whom() { return false }
-  first.kind is :phrase(:transfer(:from, _)) or phrases.has_method_at(words, first.first_word)
+  first.kind is :phrase(:transfer(:from, _))
+    or source.phrases.has_method_at(source.words, first.first_word)
 }
 
-pub fn is_estate_sale(phrases: Phrases, words: [Word], token: Token) -> Bool {
+pub fn is_estate_sale(source: Source, token: Token) -> Bool {
   token.kind is :phrase(:transfer(:through, _))
-    and phrases.find(words, token.first_word)?.meaning is some(:estate_sale)
+    and source.meaning_at(token.first_word) is some(:estate_sale)
 }

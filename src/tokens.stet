@@ -39,8 +39,8 @@ pub fn Kind.has_method(self) -> Bool { self is :phrase(:method(_) | :transfer(_,
 
 pub fn Kind.is_whom(self) -> Bool { self is :phrase(:transfer(:whom, _)) }
 
-// `first_word` is a position among the note's words.
-pub data Token { span: Span, kind: Kind, first_word: Size }
+// Its words are those of the note from `first_word` up to, but not including, `end_word`.
+pub data Token { span: Span, kind: Kind, first_word: Size, end_word: Size }
 
 // The most that a clause with this token in it can be sure of.
 pub fn Token.certainty(self) -> Certainty {
@@ -64,27 +64,32 @@ pub fn Token.is_of(self, note: Str) -> Bool {
     and words.key(note[@span.start..@span.end]) is "of" | "of the"
 }
 
-pub fn Token.words(self, words: [Word]) -> [Word] {
-  from words
-
-  rest = words[@first_word..]
-  last = rest.find_where(word => word.span.end == @span.end) else panic("it ends with a word")
-  rest[..last + 1]
-}
-
 pub fn open_brackets(tokens: [Token]) -> Int {
   tokens.count(token => token.kind is :open_bracket)
     - tokens.count(token => token.kind is :close_bracket)
 }
 
-// A note that's being divided, for the rules that have to look past the word at hand.
+// A note that's being read, with all that decides what its words mean.
 pub data Source { phrases: read Phrases, note: Str, words: List<Word>, field: Field }
 
-fn plain_kind(words: [Word], at: Size) -> Kind {
-  word = words[at]
-  is_tight = 0 < at < words.size - 1
-    and words[at - 1].span.end == word.span.start
-    and word.span.end == words[at + 1].span.start
+pub fn Source.words_of(self, token: Token) -> [Word] {
+  from self
+
+  @words[token.first_word..token.end_word]
+}
+
+// The meaning of the longest listed phrase that begins at the word `at`.
+pub fn Source.meaning_at(self, at: Size) -> Meaning? { @phrases.find(@words, at)?.meaning }
+
+fn Source.find_date(self, at: Size) -> Found<Date>? {
+  dates.find_date(@phrases, @words, at, @field)
+}
+
+fn Source.plain_kind(self, at: Size) -> Kind {
+  word = @words[at]
+  is_tight = 0 < at < @words.size - 1
+    and @words[at - 1].span.end == word.span.start
+    and word.span.end == @words[at + 1].span.start
 
   match word.key {
     "?" => :question_mark
@@ -92,72 +97,69 @@ fn plain_kind(words: [Word], at: Size) -> Kind {
     "(" | "[" => :open_bracket
     ")" | "]" => :close_bracket
     ";" => :semicolon
-    "." => if is_tight and words[at + 1].shape is :number { :unknown } else { :full_stop }
+    "." => if is_tight and @words[at + 1].shape is :number { :unknown } else { :full_stop }
     "-" if is_tight => :hyphen
     else => if word.shape is :capitalized { :unlisted } else { :unknown }
   }
 }
 
-fn is_initial(words: [Word], at: Size) -> Bool {
-  words[at].shape is :capitalized
-    and words[at].key.char_count() == 1
-    and words.get(at + 1) is some(next)
+fn Source.is_initial(self, at: Size) -> Bool {
+  @words[at].shape is :capitalized
+    and @words[at].key.char_count() == 1
+    and @words.get(at + 1) is some(next)
     and next.key == "."
 }
 
 // A "the" may come first, as in "the 1890s", but no other filler: "bought in on 12 May 1900" is
 // about a lot that didn't sell.
-fn begins_date_or_place(phrases: Phrases, words: [Word], at: Size, field: Field) -> Bool {
-  match phrases.find(words, at) {
+fn Source.begins_date_or_place(self, at: Size) -> Bool {
+  match @phrases.find(@words, at) {
     some(Found { meaning: :place(_), .. }) => true
-    some(Found { meaning: :filler | :then, end }) => words[at].key == "the"
-      and (phrases.find(words, end)?.meaning is some(:place(_))
-        or dates.find_date(phrases, words, end, field) is not none)
-    else => dates.find_date(phrases, words, at, field) is not none
+    some(Found { meaning: :filler | :then, end }) => @words[at].key == "the"
+      and (@meaning_at(end) is some(:place(_)) or @find_date(end) is not none)
+    else => @find_date(at) is not none
   }
 }
 
 // "Bought in 1900" and "bought in Paris" are read as though "bought in" weren't listed.
-fn find_phrase(phrases: Phrases, words: [Word], at: Size, field: Field) -> Found<Meaning>? {
-  var found = try phrases.find(words, at)
-  while found.meaning is :unsold and begins_date_or_place(phrases, words, found.end, field) {
-    found = try phrases.find(words[..found.end - 1], at)
+fn Source.find_phrase(self, at: Size) -> Found<Meaning>? {
+  var found = try @phrases.find(@words, at)
+  while found.meaning is :unsold and @begins_date_or_place(found.end) {
+    found = try @phrases.find(@words[..found.end - 1], at)
   }
 
   found
 }
 
 // Returns the longest reading of the words that begin at `at`.
-fn find_token(phrases: Phrases, words: [Word], at: Size, field: Field) -> Found<Kind> {
-  var best = Found { meaning: plain_kind(words, at), end: at + 1 }
-  if is_initial(words, at) { best = Found { meaning: Kind.initial, end: at + 2 } }
-  if find_phrase(phrases, words, at, field) is some(found) and found.end >= best.end {
-    best = Found { meaning: Kind.phrase(found.meaning.in_field(field)), end: found.end }
+fn Source.find_kind(self, at: Size) -> Found<Kind> {
+  var best = Found { meaning: @plain_kind(at), end: at + 1 }
+  if @is_initial(at) { best = Found { meaning: Kind.initial, end: at + 2 } }
+  if @find_phrase(at) is some(found) and found.end >= best.end {
+    best = Found { meaning: Kind.phrase(found.meaning.in_field(@field)), end: found.end }
   }
 
   // A particle with a capital may be a surname, as in "Ann Le".
-  follows_name = at > 0 and words[at - 1].shape is :capitalized
-  if best.meaning is :phrase(:particle) and follows_name and words[at].shape is :capitalized {
+  follows_name = at > 0 and @words[at - 1].shape is :capitalized
+  if best.meaning is :phrase(:particle) and follows_name and @words[at].shape is :capitalized {
     best.meaning = :unlisted
   }
 
   if best.meaning is :phrase(:reference) {
-    is_numbered = words.get(best.end) is some(word) and word.shape is :number
+    is_numbered = @words.get(best.end) is some(word) and word.shape is :number
     if is_numbered { best.end += 1 } else { best.meaning = :unknown }
   }
 
   // In "made by 1670", the phrase's last word belongs to the date.
   last = best.end - 1
-  if last > at
-      and dates.is_limit(phrases, words, last)
-      and dates.find_date(phrases, words, last, field) is not none {
+  if last > at and dates.is_limit(@phrases, @words, last) and @find_date(last) is not none {
     best.end = last
   }
 
-  if dates.find_date(phrases, words, at, field) is some(found) and found.end >= best.end {
+  if @find_date(at) is some(found) and found.end >= best.end {
     // "Acquired by 1900" is only a date, but "acquired by 1900 by Hale" leads to an owner.
-    leads_to_owner = best.meaning is :phrase(:to_owner)
-      and phrases.find(words, found.end)?.meaning is some(:transfer(:to, none))
+    leads_to_owner =
+      best.meaning is :phrase(:to_owner) and @meaning_at(found.end) is some(:transfer(:to, none))
     if not leads_to_owner {
       best = Found { meaning: Kind.date(found.meaning), end: found.end }
     }
@@ -166,22 +168,21 @@ fn find_token(phrases: Phrases, words: [Word], at: Size, field: Field) -> Found<
   best
 }
 
-// The token that begins at `at`, taken by itself.
-pub fn Source.token(self, at: Size) -> Found<Token> {
-  Found { meaning: kind, end } = find_token(@phrases, @words, at, @field)
-  span = @words[at].span.through(@words[end - 1].span)
-  Found { meaning: Token { span, kind, first_word: at }, end }
+// The token that begins at the word `at`, taken by itself.
+pub fn Source.token(self, at: Size) -> Token {
+  Found { meaning: kind, end } = @find_kind(at)
+  Token { span: @words[at].span.through(@words[end - 1].span), kind, first_word: at, end_word: end }
 }
 
 // A listed place isn't a name, unless it only begins one, as in "London Gallery".
 pub fn Source.begins_name(self, start: Size) -> Bool {
   var at = start
   while at < @words.size {
-    found = @token(at)
-    match found.meaning.kind {
+    token = @token(at)
+    match token.kind {
       :unlisted | :initial | :phrase(:party(_, _) | :title) => return true
-      :phrase(:place(_)) if @words.get(found.end)?.starts_line == true => break
-      :phrase(:particle | :place(_)) => at = found.end
+      :phrase(:place(_)) if @words.get(token.end_word)?.starts_line == true => break
+      :phrase(:particle | :place(_)) => at = token.end_word
       else => break
     }
   }
@@ -192,12 +193,10 @@ pub fn Source.begins_name(self, start: Size) -> Bool {
 pub fn Source.begins_party(self, start: Size) -> Bool {
   var at = start
   while at < @words.size {
-    found = @token(at)
-    if not found.meaning.kind.is_aside() {
-      return found.meaning.kind.is_party() or @begins_name(at)
-    }
+    token = @token(at)
+    if not token.kind.is_aside() { return token.kind.is_party() or @begins_name(at) }
 
-    at = found.end
+    at = token.end_word
   }
 
   false
