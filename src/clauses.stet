@@ -18,7 +18,6 @@ pub data Clause {
   // Its first phrase of transfer tells of getting the object, as "acquired from" and "bought by"
   // do. One that only names the giver is passed over.
   is_from_receivers_side: Bool = false,
-  is_estate_sale: Bool = false,
 }
 
 // The clause is a rival to the one before it, as in "Hale; or Orr".
@@ -49,7 +48,7 @@ pub fn Clause.says_unsold(self) -> Bool {
 pub fn Clause.says_only_unsold(self) -> Bool {
   @says_unsold() and @tokens.all(token => match token.kind {
     :phrase(:doubt(level)) => level is not :rejected
-    :phrase(:unsold | :also | :filler | :reference) => true
+    :phrase(:unsold | :also | :reference) | :skipped(_) => true
     :question_mark | :comma | :open_bracket | :close_bracket => true
     else => false
   })

@@ -74,8 +74,8 @@ pub fn is_limit(phrases: Phrases, words: [Word], at: Size) -> Bool {
 
 fn Cursor.skip_filler(edit self) {
   found = @phrases.find(@words, @at) else return
-  is_filler = found.meaning.in_field(@field) is :filler
-  if is_filler and not is_limit(@phrases, @words, found.end - 1) { @at = found.end }
+  is_skipped = found.meaning.is_skipped_in(@field)
+  if is_skipped and not is_limit(@phrases, @words, found.end - 1) { @at = found.end }
 }
 
 fn Cursor.number(self, ahead: Size = 0) -> Number? {

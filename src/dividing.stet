@@ -11,11 +11,12 @@ import ./words { Word }
 // One word after these tokens is taken for a place, as in "Mary Hale, Leeds". After "her son" it
 // may be his name.
 fn leads_to_place(tokens: [Token]) -> Bool {
-  mark =
-    tokens.last_where(token => token.kind is not (:phrase(:filler | :doubt(_)) | :question_mark))
+  mark = tokens.last_where(
+    token => token.kind is not (:skipped(_) | :phrase(:doubt(_)) | :question_mark)
+  )
   if mark?.kind is not some(:comma | :open_bracket | :close_bracket) { return false }
   last = tokens.find_last_where(token => {
-    token.kind.is_party() or token.kind is :phrase(:transfer(_, _))
+    token.kind.is_party() or token.kind.direction() is not none
   }) else return false
 
   if tokens[last].kind is not :phrase(:kin(_)) { return tokens[last].kind.is_party() }
@@ -74,10 +75,10 @@ fn is_life_unfinished(source: Source, start: Size, before: [Token]) -> Bool {
 fn can_end_clause(kind: Kind) -> Bool {
   match kind {
     :phrase(:transfer(:whom, _)) => true  // as the name that it stands for could
-    :phrase(:doubt(_) | :relation(_) | :role(_) | :transfer(_, _)) => false
-    :phrase(:also | :alternative | :title | :particle | :filler | :owner | :to_owner) => false
+    :phrase(:doubt(_) | :relation(_) | :role(_) | :owner) | :skipped(_) => false
+    :phrase(:also | :alternative | :title | :particle) => false
     :comma | :open_bracket | :hyphen | :unclear_stop(_) => false
-    else => true
+    else => kind.direction() is none
   }
 }
 
@@ -99,9 +100,11 @@ fn starts_sentence(
 }
 
 fn names_owner(tokens: [Token], is_auction: Bool) -> Bool {
-  tokens.any(token => token.kind is :phrase(:transfer(:to, _)))
+  tokens.any(token => token.kind.direction() == :to)
     or (not is_auction
-      and not tokens.any(token => token.kind is :phrase(:transfer(_, _) | :unsold))
+      and not tokens.any(
+        token => token.kind.direction() is not none or token.kind is :phrase(:unsold)
+      )
       and tokens.any(token => token.kind.is_party()))
 }
 
@@ -124,37 +127,25 @@ fn would_have_owner(note: Str, tokens: [Token], is_auction: Bool) -> Bool {
 fn begins_transfer(tokens: [Token]) -> Bool {
   var rest = List<Kind>()
   for token in tokens {
-    if token.kind is not :phrase(:filler | :doubt(_)) { rest.push(token.kind) }
+    if token.kind is not (:skipped(_) | :phrase(:doubt(_))) { rest.push(token.kind) }
     if rest.size == 3 { break }
   }
 
   match rest {
-    [:phrase(:method(_)), :phrase(:transfer(:to, _)), ..] => true
-    [:phrase(:also), :phrase(:method(_)), :phrase(:transfer(:to, _))] => true
+    [:phrase(:method(_)), next, ..] => next.direction() == :to
+    [:phrase(:also), :phrase(:method(_)), next] => next.direction() == :to
     [:phrase(:also), :phrase(:transfer(:to, some(_))), ..] => true
     else => false
   }
 }
 
-// The token for "thence" is only a filler, and a date takes one in, as in "then 1900".
-fn says_then(source: Source, token: Token) -> Bool {
-  if token.kind is not (:phrase(:filler) | :date(_)) { return false }
-  own = source.words_of(token)
-  for at in 0..own.size {
-    if source.phrases.find(own, at)?.meaning is some(:then) { return true }
-  }
-
-  false
-}
-
 // True for "thence by descent" and "and then, in 1900, sold", but not for "then Paris, by descent".
-fn begins_onward_transfer(source: Source, tokens: [Token]) -> Bool {
+fn begins_onward_transfer(tokens: [Token]) -> Bool {
   at = tokens.find_where(token => {
-    says_then(source, token)
-      or token.kind is not (:phrase(:also | :doubt(_) | :filler) | :open_bracket)
+    token.says_then or token.kind is not (:skipped(_) | :phrase(:also | :doubt(_)) | :open_bracket)
   }) else return false
 
-  if not says_then(source, tokens[at]) { return false }
+  if not tokens[at].says_then { return false }
   next = tokens[at..].first_where(token => {
     token.kind.has_method() or token.kind.is_party() or token.kind is :initial | :phrase(:place(_))
   })
@@ -173,7 +164,7 @@ fn split_at_new_owners(source: Source, clause: Clause) -> List<Clause> {
     is_at_comma = clause.tokens.get(end)?.kind is some(:comma)
     next = if is_at_comma { end + 1 } else { end }
     rest = clause.tokens[next..]
-    ends_here = if begins_onward_transfer(source, rest) {
+    ends_here = if begins_onward_transfer(rest) {
       names_owner(tokens, is_auction) or would_have_owner(source.note, tokens, is_auction)
     } else {
       end == clause.tokens.size
@@ -243,15 +234,14 @@ pub fn split(phrases: Phrases, note: Str, field: Field) -> List<Clause> {
   if field is not :provenance { return clauses }
   for edit clause in clauses {
     parts.mark_givers(source, edit clause.tokens)
-    parts.mark_owning_auctioneers(source, edit clause.tokens)
-    clause.is_auction = parts.opens_with_auctioneer(source, clause.tokens)
+    parts.mark_owning_auctioneers(edit clause.tokens)
+    clause.is_auction = parts.opens_with_auctioneer(clause.tokens)
   }
 
   var pieces = clauses.flat_map(clause => split_at_new_owners(source, clause))
   for edit piece in pieces {
     parts.mark_sellers(source, edit piece.tokens)
     piece.is_from_receivers_side = parts.is_from_receivers_side(source, piece.tokens)
-    piece.is_estate_sale = piece.tokens.any(token => parts.is_estate_sale(source, token))
   }
 
   pieces

@@ -115,7 +115,7 @@ pub fn read_items(note: Str, clause: Clause, field: Field) -> List<Item> {
     content: Content = match token.kind {
       _ if size > 0 => name_or_place(note, taken)
       :date(date) => :date(date)
-      :phrase(:doubt(_) | :filler | :reference) | :question_mark => continue
+      :phrase(:doubt(_) | :reference) | :skipped(_) | :question_mark => continue
       :phrase(meaning) => :phrase(meaning)
       :comma | :open_bracket | :close_bracket => {
         if token.kind is :open_bracket { depth += 1 }
@@ -226,7 +226,7 @@ fn life_size(tokens: [Token]) -> Size {
       :open_bracket => depth += 1
       :close_bracket => depth -= 1
       :date(date) if life_in(date, is_in_brackets: true) is not none => has_dates = true
-      :comma | :question_mark | :phrase(:place(_) | :particle | :filler | :doubt(_)) => {}
+      :comma | :question_mark | :skipped(_) | :phrase(:place(_) | :particle | :doubt(_)) => {}
       else => break
     }
 

@@ -198,7 +198,8 @@ fn Reader.read(edit self, item: Item) {
     :name(name) => @add_name(item, name)
     :place(place) => @add_place(item, place)
     :date(_) => @stop_waiting()
-    :phrase(:transfer(direction, method)) => @add_transfer(item, direction, method)
+    :phrase(meaning) if meaning.direction() is some(direction) =>
+      @add_transfer(item, direction, meaning.transfer_method())
     :phrase(:method(method)) => {
       @stop_waiting()
       @add_method(item, method)
@@ -267,10 +268,11 @@ fn Holding.add_dates(edit self, given: [Date]) {
 fn is_sale_without_dealer(items: [Item]) -> Bool {
   for at in 1..items.size {
     is_party = items[at].content is :name(_) | :phrase(:kin(_) | :unnamed | :the_maker)
-    if is_party and items[at - 1].content is :phrase(:transfer(:through, _)) { return false }
+    follows_through = items[at - 1].content is :phrase(lead) and lead.direction() == :through
+    if is_party and follows_through { return false }
   }
 
-  items.any(item => item.content is :phrase(:method(:sale) | :transfer(_, some(:sale))))
+  items.any(item => item.content is :phrase(meaning) and meaning.transfer_method() == :sale)
 }
 
 fn read_parties(note: Str, clause: Clause, items: [Item]) -> Reader {
@@ -319,7 +321,7 @@ pub fn read_clause(note: Str, clause: Clause) -> OwnerClause {
   reader.stop_waiting()
 
   var holding = take reader.holding
-  holding.is_estate_sale = clause.is_estate_sale
+  holding.is_estate_sale = items.any(item => item.content is :phrase(:estate_sale))
   if not holding.has_transfer and (holding.owner is none or holding.dealer is not none) {
     fail Unparsed { reason: "it gives no clear owner or transfer" }
   }

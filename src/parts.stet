@@ -13,12 +13,13 @@ pub fn as_givers_of(source: Source, token: Token, before: [Token]) -> Token? {
   }
 
   lead = try before.last_where(earlier => not earlier.kind.is_aside())
-  :phrase(:method(method) | :transfer(:through, some(method))) = lead.kind else return none
+  if lead.kind.method() is not some(:gift | :bequest | :sale) { return none }
+  if lead.kind.direction() is not (none | some(:through)) { return none }
   has_unlisted_the = source.words.get(at + 1)?.key == "the" and source.meaning_at(at + 1) is none
   end = if has_unlisted_the { at + 2 } else { at + 1 }
-  if not (method is :gift | :bequest | :sale and source.begins_party(end)) { return none }
+  if not source.begins_party(end) { return none }
   span = source.words[at].span.through(source.words[end - 1].span)
-  Token { ..token, span, kind: :phrase(:transfer(:from, none)), end_word: end }
+  Token { ..token, span, kind: :phrase(:transfer(:from, none)), end_word: end, says_then: false }
 }
 
 // A "by" that stands apart from its verb, as in "sold in 1950 by Hale", leads to the giver if "sold
@@ -27,7 +28,8 @@ pub fn mark_givers(source: Source, edit tokens: [Token]) {
   var verb = source.words[..0], follows_receiver = false
   for edit token in tokens {
     own = source.words_of(token)
-    is_bare_by = token.kind is :phrase(:transfer(:to, none)) and own is [word] and word.key == "by"
+    is_bare_by =
+      token.kind is :phrase(:transfer(:to, none) | :to_owner) and own is [word] and word.key == "by"
     if is_bare_by and verb.any(each => source.phrases.has_giver_after_by(each)) {
       token.kind = :phrase(:transfer(if follows_receiver { :from } else { :by }, none))
     }
@@ -38,7 +40,7 @@ pub fn mark_givers(source: Source, edit tokens: [Token]) {
       follows_receiver = false
     }
 
-    if token.kind is :phrase(:transfer(:to, _)) { follows_receiver = true }
+    if token.kind.direction() == :to { follows_receiver = true }
   }
 }
 
@@ -46,36 +48,27 @@ pub fn mark_givers(source: Source, edit tokens: [Token]) {
 // phrase such as "through" can't do without its party, so there it's that phrase which reads as
 // "from".
 pub fn mark_sellers(source: Source, edit tokens: [Token]) {
-  if not tokens.any(token => token.kind is :phrase(:method(:sale) | :transfer(_, some(:sale)))) {
-    return
-  }
-
+  if not tokens.any(token => token.kind.method() == :sale) { return }
   for at in 0..tokens.size {
     token = tokens[at]
-    if token.kind is not :phrase(:filler) { continue }
-    if not is_about_owning(source, token) { continue }
+    if not (token.kind is :skipped(_) and token.is_about_owning) { continue }
     lead = tokens[..at].find_last_where(earlier => not earlier.kind.is_aside()) else continue
-    :phrase(:transfer(:through, method)) = tokens[lead].kind else continue
-    if source.begins_party(token.end_word) {
-      tokens[if method is none { lead } else { at }].kind = :phrase(:transfer(:from, none))
+    if tokens[lead].kind.direction() == :through and source.begins_party(token.end_word) {
+      from = if tokens[lead].kind.has_method() { at } else { lead }
+      tokens[from].kind = :phrase(:transfer(:from, none))
     }
   }
 }
 
-// The token for "owned by" is only a filler here, and that for "acquired by 1900" a date.
-fn is_about_owning(source: Source, token: Token) -> Bool {
-  source.meaning_at(token.first_word) is some(:owner | :to_owner)
-}
-
 // In "owned by Christie's, by purchase", the auction house is an owner like any other party.
-pub fn mark_owning_auctioneers(source: Source, edit tokens: [Token]) {
+pub fn mark_owning_auctioneers(edit tokens: [Token]) {
   for at in 0..tokens.size {
     :phrase(:party(name, true)) = tokens[at].kind else continue
     lead = tokens[..at].last_where(token => {
-      token.kind.is_party() or token.kind.is_transfer() or is_about_owning(source, token)
+      token.kind.is_party() or token.kind.is_transfer() or token.is_about_owning
     })
 
-    if lead is some(token) and is_about_owning(source, token) {
+    if lead is some(token) and token.is_about_owning {
       tokens[at].kind = :phrase(:party(name, is_auctioneer: false))
     }
   }
@@ -83,14 +76,14 @@ pub fn mark_owning_auctioneers(source: Source, edit tokens: [Token]) {
 
 // The first party is an auctioneer, and not a longer name such as "Friends of Christie's". No words
 // of transfer or ownership come before it.
-pub fn opens_with_auctioneer(source: Source, tokens: [Token]) -> Bool {
+pub fn opens_with_auctioneer(tokens: [Token]) -> Bool {
   var at: Size = 0
   while at < tokens.size {
     first = tokens[at]
     taken = tokens[at..at + max(items.name_size(tokens[at..], and_joins: true), 1)]
     if taken.size == 1 and first.kind is :phrase(:party(_, true)) { return true }
     if taken.any(token => token.kind.is_party() or token.kind is :initial) { return false }
-    if first.kind.is_transfer() or is_about_owning(source, first) { return false }
+    if first.kind.is_transfer() or first.is_about_owning { return false }
     at += taken.size
   }
 
@@ -115,9 +108,4 @@ pub fn is_from_receivers_side(source: Source, tokens: [Token]) -> Bool {
   if first.kind.is_whom() { return false }
   first.kind is :phrase(:transfer(:from, _))
     or source.phrases.has_method_at(source.words, first.first_word)
-}
-
-pub fn is_estate_sale(source: Source, token: Token) -> Bool {
-  token.kind is :phrase(:transfer(:through, _))
-    and source.meaning_at(token.first_word) is some(:estate_sale)
 }

@@ -52,17 +52,27 @@ pub type Meaning =
   | owner
   | to_owner
 
-// Words of ownership say nothing special in an ownership note, and have no place in any other.
-// "Estate sale" is read as "her sale" is, and only marks its clause. "Thence" is read as a filler,
-// and may only mark where a clause begins.
-pub fn Meaning.in_field(self, field: Field) -> Meaning {
-  if self is :estate_sale { return :transfer(:through, :sale) }
-  if self is :then { return :filler }
-  if field is not :provenance { return self }
+// The phrase adds nothing to what its clause says. Words of ownership go without saying in an
+// ownership note, but have no place in any other.
+pub fn Meaning.is_skipped_in(self, field: Field) -> Bool {
+  self is :filler | :then or (self is :owner and field is :provenance)
+}
+
+pub fn Meaning.direction(self) -> Direction? {
   match self {
-    :owner => :filler
-    :to_owner => :transfer(:to, none)
-    else => self
+    :transfer(direction, _) => direction
+    :to_owner => :to
+    :estate_sale => :through
+    else => none
+  }
+}
+
+pub fn Meaning.transfer_method(self) -> Method? {
+  match self {
+    :transfer(_, method) => method
+    :method(method) => method
+    :estate_sale => :sale
+    else => none
   }
 }
 

@@ -2,11 +2,12 @@
 import ./catalog { Field, Span }
 import ./certainty { Certainty }
 import ./dates { Date }
-import ./phrases { Found, Meaning, Phrases }
+import ./phrases { Direction, Found, Meaning, Method, Phrases }
 import ./words { Word }
 
 pub type Kind =
   | phrase(Meaning)
+  | skipped(Meaning)  // a filler, a `then` phrase, or an `owner` phrase in an ownership note
   | date(Date)
   | unlisted  // a capitalized word that isn't in the phrase list, and may be part of a name
   | initial
@@ -22,7 +23,8 @@ pub type Kind =
 
 // It makes no item, so what's on each side of it stands together.
 pub fn Kind.is_aside(self) -> Bool {
-  self is :phrase(:doubt(_) | :filler | :reference)
+  self is :skipped(_)
+    | :phrase(:doubt(_) | :reference)
     | :question_mark
     | :comma
     | :open_bracket
@@ -33,14 +35,32 @@ pub fn Kind.is_party(self) -> Bool {
   self is :unlisted | :phrase(:party(_, _) | :kin(_) | :unnamed | :the_maker)
 }
 
-pub fn Kind.is_transfer(self) -> Bool { self is :phrase(:transfer(_, _) | :method(_)) }
+pub fn Kind.direction(self) -> Direction? {
+  if self is :phrase(meaning) { meaning.direction() } else { none }
+}
 
-pub fn Kind.has_method(self) -> Bool { self is :phrase(:method(_) | :transfer(_, some(_))) }
+pub fn Kind.method(self) -> Method? {
+  if self is :phrase(meaning) { meaning.transfer_method() } else { none }
+}
+
+pub fn Kind.has_method(self) -> Bool { @method() is not none }
+
+pub fn Kind.is_transfer(self) -> Bool { @direction() is not none or @has_method() }
 
 pub fn Kind.is_whom(self) -> Bool { self is :phrase(:transfer(:whom, _)) }
 
-// Its words are those of the note from `first_word` up to, but not including, `end_word`.
-pub data Token { span: Span, kind: Kind, first_word: Size, end_word: Size }
+pub data Token {
+  span: Span,
+  kind: Kind,
+  first_word: Size,  // a position among the note's words
+  end_word: Size,    // the position just past its last word
+
+  // It begins with an `owner` or a `to-owner` phrase, as even the date "acquired by 1900" does.
+  is_about_owning: Bool,
+
+  // It's in an ownership note, and is or has taken in a `then` phrase, as "1890 and then 1900" has.
+  says_then: Bool,
+}
 
 // The most that a clause with this token in it can be sure of.
 pub fn Token.certainty(self) -> Certainty {
@@ -53,14 +73,14 @@ pub fn Token.certainty(self) -> Certainty {
     :phrase(:unsold) => :rejected
     :question_mark => :possible
     :unlisted | :initial | :unknown | :unclear_stop(_) => :unconfirmed
-    :phrase(_) | :date(_) => :certain
+    :phrase(_) | :skipped(_) | :date(_) => :certain
     :hyphen | :comma | :open_bracket | :close_bracket | :semicolon | :full_stop => :certain
   }
 }
 
 // It's "of" or "of the", and isn't listed as anything more than part of a name or a filler.
 pub fn Token.is_of(self, note: Str) -> Bool {
-  @kind is :phrase(:particle | :filler) | :unlisted | :unknown
+  @kind is :phrase(:particle) | :skipped(_) | :unlisted | :unknown
     and words.key(note[@span.start..@span.end]) is "of" | "of the"
 }
 
@@ -121,22 +141,28 @@ fn Source.begins_date_or_place(self, at: Size) -> Bool {
   }
 }
 
-// "Bought in 1900" and "bought in Paris" are read as though "bought in" weren't listed.
-fn Source.find_phrase(self, at: Size) -> Found<Meaning>? {
-  var found = try @phrases.find(@words, at)
+// Given the longest phrase at `at`, returns the one that counts. "Bought in 1900" and "bought in
+// Paris" are read as though "bought in" weren't listed.
+fn Source.phrase_meant(self, at: Size, take found: Found<Meaning>) -> Found<Meaning>? {
   while found.meaning is :unsold and @begins_date_or_place(found.end) {
     found = try @phrases.find(@words[..found.end - 1], at)
+
+    // An estate sale that only begins an `unsold` phrase is an ordinary sale.
+    if found.meaning is :estate_sale { found.meaning = :transfer(:through, :sale) }
   }
 
   found
 }
 
-// Returns the longest reading of the words that begin at `at`.
-fn Source.find_kind(self, at: Size) -> Found<Kind> {
+// Returns the longest reading of the words that begin at `at`, given the longest phrase there.
+fn Source.find_kind(self, at: Size, take longest: Found<Meaning>?) -> Found<Kind> {
   var best = Found { meaning: @plain_kind(at), end: at + 1 }
   if @is_initial(at) { best = Found { meaning: Kind.initial, end: at + 2 } }
-  if @find_phrase(at) is some(found) and found.end >= best.end {
-    best = Found { meaning: Kind.phrase(found.meaning.in_field(@field)), end: found.end }
+  if take longest is some(phrase)
+      and @phrase_meant(at, phrase) is some(Found { meaning, end })
+      and end >= best.end {
+    kind: Kind = if meaning.is_skipped_in(@field) { :skipped(meaning) } else { :phrase(meaning) }
+    best = Found { meaning: kind, end }
   }
 
   // A particle with a capital may be a surname, as in "Ann Le".
@@ -157,9 +183,10 @@ fn Source.find_kind(self, at: Size) -> Found<Kind> {
   }
 
   if @find_date(at) is some(found) and found.end >= best.end {
-    // "Acquired by 1900" is only a date, but "acquired by 1900 by Hale" leads to an owner.
-    leads_to_owner =
-      best.meaning is :phrase(:to_owner) and @meaning_at(found.end) is some(:transfer(:to, none))
+    // "Acquired by 1900" may date a making, but "acquired by 1900 by Hale" leads to an owner.
+    leads_to_owner = @field is not :provenance
+      and best.meaning is :phrase(:to_owner)
+      and @meaning_at(found.end) is some(:transfer(:to, none))
     if not leads_to_owner {
       best = Found { meaning: Kind.date(found.meaning), end: found.end }
     }
@@ -168,10 +195,23 @@ fn Source.find_kind(self, at: Size) -> Found<Kind> {
   best
 }
 
+fn Source.has_then_between(self, start: Size, end: Size) -> Bool {
+  for at in start..end {
+    if @phrases.find(@words[..end], at)?.meaning is some(:then) { return true }
+  }
+
+  false
+}
+
 // The token that begins at the word `at`, taken by itself.
 pub fn Source.token(self, at: Size) -> Token {
-  Found { meaning: kind, end } = @find_kind(at)
-  Token { span: @words[at].span.through(@words[end - 1].span), kind, first_word: at, end_word: end }
+  longest = @phrases.find(@words, at)
+  is_about_owning = longest?.meaning is some(:owner | :to_owner)
+  Found { meaning: kind, end } = @find_kind(at, longest)
+  says_then =
+    @field is :provenance and kind is :skipped(_) | :date(_) and @has_then_between(at, end)
+  span = @words[at].span.through(@words[end - 1].span)
+  Token { span, kind, first_word: at, end_word: end, is_about_owning, says_then }
 }
 
 // A listed place isn't a name, unless it only begins one, as in "London Gallery".
