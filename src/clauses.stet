@@ -47,10 +47,9 @@ pub fn Clause.says_unsold(self) -> Bool {
 // Nothing in the clause says which sale failed, and it has no "not" to turn its meaning around.
 pub fn Clause.says_only_unsold(self) -> Bool {
   @says_unsold() and @tokens.all(token => match token.kind {
-    :phrase(:doubt(level)) => level is not :rejected
-    :phrase(:unsold | :also | :reference) | :skipped(_) => true
-    :question_mark | :comma | :open_bracket | :close_bracket => true
-    else => false
+    :phrase(:doubt(:rejected)) => false
+    :phrase(:unsold | :also) => true
+    else => token.kind.is_aside()
   })
 }
 

@@ -11,10 +11,8 @@ import ./words { Word }
 // One word after these tokens is taken for a place, as in "Mary Hale, Leeds". After "her son" it
 // may be his name.
 fn leads_to_place(tokens: [Token]) -> Bool {
-  mark = tokens.last_where(
-    token => token.kind is not (:skipped(_) | :phrase(:doubt(_)) | :question_mark)
-  )
-  if mark?.kind is not some(:comma | :open_bracket | :close_bracket) { return false }
+  mark = tokens.last_where(token => not token.kind.is_remark()) else return false
+  if not mark.kind.sets_off() { return false }
   last = tokens.find_last_where(token => {
     token.kind.is_party() or token.kind.direction() is not none
   }) else return false
@@ -51,9 +49,7 @@ fn may_abbreviate(source: Source, at: Size, before: [Token]) -> Bool {
 
 // True if the last name in `before` has life dates that go on to the word at `start`, or past it.
 fn is_life_unfinished(source: Source, start: Size, before: [Token]) -> Bool {
-  last = before.find_last_where(token => {
-    token.kind is :unlisted | :initial | :phrase(:party(_, _) | :title)
-  }) else return false
+  last = before.find_last_where(token => token.kind.shows_name()) else return false
 
   name_end = last + items.name_size(before[last..], and_joins: false)
   var after_name = copy before[name_end..], at = start
@@ -127,7 +123,7 @@ fn would_have_owner(note: Str, tokens: [Token], is_auction: Bool) -> Bool {
 fn begins_transfer(tokens: [Token]) -> Bool {
   var rest = List<Kind>()
   for token in tokens {
-    if token.kind is not (:skipped(_) | :phrase(:doubt(_))) { rest.push(token.kind) }
+    if not token.kind.is_side_word() { rest.push(token.kind) }
     if rest.size == 3 { break }
   }
 
@@ -142,12 +138,13 @@ fn begins_transfer(tokens: [Token]) -> Bool {
 // True for "thence by descent" and "and then, in 1900, sold", but not for "then Paris, by descent".
 fn begins_onward_transfer(tokens: [Token]) -> Bool {
   at = tokens.find_where(token => {
-    token.says_then or token.kind is not (:skipped(_) | :phrase(:also | :doubt(_)) | :open_bracket)
+    token.says_then
+      or not (token.kind.is_side_word() or token.kind is :phrase(:also) | :open_bracket)
   }) else return false
 
   if not tokens[at].says_then { return false }
   next = tokens[at..].first_where(token => {
-    token.kind.has_method() or token.kind.is_party() or token.kind is :initial | :phrase(:place(_))
+    token.kind.has_method() or token.kind.shows_party() or token.kind is :phrase(:place(_))
   })
 
   next?.kind.has_method() == true

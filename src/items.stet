@@ -6,7 +6,7 @@ import ./dates { Date }
 import ./days { Range }
 import ./parties { Life, Name }
 import ./phrases { Meaning }
-import ./tokens { Kind, Token }
+import ./tokens { Token }
 
 pub type Content = name(Name) | place(Name) | date(Date) | phrase(Meaning)
 
@@ -20,10 +20,6 @@ pub fn Item.out_of_place(self, note: Str) -> Unparsed {
 // A stretch of the note, on one line.
 pub fn wording(note: Str, span: Span) -> Text {
   unicode.words(note[span.start..span.end]).join(" ")
-}
-
-fn is_proper(kind: Kind) -> Bool {
-  kind is :unlisted | :initial | :phrase(:party(_, _) | :place(_))
 }
 
 fn is_listed_place_next(tokens: [Token]) -> Bool {
@@ -40,7 +36,7 @@ pub fn name_size(tokens: [Token], and_joins: Bool) -> Size {
   if tokens[0].kind is :phrase(:party(_, _)) and is_listed_place_next(tokens[1..]) { return 1 }
   var size: Size = 0
   for at, token in tokens {
-    if is_proper(token.kind) or (size > 0 and token.kind is :phrase(:suffix)) {
+    if token.kind.is_proper() or (size > 0 and token.kind is :phrase(:suffix)) {
       size = at + 1
       continue
     }
@@ -115,15 +111,14 @@ pub fn read_items(note: Str, clause: Clause, field: Field) -> List<Item> {
     content: Content = match token.kind {
       _ if size > 0 => name_or_place(note, taken)
       :date(date) => :date(date)
-      :phrase(:doubt(_) | :reference) | :skipped(_) | :question_mark => continue
-      :phrase(meaning) => :phrase(meaning)
-      :comma | :open_bracket | :close_bracket => {
+      _ if token.kind.is_aside() => {
         if token.kind is :open_bracket { depth += 1 }
         if token.kind is :close_bracket { depth -= 1 }
         if depth < 0 { break }
-        follows_comma = true
+        if token.kind.sets_off() { follows_comma = true }
         continue
       }
+      :phrase(meaning) => :phrase(meaning)
       else => fail Unparsed { reason: "a hyphen joins things that aren't names" }
     }
 
@@ -226,8 +221,8 @@ fn life_size(tokens: [Token]) -> Size {
       :open_bracket => depth += 1
       :close_bracket => depth -= 1
       :date(date) if life_in(date, is_in_brackets: true) is not none => has_dates = true
-      :comma | :question_mark | :skipped(_) | :phrase(:place(_) | :particle | :doubt(_)) => {}
-      else => break
+      :comma | :phrase(:place(_) | :particle) => {}
+      else => if not token.kind.is_remark() { break }  // A lot number is no part of a life.
     }
 
     size += 1

@@ -82,7 +82,7 @@ pub fn opens_with_auctioneer(tokens: [Token]) -> Bool {
     first = tokens[at]
     taken = tokens[at..at + max(items.name_size(tokens[at..], and_joins: true), 1)]
     if taken.size == 1 and first.kind is :phrase(:party(_, true)) { return true }
-    if taken.any(token => token.kind.is_party() or token.kind is :initial) { return false }
+    if taken.any(token => token.kind.shows_party()) { return false }
     if first.kind.is_transfer() or first.is_about_owning { return false }
     at += taken.size
   }

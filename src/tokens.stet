@@ -21,19 +21,34 @@ pub type Kind =
   | unclear_stop(word: Span)  // it may end a sentence, or be part of a name such as "Geo. Romney"
   | unknown
 
-// It makes no item, so what's on each side of it stands together.
-pub fn Kind.is_aside(self) -> Bool {
-  self is :skipped(_)
-    | :phrase(:doubt(_) | :reference)
-    | :question_mark
-    | :comma
-    | :open_bracket
-    | :close_bracket
+// The rules look past three sets of tokens, each of which takes in the one before. A side word may
+// stand inside a run of words such as "and possibly then sold to".
+pub fn Kind.is_side_word(self) -> Bool { self is :skipped(_) | :phrase(:doubt(_)) }
+
+// A question mark ends such a run, but doesn't set anything off, as a comma would.
+pub fn Kind.is_remark(self) -> Bool { @is_side_word() or self is :question_mark }
+
+// An aside is any token that makes no item, so the items on each side of it stand together.
+pub fn Kind.is_aside(self) -> Bool { @is_remark() or @sets_off() or self is :phrase(:reference) }
+
+pub fn Kind.sets_off(self) -> Bool { self is :comma | :open_bracket | :close_bracket }
+
+// It can be someone's whole name. Each of the sets below adds something to this one.
+fn Kind.is_name(self) -> Bool { self is :unlisted | :phrase(:party(_, _)) }
+
+// An initial or a title isn't a whole name, but shows that there's one here.
+pub fn Kind.shows_name(self) -> Bool { @is_name() or self is :initial | :phrase(:title) }
+
+// It can begin or end a name. A place can, as in "Jack London", but a title can't end one.
+pub fn Kind.is_proper(self) -> Bool { @is_name() or self is :initial | :phrase(:place(_)) }
+
+// It can be an owner, a giver or a dealer by itself, with or without a name.
+pub fn Kind.is_party(self) -> Bool {
+  @is_name() or self is :phrase(:kin(_) | :unnamed | :the_maker)
 }
 
-pub fn Kind.is_party(self) -> Bool {
-  self is :unlisted | :phrase(:party(_, _) | :kin(_) | :unnamed | :the_maker)
-}
+// It's a party, or an initial, which may be the first sign of one, as in "J. London".
+pub fn Kind.shows_party(self) -> Bool { @is_party() or self is :initial }
 
 pub fn Kind.direction(self) -> Direction? {
   if self is :phrase(meaning) { meaning.direction() } else { none }
@@ -219,8 +234,8 @@ pub fn Source.begins_name(self, start: Size) -> Bool {
   var at = start
   while at < @words.size {
     token = @token(at)
+    if token.kind.shows_name() { return true }
     match token.kind {
-      :unlisted | :initial | :phrase(:party(_, _) | :title) => return true
       :phrase(:place(_)) if @words.get(token.end_word)?.starts_line == true => break
       :phrase(:particle | :place(_)) => at = token.end_word
       else => break
