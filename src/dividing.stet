@@ -1,12 +1,12 @@
 // Divides a note into clauses.
-import ./catalog { Field }
+import ./catalog { Field, Span }
 import ./clauses { Clause }
 import ./items
 import ./owners
 import ./parts
 import ./phrases { Phrases }
 import ./tokens { Kind, Source, Token, open_brackets }
-import ./words { Word }
+import ./words
 
 // One word after these tokens is taken for a place, as in "Mary Hale, Leeds". After "her son" it
 // may be his name.
@@ -47,20 +47,20 @@ fn may_abbreviate(source: Source, at: Size, before: [Token]) -> Bool {
     and (source.field is not :provenance or ends_with_whole_name(source.note, before))
 }
 
-// True if the last name in `before` has life dates that go on to the word at `start`, or past it.
-fn is_life_unfinished(source: Source, start: Size, before: [Token]) -> Bool {
+// True if the last name in `before` has life dates that go on to `next`, or past it.
+fn is_life_unfinished(source: Source, next: Token, before: [Token]) -> Bool {
   last = before.find_last_where(token => token.kind.shows_name()) else return false
-
   name_end = last + items.name_size(before[last..], and_joins: false)
-  var after_name = copy before[name_end..], at = start
-  while at < source.words.size {
-    token = source.token(at)
-    may_go_on = token.kind.is_aside()
-      or token.kind is :date(_)
-      or token.kind is :phrase(:place(_) | :particle | :relation(_) | :also | :alternative)
-    if not may_go_on { break }
-    after_name.push(token)
+
+  // The dates have to come before anyone else's name, any transfer and the end of the sentence.
+  var after_name = copy before[name_end..], token = next
+  while not (token.kind.shows_name()
+      or token.kind.is_transfer()
+      or token.kind is :semicolon | :full_stop) {
     at = token.end_word
+    after_name.push(token)
+    if at == source.words.size { break }
+    token = source.token(at)
   }
 
   depth = open_brackets(before[..name_end])
@@ -80,19 +80,95 @@ fn can_end_clause(kind: Kind) -> Bool {
 
 // A clause may end with no mark of its own: at the end of a line, or where the full stop of an
 // abbreviation also ends the sentence, as in "Orr & Co. Sold in 1900".
-fn starts_sentence(
-  before: Kind,
-  word_before: Word,
-  kind: Kind,
-  word: Word,
-  starts_line: Bool,
-) -> Bool {
-  if not can_end_clause(before) or kind is :semicolon { return false }
-  if starts_line { return true }
-  if word_before.key != "." or not (word.shape is :capitalized or kind.is_whom()) { return false }
-  if kind is :phrase(:suffix) { return false }
-  before is not :initial
-    or kind is not (:initial | :unlisted | :phrase(:party(_, _) | :place(_) | :particle))
+fn starts_sentence(source: Source, token: Token, before: [Token]) -> Bool {
+  last = before.last() else return false
+  if not can_end_clause(last.kind) { return false }
+  word = source.words[token.first_word]
+  if word.starts_line and not is_life_unfinished(source, token, before) { return true }
+  if source.words[token.first_word - 1].key != "." { return false }
+
+  continues_name = token.kind is :phrase(:suffix)
+    or (last.kind is :initial and (token.kind.is_proper() or token.kind is :phrase(:particle)))
+  (word.shape is :capitalized or token.kind.is_whom()) and not continues_name
+}
+
+// A mark that divides two clauses, and belongs to neither.
+table Mark          | does_semicolons_job: Bool | ends_passage: Bool {
+  semicolon         | true                      | true
+  full_stop         | false                     | true
+  comma_before_whom | true                      | false
+}
+
+// `before` is the token's clause so far.
+fn as_mark(source: Source, token: Token, before: [Token]) -> Mark? {
+  match token.kind {
+    :semicolon => :semicolon
+    :full_stop if not may_abbreviate(source, token.first_word, before) => :full_stop
+    :comma if is_before_whom(source, token) => :comma_before_whom
+    else => none
+  }
+}
+
+fn is_before_whom(source: Source, token: Token) -> Bool {
+  source.field is :provenance and source.meaning_at(token.end_word) is some(:transfer(:whom, _))
+}
+
+// What a token means once it's known to follow `before` in one clause.
+fn read_in_clause(source: Source, take token: Token, before: [Token]) -> Token {
+  if token.kind is :full_stop {
+    return Token { ..token, kind: :unclear_stop(word: source.words[token.first_word - 1].span) }
+  }
+
+  parts.as_givers_of(source, token, before) else token
+}
+
+// The clauses so far, and what's known of the next.
+type Division {
+  clauses: List<Clause> = [],
+  open: List<Token> = [],
+  follows_semicolon: Bool = false,
+  passage: Size = 0,
+  depth: Size = 0,  // of brackets
+}
+
+fn Division.add(edit self, take token: Token) {
+  if token.kind is :open_bracket { @depth += 1 }
+  if token.kind is :close_bracket and @depth > 0 { @depth -= 1 }
+  @open.push(token)
+}
+
+fn Division.end_clause(edit self, mark: Mark? = none) {
+  has_clause = not @open.is_empty()
+  if has_clause {
+    span = span_of(@open)
+    tokens = replace(edit @open, [])
+    @clauses.push(Clause { span, tokens, follows_semicolon: @follows_semicolon, passage: @passage })
+  }
+
+  @follows_semicolon = has_clause and mark?.does_semicolons_job == true
+  if @depth == 0 and mark?.ends_passage == true { @passage += 1 }
+}
+
+fn span_of(tokens: [Token]) -> Span { tokens[0].span.through(tokens[tokens.size - 1].span) }
+
+fn split_at_punctuation(source: Source) -> List<Clause> {
+  var division = Division {}, at: Size = 0
+  while at < source.words.size {
+    token = source.token(at)
+    if as_mark(source, token, division.open) is some(mark) {
+      division.end_clause(mark)
+      at = token.end_word
+      continue
+    }
+
+    if starts_sentence(source, token, division.open) { division.end_clause() }
+    meant = read_in_clause(source, token, division.open)
+    at = meant.end_word
+    division.add(meant)
+  }
+
+  division.end_clause()
+  division.clauses
 }
 
 fn names_owner(tokens: [Token], is_auction: Bool) -> Bool {
@@ -186,49 +262,10 @@ fn split_at_new_owners(source: Source, clause: Clause) -> List<Clause> {
 
 pub fn split(phrases: Phrases, note: Str, field: Field) -> List<Clause> {
   source = Source { phrases, note, words: words.split(note), field }
-  var clauses = List<Clause>(), at: Size = 0
-  var is_open = false, follows_semicolon = false, passage: Size = 0, depth: Size = 0
-  while at < source.words.size {
-    var token = source.token(at)
-
-    // The comma in "Hale, from whom" does a semicolon's job, but both sides are one passage.
-    is_comma_before_whom = field is :provenance
-      and token.kind is :comma
-      and source.meaning_at(token.end_word) is some(:transfer(:whom, _))
-    if is_comma_before_whom { token.kind = :semicolon }
-    if is_open and clauses.last() is some(open) and open.tokens.last() is some(before) {
-      if token.kind is :full_stop and may_abbreviate(source, at, open.tokens) {
-        token.kind = :unclear_stop(word: source.words[at - 1].span)
-      }
-
-      breaks = source.words[at].starts_line and not is_life_unfinished(source, at, open.tokens)
-      is_open =
-        not starts_sentence(before.kind, source.words[at - 1], token.kind, source.words[at], breaks)
-      if is_open and parts.as_givers_of(source, token, open.tokens) is some(from) { token = from }
-    }
-
-    if token.kind is :open_bracket { depth += 1 }
-    if token.kind is :close_bracket and depth > 0 { depth -= 1 }
-    if token.kind is :semicolon | :full_stop {
-      if depth == 0 and not is_comma_before_whom { passage += 1 }
-      follows_semicolon = is_open and token.kind is :semicolon
-      is_open = false
-    } else {
-      if not is_open {
-        clauses.push(Clause { span: token.span, tokens: [], follows_semicolon, passage })
-      }
-
-      edit clause = clauses[clauses.size - 1]
-      clause.span.end = token.span.end
-      clause.tokens.push(token)
-      is_open = true
-      follows_semicolon = false
-    }
-
-    at = token.end_word
-  }
-
+  var clauses = split_at_punctuation(source)
   if field is not :provenance { return clauses }
+
+  // Where a new owner begins depends on who has which part in the words before.
   for edit clause in clauses {
     parts.mark_givers(source, edit clause.tokens)
     parts.mark_owning_auctioneers(edit clause.tokens)
