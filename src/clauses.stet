@@ -29,7 +29,7 @@ pub fn Clause.opens_with_or(self) -> Bool {
   first?.kind is some(:phrase(:alternative))
 }
 
-// Not even a filler or a word of doubt comes first. Those of a later part may be among the tokens.
+// Not even a filler or a word of doubt comes first. Those of a later piece may be among the tokens.
 pub fn Clause.opens_with_whom(self) -> Bool {
   @tokens.any(token => token.kind.is_whom() and token.span.start == @span.start)
 }

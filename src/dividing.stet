@@ -171,29 +171,6 @@ fn split_at_punctuation(source: Source) -> List<Clause> {
   division.clauses
 }
 
-fn names_owner(tokens: [Token], is_auction: Bool) -> Bool {
-  tokens.any(token => token.kind.direction() == :to)
-    or (not is_auction
-      and not tokens.any(
-        token => token.kind.direction() is not none or token.kind is :phrase(:unsold)
-      )
-      and tokens.any(token => token.kind.is_party()))
-}
-
-// Unlike `names_owner`, it finds an owner whom no "to" leads to, as in "Hale, inherited from Orr".
-fn would_have_owner(note: Str, tokens: [Token], is_auction: Bool) -> Bool {
-  last = tokens.last() else return false
-  closing = List.filled(max(open_brackets(tokens), 0), Token { ..last, kind: :close_bracket })
-  span = tokens[0].span.through(last.span)
-  owners.has_owner(note, Clause {
-    span,
-    tokens: copy tokens + closing,
-    follows_semicolon: false,
-    passage: 0,
-    is_auction,
-  })
-}
-
 // True for "by descent to" and "and sold to". Without the "and", a phrase such as "bought by" may
 // only be saying more about the same transfer.
 fn begins_transfer(tokens: [Token]) -> Bool {
@@ -227,7 +204,7 @@ fn begins_onward_transfer(tokens: [Token]) -> Bool {
 }
 
 // Divides "Hale, by descent to her son" at its comma, and "Hale thence by descent" after its owner.
-// Doubt may be meant for both parts, so each keeps all of the clause's words of doubt.
+// Doubt may be meant for both pieces, so each keeps all of the clause's words of doubt.
 fn split_at_new_owners(source: Source, clause: Clause) -> List<Clause> {
   doubts = clause.tokens.filter(token => token.certainty().is_doubtful())
   var pieces = List<Clause>(), start: Size = 0
@@ -238,16 +215,16 @@ fn split_at_new_owners(source: Source, clause: Clause) -> List<Clause> {
     next = if is_at_comma { end + 1 } else { end }
     rest = clause.tokens[next..]
     ends_here = if begins_onward_transfer(rest) {
-      names_owner(tokens, is_auction) or would_have_owner(source.note, tokens, is_auction)
+      owners.has_owner(source.note, tokens, is_auction)
     } else {
       end == clause.tokens.size
-        or (is_at_comma and begins_transfer(rest) and names_owner(tokens, is_auction))
+        or (is_at_comma and begins_transfer(rest) and owners.plainly_has_owner(tokens, is_auction))
     }
 
     if not ends_here { continue }
 
     pieces.push(Clause {
-      span: tokens[0].span.through(tokens[tokens.size - 1].span),
+      span: span_of(tokens),
       tokens: doubts.filter(doubt => not tokens.has(doubt)) + tokens,
       follows_semicolon: start > 0 or clause.follows_semicolon,
       passage: clause.passage,

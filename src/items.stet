@@ -6,7 +6,7 @@ import ./dates { Date }
 import ./days { Range }
 import ./parties { Life, Name }
 import ./phrases { Meaning }
-import ./tokens { Token }
+import ./tokens { Token, open_brackets }
 
 pub type Content = name(Name) | place(Name) | date(Date) | phrase(Meaning)
 
@@ -84,17 +84,30 @@ pub spec fn keeps_qualifier(items: [Item], token: Token) -> Bool {
 // Leaves out fillers and words of doubt, which `Clause.certainty` accounts for, and the places of a
 // maker's birth and death. In an ownership note, "John and Mary Orr" is one name.
 pub fn read_items(note: Str, clause: Clause, field: Field) -> List<Item> {
-  // An "or", a "workshop of" or an "owned by" is never lost, or taken for part of a name.
   claim if succeeds {
     every token in clause.tokens { keeps_qualifier(result, token) }
   }
 
-  stop = clause.tokens.first_where(token => token.kind is :unclear_stop(_))
+  items = read_so_far(note, clause.tokens, field)
+  if open_brackets(clause.tokens) > 0 { fail Unparsed { reason: unmatched_brackets } }
+  items
+}
+
+const unmatched_brackets = "its brackets don't match"
+
+// Reads the first tokens of a clause, which may leave a bracket open.
+pub fn read_so_far(note: Str, tokens: [Token], field: Field) -> List<Item> {
+  // An "or", a "workshop of" or an "owned by" is never lost, or taken for part of a name.
+  claim if succeeds {
+    every token in tokens { keeps_qualifier(result, token) }
+  }
+
+  stop = tokens.first_where(token => token.kind is :unclear_stop(_))
   if stop?.kind is some(:unclear_stop(word)) {
     fail Unparsed { reason: "can't tell whether \"{wording(note, word)}.\" is an abbreviation" }
   }
 
-  unknown = clause.tokens.filter(token => token.kind is :unknown)
+  unknown = tokens.filter(token => token.kind is :unknown)
   if not unknown.is_empty() {
     listed = unknown.map(token => "\"{wording(note, token.span)}\"").join(", ")
     fail Unparsed { reason: "not in the phrase list, or not a date: {listed}" }
@@ -102,11 +115,11 @@ pub fn read_items(note: Str, clause: Clause, field: Field) -> List<Item> {
 
   var items = List<Item>(), at: Size = 0, follows_comma = false, depth = 0
   var last_name: Size = 0, its_life = LifeTokens {}
-  while at < clause.tokens.size {
-    token = clause.tokens[at]
+  while at < tokens.size {
+    token = tokens[at]
     is_about_life = its_life.start <= at < its_life.end
-    size = name_size(clause.tokens[at..], and_joins: field is :provenance)
-    taken = clause.tokens[at..at + max(size, 1)]
+    size = name_size(tokens[at..], and_joins: field is :provenance)
+    taken = tokens[at..at + max(size, 1)]
     at += taken.size
     content: Content = match token.kind {
       _ if size > 0 => name_or_place(note, taken)
@@ -114,7 +127,7 @@ pub fn read_items(note: Str, clause: Clause, field: Field) -> List<Item> {
       _ if token.kind.is_aside() => {
         if token.kind is :open_bracket { depth += 1 }
         if token.kind is :close_bracket { depth -= 1 }
-        if depth < 0 { break }
+        if depth < 0 { fail Unparsed { reason: unmatched_brackets } }
         if token.kind.sets_off() { follows_comma = true }
         continue
       }
@@ -129,7 +142,7 @@ pub fn read_items(note: Str, clause: Clause, field: Field) -> List<Item> {
       }
 
       last_name = items.size
-      its_life = find_life(note, clause.tokens, at, depth, field) else LifeTokens {}
+      its_life = find_life(note, tokens, at, depth, field) else LifeTokens {}
     }
 
     if is_about_life and content is :place(_) { continue }
@@ -150,7 +163,6 @@ pub fn read_items(note: Str, clause: Clause, field: Field) -> List<Item> {
     follows_comma = false
   }
 
-  if depth != 0 { fail Unparsed { reason: "its brackets don't match" } }
   items
 }
 

@@ -2,9 +2,10 @@
 import ./clauses { Clause, Unparsed }
 import ./dates { Date }
 import ./days { Day, Range }
-import ./items { Item, read_items }
+import ./items { Item, read_items, read_so_far }
 import ./parties { Life, Name, Party, Unnamed }
 import ./phrases { Direction, Method, Percent }
+import ./tokens { Token }
 
 pub data Mention {
   party: Party,
@@ -275,17 +276,18 @@ fn is_sale_without_dealer(items: [Item]) -> Bool {
   items.any(item => item.content is :phrase(meaning) and meaning.transfer_method() == :sale)
 }
 
-fn read_parties(note: Str, clause: Clause, items: [Item]) -> Reader {
+// `start` is where the items' clause begins in the note.
+fn read_parties(note: Str, items: [Item], start: Size, is_auction: Bool) -> Reader {
   claim if succeeds { result.holding.is_undated() }
 
   var reader = Reader { note, lacks_dealer: is_sale_without_dealer(items) }
-  if clause.is_auction {
+  if is_auction {
     reader.holding = Holding { has_transfer: true, method: :sale }
     reader.first_slot = :dealer
   }
 
   for at, item in items {
-    if item.content is :phrase(:transfer(:whom, _)) and item.span.start != clause.span.start {
+    if item.content is :phrase(:transfer(:whom, _)) and item.span.start != start {
       fail item.out_of_place(note)
     }
 
@@ -295,10 +297,21 @@ fn read_parties(note: Str, clause: Clause, items: [Item]) -> Reader {
   reader
 }
 
-// True if the first words of a clause have an owner, whatever the rest of it may say.
-pub fn has_owner(note: Str, start: Clause) -> Bool {
-  reader = read_parties(note, start, read_items(note, start, :provenance)) catch _ { return false }
+// True if the first tokens of a clause show an owner at a glance, even if they can't be read: a
+// phrase leads to a receiver, or there's a party and nothing to give it any other part.
+pub fn plainly_has_owner(tokens: [Token], is_auction: Bool) -> Bool {
+  if tokens.any(token => token.kind.direction() == :to) { return true }
+  may_have_other_part = is_auction
+    or tokens.any(token => token.kind.direction() is not none or token.kind is :phrase(:unsold))
+  not may_have_other_part and tokens.any(token => token.kind.is_party())
+}
 
+// Also finds an owner whom it takes reading to see, as in "Hale, inherited from Orr".
+pub fn has_owner(note: Str, tokens: [Token], is_auction: Bool) -> Bool {
+  if plainly_has_owner(tokens, is_auction) { return true }
+  first = tokens.first() else return false
+  items = read_so_far(note, tokens, :provenance) catch _ { return false }
+  reader = read_parties(note, items, first.span.start, is_auction) catch _ { return false }
   reader.holding.owner is not none
 }
 
@@ -317,7 +330,7 @@ pub fn read_clause(note: Str, clause: Clause) -> OwnerClause {
     return :gap
   }
 
-  var reader = read_parties(note, clause, items)
+  var reader = read_parties(note, items, clause.span.start, clause.is_auction)
   reader.stop_waiting()
 
   var holding = take reader.holding
