@@ -1,9 +1,10 @@
 // What a card says about when things happened, in the words of NOTES.md. These are the terms of the
 // claims on a History, and none of them runs.
+import ./chain { is_recorded_transfer }
 import ./days { Range }
 import ./history { Dating, Occasion }
 import ./making { Making }
-import ./provenance { Entry, is_recorded_transfer }
+import ./provenance { Entry }
 
 pub spec fn is_commissioned(entries: [Entry], at: Int) -> Bool {
   0 <= at < entries.size

@@ -2,6 +2,7 @@
 // of the claims on `records.remodel`, and none of them runs.
 import ./catalog { Card, Quote }
 import ./certainty { Certainty }
+import ./chain { is_recorded_transfer }
 import ./chronology { is_commissioned }
 import ./days { Day }
 import ./directory { Bounds, Directory, bounds }
@@ -9,7 +10,6 @@ import ./history { History, Occasion }
 import ./makers { Maker }
 import ./making { Statement }
 import ./parties { Party }
-import ./provenance { is_recorded_transfer }
 import ./records { Acquisition, DateRecord, Event, MakingEvent, Ownership, Part }
 
 spec fn making_id(card: Card) -> [u8] { "{card.id}/making".bytes }

@@ -1,6 +1,7 @@
 // What a person should look at on a card: gaps, impossible sequences and unparsed wording.
 import json { Json }
 import ./catalog { Card, Field, Quote }
+import ./chain { Gap, GapReason }
 import ./chronology
 import ./days { Day, Range }
 import ./fidelity
@@ -8,7 +9,7 @@ import ./history { Conflict, EarlyStart, History, Occasion, making_id }
 import ./makers { Maker }
 import ./making { Statement }
 import ./parties { Name, Party }
-import ./provenance { Entry, Gap, GapReason }
+import ./provenance { Entry }
 import ./reporting
 
 pub type Kind is Json = gap | impossible | unparsed
@@ -162,7 +163,7 @@ fn maker_findings(card: Card, history: History, maker: Statement<Maker>) -> List
 
 // Returns the name of `other`, if they were born after `party` died.
 fn born_after(party: Party, other: Party?) -> Name? {
-  claim (result is not none) == provenance.died_before_birth(party, other)
+  claim (result is not none) == parties.died_before_birth(party, other)
 
   some(:named(name)) = other else return none
   if (try party.life()).died.is_before((try name.life).born) { name } else { none }

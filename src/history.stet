@@ -1,6 +1,7 @@
 // Puts a card's making and owners on one timeline.
 import ./catalog { Card, Quote }
 import ./certainty { Certainty, weaker }
+import ./chain { Gap, is_recorded_transfer }
 import ./chronology { comes_by, is_firm, is_in_order, is_occasion, passes_at_once, written_range }
 import ./days { Range }
 import ./fidelity
@@ -8,7 +9,7 @@ import ./making { Making }
 import ./owners { Holding, Mention, Written }
 import ./parties { Name }
 import ./phrases { Phrases }
-import ./provenance { Entry, Gap, is_recorded_transfer }
+import ./provenance { Entry }
 import ./receivers
 import ./timeline { Narrowed, Point }
 
@@ -80,7 +81,7 @@ pub type History {
   claim every entry in @entries {
     if entry.content is :holding(holding) { holding.is_complete() }
   }
-  claim provenance.are_the_gaps(@gaps, @entries, goes_back_to_making(@making, @entries), @museum)
+  claim chain.are_the_gaps(@gaps, @entries, goes_back_to_making(@making, @entries), @museum)
   claim are_the_occasions(@occasions, @entries) and @points.size == @occasions.size
   claim every at in 0..@points.size { stands_for(@points[at], @making, @entries, @occasions[at]) }
   claim @dates == timeline.narrow(@points)
@@ -133,7 +134,7 @@ pub fn previous_owner(entries: [Entry], at: Size) -> PreviousOwner? {
       and previous.certainty == weaker(entries[at - 1].certainty, entries[at].certainty)
   }
 
-  if provenance.break_before(entries, at) is not none { return none }
+  if chain.break_before(entries, at) is not none { return none }
   before = entries[at - 1]
   :holding(earlier) = before.content else panic("only holdings are linked")
   PreviousOwner {
@@ -210,7 +211,7 @@ pub spec fn goes_back_to_making(made: Making, entries: [Entry]) -> Bool {
     and (first.method == :commission
       or ((first.giver else first.owner) is some(earliest)
         and (if first.has_transfer { first.giver is not none })
-        and (if first.giver is some(giver) and provenance.comes_after_death(giver, first) {
+        and (if first.giver is some(giver) and chain.comes_after_death(giver, first) {
           first.is_to_heir_or_from_estate()
         })
         and provenance.is_a_maker(earliest, made)))
@@ -222,7 +223,7 @@ fn begins_at_making(made: Making, entries: [Entry]) -> Bool {
   some(:holding(first)) = entries.first()?.content else return false
   if first.method == :commission { return true }
   if first.giver is some(giver) {
-    if not first.may_follow_death() and provenance.had_died(giver, first) { return false }
+    if not first.may_follow_death() and chain.had_died(giver, first) { return false }
   } else if first.has_transfer {
     return false
   }
@@ -247,7 +248,7 @@ pub fn read_history(phrases: Phrases, card: Card, museum: Name? = none) -> Histo
   made = making.read_making(phrases, card)
   entries =
     receivers.add_receivers(card, made, provenance.read_entries(phrases, card, made), museum)
-  gaps = provenance.find_gaps(entries, begins_at_making(made, entries), museum)
+  gaps = chain.find_gaps(entries, begins_at_making(made, entries), museum)
   occasions = occasions_in(entries)
   points = occasions.map(occasion => point_for(made, entries, occasion))
   early_starts = early_starts_in(made, entries)

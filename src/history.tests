@@ -1,3 +1,4 @@
+import ./chain
 import ./days { years }
 import ./samples { sample_phrases }
 
@@ -128,7 +129,7 @@ test "only an heir is linked by a transfer after the owner's death, wherever the
     is_heir = how is "by descent to" | "inherited by" | "bequeathed to"
     for (maker, note) in ways_to_pass_on(life, "{how} John Orr, {date}") {
       entries = history_of(note, maker).entries
-      expect provenance.break_before(entries, entries.size - 1)
+      expect chain.break_before(entries, entries.size - 1)
         == if is_heir or earliest <= died_by { none } else { :owner_had_died }
     }
   }
@@ -141,7 +142,7 @@ test "or by one that the owner's own clause puts after her death" {
     is_heir = how is "by descent to" | "inherited by" | "bequeathed to"
     for (maker, owner) in [("", "Mary Hale (d. 1820)"), ("Jan Steen (1750-1820)", "the artist")] {
       entries = history_of("{owner}, {date}; {how} John Orr", maker).entries
-      expect provenance.break_before(entries, 1)
+      expect chain.break_before(entries, 1)
         == if is_heir or earliest <= 1820 { none } else { :owner_had_died }
     }
   }
@@ -193,7 +194,7 @@ test "an estate sale is linked to an owner who had died, wherever the card gives
       for (maker, note) in ways_to_pass_on("1750-1820", "{sale}{rest}") {
         entries = history_of(note, maker).entries
         at = entries.find_where(entry => entry.quote.text.contains(sale)) else panic("it's there")
-        expect (provenance.break_before(entries, at)?.name else "") == reason
+        expect (chain.break_before(entries, at)?.name else "") == reason
       }
     }
   }

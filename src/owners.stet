@@ -3,7 +3,7 @@ import ./clauses { Clause, Unparsed }
 import ./dates { Date }
 import ./days { Day, Range }
 import ./items { Item, read_items, read_so_far }
-import ./parties { Life, Name, Party, Unnamed }
+import ./parties { Life, Name, Party, Unnamed, died_before_birth }
 import ./phrases { Direction, Method, Percent }
 import ./tokens { Token }
 
@@ -24,6 +24,20 @@ pub fn Mention.is_museum(self, museum: Name) -> Bool {
 
 // The dates beside a name come first, since the card may also have a namesake's.
 pub fn Mention.life(self) -> Life? { @party.life() else @life_on_card }
+
+pub fn is_same_party(a: Mention, b: Mention) -> Bool {
+  // Two people who were never alive together aren't one, unless both are "the artist".
+  claim if result and not (a.is_maker and b.is_maker) {
+    not died_before_birth(a.party, b.party) and not died_before_birth(b.party, a.party)
+  }
+
+  (a.is_maker and b.is_maker) or (a.party is :named(x) and b.party is :named(y) and x.is_same_as(y))
+}
+
+// `owner` is the one in the clause before the giver's.
+pub fn is_owner_before(giver: Mention, owner: Mention) -> Bool {
+  giver.is_whom or is_same_party(giver, owner)
+}
 
 pub data Written {
   range: Range = Range {},

@@ -69,6 +69,13 @@ pub fn Party.life(self) -> Life? {
   if self is :named(name) { name.life } else { none }
 }
 
+// By the dates beside their names, the first had died before the second was born.
+pub spec fn died_before_birth(first: Party?, second: Party?) -> Bool {
+  first?.life()?.died.latest is some(died)
+    and second?.life()?.born.earliest is some(born)
+    and died < born
+}
+
 pub data Unnamed { description: Text, field: Field, span: Span }
 
 // A party's tie to another, as the "workshop" or the "son" of someone.

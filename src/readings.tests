@@ -1,10 +1,12 @@
 // What a reader of the records sees of a card, for the tests of how its wording is read.
 import ./catalog { Card, Span }
 import ./directory { Directory }
+import ./making { Making }
 import ./parties { Name }
 import ./phrases
+import ./provenance { Entry, read_entries }
 import ./records { Acquisition, Event, ObjectRecord, Ownership, Part }
-import ./samples
+import ./samples { sample_phrases }
 
 const eastwick = Name { text: "Eastwick Museum", is_listed: true }
 
@@ -16,6 +18,10 @@ pub fn record_of(provenance: Str, rows: Str = "") -> ObjectRecord {
 
   var links = Directory()
   records.remodel(edit links, list, Card { id: "7", maker: "Jan Steen", provenance }, eastwick)
+}
+
+pub fn entries_of(provenance: Str) -> List<Entry> {
+  read_entries(sample_phrases(), Card { id: "7", provenance }, Making {})
 }
 
 pub fn acquisitions_in(object: ObjectRecord) -> List<Acquisition> {

@@ -1,11 +1,12 @@
 // Finds the receiver whom a clause leaves out: the buyer in the clause after a sale, or the museum.
 import ./catalog { Card, Span }
 import ./certainty { weaker }
+import ./chain
 import ./days { Range }
 import ./making { Making }
-import ./owners { Holding, Mention, Written }
+import ./owners { Holding, Mention, Written, is_same_party }
 import ./parties { Life, Name, Person }
-import ./provenance { Entry, is_same_party, made_it }
+import ./provenance { Entry, made_it }
 import ./receiving
 
 // True if `start` is 1900, say, and not "late 1900", and every day of `date` is in that year.
@@ -74,7 +75,7 @@ fn is_one_sale(entries: [Entry], at: Size, made: Making, lives: [(Person, Life?)
   :holding(sale) = entries[at].content else panic("it's a sale")
   :holding(purchase) = entries[at + 1].content else panic("it's a purchase")
   buyer = purchase.owner else panic("it has a buyer")
-  is_linked = provenance.break_before(entries, at) is none
+  is_linked = chain.break_before(entries, at) is none
   starts_at_sale(purchase.start, sale.start)
     and not entries[at].certainty.is_doubtful()
     and not entries[at + 1].certainty.is_doubtful()
@@ -104,7 +105,7 @@ fn join_sales(card: Card, made: Making, take apart: List<Entry>) -> List<Entry> 
   claim receiving.cover(result, (old apart).size) and receiving.are_sound(result, card)
   claim every entry in result { receiving.is_from_its_clauses(entry, old apart, made, names) }
   claim receiving.keeps_the_gaps(result, old apart, made)
-  claim provenance.ends_with_owner(result) == provenance.ends_with_owner(old apart)
+  claim chain.ends_with_owner(result) == chain.ends_with_owner(old apart)
 
   // Most cards have no such pair, and then nothing has to be copied.
   if not (apart.any(awaits_buyer) and apart.any(gives_only_buyer)) { return apart }

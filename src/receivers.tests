@@ -1,9 +1,10 @@
 // Receivers whom a clause leaves out, as a reader of the records sees them.
 import ./certainty { Certainty }
+import ./chain { Gap, find_gaps }
 import ./directory { Directory, bounds }
 import ./history { History, read_history }
 import ./phrases
-import ./provenance { Gap, find_gaps, read_entries }
+import ./readings { entries_of }
 import ./records { Acquisition, ObjectRecord }
 import ./samples { sample_phrases }
 
@@ -15,10 +16,6 @@ fn record_of(provenance: Str, museum: Name? = none) -> ObjectRecord {
     Card { id: "7", maker: "Jan Steen", provenance },
     museum,
   )
-}
-
-fn entries_of(provenance: Str) -> List<Entry> {
-  read_entries(sample_phrases(), Card { id: "7", provenance }, Making {})
 }
 
 fn is_joined(provenance: Str, maker: Str = "Jan Steen") -> Bool {

@@ -2,12 +2,13 @@
 // of the claims in receivers.stet, and none of them runs.
 import ./catalog { Card }
 import ./certainty
+import ./chain { is_recorded_transfer }
 import ./days { Range }
 import ./history
 import ./making { Making }
-import ./owners { Holding, Mention, Written }
+import ./owners { Holding, Mention, Written, is_same_party }
 import ./parties { Life, Name }
-import ./provenance { Entry, is_a_maker, is_recorded_transfer, is_same_party }
+import ./provenance { Entry, is_a_maker }
 
 // `start` runs from a 1 January to the next 31 December, and wholly contains `date`.
 pub spec fn is_plain_year_around(start: Written, date: Range) -> Bool {

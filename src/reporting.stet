@@ -1,14 +1,15 @@
 // What has to be reported about a card, in the words of NOTES.md. These are the terms of the claims
 // on its findings, and none of them runs.
 import ./catalog { Card, Quote }
+import ./chain { Gap }
 import ./chronology
 import ./fidelity { id_for }
 import ./findings { Finding }
 import ./history { History, Occasion }
 import ./makers { Maker }
 import ./making { Statement }
-import ./parties { Party }
-import ./provenance { Entry, Gap, died_before_birth }
+import ./parties { Party, died_before_birth }
+import ./provenance { Entry }
 
 pub spec fn names(finding: Finding, card: Card, history: History, occasion: Occasion) -> Bool {
   any id in finding.events { id.bytes == id_for(card, history, occasion) }

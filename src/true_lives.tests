@@ -2,8 +2,8 @@
 // cataloguer might, and checks the records against the truth. The answers that it expects come from
 // those lives and from README.md, and not from the program's own helpers.
 import ./catalog { Card }
+import ./chain { GapReason }
 import ./directory { Bounds, Directory }
-import ./provenance { GapReason }
 import ./records { Acquisition, DateRecord, Ownership }
 import ./samples { sample_phrases }
 
