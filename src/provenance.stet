@@ -20,6 +20,11 @@ pub fn Content.says_whom(self) -> Bool {
   self is :holding(holding) and holding.giver?.is_whom == true
 }
 
+fn Content.names_seller_as_buyer(self) -> Bool {
+  self is :holding(Holding { method: some(:sale), giver: some(seller), owner: some(buyer), .. })
+    and is_same_party(seller, buyer)
+}
+
 // One clause of the note, or a sale and its buyer that count as one.
 pub data Entry {
   content: Content,
@@ -293,7 +298,7 @@ spec fn is_settled(content: Content, own: Content, before: Content?) -> Bool {
 
 // Only the whole card shows who "whom" is, and whether "sold by John Orr to John Orr" is between
 // two namesakes. Either may make a clause unparsed, which leaves no owner for a "whom" in the next.
-fn with_givers_settled(take contents: List<Content>) -> List<Content> {
+fn name_whom_and_refuse_self_sales(take contents: List<Content>) -> List<Content> {
   claim result.size == (old contents).size
   claim every at, own in old contents { is_settled(result[at], own, result.get(at - 1)) }
   claim every at, content in result { means_owner_before(content, result.get(at - 1)) }
@@ -309,9 +314,7 @@ fn with_givers_settled(take contents: List<Content>) -> List<Content> {
       contents[at] = with_whom_named(contents[at], contents.get(at - 1))
     }
 
-    if contents[at]
-          is :holding(Holding { method: some(:sale), giver: some(seller), owner: some(buyer), .. })
-        and is_same_party(seller, buyer) {
+    if contents[at].names_seller_as_buyer() {
       contents[at] = :unread("it names the seller as the buyer")
     }
   }
@@ -381,13 +384,13 @@ pub fn read_entries(phrases: Phrases, card: Card, made: Making) -> List<Entry> {
     }
   }
 
-  spec own = with_givers_settled(contents_of(card.provenance, written, made))
+  spec own = name_whom_and_refuse_self_sales(contents_of(card.provenance, written, made))
   claim every at in 0..result.size {
     has_lives_shared(result[at].content, own[at], made, dated_names(made, own))
   }
 
   clauses = dividing.split(phrases, card.provenance, :provenance)
-  var contents = with_givers_settled(contents_of(card.provenance, clauses, made))
+  var contents = name_whom_and_refuse_self_sales(contents_of(card.provenance, clauses, made))
   prove contents == own
   prove every content in contents {
     if content is :holding(holding) { holding.is_complete() }
