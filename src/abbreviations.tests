@@ -1,14 +1,6 @@
 // A full stop that may be an abbreviation's, as a reader of the records sees it.
-import ./catalog { Card }
-import ./directory { Directory }
 import ./readings { faults_in, ownerships_in, record_of }
-import ./records { ObjectRecord }
-import ./samples { sample_phrases }
-
-fn record_of_maker(maker: Str) -> ObjectRecord {
-  var links = Directory()
-  records.remodel(edit links, sample_phrases(), Card { id: "7", maker })
-}
+import ./samples { eastwick }
 
 fn refusal(clause: Str, word: Str) -> List<(Text, Text)> {
   [(clause, "can't tell whether \"{word}\" is an abbreviation")]
@@ -47,7 +39,7 @@ test "no maker comes from either side of a full stop that may be inside a name" 
   rest: Rest,
 ) {
   clause = "{lead.text}{word.text}{rest.text}"
-  object = record_of_maker(clause)
+  object = record_of("", maker: clause)
   expect object.events.is_empty() and faults_in(object) == refusal(clause, word.first)
 }
 
@@ -70,7 +62,7 @@ test "nor does an owner or a transfer, where the word would be a whole name" (
   rest: Rest,
 ) {
   clause = "{lead.text}{word.text}{rest.text}"
-  object = record_of("Mary Hale; {clause}")
+  object = record_of("Mary Hale; {clause}", museum: eastwick)
   expect object.events.size == 2 and faults_in(object) == refusal(clause, word.first)
 }
 
@@ -84,21 +76,25 @@ test "a full stop ends a clause after a longer name or an owner's place, and at 
     "sold to Roe.\n",
   )
 
-  object = record_of("{first}John Orr")
+  object = record_of("{first}John Orr", museum: eastwick)
   expect ownerships_in(object).size == 2 and faults_in(object).is_empty()
 }
 
 test "and so it does before anything but a name" {
   rest = each("Copy after Jan Steen", "Leiden, 1660", "May 1660", "Leiden\nJan Steen")
-  expect faults_in(record_of_maker("Gabriel Metsu. {rest}")).is_empty()
+  expect faults_in(record_of("", maker: "Gabriel Metsu. {rest}")).is_empty()
 }
 
 test "a word in lower case may be an abbreviation too" {
   clause = "copy aft. Jan Steen"
-  expect faults_in(record_of_maker(clause)) == refusal(clause, "aft.")
+  expect faults_in(record_of("", maker: clause)) == refusal(clause, "aft.")
 }
 
 test "the clause is read once the word is listed as a title, or the name as a party" {
-  object = record_of("sold to Geo. Romney", each("Geo.,title,\n", "Geo. Romney,party,\n"))
+  object = record_of(
+    "sold to Geo. Romney",
+    museum: eastwick,
+    rows: each("Geo.,title,\n", "Geo. Romney,party,\n"),
+  )
   expect ownerships_in(object).size == 1 and faults_in(object).is_empty()
 }

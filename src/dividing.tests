@@ -98,7 +98,7 @@ fn dates_in(text: Str) -> List<Date> {
 test "no phrase takes the word that limits a date" {
   date = each("1670", "about 1670", "the late 17th century", "May 1670")
   var tried = 0
-  for row in samples.phrase_list.utf8_lossy().lines() {
+  for row in samples.phrase_list.lines() {
     (phrase, rest) = row.cut(',')
     last_word = phrase.cut_last(' ').1 else continue
     if last_word is not ("by" | "after" | "from") or rest?.starts_with("date-") == true { continue }

@@ -3,7 +3,7 @@ import ./catalog { Card }
 import ./directory { Directory }
 import ./readings { acquisitions_in, faults_in, reading_of, record_of }
 import ./records
-import ./samples { sample_phrases }
+import ./samples { eastwick, sample_phrases }
 
 table Sale | text: Str {
   sale     | "sale"
@@ -64,12 +64,13 @@ test "words of ownership name a sale's seller, and not its dealer" (
 }
 
 test "so they do after a through with no method, but only in a sale" {
-  [sale] = acquisitions_in(record_of("sold to John Orr through the collection of Mary Hale"))
-    else panic("one")
+  [sale] = acquisitions_in(
+    record_of("sold to John Orr through the collection of Mary Hale", museum: eastwick)
+  ) else panic("one")
   expect sale.from is not none and sale.through is none
 
   note = "by descent through the collection of Mary Hale to John Orr, and sold to Edith Vane"
-  descent = acquisitions_in(record_of(note))[0]
+  descent = acquisitions_in(record_of(note, museum: eastwick))[0]
   expect descent.from is none and descent.through is not none
 }
 
@@ -77,7 +78,7 @@ test "no party's name begins with of, whichever listed phrase comes before it" {
   list = sample_phrases()
   name = each("of Mary Hale", "Of The Orr Trust", "of\nAnn Lee")
   var links = Directory()
-  for row in samples.phrase_list.utf8_lossy().lines() {
+  for row in samples.phrase_list.lines() {
     note = "{row.cut(',').0.lower_ascii()}, {name}"
     _ = records.remodel(edit links, list, Card { id: "7", maker: note, provenance: note })
   }
@@ -97,7 +98,8 @@ test "anywhere else, the clause is unparsed" {
     "of Mary Hale",
   )
 
-  expect faults_in(record_of("John Orr; {clause}")) == [(clause, "can't tell how \"of\" fits in")]
+  expect faults_in(record_of("John Orr; {clause}", museum: eastwick))
+    == [(clause, "can't tell how \"of\" fits in")]
 }
 
 test "of and a listed place is still the place of a sale" {

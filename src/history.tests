@@ -1,10 +1,6 @@
 import ./chain
 import ./days { years }
-import ./samples { sample_phrases }
-
-fn history_of(provenance: Str, maker: Str = "Jan Steen", date: Str = "") -> History {
-  read_history(sample_phrases(), Card { id: "1", maker, date, provenance })
-}
+import ./readings { history_of }
 
 fn History.range(self, occasion: Occasion) -> Range { @date(occasion).range }
 

@@ -3,15 +3,14 @@ import json
 import ./catalog { Card }
 import ./directory { Directory }
 import ./dividing
-import ./readings { ownerships_in, record_of }
-import ./records
-import ./samples { sample_phrases }
+import ./readings { ownerships_in, record_in, record_of }
+import ./samples { eastwick, sample_phrases }
 
 // Every date of an event or a party, and what each finding says of which events.
 fn dates_and_findings(maker: Str, provenance: Str) -> List<Text> {
   var links = Directory()
   card = Card { id: "7", maker, date: "1660", provenance }
-  object = records.remodel(edit links, sample_phrases(), card)
+  object = record_in(edit links, card)
   dates = object.events.map(event => match event {
     :making(made) => json.encode(made.date)
     :acquisition(acquired) => json.encode(acquired.date)
@@ -123,7 +122,8 @@ test "a period is still an ownership after a place with no of, outside brackets 
     "Mary Hale (1760-1855) of Bath (1780-1850)",
   )
 
-  expect ownerships_in(record_of(note))[0].start.as_written.earliest == "1780-01-01"
+  expect ownerships_in(record_of(note, museum: eastwick))[0].start.as_written.earliest
+    == "1780-01-01"
 }
 
 test "any other line in brackets is still a clause of its own" {

@@ -8,7 +8,7 @@ const golden_records: [u8] = embed "golden/records.json"
 const command = "cards.csv --phrases phrases.csv --out out.json"
 
 fn with_tool(scene: fn()) {
-  files = [("cards.csv", example_cards), ("phrases.csv", samples.phrase_list)]
+  files = [("cards.csv", example_cards), ("phrases.csv", samples.phrase_list.bytes)]
   scenarios.run(main, autostart: false, files: files, scene)
 }
 
@@ -91,7 +91,7 @@ test "a repeated id is refused, and nothing is written" with scenarios {
 
 test "a mistake after a phrase list's good rows is refused, and nothing is written" with scenarios {
   with_tool(() => {
-    list = samples.phrase_list.utf8_lossy() + "maybe,dout,"
+    list = samples.phrase_list + "maybe,dout,"
     write_file("phrases.csv", list)
     expect run_command(command)
       == refused("phrases.csv: line {list.lines().size}: \"dout\" isn't a kind of phrase")
@@ -2068,7 +2068,7 @@ test "an onward transfer opens a clause after a giver, in brackets, with a date 
 
       4 cards, 16 events, 5 gaps, 0 impossible sequences, 0 unparsed phrases
       """,
-    phrase_list: samples.phrase_list.utf8_lossy(),
+    phrase_list: samples.phrase_list,
   )
 }
 
@@ -2108,7 +2108,7 @@ test "words of ownership name an owner or a seller, and an abbreviation may end 
 
       3 cards, 14 events, 6 gaps, 0 impossible sequences, 0 unparsed phrases
       """,
-    phrase_list: samples.phrase_list.utf8_lossy(),
+    phrase_list: samples.phrase_list,
   )
 }
 
@@ -2169,7 +2169,7 @@ test "each unparsed ownership clause is reported with its reason" with scenarios
 
       7 cards, 7 events, 7 gaps, 0 impossible sequences, 7 unparsed phrases
       """,
-    phrase_list: samples.phrase_list.utf8_lossy(),
+    phrase_list: samples.phrase_list,
   )
 }
 
@@ -2211,7 +2211,7 @@ test "a sale is impossible only if it's before every day that a vague making all
 
       4 cards, 12 events, 4 gaps, 3 impossible sequences, 0 unparsed phrases
       """,
-    phrase_list: samples.phrase_list.utf8_lossy(),
+    phrase_list: samples.phrase_list,
   )
 }
 
@@ -2239,6 +2239,6 @@ test "two dates of making that disagree are impossible, and so are lives in the 
 
       2 cards, 5 events, 2 gaps, 2 impossible sequences, 0 unparsed phrases
       """,
-    phrase_list: samples.phrase_list.utf8_lossy(),
+    phrase_list: samples.phrase_list,
   )
 }

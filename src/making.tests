@@ -114,7 +114,7 @@ test "an owner who's named in the maker note isn't a maker" {
 // Every phrase of the starter list that can introduce an owner, with what it needs before it.
 fn words_of_ownership() -> List<Text> {
   var wordings: List<Text> = ["in the collection of", "owned by", "acquired by 1900 by"]
-  for row in samples.phrase_list.utf8_lossy().lines() {
+  for row in samples.phrase_list.lines() {
     [phrase, kind, _] = row.split(',').list() else continue
 
     // "By" alone is also how a maker is named.

@@ -1,18 +1,15 @@
 // Who is who, as a reader of the records sees it.
 import ./catalog { Card }
 import ./directory { Directory }
-import ./records { Event, Part }
-import ./samples { sample_phrases }
-
-fn events_in(edit links: Directory, id: Str, provenance: Str, maker: Str = "") -> List<Event> {
-  records.remodel(edit links, sample_phrases(), Card { id, maker, provenance }).events
-}
+import ./readings { record_in }
+import ./records { Part }
 
 // The numbers of the parties who made and owned each object, with "|" between the cards.
 fn cast_of(notes: [Str], maker: Str = "") -> Text {
   var links = Directory(), cards = List<Text>()
   for at, note in notes {
-    parts: List<Part> = events_in(edit links, "{at}", note, maker).flat_map(event => match event {
+    card = Card { id: "{at}", maker, provenance: note }
+    parts: List<Part> = record_in(edit links, card).events.flat_map(event => match event {
       :making(made) => copy made.makers
       :acquisition(_) => []
       :ownership(owned) => [owned.owner]
@@ -64,7 +61,8 @@ test "nobody is their own kin or their own heir, whatever other cards say" (
   var links = Directory()
   for at, steps in cards {
     note = steps.map(step => step.wording()).join(" ")
-    for event in events_in(edit links, "{at}", note, "Jan Steen{painter.wording}") {
+    card = Card { id: "{at}", maker: "Jan Steen{painter.wording}", provenance: note }
+    for event in record_in(edit links, card).events {
       :acquisition(acquired) = event else continue
       owner = acquired.to else panic("each step has an owner")
       expect owner.relation?.of != owner.party
@@ -91,7 +89,8 @@ test "whoever a card names as the seller isn't recorded as the buyer" (
   clause = sale.pattern.replace("SELLER", seller.wording()).replace("BUYER", buyer.wording())
   note = earlier.map(step => step.wording()).join(" ") + " {clause}"
   var links = Directory()
-  recorded = events_in(edit links, "1", note).first_where(event => {
+  card = Card { id: "1", provenance: note }
+  recorded = record_in(edit links, card).events.first_where(event => {
     event is :acquisition(acquired) and acquired.quote.text == clause
   })
 
@@ -214,7 +213,7 @@ test "a listed son is linked by life dates that only a later mention gives" {
   expect cast_of([note, "John Orr; his son John Orr (1780-1850)"]) == "1 2 | 1 2"
 
   var links = Directory()
-  _ = events_in(edit links, "1", note)
+  _ = record_in(edit links, Card { id: "1", provenance: note })
   expect links.parties().map(party => (party.is_listed, party.born?.earliest else ""))
     == [(true, ""), (true, "1780-01-01")]
 }
@@ -229,7 +228,8 @@ test "a death breaks the links of the namesake who died, and of no other" {
     ("N; sold to Mary Hale, 1870; bequeathed to her son N (d. 1860)", true),
   ] {
     var links = Directory()
-    expect events_in(edit links, "1", note.replace("N", name)).any(event => {
+    card = Card { id: "1", provenance: note.replace("N", name) }
+    expect record_in(edit links, card).events.any(event => {
       event is :acquisition(sale) and sale.method == :sale and sale.from is not none
     }) == is_linked
   }

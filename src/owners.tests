@@ -226,7 +226,7 @@ test "only the nearest phrase with a method says what a by means" {
 }
 
 test "an owner who comes before the verb isn't taken for the one who received it" {
-  list = phrases.read_phrases(samples.phrase_list.utf8_lossy() + "given,method,gift\n")
+  list = sample_phrases("given,method,gift\n")
   note = "Mary Hale, {each("given", "given in 1950", "sold", "sold in 1950")} by her heirs"
   expect read_clause(note, dividing.split(list, note, :provenance)[0]) fails Unparsed { .. }
 }

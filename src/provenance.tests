@@ -52,13 +52,13 @@ test "no part of a doubtful statement is certain, however it's divided into line
 }
 
 test "an ownership note reads words of ownership as it reads a filler and a blank to" {
-  list = samples.phrase_list.utf8_lossy()
+  list = samples.phrase_list
   older = phrases.read_phrases(list.replace(",owner,", ",filler,").replace(",to-owner,", ",to,"))
   words = each("owned by", "collection of", "acquired by", "to")
   for lead in ["", "Ann Lee; ", "Ann Lee, by descent ", "Ann Lee, and ", "Ann Lee, until "] {
     for rest in ["", " Mary Hale", "\nMary Hale, 1900", " 1900", " 1900 by Mary Hale"] {
       provenance = "{lead}{words}{rest}"
-      expect entries_of(provenance) == read_entries(older, Card { id: "1", provenance }, Making {})
+      expect entries_of(provenance) == entries_of(provenance, older)
     }
   }
 }
@@ -104,21 +104,20 @@ test "a lot that was bought in casts the doubt that one which was not sold does"
 }
 
 test "straight before a date or a listed place, words for an unsold lot are as if not listed" {
-  rows = samples.phrase_list.utf8_lossy().lines().filter(row => not row.ends_with(",unsold,"))
+  rows = samples.phrase_list.lines().filter(row => not row.ends_with(",unsold,"))
   older = phrases.read_phrases(rows.join("\n"))
   words = each("bought in", "Bought-in", "withdrawn")
   for next in ["1900", "May 1900", "about 1900", "the late 1890s", "Paris", "The Hague"] {
     for rest in ["", " by John Orr"] {
       provenance = "Mary Hale; her sale; {words} {next}{rest}"
-      expect entries_of(provenance) == read_entries(older, Card { id: "1", provenance }, Making {})
+      expect entries_of(provenance) == entries_of(provenance, older)
     }
   }
 }
 
 test "a listed place may have a the before it" {
-  list = phrases.read_phrases(samples.phrase_list.utf8_lossy() + "Netherlands,place,\n")
-  card = Card { id: "1", provenance: "bought in the Netherlands by John Orr" }
-  expect read_entries(list, card, Making {})[0].content is :holding(_)
+  list = sample_phrases("Netherlands,place,\n")
+  expect entries_of("bought in the Netherlands by John Orr", list)[0].content is :holding(_)
   expect are_read("bought in the sale") == [false]
 }
 
@@ -155,7 +154,7 @@ test "an auction house that comes first is read as it would be after the word sa
 }
 
 test "unless it's a sale's dealer, an auction house is a listed party" {
-  older = phrases.read_phrases(samples.phrase_list.utf8_lossy().replace(",auctioneer,", ",party,"))
+  older = phrases.read_phrases(samples.phrase_list.replace(",auctioneer,", ",party,"))
   note = each(
     "sold to Christie's, 1900",
     "to Christie's",
@@ -178,7 +177,7 @@ test "unless it's a sale's dealer, an auction house is a listed party" {
   )
 
   card = Card { id: "1", maker: note, provenance: note }
-  expect entries_of(note) == read_entries(older, card, Making {})
+  expect entries_of(note) == entries_of(note, older)
   expect making.read_making(sample_phrases(), card) == making.read_making(older, card)
 }
 

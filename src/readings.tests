@@ -1,27 +1,50 @@
-// What a reader of the records sees of a card, for the tests of how its wording is read.
+// Reads one card with the example phrase list, for the tests of other modules.
 import ./catalog { Card, Span }
 import ./directory { Directory }
+import ./history { History, read_history }
 import ./making { Making }
 import ./parties { Name }
-import ./phrases
+import ./phrases { Phrases }
 import ./provenance { Entry, read_entries }
 import ./records { Acquisition, Event, ObjectRecord, Ownership, Part }
-import ./samples { sample_phrases }
+import ./samples { eastwick, sample_phrases }
 
-const eastwick = Name { text: "Eastwick Museum", is_listed: true }
-
-// `rows` are added to the example list.
-pub fn record_of(provenance: Str, rows: Str = "") -> ObjectRecord {
-  list = phrases.read_phrases(samples.phrase_list.utf8_lossy() + rows) catch e {
-    panic("{e.message}")
-  }
-
-  var links = Directory()
-  records.remodel(edit links, list, Card { id: "7", maker: "Jan Steen", provenance }, eastwick)
+// Remodels a card, and adds its parties and places to `links`. `rows` are added to the example
+// list.
+pub fn record_in(
+  edit links: Directory,
+  card: Card,
+  museum: Name? = none,
+  rows: Str = "",
+) -> ObjectRecord {
+  records.remodel(edit links, sample_phrases(rows), card, museum)
 }
 
-pub fn entries_of(provenance: Str) -> List<Entry> {
-  read_entries(sample_phrases(), Card { id: "7", provenance }, Making {})
+// The record of a catalog's only card.
+pub fn record_of(
+  provenance: Str,
+  maker: Str = "Jan Steen",
+  date: Str = "",
+  museum: Name? = none,
+  rows: Str = "",
+) -> ObjectRecord {
+  var links = Directory()
+  record_in(edit links, Card { id: "7", maker, date, provenance }, museum, rows)
+}
+
+pub fn history_of(
+  provenance: Str,
+  maker: Str = "Jan Steen",
+  date: Str = "",
+  museum: Name? = none,
+  rows: Str = "",
+) -> History {
+  read_history(sample_phrases(rows), Card { id: "7", maker, date, provenance }, museum)
+}
+
+// The ownership note as it's read, before any sale is joined to its buyer.
+pub fn entries_of(provenance: Str, list: Phrases = sample_phrases()) -> List<Entry> {
+  read_entries(list, Card { id: "7", provenance }, Making {})
 }
 
 pub fn acquisitions_in(object: ObjectRecord) -> List<Acquisition> {
@@ -52,7 +75,7 @@ fn unquoted(part: Part, links: Directory) -> Part {
 pub fn reading_of(provenance: Str) -> (List<Event>, List<(Text, List<Text>)>) {
   var links = Directory()
   card = Card { id: "7", maker: "Jan Steen", provenance }
-  object = records.remodel(edit links, samples.sample_phrases(), card, eastwick)
+  object = record_in(edit links, card, eastwick)
   events = object.events.map(event => match event {
     :making(_) => event
     :acquisition(acquired) => Event.acquisition(Acquisition {

@@ -1,26 +1,13 @@
 // Receivers whom a clause leaves out, as a reader of the records sees them.
 import ./certainty { Certainty }
 import ./chain { Gap, find_gaps }
-import ./directory { Directory, bounds }
-import ./history { History, read_history }
-import ./phrases
-import ./readings { entries_of }
-import ./records { Acquisition, ObjectRecord }
-import ./samples { sample_phrases }
-
-fn record_of(provenance: Str, museum: Name? = none) -> ObjectRecord {
-  var links = Directory()
-  records.remodel(
-    edit links,
-    sample_phrases(),
-    Card { id: "7", maker: "Jan Steen", provenance },
-    museum,
-  )
-}
+import ./directory { bounds }
+import ./readings { entries_of, history_of, record_of }
+import ./records { Acquisition }
+import ./samples { eastwick }
 
 fn is_joined(provenance: Str, maker: Str = "Jan Steen") -> Bool {
-  history = read_history(sample_phrases(), Card { id: "7", maker, provenance })
-  history.entries.size < entries_of(provenance).size
+  history_of(provenance, maker).entries.size < entries_of(provenance).size
 }
 
 test "a purchase is told by its method and its first phrase of transfer" {
@@ -175,21 +162,19 @@ test "every life date that the card gives for the buyer allows the sale's date" 
   expect is_joined("{sale} John Orr ({other}); bequest of John Orr ({life})") == allows
 }
 
-const eastwick = Name { text: "Eastwick Museum", is_listed: true }
-
 test "a supplied museum is as sure as its clause, and leaves the written date alone" {
   note =
     each("Gift of Mary Hale, 1950-1955", "possibly by bequest, about 1930", "acquired from Ann Lee")
   [_, :acquisition(before)] = record_of(note).events else panic("nobody receives it")
   [_, :acquisition(acquired), :ownership(owned)] =
-    record_of(note, eastwick).events else panic("the museum receives it")
+    record_of(note, museum: eastwick).events else panic("the museum receives it")
   expect acquired == Acquisition { ..before, to: owned.owner } and owned.owner.is_supplied
   expect owned.certainty == before.certainty and owned.owner.certainty == before.certainty
   expect owned.start == before.date and owned.end.as_written == bounds(Range {})
 }
 
 fn is_supplied(provenance: Str) -> Bool {
-  record_of(provenance, eastwick).events
+  record_of(provenance, museum: eastwick).events
     .any(event => { event is :ownership(owned) and owned.owner.is_supplied })
 }
 
@@ -224,7 +209,7 @@ test "the museum isn't supplied to a clause that names it, or straight after its
 test "a note that ends with another owner has a gap that quotes him, if a museum is given" {
   last = each("John Orr", "by descent to her son", "sale; bought by John Orr, until at least 1990")
   note = "Eastwick Museum; {last}"
-  findings = record_of(note, eastwick).findings
+  findings = record_of(note, museum: eastwick).findings
   gap = findings[findings.size - 1]
   expect gap.reason == :not_museum and gap.quotes.map(quote => quote.text) == [last]
   expect findings[..findings.size - 1] == record_of(note).findings
@@ -241,7 +226,7 @@ test "no gap is added to a note that ends with the museum, or with a gap" {
     "",
   )
 
-  expect record_of(note, eastwick).findings == record_of(note).findings
+  expect record_of(note, museum: eastwick).findings == record_of(note).findings
 }
 
 table Wording | text: Str {
@@ -275,9 +260,9 @@ fn places_of(gaps: [Gap], entries: [Entry]) -> List<Int> {
 }
 
 test "joining loses only the gaps inside a joined quote" (steps: List<(Wording, Bool)>) {
-  card = Card { id: "7", provenance: "lost; {note_of(steps)}" }
-  apart = entries_of(card.provenance)
-  history = read_history(sample_phrases(), card)
+  note = "lost; {note_of(steps)}"
+  apart = entries_of(note)
+  history = history_of(note, maker: "")
   kept = places_of(history.gaps, history.entries)
   for place in places_of(find_gaps(apart, begins_at_making: false), apart) {
     expect kept.has(place)
@@ -289,7 +274,7 @@ test "the museum changes nothing but who received the last transfer" (
   steps: List<(Wording, Bool)>,
 ) {
   var expected = record_of(note_of(steps)).events
-  events = record_of(note_of(steps), eastwick).events
+  events = record_of(note_of(steps), museum: eastwick).events
   if events.size > expected.size {
     some(:ownership(owned)) = events.last() else panic("an ownership is added")
     expect owned.owner.is_supplied and steps.last()?.0 is some(:purchase | :gift)
@@ -324,6 +309,7 @@ table Giver | text: Str {
   house     | "Sotheby's"
 }
 
+// The example list has few `from` phrases, so these add more.
 const source_rows = """
   ex,from,
   ex coll.,from,
@@ -337,15 +323,6 @@ const source_rows = """
   had of,from,sale
   """
 
-// The example list has few `from` phrases, so this adds more.
-fn history_of(provenance: Str, museum: Name? = none) -> History {
-  listed = phrases.read_phrases(samples.phrase_list.utf8_lossy() + source_rows) catch e {
-    panic("{e.message}")
-  }
-
-  read_history(listed, Card { id: "7", maker: "Jan Steen", provenance }, museum)
-}
-
 test "a clause that only says whom it came from has no receiver, and a gap follows it" (
   before: List<(Wording, Bool)>,
   source: Source,
@@ -355,7 +332,7 @@ test "a clause that only says whom it came from has no receiver, and a gap follo
   (opening, closing) = each(("", ""), ("possibly ", ""), ("", ", 1900"), ("1900, ", ", lot 4"))
   clause = "{opening}{source.text} {giver.text}{closing}"
   for rest in ["", "; bought by Eastwick Museum", "; {note_of(after)}"] {
-    history = history_of("{note_of(before)} {clause}{rest}", eastwick)
+    history = history_of("{note_of(before)} {clause}{rest}", museum: eastwick, rows: source_rows)
     at = history.entries.find_where(entry => entry.quote.text == clause)
       else panic("it stands alone")
     expect history.entries[at].content is :holding(Holding { giver: some(_), owner: none, .. })
@@ -364,7 +341,8 @@ test "a clause that only says whom it came from has no receiver, and a gap follo
 }
 
 fn reaches_museum(provenance: Str) -> Bool {
-  history_of(provenance, eastwick).gaps.all(gap => gap.before is not none)
+  history_of(provenance, museum: eastwick, rows: source_rows).gaps
+    .all(gap => gap.before is not none)
 }
 
 test "saying whom it came from doesn't change who received it" (source: Source, giver: Giver) {
@@ -385,7 +363,7 @@ test "saying whom it came from doesn't change who received it" (source: Source, 
     origin = "{source.text} {giver.text}"
     for clause in [transfer, "{origin}, {transfer}", "{transfer}, {origin}"] {
       expect reaches_museum(clause) == is_ours
-      expect history_of("{clause}; bought by John Orr").entries.size
+      expect history_of("{clause}; bought by John Orr", rows: source_rows).entries.size
         == if awaits_buyer { 1 } else { 2 }
     }
   }

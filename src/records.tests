@@ -1,27 +1,17 @@
 import ./days
 import ./dividing
+import ./readings { acquisitions_in, ownerships_in, record_in, record_of }
 import ./samples { sample_phrases }
 
-fn events_of(provenance: Str, maker: Str = "") -> List<Event> {
-  var links = Directory()
-  remodel(edit links, sample_phrases(), Card { id: "7", maker, provenance }).events
-}
-
-fn acquisitions_in(events: [Event]) -> List<Acquisition> {
-  events.filter_map(event => if event is :acquisition(acquired) { acquired } else { none })
-}
-
-fn ownerships_in(events: [Event]) -> List<Ownership> {
-  events.filter_map(event => if event is :ownership(owned) { owned } else { none })
-}
-
-test "a card with no wording has no events" { expect events_of("").is_empty() }
+test "a card with no wording has no events" { expect record_of("", maker: "").events.is_empty() }
 
 test "a chain of owners is linked" {
-  events =
-    events_of("Mary Hale; by descent to her son; sold to John Orr, 1870", "a workshop, c. 1820")
-  [descent, sale] = acquisitions_in(events) else panic("two transfers")
-  expect events.size == 6
+  object = record_of(
+    "Mary Hale; by descent to her son; sold to John Orr, 1870",
+    maker: "a workshop, c. 1820",
+  )
+  [descent, sale] = acquisitions_in(object) else panic("two transfers")
+  expect object.events.size == 6
   expect (descent.from?.party, descent.to?.party) == ("party/2", "party/3")
   expect descent.to?.relation == RelationRecord { kind: "son", of: "party/2" }
   expect (sale.from?.party, sale.to?.party) == ("party/3", "party/4")
@@ -35,24 +25,27 @@ test "a chain of owners is linked" {
 }
 
 test "after a gap, an object comes from nobody but the giver whom the card names" {
-  [descent] = acquisitions_in(events_of("Mary Hale; lost; by descent to her son")) else panic("one")
+  [descent] = acquisitions_in(record_of("Mary Hale; lost; by descent to her son", maker: ""))
+    else panic("one")
   expect descent.from is none and descent.to?.relation == RelationRecord { kind: "son", of: none }
-  [gift] = acquisitions_in(events_of("Mary Hale; gift of John Orr")) else panic("one")
+  [gift] = acquisitions_in(record_of("Mary Hale; gift of John Orr", maker: "")) else panic("one")
   expect gift.from?.party == "party/2" and gift.to is none
 }
 
 test "an object doesn't come from someone who died before the receiver was born" {
-  events = events_of("Mary Hale (1750-1820), Bath; sold to John Orr (1880-1950)")
-  expect acquisitions_in(events).map(sale => sale.from) == [none]
+  object = record_of("Mary Hale (1750-1820), Bath; sold to John Orr (1880-1950)", maker: "")
+  expect acquisitions_in(object).map(sale => sale.from) == [none]
 }
 
 test "a giver who is named again is the same party" {
-  [gift] = acquisitions_in(events_of("Ann Lee (1790-1860); gift of Ann Lee")) else panic("one")
+  [gift] =
+    acquisitions_in(record_of("Ann Lee (1790-1860); gift of Ann Lee", maker: "")) else panic("one")
   expect gift.from?.party == "party/1"
 }
 
 test "a workshop is linked to its master, who isn't the maker" {
-  [:making(made)] = events_of("", "Attributed to the workshop of Jan Steen") else panic("one event")
+  [:making(made)] =
+    record_of("", maker: "Attributed to the workshop of Jan Steen").events else panic("one event")
   expect made.makers.map(maker => (maker.party, maker.certainty))
     == [("party/1", Certainty.attributed)]
   expect made.makers[0].relation == RelationRecord { kind: "workshop", of: "party/2" }
@@ -61,7 +54,7 @@ test "a workshop is linked to its master, who isn't the maker" {
 test "a maker's life and its places aren't the making's" {
   var links = Directory()
   card = Card { id: "7", maker: "Jan Steen (Leiden 1626-1679 Leiden)", date: "1663" }
-  [:making(made)] = remodel(edit links, sample_phrases(), card).events else panic("one event")
+  [:making(made)] = record_in(edit links, card).events else panic("one event")
   expect made.date.range == bounds(days.years(1663, 1663)) and made.places.is_empty()
   expect made.makers.map(maker => maker.quote.text) == [card.maker]
   expect links.parties()[0].born == bounds(days.years(1626, 1626))
@@ -69,13 +62,15 @@ test "a maker's life and its places aren't the making's" {
 }
 
 test "only an heir is taken for the kin of the owner before" {
-  events = events_of("Mary Hale; seized by John Orr; restituted to her heirs")
-  expect acquisitions_in(events)[1].to?.relation == RelationRecord { kind: "heirs", of: none }
+  object = record_of("Mary Hale; seized by John Orr; restituted to her heirs", maker: "")
+  expect acquisitions_in(object)[1].to?.relation == RelationRecord { kind: "heirs", of: none }
 }
 
 test "a commission has the order's date, and the patron's ownership has no written start" {
-  [:making(made), :acquisition(ordered), :ownership(owned)] =
-    events_of("Commissioned by Thomas Hale, 1633", "Frans Hals, 1633-1637") else panic("three")
+  [:making(made), :acquisition(ordered), :ownership(owned)] = record_of(
+    "Commissioned by Thomas Hale, 1633",
+    maker: "Frans Hals, 1633-1637",
+  ).events else panic("three")
   expect made.date.range == bounds(days.years(1633, 1637))
   expect ordered.date.range == bounds(days.years(1633, 1633))
   expect owned.start.as_written == Bounds { earliest: none, latest: none }
@@ -83,18 +78,18 @@ test "a commission has the order's date, and the patron's ownership has no writt
 }
 
 test "an order and the making narrow each other, unless they're in doubt" {
-  [:making(made), :acquisition(ordered), :ownership(owned)] = events_of(
+  [:making(made), :acquisition(ordered), :ownership(owned)] = record_of(
     "commissioned by Thomas Hale, about 1640",
-    "Frans Hals, 1633-1637",
-  ) else panic("three")
+    maker: "Frans Hals, 1633-1637",
+  ).events else panic("three")
   expect made.date.range == bounds(days.years(1635, 1637)) and ordered.date.range == made.date.range
   expect made.date.earliest_required_by == ordered.id and ordered.date.latest_required_by == made.id
   expect owned.start.earliest_required_by == ordered.id and owned.start.is_approximate
 
-  [:making(unmoved), _, :ownership(rumored)] = events_of(
+  [:making(unmoved), _, :ownership(rumored)] = record_of(
     "possibly commissioned by Thomas Hale, about 1640",
-    "Frans Hals, 1633-1637",
-  ) else panic("three")
+    maker: "Frans Hals, 1633-1637",
+  ).events else panic("three")
   expect unmoved.date.range == bounds(days.years(1633, 1637))
   expect rumored.start.earliest_required_by == unmoved.id and not rumored.start.is_approximate
 }
@@ -147,13 +142,13 @@ test "the records never contradict what really happened" (made: Dating, sales: L
 
   var links = Directory()
   card = Card { id: "7", maker: "Jan Steen{made.wording(1700)}", provenance }
-  object = remodel(edit links, sample_phrases(), card)
+  object = record_in(edit links, card)
   names = Map.of(links.parties(), party => (party.id, party.name else ""))
   expect not object.findings.any(finding => finding.kind is :impossible)
   expect object.events[0] is :making(making) and making.date.range.has_year(1700)
 
-  acquisitions = acquisitions_in(object.events).filter(acquired => acquired.to is not none)
-  ownerships = ownerships_in(object.events)
+  acquisitions = acquisitions_in(object).filter(acquired => acquired.to is not none)
+  ownerships = ownerships_in(object)
   expect acquisitions.size == sales.size and ownerships.size == sales.size
   for at, sale in sales {
     acquired = acquisitions[at]
@@ -193,12 +188,12 @@ test "nor do they when patrons stand anywhere among the owners" (
 
   var links = Directory()
   card = Card { id: "7", maker: "Jan Steen{made.wording(1700)}", provenance: wording.join("; ") }
-  object = remodel(edit links, sample_phrases(), card)
+  object = record_in(edit links, card)
   expect not object.findings.any(finding => finding.kind is :impossible)
   expect object.events[0] is :making(making) and making.date.range.has_year(1700)
 
-  acquisitions = acquisitions_in(object.events)
-  ownerships = ownerships_in(object.events)
+  acquisitions = acquisitions_in(object)
+  ownerships = ownerships_in(object)
   expect acquisitions.size == receivers.size and ownerships.size == receivers.size
   for at in 0..receivers.size {
     expect acquisitions[at].date.range.has_year(acquired_in[at])
@@ -216,7 +211,7 @@ test "an order is impossible just when it's after the making, wherever it stands
 
   var links = Directory()
   card = Card { id: "7", date: "1700-1705", provenance: "{before}{order}, {year}" }
-  findings = remodel(edit links, sample_phrases(), card).findings
+  findings = record_in(edit links, card).findings
   expect findings.count(finding => finding.kind is :impossible) == if year > 1705 { 1 } else { 0 }
 }
 
@@ -271,7 +266,7 @@ test "every word of any card is quoted by an event or a finding" (
   }
 
   var links = Directory()
-  object = remodel(edit links, sample_phrases(), card)
+  object = record_in(edit links, card)
   quotes = object.events.flat_map(quotes_in) + object.findings.flat_map(finding => finding.quotes)
   for field in catalog.Field.all {
     for at, byte in card.note(field).bytes {
@@ -299,7 +294,7 @@ test "neither side of an or is firm, whatever divides them" {
     provenance: "sold to Mary Hale{joint}sold to John Orr{end}",
   }
 
-  for event in remodel(edit links, sample_phrases(), card).events {
+  for event in record_in(edit links, card).events {
     match event {
       :making(made) => {
         expect made.makers.all(maker => maker.certainty is :possible)
@@ -318,19 +313,20 @@ test "neither side of an or is firm, whatever divides them" {
 
 test "an object doesn't come from someone whose own clause has it outlast her" {
   note = "Mary Hale (d. 1820), {each("until 1830", "1900")}; sold to John Orr"
-  expect acquisitions_in(events_of(note)).map(sale => sale.from) == [none]
+  expect acquisitions_in(record_of(note, maker: "")).map(sale => sale.from) == [none]
 }
 
 test "a son with his father's name isn't his own son" {
-  [descent] =
-    acquisitions_in(events_of("John Orr; by descent to his son John Orr")) else panic("one")
+  [descent] = acquisitions_in(record_of("John Orr; by descent to his son John Orr", maker: ""))
+    else panic("one")
   expect descent.to?.party != descent.to?.relation?.of
 }
 
 test "a lot that was bought in isn't sold" {
-  events = events_of("Mary Hale; her sale, Christie's, 1900, bought in; by descent to her son")
-  expect acquisitions_in(events).map(acquired => acquired.method) == [Method.descent]
-  expect ownerships_in(events)[0].end.range.latest is none
+  object =
+    record_of("Mary Hale; her sale, Christie's, 1900, bought in; by descent to her son", maker: "")
+  expect acquisitions_in(object).map(acquired => acquired.method) == [Method.descent]
+  expect ownerships_in(object)[0].end.range.latest is none
 }
 
 test "an auction that failed makes no event and moves no date, however that's written" {
@@ -361,7 +357,7 @@ test "an auction that failed makes no event and moves no date, however that's wr
     failed = wording.replace("SALE", auction).replace("WORDS", words)
     var links = Directory()
     card = Card { id: "7", provenance: "Mary Hale, until 1920; {failed}; by descent to her son" }
-    object = remodel(edit links, sample_phrases(), card)
+    object = record_in(edit links, card)
     [:ownership(hale), :acquisition(descent), :ownership(son)] =
       object.events else panic("only the two owners have events")
     expect hale.certainty == :certain and hale.start.range.latest == "1920-12-31"
@@ -375,8 +371,8 @@ test "an auction that failed makes no event and moves no date, however that's wr
 }
 
 test "an auction house that opens a clause doesn't become an owner" {
-  events = events_of("Mary Hale; Christie's, London, 12 May 1900, lot 4")
-  expect ownerships_in(events).map(owned => owned.quote.text) == ["Mary Hale"]
-  expect acquisitions_in(events).map(sale => (sale.method, sale.through?.party))
+  object = record_of("Mary Hale; Christie's, London, 12 May 1900, lot 4", maker: "")
+  expect ownerships_in(object).map(owned => owned.quote.text) == ["Mary Hale"]
+  expect acquisitions_in(object).map(sale => (sale.method, sale.through?.party))
     == [(Method.sale, "party/2")]
 }

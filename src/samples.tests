@@ -1,10 +1,12 @@
-// The example phrase list, for the tests of other modules.
+// The example phrase list and its museum, for the tests of other modules.
+import ./parties { Name }
 import ./phrases { Phrases }
 
-pub const phrase_list: [u8] = embed "../examples/phrases.csv"
+const phrase_file: [u8] = embed "../examples/phrases.csv"
+pub const phrase_list: Text = phrase_file.utf8() else panic("the example is UTF-8")
+pub const eastwick = Name { text: "Eastwick Museum", is_listed: true }
 
-pub fn sample_phrases() -> Phrases {
-  phrases.read_phrases(phrase_list.utf8() else panic("the example is UTF-8")) catch e {
-    panic("{e.message}")
-  }
+// `rows` are added to the list.
+pub fn sample_phrases(rows: Str = "") -> Phrases {
+  phrases.read_phrases(phrase_list + rows) catch e { panic("{e.message}") }
 }

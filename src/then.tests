@@ -4,10 +4,13 @@ import ./directory { Directory }
 import ./phrases
 import ./readings { acquisitions_in, faults_in, ownerships_in, reading_of, record_of }
 import ./records
-import ./samples
+import ./samples { eastwick }
 
 test "an object goes from the owner before thence by descent, and not to her" {
-  object = record_of("John Orr; Mary Hale, by 1850, thence by descent; sold to Edith Vane, 1990")
+  object = record_of(
+    "John Orr; Mary Hale, by 1850, thence by descent; sold to Edith Vane, 1990",
+    museum: eastwick,
+  )
   [descent, sale] = acquisitions_in(object) else panic("two transfers")
   expect descent.to is none and sale.from is none
   expect descent.from?.party == ownerships_in(object)[1].owner.party
@@ -86,7 +89,7 @@ test "an owner never receives the transfer that a then phrase puts after her" {
     ", thence\nMETHOD",
   ] {
     for method in ["by descent", "by inheritance", "by gift", "purchased"] {
-      object = record_of("John Orr; {owner}{wording.replace("METHOD", method)}")
+      object = record_of("John Orr; {owner}{wording.replace("METHOD", method)}", museum: eastwick)
       onward = acquisitions_in(object)
         .filter(acquired => { acquired.quote.end > "John Orr; {owner}".size + 5 })
 
@@ -97,7 +100,7 @@ test "an owner never receives the transfer that a then phrase puts after her" {
 }
 
 test "anywhere else it's a filler" {
-  older = phrases.read_phrases(samples.phrase_list.utf8_lossy().replace(",then,\n", ",filler,\n"))
+  older = phrases.read_phrases(samples.phrase_list.replace(",then,\n", ",filler,\n"))
   note = each(
     "Mary Hale, London, then Paris",
     "Mary Hale, then Paris, by descent",
@@ -120,6 +123,6 @@ test "anywhere else it's a filler" {
 
 test "doubt on either side covers both, as it does at a comma" {
   note = each("possibly Mary Hale thence by descent", "Mary Hale, thence by descent?")
-  expect ownerships_in(record_of(note))[0].certainty == :possible
-  expect acquisitions_in(record_of(note))[0].certainty == :possible
+  expect ownerships_in(record_of(note, museum: eastwick))[0].certainty == :possible
+  expect acquisitions_in(record_of(note, museum: eastwick))[0].certainty == :possible
 }

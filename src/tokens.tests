@@ -1,8 +1,8 @@
-import ./samples
+import ./samples { sample_phrases }
 
 // `rows` are added to the example list.
 fn first_token(note: Str, field: Field = :provenance, rows: Str = "") -> Token {
-  list = phrases.read_phrases(samples.phrase_list.utf8_lossy() + rows)
+  list = sample_phrases(rows)
   Source { phrases: list, note, words: words.split(note), field }.token(0)
 }
 

@@ -4,8 +4,8 @@
 import ./catalog { Card }
 import ./chain { GapReason }
 import ./directory { Bounds, Directory }
+import ./readings { record_in }
 import ./records { Acquisition, DateRecord, Ownership }
-import ./samples { sample_phrases }
 
 type Years = Int where 0 <= it <= 12
 type Blur = Int where -5 <= it <= 5
@@ -168,7 +168,7 @@ test "the records never contradict the owners' true lives" (
 
   var links = Directory()
   card = Card { id: "7", maker: "Jan Steen{truths[0].life}", date: "1700", provenance }
-  object = records.remodel(edit links, sample_phrases(), card)
+  object = record_in(edit links, card)
   names = Map.of(links.parties(), party => (party.id, party.name else party.description else ""))
   var acquisitions = List<Acquisition>(), ownerships = List<Ownership>()
   for event in object.events {

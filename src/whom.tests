@@ -2,9 +2,9 @@
 import ./catalog { Card }
 import ./certainty { Certainty }
 import ./directory { Directory }
-import ./readings { acquisitions_in, faults_in, ownerships_in, reading_of, record_of }
+import ./readings { acquisitions_in, faults_in, ownerships_in, reading_of, record_in, record_of }
 import ./records { Acquisition, ObjectRecord, Ownership }
-import ./samples
+import ./samples { eastwick }
 
 const no_owner = "there's no previous owner for it to mean"
 
@@ -29,7 +29,7 @@ test "the giver is the previous owner's own party, with or without a gap between
 
   for (end, gaps) in [("", 0), (", until 1850", 1)] {
     clause = "by whom sold to Eastwick Museum, 1900"
-    object = record_of("{owner}{end}{each("; ", ". ", "\n", ", ")}{clause}")
+    object = record_of("{owner}{end}{each("; ", ". ", "\n", ", ")}{clause}", museum: eastwick)
     (owned, sale) = last_transfer(object)
     expect sale.from?.party == owned.owner.party and sale.method == :sale
     expect sale.from?.place is none and sale.from?.relation is none
@@ -46,7 +46,7 @@ test "each listed phrase has its method" {
     ("by whom presented", "gift"),
     ("by whom bequeathed", "bequest"),
   ] {
-    (_, acquired) = last_transfer(record_of("Mary Hale; {phrase} to John Orr"))
+    (_, acquired) = last_transfer(record_of("Mary Hale; {phrase} to John Orr", museum: eastwick))
     expect (acquired.method?.name else "") == method
   }
 }
@@ -61,18 +61,19 @@ test "a doubtful owner doesn't become a certain giver" {
     ("Mary Hale, by whom sold", :certain, :certain),
     ("possibly Mary Hale, by whom sold", :unconfirmed, :possible),
   ] {
-    (_, sale) = last_transfer(record_of("{note} to John Orr, 1900"))
+    (_, sale) = last_transfer(record_of("{note} to John Orr, 1900", museum: eastwick))
     expect sale.certainty == of_sale and sale.from?.certainty == of_giver
   }
 }
 
 test "doubt after the comma leaves the owner before it unconfirmed, and doesn't take her back" {
   rest = each("to John Orr?", "at Christie's, bought in", "to John Orr, by descent to his son?")
-  expect ownerships_in(record_of("Mary Hale, by whom sold {rest}"))[0].certainty == :unconfirmed
+  expect ownerships_in(record_of("Mary Hale, by whom sold {rest}", museum: eastwick))[0].certainty
+    == :unconfirmed
 }
 
 test "a sale after the owner's death has a gap and its giver, and isn't impossible" {
-  object = record_of("Ann Lee (d. 1850); by whom sold to Eastwick Museum, 1900")
+  object = record_of("Ann Lee (d. 1850); by whom sold to Eastwick Museum, 1900", museum: eastwick)
   (owned, sale) = last_transfer(object)
   expect sale.from?.party == owned.owner.party
   expect object.findings.map(finding => finding.reason?.name else "")
@@ -81,23 +82,24 @@ test "a sale after the owner's death has a gap and its giver, and isn't impossib
 
 test "a phrase that opens the note has no owner to mean, whatever follows it" {
   clause = each("From whom bought by John Orr", "by whom given", "from whom pawned")
-  expect faults_in(record_of(clause)) == [(clause, no_owner)]
+  expect faults_in(record_of(clause, museum: eastwick)) == [(clause, no_owner)]
 }
 
 test "nor has one after a gap, unparsed wording or a transfer with no receiver" {
   between = each("lost", "pawned", "her sale, Christie's", "by whom sold to Mary Hale")
   (sale, gift) = ("from whom bought by John Orr", "by whom given")
-  object = record_of("Mary Hale; {between}; {sale}; {gift}")
+  object = record_of("Mary Hale; {between}; {sale}; {gift}", museum: eastwick)
   expect faults_in(object).last_items(2) == [(sale, no_owner), (gift, no_owner)]
   expect ownerships_in(object).size == 1
 }
 
 test "the owner isn't her own buyer or her own heir" {
   sale = "by whom sold to John Orr"
-  expect faults_in(record_of("John Orr; {sale}")) == [(sale, "it names the seller as the buyer")]
+  expect faults_in(record_of("John Orr; {sale}", museum: eastwick))
+    == [(sale, "it names the seller as the buyer")]
 
   words = each("by whom bequeathed to", "from whom by descent to", "by whom sold to his son")
-  (owned, acquired) = last_transfer(record_of("John Orr; {words} John Orr"))
+  (owned, acquired) = last_transfer(record_of("John Orr; {words} John Orr", museum: eastwick))
   expect acquired.from?.party == owned.owner.party and acquired.to?.party != owned.owner.party
 }
 
@@ -110,20 +112,24 @@ test "no other name takes the giver's place" {
     "by whom given to Edith Vane by John Orr",
   )
 
-  expect faults_in(record_of("a dealer; {clause}")).map(fault => fault.0) == [clause]
+  expect faults_in(record_of("a dealer; {clause}", museum: eastwick)).map(fault => fault.0)
+    == [clause]
 }
 
 test "a listed phrase with a method is never a purchase, but a buyer may follow it" {
   rows = "from whom purchased,whom,sale\npurchased from whom,whom,sale\n"
   words = each("from whom purchased", "purchased from whom")
-  expect acquisitions_in(record_of("Mary Hale; {words}", rows))[0].to is none
-  expect acquisitions_in(record_of("Mary Hale; {words} by John Orr", rows))[0].to is not none
+  expect acquisitions_in(record_of("Mary Hale; {words}", museum: eastwick, rows: rows))[0].to
+    is none
+  expect acquisitions_in(
+    record_of("Mary Hale; {words} by John Orr", museum: eastwick, rows: rows)
+  )[0].to is not none
 }
 
 test "a phrase that doesn't open its clause is unparsed" {
   lead = each("John Orr ", "possibly ", "then ", "and ", "1900 ", "by whom sold ")
   clause = "{lead}from whom bought by Edith Vane"
-  expect faults_in(record_of("Mary Hale; {clause}"))
+  expect faults_in(record_of("Mary Hale; {clause}", museum: eastwick))
     == [(clause, "can't tell how \"from whom\" fits in")]
 }
 
@@ -131,7 +137,7 @@ test "so is one in the maker note or the date column" {
   phrase = each("from whom", "by whom sold")
   card = Card { id: "7", maker: "Jan Steen, {phrase}", date: "{phrase}, 1900" }
   var links = Directory()
-  object = records.remodel(edit links, samples.sample_phrases(), card)
+  object = record_in(edit links, card)
   message = "can't tell how \"{phrase}\" fits in"
   expect object.events.is_empty()
   expect faults_in(object) == [(card.maker, message), (card.date, message)]
@@ -192,7 +198,7 @@ test "a whom phrase reads as the repeated name would" (first: Owner, steps: List
 
     // The history can go on only from an owner whom its last clause names.
     has_owner = reading.0.last() is some(:ownership(owned)) and not owned.owner.is_supplied
-    if not has_owner or not faults_in(record_of(note)).is_empty() { break }
+    if not has_owner or not faults_in(record_of(note, museum: eastwick)).is_empty() { break }
     giver = step.owner
   }
 }
