@@ -2,6 +2,7 @@ import ./days
 import ./dividing
 import ./readings { acquisitions_in, ownerships_in, record_in, record_of }
 import ./samples { sample_phrases }
+import ./true_dates { Dating, Years, has_year }
 
 test "a card with no wording has no events" { expect record_of("", maker: "").events.is_empty() }
 
@@ -97,21 +98,6 @@ test "an order and the making narrow each other, unless they're in doubt" {
 // The tests below make up what really happened, write a card about it as a cataloguer might, and
 // check the records against the truth.
 
-type YearsLater = Int where 0 <= it <= 12
-type Blur = Int where -5 <= it <= 5
-type Dating = undated | exact | about(Blur) | decade | by(YearsLater) | after(YearsLater)
-
-fn Dating.wording(self, year: Int) -> Text {
-  match self {
-    :undated => ""
-    :exact => ", {year}"
-    :about(error) => ", about {year + error}"
-    :decade => ", {year - year % 10}s"
-    :by(later) => ", by {year + later}"
-    :after(earlier) => ", after {year - earlier}"
-  }
-}
-
 // How the card gets from one recorded owner to the next. In all but the first, it has lost one.
 table Joint | wording: Str {
   direct    | "; "
@@ -122,11 +108,7 @@ table Joint | wording: Str {
   auction   | "; sold at Christie's; "
 }
 
-data Sale { years_later: YearsLater, dating: Dating, joint: Joint, is_rumor: Bool }
-
-fn Bounds.has_year(self, year: Int) -> Bool {
-  (@earliest else "0000") <= "{year}-06-30" <= (@latest else "9999")
-}
+data Sale { years_later: Years, dating: Dating, joint: Joint, is_rumor: Bool }
 
 fn owner_name(at: Int) -> Text { "Ann L" + "e".repeat(at + 1) }
 
@@ -145,7 +127,7 @@ test "the records never contradict what really happened" (made: Dating, sales: L
   object = record_in(edit links, card)
   names = Map.of(links.parties(), party => (party.id, party.name else ""))
   expect not object.findings.any(finding => finding.kind is :impossible)
-  expect object.events[0] is :making(making) and making.date.range.has_year(1700)
+  expect object.events[0] is :making(making) and has_year(making.date.range, 1700)
 
   acquisitions = acquisitions_in(object).filter(acquired => acquired.to is not none)
   ownerships = ownerships_in(object)
@@ -154,7 +136,7 @@ test "the records never contradict what really happened" (made: Dating, sales: L
     acquired = acquisitions[at]
     is_linked = at > 0 and sale.joint is :direct
     expect acquired.certainty.is_doubtful() == sale.is_rumor
-    expect acquired.date.range.has_year(true_years[at + 1])
+    expect has_year(acquired.date.range, true_years[at + 1])
     expect (acquired.from is not none) == is_linked
     expect object.findings.any(finding => finding.events.last() == acquired.id) == not is_linked
     if acquired.from is some(giver) {
@@ -164,14 +146,14 @@ test "the records never contradict what really happened" (made: Dating, sales: L
 
     // Where the card has lost an owner, the one before may have parted with it at once.
     if at > 0 {
-      expect ownerships[at - 1].end.range.has_year(true_years[if is_linked { at + 1 } else { at }])
+      expect has_year(ownerships[at - 1].end.range, true_years[if is_linked { at + 1 } else { at }])
     }
   }
 }
 
 // A patron ordered the work `years` before it was made. A buyer got it `years` after the last
 // owner.
-data Receiver { is_patron: Bool, years: YearsLater, dating: Dating, is_rumor: Bool }
+data Receiver { is_patron: Bool, years: Years, dating: Dating, is_rumor: Bool }
 
 test "nor do they when patrons stand anywhere among the owners" (
   made: Dating,
@@ -190,16 +172,16 @@ test "nor do they when patrons stand anywhere among the owners" (
   card = Card { id: "7", maker: "Jan Steen{made.wording(1700)}", provenance: wording.join("; ") }
   object = record_in(edit links, card)
   expect not object.findings.any(finding => finding.kind is :impossible)
-  expect object.events[0] is :making(making) and making.date.range.has_year(1700)
+  expect object.events[0] is :making(making) and has_year(making.date.range, 1700)
 
   acquisitions = acquisitions_in(object)
   ownerships = ownerships_in(object)
   expect acquisitions.size == receivers.size and ownerships.size == receivers.size
   for at in 0..receivers.size {
-    expect acquisitions[at].date.range.has_year(acquired_in[at])
-    expect ownerships[at].start.range.has_year(held_from[at + 1])
+    expect has_year(acquisitions[at].date.range, acquired_in[at])
+    expect has_year(ownerships[at].start.range, held_from[at + 1])
     if at > 0 {
-      expect ownerships[at - 1].end.range.has_year(held_from[at + 1])
+      expect has_year(ownerships[at - 1].end.range, held_from[at + 1])
     }
   }
 }

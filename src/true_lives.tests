@@ -6,30 +6,7 @@ import ./chain { GapReason }
 import ./directory { Bounds, Directory }
 import ./readings { record_in }
 import ./records { Acquisition, DateRecord, Ownership }
-
-type Years = Int where 0 <= it <= 12
-type Blur = Int where -5 <= it <= 5
-type Dating = undated | exact | about(Blur) | decade | by(Years) | after(Years)
-
-// A date as it's written, and the first and last years that its wording allows.
-data Dated { wording: Text = "", first: Int = 0, last: Int = 9999 }
-
-fn Dating.of(self, year: Int) -> Dated {
-  match self {
-    :undated => Dated {}
-    :exact => Dated { wording: "{year}", first: year, last: year }
-    :about(error) => {
-      guess = year + error
-      Dated { wording: "about {guess}", first: guess - 5, last: guess + 5 }
-    }
-    :decade => {
-      first = year - year % 10
-      Dated { wording: "{first}s", first, last: first + if first % 100 == 0 { 99 } else { 9 } }
-    }
-    :by(later) => Dated { wording: "before {year + later}", last: year + later }
-    :after(earlier) => Dated { wording: "after {year - earlier}", first: year - earlier }
-  }
-}
+import ./true_dates { Dated, Dating, Years, has_year }
 
 table Way     | plain: Str             | with_giver: Str                   | may_follow_death: Bool {
   sale        | "sold to OWNER"        | "bought from GIVER by OWNER"      | false
@@ -121,12 +98,8 @@ fn giveaway(earlier: Truth, later: Truth, owner: Owner) -> GapReason? {
   if had_died and not owner.way.may_follow_death { :owner_had_died } else { none }
 }
 
-fn Bounds.has_year(self, year: Int) -> Bool {
-  (@earliest else "0000") <= "{year}-06-30" <= (@latest else "9999")
-}
-
 fn DateRecord.is_right(self, year: Int, written: Dated) -> Bool {
-  @range.has_year(year)
+  has_year(@range, year)
     and (@as_written.earliest else "0-01-01") == "{written.first}-01-01"
     and (@as_written.latest else "9999-12-31") == "{written.last}-12-31"
 }
