@@ -124,43 +124,17 @@ test "whatever fails, the records are the old ones or the new ones" with scenari
   })
 }
 
-const short_phrase_list = """
-  phrase,kind,value
-  commissioned by,to,commission
-  commissioned from,from,commission
-  sold to,to,sale
-  to,to,
-  by,to,
-  bought from,from,sale
-  owned by,owner,
-  collection of,owner,
-  acquired by,to-owner,
-  by descent,method,descent
-  her son,kin,son
-  his son,kin,son
-  the artist,maker,
-  unknown artist,unnamed,
-  designed,role,designer
-  cast,role,founder
-  -,date-to,
-  until,date-until,
-  b.,date-born,
-  d.,date-died,
-  Bath,place,
-  Leiden,place,
-  Frans Hals,party,
-  Jan Steen,party,
-  Mary Hale,party,
-  Thomas Hale,party,
-  John Orr,party,
-  Edith Vane,party,
-  """
+// An older list, which doesn't have the kinds `unsold` and `auctioneer`.
+const list_without_auctions = samples.without_kind("unsold").replace(",auctioneer,", ",party,")
+
+// "The Eastwick" is another spelling of the museum's name.
+const list_with_nickname = samples.phrase_list + "the Eastwick,party,Eastwick Museum"
 
 fn expect_report(
   cards: Str,
   exit_code: u8,
   report: Str,
-  phrase_list: Str = short_phrase_list,
+  phrase_list: Str = samples.phrase_list,
   options: Str = "",
 ) {
   with_tool(() => {
@@ -533,45 +507,6 @@ test "a blank heading doesn't take the place of a column that has its name" with
   })
 }
 
-// A list from before there were the kinds `unsold` and `auctioneer`.
-const older_sales_list = """
-  phrase,kind,value
-  sold to,to,sale
-  bought by,to,sale
-  purchased by,to,sale
-  given to,to,gift
-  to,to-owner,
-  by,to,
-  by,date-before,
-  sold by,by,sale
-  given by,by,gift
-  bought from,from,sale
-  sold,through,sale
-  sold at,through,sale
-  purchased at,through,sale
-  sale,through,sale
-  her sale,through,sale
-  at,through,
-  bought,method,sale
-  by descent,method,descent
-  her son,kin,son
-  his son,kin,son
-  her heirs,kin,heirs
-  in,filler,
-  lot,reference,
-  until,date-until,
-  -,date-to,
-  May,date-month,5
-  London,place,
-  Paris,place,
-  Jan Steen,party,
-  Mary Hale,party,
-  John Orr,party,
-  Edith Vane,party,
-  Eastwick Museum,party,
-  Christie's,party,
-  """
-
 test "a seller who is named after the date or the place isn't the buyer" with scenarios {
   expect_report(
     cards: """
@@ -608,7 +543,7 @@ test "a seller who is named after the date or the place isn't the buyer" with sc
 
       3 cards, 11 events, 8 gaps, 0 impossible sequences, 0 unparsed phrases
       """,
-    phrase_list: older_sales_list,
+    phrase_list: list_without_auctions,
   )
 }
 
@@ -643,12 +578,9 @@ test "a separate by may name the giver, the buyer or a date" with scenarios {
 
       4 cards, 16 events, 5 gaps, 0 impossible sequences, 0 unparsed phrases
       """,
-    phrase_list: older_sales_list,
+    phrase_list: list_without_auctions,
   )
 }
-
-const sales_list = older_sales_list.replace("Christie's,party", "Christie's,auctioneer")
-  + "\nbought in,unsold,\nunsold,unsold,"
 
 test "a lot that didn't sell is reported, and ends no ownership" with scenarios {
   expect_report(
@@ -690,7 +622,6 @@ test "a lot that didn't sell is reported, and ends no ownership" with scenarios 
 
       3 cards, 10 events, 6 gaps, 0 impossible sequences, 3 unparsed phrases
       """,
-    phrase_list: sales_list,
   )
 }
 
@@ -726,7 +657,6 @@ test "bought in by itself takes back a sale just before it that has no buyer" wi
 
       2 cards, 8 events, 4 gaps, 0 impossible sequences, 3 unparsed phrases
       """,
-    phrase_list: sales_list,
   )
 }
 
@@ -758,7 +688,6 @@ test "bought in is still a purchase straight before a date or a place" with scen
 
       3 cards, 10 events, 4 gaps, 0 impossible sequences, 1 unparsed phrase
       """,
-    phrase_list: sales_list,
   )
 }
 
@@ -787,7 +716,6 @@ test "an auction house sells a lot, and owns it only if the card says so" with s
 
       3 cards, 13 events, 4 gaps, 0 impossible sequences, 0 unparsed phrases
       """,
-    phrase_list: sales_list,
   )
 }
 
@@ -812,49 +740,9 @@ test "a seller with the father's exact dates is the father" with scenarios {
 
       2 cards, 12 events, 3 gaps, 0 impossible sequences, 0 unparsed phrases
       """,
-    phrase_list: older_sales_list,
+    phrase_list: list_without_auctions,
   )
 }
-
-const saleroom_list = """
-  phrase,kind,value
-  possibly,doubt,possible
-  sold to,to,sale
-  bought by,to,sale
-  purchased by,to,sale
-  given to,to,gift
-  to,to-owner,
-  by,to,
-  by,date-before,
-  from,from,
-  acquired from,from,
-  purchased from,from,sale
-  gift of,from,gift
-  bequest of,from,bequest
-  confiscated from,from,seizure
-  sold by,by,sale
-  sale,through,sale
-  her sale,through,sale
-  purchased at,through,sale
-  bought,method,sale
-  purchased,method,sale
-  by bequest,method,bequest
-  whereabouts unknown,gap,
-  the artist,maker,
-  lot,reference,
-  until,date-until,
-  -,date-to,
-  d.,date-died,
-  May,date-month,5
-  Bath,place,
-  London,place,
-  Jan Steen,party,
-  Mary Hale,party,
-  John Orr,party,
-  Eastwick Museum,party,
-  the Eastwick,party,Eastwick Museum
-  Christie's,auctioneer,
-  """
 
 test "an auction house after the place of a sale isn't its buyer" with scenarios {
   expect_report(
@@ -881,7 +769,6 @@ test "an auction house after the place of a sale isn't its buyer" with scenarios
 
       3 cards, 11 events, 4 gaps, 0 impossible sequences, 0 unparsed phrases
       """,
-    phrase_list: saleroom_list,
   )
 }
 
@@ -920,7 +807,6 @@ test "a sale and its buyer count as one clause" with scenarios {
 
       4 cards, 15 events, 7 gaps, 0 impossible sequences, 0 unparsed phrases
       """,
-    phrase_list: saleroom_list,
   )
 }
 
@@ -996,11 +882,8 @@ test "or else they stay apart, with a gap between them" with scenarios {
 
       8 cards, 40 events, 16 gaps, 0 impossible sequences, 0 unparsed phrases
       """,
-    phrase_list: saleroom_list,
   )
 }
-
-const estate_list = saleroom_list + "\nestate sale,estate-sale,\nher estate sale,estate-sale,"
 
 test "only an estate sale may follow its giver's death" with scenarios {
   expect_report(
@@ -1039,7 +922,6 @@ test "only an estate sale may follow its giver's death" with scenarios {
 
       4 cards, 14 events, 7 gaps, 0 impossible sequences, 0 unparsed phrases
       """,
-    phrase_list: estate_list,
   )
 }
 
@@ -1083,14 +965,12 @@ test "the museum receives a closing gift, bequest or purchase" with scenarios {
 
       6 cards, 25 events, 7 gaps, 0 impossible sequences, 0 unparsed phrases
       """,
-    phrase_list: saleroom_list,
     options: "--museum 'Eastwick Museum'",
   )
 }
 
 test "the museum has to be a listed party, or nothing is written" with scenarios {
   with_tool(() => {
-    write_file("phrases.csv", saleroom_list)
     write_file(
       "cards.csv",
       "id,maker,date,provenance\n1,Jan Steen,1660,\"Gift of Mary Hale, 1925\"\n",
@@ -1106,7 +986,7 @@ test "the museum has to be a listed party, or nothing is written" with scenarios
 
 test "only a supplied part is marked, and it links to the museum by any spelling" with scenarios {
   with_tool(() => {
-    write_file("phrases.csv", saleroom_list)
+    write_file("phrases.csv", list_with_nickname)
     write_file("cards.csv", "id,maker,provenance\n1,,Gift of Mary Hale\n2,,Eastwick Museum\n")
     expect run_command("{command} --museum 'the EASTWICK'").exit_code == 0
     text = read_file("out.json") else panic("the records are written")
@@ -1173,7 +1053,7 @@ test "a note that doesn't reach the museum has one gap at its end" with scenario
 
       7 cards, 24 events, 12 gaps, 0 impossible sequences, 0 unparsed phrases
       """,
-    phrase_list: saleroom_list,
+    phrase_list: list_with_nickname,
     options: "--museum 'THE EASTWICK'",
   )
 }
@@ -1207,44 +1087,10 @@ test "an object is followed through the saleroom and into the museum" with scena
 
       4 cards, 21 events, 5 gaps, 0 impossible sequences, 0 unparsed phrases
       """,
-    phrase_list: estate_list,
+    phrase_list: list_with_nickname,
     options: "--museum 'Eastwick Museum'",
   )
 }
-
-const sources_list = """
-  phrase,kind,value
-  possibly,doubt,possible
-  sold to,to,sale
-  bought by,to,sale
-  to,to-owner,
-  by,to,
-  by,date-before,
-  from,from,
-  from,date-since,
-  acquired from,from,
-  purchased from,from,sale
-  gift of,from,gift
-  sale,through,sale
-  her sale,through,sale
-  sold at,through,sale
-  bought,method,sale
-  purchased,method,sale
-  by purchase,method,sale
-  by gift,method,gift
-  collection of,owner,
-  the,filler,
-  in,filler,
-  lot,reference,
-  May,date-month,5
-  Bath,place,
-  London,place,
-  Jan Steen,party,
-  Mary Hale,party,
-  John Orr,party,
-  Eastwick Museum,party,
-  Christie's,auctioneer,
-  """
 
 test "a note that ends with whom the object came from doesn't reach the museum" with scenarios {
   expect_report(
@@ -1285,7 +1131,6 @@ test "a note that ends with whom the object came from doesn't reach the museum" 
 
       4 cards, 9 events, 9 gaps, 0 impossible sequences, 0 unparsed phrases
       """,
-    phrase_list: sources_list,
     options: "--museum 'Eastwick Museum'",
   )
 }
@@ -1319,7 +1164,6 @@ test "the museum isn't the buyer at a sale that only names its seller" with scen
 
       3 cards, 6 events, 6 gaps, 0 impossible sequences, 0 unparsed phrases
       """,
-    phrase_list: sources_list,
     options: "--museum 'Eastwick Museum'",
   )
 }
@@ -1363,7 +1207,6 @@ test "words of getting the object still lead to the museum, wherever the giver s
 
       6 cards, 18 events, 6 gaps, 0 impossible sequences, 0 unparsed phrases
       """,
-    phrase_list: sources_list,
     options: "--museum 'Eastwick Museum'",
   )
 }
@@ -1410,7 +1253,6 @@ test "a sale from a named seller is joined to its buyer" with scenarios {
 
       5 cards, 18 events, 8 gaps, 0 impossible sequences, 0 unparsed phrases
       """,
-    phrase_list: sources_list,
   )
 }
 
@@ -1434,7 +1276,6 @@ test "such a sale is joined in the same way when a museum is given" with scenari
 
       2 cards, 6 events, 3 gaps, 0 impossible sequences, 0 unparsed phrases
       """,
-    phrase_list: sources_list,
     options: "--museum 'Eastwick Museum'",
   )
 }
@@ -1471,51 +1312,11 @@ test "of the listed phrases that lead to a giver, only some make a purchase" wit
 
       4 cards, 10 events, 6 gaps, 0 impossible sequences, 0 unparsed phrases
       """,
-    phrase_list: sources_list
-      + "\nex,from,\nfrom the collection of,from,\nreceived from,from,\nbought of,from,sale",
+    phrase_list: samples.phrase_list
+      + "ex,from,\nfrom the collection of,from,\nreceived from,from,\nbought of,from,sale",
     options: "--museum 'Eastwick Museum'",
   )
 }
-
-const list_without_whom = """
-  phrase,kind,value
-  sold to,to,sale
-  bought by,to,sale
-  purchased by,to,sale
-  to,to-owner,
-  by,to,
-  by,date-before,
-  from,from,
-  from,date-since,
-  sold by,by,sale
-  given by,by,gift
-  bequeathed by,by,bequest
-  at,through,
-  bought,method,sale
-  purchased,method,sale
-  by descent,method,descent
-  her son,kin,son
-  private collection,unnamed,
-  the artist,maker,
-  in,filler,
-  -,date-to,
-  Bath,place,
-  London,place,
-  Paris,place,
-  Jan Steen,party,
-  Mary Hale,party,
-  John Orr,party,
-  Edith Vane,party,
-  Eastwick Museum,party,
-  Christie's,auctioneer,
-  """
-
-const whom_rows = """
-  from whom,whom,
-  by whom sold,whom,sale
-  by whom given,whom,gift
-  by whom bequeathed,whom,bequest
-  """
 
 test "a whom phrase may follow a comma, a semicolon, a full stop or a line break" with scenarios {
   expect_report(
@@ -1546,7 +1347,6 @@ test "a whom phrase may follow a comma, a semicolon, a full stop or a line break
 
       4 cards, 16 events, 4 gaps, 0 impossible sequences, 0 unparsed phrases
       """,
-    phrase_list: "{list_without_whom}\n{whom_rows}",
   )
 }
 
@@ -1569,7 +1369,6 @@ test "it may stand for an owner who has no name" with scenarios {
 
       3 cards, 16 events, 2 gaps, 0 impossible sequences, 0 unparsed phrases
       """,
-    phrase_list: "{list_without_whom}\n{whom_rows}",
   )
 }
 
@@ -1605,7 +1404,6 @@ test "its gift or purchase reaches the museum, but its sale doesn't" with scenar
 
       4 cards, 14 events, 6 gaps, 0 impossible sequences, 0 unparsed phrases
       """,
-    phrase_list: "{list_without_whom}\n{whom_rows}",
     options: "--museum 'Eastwick Museum'",
   )
 }
@@ -1630,7 +1428,6 @@ test "its sale is joined to the buyer, and it may stand for a joined buyer" with
 
       2 cards, 10 events, 3 gaps, 0 impossible sequences, 0 unparsed phrases
       """,
-    phrase_list: "{list_without_whom}\n{whom_rows}",
     options: "--museum 'Eastwick Museum'",
   )
 }
@@ -1658,7 +1455,6 @@ test "it's unparsed at the start of a note, and by whom purchased is unparsed an
 
       2 cards, 2 events, 2 gaps, 0 impossible sequences, 2 unparsed phrases
       """,
-    phrase_list: "{list_without_whom}\n{whom_rows}",
   )
 }
 
@@ -1677,58 +1473,9 @@ test "an older phrase list leaves from whom unparsed" with scenarios {
 
       1 card, 1 event, 1 gap, 0 impossible sequences, 1 unparsed phrase
       """,
-    phrase_list: list_without_whom,
+    phrase_list: samples.without_kind("whom"),
   )
 }
-
-const list_with_then = """
-  phrase,kind,value
-  possibly,doubt,possible
-  probably,doubt,probable
-  formerly attributed to,doubt,rejected
-  not,doubt,rejected
-  workshop of,relation,workshop
-  after,relation,copy
-  copy after,relation,copy
-  and,and,
-  sold to,to,sale
-  bought by,to,sale
-  to,to-owner,
-  by,to,
-  by,date-before,
-  from,from,
-  gift of,from,gift
-  sold by,by,sale
-  sale,through,sale
-  sold,through,sale
-  estate sale,estate-sale,
-  bought,method,sale
-  by descent,method,descent
-  by gift,method,gift
-  by bequest,method,bequest
-  by marriage,method,marriage
-  collection of,owner,
-  her son,kin,son
-  thence,then,
-  then,then,
-  the,filler,
-  of,particle,
-  of the,particle,
-  van,particle,
-  Wm.,title,
-  -,date-to,
-  d.,date-died,
-  Bath,place,
-  London,place,
-  Paris,place,
-  Jan Steen,party,
-  Frans Hals,party,
-  Mary Hale,party,
-  John Orr,party,
-  Edith Vane,party,
-  Eastwick Museum,party,
-  Christie's,auctioneer,
-  """
 
 test "thence by descent passes the object on from the owner before it" with scenarios {
   expect_report(
@@ -1771,7 +1518,6 @@ test "thence by descent passes the object on from the owner before it" with scen
 
       4 cards, 19 events, 9 gaps, 0 impossible sequences, 0 unparsed phrases
       """,
-    phrase_list: list_with_then,
   )
 }
 
@@ -1812,7 +1558,6 @@ test "its bequest reaches the museum, and a then with no method is a filler" wit
 
       4 cards, 15 events, 8 gaps, 0 impossible sequences, 0 unparsed phrases
       """,
-    phrase_list: list_with_then,
     options: "--museum 'Eastwick Museum'",
   )
 }
@@ -1841,7 +1586,6 @@ test "an unlisted word in a denial is reported as a name" with scenarios {
 
       3 cards, 3 events, 3 gaps, 0 impossible sequences, 0 unparsed phrases
       """,
-    phrase_list: list_with_then,
   )
 }
 
@@ -1881,7 +1625,6 @@ test "a full stop that may be an abbreviation's is refused" with scenarios {
 
       4 cards, 5 events, 5 gaps, 0 impossible sequences, 4 unparsed phrases
       """,
-    phrase_list: list_with_then,
   )
 }
 
@@ -1920,7 +1663,7 @@ test "a listed abbreviation, an initial and the end of a sentence are read" with
 
       4 cards, 9 events, 5 gaps, 0 impossible sequences, 0 unparsed phrases
       """,
-    phrase_list: list_with_then,
+    phrase_list: samples.phrase_list + "Wm.,title,",
   )
 }
 
@@ -1982,7 +1725,6 @@ test "of after a gift, a bequest or a sale leads to the giver" with scenarios {
 
       6 cards, 22 events, 13 gaps, 0 impossible sequences, 1 unparsed phrase
       """,
-    phrase_list: list_with_then,
     options: "--museum 'Eastwick Museum'",
   )
 }
@@ -2033,7 +1775,6 @@ test "life dates may follow a line break, a relation, or of and a place" with sc
 
       5 cards, 16 events, 7 gaps, 2 impossible sequences, 0 unparsed phrases
       """,
-    phrase_list: list_with_then,
   )
 }
 
@@ -2068,7 +1809,6 @@ test "an onward transfer opens a clause after a giver, in brackets, with a date 
 
       4 cards, 16 events, 5 gaps, 0 impossible sequences, 0 unparsed phrases
       """,
-    phrase_list: samples.phrase_list,
   )
 }
 
@@ -2108,7 +1848,6 @@ test "words of ownership name an owner or a seller, and an abbreviation may end 
 
       3 cards, 14 events, 6 gaps, 0 impossible sequences, 0 unparsed phrases
       """,
-    phrase_list: samples.phrase_list,
   )
 }
 
@@ -2169,7 +1908,6 @@ test "each unparsed ownership clause is reported with its reason" with scenarios
 
       7 cards, 7 events, 7 gaps, 0 impossible sequences, 7 unparsed phrases
       """,
-    phrase_list: samples.phrase_list,
   )
 }
 
@@ -2211,7 +1949,6 @@ test "a sale is impossible only if it's before every day that a vague making all
 
       4 cards, 12 events, 4 gaps, 3 impossible sequences, 0 unparsed phrases
       """,
-    phrase_list: samples.phrase_list,
   )
 }
 
@@ -2239,6 +1976,5 @@ test "two dates of making that disagree are impossible, and so are lives in the 
 
       2 cards, 5 events, 2 gaps, 2 impossible sequences, 0 unparsed phrases
       """,
-    phrase_list: samples.phrase_list,
   )
 }

@@ -104,8 +104,7 @@ test "a lot that was bought in casts the doubt that one which was not sold does"
 }
 
 test "straight before a date or a listed place, words for an unsold lot are as if not listed" {
-  rows = samples.phrase_list.lines().filter(row => not row.ends_with(",unsold,"))
-  older = phrases.read_phrases(rows.join("\n"))
+  older = phrases.read_phrases(samples.without_kind("unsold"))
   words = each("bought in", "Bought-in", "withdrawn")
   for next in ["1900", "May 1900", "about 1900", "the late 1890s", "Paris", "The Hague"] {
     for rest in ["", " by John Orr"] {

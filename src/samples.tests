@@ -10,3 +10,8 @@ pub const eastwick = Name { text: "Eastwick Museum", is_listed: true }
 pub fn sample_phrases(rows: Str = "") -> Phrases {
   phrases.read_phrases(phrase_list + rows) catch e { panic("{e.message}") }
 }
+
+// The list as it was before it had this kind of phrase.
+pub fn without_kind(kind: Str) -> Text {
+  phrase_list.lines().filter(row => not row.contains(",{kind},")).join("\n")
+}
