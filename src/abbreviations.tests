@@ -56,7 +56,7 @@ table OwnerLead | text: Str {
   unknown       | "sold privately to "
 }
 
-test "nor does an owner or a transfer, where the word would be a whole name" (
+test "no owner or transfer comes from a clause whose whole name may be an abbreviation" (
   lead: OwnerLead,
   word: Shortened,
   rest: Rest,
@@ -80,7 +80,7 @@ test "a full stop ends a clause after a longer name or an owner's place, and at 
   expect ownerships_in(object).size == 2 and faults_in(object).is_empty()
 }
 
-test "and so it does before anything but a name" {
+test "a full stop after an unlisted word ends a clause before anything but a name" {
   rest = each("Copy after Jan Steen", "Leiden, 1660", "May 1660", "Leiden\nJan Steen")
   expect faults_in(record_of("", maker: "Gabriel Metsu. {rest}")).is_empty()
 }
@@ -90,7 +90,7 @@ test "a word in lower case may be an abbreviation too" {
   expect faults_in(record_of("", maker: clause)) == refusal(clause, "aft.")
 }
 
-test "the clause is read once the word is listed as a title, or the name as a party" {
+test "an abbreviation is read once it's listed as a title, or its name as a party" {
   object = record_of(
     "sold to Geo. Romney",
     museum: eastwick,

@@ -26,7 +26,7 @@ test "semicolons and full stops end clauses" {
   expect divided(" . ; ") == ""
 }
 
-test "an abbreviation's full stop doesn't, unless a new sentence follows" {
+test "an abbreviation's full stop ends a clause only if a new sentence follows" {
   note =
     each("Mrs. A. J.-L. Hale, c. 1820", "attrib. Jan Steen", "Orr & Co. Ltd., lot 4", "1950.12")
   expect divided(note) == note
@@ -55,7 +55,7 @@ test "a comma ends a clause where a new owner clearly follows" {
     == [Certainty.possible, :possible]
 }
 
-test "so does one straight before a whom phrase, and so does an abbreviation's full stop" {
+test "a comma or an abbreviation's full stop ends a clause straight before a whom phrase" {
   expect divided("Mary Hale, Bath{each(", ", ",\n", "\n, ")}from whom bought, by whom sold")
     == "Mary Hale, Bath ; from whom bought ; by whom sold"
   expect divided("Mary Hale, by whom sold to Orr, and sold to Vane")

@@ -63,7 +63,7 @@ test "words of ownership name a sale's seller, and not its dealer" (
   }
 }
 
-test "so they do after a through with no method, but only in a sale" {
+test "words of ownership name the seller after a through with no method, but only in a sale" {
   [sale] = acquisitions_in(
     record_of("sold to John Orr through the collection of Mary Hale", museum: eastwick)
   ) else panic("one")
@@ -88,7 +88,7 @@ test "no party's name begins with of, whichever listed phrase comes before it" {
   }
 }
 
-test "anywhere else, the clause is unparsed" {
+test "an of before a name is unparsed unless it follows a gift, a bequest or a sale" {
   clause = each(
     "by marriage of Mary Hale",
     "by descent of the Orr Trust",

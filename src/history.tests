@@ -131,7 +131,7 @@ test "only an heir is linked by a transfer after the owner's death, wherever the
   }
 }
 
-test "or by one that the owner's own clause puts after her death" {
+test "only an heir is linked by a transfer that the owner's own clause puts after her death" {
   (date, earliest) =
     each(("until 1820", 1820), ("until 1821", 1821), ("1800-1830", 1830), ("about 1831", 1826))
   for how in ["sold to", "to", "by descent to", "inherited by", "bequeathed to"] {

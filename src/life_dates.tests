@@ -80,7 +80,9 @@ test "a line break before a name's life dates changes no date and no gap" (
   }
 }
 
-test "nor does one among the places around a maker's dates" (breaks: [Bool; 4]) {
+test "a line break among the places around a maker's life dates changes no date and no gap" (
+  breaks: [Bool; 4],
+) {
   var maker = "Jan Steen"
   for at, piece in ["(Leiden", "b. 1626", "d. 1679", "Leiden)"] {
     maker.add(if breaks[at] { "\n{piece}" } else { " {piece}" })
@@ -107,7 +109,7 @@ test "brackets after a relation, or of and a place, give what they would straigh
   }
 }
 
-test "so they do for an owner, a giver and a dealer" {
+test "brackets after of and a place give the life dates of an owner, a giver or a dealer" {
   life = each("(1780-1850)", "(d. 1850)")
   note = each("NAME; sold to John Orr, 1900", "gift of NAME, 1900", "sold through NAME to John Orr")
   expect dates_and_findings("", note.replace("NAME", "Mary Hale of Bath {life}"))
@@ -126,7 +128,7 @@ test "a period is still an ownership after a place with no of, outside brackets 
     == "1780-01-01"
 }
 
-test "any other line in brackets is still a clause of its own" {
+test "a line in brackets that isn't a name's life dates is a clause of its own" {
   maker = each("Jan Steen\n(1660)", "Jan Steen (1626-1679)\n(1660-1665)", "Leiden\n(1660-1665)")
   expect dividing.split(sample_phrases(), maker, :maker).size == 2
 }

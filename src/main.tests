@@ -354,7 +354,7 @@ test "words of ownership are unparsed in a maker note" with scenarios {
   )
 }
 
-test "an ownership note reads them" with scenarios {
+test "words of ownership are read in an ownership note" with scenarios {
   expect_report(
     cards: """
       1,Jan Steen,,"Owned by the artist; acquired by Mary Hale, 1670; collection of John Orr"
@@ -810,7 +810,8 @@ test "a sale and its buyer count as one clause" with scenarios {
   )
 }
 
-test "or else they stay apart, with a gap between them" with scenarios {
+test "a sale and a buyer that miss any condition for joining have a gap between them"
+    with scenarios {
   expect_report(
     cards: """
       1,Jan Steen,1660,"Mary Hale; her sale, 1900; bought by John Orr, 1901"
@@ -984,7 +985,7 @@ test "the museum has to be a listed party, or nothing is written" with scenarios
   })
 }
 
-test "only a supplied part is marked, and it links to the museum by any spelling" with scenarios {
+test "only a supplied museum is marked, and any of its spellings links to it" with scenarios {
   with_tool(() => {
     write_file("phrases.csv", list_with_nickname)
     write_file("cards.csv", "id,maker,provenance\n1,,Gift of Mary Hale\n2,,Eastwick Museum\n")
@@ -1256,7 +1257,7 @@ test "a sale from a named seller is joined to its buyer" with scenarios {
   )
 }
 
-test "such a sale is joined in the same way when a museum is given" with scenarios {
+test "a sale from a named seller is joined to its buyer when a museum is given too" with scenarios {
   expect_report(
     cards: """
       1,Jan Steen,1660,"Christie's, 1900, from Mary Hale; bought by John Orr"
@@ -1350,7 +1351,7 @@ test "a whom phrase may follow a comma, a semicolon, a full stop or a line break
   )
 }
 
-test "it may stand for an owner who has no name" with scenarios {
+test "a whom phrase may stand for an owner who has no name" with scenarios {
   expect_report(
     cards: """
       1,Jan Steen,1660,"Private collection, Paris, from whom purchased by John Orr, 1900, by whom bequeathed to Edith Vane, 1925"
@@ -1372,7 +1373,7 @@ test "it may stand for an owner who has no name" with scenarios {
   )
 }
 
-test "its gift or purchase reaches the museum, but its sale doesn't" with scenarios {
+test "a whom phrase's gift or purchase reaches the museum, but its sale doesn't" with scenarios {
   expect_report(
     cards: """
       1,Jan Steen,1660,"Mary Hale, by whom given, 1925"
@@ -1408,7 +1409,8 @@ test "its gift or purchase reaches the museum, but its sale doesn't" with scenar
   )
 }
 
-test "its sale is joined to the buyer, and it may stand for a joined buyer" with scenarios {
+test "a whom phrase's sale is joined to its buyer, and whom may mean a joined buyer"
+    with scenarios {
   expect_report(
     cards: """
       1,Jan Steen,1660,"Mary Hale, by whom sold at Christie's, London, 1900; bought by John Orr"
@@ -1432,8 +1434,7 @@ test "its sale is joined to the buyer, and it may stand for a joined buyer" with
   )
 }
 
-test "it's unparsed at the start of a note, and by whom purchased is unparsed anywhere"
-    with scenarios {
+test "a whom phrase can't open a note, and by whom purchased is unparsed anywhere" with scenarios {
   expect_report(
     cards: """
       1,Jan Steen,1660,"From whom purchased by John Orr, 1900"
@@ -1521,7 +1522,7 @@ test "thence by descent passes the object on from the owner before it" with scen
   )
 }
 
-test "its bequest reaches the museum, and a then with no method is a filler" with scenarios {
+test "thence by bequest reaches the museum, and a then with no method is a filler" with scenarios {
   expect_report(
     cards: """
       1,Jan Steen,1660,"John Orr; Mary Hale, thence by bequest, 1925"
@@ -1778,7 +1779,7 @@ test "life dates may follow a line break, a relation, or of and a place" with sc
   )
 }
 
-test "an onward transfer opens a clause after a giver, in brackets, with a date or after an and"
+test "then opens a clause after a giver, in brackets or with a date, as and sold does"
     with scenarios {
   expect_report(
     cards: """
@@ -1812,7 +1813,7 @@ test "an onward transfer opens a clause after a giver, in brackets, with a date 
   )
 }
 
-test "words of ownership name an owner or a seller, and an abbreviation may end a sentence"
+test "owning words name an owner or a seller, and an abbreviation may end a sentence"
     with scenarios {
   expect_report(
     cards: """
@@ -1952,7 +1953,7 @@ test "a sale is impossible only if it's before every day that a vague making all
   )
 }
 
-test "two dates of making that disagree are impossible, and so are lives in the wrong order"
+test "dates of making that disagree are impossible, as are lives in the wrong order"
     with scenarios {
   expect_report(
     cards: """

@@ -59,7 +59,7 @@ test "life dates in brackets, with any places around them, say nothing about the
   }
 }
 
-test "other places and dates beside a maker are the making's" {
+test "places and dates beside a maker are the making's, unless they're his life's" {
   (note, range) = each(
     ("Jan Steen (Leiden, 1663)", years(1663, 1663)),
     ("Jan Steen (1626-1679), Leiden", Range {}),
@@ -99,7 +99,7 @@ test "after a name is a copy, and after a year is a date" {
   expect parsed(note).makers[0].relation?.kind == "copy"
 }
 
-test "a clause that can be read in two ways isn't read at all" {
+test "a maker clause that can be read in two ways isn't read at all" {
   note = each(
     "Steen, Jan",
     "Jan Steen or",

@@ -142,7 +142,7 @@ test "words of ownership never make anyone a maker, wherever they stand" {
   }
 }
 
-test "nor do they date the making, unless the list has them as a date" {
+test "words of ownership don't date the making, unless the list has them as a date" {
   dates = each("owned by 1900", "collection of 1900", "about collection of 1900")
   for making in [making_of("Jan Steen, {dates}"), making_of("Jan Steen", dates)] {
     expect making.dates.is_empty() and making.unread.size == 1

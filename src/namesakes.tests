@@ -133,7 +133,7 @@ test "a repeated name is a new person if he's called kin, or is a namesake's hei
   }
 }
 
-test "the maker note comes first" {
+test "namesakes in the maker note come before those in the ownership note" {
   expect cast_of(["Jan Steen; by descent to Jan Steen"], "Jan Steen") == "1 1 2"
   expect cast_of(["the artist; by descent to Jan Steen"], "Jan Steen") == "1 2 3"
   expect cast_of(["the artist; by descent to Jan Steen"], "possibly Jan Steen") == "1 2 1"
@@ -182,7 +182,7 @@ test "a mention with a namesake's exact dates is the latest who has them" {
   expect cast_of(["his son Jan Steen; Jan Steen (1626-1679)"], "Jan Steen (1626-1679)") == "1 2 1"
 }
 
-test "any other mention is the latest namesake whom it fits" {
+test "a mention with no namesake's exact dates is the latest namesake whom it fits" {
   for (note, cast) in [
     ("N (1750-1820); N (1780-1850); Mary Hale; N", "1 2 3 2"),
     ("N (1750-1820); N (1780-1850); N (b. 1751); N", "1 2 1 1"),

@@ -30,7 +30,7 @@ fn shown(note: Str) -> Text {
   parts.join(" | ")
 }
 
-test "who received it, from whom, and how" {
+test "an ownership clause says who received the object, from whom, and how" {
   expect shown("Ann Lee, Leeds, England") == "owner Ann Lee in Leeds, England"
   expect shown("thence by descent to her son") == "descent | owner (her son) as son"
   expect shown(each("by descent to her son, Tom Lee", "Tom Lee, her son, by descent"))
@@ -104,7 +104,7 @@ test "an owner's place and period may be in brackets" {
   expect (holding.start.range, holding.end.range) == (years(1850, 1850), years(1870, 1870))
 }
 
-test "a clause that can be read in two ways isn't read at all" {
+test "an ownership clause that can be read in two ways isn't read at all" {
   note = each(
     "Pawned, 1940",
     "Mary Hale, John Orr",
@@ -173,7 +173,7 @@ test "with words of transfer, two consecutive years are what they'd be with a sl
   }
 }
 
-test "any other period is still an ownership" {
+test "a period that isn't two consecutive years of a transfer is an ownership" {
   (note, start, end) = each(
     ("John Orr, 1850-51", years(1850, 1850), years(1851, 1851)),
     ("sold to John Orr, 1850-52", years(1850, 1850), years(1852, 1852)),
@@ -250,7 +250,7 @@ test "in a sale with no other dealer, an auction house is read as it would be af
   expect holding.dealer?.party == :named(Name { text: "Christie's", is_listed: true })
 }
 
-test "a phrase may still make it the giver or the owner, and so may another dealer" {
+test "a phrase or another dealer may make an auction house the giver or the owner" {
   expect shown("sale, London, from Christie's") == "sale | giver Christie's"
   expect shown(
     each(

@@ -114,7 +114,7 @@ test "straight before a date or a listed place, words for an unsold lot are as i
   }
 }
 
-test "a listed place may have a the before it" {
+test "bought in is a purchase before the and a listed place" {
   list = sample_phrases("Netherlands,place,\n")
   expect entries_of("bought in the Netherlands by John Orr", list)[0].content is :holding(_)
   expect are_read("bought in the sale") == [false]

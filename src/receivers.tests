@@ -56,7 +56,7 @@ test "a sale and its buyer make one acquisition, and every event keeps its id" {
   expect [sale.id, lee.id, gift.id] == ["7/acquisition/2", "7/ownership/3", "7/acquisition/4"]
 }
 
-test "it's as sure as the less sure of the two, and neither may be in doubt" {
+test "a joined sale is as sure as the less sure of its clauses, and neither may be in doubt" {
   for (note, level) in [
     ("sale, Christie's; bought by John Orr", Certainty.certain),
     ("sale, Hotel Drouot; bought by John Orr", :unconfirmed),
@@ -75,7 +75,7 @@ test "it's as sure as the less sure of the two, and neither may be in doubt" {
   )
 }
 
-test "the buyer starts with no date, on the sale's own, or in a plain year that contains it" {
+test "a joined buyer starts with no date, on the sale's own, or in a plain year that contains it" {
   for (sale, start, joins) in [
     ("", "", true),
     ("", "1900", false),
@@ -107,7 +107,7 @@ test "the buyer starts with no date, on the sale's own, or in a plain year that 
   }
 }
 
-test "the purchase gives its buyer, and no giver, dealer or place of sale" {
+test "a joined purchase gives its buyer, and no giver, dealer or place of sale" {
   sale = each("her sale", "sold by Mary Hale", "Christie's, London")
   for purchase in ["bought by a dealer", "John Orr, by purchase", "purchased by John Orr, Bath"] {
     expect is_joined("{sale}; {purchase}")
@@ -125,7 +125,7 @@ test "the purchase gives its buyer, and no giver, dealer or place of sale" {
   }
 }
 
-test "the buyer isn't the seller, though he may be a namesake or an owner from long before" {
+test "a joined buyer isn't the seller, though he may be a namesake or an owner from long before" {
   expect not is_joined(
     each(
       "sold by John Orr; bought by John Orr",
@@ -323,7 +323,7 @@ const source_rows = """
   had of,from,sale
   """
 
-test "a clause that only says whom it came from has no receiver, and a gap follows it" (
+test "a clause that only says whom an object came from has no receiver, and a gap follows it" (
   before: List<(Wording, Bool)>,
   source: Source,
   giver: Giver,
@@ -345,7 +345,10 @@ fn reaches_museum(provenance: Str) -> Bool {
     .all(gap => gap.before is not none)
 }
 
-test "saying whom it came from doesn't change who received it" (source: Source, giver: Giver) {
+test "saying whom an object came from doesn't change who received it" (
+  source: Source,
+  giver: Giver,
+) {
   for (transfer, is_ours, awaits_buyer) in [
     ("purchased in 1925", true, false),
     ("by purchase", true, false),
@@ -372,7 +375,7 @@ test "saying whom it came from doesn't change who received it" (source: Source, 
   expect not reaches_museum(auction) and reaches_museum("{auction}; bought by Eastwick Museum")
 }
 
-test "a phrase that tells of getting it from someone reaches the museum" (giver: Giver) {
+test "a phrase that tells of getting an object from someone reaches the museum" (giver: Giver) {
   phrase = each("acquired from", "RECEIVED\nFROM", "taken over from", "bought from", "had of")
   expect reaches_museum("{each("", "possibly ", "Christie's, 1900, ")}{phrase} {giver.text}")
 }

@@ -155,7 +155,7 @@ test "the records never contradict what really happened" (made: Dating, sales: L
 // owner.
 data Receiver { is_patron: Bool, years: Years, dating: Dating, is_rumor: Bool }
 
-test "nor do they when patrons stand anywhere among the owners" (
+test "the records never contradict what happened when patrons stand among the owners" (
   made: Dating,
   receivers: List<Receiver>,
 ) {

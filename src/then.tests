@@ -99,7 +99,7 @@ test "an owner never receives the transfer that a then phrase puts after her" {
   }
 }
 
-test "anywhere else it's a filler" {
+test "a then phrase is a filler unless it leads from an owner to a method" {
   older = phrases.read_phrases(samples.phrase_list.replace(",then,\n", ",filler,\n"))
   note = each(
     "Mary Hale, London, then Paris",
@@ -121,7 +121,7 @@ test "anywhere else it's a filler" {
     == records.remodel(edit links, older, card)
 }
 
-test "doubt on either side covers both, as it does at a comma" {
+test "doubt on either side of a then phrase covers both, as it does at a comma" {
   note = each("possibly Mary Hale thence by descent", "Mary Hale, thence by descent?")
   expect ownerships_in(record_of(note, museum: eastwick))[0].certainty == :possible
   expect acquisitions_in(record_of(note, museum: eastwick))[0].certainty == :possible

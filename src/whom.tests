@@ -15,7 +15,7 @@ fn last_transfer(object: ObjectRecord) -> (Ownership, Acquisition) {
   (owned, acquired)
 }
 
-test "the giver is the previous owner's own party, with or without a gap between them" {
+test "whom is the previous owner's own party, with or without a gap between them" {
   owner = each(
     "Mary Hale, Bath",
     "Ann Lee (1820-1910)",
@@ -38,7 +38,7 @@ test "the giver is the previous owner's own party, with or without a gap between
   }
 }
 
-test "each listed phrase has its method" {
+test "each listed whom phrase has its method" {
   for (phrase, method) in [
     ("from whom", ""),
     ("by whom sold", "sale"),
@@ -51,7 +51,7 @@ test "each listed phrase has its method" {
   }
 }
 
-test "a doubtful owner doesn't become a certain giver" {
+test "whom doesn't make a certain giver of a doubtful owner" {
   for (note, of_sale, of_giver) in [
     ("Mary Hale; by whom sold", Certainty.certain, Certainty.certain),
     ("possibly Mary Hale; by whom sold", :certain, :possible),
@@ -66,13 +66,13 @@ test "a doubtful owner doesn't become a certain giver" {
   }
 }
 
-test "doubt after the comma leaves the owner before it unconfirmed, and doesn't take her back" {
+test "doubt after a comma and whom leaves the owner before unconfirmed, and doesn't take her back" {
   rest = each("to John Orr?", "at Christie's, bought in", "to John Orr, by descent to his son?")
   expect ownerships_in(record_of("Mary Hale, by whom sold {rest}", museum: eastwick))[0].certainty
     == :unconfirmed
 }
 
-test "a sale after the owner's death has a gap and its giver, and isn't impossible" {
+test "by whom sold after the owner's death has a gap and its giver, and isn't impossible" {
   object = record_of("Ann Lee (d. 1850); by whom sold to Eastwick Museum, 1900", museum: eastwick)
   (owned, sale) = last_transfer(object)
   expect sale.from?.party == owned.owner.party
@@ -80,12 +80,12 @@ test "a sale after the owner's death has a gap and its giver, and isn't impossib
     == ["after_making", "owner_had_died"]
 }
 
-test "a phrase that opens the note has no owner to mean, whatever follows it" {
+test "a whom phrase that opens the note has no owner to mean, whatever follows it" {
   clause = each("From whom bought by John Orr", "by whom given", "from whom pawned")
   expect faults_in(record_of(clause, museum: eastwick)) == [(clause, no_owner)]
 }
 
-test "nor has one after a gap, unparsed wording or a transfer with no receiver" {
+test "whom has no owner to mean after a gap, unparsed wording or a transfer with no receiver" {
   between = each("lost", "pawned", "her sale, Christie's", "by whom sold to Mary Hale")
   (sale, gift) = ("from whom bought by John Orr", "by whom given")
   object = record_of("Mary Hale; {between}; {sale}; {gift}", museum: eastwick)
@@ -93,7 +93,7 @@ test "nor has one after a gap, unparsed wording or a transfer with no receiver" 
   expect ownerships_in(object).size == 1
 }
 
-test "the owner isn't her own buyer or her own heir" {
+test "whom doesn't make an owner her own buyer or her own heir" {
   sale = "by whom sold to John Orr"
   expect faults_in(record_of("John Orr; {sale}", museum: eastwick))
     == [(sale, "it names the seller as the buyer")]
@@ -103,7 +103,7 @@ test "the owner isn't her own buyer or her own heir" {
   expect acquired.from?.party == owned.owner.party and acquired.to?.party != owned.owner.party
 }
 
-test "no other name takes the giver's place" {
+test "no other name takes the place of whom as the giver" {
   clause = each(
     "from whom John Orr",
     "from whom, her son, John Orr",
@@ -116,7 +116,7 @@ test "no other name takes the giver's place" {
     == [clause]
 }
 
-test "a listed phrase with a method is never a purchase, but a buyer may follow it" {
+test "a whom phrase with a method is never a purchase, but a buyer may follow it" {
   rows = "from whom purchased,whom,sale\npurchased from whom,whom,sale\n"
   words = each("from whom purchased", "purchased from whom")
   expect acquisitions_in(record_of("Mary Hale; {words}", museum: eastwick, rows: rows))[0].to
@@ -126,14 +126,14 @@ test "a listed phrase with a method is never a purchase, but a buyer may follow 
   )[0].to is not none
 }
 
-test "a phrase that doesn't open its clause is unparsed" {
+test "a whom phrase that doesn't open its clause is unparsed" {
   lead = each("John Orr ", "possibly ", "then ", "and ", "1900 ", "by whom sold ")
   clause = "{lead}from whom bought by Edith Vane"
   expect faults_in(record_of("Mary Hale; {clause}", museum: eastwick))
     == [(clause, "can't tell how \"from whom\" fits in")]
 }
 
-test "so is one in the maker note or the date column" {
+test "a whom phrase in the maker note or the date column is unparsed" {
   phrase = each("from whom", "by whom sold")
   card = Card { id: "7", maker: "Jan Steen, {phrase}", date: "{phrase}, 1900" }
   var links = Directory()
