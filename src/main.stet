@@ -94,7 +94,7 @@ fn run(options: Options) -> u8 {
   if has_faults { cards_have_faults } else { 0 }
 }
 
-fn main() -> u8 {
+pub fn main() -> u8 {
   options = cli.read<Options>("histories") catch e { return cli.report(e) }
   run(options) catch stop {
     io.report(stop.exit_code, "histories: {system.unquoted_line(stop.message)}")

@@ -1,20 +1,10 @@
 // These tests run the real main on a simulated machine.
 import server/scenarios { CommandResult, check_all_or_nothing, read_file, run_command, write_file }
+import ./runs { command, expect_report, refused, with_tool }
 import ./samples
 
-const example_cards: [u8] = embed "../examples/cards.csv"
 const example_report: [u8] = embed "../examples/report.txt"
 const golden_records: [u8] = embed "golden/records.json"
-const command = "cards.csv --phrases phrases.csv --out out.json"
-
-fn with_tool(scene: fn()) {
-  files = [("cards.csv", example_cards), ("phrases.csv", samples.phrase_list.bytes)]
-  scenarios.run(main, autostart: false, files: files, scene)
-}
-
-fn refused(message: Str, exit_code: u8 = 2) -> CommandResult {
-  CommandResult { exit_code, stderr: "histories: {message}\n" }
-}
 
 test "the example's report and records" with scenarios {
   with_tool(() => {
@@ -124,25 +114,8 @@ test "whatever fails, the records are the old ones or the new ones" with scenari
   })
 }
 
-// An older list, which doesn't have the kinds `unsold` and `auctioneer`.
-const list_without_auctions = samples.without_kind("unsold").replace(",auctioneer,", ",party,")
-
 // "The Eastwick" is another spelling of the museum's name.
 const list_with_nickname = samples.phrase_list + "the Eastwick,party,Eastwick Museum"
-
-fn expect_report(
-  cards: Str,
-  exit_code: u8,
-  report: Str,
-  phrase_list: Str = samples.phrase_list,
-  options: Str = "",
-) {
-  with_tool(() => {
-    write_file("phrases.csv", phrase_list)
-    write_file("cards.csv", "id,maker,date,provenance\n{cards}\n")
-    expect run_command("{command} {options}") == CommandResult { exit_code, stdout: "{report}\n" }
-  })
-}
 
 test "an unparsed phrase alone is a fault, and unlisted names are listed" with scenarios {
   expect_report(
@@ -543,7 +516,7 @@ test "a seller who is named after the date or the place isn't the buyer" with sc
 
       3 cards, 11 events, 8 gaps, 0 impossible sequences, 0 unparsed phrases
       """,
-    phrase_list: list_without_auctions,
+    phrase_list: samples.list_without_auctions,
   )
 }
 
@@ -578,7 +551,7 @@ test "a separate by may name the giver, the buyer or a date" with scenarios {
 
       4 cards, 16 events, 5 gaps, 0 impossible sequences, 0 unparsed phrases
       """,
-    phrase_list: list_without_auctions,
+    phrase_list: samples.list_without_auctions,
   )
 }
 
@@ -740,7 +713,7 @@ test "a seller with the father's exact dates is the father" with scenarios {
 
       2 cards, 12 events, 3 gaps, 0 impossible sequences, 0 unparsed phrases
       """,
-    phrase_list: list_without_auctions,
+    phrase_list: samples.list_without_auctions,
   )
 }
 

@@ -15,3 +15,6 @@ pub fn sample_phrases(rows: Str = "") -> Phrases {
 pub fn without_kind(kind: Str) -> Text {
   phrase_list.lines().filter(row => not row.contains(",{kind},")).join("\n")
 }
+
+// An older list, which doesn't have the kinds `unsold` and `auctioneer`.
+pub const list_without_auctions = without_kind("unsold").replace(",auctioneer,", ",party,")

@@ -1,10 +1,10 @@
 // "From whom" and "by whom sold", as a reader of the records sees them.
-import ./catalog { Card }
-import ./certainty { Certainty }
-import ./directory { Directory }
-import ./readings { acquisitions_in, faults_in, ownerships_in, reading_of, record_in, record_of }
-import ./records { Acquisition, ObjectRecord, Ownership }
-import ./samples { eastwick }
+import ../catalog { Card }
+import ../certainty { Certainty }
+import ../directory { Directory }
+import ../readings { acquisitions_in, faults_in, ownerships_in, reading_of, record_in, record_of }
+import ../records { Acquisition, ObjectRecord, Ownership }
+import ../samples { eastwick }
 
 const no_owner = "there's no previous owner for it to mean"
 

@@ -1,8 +1,8 @@
 // Who is who, as a reader of the records sees it.
-import ./catalog { Card }
-import ./directory { Directory }
-import ./readings { record_in }
-import ./records { Part }
+import ../catalog { Card }
+import ../directory { Directory }
+import ../readings { record_in }
+import ../records { Part }
 
 // The numbers of the parties who made and owned each object, with "|" between the cards.
 fn cast_of(notes: [Str], maker: Str = "") -> Text {

@@ -1,6 +1,6 @@
 // A full stop that may be an abbreviation's, as a reader of the records sees it.
-import ./readings { faults_in, ownerships_in, record_of }
-import ./samples { eastwick }
+import ../readings { faults_in, ownerships_in, record_of }
+import ../samples { eastwick }
 
 fn refusal(clause: Str, word: Str) -> List<(Text, Text)> {
   [(clause, "can't tell whether \"{word}\" is an abbreviation")]

@@ -1,10 +1,10 @@
 // "Thence by descent" and "then sold", as a reader of the records sees them.
-import ./catalog { Card }
-import ./directory { Directory }
-import ./phrases
-import ./readings { acquisitions_in, faults_in, ownerships_in, reading_of, record_of }
-import ./records
-import ./samples { eastwick }
+import ../catalog { Card }
+import ../directory { Directory }
+import ../phrases
+import ../readings { acquisitions_in, faults_in, ownerships_in, reading_of, record_of }
+import ../records
+import ../samples { eastwick }
 
 test "an object goes from the owner before thence by descent, and not to her" {
   object = record_of(

@@ -1,10 +1,10 @@
 // Life dates that stand apart from their name, as a reader of the records sees them.
 import json
-import ./catalog { Card }
-import ./directory { Directory }
-import ./dividing
-import ./readings { ownerships_in, record_in, record_of }
-import ./samples { eastwick, sample_phrases }
+import ../catalog { Card }
+import ../directory { Directory }
+import ../dividing
+import ../readings { ownerships_in, record_in, record_of }
+import ../samples { eastwick, sample_phrases }
 
 // Every date of an event or a party, and what each finding says of which events.
 fn dates_and_findings(maker: Str, provenance: Str) -> List<Text> {

@@ -1,9 +1,9 @@
 // "By bequest of" and "sale, collection of", as a reader of the records sees them.
-import ./catalog { Card }
-import ./directory { Directory }
-import ./readings { acquisitions_in, faults_in, reading_of, record_of }
-import ./records
-import ./samples { eastwick, sample_phrases }
+import ../catalog { Card }
+import ../directory { Directory }
+import ../readings { acquisitions_in, faults_in, reading_of, record_of }
+import ../records
+import ../samples { eastwick, sample_phrases }
 
 table Sale | text: Str {
   sale     | "sale"
