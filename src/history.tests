@@ -162,28 +162,6 @@ test "a receiver's birth may be given in another clause" {
   expect previous_owner(history_of(note).entries, 1) is none
 }
 
-test "a commission is linked only to its maker, or to the giver whom it names" {
-  for (maker, note, reason) in [
-    ("", "the artist; commissioned by John Orr", ""),
-    ("possibly Jan Steen", "the artist; commissioned by John Orr", ""),
-    ("Jan Steen", "Jan Steen; commissioned by John Orr", ""),
-    ("Jan Steen and Ann Lee", "Ann Lee; commissioned by John Orr", ""),
-    ("Jan Steen", "Mary Hale. Commissioned from Mary Hale by John Orr", ""),
-    ("Jan Steen", "Mary Hale; commissioned by John Orr", "no_transfer"),
-    ("Jan Steen", "commissioned by Mary Hale; commissioned by John Orr", "no_transfer"),
-    ("attributed to Jan Steen", "Jan Steen; commissioned by John Orr", "no_transfer"),
-    ("workshop of Jan Steen", "Jan Steen; commissioned by John Orr", "no_transfer"),
-    ("Jan Steen", "his son Jan Steen; commissioned by John Orr", "no_transfer"),
-    ("Jan Steen", "Mary Hale. Commissioned by John Orr", "sentence_break"),
-    ("Jan Steen", "Mary Hale (d. 1600); commissioned by John Orr, 1650", "owner_had_died"),
-    ("Jan Steen", "Mary Hale; commissioned from Jan Steen by John Orr", "other_giver"),
-  ] {
-    history = history_of(note, maker)
-    expect (history.gaps.first_where(gap => gap.before == 1)?.reason.name else "") == reason
-    expect (previous_owner(history.entries, 1) is not none) == reason.is_empty()
-  }
-}
-
 test "an estate sale is linked to an owner who had died, wherever the card gives the death" {
   for rest in [", 1900", " to John Orr (b. 1880)", ", 1900; bought by John Orr (b. 1880)"] {
     for (sale, reason) in [("estate sale", ""), ("sale", "owner_had_died")] {

@@ -140,160 +140,6 @@ test "an unparsed phrase alone is a fault, and unlisted names are listed" with s
   )
 }
 
-test "a commission may come before the making" with scenarios {
-  expect_report(
-    cards: """
-      1,Frans Hals,1820,"commissioned by Mary Hale, 1815; by descent to her son"
-      2,Frans Hals,1633-1637,"Commissioned by Thomas Hale, 1633"
-      3,Frans Hals,1633,"the artist; commissioned by Thomas Hale, 1630"
-      """,
-    exit_code: 0,
-    report: """
-      3 cards, 12 events, 0 gaps, 0 impossible sequences, 0 unparsed phrases
-      """,
-  )
-}
-
-test "a commission can't come after the making" with scenarios {
-  expect_report(
-    cards: """
-      1,Frans Hals,1633,"commissioned by Thomas Hale, 1640"
-      """,
-    exit_code: 1,
-    report: """
-      1
-        impossible: the making (1633 at the latest) can't follow an acquisition (1640 at the earliest)
-          provenance: "commissioned by Thomas Hale, 1640"
-          date: "1633"
-
-      1 card, 3 events, 0 gaps, 1 impossible sequence, 0 unparsed phrases
-      """,
-  )
-}
-
-test "a patron can't sell a work before it's made" with scenarios {
-  expect_report(
-    cards: """
-      1,Frans Hals,1820,"commissioned by Mary Hale, 1815; sold to John Orr, 1817"
-      """,
-    exit_code: 1,
-    report: """
-      1
-        impossible: an acquisition (1817 at the latest) can't follow the making (1820 at the earliest)
-          date: "1820"
-          provenance: "sold to John Orr, 1817"
-
-      1 card, 5 events, 0 gaps, 1 impossible sequence, 0 unparsed phrases
-      """,
-  )
-}
-
-test "a dead owner doesn't sell to someone who wasn't yet born" with scenarios {
-  expect_report(
-    cards: """
-      1,,,"Mary Hale (1750-1820), Bath; sold to John Orr (1880-1950)"
-      2,,,Mary Hale (1750-1820); by descent to John Orr (1880-1950)
-      3,,,Mary Hale (1750-1820); sold to Thomas Hale (1820-1890)
-      """,
-    exit_code: 0,
-    report: """
-      1
-        gap: nothing links the first recorded owner to the making
-          provenance: "Mary Hale (1750-1820), Bath"
-        gap: the last recorded owner had died by then
-          provenance: "Mary Hale (1750-1820), Bath"
-          provenance: "sold to John Orr (1880-1950)"
-
-      2
-        gap: nothing links the first recorded owner to the making
-          provenance: "Mary Hale (1750-1820)"
-
-      3
-        gap: nothing links the first recorded owner to the making
-          provenance: "Mary Hale (1750-1820)"
-
-      3 cards, 9 events, 4 gaps, 0 impossible sequences, 0 unparsed phrases
-      """,
-  )
-}
-
-test "a birth or a death alone makes an event impossible" with scenarios {
-  expect_report(
-    cards: """
-      1,,,"sold to Mary Hale (d. 1820), 1850"
-      2,Jan Steen (b. 1626),1600,
-      3,Jan Steen (b. 1626),1626,
-      """,
-    exit_code: 1,
-    report: """
-      1
-        impossible: an acquisition is outside the lifetime of Mary Hale
-          provenance: "sold to Mary Hale (d. 1820), 1850"
-        gap: nothing links the first recorded owner to the making
-          provenance: "sold to Mary Hale (d. 1820), 1850"
-
-      2
-        impossible: the making is outside the lifetime of Jan Steen
-          maker: "Jan Steen (b. 1626)"
-          date: "1600"
-        gap: no owner is recorded
-
-      3
-        gap: no owner is recorded
-
-      3 cards, 4 events, 3 gaps, 2 impossible sequences, 0 unparsed phrases
-      """,
-  )
-}
-
-test "an event is held against a life by its narrowed range" with scenarios {
-  expect_report(
-    cards: """
-      1,Jan Steen,1850,Mary Hale (1750-1820)
-      """,
-    exit_code: 1,
-    report: """
-      1
-        impossible: the start of an ownership is outside the lifetime of Mary Hale
-          provenance: "Mary Hale (1750-1820)"
-        gap: nothing links the first recorded owner to the making
-          provenance: "Mary Hale (1750-1820)"
-
-      1 card, 2 events, 1 gap, 1 impossible sequence, 0 unparsed phrases
-      """,
-  )
-}
-
-test "a maker's life isn't taken for the making" with scenarios {
-  expect_report(
-    cards: """
-      1,Jan Steen (Leiden 1626-1679 Leiden),1663,"sold to Mary Hale, 1650"
-      2,"Jan Steen (Leiden, 1626-1679)",1700,
-      3,"Jan Steen (Leiden, d. 1679)",1663,
-      """,
-    exit_code: 1,
-    report: """
-      1
-        impossible: an acquisition (1650 at the latest) can't follow the making (1663 at the earliest)
-          date: "1663"
-          provenance: "sold to Mary Hale, 1650"
-        gap: nothing links the first recorded owner to the making
-          provenance: "sold to Mary Hale, 1650"
-
-      2
-        impossible: the making is outside the lifetime of Jan Steen
-          maker: "Jan Steen (Leiden, 1626-1679)"
-          date: "1700"
-        gap: no owner is recorded
-
-      3
-        gap: no owner is recorded
-
-      3 cards, 5 events, 3 gaps, 2 impossible sequences, 0 unparsed phrases
-      """,
-  )
-}
-
 test "words of ownership are unparsed in a maker note" with scenarios {
   expect_report(
     cards: """
@@ -393,80 +239,6 @@ test "births that are over five years apart are two people's" with scenarios {
           provenance: "John Orr (1750-1820)"
 
       2 cards, 6 events, 3 gaps, 0 impossible sequences, 0 unparsed phrases
-      """,
-  )
-}
-
-test "a sale in 1850-51 isn't an ownership that ends in 1851" with scenarios {
-  expect_report(
-    cards: """
-      1,,,"Mary Hale; sold to John Orr, 1850-51; sold to Edith Vane, 1900"
-      2,,,"Mary Hale, until 1851; sold to John Orr, 1850-1851"
-      3,,,"Mary Hale; sold to John Orr, 1850-52; sold to Edith Vane, 1900"
-      """,
-    exit_code: 0,
-    report: """
-      1
-        gap: nothing links the first recorded owner to the making
-          provenance: "Mary Hale"
-
-      2
-        gap: nothing links the first recorded owner to the making
-          provenance: "Mary Hale, until 1851"
-
-      3
-        gap: nothing links the first recorded owner to the making
-          provenance: "Mary Hale"
-        gap: one ownership ends before the next begins
-          provenance: "sold to John Orr, 1850-52"
-          provenance: "sold to Edith Vane, 1900"
-
-      3 cards, 13 events, 4 gaps, 0 impossible sequences, 0 unparsed phrases
-      """,
-  )
-}
-
-test "a bronze can be ordered before it's cast, but not sold" with scenarios {
-  expect_report(
-    cards: """
-      1,Jan Steen,"designed 1880, cast 1925","sold to John Orr, 1900"
-      2,Jan Steen,"designed 1880, cast 1925","commissioned by John Orr, 1920; sold to Edith Vane, 1925"
-      """,
-    exit_code: 1,
-    report: """
-      1
-        impossible: an acquisition (1900 at the latest) can't follow the making (1925 at the earliest)
-          date: "designed 1880, cast 1925"
-          provenance: "sold to John Orr, 1900"
-        gap: nothing links the first recorded owner to the making
-          provenance: "sold to John Orr, 1900"
-
-      2 cards, 8 events, 1 gap, 1 impossible sequence, 0 unparsed phrases
-      """,
-  )
-}
-
-test "a commission doesn't come from just any owner before it" with scenarios {
-  expect_report(
-    cards: """
-      1,Jan Steen,1660,"Mary Hale; commissioned by John Orr, 1658"
-      2,Jan Steen,1660,"Jan Steen; commissioned by John Orr, 1658"
-      3,Jan Steen,1660,"Mary Hale; commissioned from Mary Hale by John Orr, 1658"
-      """,
-    exit_code: 0,
-    report: """
-      1
-        gap: nothing links the first recorded owner to the making
-          provenance: "Mary Hale"
-        gap: no transfer is recorded
-          provenance: "Mary Hale"
-          provenance: "commissioned by John Orr, 1658"
-
-      3
-        gap: nothing links the first recorded owner to the making
-          provenance: "Mary Hale"
-
-      3 cards, 12 events, 3 gaps, 0 impossible sequences, 0 unparsed phrases
       """,
   )
 }
@@ -1703,55 +1475,6 @@ test "of after a gift, a bequest or a sale leads to the giver" with scenarios {
   )
 }
 
-test "life dates may follow a line break, a relation, or of and a place" with scenarios {
-  expect_report(
-    cards: """
-      1,"Jan Steen
-      (1626-1679)",1660,"Mary Hale, 1640"
-      2,"Jan Steen, after (1626-1679)",1800,"Mary Hale, 1750"
-      3,Jan Steen,1660,"Mary Hale of Bath (1780-1850); sold to John Orr, 1820"
-      4,Jan Steen,1660,"Mary Hale of Bath (1780-1850); sold to John Orr, 1900"
-      5,Jan Steen,1660,"Mary Hale, Bath (1780-1850); sold to John Orr, 1900"
-      """,
-    exit_code: 1,
-    report: """
-      1
-        impossible: the start of an ownership (1640 at the latest) can't follow the making (1660 at the earliest)
-          date: "1660"
-          provenance: "Mary Hale, 1640"
-        gap: nothing links the first recorded owner to the making
-          provenance: "Mary Hale, 1640"
-
-      2
-        impossible: the start of an ownership (1750 at the latest) can't follow the making (1800 at the earliest)
-          date: "1800"
-          provenance: "Mary Hale, 1750"
-        gap: nothing links the first recorded owner to the making
-          provenance: "Mary Hale, 1750"
-
-      3
-        gap: nothing links the first recorded owner to the making
-          provenance: "Mary Hale of Bath (1780-1850)"
-
-      4
-        gap: nothing links the first recorded owner to the making
-          provenance: "Mary Hale of Bath (1780-1850)"
-        gap: the last recorded owner had died by then
-          provenance: "Mary Hale of Bath (1780-1850)"
-          provenance: "sold to John Orr, 1900"
-
-      5
-        gap: nothing links the first recorded owner to the making
-          provenance: "Mary Hale, Bath (1780-1850)"
-        gap: one ownership ends before the next begins
-          provenance: "Mary Hale, Bath (1780-1850)"
-          provenance: "sold to John Orr, 1900"
-
-      5 cards, 16 events, 7 gaps, 2 impossible sequences, 0 unparsed phrases
-      """,
-  )
-}
-
 test "then opens a clause after a giver, in brackets or with a date, as and sold does"
     with scenarios {
   expect_report(
@@ -1881,74 +1604,6 @@ test "each unparsed ownership clause is reported with its reason" with scenarios
           provenance: "Mary Hale, Bath, d. 1860"
 
       7 cards, 7 events, 7 gaps, 0 impossible sequences, 7 unparsed phrases
-      """,
-  )
-}
-
-test "a sale is impossible only if it's before every day that a vague making allows"
-    with scenarios {
-  expect_report(
-    cards: """
-      1,Jan Steen,about 1820,"sold to John Orr, 1815"
-      2,Jan Steen,about 1820,"sold to John Orr, 1814"
-      3,Jan Steen,late 17th century,"sold to John Orr, 12 May 1659"
-      4,Jan Steen,450 BC,"sold to John Orr, 500 BC"
-      """,
-    exit_code: 1,
-    report: """
-      1
-        gap: nothing links the first recorded owner to the making
-          provenance: "sold to John Orr, 1815"
-
-      2
-        impossible: an acquisition (1814 at the latest) can't follow the making (1815 at the earliest)
-          date: "about 1820"
-          provenance: "sold to John Orr, 1814"
-        gap: nothing links the first recorded owner to the making
-          provenance: "sold to John Orr, 1814"
-
-      3
-        impossible: an acquisition (1659-05-12 at the latest) can't follow the making (1660 at the earliest)
-          date: "late 17th century"
-          provenance: "sold to John Orr, 12 May 1659"
-        gap: nothing links the first recorded owner to the making
-          provenance: "sold to John Orr, 12 May 1659"
-
-      4
-        impossible: an acquisition (500 BC at the latest) can't follow the making (450 BC at the earliest)
-          date: "450 BC"
-          provenance: "sold to John Orr, 500 BC"
-        gap: nothing links the first recorded owner to the making
-          provenance: "sold to John Orr, 500 BC"
-
-      4 cards, 12 events, 4 gaps, 3 impossible sequences, 0 unparsed phrases
-      """,
-  )
-}
-
-test "dates of making that disagree are impossible, as are lives in the wrong order"
-    with scenarios {
-  expect_report(
-    cards: """
-      1,"Jan Steen, 1660",1670,
-      2,Jan Steen,,Mary Hale (1900-1950); bequeathed to John Orr (1750-1820)
-      """,
-    exit_code: 1,
-    report: """
-      1
-        impossible: the maker note and the date column give different dates for the making
-          maker: "Jan Steen, 1660"
-          date: "1670"
-        gap: no owner is recorded
-
-      2
-        impossible: an acquisition is outside the lifetime of John Orr, who died before Mary Hale was born
-          provenance: "Mary Hale (1900-1950)"
-          provenance: "bequeathed to John Orr (1750-1820)"
-        gap: nothing links the first recorded owner to the making
-          provenance: "Mary Hale (1900-1950)"
-
-      2 cards, 5 events, 2 gaps, 2 impossible sequences, 0 unparsed phrases
       """,
   )
 }

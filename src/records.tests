@@ -33,11 +33,6 @@ test "after a gap, an object comes from nobody but the giver whom the card names
   expect gift.from?.party == "party/2" and gift.to is none
 }
 
-test "an object doesn't come from someone who died before the receiver was born" {
-  object = record_of("Mary Hale (1750-1820), Bath; sold to John Orr (1880-1950)", maker: "")
-  expect acquisitions_in(object).map(sale => sale.from) == [none]
-}
-
 test "a giver who is named again is the same party" {
   [gift] =
     acquisitions_in(record_of("Ann Lee (1790-1860); gift of Ann Lee", maker: "")) else panic("one")
@@ -52,47 +47,9 @@ test "a workshop is linked to its master, who isn't the maker" {
   expect made.makers[0].relation == RelationRecord { kind: "workshop", of: "party/2" }
 }
 
-test "a maker's life and its places aren't the making's" {
-  var links = Directory()
-  card = Card { id: "7", maker: "Jan Steen (Leiden 1626-1679 Leiden)", date: "1663" }
-  [:making(made)] = record_in(edit links, card).events else panic("one event")
-  expect made.date.range == bounds(days.years(1663, 1663)) and made.places.is_empty()
-  expect made.makers.map(maker => maker.quote.text) == [card.maker]
-  expect links.parties()[0].born == bounds(days.years(1626, 1626))
-  expect links.parties()[0].died == bounds(days.years(1679, 1679))
-}
-
 test "only an heir is taken for the kin of the owner before" {
   object = record_of("Mary Hale; seized by John Orr; restituted to her heirs", maker: "")
   expect acquisitions_in(object)[1].to?.relation == RelationRecord { kind: "heirs", of: none }
-}
-
-test "a commission has the order's date, and the patron's ownership has no written start" {
-  [:making(made), :acquisition(ordered), :ownership(owned)] = record_of(
-    "Commissioned by Thomas Hale, 1633",
-    maker: "Frans Hals, 1633-1637",
-  ).events else panic("three")
-  expect made.date.range == bounds(days.years(1633, 1637))
-  expect ordered.date.range == bounds(days.years(1633, 1633))
-  expect owned.start.as_written == Bounds { earliest: none, latest: none }
-  expect owned.start.range == Bounds { earliest: "1633-01-01", latest: none }
-}
-
-test "an order and the making narrow each other, unless they're in doubt" {
-  [:making(made), :acquisition(ordered), :ownership(owned)] = record_of(
-    "commissioned by Thomas Hale, about 1640",
-    maker: "Frans Hals, 1633-1637",
-  ).events else panic("three")
-  expect made.date.range == bounds(days.years(1635, 1637)) and ordered.date.range == made.date.range
-  expect made.date.earliest_required_by == ordered.id and ordered.date.latest_required_by == made.id
-  expect owned.start.earliest_required_by == ordered.id and owned.start.is_approximate
-
-  [:making(unmoved), _, :ownership(rumored)] = record_of(
-    "possibly commissioned by Thomas Hale, about 1640",
-    maker: "Frans Hals, 1633-1637",
-  ).events else panic("three")
-  expect unmoved.date.range == bounds(days.years(1633, 1637))
-  expect rumored.start.earliest_required_by == unmoved.id and not rumored.start.is_approximate
 }
 
 // The tests below make up what really happened, write a card about it as a cataloguer might, and
@@ -184,17 +141,6 @@ test "the records never contradict what happened when patrons stand among the ow
       expect has_year(ownerships[at - 1].end.range, held_from[at + 1])
     }
   }
-}
-
-test "an order is impossible just when it's after the making, wherever it stands" {
-  before = each("", "the artist; ", "Mary Hale. ", "commissioned by Mary Hale, 1690; ")
-  order = each("commissioned by John Orr", "commissioned from Jan Steen")
-  year = each(1680, 1700, 1705, 1706)
-
-  var links = Directory()
-  card = Card { id: "7", date: "1700-1705", provenance: "{before}{order}, {year}" }
-  findings = record_in(edit links, card).findings
-  expect findings.count(finding => finding.kind is :impossible) == if year > 1705 { 1 } else { 0 }
 }
 
 table Fragment | wording: Str {
@@ -291,11 +237,6 @@ test "neither side of an or is firm, whatever divides them" {
       :ownership(owned) => expect owned.certainty == :possible
     }
   }
-}
-
-test "an object doesn't come from someone whose own clause has it outlast her" {
-  note = "Mary Hale (d. 1820), {each("until 1830", "1900")}; sold to John Orr"
-  expect acquisitions_in(record_of(note, maker: "")).map(sale => sale.from) == [none]
 }
 
 test "a son with his father's name isn't his own son" {

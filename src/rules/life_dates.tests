@@ -1,9 +1,12 @@
-// Life dates that stand apart from their name, as a reader of the records sees them.
+// Which dates are a person's, and which are the object's.
 import json
+import server/scenarios
 import ../catalog { Card }
-import ../directory { Directory }
+import ../days
+import ../directory { Directory, bounds }
 import ../dividing
 import ../readings { ownerships_in, record_in, record_of }
+import ../runs { expect_report }
 import ../samples { eastwick, sample_phrases }
 
 // Every date of an event or a party, and what each finding says of which events.
@@ -131,4 +134,93 @@ test "a period is still an ownership after a place with no of, outside brackets 
 test "a line in brackets that isn't a name's life dates is a clause of its own" {
   maker = each("Jan Steen\n(1660)", "Jan Steen (1626-1679)\n(1660-1665)", "Leiden\n(1660-1665)")
   expect dividing.split(sample_phrases(), maker, :maker).size == 2
+}
+
+test "a maker's life isn't taken for the making" with scenarios {
+  expect_report(
+    cards: """
+      1,Jan Steen (Leiden 1626-1679 Leiden),1663,"sold to Mary Hale, 1650"
+      2,"Jan Steen (Leiden, 1626-1679)",1700,
+      3,"Jan Steen (Leiden, d. 1679)",1663,
+      """,
+    exit_code: 1,
+    report: """
+      1
+        impossible: an acquisition (1650 at the latest) can't follow the making (1663 at the earliest)
+          date: "1663"
+          provenance: "sold to Mary Hale, 1650"
+        gap: nothing links the first recorded owner to the making
+          provenance: "sold to Mary Hale, 1650"
+
+      2
+        impossible: the making is outside the lifetime of Jan Steen
+          maker: "Jan Steen (Leiden, 1626-1679)"
+          date: "1700"
+        gap: no owner is recorded
+
+      3
+        gap: no owner is recorded
+
+      3 cards, 5 events, 3 gaps, 2 impossible sequences, 0 unparsed phrases
+      """,
+  )
+}
+
+test "life dates may follow a line break, a relation, or of and a place" with scenarios {
+  expect_report(
+    cards: """
+      1,"Jan Steen
+      (1626-1679)",1660,"Mary Hale, 1640"
+      2,"Jan Steen, after (1626-1679)",1800,"Mary Hale, 1750"
+      3,Jan Steen,1660,"Mary Hale of Bath (1780-1850); sold to John Orr, 1820"
+      4,Jan Steen,1660,"Mary Hale of Bath (1780-1850); sold to John Orr, 1900"
+      5,Jan Steen,1660,"Mary Hale, Bath (1780-1850); sold to John Orr, 1900"
+      """,
+    exit_code: 1,
+    report: """
+      1
+        impossible: the start of an ownership (1640 at the latest) can't follow the making (1660 at the earliest)
+          date: "1660"
+          provenance: "Mary Hale, 1640"
+        gap: nothing links the first recorded owner to the making
+          provenance: "Mary Hale, 1640"
+
+      2
+        impossible: the start of an ownership (1750 at the latest) can't follow the making (1800 at the earliest)
+          date: "1800"
+          provenance: "Mary Hale, 1750"
+        gap: nothing links the first recorded owner to the making
+          provenance: "Mary Hale, 1750"
+
+      3
+        gap: nothing links the first recorded owner to the making
+          provenance: "Mary Hale of Bath (1780-1850)"
+
+      4
+        gap: nothing links the first recorded owner to the making
+          provenance: "Mary Hale of Bath (1780-1850)"
+        gap: the last recorded owner had died by then
+          provenance: "Mary Hale of Bath (1780-1850)"
+          provenance: "sold to John Orr, 1900"
+
+      5
+        gap: nothing links the first recorded owner to the making
+          provenance: "Mary Hale, Bath (1780-1850)"
+        gap: one ownership ends before the next begins
+          provenance: "Mary Hale, Bath (1780-1850)"
+          provenance: "sold to John Orr, 1900"
+
+      5 cards, 16 events, 7 gaps, 2 impossible sequences, 0 unparsed phrases
+      """,
+  )
+}
+
+test "a maker's life and its places aren't the making's" {
+  var links = Directory()
+  card = Card { id: "7", maker: "Jan Steen (Leiden 1626-1679 Leiden)", date: "1663" }
+  [:making(made)] = record_in(edit links, card).events else panic("one event")
+  expect made.date.range == bounds(days.years(1663, 1663)) and made.places.is_empty()
+  expect made.makers.map(maker => maker.quote.text) == [card.maker]
+  expect links.parties()[0].born == bounds(days.years(1626, 1626))
+  expect links.parties()[0].died == bounds(days.years(1679, 1679))
 }
