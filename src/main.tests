@@ -140,109 +140,6 @@ test "an unparsed phrase alone is a fault, and unlisted names are listed" with s
   )
 }
 
-test "words of ownership are unparsed in a maker note" with scenarios {
-  expect_report(
-    cards: """
-      1,Unknown artist. Owned by Mary Hale,,
-      2,Jan Steen; collection of Mary Hale,,
-      3,"Unknown artist; acquired by Mary Hale, 1900",,
-      4,By Jan Steen,,
-      """,
-    exit_code: 1,
-    report: """
-      1
-        unparsed: can't tell how "Owned by" fits in
-          maker: "Owned by Mary Hale"
-        gap: no owner is recorded
-
-      2
-        unparsed: can't tell how "collection of" fits in
-          maker: "collection of Mary Hale"
-        gap: no owner is recorded
-
-      3
-        unparsed: can't tell how "acquired by" fits in
-          maker: "acquired by Mary Hale, 1900"
-        gap: no owner is recorded
-
-      4
-        gap: no owner is recorded
-
-      4 cards, 4 events, 4 gaps, 0 impossible sequences, 3 unparsed phrases
-      """,
-  )
-}
-
-test "words of ownership are read in an ownership note" with scenarios {
-  expect_report(
-    cards: """
-      1,Jan Steen,,"Owned by the artist; acquired by Mary Hale, 1670; collection of John Orr"
-      """,
-    exit_code: 0,
-    report: """
-      1
-        gap: no transfer is recorded
-          provenance: "acquired by Mary Hale, 1670"
-          provenance: "collection of John Orr"
-
-      1 card, 5 events, 1 gap, 0 impossible sequences, 0 unparsed phrases
-      """,
-  )
-}
-
-test "a son doesn't share his father's death, but a buyer with his name does" with scenarios {
-  expect_report(
-    cards: """
-      1,,,"John Orr (1750-1820); by descent to his son John Orr; sold to Edith Vane, 1870"
-      2,,,"John Orr (d. 1820); by descent to John Orr; bought from John Orr by Edith Vane, 1870"
-      3,,,"John Orr (1750-1820); sold to Mary Hale, 1800; sold to John Orr; sold to Edith Vane, 1870"
-      """,
-    exit_code: 0,
-    report: """
-      1
-        gap: nothing links the first recorded owner to the making
-          provenance: "John Orr (1750-1820)"
-
-      2
-        gap: nothing links the first recorded owner to the making
-          provenance: "John Orr (d. 1820)"
-
-      3
-        gap: nothing links the first recorded owner to the making
-          provenance: "John Orr (1750-1820)"
-        gap: the last recorded owner had died by then
-          provenance: "sold to John Orr"
-          provenance: "sold to Edith Vane, 1870"
-
-      3 cards, 17 events, 4 gaps, 0 impossible sequences, 0 unparsed phrases
-      """,
-  )
-}
-
-test "births that are over five years apart are two people's" with scenarios {
-  expect_report(
-    cards: """
-      1,,,"John Orr (1750-1820); bought from John Orr (1756-1820) by Edith Vane, 1815"
-      2,,,"John Orr (1750-1820); bought from John Orr (1755-1820) by Edith Vane, 1815"
-      """,
-    exit_code: 0,
-    report: """
-      1
-        gap: nothing links the first recorded owner to the making
-          provenance: "John Orr (1750-1820)"
-        gap: it came from someone other than the last recorded owner
-          provenance: "John Orr (1750-1820)"
-          provenance: "bought from John Orr (1756-1820) by Edith Vane, 1815"
-
-      2
-        gap: nothing links the first recorded owner to the making
-          provenance: "John Orr (1750-1820)"
-
-      2 cards, 6 events, 3 gaps, 0 impossible sequences, 0 unparsed phrases
-      """,
-  )
-}
-
 test "a blank heading doesn't take the place of a column that has its name" with scenarios {
   with_tool(() => {
     write_file("cards.csv", "id,maker,provenance,column 5,\n1,Jan Steen,Mary Hale,oak,framed\n")
@@ -250,81 +147,6 @@ test "a blank heading doesn't take the place of a column that has its name" with
       == refused(`cards.csv: two columns have the same name, since a blank heading is "column 5"`)
     expect read_file("out.json") is none
   })
-}
-
-test "a seller who is named after the date or the place isn't the buyer" with scenarios {
-  expect_report(
-    cards: """
-      1,Jan Steen,1660,Mary Hale; sold in 1950 by her heirs
-      2,Jan Steen,1660,Mary Hale; sold at Christie's by Mary Hale
-      3,Jan Steen,1660,"Mary Hale; sold in 1950 at Christie's by Edith Vane; sold to John Orr, 1960"
-      """,
-    exit_code: 0,
-    report: """
-      1
-        gap: nothing links the first recorded owner to the making
-          provenance: "Mary Hale"
-        gap: it came from someone other than the last recorded owner
-          provenance: "Mary Hale"
-          provenance: "sold in 1950 by her heirs"
-        gap: the card doesn't say who received it
-          provenance: "sold in 1950 by her heirs"
-
-      2
-        gap: nothing links the first recorded owner to the making
-          provenance: "Mary Hale"
-        gap: the card doesn't say who received it
-          provenance: "sold at Christie's by Mary Hale"
-
-      3
-        gap: nothing links the first recorded owner to the making
-          provenance: "Mary Hale"
-        gap: it came from someone other than the last recorded owner
-          provenance: "Mary Hale"
-          provenance: "sold in 1950 at Christie's by Edith Vane"
-        gap: the card doesn't say who received it
-          provenance: "sold in 1950 at Christie's by Edith Vane"
-          provenance: "sold to John Orr, 1960"
-
-      3 cards, 11 events, 8 gaps, 0 impossible sequences, 0 unparsed phrases
-      """,
-    phrase_list: samples.list_without_auctions,
-  )
-}
-
-test "a separate by may name the giver, the buyer or a date" with scenarios {
-  expect_report(
-    cards: """
-      1,Jan Steen,1660,"Mary Hale; sold at Christie's by Mary Hale to John Orr, 1950"
-      2,Jan Steen,1660,"Mary Hale; given to Eastwick Museum by Edith Vane, 1950"
-      3,Jan Steen,1660,"Mary Hale; purchased at Christie's, 1950, by John Orr"
-      4,Jan Steen,1660,Mary Hale; sold to John Orr by 1950
-      """,
-    exit_code: 0,
-    report: """
-      1
-        gap: nothing links the first recorded owner to the making
-          provenance: "Mary Hale"
-
-      2
-        gap: nothing links the first recorded owner to the making
-          provenance: "Mary Hale"
-        gap: it came from someone other than the last recorded owner
-          provenance: "Mary Hale"
-          provenance: "given to Eastwick Museum by Edith Vane, 1950"
-
-      3
-        gap: nothing links the first recorded owner to the making
-          provenance: "Mary Hale"
-
-      4
-        gap: nothing links the first recorded owner to the making
-          provenance: "Mary Hale"
-
-      4 cards, 16 events, 5 gaps, 0 impossible sequences, 0 unparsed phrases
-      """,
-    phrase_list: samples.list_without_auctions,
-  )
 }
 
 test "a lot that didn't sell is reported, and ends no ownership" with scenarios {
@@ -461,31 +283,6 @@ test "an auction house sells a lot, and owns it only if the card says so" with s
 
       3 cards, 13 events, 4 gaps, 0 impossible sequences, 0 unparsed phrases
       """,
-  )
-}
-
-test "a seller with the father's exact dates is the father" with scenarios {
-  expect_report(
-    cards: """
-      1,Jan Steen,1660,John Orr (1750-1820); by descent to his son John Orr; bought from John Orr (1750-1820) by Edith Vane
-      2,Jan Steen,1660,John Orr (1750-1820); by descent to his son John Orr; bought from John Orr by Edith Vane
-      """,
-    exit_code: 0,
-    report: """
-      1
-        gap: nothing links the first recorded owner to the making
-          provenance: "John Orr (1750-1820)"
-        gap: it came from someone other than the last recorded owner
-          provenance: "by descent to his son John Orr"
-          provenance: "bought from John Orr (1750-1820) by Edith Vane"
-
-      2
-        gap: nothing links the first recorded owner to the making
-          provenance: "John Orr (1750-1820)"
-
-      2 cards, 12 events, 3 gaps, 0 impossible sequences, 0 unparsed phrases
-      """,
-    phrase_list: samples.list_without_auctions,
   )
 }
 
@@ -1335,146 +1132,6 @@ test "an unlisted word in a denial is reported as a name" with scenarios {
   )
 }
 
-test "a full stop that may be an abbreviation's is refused" with scenarios {
-  expect_report(
-    cards: """
-      1,Formerly attributed to Geo. Romney,1660,
-      2,Workshop of Sir Thos. Lawrence,1660,
-      3,Copy after Rembrandt Harmensz. van Rijn,1660,
-      4,Jan Steen,1660,"Mary Hale; gift of the Hon. John Orr, 1925"
-      """,
-    exit_code: 1,
-    report: """
-      1
-        unparsed: can't tell whether "Geo." is an abbreviation
-          maker: "Formerly attributed to Geo. Romney"
-        gap: no owner is recorded
-
-      2
-        unparsed: can't tell whether "Thos." is an abbreviation
-          maker: "Workshop of Sir Thos. Lawrence"
-        gap: no owner is recorded
-
-      3
-        unparsed: can't tell whether "Harmensz." is an abbreviation
-          maker: "Copy after Rembrandt Harmensz. van Rijn"
-        gap: no owner is recorded
-
-      4
-        unparsed: can't tell whether "Hon." is an abbreviation
-          provenance: "gift of the Hon. John Orr, 1925"
-        gap: nothing links the first recorded owner to the making
-          provenance: "Mary Hale"
-        gap: wording that wasn't parsed may hide an owner
-          provenance: "Mary Hale"
-          provenance: "gift of the Hon. John Orr, 1925"
-
-      4 cards, 5 events, 5 gaps, 0 impossible sequences, 4 unparsed phrases
-      """,
-  )
-}
-
-test "a listed abbreviation, an initial and the end of a sentence are read" with scenarios {
-  expect_report(
-    cards: """
-      1,Formerly attributed to Wm. Hogarth,1660,
-      2,Jan Steen,1660,Ann Roe. John Orr
-      3,Jan Steen,1660,"Mary Hale; sold to J. P. Morgan, 1900"
-      4,Gabriel Metsu. Copy after Jan Steen,1660,
-      """,
-    exit_code: 0,
-    report: """
-      1
-        gap: no owner is recorded
-
-      2
-        gap: nothing links the first recorded owner to the making
-          provenance: "Ann Roe"
-        gap: no transfer is recorded
-          provenance: "Ann Roe"
-          provenance: "John Orr"
-
-      3
-        gap: nothing links the first recorded owner to the making
-          provenance: "Mary Hale"
-
-      4
-        gap: no owner is recorded
-
-      Names that aren't in the phrase list
-        party: Wm. Hogarth
-        party: Ann Roe
-        party: J. P. Morgan
-        party: Gabriel Metsu
-
-      4 cards, 9 events, 5 gaps, 0 impossible sequences, 0 unparsed phrases
-      """,
-    phrase_list: samples.phrase_list + "Wm.,title,",
-  )
-}
-
-test "of after a gift, a bequest or a sale leads to the giver" with scenarios {
-  expect_report(
-    cards: """
-      1,Jan Steen,1660,"John Orr; by bequest of Mary Hale, 1925"
-      2,Jan Steen,1660,"Mary Hale; by gift of Mary Hale, 1925"
-      3,Jan Steen,1660,"John Orr; sale of Mary Hale, Christie's, 1900; bought by Edith Vane"
-      4,Jan Steen,1660,"Mary Hale; estate sale of Mary Hale (d. 1899), 1900; bought by Edith Vane"
-      5,Jan Steen,1660,"John Orr; sale, collection of Mary Hale, 1900; bought by Edith Vane"
-      6,Jan Steen,1660,"John Orr; by marriage of Mary Hale, 1900"
-      """,
-    exit_code: 1,
-    report: """
-      1
-        gap: nothing links the first recorded owner to the making
-          provenance: "John Orr"
-        gap: it came from someone other than the last recorded owner
-          provenance: "John Orr"
-          provenance: "by bequest of Mary Hale, 1925"
-
-      2
-        gap: nothing links the first recorded owner to the making
-          provenance: "Mary Hale"
-
-      3
-        gap: nothing links the first recorded owner to the making
-          provenance: "John Orr"
-        gap: it came from someone other than the last recorded owner
-          provenance: "John Orr"
-          provenance: "sale of Mary Hale, Christie's, 1900; bought by Edith Vane"
-        gap: the last recorded owner isn't the museum
-          provenance: "sale of Mary Hale, Christie's, 1900; bought by Edith Vane"
-
-      4
-        gap: nothing links the first recorded owner to the making
-          provenance: "Mary Hale"
-        gap: the last recorded owner isn't the museum
-          provenance: "estate sale of Mary Hale (d. 1899), 1900; bought by Edith Vane"
-
-      5
-        gap: nothing links the first recorded owner to the making
-          provenance: "John Orr"
-        gap: it came from someone other than the last recorded owner
-          provenance: "John Orr"
-          provenance: "sale, collection of Mary Hale, 1900; bought by Edith Vane"
-        gap: the last recorded owner isn't the museum
-          provenance: "sale, collection of Mary Hale, 1900; bought by Edith Vane"
-
-      6
-        unparsed: can't tell how "of" fits in
-          provenance: "by marriage of Mary Hale, 1900"
-        gap: nothing links the first recorded owner to the making
-          provenance: "John Orr"
-        gap: wording that wasn't parsed may hide an owner
-          provenance: "John Orr"
-          provenance: "by marriage of Mary Hale, 1900"
-
-      6 cards, 22 events, 13 gaps, 0 impossible sequences, 1 unparsed phrase
-      """,
-    options: "--museum 'Eastwick Museum'",
-  )
-}
-
 test "then opens a clause after a giver, in brackets or with a date, as and sold does"
     with scenarios {
   expect_report(
@@ -1505,45 +1162,6 @@ test "then opens a clause after a giver, in brackets or with a date, as and sold
           provenance: "Mary Hale"
 
       4 cards, 16 events, 5 gaps, 0 impossible sequences, 0 unparsed phrases
-      """,
-  )
-}
-
-test "owning words name an owner or a seller, and an abbreviation may end a sentence"
-    with scenarios {
-  expect_report(
-    cards: """
-      1,Jan Steen,1660,"owned by Christie's, by purchase; sold to John Orr"
-      2,Jan Steen,1660,"Mary Hale, Leeds; sold to Morel & Co. Sold to John Orr, 1900"
-      3,Jan Steen,1660,"Mary Hale; sale through collection of Edith Vane, 1900"
-      """,
-    exit_code: 0,
-    report: """
-      1
-        gap: nothing links the first recorded owner to the making
-          provenance: "owned by Christie's, by purchase"
-
-      2
-        gap: nothing links the first recorded owner to the making
-          provenance: "Mary Hale, Leeds"
-        gap: the sentence ends, so the transfer may not have been direct
-          provenance: "sold to Morel & Co."
-          provenance: "Sold to John Orr, 1900"
-
-      3
-        gap: nothing links the first recorded owner to the making
-          provenance: "Mary Hale"
-        gap: it came from someone other than the last recorded owner
-          provenance: "Mary Hale"
-          provenance: "sale through collection of Edith Vane, 1900"
-        gap: the card doesn't say who received it
-          provenance: "sale through collection of Edith Vane, 1900"
-
-      Names that aren't in the phrase list
-        party: Morel & Co.
-        place: Leeds
-
-      3 cards, 14 events, 6 gaps, 0 impossible sequences, 0 unparsed phrases
       """,
   )
 }

@@ -51,18 +51,6 @@ test "no part of a doubtful statement is certain, however it's divided into line
   expect entries[1..last].all(entry => entry.certainty is not :certain)
 }
 
-test "an ownership note reads words of ownership as it reads a filler and a blank to" {
-  list = samples.phrase_list
-  older = phrases.read_phrases(list.replace(",owner,", ",filler,").replace(",to-owner,", ",to,"))
-  words = each("owned by", "collection of", "acquired by", "to")
-  for lead in ["", "Ann Lee; ", "Ann Lee, by descent ", "Ann Lee, and ", "Ann Lee, until "] {
-    for rest in ["", " Mary Hale", "\nMary Hale, 1900", " 1900", " 1900 by Mary Hale"] {
-      provenance = "{lead}{words}{rest}"
-      expect entries_of(provenance) == entries_of(provenance, older)
-    }
-  }
-}
-
 fn are_read(provenance: Str) -> List<Bool> {
   entries_of(provenance).map(entry => entry.content is not :unread(_))
 }

@@ -239,12 +239,6 @@ test "neither side of an or is firm, whatever divides them" {
   }
 }
 
-test "a son with his father's name isn't his own son" {
-  [descent] = acquisitions_in(record_of("John Orr; by descent to his son John Orr", maker: ""))
-    else panic("one")
-  expect descent.to?.party != descent.to?.relation?.of
-}
-
 test "a lot that was bought in isn't sold" {
   object =
     record_of("Mary Hale; her sale, Christie's, 1900, bought in; by descent to her son", maker: "")

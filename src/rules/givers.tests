@@ -1,8 +1,10 @@
-// "By bequest of" and "sale, collection of", as a reader of the records sees them.
+// The giver in "by bequest of", "sale, collection of" and "sold in 1950 by".
+import server/scenarios
 import ../catalog { Card }
 import ../directory { Directory }
 import ../readings { acquisitions_in, faults_in, reading_of, record_of }
 import ../records
+import ../runs { expect_report }
 import ../samples { eastwick, sample_phrases }
 
 table Sale | text: Str {
@@ -104,4 +106,141 @@ test "an of before a name is unparsed unless it follows a gift, a bequest or a s
 
 test "of and a listed place is still the place of a sale" {
   expect reading_of("sale of Paris, 1900") == reading_of("sale, Paris, 1900")
+}
+
+test "of after a gift, a bequest or a sale leads to the giver" with scenarios {
+  expect_report(
+    cards: """
+      1,Jan Steen,1660,"John Orr; by bequest of Mary Hale, 1925"
+      2,Jan Steen,1660,"Mary Hale; by gift of Mary Hale, 1925"
+      3,Jan Steen,1660,"John Orr; sale of Mary Hale, Christie's, 1900; bought by Edith Vane"
+      4,Jan Steen,1660,"Mary Hale; estate sale of Mary Hale (d. 1899), 1900; bought by Edith Vane"
+      5,Jan Steen,1660,"John Orr; sale, collection of Mary Hale, 1900; bought by Edith Vane"
+      6,Jan Steen,1660,"John Orr; by marriage of Mary Hale, 1900"
+      """,
+    exit_code: 1,
+    report: """
+      1
+        gap: nothing links the first recorded owner to the making
+          provenance: "John Orr"
+        gap: it came from someone other than the last recorded owner
+          provenance: "John Orr"
+          provenance: "by bequest of Mary Hale, 1925"
+
+      2
+        gap: nothing links the first recorded owner to the making
+          provenance: "Mary Hale"
+
+      3
+        gap: nothing links the first recorded owner to the making
+          provenance: "John Orr"
+        gap: it came from someone other than the last recorded owner
+          provenance: "John Orr"
+          provenance: "sale of Mary Hale, Christie's, 1900; bought by Edith Vane"
+        gap: the last recorded owner isn't the museum
+          provenance: "sale of Mary Hale, Christie's, 1900; bought by Edith Vane"
+
+      4
+        gap: nothing links the first recorded owner to the making
+          provenance: "Mary Hale"
+        gap: the last recorded owner isn't the museum
+          provenance: "estate sale of Mary Hale (d. 1899), 1900; bought by Edith Vane"
+
+      5
+        gap: nothing links the first recorded owner to the making
+          provenance: "John Orr"
+        gap: it came from someone other than the last recorded owner
+          provenance: "John Orr"
+          provenance: "sale, collection of Mary Hale, 1900; bought by Edith Vane"
+        gap: the last recorded owner isn't the museum
+          provenance: "sale, collection of Mary Hale, 1900; bought by Edith Vane"
+
+      6
+        unparsed: can't tell how "of" fits in
+          provenance: "by marriage of Mary Hale, 1900"
+        gap: nothing links the first recorded owner to the making
+          provenance: "John Orr"
+        gap: wording that wasn't parsed may hide an owner
+          provenance: "John Orr"
+          provenance: "by marriage of Mary Hale, 1900"
+
+      6 cards, 22 events, 13 gaps, 0 impossible sequences, 1 unparsed phrase
+      """,
+    options: "--museum 'Eastwick Museum'",
+  )
+}
+
+test "a seller who is named after the date or the place isn't the buyer" with scenarios {
+  expect_report(
+    cards: """
+      1,Jan Steen,1660,Mary Hale; sold in 1950 by her heirs
+      2,Jan Steen,1660,Mary Hale; sold at Christie's by Mary Hale
+      3,Jan Steen,1660,"Mary Hale; sold in 1950 at Christie's by Edith Vane; sold to John Orr, 1960"
+      """,
+    exit_code: 0,
+    report: """
+      1
+        gap: nothing links the first recorded owner to the making
+          provenance: "Mary Hale"
+        gap: it came from someone other than the last recorded owner
+          provenance: "Mary Hale"
+          provenance: "sold in 1950 by her heirs"
+        gap: the card doesn't say who received it
+          provenance: "sold in 1950 by her heirs"
+
+      2
+        gap: nothing links the first recorded owner to the making
+          provenance: "Mary Hale"
+        gap: the card doesn't say who received it
+          provenance: "sold at Christie's by Mary Hale"
+
+      3
+        gap: nothing links the first recorded owner to the making
+          provenance: "Mary Hale"
+        gap: it came from someone other than the last recorded owner
+          provenance: "Mary Hale"
+          provenance: "sold in 1950 at Christie's by Edith Vane"
+        gap: the card doesn't say who received it
+          provenance: "sold in 1950 at Christie's by Edith Vane"
+          provenance: "sold to John Orr, 1960"
+
+      3 cards, 11 events, 8 gaps, 0 impossible sequences, 0 unparsed phrases
+      """,
+    phrase_list: samples.list_without_auctions,
+  )
+}
+
+test "a separate by may name the giver, the buyer or a date" with scenarios {
+  expect_report(
+    cards: """
+      1,Jan Steen,1660,"Mary Hale; sold at Christie's by Mary Hale to John Orr, 1950"
+      2,Jan Steen,1660,"Mary Hale; given to Eastwick Museum by Edith Vane, 1950"
+      3,Jan Steen,1660,"Mary Hale; purchased at Christie's, 1950, by John Orr"
+      4,Jan Steen,1660,Mary Hale; sold to John Orr by 1950
+      """,
+    exit_code: 0,
+    report: """
+      1
+        gap: nothing links the first recorded owner to the making
+          provenance: "Mary Hale"
+
+      2
+        gap: nothing links the first recorded owner to the making
+          provenance: "Mary Hale"
+        gap: it came from someone other than the last recorded owner
+          provenance: "Mary Hale"
+          provenance: "given to Eastwick Museum by Edith Vane, 1950"
+
+      3
+        gap: nothing links the first recorded owner to the making
+          provenance: "Mary Hale"
+
+      4
+        gap: nothing links the first recorded owner to the making
+          provenance: "Mary Hale"
+
+      4 cards, 16 events, 5 gaps, 0 impossible sequences, 0 unparsed phrases
+      """,
+    phrase_list: samples.list_without_auctions,
+  )
 }

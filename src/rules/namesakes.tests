@@ -1,8 +1,11 @@
 // Who is who, as a reader of the records sees it.
+import server/scenarios
 import ../catalog { Card }
 import ../directory { Directory }
-import ../readings { record_in }
+import ../readings { acquisitions_in, record_in, record_of }
 import ../records { Part }
+import ../runs { expect_report }
+import ../samples
 
 // The numbers of the parties who made and owned each object, with "|" between the cards.
 fn cast_of(notes: [Str], maker: Str = "") -> Text {
@@ -233,4 +236,88 @@ test "a death breaks the links of the namesake who died, and of no other" {
       event is :acquisition(sale) and sale.method == :sale and sale.from is not none
     }) == is_linked
   }
+}
+
+test "a son doesn't share his father's death, but a buyer with his name does" with scenarios {
+  expect_report(
+    cards: """
+      1,,,"John Orr (1750-1820); by descent to his son John Orr; sold to Edith Vane, 1870"
+      2,,,"John Orr (d. 1820); by descent to John Orr; bought from John Orr by Edith Vane, 1870"
+      3,,,"John Orr (1750-1820); sold to Mary Hale, 1800; sold to John Orr; sold to Edith Vane, 1870"
+      """,
+    exit_code: 0,
+    report: """
+      1
+        gap: nothing links the first recorded owner to the making
+          provenance: "John Orr (1750-1820)"
+
+      2
+        gap: nothing links the first recorded owner to the making
+          provenance: "John Orr (d. 1820)"
+
+      3
+        gap: nothing links the first recorded owner to the making
+          provenance: "John Orr (1750-1820)"
+        gap: the last recorded owner had died by then
+          provenance: "sold to John Orr"
+          provenance: "sold to Edith Vane, 1870"
+
+      3 cards, 17 events, 4 gaps, 0 impossible sequences, 0 unparsed phrases
+      """,
+  )
+}
+
+test "births that are over five years apart are two people's" with scenarios {
+  expect_report(
+    cards: """
+      1,,,"John Orr (1750-1820); bought from John Orr (1756-1820) by Edith Vane, 1815"
+      2,,,"John Orr (1750-1820); bought from John Orr (1755-1820) by Edith Vane, 1815"
+      """,
+    exit_code: 0,
+    report: """
+      1
+        gap: nothing links the first recorded owner to the making
+          provenance: "John Orr (1750-1820)"
+        gap: it came from someone other than the last recorded owner
+          provenance: "John Orr (1750-1820)"
+          provenance: "bought from John Orr (1756-1820) by Edith Vane, 1815"
+
+      2
+        gap: nothing links the first recorded owner to the making
+          provenance: "John Orr (1750-1820)"
+
+      2 cards, 6 events, 3 gaps, 0 impossible sequences, 0 unparsed phrases
+      """,
+  )
+}
+
+test "a seller with the father's exact dates is the father" with scenarios {
+  expect_report(
+    cards: """
+      1,Jan Steen,1660,John Orr (1750-1820); by descent to his son John Orr; bought from John Orr (1750-1820) by Edith Vane
+      2,Jan Steen,1660,John Orr (1750-1820); by descent to his son John Orr; bought from John Orr by Edith Vane
+      """,
+    exit_code: 0,
+    report: """
+      1
+        gap: nothing links the first recorded owner to the making
+          provenance: "John Orr (1750-1820)"
+        gap: it came from someone other than the last recorded owner
+          provenance: "by descent to his son John Orr"
+          provenance: "bought from John Orr (1750-1820) by Edith Vane"
+
+      2
+        gap: nothing links the first recorded owner to the making
+          provenance: "John Orr (1750-1820)"
+
+      2 cards, 12 events, 3 gaps, 0 impossible sequences, 0 unparsed phrases
+      """,
+    phrase_list: samples.list_without_auctions,
+  )
+}
+
+test "a son with his father's name isn't his own son" {
+  [descent] = acquisitions_in(record_of("John Orr; by descent to his son John Orr", maker: ""))
+    else panic("one")
+  expect descent.to?.party != descent.to?.relation?.of
 }
