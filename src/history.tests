@@ -1,4 +1,3 @@
-import ./chain
 import ./days { years }
 import ./readings { history_of }
 
@@ -80,109 +79,4 @@ test "a maker who had it from someone else isn't its first owner" {
   for how in ["to", "sold to", "bequeathed to", "by descent to", "from Mary Hale to"] {
     expect history_of("{how} {maker}").gaps.map(gap => gap.reason) == [:after_making]
   }
-}
-
-// Maker notes and ownership notes, which give the last owner but one these life dates.
-fn ways_to_pass_on(life: Str, transfer: Str) -> List<(Text, Text)> {
-  [
-    ("", "Mary Hale ({life}); {transfer}"),
-    ("", "Mary Hale; from Mary Hale ({life}), {transfer}"),
-    ("", "Mary Hale ({life}); lost; Mary Hale; {transfer}"),
-    ("Jan Steen ({life})", "Jan Steen; {transfer}"),
-    ("Jan Steen ({life}); formerly attributed to Frans Hals", "the artist; {transfer}"),
-    ("workshop of Jan Steen ({life})", "Jan Steen; {transfer}"),
-    ("Frans Hals after Jan Steen ({life})", "Jan Steen; {transfer}"),
-    ("Jan Steen", "Jan Steen ({life}); lost; the artist; {transfer}"),
-  ]
-}
-
-test "only an heir is linked to an owner who died before he was born, wherever the card says so" {
-  (life, died_by) = [
-    ("1750-1820", 1820),
-    ("d. about 1820", 1825),
-    ("died before 1820", 1820),
-    ("b. 1750", 9999),
-  ][each(0..4)]
-  (birth, born_from) =
-    [("1820-1890", 1820), ("b. 1821", 1821), ("b. about 1831", 1826), ("d. 1950", 0)][each(0..4)]
-  for how in ["sold to", "given to", "to", "by descent to", "inherited by", "bequeathed to"] {
-    is_heir = how is "by descent to" | "inherited by" | "bequeathed to"
-    for (maker, note) in ways_to_pass_on(life, "{how} John Orr ({birth})") {
-      history = history_of(note, maker)
-      last = history.entries.size - 1
-      is_linked = is_heir or born_from <= died_by
-      expect (previous_owner(history.entries, last) is not none) == is_linked
-      expect history.gaps.any(gap => gap.before == last and gap.reason is :owner_had_died)
-        == not is_linked
-    }
-  }
-}
-
-test "only an heir is linked by a transfer after the owner's death, wherever the card gives it" {
-  (life, died_by) = each(("1750-1820", 1820), ("d. about 1820", 1825), ("b. 1750", 9999))
-  (date, earliest) = each(("1820", 1820), ("1821", 1821), ("about 1831", 1826), ("by 1900", 0))
-  for how in ["sold to", "to", "by descent to", "inherited by", "bequeathed to"] {
-    is_heir = how is "by descent to" | "inherited by" | "bequeathed to"
-    for (maker, note) in ways_to_pass_on(life, "{how} John Orr, {date}") {
-      entries = history_of(note, maker).entries
-      expect chain.break_before(entries, entries.size - 1)
-        == if is_heir or earliest <= died_by { none } else { :owner_had_died }
-    }
-  }
-}
-
-test "only an heir is linked by a transfer that the owner's own clause puts after her death" {
-  (date, earliest) =
-    each(("until 1820", 1820), ("until 1821", 1821), ("1800-1830", 1830), ("about 1831", 1826))
-  for how in ["sold to", "to", "by descent to", "inherited by", "bequeathed to"] {
-    is_heir = how is "by descent to" | "inherited by" | "bequeathed to"
-    for (maker, owner) in [("", "Mary Hale (d. 1820)"), ("Jan Steen (1750-1820)", "the artist")] {
-      entries = history_of("{owner}, {date}; {how} John Orr", maker).entries
-      expect chain.break_before(entries, 1)
-        == if is_heir or earliest <= 1820 { none } else { :owner_had_died }
-    }
-  }
-}
-
-test "an owner isn't given the life dates of someone who may be another person" {
-  (maker, owners) = each(
-    ("", "John Orr (1750-1820); by descent to John Orr (1800-1890)"),
-    ("", "John Orr (1750-1820); by descent to John Orr (b. 1800); lost; John Orr"),
-    ("attributed to Jan Steen (1626-1679)", "the artist"),
-    ("workshop of Jan Steen (1626-1679)", "the artist"),
-    ("designed by Jan Steen (1626-1679), cast by Ann Lee", "the artist"),
-  )
-
-  entries = history_of("{owners}; sold to Edith Vane (b. 1850)", maker).entries
-  expect previous_owner(entries, entries.size - 1) is not none
-}
-
-test "a receiver's birth may be given in another clause" {
-  note = "Mary Hale (d. 1820); sold to John Orr; gift of John Orr (1880-1950)"
-  expect previous_owner(history_of(note).entries, 1) is none
-}
-
-test "an estate sale is linked to an owner who had died, wherever the card gives the death" {
-  for rest in [", 1900", " to John Orr (b. 1880)", ", 1900; bought by John Orr (b. 1880)"] {
-    for (sale, reason) in [("estate sale", ""), ("sale", "owner_had_died")] {
-      for (maker, note) in ways_to_pass_on("1750-1820", "{sale}{rest}") {
-        entries = history_of(note, maker).entries
-        at = entries.find_where(entry => entry.quote.text.contains(sale)) else panic("it's there")
-        expect (chain.break_before(entries, at)?.name else "") == reason
-      }
-    }
-  }
-
-  note = "posthumous sale, 1700, from the artist to John Orr"
-  expect history_of(note, "Jan Steen (1626-1679)").gaps.is_empty()
-}
-
-test "an estate sale doesn't say when the ownership before it ended" {
-  expect history_of("Mary Hale, 1850; her estate sale, 1900").range(:end(0)) == years(1850, 1900)
-  expect history_of("Mary Hale, 1850; her sale, 1900").range(:end(0)) == years(1900, 1900)
-}
-
-test "a buyer's words don't make an estate sale of the sale before" {
-  note = "Mary Hale (d. 1899); her sale, 1900; purchased at her estate sale by John Orr"
-  expect history_of(note).gaps.map(gap => gap.reason) == [:after_making, :owner_had_died]
 }

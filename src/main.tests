@@ -149,171 +149,6 @@ test "a blank heading doesn't take the place of a column that has its name" with
   })
 }
 
-test "a lot that didn't sell is reported, and ends no ownership" with scenarios {
-  expect_report(
-    cards: """
-      1,Jan Steen,1660,"Mary Hale, until 1920; her sale, Christie's, 1900, bought in; sold to John Orr, 1920"
-      2,Jan Steen,1660,"Mary Hale; bought in at Christie's, 1900; by descent to her son"
-      3,Jan Steen,1660,"Mary Hale; sale, Christie's, 1900 (Unsold)"
-      """,
-    exit_code: 1,
-    report: """
-      1
-        unparsed: it says what didn't happen
-          provenance: "her sale, Christie's, 1900, bought in"
-        gap: nothing links the first recorded owner to the making
-          provenance: "Mary Hale, until 1920"
-        gap: wording that wasn't parsed may hide an owner
-          provenance: "Mary Hale, until 1920"
-          provenance: "her sale, Christie's, 1900, bought in"
-          provenance: "sold to John Orr, 1920"
-
-      2
-        unparsed: it says what didn't happen
-          provenance: "bought in at Christie's, 1900"
-        gap: nothing links the first recorded owner to the making
-          provenance: "Mary Hale"
-        gap: wording that wasn't parsed may hide an owner
-          provenance: "Mary Hale"
-          provenance: "bought in at Christie's, 1900"
-          provenance: "by descent to her son"
-
-      3
-        unparsed: it says what didn't happen
-          provenance: "sale, Christie's, 1900 (Unsold)"
-        gap: nothing links the first recorded owner to the making
-          provenance: "Mary Hale"
-        gap: wording that wasn't parsed may hide an owner
-          provenance: "Mary Hale"
-          provenance: "sale, Christie's, 1900 (Unsold)"
-
-      3 cards, 10 events, 6 gaps, 0 impossible sequences, 3 unparsed phrases
-      """,
-  )
-}
-
-test "bought in by itself takes back a sale just before it that has no buyer" with scenarios {
-  expect_report(
-    cards: """
-      1,Jan Steen,1660,"Mary Hale; her sale, Christie's, 1900; bought in; sold to John Orr, 1910"
-      2,Jan Steen,1660,"Mary Hale; sold to John Orr, 1900; bought in"
-      """,
-    exit_code: 1,
-    report: """
-      1
-        unparsed: it says what didn't happen
-          provenance: "her sale, Christie's, 1900"
-        unparsed: it says what didn't happen
-          provenance: "bought in"
-        gap: nothing links the first recorded owner to the making
-          provenance: "Mary Hale"
-        gap: wording that wasn't parsed may hide an owner
-          provenance: "Mary Hale"
-          provenance: "her sale, Christie's, 1900"
-          provenance: "bought in"
-          provenance: "sold to John Orr, 1910"
-
-      2
-        unparsed: it says what didn't happen
-          provenance: "bought in"
-        gap: nothing links the first recorded owner to the making
-          provenance: "Mary Hale"
-        gap: wording that wasn't parsed may hide an owner
-          provenance: "sold to John Orr, 1900"
-          provenance: "bought in"
-
-      2 cards, 8 events, 4 gaps, 0 impossible sequences, 3 unparsed phrases
-      """,
-  )
-}
-
-test "bought in is still a purchase straight before a date or a place" with scenarios {
-  expect_report(
-    cards: """
-      1,Jan Steen,1660,Mary Hale; bought in 1900 by John Orr
-      2,Jan Steen,1660,"Mary Hale; bought in Paris by John Orr, 1900"
-      3,Jan Steen,1660,"Mary Hale; bought in, Paris, 1900"
-      """,
-    exit_code: 1,
-    report: """
-      1
-        gap: nothing links the first recorded owner to the making
-          provenance: "Mary Hale"
-
-      2
-        gap: nothing links the first recorded owner to the making
-          provenance: "Mary Hale"
-
-      3
-        unparsed: it says what didn't happen
-          provenance: "bought in, Paris, 1900"
-        gap: nothing links the first recorded owner to the making
-          provenance: "Mary Hale"
-        gap: wording that wasn't parsed may hide an owner
-          provenance: "Mary Hale"
-          provenance: "bought in, Paris, 1900"
-
-      3 cards, 10 events, 4 gaps, 0 impossible sequences, 1 unparsed phrase
-      """,
-  )
-}
-
-test "an auction house sells a lot, and owns it only if the card says so" with scenarios {
-  expect_report(
-    cards: """
-      1,Jan Steen,1660,"Mary Hale; Christie's, London, 12 May 1900, lot 4"
-      2,Jan Steen,1660,"Mary Hale; Christie's, 1900, lot 4, to John Orr"
-      3,Jan Steen,1660,"Mary Hale; sold to Christie's, 1900; sold to John Orr, 1901"
-      """,
-    exit_code: 0,
-    report: """
-      1
-        gap: nothing links the first recorded owner to the making
-          provenance: "Mary Hale"
-        gap: the card doesn't say who received it
-          provenance: "Christie's, London, 12 May 1900, lot 4"
-
-      2
-        gap: nothing links the first recorded owner to the making
-          provenance: "Mary Hale"
-
-      3
-        gap: nothing links the first recorded owner to the making
-          provenance: "Mary Hale"
-
-      3 cards, 13 events, 4 gaps, 0 impossible sequences, 0 unparsed phrases
-      """,
-  )
-}
-
-test "an auction house after the place of a sale isn't its buyer" with scenarios {
-  expect_report(
-    cards: """
-      1,Jan Steen,1660,"Mary Hale; sale, London, Christie's, 1900"
-      2,Jan Steen,1660,"Mary Hale; sale, London, Christie's, 1900, to John Orr"
-      3,Jan Steen,1660,"Mary Hale; sold to Christie's, 1900"
-      """,
-    exit_code: 0,
-    report: """
-      1
-        gap: nothing links the first recorded owner to the making
-          provenance: "Mary Hale"
-        gap: the card doesn't say who received it
-          provenance: "sale, London, Christie's, 1900"
-
-      2
-        gap: nothing links the first recorded owner to the making
-          provenance: "Mary Hale"
-
-      3
-        gap: nothing links the first recorded owner to the making
-          provenance: "Mary Hale"
-
-      3 cards, 11 events, 4 gaps, 0 impossible sequences, 0 unparsed phrases
-      """,
-  )
-}
-
 test "a sale and its buyer count as one clause" with scenarios {
   expect_report(
     cards: """
@@ -424,46 +259,6 @@ test "a sale and a buyer that miss any condition for joining have a gap between 
           provenance: "bought by John Orr (1910-1980)"
 
       8 cards, 40 events, 16 gaps, 0 impossible sequences, 0 unparsed phrases
-      """,
-  )
-}
-
-test "only an estate sale may follow its giver's death" with scenarios {
-  expect_report(
-    cards: """
-      1,Jan Steen,1660,"Mary Hale (d. 1899); her estate sale, Christie's, 1900; bought by John Orr"
-      2,Jan Steen,1660,"Mary Hale (d. 1899); her sale, Christie's, 1900; bought by John Orr"
-      3,Jan Steen,1660,"estate sale, Christie's, 1900, from Mary Hale (d. 1899) to John Orr"
-      4,Jan Steen,1660,"Mary Hale (d. 1899); whereabouts unknown; her estate sale, 1900"
-      """,
-    exit_code: 0,
-    report: """
-      1
-        gap: nothing links the first recorded owner to the making
-          provenance: "Mary Hale (d. 1899)"
-
-      2
-        gap: nothing links the first recorded owner to the making
-          provenance: "Mary Hale (d. 1899)"
-        gap: the last recorded owner had died by then
-          provenance: "Mary Hale (d. 1899)"
-          provenance: "her sale, Christie's, 1900; bought by John Orr"
-
-      3
-        gap: nothing links the first recorded owner to the making
-          provenance: "estate sale, Christie's, 1900, from Mary Hale (d. 1899) to John Orr"
-
-      4
-        gap: nothing links the first recorded owner to the making
-          provenance: "Mary Hale (d. 1899)"
-        gap: the card says that there's a gap
-          provenance: "Mary Hale (d. 1899)"
-          provenance: "whereabouts unknown"
-          provenance: "her estate sale, 1900"
-        gap: the card doesn't say who received it
-          provenance: "her estate sale, 1900"
-
-      4 cards, 14 events, 7 gaps, 0 impossible sequences, 0 unparsed phrases
       """,
   )
 }

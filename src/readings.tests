@@ -1,11 +1,12 @@
 // Reads one card with the example phrase list, for the tests of other modules.
 import ./catalog { Card, Span }
+import ./certainty { Certainty }
 import ./directory { Directory }
 import ./history { History, read_history }
 import ./making { Making }
 import ./parties { Name }
 import ./phrases { Phrases }
-import ./provenance { Entry, read_entries }
+import ./provenance { Content, Entry, read_entries }
 import ./records { Acquisition, Event, ObjectRecord, Ownership, Part }
 import ./samples { eastwick, sample_phrases }
 
@@ -45,6 +46,13 @@ pub fn history_of(
 // The ownership note as it's read, before any sale is joined to its buyer.
 pub fn entries_of(provenance: Str, list: Phrases = sample_phrases()) -> List<Entry> {
   read_entries(list, Card { id: "7", provenance }, Making {})
+}
+
+// What each clause says, or none if it's unparsed, since the reason may quote its words.
+pub fn clause_readings(provenance: Str) -> List<(Content?, Certainty)> {
+  entries_of(provenance).map(entry => {
+    (if entry.content is :unread(_) { none } else { entry.content }, entry.certainty)
+  })
 }
 
 pub fn acquisitions_in(object: ObjectRecord) -> List<Acquisition> {

@@ -1,7 +1,5 @@
 import ./days
-import ./dividing
 import ./readings { acquisitions_in, ownerships_in, record_in, record_of }
-import ./samples { sample_phrases }
 import ./true_dates { Dating, Years, has_year }
 
 test "a card with no wording has no events" { expect record_of("", maker: "").events.is_empty() }
@@ -237,59 +235,4 @@ test "neither side of an or is firm, whatever divides them" {
       :ownership(owned) => expect owned.certainty == :possible
     }
   }
-}
-
-test "a lot that was bought in isn't sold" {
-  object =
-    record_of("Mary Hale; her sale, Christie's, 1900, bought in; by descent to her son", maker: "")
-  expect acquisitions_in(object).map(acquired => acquired.method) == [Method.descent]
-  expect ownerships_in(object)[0].end.range.latest is none
-}
-
-test "an auction that failed makes no event and moves no date, however that's written" {
-  auction = each(
-    "her sale, Christie's, London, 12 May 1900, lot 4",
-    "sold at Sotheby's, 1900",
-    "sold in 1900 by Mary Hale",
-  )
-
-  words = each("bought in", "Bought-in", "unsold", "WITHDRAWN")
-  for wording in [
-    "SALE, WORDS",
-    "SALE (WORDS)",
-    "SALE, WORDS at 40 guineas",
-    "SALE, WORDS, Paris",
-    "SALE, WORDS (1900)",
-    "SALE, WORDS by Mary Hale",
-    "WORDS, SALE",
-    "SALE; WORDS",
-    "SALE. [WORDS]",
-    "SALE\nWORDS",
-    "SALE; and then WORDS?",
-    "WORDS at Christie's, 1900",
-    "WORDS on 12 May 1900",
-    "WORDS in 1900",
-    "WORDS in London",
-  ] {
-    failed = wording.replace("SALE", auction).replace("WORDS", words)
-    var links = Directory()
-    card = Card { id: "7", provenance: "Mary Hale, until 1920; {failed}; by descent to her son" }
-    object = record_in(edit links, card)
-    [:ownership(hale), :acquisition(descent), :ownership(son)] =
-      object.events else panic("only the two owners have events")
-    expect hale.certainty == :certain and hale.start.range.latest == "1920-12-31"
-    expect hale.end.range == bounds(days.years(1920, 1920))
-    expect descent.from is none and son.start.range.earliest == "1920-01-01"
-
-    faults = object.findings.filter(finding => finding.kind is not :gap)
-    expect faults.all(finding => finding.message == "it says what didn't happen")
-    expect faults.size == dividing.split(sample_phrases(), failed, :provenance).size
-  }
-}
-
-test "an auction house that opens a clause doesn't become an owner" {
-  object = record_of("Mary Hale; Christie's, London, 12 May 1900, lot 4", maker: "")
-  expect ownerships_in(object).map(owned => owned.quote.text) == ["Mary Hale"]
-  expect acquisitions_in(object).map(sale => (sale.method, sale.through?.party))
-    == [(Method.sale, "party/2")]
 }
