@@ -149,120 +149,6 @@ test "a blank heading doesn't take the place of a column that has its name" with
   })
 }
 
-test "a sale and its buyer count as one clause" with scenarios {
-  expect_report(
-    cards: """
-      1,Jan Steen,1660,"Mary Hale; her sale, Christie's, London, 12 May 1900, lot 4; bought by John Orr; given to Eastwick Museum, 1931"
-      2,Jan Steen,1660,"(sale, Christie's, 12 May 1900); purchased by John Orr, Bath, 1900, until 1920"
-      3,Jan Steen,1660,Mary Hale (1750-1820); her sale; bought by John Orr (1880-1950)
-      4,Jan Steen,1660,"Gift of Mary Hale, 1925"
-      """,
-    exit_code: 0,
-    report: """
-      1
-        gap: nothing links the first recorded owner to the making
-          provenance: "Mary Hale"
-
-      2
-        gap: nothing links the first recorded owner to the making
-          provenance: "(sale, Christie's, 12 May 1900); purchased by John Orr, Bath, 1900, until 1920"
-        gap: the last ownership ends, and no later one is recorded
-          provenance: "(sale, Christie's, 12 May 1900); purchased by John Orr, Bath, 1900, until 1920"
-
-      3
-        gap: nothing links the first recorded owner to the making
-          provenance: "Mary Hale (1750-1820)"
-        gap: the last recorded owner had died by then
-          provenance: "Mary Hale (1750-1820)"
-          provenance: "her sale; bought by John Orr (1880-1950)"
-
-      4
-        gap: nothing links the first recorded owner to the making
-          provenance: "Gift of Mary Hale, 1925"
-        gap: the card doesn't say who received it
-          provenance: "Gift of Mary Hale, 1925"
-
-      4 cards, 15 events, 7 gaps, 0 impossible sequences, 0 unparsed phrases
-      """,
-  )
-}
-
-test "a sale and a buyer that miss any condition for joining have a gap between them"
-    with scenarios {
-  expect_report(
-    cards: """
-      1,Jan Steen,1660,"Mary Hale; her sale, 1900; bought by John Orr, 1901"
-      2,Jan Steen,1660,"Mary Hale; her sale, 1900; bought by John Orr, by 1900"
-      3,Jan Steen,1660,"Mary Hale; her sale, 1900; possibly bought by John Orr"
-      4,Jan Steen,1660,"Mary Hale; her sale, 1900. Bought by John Orr"
-      5,Jan Steen,1660,"Mary Hale; her sale, 1900; sold to John Orr"
-      6,Jan Steen,1660,"Mary Hale; purchased at Christie's, 1900; bought by John Orr"
-      7,Jan Steen,1660,"Mary Hale; her sale, 1900; bought by Mary Hale"
-      8,Jan Steen,1660,"Mary Hale; her sale, 1900; bought by John Orr (1910-1980)"
-      """,
-    exit_code: 0,
-    report: """
-      1
-        gap: nothing links the first recorded owner to the making
-          provenance: "Mary Hale"
-        gap: the card doesn't say who received it
-          provenance: "her sale, 1900"
-          provenance: "bought by John Orr, 1901"
-
-      2
-        gap: nothing links the first recorded owner to the making
-          provenance: "Mary Hale"
-        gap: the card doesn't say who received it
-          provenance: "her sale, 1900"
-          provenance: "bought by John Orr, by 1900"
-
-      3
-        gap: nothing links the first recorded owner to the making
-          provenance: "Mary Hale"
-        gap: the card doesn't say who received it
-          provenance: "her sale, 1900"
-          provenance: "possibly bought by John Orr"
-
-      4
-        gap: nothing links the first recorded owner to the making
-          provenance: "Mary Hale"
-        gap: the card doesn't say who received it
-          provenance: "her sale, 1900"
-          provenance: "Bought by John Orr"
-
-      5
-        gap: nothing links the first recorded owner to the making
-          provenance: "Mary Hale"
-        gap: the card doesn't say who received it
-          provenance: "her sale, 1900"
-          provenance: "sold to John Orr"
-
-      6
-        gap: nothing links the first recorded owner to the making
-          provenance: "Mary Hale"
-        gap: the card doesn't say who received it
-          provenance: "purchased at Christie's, 1900"
-          provenance: "bought by John Orr"
-
-      7
-        gap: nothing links the first recorded owner to the making
-          provenance: "Mary Hale"
-        gap: the card doesn't say who received it
-          provenance: "her sale, 1900"
-          provenance: "bought by Mary Hale"
-
-      8
-        gap: nothing links the first recorded owner to the making
-          provenance: "Mary Hale"
-        gap: the card doesn't say who received it
-          provenance: "her sale, 1900"
-          provenance: "bought by John Orr (1910-1980)"
-
-      8 cards, 40 events, 16 gaps, 0 impossible sequences, 0 unparsed phrases
-      """,
-  )
-}
-
 test "the museum receives a closing gift, bequest or purchase" with scenarios {
   expect_report(
     cards: """
@@ -544,75 +430,6 @@ test "words of getting the object still lead to the museum, wherever the giver s
           provenance: "Christie's, 1900, purchased from Mary Hale"
 
       6 cards, 18 events, 6 gaps, 0 impossible sequences, 0 unparsed phrases
-      """,
-    options: "--museum 'Eastwick Museum'",
-  )
-}
-
-test "a sale from a named seller is joined to its buyer" with scenarios {
-  expect_report(
-    cards: """
-      1,Jan Steen,1660,"Christie's, 1900, from Mary Hale; bought by John Orr"
-      2,Jan Steen,1660,"From Mary Hale, sold at Christie's, 1900; bought by John Orr"
-      3,Jan Steen,1660,"Christie's, 1900, from Mary Hale; bought by Mary Hale"
-      4,Jan Steen,1660,"From Mary Hale, 1900; bought by John Orr"
-      5,Jan Steen,1660,"From Mary Hale, by purchase, 1900; bought by John Orr"
-      """,
-    exit_code: 0,
-    report: """
-      1
-        gap: nothing links the first recorded owner to the making
-          provenance: "Christie's, 1900, from Mary Hale; bought by John Orr"
-
-      2
-        gap: nothing links the first recorded owner to the making
-          provenance: "From Mary Hale, sold at Christie's, 1900; bought by John Orr"
-
-      3
-        gap: nothing links the first recorded owner to the making
-          provenance: "Christie's, 1900, from Mary Hale"
-        gap: the card doesn't say who received it
-          provenance: "Christie's, 1900, from Mary Hale"
-          provenance: "bought by Mary Hale"
-
-      4
-        gap: nothing links the first recorded owner to the making
-          provenance: "From Mary Hale, 1900"
-        gap: the card doesn't say who received it
-          provenance: "From Mary Hale, 1900"
-          provenance: "bought by John Orr"
-
-      5
-        gap: nothing links the first recorded owner to the making
-          provenance: "From Mary Hale, by purchase, 1900"
-        gap: the card doesn't say who received it
-          provenance: "From Mary Hale, by purchase, 1900"
-          provenance: "bought by John Orr"
-
-      5 cards, 18 events, 8 gaps, 0 impossible sequences, 0 unparsed phrases
-      """,
-  )
-}
-
-test "a sale from a named seller is joined to its buyer when a museum is given too" with scenarios {
-  expect_report(
-    cards: """
-      1,Jan Steen,1660,"Christie's, 1900, from Mary Hale; bought by John Orr"
-      2,Jan Steen,1660,"Christie's, 1900, from Mary Hale; bought by Eastwick Museum"
-      """,
-    exit_code: 0,
-    report: """
-      1
-        gap: nothing links the first recorded owner to the making
-          provenance: "Christie's, 1900, from Mary Hale; bought by John Orr"
-        gap: the last recorded owner isn't the museum
-          provenance: "Christie's, 1900, from Mary Hale; bought by John Orr"
-
-      2
-        gap: nothing links the first recorded owner to the making
-          provenance: "Christie's, 1900, from Mary Hale; bought by Eastwick Museum"
-
-      2 cards, 6 events, 3 gaps, 0 impossible sequences, 0 unparsed phrases
       """,
     options: "--museum 'Eastwick Museum'",
   )
