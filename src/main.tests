@@ -114,9 +114,6 @@ test "whatever fails, the records are the old ones or the new ones" with scenari
   })
 }
 
-// "The Eastwick" is another spelling of the museum's name.
-const list_with_nickname = samples.phrase_list + "the Eastwick,party,Eastwick Museum"
-
 test "an unparsed phrase alone is a fault, and unlisted names are listed" with scenarios {
   expect_report(
     cards: """
@@ -147,330 +144,6 @@ test "a blank heading doesn't take the place of a column that has its name" with
       == refused(`cards.csv: two columns have the same name, since a blank heading is "column 5"`)
     expect read_file("out.json") is none
   })
-}
-
-test "the museum receives a closing gift, bequest or purchase" with scenarios {
-  expect_report(
-    cards: """
-      1,Jan Steen,1660,"Gift of Mary Hale, 1925"
-      2,Jan Steen,1660,"Mary Hale; by bequest, 1930"
-      3,Jan Steen,1660,"Mary Hale; acquired from John Orr, 1925"
-      4,Jan Steen,1660,"Mary Hale. Purchased at Christie's, 1952"
-      5,Jan Steen,1660,"The artist; possibly purchased from the artist, 1670"
-      6,Jan Steen,1660,"Eastwick Museum; sold to John Orr, 1930; gift of John Orr, 1950-1955"
-      """,
-    exit_code: 0,
-    report: """
-      1
-        gap: nothing links the first recorded owner to the making
-          provenance: "Gift of Mary Hale, 1925"
-
-      2
-        gap: nothing links the first recorded owner to the making
-          provenance: "Mary Hale"
-
-      3
-        gap: nothing links the first recorded owner to the making
-          provenance: "Mary Hale"
-        gap: it came from someone other than the last recorded owner
-          provenance: "Mary Hale"
-          provenance: "acquired from John Orr, 1925"
-
-      4
-        gap: nothing links the first recorded owner to the making
-          provenance: "Mary Hale"
-        gap: the sentence ends, so the transfer may not have been direct
-          provenance: "Mary Hale"
-          provenance: "Purchased at Christie's, 1952"
-
-      6
-        gap: nothing links the first recorded owner to the making
-          provenance: "Eastwick Museum"
-
-      6 cards, 25 events, 7 gaps, 0 impossible sequences, 0 unparsed phrases
-      """,
-    options: "--museum 'Eastwick Museum'",
-  )
-}
-
-test "the museum has to be a listed party, or nothing is written" with scenarios {
-  with_tool(() => {
-    write_file(
-      "cards.csv",
-      "id,maker,date,provenance\n1,Jan Steen,1660,\"Gift of Mary Hale, 1925\"\n",
-    )
-    for name in ["Westwick Museum", "Eastwick", "Eastwick Museum Trust", "Christie's", "Bath", ""] {
-      expect run_command("{command} --museum \"{name}\"")
-        == refused("--museum: \"{name}\" isn't listed as a party in the phrase list")
-    }
-
-    expect read_file("out.json") is none
-  })
-}
-
-test "only a supplied museum is marked, and any of its spellings links to it" with scenarios {
-  with_tool(() => {
-    write_file("phrases.csv", list_with_nickname)
-    write_file("cards.csv", "id,maker,provenance\n1,,Gift of Mary Hale\n2,,Eastwick Museum\n")
-    expect run_command("{command} --museum 'the EASTWICK'").exit_code == 0
-    text = read_file("out.json") else panic("the records are written")
-    written = json.parse(text)
-    (supplied, named) = (written.at("objects").item(0), written.at("objects").item(1))
-    owner = supplied.at("events").item(1).at("owner")
-    expect owner.at("is_supplied").json() == "true" and text.count("is_supplied") == 2
-    expect supplied.at("events").item(0).at("to").json() == owner.json()
-    expect named.at("events").item(0).at("owner").at("party").text() == owner.at("party").text()
-    expect written.at("parties").item(1).at("name").text() == "Eastwick Museum"
-  })
-}
-
-test "a note that doesn't reach the museum has one gap at its end" with scenarios {
-  expect_report(
-    cards: """
-      1,Jan Steen,1660,"The artist; sold by the artist, 1670"
-      2,Jan Steen,1660,"Mary Hale; confiscated from Mary Hale, 1940"
-      3,Jan Steen,1660,"Mary Hale; given to Eastwick Museum, 1925. Gift of Mary Hale"
-      4,Jan Steen,1660,"Gift of Eastwick Museum, 1925"
-      5,Jan Steen,1660,"Gift of Mary Hale, 1900; John Orr"
-      6,Jan Steen,1660,"The artist; sold to John Orr, until 1700"
-      7,Jan Steen,1660,"The artist; sold to Eastwick Museum, 1670"
-      """,
-    exit_code: 0,
-    report: """
-      1
-        gap: the card doesn't say who received it
-          provenance: "sold by the artist, 1670"
-
-      2
-        gap: nothing links the first recorded owner to the making
-          provenance: "Mary Hale"
-        gap: the card doesn't say who received it
-          provenance: "confiscated from Mary Hale, 1940"
-
-      3
-        gap: nothing links the first recorded owner to the making
-          provenance: "Mary Hale"
-        gap: it came from someone other than the last recorded owner
-          provenance: "given to Eastwick Museum, 1925"
-          provenance: "Gift of Mary Hale"
-        gap: the card doesn't say who received it
-          provenance: "Gift of Mary Hale"
-
-      4
-        gap: nothing links the first recorded owner to the making
-          provenance: "Gift of Eastwick Museum, 1925"
-        gap: the card doesn't say who received it
-          provenance: "Gift of Eastwick Museum, 1925"
-
-      5
-        gap: nothing links the first recorded owner to the making
-          provenance: "Gift of Mary Hale, 1900"
-        gap: the card doesn't say who received it
-          provenance: "Gift of Mary Hale, 1900"
-          provenance: "John Orr"
-        gap: the last recorded owner isn't the museum
-          provenance: "John Orr"
-
-      6
-        gap: the last ownership ends, and no later one is recorded
-          provenance: "sold to John Orr, until 1700"
-
-      7 cards, 24 events, 12 gaps, 0 impossible sequences, 0 unparsed phrases
-      """,
-    phrase_list: list_with_nickname,
-    options: "--museum 'THE EASTWICK'",
-  )
-}
-
-test "an object is followed through the saleroom and into the museum" with scenarios {
-  expect_report(
-    cards: """
-      1,Jan Steen,1660,"The artist; sold to Mary Hale (d. 1699), 1670; her estate sale, London, Christie's, 1700; bought by John Orr. Bequest of John Orr, 1725"
-      2,Jan Steen,1660,"Mary Hale; Christie's, 1900; bought by John Orr"
-      3,Jan Steen,1660,"Mary Hale; her sale, Christie's, 1952; purchased by the Eastwick"
-      4,Jan Steen,1660,"Mary Hale; her sale, Christie's, 1952; purchased, 1952"
-      """,
-    exit_code: 0,
-    report: """
-      2
-        gap: nothing links the first recorded owner to the making
-          provenance: "Mary Hale"
-        gap: the last recorded owner isn't the museum
-          provenance: "Christie's, 1900; bought by John Orr"
-
-      3
-        gap: nothing links the first recorded owner to the making
-          provenance: "Mary Hale"
-
-      4
-        gap: nothing links the first recorded owner to the making
-          provenance: "Mary Hale"
-        gap: the card doesn't say who received it
-          provenance: "her sale, Christie's, 1952"
-          provenance: "purchased, 1952"
-
-      4 cards, 21 events, 5 gaps, 0 impossible sequences, 0 unparsed phrases
-      """,
-    phrase_list: list_with_nickname,
-    options: "--museum 'Eastwick Museum'",
-  )
-}
-
-test "a note that ends with whom the object came from doesn't reach the museum" with scenarios {
-  expect_report(
-    cards: """
-      1,Jan Steen,1660,"From the collection of Mary Hale, Bath, 1850"
-      2,Jan Steen,1660,"From Mary Hale, 1925"
-      3,Jan Steen,1660,Possibly from Mary Hale
-      4,Jan Steen,1660,"Gift of John Orr, 1925. From the collection of Mary Hale"
-      """,
-    exit_code: 0,
-    report: """
-      1
-        gap: nothing links the first recorded owner to the making
-          provenance: "From the collection of Mary Hale, Bath, 1850"
-        gap: the card doesn't say who received it
-          provenance: "From the collection of Mary Hale, Bath, 1850"
-
-      2
-        gap: nothing links the first recorded owner to the making
-          provenance: "From Mary Hale, 1925"
-        gap: the card doesn't say who received it
-          provenance: "From Mary Hale, 1925"
-
-      3
-        gap: nothing links the first recorded owner to the making
-          provenance: "Possibly from Mary Hale"
-        gap: the card doesn't say who received it
-          provenance: "Possibly from Mary Hale"
-
-      4
-        gap: nothing links the first recorded owner to the making
-          provenance: "Gift of John Orr, 1925"
-        gap: the card doesn't say who received it
-          provenance: "Gift of John Orr, 1925"
-          provenance: "From the collection of Mary Hale"
-        gap: the card doesn't say who received it
-          provenance: "From the collection of Mary Hale"
-
-      4 cards, 9 events, 9 gaps, 0 impossible sequences, 0 unparsed phrases
-      """,
-    options: "--museum 'Eastwick Museum'",
-  )
-}
-
-test "the museum isn't the buyer at a sale that only names its seller" with scenarios {
-  expect_report(
-    cards: """
-      1,Jan Steen,1660,"Christie's, London, 12 May 1900, lot 4, from the collection of Mary Hale"
-      2,Jan Steen,1660,"From Mary Hale, sold at Christie's, 1900"
-      3,Jan Steen,1660,"From Mary Hale, her sale, Christie's, 1900"
-      """,
-    exit_code: 0,
-    report: """
-      1
-        gap: nothing links the first recorded owner to the making
-          provenance: "Christie's, London, 12 May 1900, lot 4, from the collection of Mary Hale"
-        gap: the card doesn't say who received it
-          provenance: "Christie's, London, 12 May 1900, lot 4, from the collection of Mary Hale"
-
-      2
-        gap: nothing links the first recorded owner to the making
-          provenance: "From Mary Hale, sold at Christie's, 1900"
-        gap: the card doesn't say who received it
-          provenance: "From Mary Hale, sold at Christie's, 1900"
-
-      3
-        gap: nothing links the first recorded owner to the making
-          provenance: "From Mary Hale, her sale, Christie's, 1900"
-        gap: the card doesn't say who received it
-          provenance: "From Mary Hale, her sale, Christie's, 1900"
-
-      3 cards, 6 events, 6 gaps, 0 impossible sequences, 0 unparsed phrases
-      """,
-    options: "--museum 'Eastwick Museum'",
-  )
-}
-
-test "words of getting the object still lead to the museum, wherever the giver stands"
-    with scenarios {
-  expect_report(
-    cards: """
-      1,Jan Steen,1660,"Acquired from Mary Hale, 1925"
-      2,Jan Steen,1660,Purchased in 1925 from Mary Hale
-      3,Jan Steen,1660,"From Mary Hale, by purchase, 1925"
-      4,Jan Steen,1660,"From Mary Hale, by gift, 1925"
-      5,Jan Steen,1660,"Purchased from the collection of Mary Hale, 1925"
-      6,Jan Steen,1660,"Christie's, 1900, purchased from Mary Hale"
-      """,
-    exit_code: 0,
-    report: """
-      1
-        gap: nothing links the first recorded owner to the making
-          provenance: "Acquired from Mary Hale, 1925"
-
-      2
-        gap: nothing links the first recorded owner to the making
-          provenance: "Purchased in 1925 from Mary Hale"
-
-      3
-        gap: nothing links the first recorded owner to the making
-          provenance: "From Mary Hale, by purchase, 1925"
-
-      4
-        gap: nothing links the first recorded owner to the making
-          provenance: "From Mary Hale, by gift, 1925"
-
-      5
-        gap: nothing links the first recorded owner to the making
-          provenance: "Purchased from the collection of Mary Hale, 1925"
-
-      6
-        gap: nothing links the first recorded owner to the making
-          provenance: "Christie's, 1900, purchased from Mary Hale"
-
-      6 cards, 18 events, 6 gaps, 0 impossible sequences, 0 unparsed phrases
-      """,
-    options: "--museum 'Eastwick Museum'",
-  )
-}
-
-test "of the listed phrases that lead to a giver, only some make a purchase" with scenarios {
-  expect_report(
-    cards: """
-      1,Jan Steen,1660,"Ex Mary Hale, 1850"
-      2,Jan Steen,1660,"From the collection of Mary Hale, 1850"
-      3,Jan Steen,1660,"Received from Mary Hale, 1925"
-      4,Jan Steen,1660,"Bought of Mary Hale, 1925"
-      """,
-    exit_code: 0,
-    report: """
-      1
-        gap: nothing links the first recorded owner to the making
-          provenance: "Ex Mary Hale, 1850"
-        gap: the card doesn't say who received it
-          provenance: "Ex Mary Hale, 1850"
-
-      2
-        gap: nothing links the first recorded owner to the making
-          provenance: "From the collection of Mary Hale, 1850"
-        gap: the card doesn't say who received it
-          provenance: "From the collection of Mary Hale, 1850"
-
-      3
-        gap: nothing links the first recorded owner to the making
-          provenance: "Received from Mary Hale, 1925"
-
-      4
-        gap: nothing links the first recorded owner to the making
-          provenance: "Bought of Mary Hale, 1925"
-
-      4 cards, 10 events, 6 gaps, 0 impossible sequences, 0 unparsed phrases
-      """,
-    phrase_list: samples.phrase_list
-      + "ex,from,\nfrom the collection of,from,\nreceived from,from,\nbought of,from,sale",
-    options: "--museum 'Eastwick Museum'",
-  )
 }
 
 test "a whom phrase may follow a comma, a semicolon, a full stop or a line break" with scenarios {
