@@ -1,4 +1,4 @@
-// These tests run the real main on a simulated machine.
+// The command's files, report and exit codes. The rules for reading a card are tested in rules/.
 import server/scenarios { CommandResult, check_all_or_nothing, read_file, run_command, write_file }
 import ./runs { command, expect_report, refused, with_tool }
 import ./samples
@@ -63,6 +63,15 @@ test "input that can't be used is named, and nothing is written" with scenarios 
 
     write_file("phrases.csv", "phrase,kind,value\nmaybe,dout,\n")
     expect run_command(command) == refused("phrases.csv: line 2: \"dout\" isn't a kind of phrase")
+    expect read_file("out.json") is none
+  })
+}
+
+test "a blank heading doesn't take the place of a column that has its name" with scenarios {
+  with_tool(() => {
+    write_file("cards.csv", "id,maker,provenance,column 5,\n1,Jan Steen,Mary Hale,oak,framed\n")
+    expect run_command(command)
+      == refused(`cards.csv: two columns have the same name, since a blank heading is "column 5"`)
     expect read_file("out.json") is none
   })
 }
@@ -137,259 +146,6 @@ test "an unparsed phrase alone is a fault, and unlisted names are listed" with s
   )
 }
 
-test "a blank heading doesn't take the place of a column that has its name" with scenarios {
-  with_tool(() => {
-    write_file("cards.csv", "id,maker,provenance,column 5,\n1,Jan Steen,Mary Hale,oak,framed\n")
-    expect run_command(command)
-      == refused(`cards.csv: two columns have the same name, since a blank heading is "column 5"`)
-    expect read_file("out.json") is none
-  })
-}
-
-test "a whom phrase may follow a comma, a semicolon, a full stop or a line break" with scenarios {
-  expect_report(
-    cards: """
-      1,Jan Steen,1660,"Mary Hale, Bath, from whom purchased by John Orr, 1900"
-      2,Jan Steen,1660,"Mary Hale, Bath; by whom sold to John Orr, 1900"
-      3,Jan Steen,1660,"Mary Hale, Bath. By whom given to John Orr, 1900"
-      4,Jan Steen,1660,"Mary Hale, Bath
-      from whom by descent to her son"
-      """,
-    exit_code: 0,
-    report: """
-      1
-        gap: nothing links the first recorded owner to the making
-          provenance: "Mary Hale, Bath"
-
-      2
-        gap: nothing links the first recorded owner to the making
-          provenance: "Mary Hale, Bath"
-
-      3
-        gap: nothing links the first recorded owner to the making
-          provenance: "Mary Hale, Bath"
-
-      4
-        gap: nothing links the first recorded owner to the making
-          provenance: "Mary Hale, Bath"
-
-      4 cards, 16 events, 4 gaps, 0 impossible sequences, 0 unparsed phrases
-      """,
-  )
-}
-
-test "a whom phrase may stand for an owner who has no name" with scenarios {
-  expect_report(
-    cards: """
-      1,Jan Steen,1660,"Private collection, Paris, from whom purchased by John Orr, 1900, by whom bequeathed to Edith Vane, 1925"
-      2,Jan Steen,1660,"The artist, by whom sold to Mary Hale, 1665"
-      3,Jan Steen,1660,"Mary Hale; by descent to her son, by whom sold to John Orr, 1900"
-      """,
-    exit_code: 0,
-    report: """
-      1
-        gap: nothing links the first recorded owner to the making
-          provenance: "Private collection, Paris"
-
-      3
-        gap: nothing links the first recorded owner to the making
-          provenance: "Mary Hale"
-
-      3 cards, 16 events, 2 gaps, 0 impossible sequences, 0 unparsed phrases
-      """,
-  )
-}
-
-test "a whom phrase's gift or purchase reaches the museum, but its sale doesn't" with scenarios {
-  expect_report(
-    cards: """
-      1,Jan Steen,1660,"Mary Hale, by whom given, 1925"
-      2,Jan Steen,1660,"Mary Hale, from whom purchased, 1925"
-      3,Jan Steen,1660,"Mary Hale, by whom sold, 1925"
-      4,Jan Steen,1660,"Mary Hale, from whom, 1925"
-      """,
-    exit_code: 0,
-    report: """
-      1
-        gap: nothing links the first recorded owner to the making
-          provenance: "Mary Hale"
-
-      2
-        gap: nothing links the first recorded owner to the making
-          provenance: "Mary Hale"
-
-      3
-        gap: nothing links the first recorded owner to the making
-          provenance: "Mary Hale"
-        gap: the card doesn't say who received it
-          provenance: "by whom sold, 1925"
-
-      4
-        gap: nothing links the first recorded owner to the making
-          provenance: "Mary Hale"
-        gap: the card doesn't say who received it
-          provenance: "from whom, 1925"
-
-      4 cards, 14 events, 6 gaps, 0 impossible sequences, 0 unparsed phrases
-      """,
-    options: "--museum 'Eastwick Museum'",
-  )
-}
-
-test "a whom phrase's sale is joined to its buyer, and whom may mean a joined buyer"
-    with scenarios {
-  expect_report(
-    cards: """
-      1,Jan Steen,1660,"Mary Hale, by whom sold at Christie's, London, 1900; bought by John Orr"
-      2,Jan Steen,1660,"Mary Hale; Christie's, 1900; bought by John Orr, by whom given to Eastwick Museum, 1925"
-      """,
-    exit_code: 0,
-    report: """
-      1
-        gap: nothing links the first recorded owner to the making
-          provenance: "Mary Hale"
-        gap: the last recorded owner isn't the museum
-          provenance: "by whom sold at Christie's, London, 1900; bought by John Orr"
-
-      2
-        gap: nothing links the first recorded owner to the making
-          provenance: "Mary Hale"
-
-      2 cards, 10 events, 3 gaps, 0 impossible sequences, 0 unparsed phrases
-      """,
-    options: "--museum 'Eastwick Museum'",
-  )
-}
-
-test "a whom phrase can't open a note, and by whom purchased is unparsed anywhere" with scenarios {
-  expect_report(
-    cards: """
-      1,Jan Steen,1660,"From whom purchased by John Orr, 1900"
-      2,Jan Steen,1660,"John Orr, by whom purchased, 1900"
-      """,
-    exit_code: 1,
-    report: """
-      1
-        unparsed: there's no previous owner for it to mean
-          provenance: "From whom purchased by John Orr, 1900"
-        gap: wording that wasn't parsed may hide an owner
-          provenance: "From whom purchased by John Orr, 1900"
-
-      2
-        unparsed: not in the phrase list, or not a date: "whom"
-          provenance: "John Orr, by whom purchased, 1900"
-        gap: wording that wasn't parsed may hide an owner
-          provenance: "John Orr, by whom purchased, 1900"
-
-      2 cards, 2 events, 2 gaps, 0 impossible sequences, 2 unparsed phrases
-      """,
-  )
-}
-
-test "an older phrase list leaves from whom unparsed" with scenarios {
-  expect_report(
-    cards: """
-      1,Jan Steen,1660,"Mary Hale, Bath, from whom purchased by John Orr, 1900"
-      """,
-    exit_code: 1,
-    report: """
-      1
-        unparsed: not in the phrase list, or not a date: "whom"
-          provenance: "Mary Hale, Bath, from whom purchased by John Orr, 1900"
-        gap: wording that wasn't parsed may hide an owner
-          provenance: "Mary Hale, Bath, from whom purchased by John Orr, 1900"
-
-      1 card, 1 event, 1 gap, 0 impossible sequences, 1 unparsed phrase
-      """,
-    phrase_list: samples.without_kind("whom"),
-  )
-}
-
-test "thence by descent passes the object on from the owner before it" with scenarios {
-  expect_report(
-    cards: """
-      1,Jan Steen,1660,"John Orr; Mary Hale, by 1850, thence by descent; sold to Edith Vane, 1990"
-      2,Jan Steen,1660,"John Orr; sold to Mary Hale, 1850, and thence by descent"
-      3,Jan Steen,1660,John Orr; Mary Hale thence probably by descent
-      4,Jan Steen,1660,"Mary Hale, Bath, then sold, 1900; bought by John Orr"
-      """,
-    exit_code: 0,
-    report: """
-      1
-        gap: nothing links the first recorded owner to the making
-          provenance: "John Orr"
-        gap: no transfer is recorded
-          provenance: "John Orr"
-          provenance: "Mary Hale, by 1850"
-        gap: the card doesn't say who received it
-          provenance: "thence by descent"
-          provenance: "sold to Edith Vane, 1990"
-
-      2
-        gap: nothing links the first recorded owner to the making
-          provenance: "John Orr"
-        gap: the card doesn't say who received it
-          provenance: "and thence by descent"
-
-      3
-        gap: nothing links the first recorded owner to the making
-          provenance: "John Orr"
-        gap: no transfer is recorded
-          provenance: "John Orr"
-          provenance: "Mary Hale"
-        gap: the card doesn't say who received it
-          provenance: "thence probably by descent"
-
-      4
-        gap: nothing links the first recorded owner to the making
-          provenance: "Mary Hale, Bath"
-
-      4 cards, 19 events, 9 gaps, 0 impossible sequences, 0 unparsed phrases
-      """,
-  )
-}
-
-test "thence by bequest reaches the museum, and a then with no method is a filler" with scenarios {
-  expect_report(
-    cards: """
-      1,Jan Steen,1660,"John Orr; Mary Hale, thence by bequest, 1925"
-      2,Jan Steen,1660,"John Orr; Mary Hale, by descent"
-      3,Jan Steen,1660,"Mary Hale, London, then Paris"
-      4,Jan Steen,1660,"Mary Hale, thence by descent to her son"
-      """,
-    exit_code: 0,
-    report: """
-      1
-        gap: nothing links the first recorded owner to the making
-          provenance: "John Orr"
-        gap: no transfer is recorded
-          provenance: "John Orr"
-          provenance: "Mary Hale"
-
-      2
-        gap: nothing links the first recorded owner to the making
-          provenance: "John Orr"
-        gap: the last recorded owner isn't the museum
-          provenance: "Mary Hale, by descent"
-
-      3
-        gap: nothing links the first recorded owner to the making
-          provenance: "Mary Hale, London, then Paris"
-        gap: the last recorded owner isn't the museum
-          provenance: "Mary Hale, London, then Paris"
-
-      4
-        gap: nothing links the first recorded owner to the making
-          provenance: "Mary Hale"
-        gap: the last recorded owner isn't the museum
-          provenance: "thence by descent to her son"
-
-      4 cards, 15 events, 8 gaps, 0 impossible sequences, 0 unparsed phrases
-      """,
-    options: "--museum 'Eastwick Museum'",
-  )
-}
-
 test "an unlisted word in a denial is reported as a name" with scenarios {
   expect_report(
     cards: """
@@ -413,40 +169,6 @@ test "an unlisted word in a denial is reported as a name" with scenarios {
         party: J. Steen
 
       3 cards, 3 events, 3 gaps, 0 impossible sequences, 0 unparsed phrases
-      """,
-  )
-}
-
-test "then opens a clause after a giver, in brackets or with a date, as and sold does"
-    with scenarios {
-  expect_report(
-    cards: """
-      1,Jan Steen,1660,"Mary Hale, inherited from Edith Vane, thence by descent to John Orr"
-      2,Jan Steen,1660,Mary Hale (thence by descent)
-      3,Jan Steen,1660,"Mary Hale, then in 1900 sold to John Orr"
-      4,Jan Steen,1660,"Mary Hale, and sold to John Orr"
-      """,
-    exit_code: 0,
-    report: """
-      1
-        gap: nothing links the first recorded owner to the making
-          provenance: "Mary Hale, inherited from Edith Vane"
-
-      2
-        gap: nothing links the first recorded owner to the making
-          provenance: "Mary Hale"
-        gap: the card doesn't say who received it
-          provenance: "(thence by descent)"
-
-      3
-        gap: nothing links the first recorded owner to the making
-          provenance: "Mary Hale"
-
-      4
-        gap: nothing links the first recorded owner to the making
-          provenance: "Mary Hale"
-
-      4 cards, 16 events, 5 gaps, 0 impossible sequences, 0 unparsed phrases
       """,
   )
 }

@@ -1,9 +1,11 @@
 // "Thence by descent" and "then sold", as a reader of the records sees them.
+import server/scenarios
 import ../catalog { Card }
 import ../directory { Directory }
 import ../phrases
 import ../readings { acquisitions_in, faults_in, ownerships_in, reading_of, record_of }
 import ../records
+import ../runs { expect_report }
 import ../samples { eastwick }
 
 test "an object goes from the owner before thence by descent, and not to her" {
@@ -125,4 +127,123 @@ test "doubt on either side of a then phrase covers both, as it does at a comma" 
   note = each("possibly Mary Hale thence by descent", "Mary Hale, thence by descent?")
   expect ownerships_in(record_of(note, museum: eastwick))[0].certainty == :possible
   expect acquisitions_in(record_of(note, museum: eastwick))[0].certainty == :possible
+}
+
+test "thence by descent passes the object on from the owner before it" with scenarios {
+  expect_report(
+    cards: """
+      1,Jan Steen,1660,"John Orr; Mary Hale, by 1850, thence by descent; sold to Edith Vane, 1990"
+      2,Jan Steen,1660,"John Orr; sold to Mary Hale, 1850, and thence by descent"
+      3,Jan Steen,1660,John Orr; Mary Hale thence probably by descent
+      4,Jan Steen,1660,"Mary Hale, Bath, then sold, 1900; bought by John Orr"
+      """,
+    exit_code: 0,
+    report: """
+      1
+        gap: nothing links the first recorded owner to the making
+          provenance: "John Orr"
+        gap: no transfer is recorded
+          provenance: "John Orr"
+          provenance: "Mary Hale, by 1850"
+        gap: the card doesn't say who received it
+          provenance: "thence by descent"
+          provenance: "sold to Edith Vane, 1990"
+
+      2
+        gap: nothing links the first recorded owner to the making
+          provenance: "John Orr"
+        gap: the card doesn't say who received it
+          provenance: "and thence by descent"
+
+      3
+        gap: nothing links the first recorded owner to the making
+          provenance: "John Orr"
+        gap: no transfer is recorded
+          provenance: "John Orr"
+          provenance: "Mary Hale"
+        gap: the card doesn't say who received it
+          provenance: "thence probably by descent"
+
+      4
+        gap: nothing links the first recorded owner to the making
+          provenance: "Mary Hale, Bath"
+
+      4 cards, 19 events, 9 gaps, 0 impossible sequences, 0 unparsed phrases
+      """,
+  )
+}
+
+test "thence by bequest reaches the museum, and a then with no method is a filler" with scenarios {
+  expect_report(
+    cards: """
+      1,Jan Steen,1660,"John Orr; Mary Hale, thence by bequest, 1925"
+      2,Jan Steen,1660,"John Orr; Mary Hale, by descent"
+      3,Jan Steen,1660,"Mary Hale, London, then Paris"
+      4,Jan Steen,1660,"Mary Hale, thence by descent to her son"
+      """,
+    exit_code: 0,
+    report: """
+      1
+        gap: nothing links the first recorded owner to the making
+          provenance: "John Orr"
+        gap: no transfer is recorded
+          provenance: "John Orr"
+          provenance: "Mary Hale"
+
+      2
+        gap: nothing links the first recorded owner to the making
+          provenance: "John Orr"
+        gap: the last recorded owner isn't the museum
+          provenance: "Mary Hale, by descent"
+
+      3
+        gap: nothing links the first recorded owner to the making
+          provenance: "Mary Hale, London, then Paris"
+        gap: the last recorded owner isn't the museum
+          provenance: "Mary Hale, London, then Paris"
+
+      4
+        gap: nothing links the first recorded owner to the making
+          provenance: "Mary Hale"
+        gap: the last recorded owner isn't the museum
+          provenance: "thence by descent to her son"
+
+      4 cards, 15 events, 8 gaps, 0 impossible sequences, 0 unparsed phrases
+      """,
+    options: "--museum 'Eastwick Museum'",
+  )
+}
+
+test "then opens a clause after a giver, in brackets or with a date, as and sold does"
+    with scenarios {
+  expect_report(
+    cards: """
+      1,Jan Steen,1660,"Mary Hale, inherited from Edith Vane, thence by descent to John Orr"
+      2,Jan Steen,1660,Mary Hale (thence by descent)
+      3,Jan Steen,1660,"Mary Hale, then in 1900 sold to John Orr"
+      4,Jan Steen,1660,"Mary Hale, and sold to John Orr"
+      """,
+    exit_code: 0,
+    report: """
+      1
+        gap: nothing links the first recorded owner to the making
+          provenance: "Mary Hale, inherited from Edith Vane"
+
+      2
+        gap: nothing links the first recorded owner to the making
+          provenance: "Mary Hale"
+        gap: the card doesn't say who received it
+          provenance: "(thence by descent)"
+
+      3
+        gap: nothing links the first recorded owner to the making
+          provenance: "Mary Hale"
+
+      4
+        gap: nothing links the first recorded owner to the making
+          provenance: "Mary Hale"
+
+      4 cards, 16 events, 5 gaps, 0 impossible sequences, 0 unparsed phrases
+      """,
+  )
 }

@@ -1,9 +1,11 @@
 // "From whom" and "by whom sold", as a reader of the records sees them.
+import server/scenarios
 import ../catalog { Card }
 import ../certainty { Certainty }
 import ../directory { Directory }
 import ../readings { acquisitions_in, faults_in, ownerships_in, reading_of, record_in, record_of }
 import ../records { Acquisition, ObjectRecord, Ownership }
+import ../runs { expect_report }
 import ../samples { eastwick }
 
 const no_owner = "there's no previous owner for it to mean"
@@ -201,4 +203,163 @@ test "a whom phrase reads as the repeated name would" (first: Owner, steps: List
     if not has_owner or not faults_in(record_of(note, museum: eastwick)).is_empty() { break }
     giver = step.owner
   }
+}
+
+test "a whom phrase may follow a comma, a semicolon, a full stop or a line break" with scenarios {
+  expect_report(
+    cards: """
+      1,Jan Steen,1660,"Mary Hale, Bath, from whom purchased by John Orr, 1900"
+      2,Jan Steen,1660,"Mary Hale, Bath; by whom sold to John Orr, 1900"
+      3,Jan Steen,1660,"Mary Hale, Bath. By whom given to John Orr, 1900"
+      4,Jan Steen,1660,"Mary Hale, Bath
+      from whom by descent to her son"
+      """,
+    exit_code: 0,
+    report: """
+      1
+        gap: nothing links the first recorded owner to the making
+          provenance: "Mary Hale, Bath"
+
+      2
+        gap: nothing links the first recorded owner to the making
+          provenance: "Mary Hale, Bath"
+
+      3
+        gap: nothing links the first recorded owner to the making
+          provenance: "Mary Hale, Bath"
+
+      4
+        gap: nothing links the first recorded owner to the making
+          provenance: "Mary Hale, Bath"
+
+      4 cards, 16 events, 4 gaps, 0 impossible sequences, 0 unparsed phrases
+      """,
+  )
+}
+
+test "a whom phrase may stand for an owner who has no name" with scenarios {
+  expect_report(
+    cards: """
+      1,Jan Steen,1660,"Private collection, Paris, from whom purchased by John Orr, 1900, by whom bequeathed to Edith Vane, 1925"
+      2,Jan Steen,1660,"The artist, by whom sold to Mary Hale, 1665"
+      3,Jan Steen,1660,"Mary Hale; by descent to her son, by whom sold to John Orr, 1900"
+      """,
+    exit_code: 0,
+    report: """
+      1
+        gap: nothing links the first recorded owner to the making
+          provenance: "Private collection, Paris"
+
+      3
+        gap: nothing links the first recorded owner to the making
+          provenance: "Mary Hale"
+
+      3 cards, 16 events, 2 gaps, 0 impossible sequences, 0 unparsed phrases
+      """,
+  )
+}
+
+test "a whom phrase's gift or purchase reaches the museum, but its sale doesn't" with scenarios {
+  expect_report(
+    cards: """
+      1,Jan Steen,1660,"Mary Hale, by whom given, 1925"
+      2,Jan Steen,1660,"Mary Hale, from whom purchased, 1925"
+      3,Jan Steen,1660,"Mary Hale, by whom sold, 1925"
+      4,Jan Steen,1660,"Mary Hale, from whom, 1925"
+      """,
+    exit_code: 0,
+    report: """
+      1
+        gap: nothing links the first recorded owner to the making
+          provenance: "Mary Hale"
+
+      2
+        gap: nothing links the first recorded owner to the making
+          provenance: "Mary Hale"
+
+      3
+        gap: nothing links the first recorded owner to the making
+          provenance: "Mary Hale"
+        gap: the card doesn't say who received it
+          provenance: "by whom sold, 1925"
+
+      4
+        gap: nothing links the first recorded owner to the making
+          provenance: "Mary Hale"
+        gap: the card doesn't say who received it
+          provenance: "from whom, 1925"
+
+      4 cards, 14 events, 6 gaps, 0 impossible sequences, 0 unparsed phrases
+      """,
+    options: "--museum 'Eastwick Museum'",
+  )
+}
+
+test "a whom phrase's sale is joined to its buyer, and whom may mean a joined buyer"
+    with scenarios {
+  expect_report(
+    cards: """
+      1,Jan Steen,1660,"Mary Hale, by whom sold at Christie's, London, 1900; bought by John Orr"
+      2,Jan Steen,1660,"Mary Hale; Christie's, 1900; bought by John Orr, by whom given to Eastwick Museum, 1925"
+      """,
+    exit_code: 0,
+    report: """
+      1
+        gap: nothing links the first recorded owner to the making
+          provenance: "Mary Hale"
+        gap: the last recorded owner isn't the museum
+          provenance: "by whom sold at Christie's, London, 1900; bought by John Orr"
+
+      2
+        gap: nothing links the first recorded owner to the making
+          provenance: "Mary Hale"
+
+      2 cards, 10 events, 3 gaps, 0 impossible sequences, 0 unparsed phrases
+      """,
+    options: "--museum 'Eastwick Museum'",
+  )
+}
+
+test "a whom phrase can't open a note, and by whom purchased is unparsed anywhere" with scenarios {
+  expect_report(
+    cards: """
+      1,Jan Steen,1660,"From whom purchased by John Orr, 1900"
+      2,Jan Steen,1660,"John Orr, by whom purchased, 1900"
+      """,
+    exit_code: 1,
+    report: """
+      1
+        unparsed: there's no previous owner for it to mean
+          provenance: "From whom purchased by John Orr, 1900"
+        gap: wording that wasn't parsed may hide an owner
+          provenance: "From whom purchased by John Orr, 1900"
+
+      2
+        unparsed: not in the phrase list, or not a date: "whom"
+          provenance: "John Orr, by whom purchased, 1900"
+        gap: wording that wasn't parsed may hide an owner
+          provenance: "John Orr, by whom purchased, 1900"
+
+      2 cards, 2 events, 2 gaps, 0 impossible sequences, 2 unparsed phrases
+      """,
+  )
+}
+
+test "an older phrase list leaves from whom unparsed" with scenarios {
+  expect_report(
+    cards: """
+      1,Jan Steen,1660,"Mary Hale, Bath, from whom purchased by John Orr, 1900"
+      """,
+    exit_code: 1,
+    report: """
+      1
+        unparsed: not in the phrase list, or not a date: "whom"
+          provenance: "Mary Hale, Bath, from whom purchased by John Orr, 1900"
+        gap: wording that wasn't parsed may hide an owner
+          provenance: "Mary Hale, Bath, from whom purchased by John Orr, 1900"
+
+      1 card, 1 event, 1 gap, 0 impossible sequences, 1 unparsed phrase
+      """,
+    phrase_list: samples.without_kind("whom"),
+  )
 }
