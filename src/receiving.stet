@@ -1,5 +1,5 @@
-// When a clause gets a receiver whom it leaves out, in the words of README.md. These are the terms
-// of the claims in receivers.stet, and none of them runs.
+// When a clause gets a receiver whom it leaves out, in the words of README.md and NOTES.md. These
+// are the terms of the claims in receivers.stet, and none of them runs.
 import ./catalog { Card }
 import ./certainty
 import ./chain { is_recorded_transfer }
